@@ -1,0 +1,42 @@
+# Notes
+
+## Open questions
+The brief is silent on these. Each has the answer that the app gives today.
+
+1. **May an order be released in part?** No. A household makes one trip and pays once. An order that doesn't fit yet holds up the newer ones behind it, even small ones. It can be made smaller without losing its place.
+2. **Does a household choose its lot?** No. It sees the lots that are on sale and orders a kind of food, since the brief has the oldest order take the earliest-dated lot.
+3. **What if the food that an order was waiting for passes its date?** The order keeps its place, and waits for another lot to near its date. Fresh replacements are never sold in its stead. The household and the storekeeper are both told on their screens, and either can cancel it or make it smaller.
+4. **May anything take stock below the reserve?** Only what isn't a sale: food passing its date, and a storekeeper recording that food was used in an emergency, thrown away or miscounted. Refusing those would only make the records wrong.
+
+## Rules that must always hold
+
+### The food
+- No handover takes unexpired stock below the reserve, even when two are recorded at once.
+- Only what lies above the reserve is released. Every other order waits.
+- Orders are released oldest first. Nobody jumps the queue.
+- The oldest order gets the earliest-dated lot, and no two orders are given the same food.
+- Food past its date is neither offered, handed over nor counted toward the reserve.
+- Food that isn't nearing its date is never sold.
+- Buying what the shopping list says restores the reserve and releases every order that there's aging food for. Buying one less doesn't.
+- Every change to the stock is in the stock book, which is never rewritten.
+
+### Orders
+- An order is handed over at most once, and only while it's released. One that's handed over or canceled stays so.
+- A household pays the price that it saw when it ordered.
+
+### Who may do what
+- **A visitor** can only sign in or join.
+- **A newcomer** has joined, and sees nothing of the pantry until a storekeeper lets them in.
+- **A household** sees what's on sale, orders it, and sees, reduces and cancels its own orders. It never learns who else has ordered.
+- **A storekeeper** can also keep the kinds, lots and reserves, see every order, hand one over, reduce or cancel it, write one down for a neighbor who has no account, and let in, invite and disable households.
+- **An admin** can also give out roles.
+
+## Other rules that a user would notice
+- Dates are Japan's. Food is good through its best-before date, and is past it from midnight.
+- A lot is nearing its date, and so on sale, for the number of days that the storekeeper sets for its kind.
+- Households can order no more in all than is nearing its date, so that buying replacements can clear the queue.
+- Released food stays in the storeroom until it's handed over. If the stock falls or the reserve is raised meanwhile, the newest released orders go back to waiting.
+- A released order's lots can change until it's handed over, as when an older order is canceled or a lot passes its date.
+- A lot that's already past its date can't be entered.
+- The sale price has to be below the usual one, and may be zero. Households pay at the handover, and the app takes no payments.
+- A kind can only be removed once it has no lots and no open orders.
