@@ -1,0 +1,91 @@
+// The form in which a storekeeper describes a kind of food.
+import editing { Draft }
+import messages
+import widgets/dialog
+import ../../src/food { Category, Unit }
+import ../../src/kinds { Settings }
+import ./layout { Field }
+import ./words
+
+table Say        | text: Literal? {
+  new_kind       | `A new kind of food`
+  add_kind       | `Add this kind`
+  cancel         | `Cancel`
+  kind_name      | `Name`
+  category       | `What it is`
+  unit           | `Sold by`
+  usual_price    | `Usual price (yen)`
+  sale_price     | `Sale price (yen)`
+  minimum        | `Minimum reserve`
+  minimum_hint   | `No sale takes the stock below this.`
+  sale_days      | `Days on sale`
+  sale_days_hint | `A lot goes on sale this long before its date.`
+}
+
+Say is translated
+
+pub view NewKindDialog(on.close) {
+  var draft = Draft<Settings>.blank()
+
+  <dialog.Dialog aria-label={say(:new_kind)} on.close={on.close()}>
+    <h2>{say(:new_kind)}</h2>
+    <form
+      edits={edit @draft}
+      key="new"
+      on.submit={
+        _ = await Server.kinds.add(form)
+        form.reset()
+        await on.close()
+      }
+    >
+      <KindFields draft={edit @draft}/>
+      <footer>
+        <button type="button" on.click={on.close()}>{say(:cancel)}</button>
+        <button class="primary">{say(:add_kind)}</button>
+      </footer>
+    </form>
+  </dialog.Dialog>
+}
+
+view KindFields(edit draft: Draft<Settings>) {
+  <Field label={say(:kind_name)} value={edit @draft.product.name} required/>
+  <div class="pairs">
+    <label>
+      {say(:category)}
+      <select value={edit @draft.product.category} required>
+        for category in Category.all {
+          <option value={category.name}>{words.category_name(category)}</option>
+        }
+      </select>
+    </label>
+    <label>
+      {say(:unit)}
+      <select value={edit @draft.product.unit} required>
+        for unit in Unit.all {
+          <option value={unit.name}>{words.amount(1, unit)}</option>
+        }
+      </select>
+    </label>
+    <Field
+      label={say(:usual_price)}
+      type="number"
+      value={edit @draft.product.usual_price}
+      required
+    />
+    <Field label={say(:sale_price)} type="number" value={edit @draft.product.sale_price} required/>
+    <Field
+      label={say(:minimum)}
+      hint={say(:minimum_hint)}
+      type="number"
+      value={edit @draft.minimum}
+      required
+    />
+    <Field
+      label={say(:sale_days)}
+      hint={say(:sale_days_hint)}
+      type="number"
+      value={edit @draft.sale_days}
+      required
+    />
+  </div>
+}
