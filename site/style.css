@@ -14,3 +14,4 @@ fieldset[name=code] { display: contents }
 /* Forms */
 .pairs { display: grid; grid-template-columns: 1fr 1fr; gap: 1rem; align-items: start }
 .hint { display: block; margin-top: .25rem; color: var(--muted-foreground) }
+.narrow-form { max-width: 30rem }

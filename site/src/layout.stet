@@ -12,6 +12,8 @@ table Say       | text: Literal? {
   sign_in_again | `Sign in again`
   sign_out      | `Sign out`
   storeroom     | `Storeroom`
+  on_sale       | `On sale`
+  people        | `People`
 }
 
 Say is translated
@@ -32,8 +34,7 @@ pub view Layout(children: view()) {
 
 // Goes around the screens that need an account.
 pub view Shell(children: view()) in Layout {
-  live name = await Server.account.my_name()
-  live is_staff = await Server.account.is_staff()
+  live me = await Server.account.me()
 
   task live { await Server.follow_changes() }
 
@@ -41,12 +42,16 @@ pub view Shell(children: view()) in Layout {
     <header>
       <a class="brand" href="/"><Icon name={icons.wheat}/>{say(:app_name)}</a>
       <nav>
-        if @is_staff {
+        if @me.is_let_in {
+          <NavLink to="/" icon={icons.shopping_basket} label={say(:on_sale)}/>
+        }
+        if @me.is_storekeeper {
           <NavLink to="/storeroom" icon={icons.warehouse} label={say(:storeroom)}/>
+          <NavLink to="/people" icon={icons.users} label={say(:people)}/>
         }
       </nav>
       <div class="row">
-        <a href="/account">{@name}</a>
+        <a href="/account">{@me.name}</a>
         <button class="ghost" on.click={Server.sign_out("/")}>{say(:sign_out)}</button>
       </div>
     </header>
