@@ -1,4 +1,5 @@
 // The words and numbers that describe food. A form shows the message that follows each `where`.
+import time
 
 pub type Category = rice | water | canned | other
 pub type Unit = bag | bottle | can | pack | box
@@ -18,3 +19,10 @@ pub data Product {
   usual_price: Yen,
   sale_price: Yen,
 } where sale_price < usual_price, "The sale price has to be below the usual price."
+
+pub type Note = Text where it.char_count() <= 200, "Keep this to 200 characters."
+
+// Food that came in together and has one best-before date. The label helps to find it.
+pub data Lot { key id: Text, label: Note, best_before: time.Date, quantity: Count }
+
+pub type Freshness = fresh | aging | expired

@@ -1,5 +1,63 @@
-// One kind of food in the storeroom.
-import ./food { Count, SaleDays }
+// One kind of food in the storeroom. These are plain functions of the shelf and the date, so a lot
+// goes on sale or passes its date without anything having to be saved.
+import time { Date }
+import ./food { Count, Freshness, Lot, SaleDays }
 
 // `minimum` is the reserve, and a lot goes on sale `sale_days` before its best-before date.
-pub data Shelf { minimum: Count, sale_days: SaleDays }
+pub data Shelf { minimum: Count, sale_days: SaleDays, lots: List<Lot> = [] }
+  where is_in_date_order(lots)
+
+fn is_in_date_order(lots: [Lot]) -> Bool {
+  every j in 0..lots.size {
+    every i in 0..j { lots[i].best_before <= lots[j].best_before }
+  }
+}
+
+pub fn freshness(lot: Lot, today: Date, sale_days: SaleDays) -> Freshness {
+  claim (result is :expired) == (lot.best_before < today)
+  claim (result is :fresh) == (lot.best_before.day_number() > today.day_number() + sale_days)
+
+  if lot.best_before < today { return :expired }
+  if time.days_between(today, lot.best_before) <= sale_days { :aging } else { :fresh }
+}
+
+// How much of a lot counts toward the reserve.
+fn unexpired_part(lot: Lot, today: Date) -> Count {
+  if lot.best_before < today { 0 } else { lot.quantity }
+}
+
+// How much of a lot is on sale.
+fn aging_part(lot: Lot, today: Date, sale_days: SaleDays) -> Count {
+  if freshness(lot, today, sale_days) is :aging { lot.quantity } else { 0 }
+}
+
+// All that's in the storeroom, whatever its date.
+pub fn Shelf.total(self) -> Int { @lots.sum(lot => Int(lot.quantity)) }
+
+pub fn Shelf.unexpired(self, today: Date) -> Int {
+  claim result == @lots.filter(lot => lot.best_before >= today).sum(lot => Int(lot.quantity))
+
+  @lots.sum(lot => Int(unexpired_part(lot, today)))
+}
+
+pub fn Shelf.aging(self, today: Date) -> Int {
+  claim 0 <= result <= @unexpired(today)
+
+  @lots.sum(lot => Int(aging_part(lot, today, @sale_days)))
+}
+
+// How much could leave today: it's nearing its date, and lies above the reserve.
+pub fn Shelf.spare(self, today: Date) -> Int {
+  claim 0 <= result <= @aging(today)
+  claim result == 0 or @unexpired(today) - result >= @minimum
+
+  max(0, min(@aging(today), @unexpired(today) - @minimum))
+}
+
+// Of two lots with one date, the one that was entered first is sold first.
+pub fn Shelf.add_lot(edit self, lot: Lot) {
+  claim @total() == old @total() + lot.quantity
+
+  place = @lots.find_where(other => other.best_before > lot.best_before) else @lots.size
+  @lots.insert(place, lot)
+}
