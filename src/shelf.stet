@@ -1,11 +1,26 @@
 // One kind of food in the storeroom. These are plain functions of the shelf and the date, so a lot
 // goes on sale or passes its date without anything having to be saved.
-import time { Date }
-import ./food { Count, Freshness, Lot, SaleDays }
+part queue
 
-// `minimum` is the reserve, and a lot goes on sale `sale_days` before its best-before date.
-pub data Shelf { minimum: Count, sale_days: SaleDays, lots: List<Lot> = [] }
-  where is_in_date_order(lots)
+import time { Date }
+import ./food { Count, Freshness, Lot, Quantity, SaleDays }
+
+// An open order's place in the queue. It doesn't say whose order it is.
+pub data Ticket { number: Int, quantity: Quantity }
+
+// `minimum` is the reserve, and a lot goes on sale `sale_days` before its best-before date. `queue`
+// has every order that's still to be handed over, whether it's released or waiting.
+pub data Shelf {
+  minimum: Count,
+  sale_days: SaleDays,
+  lots: List<Lot> = [],
+  queue: List<Ticket> = [],
+} where is_in_date_order(lots) and is_oldest_first(queue)
+
+// Orders are numbered as they're placed.
+fn is_oldest_first(queue: [Ticket]) -> Bool {
+  every i in 1..queue.size { queue[i - 1].number < queue[i].number }
+}
 
 fn is_in_date_order(lots: [Lot]) -> Bool {
   every j in 0..lots.size {

@@ -34,3 +34,42 @@ test "lots are kept in date order, however they're entered" {
   expect shelf_with(0, [(1, 30), (2, 10), (3, 30), (4, 20)]).lots.map(it => it.quantity)
     == [2, 4, 1, 3]
 }
+
+// ## The queue
+
+fn with_orders(take shelf: Shelf, quantities: [Quantity]) -> Shelf {
+  for number, quantity in quantities { shelf.join_queue(Ticket { number, quantity }) }
+  shelf
+}
+
+fn standings(shelf: Shelf, date: Date) -> List<Standing> {
+  List.filled_by(shelf.queue.size, place => shelf.standing(place, date))
+}
+
+test "an order that doesn't fit holds up a smaller one behind it" {
+  shelf = with_orders(shelf_with(100, [(30, 20), (80, 400)]), [6, 5, 1])
+  expect standings(shelf, today) == [:released, :needs_replacements, :needs_replacements]
+  expect shelf.released(today) == 6 and shelf.ready_now(today) == 0
+  expect shelf.orderable(today) == 18 and shelf.to_buy(today) == 2
+}
+
+test "replacements release the waiting orders one by one, oldest first" {
+  var shelf = with_orders(shelf_with(100, [(30, 20), (70, 400)]), [6, 5])
+  expect shelf.to_buy(today) == 11
+  shelf.add_lot(Lot { id: "a", label: "", best_before: day(900), quantity: 10 })
+  expect standings(shelf, today) == [:released, :needs_replacements] and shelf.to_buy(today) == 1
+  shelf.add_lot(Lot { id: "b", label: "", best_before: day(900), quantity: 1 })
+  expect standings(shelf, today) == [:released, :released] and shelf.to_buy(today) == 0
+}
+
+test "nothing is bought for an order whose food has passed its date" {
+  shelf = with_orders(shelf_with(100, [(20, 5), (8, 60), (90, 400)]), [6, 5])
+  expect standings(shelf, today) == [:released, :released]
+  expect standings(shelf, day(6)) == [:needs_replacements, :needs_aging_food]
+  expect shelf.to_buy(day(6)) == 2 + 6
+}
+
+test "an empty shelf needs its whole reserve" {
+  shelf = shelf_with(40, [])
+  expect shelf.to_buy(today) == 40 and shelf.orderable(today) == 0 and shelf.released(today) == 0
+}

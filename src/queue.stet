@@ -1,0 +1,142 @@
+// Which orders are released, and how much to buy for the rest.
+//
+// Being released isn't saved. An order is released for as long as it and all the older ones fit in
+// what the shelf can spare, so the answer follows every delivery, loss and change of date.
+part of shelf
+
+// Why an order waits: for replacements to be bought, or for more food to near its date.
+pub type Standing = released | needs_replacements | needs_aging_food
+
+pub fn Shelf.place_of(self, number: Int) -> Size? {
+  claim if result is some(place) { place < @queue.size and @queue[place].number == number }
+
+  @queue.find_where(ticket => ticket.number == number)
+}
+
+// The claims add up orders with this, which can't overflow.
+spec fn total_of(tickets: [Ticket]) -> Int { tickets.sum(ticket => Int(ticket.quantity)) }
+
+// How much the oldest `count` orders come to.
+pub fn Shelf.ordered_by_first(self, count: Size) -> Int {
+  require count <= @queue.size
+  claim result == total_of(@queue[..count])
+
+  @queue[..count].sum(ticket => Int(ticket.quantity))
+}
+
+pub fn Shelf.ordered(self) -> Int { @ordered_by_first(@queue.size) }
+
+pub fn Shelf.standing(self, place: Size, today: Date) -> Standing {
+  require place < @queue.size
+  spec wanted = total_of(@queue[..place]) + @queue[place].quantity
+  claim (result is :released)
+    == (wanted <= @aging(today) and @unexpired(today) - wanted >= @minimum)
+  claim (result is :needs_aging_food) == (wanted > @aging(today))
+
+  through_this_one = @ordered_by_first(place + 1)
+  if through_this_one <= @spare(today) { return :released }
+  if through_this_one <= @aging(today) { :needs_replacements } else { :needs_aging_food }
+}
+
+pub fn Shelf.is_released(self, place: Size, today: Date) -> Bool {
+  require place < @queue.size
+
+  @standing(place, today) is :released
+}
+
+// The most that a new order could have and be released at once.
+pub fn Shelf.ready_now(self, today: Date) -> Int { max(0, @spare(today) - @ordered()) }
+
+// The most that a new order could have, if it's willing to wait.
+pub fn Shelf.orderable(self, today: Date) -> Int { max(0, @aging(today) - @ordered()) }
+
+// How many of the oldest orders fit in `amount`.
+fn Shelf.orders_within(self, amount: Int) -> Size {
+  require amount >= 0
+  claim result <= @queue.size and total_of(@queue[..result]) <= amount
+  claim result == @queue.size or total_of(@queue[..result + 1]) > amount
+
+  var total = 0
+  for place, ticket in @queue {
+    invariant total == total_of(@queue[..place]) and total <= amount
+
+    total += ticket.quantity
+    if total > amount { return place }
+  }
+
+  @queue.size
+}
+
+// How much is set aside for released orders.
+pub fn Shelf.released(self, today: Date) -> Int { @ordered_by_first(@orders_within(@spare(today))) }
+
+// How much is ordered that there's aging food for, whether or not it's released.
+pub fn Shelf.fillable(self, today: Date) -> Int { @ordered_by_first(@orders_within(@aging(today))) }
+
+// How much fresh food would restore the reserve and release every order that's waiting for it.
+pub fn Shelf.to_buy(self, today: Date) -> Int {
+  max(0, @minimum + @fillable(today) - @unexpired(today))
+}
+
+// ## Changing the queue
+
+pub fn Shelf.join_queue(edit self, ticket: Ticket) {
+  claim identical(self, Shelf { ..old self, queue: old @queue + [ticket] })
+
+  @queue.push(ticket)
+}
+
+pub fn Shelf.leave_queue(edit self, place: Size) {
+  require place < @queue.size
+
+  _ = @queue.remove(place)
+}
+
+// ## What follows from all that
+
+pub proof fn nobody_jumps_the_queue(shelf: Shelf, older: Size, newer: Size, today: Date) {
+  require older < newer < shelf.queue.size
+  claim if shelf.is_released(newer, today) { shelf.is_released(older, today) }
+}
+
+pub proof fn what_is_offered_as_ready_is_released(
+  shelf: Shelf,
+  after: Shelf,
+  ticket: Ticket,
+  today: Date,
+) {
+  require identical(after, Shelf { ..shelf, queue: shelf.queue + [ticket] })
+  claim after.is_released(shelf.queue.size, today) == (ticket.quantity <= shelf.ready_now(today))
+}
+
+// `after` is the shelf once some fresh food has come. The shopping list is enough, and no less is.
+pub proof fn the_shopping_list_is_exact(shelf: Shelf, after: Shelf, bought: Size, today: Date) {
+  require after.minimum == shelf.minimum and identical(after.queue, shelf.queue)
+  require after.aging(today) == shelf.aging(today)
+  require after.unexpired(today) == shelf.unexpired(today) + bought
+
+  spec is_cleared = every place in 0..after.queue.size {
+    after.standing(place, today) is not :needs_replacements
+  }
+
+  claim (is_cleared and after.unexpired(today) >= after.minimum) == (bought >= shelf.to_buy(today))
+
+  // The newest order that can be filled is the last to be released.
+  count = shelf.orders_within(shelf.aging(today))
+  if count > 0 and is_cleared { prove after.standing(count - 1, today) is :released }
+  prove every place in 0..shelf.queue.size {
+    spec wanted = total_of(shelf.queue[..place + 1])
+    wanted <= total_of(shelf.queue[..count]) or wanted > shelf.aging(today)
+  } by {
+    if place < count {
+      more_orders_come_to_more(shelf.queue, place + 1, count)
+    } else {
+      more_orders_come_to_more(shelf.queue, count + 1, place + 1)
+    }
+  }
+}
+
+proof fn more_orders_come_to_more(queue: [Ticket], fewer: Int, more: Int) {
+  require 0 <= fewer <= more <= queue.size
+  claim total_of(queue[..fewer]) <= total_of(queue[..more])
+}
