@@ -1,5 +1,6 @@
 // One kind of food in the storeroom. These are plain functions of the shelf and the date, so a lot
 // goes on sale or passes its date without anything having to be saved.
+part picking
 part queue
 
 import time { Date }
@@ -44,6 +45,17 @@ fn unexpired_part(lot: Lot, today: Date) -> Count {
 // How much of a lot is on sale.
 fn aging_part(lot: Lot, today: Date, sale_days: SaleDays) -> Count {
   if freshness(lot, today, sale_days) is :aging { lot.quantity } else { 0 }
+}
+
+// The claims add up lots with these, which can't overflow.
+spec fn units_in(lots: [Lot]) -> Int { lots.sum(lot => Int(lot.quantity)) }
+
+spec fn unexpired_in(lots: [Lot], today: Date) -> Int {
+  lots.sum(lot => Int(unexpired_part(lot, today)))
+}
+
+spec fn aging_in(lots: [Lot], today: Date, sale_days: SaleDays) -> Int {
+  lots.sum(lot => Int(aging_part(lot, today, sale_days)))
 }
 
 // All that's in the storeroom, whatever its date.

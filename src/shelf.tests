@@ -73,3 +73,71 @@ test "an empty shelf needs its whole reserve" {
   shelf = shelf_with(40, [])
   expect shelf.to_buy(today) == 40 and shelf.orderable(today) == 0 and shelf.released(today) == 0
 }
+
+// ## Picking
+
+fn picked(shelf: Shelf, place: Size, date: Date) -> List<Text> {
+  shelf.picks(place, date).map(pick => "{pick.quantity} of lot {pick.id}")
+}
+
+test "the oldest order gets the earliest lot that isn't past its date" {
+  shelf = with_orders(shelf_with(0, [(9, 60), (7, -1), (4, 10)]), [3, 5, 2])
+  expect picked(shelf, 0, today) == ["3 of lot 10"]
+  expect picked(shelf, 1, today) == ["1 of lot 10", "4 of lot 60"]
+  expect picked(shelf, 2, today) == ["2 of lot 60"]
+  expect picked(shelf, 0, day(11)) == ["3 of lot 60"]
+}
+
+test "collecting a newer order first leaves the older one its lot" {
+  var shelf = with_orders(shelf_with(0, [(4, 10), (4, 60)]), [3, 5])
+  if shelf.queue.size == 2 and shelf.is_released(1, today) { shelf.hand_over(1, today) }
+  expect shelf.lots.map(lot => "{lot.quantity} of lot {lot.id}") == ["3 of lot 10"]
+  expect picked(shelf, 0, today) == ["3 of lot 10"]
+}
+
+// ## Against a plain model
+
+type Few = Int where 1 <= it <= 9
+type DaysLeft = Int where -30 <= it <= 150
+
+// Goes through the orders as a storekeeper would, moving one unit at a time. A unit is the days
+// that it has left. Returns the units of each order that's released.
+fn release_by_hand(minimum: Int, lots: [(Few, DaysLeft)], orders: [Few]) -> List<List<Int>> {
+  var units = lots.flat_map(((quantity, days)) => List.filled(quantity, Int(days)))
+  units.retain(days => days >= 0)
+  units.sort()
+
+  var released = List<List<Int>>()
+  for quantity in orders {
+    var basket = List<Int>()
+    while basket.size < quantity {
+      if units.size <= minimum or units[0] > 90 { return released }
+      basket.push(units.remove(0))
+    }
+
+    released.push(basket)
+  }
+
+  released
+}
+
+test "orders are released as they would be by hand" (
+  minimum: Few,
+  lots: List<(Few, DaysLeft)>,
+  orders: List<Few>,
+) {
+  shelf = with_orders(
+    shelf_with(minimum, lots.map(((n, days)) => (Count(n), Int(days)))),
+    orders.map(n => Quantity(n)),
+  )
+  var released = List<List<Int>>()
+  for place in 0..orders.size {
+    if not shelf.is_released(place, today) { continue }
+    released.push(shelf.picks(place, today).flat_map(pick => {
+      List.filled(pick.quantity, time.days_between(today, pick.best_before))
+    }))
+  }
+
+  expect released == release_by_hand(minimum, lots, orders)
+  expect shelf.released(today) == released.sum(basket => basket.size)
+}
