@@ -50,7 +50,7 @@ fn set_up_users(name: Str) -> Customer {
   Customer {
     people: [user],
     staff: [copy admin, copy clerk],  // They may see every user's data.
-    staff_only: ["/_calls/people/*", "/_calls/kinds/*"],
+    staff_only: ["/_calls/people/*", "/_calls/kinds/*", "/_calls/lots/*"],
     refused: [
       (joined("new-{name}"), closed_to_newcomers),
       (signed_out, "/_calls/account/me"),

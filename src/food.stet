@@ -24,6 +24,6 @@ pub data Product {
 pub type Note = Text where it.char_count() <= 200, "Keep this to 200 characters."
 
 // Food that came in together and has one best-before date. The label helps to find it.
-pub data Lot { key id: Text, label: Note, best_before: time.Date, quantity: Count }
+pub data Lot { key id: Text, label: Note, best_before: time.Date, quantity: Quantity }
 
 pub type Freshness = fresh | aging | expired

@@ -1,29 +1,62 @@
 // The kinds of food that the association keeps, with their prices and reserves.
 import calls
+import time { Date }
 import unicode
-import server/backend { Staff, Tx }
-import ./food { Count, Product, SaleDays }
+import server/backend { Now, Staff, Tx }
+import ./access
+import ./book
+import ./food { Count, Freshness, Lot, Product, SaleDays }
+import ./japan
 import ./shelf { Shelf }
 import ./state { Kind, State }
 
 // All that a storekeeper decides about a kind.
 pub data Settings { product: Product, minimum: Count, sale_days: SaleDays = 90 }
 
-pub data ListedKind { key id: Text, settings: Settings }
+// How much of a kind there is today, and how much is needed.
+pub data Levels { unexpired: Int, aging: Int, expired: Int, to_buy: Int }
+
+pub data KindStock { key id: Text, settings: Settings, levels: Levels }
+pub data LotStock { lot: Lot, freshness: Freshness, days_left: Int }
+pub data KindDetail { stock: KindStock, lots: List<LotStock> }
 
 fn Settings.new(kind: Kind) -> Settings {
   Settings { product: kind.product, minimum: kind.shelf.minimum, sale_days: kind.shelf.sale_days }
 }
 
-export query list(_: Staff, db: State) -> List<ListedKind> {
-  db.kinds.all().map(row => ListedKind { id: row.key(), settings: Settings(row.value()) })
+fn Levels.new(shelf: Shelf, today: Date) -> Levels {
+  Levels {
+    unexpired: shelf.unexpired(today),
+    aging: shelf.aging(today),
+    expired: shelf.total() - shelf.unexpired(today),
+    to_buy: shelf.to_buy(today),
+  }
+}
+
+fn KindStock.new(id: Str, kind: Kind, today: Date) -> KindStock {
+  KindStock { id, settings: Settings(kind), levels: Levels(kind.shelf, today) }
+}
+
+export query list(_: Staff, now: Now, db: State) -> List<KindStock> {
+  db.kinds.all().map(row => KindStock(row.key(), row.value(), japan.today(now)))
+}
+
+export query one(staff: Staff, now: Now, db: State, id: Text) -> KindDetail {
+  (kind, today) = (access.kind_to_keep(db, staff, id), japan.today(now))
+  lots = kind.shelf.lots.map(lot => LotStock {
+    lot,
+    freshness: kind.shelf.freshness(lot, today),
+    days_left: time.days_between(today, lot.best_before),
+  })
+
+  KindDetail { stock: KindStock(id, kind, today), lots }
 }
 
 export mutation add(_: Staff, edit db: State, edit tx: Tx, settings: Settings) -> Text {
   id = tx.new_id()
   check_name_is_free(db, id, settings.product.name)
   shelf = Shelf { minimum: settings.minimum, sale_days: settings.sale_days }
-  db.kinds.insert(id, Kind { product: settings.product, shelf })
+  book.save(edit db, edit tx, id, Kind { product: settings.product, shelf }, :reserve_set)
   id
 }
 

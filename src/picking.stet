@@ -117,8 +117,10 @@ pub fn Shelf.hand_over(edit self, place: Size, today: Date) {
     invariant unexpired_in(remaining, today) == unexpired_in(done, today) - taken
     invariant aging_in(remaining, today, @sale_days) == aging_in(done, today, @sale_days) - taken
 
-    lot = Lot { ..@lots[index], quantity: @lots[index].quantity - share }
-    if lot.quantity > 0 { remaining.push(lot) }
+    lot = @lots[index]
+    if share < lot.quantity {
+      remaining.push(Lot { ..lot, quantity: lot.quantity - share })
+    }
   }
 
   @lots = remaining

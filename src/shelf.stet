@@ -29,12 +29,16 @@ fn is_in_date_order(lots: [Lot]) -> Bool {
   }
 }
 
-pub fn freshness(lot: Lot, today: Date, sale_days: SaleDays) -> Freshness {
+fn freshness(lot: Lot, today: Date, sale_days: SaleDays) -> Freshness {
   claim (result is :expired) == (lot.best_before < today)
   claim (result is :fresh) == (lot.best_before.day_number() > today.day_number() + sale_days)
 
   if lot.best_before < today { return :expired }
   if time.days_between(today, lot.best_before) <= sale_days { :aging } else { :fresh }
+}
+
+pub fn Shelf.freshness(self, lot: Lot, today: Date) -> Freshness {
+  freshness(lot, today, @sale_days)
 }
 
 // How much of a lot counts toward the reserve.
@@ -81,10 +85,18 @@ pub fn Shelf.spare(self, today: Date) -> Int {
   max(0, min(@aging(today), @unexpired(today) - @minimum))
 }
 
-// Of two lots with one date, the one that was entered first is sold first.
+// Of two lots with one date, the one that was entered first is sold first. Its id is the smaller.
 pub fn Shelf.add_lot(edit self, lot: Lot) {
-  claim @total() == old @total() + lot.quantity
+  claim units_in(@lots) == units_in(old @lots) + lot.quantity
 
-  place = @lots.find_where(other => other.best_before > lot.best_before) else @lots.size
+  place = @lots.find_where(
+    other => (other.best_before, other.id[..]) > (lot.best_before, lot.id[..])
+  ) else @lots.size
   @lots.insert(place, lot)
+}
+
+pub fn Shelf.remove_lot(edit self, index: Size) -> Lot {
+  require index < @lots.size
+
+  @lots.remove(index)
 }

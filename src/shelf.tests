@@ -4,7 +4,7 @@ pub const today = Date { year: 2027, month: 3, day: 1 }
 pub fn day(days_ahead: Int) -> Date { today.plus_days(days_ahead) else never }
 
 // Each lot is given as its quantity and the days that it has left, and has that number as its id.
-pub fn shelf_with(minimum: Count, lots: [(Count, Int)]) -> Shelf {
+pub fn shelf_with(minimum: Count, lots: [(Quantity, Int)]) -> Shelf {
   var shelf = Shelf { minimum, sale_days: 90 }
   for (quantity, days_left) in lots {
     shelf.add_lot(Lot { id: "{days_left}", label: "", best_before: day(days_left), quantity })
@@ -127,7 +127,7 @@ test "orders are released as they would be by hand" (
   orders: List<Few>,
 ) {
   shelf = with_orders(
-    shelf_with(minimum, lots.map(((n, days)) => (Count(n), Int(days)))),
+    shelf_with(minimum, lots.map(((n, days)) => (Quantity(n), Int(days)))),
     orders.map(n => Quantity(n)),
   )
   var released = List<List<Int>>()

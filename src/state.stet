@@ -3,6 +3,7 @@
 import server/members
 import server/saved_state
 import server/store
+import ./book { Line }
 import ./food { Product }
 import ./roles { Role }
 import ./shelf { Shelf }
@@ -17,6 +18,7 @@ pub type State {
   // By user id. Show these to others, and not email addresses.
   pub names: store.Table<Text, UserName> = store.Table(),
   pub kinds: store.Table<Text, Kind> = store.Table(),  // by id
+  pub book: store.Table<Text, Line> = store.Table(),   // oldest first
 }
 
 pub State is store.Tables
@@ -40,18 +42,55 @@ pub State is saved_state.Stored {
   staff_role = Role.storekeeper.rank()  // The lowest rank for an export that takes `Staff`.
 
   // This runs after every change, whichever mutation, job or sign-up made it. If a rule is broken,
-  // nothing is saved. To add a rule, copy one of these, and test it in state.tests.
+  // nothing is saved. state.tests breaks each one on purpose.
   fn rules(before: State, after: State, edit tx: saved_state.Tx) {
-    // A new table won't compile until it's listed here. Give it a rule, or write `name: _`.
-    State { names, kinds } = after
+    State { names, kinds, book } = after
+    is_storekeeper = tx.role >= Role.storekeeper.rank()
 
     only_own_name = names.all_changes(before.names, (member_id, _, _) => member_id == tx.user_id)
-    tx.guard_rule(
-      "only a storekeeper can set someone else's name",
-      only_own_name or tx.role >= Role.storekeeper.rank(),
-    )
+    tx.guard_rule("only a storekeeper can set someone else's name", only_own_name or is_storekeeper)
 
-    only_staff = kinds.all_changes(before.kinds, (_, _, _) => tx.role >= Role.storekeeper.rank())
-    tx.guard_rule("only a storekeeper can change a kind", only_staff)
+    only_queues_change = kinds.all_changes(before.kinds, (_, old_kind, new_kind) => {
+      old_kind is some(was) and new_kind is some(kind) and differs_only_in_queue(was, kind)
+    })
+
+    kept_keepers = tx.keeps_rule(
+      "only a storekeeper can change the stock, a price or a reserve",
+      only_queues_change or is_storekeeper,
+    )
+    proved require kept_keepers
+
+    book_is_fixed = book.all_old_rows(before.book, _ => false)
+    kept_book = tx.keeps_rule("the stock book is never rewritten", book_is_fixed)
+    proved require kept_book
+
+    is_signed = book.all_new_values(
+      before.book,
+      line => line.keeper_id,
+      id => id == tx.user_id and is_storekeeper,
+    )
+    kept_signatures =
+      tx.keeps_rule("a line of the stock book names the storekeeper who wrote it", is_signed)
+    proved require kept_signatures
   }
+
+  // These also run on all the saved rows, when a new release starts.
+  fn invariants(before: State, after: State, edit checks: saved_state.Checks) {
+    book_adds_up = after.book.totals_match(
+      before.book,
+      key: line => line.kind_id,
+      amount: line => line.change,
+      totals: after.kinds,
+      totals_before: before.kinds,
+      total: kind => kind.shelf.total(),
+    )
+    checks.guard_rule("the stock book adds up to the stock", book_adds_up)
+  }
+}
+
+fn differs_only_in_queue(a: Kind, b: Kind) -> Bool {
+  a.product == b.product
+    and a.shelf.lots == b.shelf.lots
+    and a.shelf.minimum == b.shelf.minimum
+    and a.shelf.sale_days == b.shelf.sale_days
 }

@@ -1,0 +1,53 @@
+// The stock book, which has a line for every change to the stock or to a reserve.
+import time { Date }
+import server/backend { Tx }
+import ./food { Count, FoodName, Unit }
+import ./japan
+import ./state { Kind, State }
+
+pub type Cause = received | handed_over | used | thrown_away | corrected | reserve_set
+
+// A line copies its kind's name, so that it still makes sense if that's renamed or removed.
+// `unexpired` and `minimum` are as the change left them.
+pub data Line {
+  at: Moment,
+  keeper_id: Text,
+  kind_id: Text,
+  name: FoodName,
+  unit: Unit,
+  cause: Cause,
+  change: Int,
+  best_before: Date?,
+  order_number: Int?,
+  unexpired: Int,
+  minimum: Count,
+}
+
+// Saves a kind, with a line that says why its stock has gone up or down by `change`.
+pub fn save(
+  edit db: State,
+  edit tx: Tx,
+  kind_id: Str,
+  kind: Kind,
+  cause: Cause,
+  change: Int = 0,
+  best_before: Date? = none,
+  order_number: Int? = none,
+) {
+  line = Line {
+    at: tx.now,
+    keeper_id: tx.user_id,
+    kind_id,
+    name: kind.product.name,
+    unit: kind.product.unit,
+    cause,
+    change,
+    best_before,
+    order_number,
+    unexpired: kind.shelf.unexpired(japan.today(tx.now)),
+    minimum: kind.shelf.minimum,
+  }
+
+  db.kinds.put(kind_id, kind)
+  db.book.insert(tx.new_id(), line)
+}

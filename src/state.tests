@@ -1,0 +1,82 @@
+// These tests break each rule on purpose. The mutations never do, so nothing else would notice if
+// one were weakened.
+import ./helpers { rice }
+import ./shelf { shelf_with, today }
+
+// There are 12 bags of rice that are nearing their date, and the reserve is 10.
+fn sample_state() -> State {
+  var sample = State {}
+  sample.kinds.insert("rice", Kind { product: rice, shelf: shelf_with(10, [(12, 30)]) })
+  sample.book.insert("1", line(12))
+  sample
+}
+
+fn line(change: Int) -> Line {
+  Line {
+    at: Moment.epoch(),
+    keeper_id: "keeper",
+    kind_id: "rice",
+    name: "Rice",
+    unit: :bag,
+    cause: :corrected,
+    change,
+    best_before: none,
+    order_number: none,
+    unexpired: 0,
+    minimum: 10,
+  }
+}
+
+// Returns the name of the rule that this edit breaks, or "" if it breaks none.
+fn broken_rule(user_id: Str, role: Role, make_edit: fn(edit State)) -> Text {
+  before = sample_state()
+  var after = copy before, tx = saved_state.fake_tx(user_id, today.start_of_day(), role.rank())
+  make_edit(edit after)
+  saved_state.run_rules(before, after, edit tx)
+  if tx.broken_rule is some(rule) { "{rule.text()}" } else { "" }
+}
+
+fn by_keeper(make_edit: fn(edit State)) -> Text { broken_rule("keeper", :storekeeper, make_edit) }
+
+fn set_stock(edit current: State, quantity: Int) {
+  _ = current.kinds.update("rice", kind => { kind.shelf.lots[0].quantity = quantity })
+}
+
+test "only a storekeeper can set someone else's name" {
+  expect broken_rule("ann", :household, it => it.names.put("ann", "Ann")) == ""
+  expect broken_rule("bo", :household, it => it.names.put("ann", "Ann")).contains("name")
+  expect by_keeper(it => it.names.put("ann", "Ann")) == ""
+}
+
+test "only a storekeeper can change a kind's food, prices or reserve" {
+  part = each(0..4)
+  broken = broken_rule("ann", :household, current => {
+    _ = current.kinds.update("rice", kind => match part {
+      0 => kind.shelf.minimum = 0
+      1 => kind.shelf.sale_days = 700
+      2 => kind.product.sale_price = 0
+      else => kind.shelf.lots[0].label = "Mine"
+    })
+  })
+
+  expect broken.contains("only a storekeeper")
+}
+
+test "the stock only changes by as much as the stock book says" {
+  expect by_keeper(it => set_stock(edit it, 11)).contains("adds up")
+  expect by_keeper(it => it.kinds.remove("rice")).contains("adds up")
+  expect by_keeper(it => {
+    set_stock(edit it, 11)
+    it.book.insert("2", line(-1))
+  }) == ""
+}
+
+test "the stock book is never rewritten, and nobody writes in another's name" {
+  expect by_keeper(it => {
+    set_stock(edit it, 11)
+    it.book.put("1", line(11))
+  }).contains("never rewritten")
+
+  expect broken_rule("other", :storekeeper, it => it.book.insert("2", line(0)))
+    .contains("who wrote")
+}
