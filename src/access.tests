@@ -2,8 +2,11 @@ import server/access_test { Customer }
 import server/scenarios { anonymous }
 import server/two_worlds
 import ./account { joined, signed_in }
+import ./helpers { ordering, rice, stock }
+import ./food { Product }
 import ./main { play }
 import ./people { invited }
+import ./orders
 
 // This fails if a user can see or change what's another's, or use what's only for staff. It finds
 // each export by itself. Whatever the app is meant to share is listed here.
@@ -47,6 +50,10 @@ fn set_up_users(name: Str) -> Customer {
   expect signed_out.post("/_calls/sign_out", "").status() == 204
   ((clerk, _), (leaver, leaver_id)) =
     (invited("clerk-{name}", :storekeeper), invited("left-{name}", :storekeeper))
+  product = Product { ..rice, name: "Rice for {name}" }
+  kind_id = stock(admin, product, 2, [(6, 30)])
+  slip = user.send(ordering(kind_id, 4, product: product))
+  user.send(Server.orders.reduce(calls.Seen.of(slip), 3))
   Customer {
     people: [user],
     staff: [copy admin, copy clerk],  // They may see every user's data.

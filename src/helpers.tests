@@ -1,9 +1,13 @@
 // What the scenes share. A scene starts on 2027-03-01, at six in the evening in Japan.
+import calls { ExportCall, Seen }
 import server/scenarios { TestClient }
 import ./food { Count, Product, Quantity }
 import ./kinds { Settings }
 import ./lots { LotDetails }
+import ./orders { Listing }
+import ./people { invited }
 import ./shelf { day }
+import ./slips { Slip, Status }
 
 pub const rice = Product {
   name: "Alpha rice",
@@ -32,4 +36,25 @@ pub fn deliver(keeper: TestClient, kind_id: Str, quantity: Quantity, days_left: 
     best_before: day(days_left),
     quantity,
   }))
+}
+
+pub fn household(name: Str) -> TestClient { invited(name).0 }
+
+pub fn ordering(kind_id: Str, quantity: Quantity, product: Product = rice) -> ExportCall<Slip> {
+  Server.orders.place(Seen.of(Listing { kind_id, product }), quantity)
+}
+
+pub fn order_rice(home: TestClient, kind_id: Str, quantity: Quantity) -> Slip {
+  home.send(ordering(kind_id, quantity))
+}
+
+// Returns an earlier slip as it is now.
+pub fn slip_of(home: TestClient, earlier: Slip) -> Slip {
+  slips = home.send(Server.orders.mine()).map(it => it.slip)
+  slips.first_where(it => it.number == earlier.number) else panic("it isn't theirs")
+}
+
+// Newest first.
+pub fn statuses(home: TestClient) -> List<Status> {
+  home.send(Server.orders.mine()).map(it => it.slip.status)
 }

@@ -67,8 +67,11 @@ fn Shelf.orders_within(self, amount: Int) -> Size {
   @queue.size
 }
 
-// How much is set aside for released orders.
-pub fn Shelf.released(self, today: Date) -> Int { @ordered_by_first(@orders_within(@spare(today))) }
+// How many orders are released. They're the first ones in the queue.
+pub fn Shelf.released_count(self, today: Date) -> Size { @orders_within(@spare(today)) }
+
+// How much is set aside for them.
+pub fn Shelf.released(self, today: Date) -> Int { @ordered_by_first(@released_count(today)) }
 
 // How much is ordered that there's aging food for, whether or not it's released.
 pub fn Shelf.fillable(self, today: Date) -> Int { @ordered_by_first(@orders_within(@aging(today))) }

@@ -1,10 +1,13 @@
 // What the server saves, and the rules that it follows. Rows are held in memory, and each change is
 // synced to a log on disk before the reply is sent.
 import server/members
+import server/private_rows { Private }
 import server/saved_state
 import server/store
 import ./book { Line }
 import ./food { Product }
+import ./order { Order }
+import ./order_rules
 import ./roles { Role }
 import ./shelf { Shelf }
 
@@ -14,14 +17,27 @@ pub type UserName = Text
 
 pub data Kind { product: Product, shelf: Shelf }
 
+pub data OrderIndexes { owner: store.Index<Text> }
+
+pub OrderIndexes is store.Indexes<Int, Private<Order>> {
+  fn add_keys(edit self, _number: Int, order: Private<Order>) { @owner.add(order.owner) }
+}
+
 pub type State {
   // By user id. Show these to others, and not email addresses.
   pub names: store.Table<Text, UserName> = store.Table(),
   pub kinds: store.Table<Text, Kind> = store.Table(),  // by id
   pub book: store.Table<Text, Line> = store.Table(),   // oldest first
+
+  // By number, counting from 1.
+  pub orders: store.Table<Int, Private<Order>, store.InMemory, OrderIndexes> = store.Table(),
 }
 
 pub State is store.Tables
+
+pub fn State.kind_of(self, open_order: Order) -> Kind {
+  @kinds.get(open_order.kind_id) else panic("a kind that has open orders isn't removed")
+}
 
 pub const database = saved_state.Database<State>.new()
 
@@ -44,7 +60,7 @@ pub State is saved_state.Stored {
   // This runs after every change, whichever mutation, job or sign-up made it. If a rule is broken,
   // nothing is saved. state.tests breaks each one on purpose.
   fn rules(before: State, after: State, edit tx: saved_state.Tx) {
-    State { names, kinds, book } = after
+    State { names, kinds, book, orders } = after
     is_storekeeper = tx.role >= Role.storekeeper.rank()
 
     only_own_name = names.all_changes(before.names, (member_id, _, _) => member_id == tx.user_id)
@@ -72,6 +88,20 @@ pub State is saved_state.Stored {
     kept_signatures =
       tx.keeps_rule("a line of the stock book names the storekeeper who wrote it", is_signed)
     proved require kept_signatures
+
+    is_let_in = tx.role >= Role.household.rank()
+    only_own_orders =
+      orders.all_changes(before.orders, (_, _, row) => is_let_in and row?.owner == tx.user_id)
+    tx.guard_rule(
+      "only its household or a storekeeper can place or change an order",
+      only_own_orders or is_storekeeper,
+    )
+
+    kept_terms = tx.keeps_rule(
+      "an order keeps its price, never grows, and is closed only once",
+      order_rules.orders_keep_their_terms(before, after),
+    )
+    proved require kept_terms
   }
 
   // These also run on all the saved rows, when a new release starts.
@@ -85,6 +115,10 @@ pub State is saved_state.Stored {
       total: kind => kind.shelf.total(),
     )
     checks.guard_rule("the stock book adds up to the stock", book_adds_up)
+    checks.guard_rule(
+      "the queues have just the open orders",
+      order_rules.queues_match_orders(before, after),
+    )
   }
 }
 

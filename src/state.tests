@@ -1,14 +1,39 @@
 // These tests break each rule on purpose. The mutations never do, so nothing else would notice if
 // one were weakened.
 import ./helpers { rice }
-import ./shelf { shelf_with, today }
+import ./shelf { Ticket, shelf_with, today }
 
-// There are 12 bags of rice that are nearing their date, and the reserve is 10.
+// There are 12 bags of rice that are nearing their date, and the reserve is 10. Ann's order for two
+// is released, and Bo's for one waits.
 fn sample_state() -> State {
   var sample = State {}
   sample.kinds.insert("rice", Kind { product: rice, shelf: shelf_with(10, [(12, 30)]) })
   sample.book.insert("1", line(12))
+  place(edit sample, "ann", 2)
+  place(edit sample, "bo", 1)
   sample
+}
+
+fn rice_order(quantity: Int) -> Order {
+  Order { kind_id: "rice", product: rice, quantity, placed_at: Moment.epoch() }
+}
+
+fn place(edit current: State, owner: Str, quantity: Int) {
+  number = current.orders.size() + 1
+  current.orders.insert(number, Private(owner, rice_order(quantity)))
+  _ = current.kinds.update("rice", kind => kind.shelf.join_queue(Ticket { number, quantity }))
+}
+
+// Replaces Ann's order, and keeps her ticket in step with it.
+fn replace_anns(edit current: State, owner: Str, order: Order) {
+  current.orders.put(1, Private(owner, order))
+  _ = current.kinds.update("rice", kind => {
+    if order.outcome is :open {
+      kind.shelf.queue[0].quantity = order.quantity
+    } else {
+      kind.shelf.leave_queue(0)
+    }
+  })
 }
 
 fn line(change: Int) -> Line {
@@ -64,7 +89,7 @@ test "only a storekeeper can change a kind's food, prices or reserve" {
 
 test "the stock only changes by as much as the stock book says" {
   expect by_keeper(it => set_stock(edit it, 11)).contains("adds up")
-  expect by_keeper(it => it.kinds.remove("rice")).contains("adds up")
+  expect by_keeper(it => it.book.insert("2", line(-1))).contains("adds up")
   expect by_keeper(it => {
     set_stock(edit it, 11)
     it.book.insert("2", line(-1))
@@ -79,4 +104,45 @@ test "the stock book is never rewritten, and nobody writes in another's name" {
 
   expect broken_rule("other", :storekeeper, it => it.book.insert("2", line(0)))
     .contains("who wrote")
+}
+
+test "only its household or a storekeeper can place or change an order" {
+  expect broken_rule("cy", :household, it => place(edit it, "cy", 1)) == ""
+  expect broken_rule("cy", :newcomer, it => place(edit it, "cy", 1)).contains("its household")
+  expect broken_rule("cy", :household, it => place(edit it, "bo", 1)).contains("its household")
+  expect broken_rule("bo", :household, it => replace_anns(edit it, "ann", rice_order(1)))
+    .contains("its household")
+  expect by_keeper(it => replace_anns(edit it, "ann", rice_order(1))) == ""
+}
+
+test "an order keeps its household and its price, and never grows" {
+  dearer = Order { ..rice_order(2), product: Product { ..rice, sale_price: 300 } }
+  expect by_keeper(it => replace_anns(edit it, "ann", each(dearer, rice_order(3))))
+    .contains("keeps its price")
+  expect by_keeper(it => replace_anns(edit it, "bo", rice_order(2))).contains("keeps its price")
+}
+
+test "a closed order isn't opened again" {
+  var before = sample_state()
+  replace_anns(edit before, "ann", Order {
+    ..rice_order(2),
+    outcome: :canceled(Moment.epoch(), false),
+  })
+
+  expect order_rules.orders_keep_their_terms(sample_state(), before)
+  expect not order_rules.orders_keep_their_terms(before, sample_state())
+}
+
+test "nobody is dropped from a queue, or given another's place in it" {
+  dropped = by_keeper(it => {
+    _ = it.kinds.update("rice", kind => kind.shelf.leave_queue(0))
+  })
+
+  swapped = by_keeper(it => {
+    _ = it.kinds.update("rice", kind => {
+      kind.shelf.queue = [Ticket { number: 1, quantity: 1 }, Ticket { number: 2, quantity: 2 }]
+    })
+  })
+
+  expect dropped.contains("open orders") and swapped.contains("open orders")
 }

@@ -1,0 +1,19 @@
+// An order as it's saved. While it's open, it also has a ticket in its shelf's queue.
+import ./food { Lot, Product, Quantity }
+import ./state { UserName }
+
+pub type Outcome =
+  | open
+  | handed_over(at: Moment, picks: List<Lot>)
+  | canceled(at: Moment, is_by_storekeeper: Bool)
+
+// `product` is a copy, so the price stays what the household saw. `neighbor` names someone who has
+// no account, and whose order a storekeeper wrote down.
+pub data Order {
+  kind_id: Text,
+  product: Product,
+  quantity: Quantity,
+  placed_at: Moment,
+  neighbor: UserName? = none,
+  outcome: Outcome = :open,
+}

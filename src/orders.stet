@@ -1,0 +1,110 @@
+// Placing an order, making it smaller and canceling it.
+import calls { Seen }
+import server/backend { Now, Tx, User }
+import server/private_rows { Private }
+import ./access { Viewer }
+import ./food { Product, Quantity }
+import ./japan
+import ./order { Order }
+import ./shelf { Ticket }
+import ./slips { ListedOrder, Slip }
+import ./state { Kind, State, UserName }
+
+// What a household saw when it ordered. If the price has changed since, it's asked again.
+pub data Listing { key kind_id: Text, product: Product }
+
+// Newest first.
+export query mine(user: User, now: Now, db: State) -> List<ListedOrder> {
+  viewer = access.viewer(user)
+  access.own_orders(db, viewer).reversed().map(it => slips.listed(db, viewer, it, japan.today(now)))
+}
+
+export mutation place(
+  user: User,
+  edit db: State,
+  edit tx: Tx,
+  seen: Seen<Listing>,
+  quantity: Quantity,
+) -> Slip {
+  place_for(edit db, tx, access.viewer(user), tx.user_id, none, seen, quantity)
+}
+
+pub fn place_for(
+  edit db: State,
+  tx: Tx,
+  viewer: Viewer,
+  owner: Str,
+  neighbor: UserName?,
+  seen: Seen<Listing>,
+  quantity: Quantity,
+) -> Slip {
+  (kind_id, today) = (seen.value.kind_id, japan.today(tx.now))
+  var kind = access.kind_to_order(db, viewer, kind_id)
+  seen.check_unchanged(Listing { kind_id, product: kind.product })
+  check_there_is_enough(kind.shelf.orderable(today), quantity)
+
+  number = db.orders.size() + 1
+  order = Order { kind_id, product: kind.product, quantity, placed_at: tx.now, neighbor }
+  kind.shelf.join_queue(Ticket { number, quantity })
+  db.kinds.put(kind_id, kind)
+  db.orders.insert(number, Private(owner, order))
+  slips.listed(db, viewer, number, today).slip
+}
+
+fn check_there_is_enough(orderable: Int, quantity: Quantity) {
+  claim succeeds == (quantity <= orderable)
+
+  if orderable <= 0 { fail calls.invalid("There's none of that left to order.") }
+  if quantity > orderable {
+    fail calls.invalid("There are only \{count} left to order.", field: "quantity")
+      .with_value("count", "{orderable}")
+  }
+}
+
+// The order keeps its place. It can't grow, since that would jump the queue.
+export mutation reduce(
+  user: User,
+  edit db: State,
+  edit tx: Tx,
+  seen: Seen<Slip>,
+  quantity: Quantity,
+) {
+  var open = OpenOrder(db, tx, access.viewer(user), seen.value.number)
+  seen.check_unchanged(open.slip)
+  if quantity >= open.order.quantity {
+    fail calls.invalid(
+      "Enter fewer than were ordered. For more, place another order.",
+      field: "quantity",
+    )
+  }
+
+  open.kind.shelf.queue[open.place].quantity = quantity
+  db.kinds.put(open.order.kind_id, open.kind)
+  db.orders.put(seen.value.number, Private(open.owner, Order { ..open.order, quantity }))
+}
+
+export mutation cancel(user: User, edit db: State, edit tx: Tx, seen: Seen<Slip>) {
+  var open = OpenOrder(db, tx, access.viewer(user), seen.value.number)
+  seen.check_unchanged(open.slip)
+  open.kind.shelf.leave_queue(open.place)
+  open.order.outcome = :canceled(at: tx.now, is_by_storekeeper: open.owner != tx.user_id)
+  db.kinds.put(open.order.kind_id, open.kind)
+  db.orders.put(seen.value.number, Private(open.owner, open.order))
+}
+
+// Copies of an open order and its kind, for a mutation to change and save.
+pub data OpenOrder { owner: Text, order: Order, kind: Kind, place: Size, slip: Slip }
+
+pub fn OpenOrder.new(db: State, tx: Tx, viewer: Viewer, number: Int) -> OpenOrder {
+  (owner, order) = access.order(db, viewer, number)
+  match order.outcome {
+    :open => {}
+    :handed_over(_, _) => fail calls.invalid("That order has already been handed over.")
+    :canceled(_, _) => fail calls.invalid("That order has been canceled.")
+  }
+
+  kind = db.kind_of(order)
+  place = kind.shelf.place_of(number) else panic("an open order is in its queue")
+  slip = slips.listed(db, viewer, number, japan.today(tx.now)).slip
+  OpenOrder { owner, order, kind, place, slip }
+}

@@ -1,0 +1,90 @@
+import tasks
+import server/scenarios { anonymous, wait }
+import ./account { joined, signed_in }
+import ./helpers { deliver, household, order_rice, ordering, rice, slip_of, statuses, stock }
+import ./main { play }
+
+with scenarios
+
+test "what the reserve can't spare waits, and is released oldest first as replacements come" {
+  play(() => {
+    (keeper, ann, bo) = (signed_in("admin"), household("ann"), household("bo"))
+    kind_id = stock(keeper, rice, 100, [(30, 20), (80, 400)])
+    expect order_rice(ann, kind_id, 6).status is :released
+    expect order_rice(bo, kind_id, 5).status is :needs_replacements
+    expect order_rice(ann, kind_id, 2).status is :needs_replacements
+    expect ann.send(Server.orders.mine()).map(it => it.turn) == [2, 0]
+
+    deliver(keeper, kind_id, 2, 900)
+    expect statuses(bo) == [:released] and statuses(ann) == [:needs_replacements, :released]
+    deliver(keeper, kind_id, 1, 900)
+    expect statuses(ann) == [:released, :released]
+  })
+}
+
+test "no more can be ordered than is nearing its date" {
+  play(() => {
+    (keeper, ann) = (signed_in("admin"), household("ann"))
+    kind_id = stock(keeper, rice, 10, [(9, 0), (5, 90), (500, 92)])
+    wait(6h)
+    expect order_rice(ann, kind_id, 6) fails e and e.message == "There are only 5 left to order."
+    _ = order_rice(ann, kind_id, 5)
+    expect order_rice(ann, kind_id, 1) fails e
+      and e.message == "There's none of that left to order."
+  })
+}
+
+test "five households order at once, and get just what there is" {
+  play(() => {
+    simulate(only: [], () => {
+      kind_id = stock(signed_in("admin"), rice, 10, [(8, 30), (7, 400)])
+      homes = ["ann", "bo", "cy", "di", "ed"].map(name => household(name))
+      replies = tasks.map_index(homes.size, i => homes[i].post_call(ordering(kind_id, 2)))
+      expect replies.count(reply => reply.status() == 200) == 4
+      expect homes.count(home => statuses(home) == [:released]) == 2
+    })
+  })
+}
+
+test "canceling or reducing an order releases the next, and an order can't grow" {
+  play(() => {
+    (ann, bo) = (household("ann"), household("bo"))
+    kind_id = stock(signed_in("admin"), rice, 10, [(15, 30)])
+    (first, second) = (order_rice(ann, kind_id, 7), order_rice(bo, kind_id, 2))
+    expect ann.send(Server.orders.reduce(Seen.of(first), each(7, 8))) fails e and e.kind is :invalid
+    ann.send(Server.orders.reduce(Seen.of(first), 4))
+    expect statuses(ann) == [:released] and statuses(bo) == [:needs_replacements]
+
+    expect ann.send(Server.orders.cancel(Seen.of(first))) fails e and e.code == "changed_elsewhere"
+    ann.send(Server.orders.cancel(Seen.of(slip_of(ann, first))))
+    expect statuses(ann) == [:canceled] and slip_of(bo, second).status is :released
+    expect ann.send(Server.orders.cancel(Seen.of(slip_of(ann, first)))) fails e
+      and e.message == "That order has been canceled."
+  })
+}
+
+test "only its household or a storekeeper can touch an order, and a stranger can't order" {
+  play(() => {
+    (keeper, ann, bo) = (signed_in("admin"), household("ann"), household("bo"))
+    kind_id = stock(keeper, rice, 0, [(15, 30)])
+    seen = Seen.of(order_rice(ann, kind_id, 3))
+    expect bo.send(Server.orders.cancel(seen)) fails e and e.kind is :not_found
+    expect bo.send(Server.orders.reduce(seen, 1)) fails e and e.kind is :not_found
+    expect order_rice(joined("mal"), kind_id, 1) fails e and e.kind is :forbidden
+    expect order_rice(anonymous(), kind_id, 1) fails e and e.kind is :signed_out
+
+    keeper.send(Server.orders.cancel(seen))
+    expect ann.send(Server.orders.mine())[0].is_canceled_by_storekeeper
+  })
+}
+
+test "an order is placed once, even if the server crashes or its disk fails" {
+  play(() => {
+    ann = household("ann")
+    kind_id = stock(signed_in("admin"), rice, 0, [(15, 30)])
+    same_call = ann.with_header("idempotency-key", "k1")
+    _ = simulate(() => same_call.post_call(ordering(kind_id, 3)))
+    expect order_rice(same_call, kind_id, 3).number == 1
+    expect statuses(ann) == [:released]
+  })
+}
