@@ -27,6 +27,8 @@ pub fn viewer(user: User) -> Viewer {
   Viewer { id: user.id, is_storekeeper: is_storekeeper(user) }
 }
 
+pub fn storekeeper(staff: Staff) -> Viewer { Viewer { id: staff.id, is_storekeeper: true } }
+
 // ## Kinds
 
 pub fn kind_to_keep(db: State, _: Staff, id: Str) -> Kind { kind(db, id) }

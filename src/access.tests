@@ -50,6 +50,7 @@ fn set_up_users(name: Str) -> Customer {
   expect signed_out.post("/_calls/sign_out", "").status() == 204
   ((clerk, _), (leaver, leaver_id)) =
     (invited("clerk-{name}", :storekeeper), invited("left-{name}", :storekeeper))
+  newcomer = joined("new-{name}")
   product = Product { ..rice, name: "Rice for {name}" }
   kind_id = stock(admin, product, 2, [(6, 30)])
   slip = user.send(ordering(kind_id, 4, product: product))
@@ -57,9 +58,9 @@ fn set_up_users(name: Str) -> Customer {
   Customer {
     people: [user],
     staff: [copy admin, copy clerk],  // They may see every user's data.
-    staff_only: ["/_calls/people/*", "/_calls/kinds/*", "/_calls/lots/*"],
+    staff_only: ["/_calls/people/*", "/_calls/counter/*", "/_calls/kinds/*", "/_calls/lots/*"],
     refused: [
-      (joined("new-{name}"), closed_to_newcomers),
+      (newcomer, closed_to_newcomers),
       (signed_out, "/_calls/account/me"),
       (clerk, only_for_admins),
     ],

@@ -21,7 +21,7 @@ pub data Line {
   order_number: Int?,
   unexpired: Int,
   minimum: Count,
-}
+} where cause is not :handed_over or unexpired >= minimum
 
 // Saves a kind, with a line that says why its stock has gone up or down by `change`.
 pub fn save(

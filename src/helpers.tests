@@ -1,7 +1,7 @@
 // What the scenes share. A scene starts on 2027-03-01, at six in the evening in Japan.
 import calls { ExportCall, Seen }
 import server/scenarios { TestClient }
-import ./food { Count, Product, Quantity }
+import ./food { Count, Lot, Product, Quantity }
 import ./kinds { Settings }
 import ./lots { LotDetails }
 import ./orders { Listing }
@@ -36,6 +36,10 @@ pub fn deliver(keeper: TestClient, kind_id: Str, quantity: Quantity, days_left: 
     best_before: day(days_left),
     quantity,
   }))
+}
+
+pub fn lots_of(keeper: TestClient, kind_id: Str) -> List<Lot> {
+  keeper.send(Server.kinds.one(kind_id)).lots.map(it => it.lot)
 }
 
 pub fn household(name: Str) -> TestClient { invited(name).0 }

@@ -1,15 +1,11 @@
-import server/scenarios { TestClient, kill, start, wait }
+import server/scenarios { kill, start, wait }
 import ./account { signed_in }
-import ./helpers { deliver, rice, stock }
+import ./helpers { deliver, lots_of, rice, stock }
 import ./kinds
 import ./main { play }
 import ./shelf { day }
 
 with scenarios
-
-fn lots_of(keeper: TestClient, kind_id: Str) -> List<Lot> {
-  keeper.send(Server.kinds.one(kind_id)).lots.map(it => it.lot)
-}
 
 test "a lot can be entered on its best-before date, but not after midnight in Japan" {
   play(() => {

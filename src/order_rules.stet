@@ -1,6 +1,8 @@
 // The rules about orders that `State.rules` and `State.invariants` hold every change to.
+import time { Date }
 import server/private_rows { Private }
 import ./order { Order }
+import ./shelf { Shelf }
 import ./state { State }
 
 // The rules judge every household's orders. They answer only yes or no.
@@ -19,6 +21,36 @@ pub fn orders_keep_their_terms(before: State, after: State) -> Bool {
       and order.quantity <= was.quantity
       and order == Order { ..was, quantity: order.quantity, outcome: order.outcome }
   })
+}
+
+pub fn handovers_keep_the_reserve(before: State, after: State, today: Date) -> Bool {
+  after.orders.all_changes(before.orders, (_, _, row) => {
+    kind_id = kind_if_handed_over(row) else return true
+    after.kinds.get(kind_id) is some(kind) and kind.shelf.unexpired(today) >= kind.shelf.minimum
+  })
+}
+
+pub fn handovers_were_released(before: State, after: State, today: Date) -> Bool {
+  after.orders.all_changes(before.orders, (number, _, row) => {
+    kind_id = kind_if_handed_over(row) else return true
+    (was, kind) =
+      (before.kinds.get(kind_id) else return false, after.kinds.get(kind_id) else return false)
+    place = was.shelf.place_of(number) else return false
+    was.shelf.is_released(place, today)
+      and has_lost_aging_food(was.shelf, kind.shelf, was.shelf.queue[place].quantity, today)
+  })
+}
+
+fn kind_if_handed_over(row: Private<Order>?) -> Text? {
+  order = inside(try row)
+  if order.outcome is :handed_over(_, _) { order.kind_id } else { none }
+}
+
+// Whether just that much has gone, and all of it was nearing its date.
+fn has_lost_aging_food(was: Shelf, shelf: Shelf, quantity: Int, today: Date) -> Bool {
+  shelf.minimum == was.minimum
+    and shelf.total() == was.total() - quantity
+    and shelf.aging(today) == was.aging(today) - quantity
 }
 
 // Each ticket is for an open order, and the totals leave no open order without one.

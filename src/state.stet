@@ -6,6 +6,7 @@ import server/saved_state
 import server/store
 import ./book { Line }
 import ./food { Product }
+import ./japan
 import ./order { Order }
 import ./order_rules
 import ./roles { Role }
@@ -102,6 +103,19 @@ pub State is saved_state.Stored {
       order_rules.orders_keep_their_terms(before, after),
     )
     proved require kept_terms
+
+    today = japan.today(tx.now)
+    kept_reserve = tx.keeps_rule(
+      "no handover takes unexpired stock below the reserve",
+      order_rules.handovers_keep_the_reserve(before, after, today),
+    )
+    proved require kept_reserve
+
+    kept_releases = tx.keeps_rule(
+      "only a released order is handed over, and it takes just its aging food",
+      order_rules.handovers_were_released(before, after, today),
+    )
+    proved require kept_releases
   }
 
   // These also run on all the saved rows, when a new release starts.

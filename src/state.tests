@@ -1,7 +1,7 @@
 // These tests break each rule on purpose. The mutations never do, so nothing else would notice if
 // one were weakened.
 import ./helpers { rice }
-import ./shelf { Ticket, shelf_with, today }
+import ./shelf { Ticket, day, shelf_with, today }
 
 // There are 12 bags of rice that are nearing their date, and the reserve is 10. Ann's order for two
 // is released, and Bo's for one waits.
@@ -145,4 +145,28 @@ test "nobody is dropped from a queue, or given another's place in it" {
   })
 
   expect dropped.contains("open orders") and swapped.contains("open orders")
+}
+
+// Marks an order as handed over and takes `taken` bags, without any of the counter's checks.
+fn force_handover(edit current: State, number: Int, taken: Int) {
+  (owner, quantity) = if number == 1 { ("ann", 2) } else { ("bo", 1) }
+  handed_over = Order { ..rice_order(quantity), outcome: :handed_over(Moment.epoch(), []) }
+  current.orders.put(number, Private(owner, handed_over))
+  _ = current.kinds.update("rice", kind => kind.shelf.leave_queue(number - 1))
+  set_stock(edit current, 12 - taken)
+  current.book.insert("2", line(-taken))
+}
+
+test "no handover takes unexpired stock below the reserve" {
+  expect by_keeper(it => force_handover(edit it, 1, 2)) == ""
+  expect by_keeper(it => force_handover(edit it, 1, 3)).contains("below the reserve")
+
+  var after = sample_state()
+  force_handover(edit after, 1, 2)
+  expect not order_rules.handovers_keep_the_reserve(sample_state(), after, day(31))
+}
+
+test "a waiting order isn't handed over, and a released one takes all of its food" {
+  expect by_keeper(it => force_handover(edit it, 2, 1)).contains("only a released order")
+  expect by_keeper(it => force_handover(edit it, 1, 1)).contains("only a released order")
 }

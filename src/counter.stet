@@ -1,0 +1,88 @@
+// The storekeeper's side of the orders: who is due, handing over, and the day's takings.
+import calls { Seen }
+import time { Date }
+import server/backend { Now, Staff, Tx }
+import server/private_rows { Private }
+import ./access { Viewer }
+import ./book
+import ./food { Quantity }
+import ./japan
+import ./order { Order }
+import ./orders
+import ./orders { Listing, OpenOrder }
+import ./slips { ListedOrder, Slip }
+import ./state { State, UserName }
+
+pub data Takings { orders: Int = 0, yen: Int = 0 }
+
+// Both lists are oldest first.
+pub data Counter { released: List<ListedOrder>, waiting: List<ListedOrder>, today: Takings }
+
+export query open_orders(staff: Staff, now: Now, db: State) -> Counter {
+  (viewer, today) = (access.storekeeper(staff), japan.today(now))
+  tickets = db.kinds.all().values().flat_map(kind => kind.shelf.queue)
+  open = tickets.map(it => it.number).sorted().map(it => slips.listed(db, viewer, it, today))
+  Counter {
+    released: open.filter(order => order.slip.status is :released),
+    waiting: open.filter(order => order.slip.status is not :released),
+    today: takings(db, viewer, today),
+  }
+}
+
+fn takings(db: State, viewer: Viewer, today: Date) -> Takings {
+  var sum = Takings {}
+  for row in db.book.all().reversed() {
+    line = row.value()
+    if japan.today(line.at) < today { break }
+    number = line.order_number else continue
+    sum.orders += 1
+    sum.yen += slips.listed(db, viewer, number, today).slip.total
+  }
+
+  sum
+}
+
+// Changes are saved one at a time, so of two handovers, the second sees what the first has left.
+export mutation hand_over(staff: Staff, edit db: State, edit tx: Tx, seen: Seen<Slip>) {
+  (number, today) = (seen.value.number, japan.today(tx.now))
+  OpenOrder { owner, order, kind, place, slip } =
+    OpenOrder(db, tx, access.storekeeper(staff), number)
+  if not kind.shelf.is_released(place, today) {
+    fail calls.invalid(
+      "That order has to wait. There isn't enough aging food above the reserve for it."
+    )
+  }
+
+  seen.check_unchanged(slip)
+  var after = kind
+  after.shelf.hand_over(place, today)
+  db.orders.put(number, Private(owner, Order {
+    ..order,
+    outcome: :handed_over(tx.now, slip.picks),
+  }))
+
+  book.save(
+    edit db,
+    edit tx,
+    order.kind_id,
+    after,
+    :handed_over,
+    change: -order.quantity,
+    order_number: number,
+  )
+}
+
+// No account has this id, so only storekeepers can see such an order.
+const no_account = "no account"
+
+// For a neighbor who orders on paper or at the door. They join the same queue as everyone else.
+export mutation write_down(
+  staff: Staff,
+  edit db: State,
+  edit tx: Tx,
+  seen: Seen<Listing>,
+  neighbor: UserName,
+  quantity: Quantity,
+) -> Slip {
+  orders.place_for(edit db, tx, access.storekeeper(staff), no_account, neighbor, seen, quantity)
+}
