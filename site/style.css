@@ -1,8 +1,20 @@
 @import "stet/look";
 
-/* The build works out the page's colors from this one. `stet doc PAGE-PARTS.look` has the other settings, and the classes. */
-@palette { color: #0f766e }
+/* Indigo on warm paper. The text is a little large, since many of the neighbors are elderly. */
+@palette { color: #2b4a80; gray: warm }
 
+:root {
+  --font-size: 16px;
+  --radius: .625rem;
+  --paper: light-dark(#faf7f1, #171614);
+  --leaf: light-dark(#2f7a4d, #6cc48f);
+  --persimmon: light-dark(#d9731a, #f0a15c);
+}
+
+body, .shell { background: var(--paper) }
+hgroup > p { max-width: 46rem }
+
+/* Signing in */
 .sign-in { width: 100%; max-width: 24rem; margin-inline: auto }
 .signed-out { visibility: hidden }
 .sign-in-again { width: 26rem; border: 0; background: none; box-shadow: none }
@@ -15,3 +27,35 @@ fieldset[name=code] { display: contents }
 .pairs { display: grid; grid-template-columns: 1fr 1fr; gap: 1rem; align-items: start }
 .hint { display: block; margin-top: .25rem; color: var(--muted-foreground) }
 .narrow-form { max-width: 30rem }
+
+/* A page that has only a message */
+.notice-page { display: grid; gap: 1rem; justify-items: center; max-width: 30rem; margin: 15vh auto 0; padding: 1rem; text-align: center }
+.notice-page > svg { width: 3rem; height: 3rem; color: var(--persimmon) }
+
+/* Kinds of food */
+.cards { display: grid; grid-template-columns: repeat(auto-fill, minmax(min(100%, 19rem), 1fr)); gap: 1rem; padding: 0; list-style: none }
+.food-heading { display: flex; gap: .875rem; align-items: center }
+.food-heading > div { flex: 1; min-width: 0; overflow-wrap: anywhere }
+.food-icon { display: grid; flex: none; place-items: center; width: 3rem; height: 3rem; border-radius: 50%; color: var(--tint); background: color-mix(in srgb, var(--tint) 14%, transparent) }
+.food-icon > svg { width: 1.5rem; height: 1.5rem }
+.food-rice { --tint: light-dark(#9a6b08, #e3b94f) }
+.food-water { --tint: light-dark(#1670a8, #6dbbec) }
+.food-canned { --tint: light-dark(#b5432e, #f0917f) }
+.food-other { --tint: light-dark(#5d6b2f, #b4c578) }
+.lot-lines { display: grid; gap: .5rem; padding: 0; list-style: none }
+.lot-lines > li { display: flex; gap: 1rem; justify-content: space-between; overflow-wrap: anywhere }
+.lot-lines b { white-space: nowrap }
+.lot-lines small { display: block; color: var(--muted-foreground) }
+
+/* The sale */
+.price { color: var(--muted-foreground) }
+.price strong { font-size: 1.375rem; color: var(--foreground) }
+.availability { margin-top: auto }
+.availability dl { display: grid; grid-template-columns: 1fr 1fr; gap: .5rem }
+.availability dl > div { padding: .5rem .75rem; border-radius: var(--radius); background: var(--muted) }
+.availability .is-ready { background: color-mix(in srgb, var(--leaf) 14%, transparent) }
+.availability dt { font-size: .875rem; color: var(--muted-foreground) }
+.availability dd { margin: 0; font-size: 1.125rem; font-weight: 600 }
+.offer form { gap: .5rem }
+.offer output { min-height: 1.5em; font-size: .875rem }
+.order-controls { display: grid; grid-template-columns: 7rem 1fr; gap: .5rem; align-items: end }

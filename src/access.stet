@@ -21,7 +21,7 @@ pub fn viewer(user: User) -> Viewer {
   }
 
   if not is_let_in(user) {
-    fail calls.forbidden("The storekeeper hasn't let you in yet.")
+    fail calls.forbidden("The storekeeper hasn't let you in yet.").with_code("newcomer")
   }
 
   Viewer { id: user.id, is_storekeeper: is_storekeeper(user) }

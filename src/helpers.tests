@@ -17,6 +17,14 @@ pub const rice = Product {
   sale_price: 150,
 }
 
+pub const water = Product {
+  name: "Water, 2 L",
+  category: :water,
+  unit: :bottle,
+  usual_price: 180,
+  sale_price: 60,
+}
+
 // Adds a kind whose lots go on sale with 90 days left, and returns its id. Each lot is given as its
 // quantity and the days that it has left.
 pub fn stock(

@@ -39,6 +39,20 @@ pub fn Shelf.set_aside(self, index: Size, today: Date) -> Count {
   @part_within(index, @released(today), today)
 }
 
+// The aging food that nobody has ordered. It's all that households are offered.
+pub fn Shelf.unclaimed(self, today: Date) -> List<Lot> {
+  claim every lot in result { freshness(lot, today, @sale_days) is :aging }
+
+  ordered = @ordered()
+  var unclaimed = List<Lot>()
+  for index, lot in @lots {
+    left = aging_part(lot, today, @sale_days) - @part_within(index, ordered, today)
+    if left > 0 { unclaimed.push(Lot { ..lot, quantity: left }) }
+  }
+
+  unclaimed
+}
+
 // Each lot's share of a released order. Together they make up the order, all from aging food.
 fn Shelf.shares(self, place: Size, today: Date) -> List<Count> {
   require place < @queue.size and @is_released(place, today)

@@ -140,4 +140,5 @@ test "orders are released as they would be by hand" (
 
   expect released == release_by_hand(minimum, lots, orders)
   expect shelf.released(today) == released.sum(basket => basket.size)
+  expect shelf.unclaimed(today).sum(lot => Int(lot.quantity)) == shelf.orderable(today)
 }

@@ -1,25 +1,25 @@
 // The first screen, where households see what's on sale.
 import messages
-import ../../src/account
+import ../../src/sale
 import ./layout { Shell }
+import ./offer_card { OfferCard }
 
-table Say           | text: Literal? {
-  on_sale           | `On sale`
-  nothing_on_sale   | `Nothing is nearing its date at the moment. Please look again later.`
-  joined            | `You've joined`
-  wait_to_be_let_in | `The storekeeper will let you in once they know that you're in the association. You can order after that.`
+table Say         | text: Literal? {
+  on_sale         | `On sale`
+  how_it_works    | `Our emergency food is sold at a discount as it nears its date. Whatever the reserve can't spare yet waits until the storekeeper has bought replacements.`
+  nothing_on_sale | `Nothing is nearing its date at the moment. Please look again later.`
 }
 
 Say is translated
 
 view SaleScreen() at "/" in Shell {
-  live me = await Server.account.me()
+  live sale = await Server.sale.current()
 
-  if @me.is_let_in {
-    <h1>{say(:on_sale)}</h1>
-    <p class="empty">{say(:nothing_on_sale)}</p>
-  } else {
-    <h1>{say(:joined)}</h1>
-    <p>{say(:wait_to_be_let_in)}</p>
-  }
+  <hgroup><h1>{say(:on_sale)}</h1><p>{say(:how_it_works)}</p></hgroup>
+  if @sale.offers.is_empty() { <p class="empty">{say(:nothing_on_sale)}</p> }
+  <ul class="cards">
+    for offer in @sale.offers key offer.listing.kind_id {
+      <OfferCard offer={offer} today={@sale.today}/>
+    }
+  </ul>
 }

@@ -3,16 +3,18 @@ import locale
 import messages
 import ../../src/food { Category, Unit }
 
-table Say         | text: Literal? {
-  bags(n: Int)    | `{n, plural, one {# bag} other {# bags}}`
-  bottles(n: Int) | `{n, plural, one {# bottle} other {# bottles}}`
-  cans(n: Int)    | `{n, plural, one {# can} other {# cans}}`
-  packs(n: Int)   | `{n, plural, one {# pack} other {# packs}}`
-  boxes(n: Int)   | `{n, plural, one {# box} other {# boxes}}`
-  rice            | `Rice`
-  water           | `Water`
-  canned          | `Canned food`
-  other           | `Something else`
+table Say           | text: Literal? {
+  bags(n: Int)      | `{n, plural, one {# bag} other {# bags}}`
+  bottles(n: Int)   | `{n, plural, one {# bottle} other {# bottles}}`
+  cans(n: Int)      | `{n, plural, one {# can} other {# cans}}`
+  packs(n: Int)     | `{n, plural, one {# pack} other {# packs}}`
+  boxes(n: Int)     | `{n, plural, one {# box} other {# boxes}}`
+  rice              | `Rice`
+  water             | `Water`
+  canned            | `Canned food`
+  other             | `Something else`
+  days_left(n: Int) | `{n, plural, =0 {Last day} one {# day left} other {# days left}}`
+  past_its_date     | `Past its date`
 }
 
 Say is translated
@@ -38,3 +40,7 @@ pub fn category_name(category: Category) -> Text {
 }
 
 pub fn yen(price: Int) -> Text { locale.money(price, "JPY") }
+
+pub fn days_left(days: Int) -> Text {
+  if days < 0 { say(:past_its_date) } else { say(:days_left(days)) }
+}

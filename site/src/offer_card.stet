@@ -1,0 +1,146 @@
+// One kind of food that's on sale, with the form that orders it.
+import calls
+import locale
+import messages
+import time { Date }
+import widgets/toasts
+import ../../src/food { Product, Quantity }
+import ../../src/orders
+import ../../src/sale { Offer }
+import ./food_icon { FoodIcon }
+import ./layout { Field }
+import ./words
+import ./words { amount, yen }
+
+table Say                     | text: Literal? {
+  price_for(amount: Text)     | `for {amount}`
+  percent_off(percent: Int)   | `{percent}% off`
+  usually                     | `Usually`
+  best_before(date: Text)     | `Best before {date}`
+  ready_now                   | `Ready now`
+  after_restocking            | `After restocking`
+  reserve_stays(amount: Text) | `The reserve of {amount} is never sold.`
+  orders_waiting(n: Int)      | `{n, plural, one {# order is} other {# orders are}} waiting.`
+  all_ordered                 | `All of this has been ordered.`
+  how_many                    | `How many`
+  how_many_of(name: Text)     | `How many of {name}`
+  order                       | `Order`
+  join_queue                  | `Join the queue`
+  will_be_ready(total: Text)  | `{total}, to pay when you collect it.`
+  will_wait(total: Text)      | `{total}. It will wait until replacements come.`
+  is_ready(number: Int)       | `Order {number} is ready to collect.`
+  is_queued(number: Int)      | `Order {number} is in the queue.`
+}
+
+Say is translated
+
+pub view OfferCard(offer: Offer, today: Date) {
+  live product = offer.listing.product
+
+  <li class="card stack offer">
+    <div class="food-heading">
+      <FoodIcon category={@product.category}/>
+      <div><h2>{@product.name}</h2><Price product={@product}/></div>
+    </div>
+    if offer.orderable == 0 {
+      <p class="empty">{say(:all_ordered)}</p>
+    } else {
+      <ul class="lot-lines">
+        for lot in offer.lots {
+          <li>
+            <div>
+              {say(:best_before(locale.date(lot.best_before)))}
+              <small>
+                {words.days_left(
+                  time.days_between(today, lot.best_before)
+                )} if not lot.label.is_blank() { " · {lot.label}" }
+              </small>
+            </div>
+            <b>{amount(lot.quantity, @product.unit)}</b>
+          </li>
+        }
+      </ul>
+      <Availability offer={offer}/>
+      <OrderForm offer={offer}/>
+    }
+  </li>
+}
+
+view Price(product: Product) {
+  // Rounded down, so that the discount is never overstated.
+  live percent = 100 * (product.usual_price - product.sale_price) / product.usual_price
+
+  <p class="price">
+    <strong>{yen(product.sale_price)}</strong>
+    " {say(:price_for(amount(1, product.unit)))} "
+    <span class="sr-only">"{say(:usually)} "</span>
+    <del>{yen(product.usual_price)}</del>
+    " "
+    <span class="badge warning">{say(:percent_off(@percent))}</span>
+  </p>
+}
+
+view Availability(offer: Offer) {
+  live unit = offer.listing.product.unit
+
+  <div class="availability">
+    <dl>
+      <div class.is-ready={offer.ready_now > 0}>
+        <dt>{say(:ready_now)}</dt>
+        <dd>{amount(offer.ready_now, @unit)}</dd>
+      </div>
+      <div>
+        <dt>{say(:after_restocking)}</dt>
+        <dd>{amount(offer.orderable - offer.ready_now, @unit)}</dd>
+      </div>
+    </dl>
+    <small class="hint">
+      {say(:reserve_stays(amount(offer.minimum, @unit)))}
+      if offer.orders_waiting > 0 { " {say(:orders_waiting(offer.orders_waiting))}" }
+    </small>
+  </div>
+}
+
+view OrderForm(offer: Offer) {
+  var typed = "1"
+  live product = offer.listing.product
+  live decision = calls.deciding_on(offer.listing)
+  live quantity = Quantity.of(@typed.trim().to_int() else 0)
+  live will_wait = (@quantity else 1) > offer.ready_now
+  live verb = if @will_wait { say(:join_queue) } else { say(:order) }
+
+  <form
+    on.submit={
+      slip = await Server.orders.place(@decision.seen, form)
+      form.reset()
+      @typed = "1"
+
+      // Someone else may have ordered first, so this goes by the server's answer.
+      if slip.status is :released {
+        toasts.show(say(:is_ready(slip.number)), kind: :success)
+      } else {
+        toasts.show(say(:is_queued(slip.number)))
+      }
+    }
+  >
+    <div class="order-controls">
+      <Field
+        label={say(:how_many)}
+        aria-label={say(:how_many_of(@product.name))}
+        name="quantity"
+        type="number"
+        min="1"
+        value="1"
+        required
+        on.input={@typed = value}
+      />
+      <button class.primary={not @will_wait} aria-label="{@verb}: {@product.name}">{@verb}</button>
+    </div>
+    <output>
+      if @quantity is some(count) and count <= offer.orderable {
+        total = yen(count * @product.sale_price)
+        if @will_wait { {say(:will_wait(total))} } else { {say(:will_be_ready(total))} }
+      }
+    </output>
+  </form>
+}
