@@ -59,3 +59,7 @@ fieldset[name=code] { display: contents }
 .offer form { gap: .5rem }
 .offer output { min-height: 1.5em; font-size: .875rem }
 .order-controls { display: grid; grid-template-columns: 7rem 1fr; gap: .5rem; align-items: end }
+
+/* Orders */
+.order.is-ready { border-color: var(--leaf); box-shadow: inset 0 3px var(--leaf) }
+.order > footer { margin-top: auto; padding-top: .75rem; border-top: 1px solid var(--border); --gap: .25rem }

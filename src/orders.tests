@@ -1,6 +1,8 @@
 import tasks
-import server/scenarios { anonymous, wait }
+import test_tabs { css }
+import server/scenarios { anonymous, becomes_true, wait }
 import ./account { joined, signed_in }
+import ./counter
 import ./helpers { deliver, household, order_rice, ordering, rice, slip_of, statuses, stock }
 import ./main { play }
 
@@ -86,5 +88,50 @@ test "an order is placed once, even if the server crashes or its disk fails" {
     _ = simulate(() => same_call.post_call(ordering(kind_id, 3)))
     expect order_rice(same_call, kind_id, 3).number == 1
     expect statuses(ann) == [:released]
+  })
+}
+
+// ## Through the page
+
+test "a household sees what to collect and pay, and where its other orders stand" with test_tabs {
+  play(() => {
+    (keeper, ann) = (signed_in("admin"), household("ann"))
+    kind_id = stock(keeper, rice, 20, [(4, 10), (20, 60), (4, 400)])
+    keeper.send(Server.counter.hand_over(Seen.of(order_rice(ann, kind_id, 1))))
+    for quantity in [2, 4] { _ = order_rice(ann, kind_id, quantity) }
+    _ = order_rice(household("bo"), kind_id, 3)
+    _ = order_rice(ann, kind_id, 1)
+
+    tab = ann.open_tab("/orders")
+    expect tab.texts(css(".stats dd")) == ["2 orders", "¥900"]
+    expect tab.texts(css(".order .food-heading p"))
+      == ["4 bags · ¥600", "2 bags · ¥300", "1 bag · ¥150"]
+    expect tab.texts(css(".order .lot-lines b")) == ["1 bag", "3 bags", "2 bags"]
+    expect tab.is_visible("1 order is ahead of yours")
+    expect tab.texts(css(".list .badge")) == ["Handed over"]
+
+    deliver(keeper, kind_id, 2, 900)
+    expect becomes_true(15s, () => tab.is_visible("Yours is next"))
+  })
+}
+
+test "a household whose food has passed its date is told, and reduces or cancels" with test_tabs {
+  play(() => {
+    ann = household("ann")
+    _ = order_rice(ann, stock(signed_in("admin"), rice, 0, [(4, 0), (2, 60), (50, 400)]), 5)
+    wait(6h)
+    tab = ann.open_tab("/orders")
+    expect tab.is_visible("Not enough on sale") and tab.count(css(".stats")) == 0
+    tab.click("Reduce order 1")
+    tab.type("New quantity", "2")
+    tab.click("Save")
+    expect tab.texts(css(".stats dd")) == ["1 order", "¥300"]
+
+    tab.click("Cancel order 1")
+    tab.click("Keep it as it is")
+    expect statuses(ann) == [:released]
+    tab.click("Cancel order 1")
+    tab.click("Cancel the order")
+    expect tab.is_visible("You have no open orders.") and tab.is_visible("Order 1 · Mar 2, 2027")
   })
 }

@@ -14,6 +14,7 @@ table Say       | text: Literal? {
   storeroom     | `Storeroom`
   on_sale       | `On sale`
   people        | `People`
+  my_orders     | `My orders`
 }
 
 Say is translated
@@ -44,6 +45,7 @@ pub view Shell(children: view()) in Layout {
       <nav>
         if @me.is_let_in {
           <NavLink to="/" icon={icons.shopping_basket} label={say(:on_sale)}/>
+          <NavLink to="/orders" icon={icons.receipt_japanese_yen} label={say(:my_orders)}/>
         }
         if @me.is_storekeeper {
           <NavLink to="/storeroom" icon={icons.warehouse} label={say(:storeroom)}/>

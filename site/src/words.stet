@@ -44,3 +44,7 @@ pub fn yen(price: Int) -> Text { locale.money(price, "JPY") }
 pub fn days_left(days: Int) -> Text {
   if days < 0 { say(:past_its_date) } else { say(:days_left(days)) }
 }
+
+const japan = "Asia/Tokyo"
+
+pub fn day_of(at: Moment) -> Text { locale.moment_date(at, zone: japan) }

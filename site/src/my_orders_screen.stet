@@ -1,0 +1,100 @@
+// A household's own orders.
+import messages
+import ../../src/orders
+import ../../src/slips { ListedOrder }
+import ./food_icon { FoodIcon }
+import ./layout { Shell }
+import ./order_parts { OrderChanges, Picks, StatusBadge, order_title }
+import ./words
+import ./words { amount, yen }
+
+table Say             | text: Literal? {
+  my_orders           | `My orders`
+  no_orders           | `You have no open orders.`
+  see_the_sale        | `See what's on sale`
+  to_collect          | `Ready to collect`
+  to_pay              | `To pay at the handover`
+  order_count(n: Int) | `{n, plural, one {# order} other {# orders}}`
+  ahead(n: Int)       | `{n, plural, =0 {Yours is next} one {# order is ahead of yours} other {# orders are ahead of yours}}`
+  once_restocked      | `It will be released once the reserve can spare it.`
+  ran_short           | `Some of the food that was on sale has passed its date or been lost. You can wait for more to go on sale, order fewer, or cancel.`
+  earlier             | `Earlier orders`
+  by_storekeeper      | `Canceled by the storekeeper`
+}
+
+Say is translated
+
+view MyOrdersScreen() at "/orders" in Shell {
+  live mine = await Server.orders.mine()
+  live open = @mine.filter(order => order.closed_at is none)
+  live closed = @mine.filter(order => order.closed_at is not none)
+  live released = @open.filter(order => order.slip.status is :released)
+
+  <title>{say(:my_orders)}</title>
+  <h1>{say(:my_orders)}</h1>
+  if @open.is_empty() {
+    <div class="empty"><p>{say(:no_orders)}</p><a href="/">{say(:see_the_sale)}</a></div>
+  }
+  if not @released.is_empty() {
+    <dl class="stats">
+      <div><dt>{say(:to_collect)}</dt><dd>{say(:order_count(@released.size))}</dd></div>
+      <div><dt>{say(:to_pay)}</dt><dd>{yen(@released.sum(order => order.slip.total))}</dd></div>
+    </dl>
+  }
+  <ul class="cards">
+    for order in @open.sorted_by(it => it.slip.status is not :released) key order.slip.number {
+      <OpenOrderCard order={order}/>
+    }
+  </ul>
+  if not @closed.is_empty() {
+    <section>
+      <h2>{say(:earlier)}</h2>
+      <ul class="list">
+        for order in @closed key order.slip.number { <ClosedOrderRow order={order}/> }
+      </ul>
+    </section>
+  }
+}
+
+view OpenOrderCard(order: ListedOrder) {
+  live slip = order.slip
+
+  <li class="card stack order" class.is-ready={@slip.status is :released}>
+    <div class="food-heading">
+      <FoodIcon category={@slip.product.category}/>
+      <div>
+        <h2>{@slip.product.name}</h2>
+        <p>"{amount(@slip.quantity, @slip.product.unit)} · {yen(@slip.total)}"</p>
+      </div>
+    </div>
+    <p><StatusBadge status={@slip.status}/></p>
+    match @slip.status {
+      :released => <Picks slip={@slip}/>
+      :needs_aging_food => <p>{say(:ran_short)}</p>
+      else => <p>
+        <b>{say(:ahead(order.turn - 1))}</b><small class="hint">{say(:once_restocked)}</small>
+      </p>
+    }
+    <footer class="row">
+      <small class="muted">"{order_title(@slip)} · {words.day_of(order.placed_at)}"</small>
+      <div class="row end"><OrderChanges slip={@slip}/></div>
+    </footer>
+  </li>
+}
+
+view ClosedOrderRow(order: ListedOrder) {
+  live slip = order.slip
+
+  <li>
+    <div>
+      "{@slip.product.name} · {amount(@slip.quantity, @slip.product.unit)}"
+      <small>"{order_title(@slip)} · {words.day_of(order.closed_at else order.placed_at)}"</small>
+    </div>
+    if @slip.status is :handed_over { <b>{yen(@slip.total)}</b> }
+    if order.is_canceled_by_storekeeper {
+      <span class="badge">{say(:by_storekeeper)}</span>
+    } else {
+      <StatusBadge status={@slip.status}/>
+    }
+  </li>
+}

@@ -1,0 +1,126 @@
+// The parts of an order that its household and the storekeeper both see.
+import calls
+import locale
+import messages
+import widgets/dialog
+import ../../src/orders
+import ../../src/slips { Slip, Status }
+import ./layout { Field }
+import ./words { amount }
+
+table Say                    | text: Literal? {
+  released                   | `Ready to collect`
+  needs_replacements         | `Waiting for replacements`
+  needs_aging_food           | `Not enough on sale`
+  handed_over                | `Handed over`
+  canceled                   | `Canceled`
+  order_number(number: Int)  | `Order {number}`
+  best_before(date: Text)    | `Best before {date}`
+  reduce                     | `Reduce`
+  reduce_order(number: Int)  | `Reduce order {number}`
+  keeps_place                | `The order keeps its place in the queue.`
+  new_quantity               | `New quantity`
+  save                       | `Save`
+  cancel                     | `Cancel`
+  cancel_order(number: Int)  | `Cancel order {number}`
+  ask_to_cancel(number: Int) | `Cancel order {number}?`
+  loses_place                | `It loses its place, and its food goes to the next in the queue.`
+  cancel_it                  | `Cancel the order`
+  keep_it                    | `Keep it as it is`
+}
+
+Say is translated
+
+pub fn order_title(slip: Slip) -> Text { say(:order_number(slip.number)) }
+
+pub fn status_name(status: Status) -> Text {
+  match status {
+    :released => say(:released)
+    :needs_replacements => say(:needs_replacements)
+    :needs_aging_food => say(:needs_aging_food)
+    :handed_over => say(:handed_over)
+    :canceled => say(:canceled)
+  }
+}
+
+pub view StatusBadge(status: Status) {
+  <span
+    class="badge"
+    class.success={status is :released}
+    class.warning={status is :needs_replacements}
+    class.danger={status is :needs_aging_food}
+  >
+    {status_name(status)}
+  </span>
+}
+
+// Which lots the order comes from.
+pub view Picks(slip: Slip) {
+  <ul class="lot-lines">
+    for pick in slip.picks {
+      <li>
+        <div>
+          {say(:best_before(locale.date(pick.best_before)))}
+          if not pick.label.is_blank() { <small>{pick.label}</small> }
+        </div>
+        <b>{amount(pick.quantity, slip.product.unit)}</b>
+      </li>
+    }
+  </ul>
+}
+
+// The buttons that reduce or cancel an open order.
+pub view OrderChanges(slip: Slip) {
+  live decision = calls.deciding_on(slip)
+  var is_reducing = false
+
+  if slip.quantity > 1 {
+    <button
+      class="ghost small"
+      aria-label={say(:reduce_order(slip.number))}
+      on.click={@is_reducing = true}
+    >
+      {say(:reduce)}
+    </button>
+  }
+  <button
+    class="ghost small"
+    aria-label={say(:cancel_order(slip.number))}
+    on.click={if await confirm_canceling(slip) { await Server.orders.cancel(@decision.seen) }}
+  >
+    {say(:cancel)}
+  </button>
+  if @is_reducing {
+    <dialog.Dialog aria-label={say(:reduce_order(slip.number))} on.close={@is_reducing = false}>
+      <hgroup><h2>{say(:reduce_order(slip.number))}</h2><p>{say(:keeps_place)}</p></hgroup>
+      <form
+        on.submit={
+          await Server.orders.reduce(@decision.seen, form)
+          @is_reducing = false
+        }
+      >
+        <Field
+          label={say(:new_quantity)}
+          name="quantity"
+          type="number"
+          value="{slip.quantity - 1}"
+          required
+        />
+        <footer>
+          <button type="button" on.click={@is_reducing = false}>{say(:keep_it)}</button>
+          <button class="primary">{say(:save)}</button>
+        </footer>
+      </form>
+    </dialog.Dialog>
+  }
+}
+
+fn confirm_canceling(slip: Slip) -> Bool {
+  await dialog.confirm(
+    say(:ask_to_cancel(slip.number)),
+    detail: say(:loses_place),
+    accept: say(:cancel_it),
+    decline: say(:keep_it),
+    is_destructive: true,
+  )
+}
