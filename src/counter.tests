@@ -1,5 +1,6 @@
 import tasks
-import server/scenarios { TestClient, kill, start, wait }
+import test_tabs { css }
+import server/scenarios { TestClient, becomes_true, kill, start, wait }
 import ./account { signed_in }
 import ./helpers { household, lots_of, order_rice, rice, slip_of, statuses, stock }
 import ./lots
@@ -126,5 +127,79 @@ test "an order that's written down for a neighbor takes its turn, and isn't the 
     waiting = keeper.send(Server.counter.open_orders()).waiting
     expect waiting.map(it => "{it.turn} {it.household}") == ["1 ann", "2 Mrs. Mori"]
     expect statuses(keeper).is_empty()
+  })
+}
+
+// ## Through the page
+
+test "a storekeeper sees who is due, what to take and collect, and who waits" with test_tabs {
+  play(() => {
+    (keeper, ann, bo) = (signed_in("admin"), household("ann"), household("bo"))
+    tab = keeper.open_tab("/counter")
+    expect tab.is_visible("Nobody has anything to collect.")
+    kind_id = stock(keeper, rice, 10, [(3, 10), (9, 60), (4, 400)])
+    _ = (order_rice(ann, kind_id, 2), order_rice(bo, kind_id, 3), order_rice(ann, kind_id, 4))
+    tab.reload()
+    expect tab.texts(css(".stats dd")) == ["2 orders", "1 order", "0 orders", "¥0"]
+    expect tab.texts(css("tbody b")) == ["ann", "2 bags", "bo", "1 bag", "2 bags"]
+
+    tab.click("Hand over order 2")
+    expect tab.is_visible("Hand 3 bags of Alpha rice to bo?")
+    expect tab.has_text(
+      css("dialog"),
+      "Take 1 bag dated Mar 11, 2027 and 2 bags dated Apr 30, 2027, and collect ¥450.",
+    )
+    tab.click("Record the handover")
+    expect tab.is_visible("Order 2 has been handed over.")
+    expect tab.texts(css(".stats dd")) == ["1 order", "1 order", "1 order", "¥450"]
+
+    tab.click("Waiting")
+    expect tab.texts(css("tbody td"))[..6]
+      == ["ann", "3", "Alpha rice", "4 bags", "Mar 1, 2027", "Waiting for replacements"]
+    expect not tab.is_visible("Hand over order 3")
+    expect bo.open_tab("/counter").count(css("table")) == 0
+  })
+}
+
+test "the second of two storekeepers to record an order is told that it's done" with test_tabs {
+  play(() => {
+    (keeper, ann) = (signed_in("admin"), household("ann"))
+    kind_id = stock(keeper, rice, 0, [(9, 60)])
+    slip = order_rice(ann, kind_id, 2)
+    tab = invited("keeper", :storekeeper).0.open_tab("/counter")
+    tab.click("Hand over order 1")
+    tab.set_network(:late_request(2s))
+    tab.click("Record the handover")
+    keeper.send(handing_over(slip))
+    expect becomes_true(10s, () => tab.is_visible("That order has already been handed over."))
+    expect left_in_lots(keeper, kind_id) == [7]
+  })
+}
+
+test "a handover whose reply is lost takes the food once" with test_tabs {
+  play(() => {
+    (keeper, ann) = (signed_in("admin"), household("ann"))
+    kind_id = stock(keeper, rice, 0, [(9, 60)])
+    _ = order_rice(ann, kind_id, 2)
+    tab = keeper.open_tab("/counter")
+    tab.click("Hand over order 1")
+    tab.set_network(:lost_reply(1))
+    tab.click("Record the handover")
+    wait(45s)
+    expect left_in_lots(keeper, kind_id) == [7] and not tab.has_text(css("body"), "already")
+  })
+}
+
+test "the question is withdrawn if the order is canceled while it's open" with test_tabs {
+  play(() => {
+    (keeper, ann) = (signed_in("admin"), household("ann"))
+    kind_id = stock(keeper, rice, 0, [(9, 60)])
+    (slip, _) = (order_rice(ann, kind_id, 2), order_rice(ann, kind_id, 3))
+    tab = keeper.open_tab("/counter")
+    tab.click("Hand over order 1")
+    ann.send(Server.orders.cancel(Seen.of(slip)))
+    wait(10s)
+    expect not tab.is_visible("Record the handover") and tab.is_visible("Hand over order 2")
+    expect left_in_lots(keeper, kind_id) == [9]
   })
 }

@@ -1,4 +1,5 @@
 // An order as it's shown, to its household or to a storekeeper.
+import fields
 import time { Date }
 import ./access { Viewer }
 import ./account
@@ -30,6 +31,8 @@ pub data ListedOrder {
   closed_at: Moment? = none,
   is_canceled_by_storekeeper: Bool = false,
 }
+
+pub ListedOrder is fields.Fields
 
 pub fn listed(db: State, viewer: Viewer, number: Int, today: Date) -> ListedOrder {
   (owner, order) = access.order(db, viewer, number)

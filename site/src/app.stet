@@ -6,6 +6,7 @@ import messages
 import site
 import ./layout { Layout }
 import ./account_screen
+import ./counter_screen
 import ./my_orders_screen
 import ./people_screen
 import ./reset_screens

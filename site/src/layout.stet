@@ -15,6 +15,7 @@ table Say       | text: Literal? {
   on_sale       | `On sale`
   people        | `People`
   my_orders     | `My orders`
+  handovers     | `Handovers`
 }
 
 Say is translated
@@ -48,6 +49,7 @@ pub view Shell(children: view()) in Layout {
           <NavLink to="/orders" icon={icons.receipt_japanese_yen} label={say(:my_orders)}/>
         }
         if @me.is_storekeeper {
+          <NavLink to="/counter" icon={icons.hand_helping} label={say(:handovers)}/>
           <NavLink to="/storeroom" icon={icons.warehouse} label={say(:storeroom)}/>
           <NavLink to="/people" icon={icons.users} label={say(:people)}/>
         }

@@ -1,0 +1,129 @@
+// The storekeeper's tables of orders.
+import calls
+import locale
+import messages
+import extra/data_table { Column, DataTable }
+import widgets/dialog
+import widgets/toasts
+import ../../src/counter
+import ../../src/slips { ListedOrder, Slip }
+import ./order_parts { OrderChanges, Picks, StatusBadge }
+import ./words
+import ./words { amount, yen }
+
+table Say                                | text: Literal? {
+  number                                 | `No.`
+  household                              | `Household`
+  food                                   | `Food`
+  quantity                               | `Quantity`
+  take_from                              | `Take from`
+  price                                  | `Price`
+  ordered_on                             | `Ordered`
+  status                                 | `Status`
+  actions                                | `Actions`
+  released_orders                        | `Orders to hand over`
+  none_released                          | `Nobody has anything to collect.`
+  waiting_orders                         | `Waiting orders`
+  none_waiting                           | `Nobody is waiting.`
+  hand_over                              | `Hand over`
+  hand_over_order(number: Int)           | `Hand over order {number}`
+  ask(amount: Text, food: Text, household: Text) | `Hand {amount} of {food} to {household}?`
+  pick(amount: Text, date: Text)         | `{amount} dated {date}`
+  instructions(picks: Text, total: Text) | `Take {picks}, and collect {total}. This can't be undone.`
+  record_it                              | `Record the handover`
+  recorded(number: Int)                  | `Order {number} has been handed over.`
+}
+
+Say is translated
+
+// The columns that every table begins with.
+fn first_columns() -> List<Column> {
+  [
+    data_table.column("household", say(:household), cell_class: "wrap"),
+    data_table.column("slip.number", say(:number)),
+    data_table.column("slip.product.name", say(:food), cell_class: "wrap"),
+    data_table.column("slip.quantity", say(:quantity), searchable: false),
+  ]
+}
+
+fn id_of(order: ListedOrder) -> Text { "{order.slip.number}" }
+
+pub view ReleasedTable(orders: List<ListedOrder>) {
+  live columns = first_columns() + [
+    data_table.column("picks", say(:take_from), has_data: false),
+    data_table.column("slip.total", say(:price), searchable: false),
+    data_table.column("buttons", say(:actions), cell_class: "buttons", has_data: false),
+  ]
+  live table = data_table.table(orders, id_of, @columns)
+
+  <DataTable
+    table={@table}
+    label={say(:released_orders)}
+    empty={say(:none_released)}
+    cell={OrderCell}
+  />
+}
+
+pub view WaitingTable(orders: List<ListedOrder>) {
+  live columns = first_columns() + [
+    data_table.column("placed_at", say(:ordered_on), searchable: false),
+    data_table.column("slip.status", say(:status), searchable: false),
+    data_table.column("buttons", say(:actions), cell_class: "buttons", has_data: false),
+  ]
+  live table = data_table.table(orders, id_of, @columns)
+
+  <DataTable
+    table={@table}
+    label={say(:waiting_orders)}
+    empty={say(:none_waiting)}
+    cell={OrderCell}
+  />
+}
+
+view OrderCell(order: ListedOrder, field: Text) {
+  live slip = order.slip
+
+  match field {
+    "household" => <b>{order.household}</b>
+    "slip.number" => "{@slip.number}"
+    "slip.product.name" => "{@slip.product.name}"
+    "slip.quantity" => "{amount(@slip.quantity, @slip.product.unit)}"
+    "slip.total" => "{yen(@slip.total)}"
+    "slip.status" => <StatusBadge status={@slip.status}/>
+    "picks" => <Picks slip={@slip}/>
+    "placed_at" => "{words.day_of(order.placed_at)}"
+    else => <div class="row">
+      if @slip.status is :released {
+        <HandOverButton slip={@slip} household={order.household}/>
+      }
+      <OrderChanges slip={@slip}/>
+    </div>
+  }
+}
+
+view HandOverButton(slip: Slip, household: Str) {
+  live decision = calls.deciding_on(slip)
+
+  <button
+    class="primary small"
+    aria-label={say(:hand_over_order(slip.number))}
+    on.click={
+      if await confirm_handover(slip, household) {
+        await Server.counter.hand_over(@decision.seen)
+        toasts.show(say(:recorded(slip.number)), kind: :success)
+      }
+    }
+  >
+    {say(:hand_over)}
+  </button>
+}
+
+fn confirm_handover(slip: Slip, household: Str) -> Bool {
+  unit = slip.product.unit
+  picks = slip.picks.map(it => say(:pick(amount(it.quantity, unit), locale.date(it.best_before))))
+  await dialog.confirm(
+    say(:ask(amount(slip.quantity, unit), slip.product.name, household)),
+    detail: say(:instructions(locale.list(picks), yen(slip.total))),
+    accept: say(:record_it),
+  )
+}
