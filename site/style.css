@@ -63,3 +63,22 @@ fieldset[name=code] { display: contents }
 /* Orders */
 .order.is-ready { border-color: var(--leaf); box-shadow: inset 0 3px var(--leaf) }
 .order > footer { margin-top: auto; padding-top: .75rem; border-top: 1px solid var(--border); --gap: .25rem }
+
+/* The storeroom */
+.shopping { border-color: var(--persimmon); box-shadow: inset 0 3px var(--persimmon) }
+.shopping strong { font-size: 1.375rem; white-space: nowrap }
+.gauge { display: grid; gap: .75rem; print-color-adjust: exact }
+.gauge-bar { display: flex; gap: 2px; height: .875rem; overflow: hidden; border-radius: .25rem; background: var(--muted) }
+.gauge-bar > span { flex-basis: 0; min-width: 3px }
+.gauge dl { display: grid; gap: .25rem; font-size: .9375rem }
+.gauge dl > div { display: flex; gap: 1rem; justify-content: space-between }
+.gauge dt > span { display: inline-block; width: .7em; height: .7em; margin-inline-end: .5em; border-radius: 2px }
+.gauge dd { margin: 0; font-weight: 600 }
+.gauge-reserve { background: light-dark(#2b4a80, #7f9fdb) }
+.gauge-missing { background: repeating-linear-gradient(135deg, var(--destructive) 0 3px, transparent 3px 5px) }
+.gauge-set-aside { background: var(--leaf) }
+.gauge-surplus { background: var(--persimmon) }
+.stock-notes { display: grid; gap: .375rem; padding: 0; list-style: none; font-size: .875rem }
+.stock-notes:empty { display: none }
+.stock-notes > li { display: flex; gap: .5rem }
+.stock-notes svg { flex: none; margin-top: .2em }

@@ -13,8 +13,18 @@ import ./state { Kind, State }
 // All that a storekeeper decides about a kind.
 pub data Settings { product: Product, minimum: Count, sale_days: SaleDays = 90 }
 
-// How much of a kind there is today, and how much is needed.
-pub data Levels { unexpired: Int, aging: Int, expired: Int, to_buy: Int }
+// How much of a kind there is today, and how much is needed. `to_buy` includes the `shortfall` in
+// the reserve. `unfillable` is what's been ordered that there's no longer aging food for.
+pub data Levels {
+  unexpired: Int,
+  aging: Int,
+  expired: Int,
+  released: Int,
+  unfillable: Int,
+  shortfall: Int,
+  to_buy: Int,
+  reserve_lasts_through: Date?,
+}
 
 pub data KindStock { key id: Text, settings: Settings, levels: Levels }
 pub data LotStock { lot: Lot, freshness: Freshness, days_left: Int }
@@ -29,7 +39,11 @@ fn Levels.new(shelf: Shelf, today: Date) -> Levels {
     unexpired: shelf.unexpired(today),
     aging: shelf.aging(today),
     expired: shelf.total() - shelf.unexpired(today),
+    released: shelf.released(today),
+    unfillable: shelf.ordered() - shelf.fillable(today),
+    shortfall: max(0, shelf.minimum - shelf.unexpired(today)),
     to_buy: shelf.to_buy(today),
+    reserve_lasts_through: shelf.reserve_lasts_through(today),
   }
 }
 

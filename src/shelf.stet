@@ -85,6 +85,14 @@ pub fn Shelf.spare(self, today: Date) -> Int {
   max(0, min(@aging(today), @unexpired(today) - @minimum))
 }
 
+// The last day on which these lots meet the reserve. It's none if they don't today, or if there's
+// no reserve to meet.
+pub fn Shelf.reserve_lasts_through(self, today: Date) -> Date? {
+  if @minimum == 0 { return none }
+  dates = @lots.map(lot => lot.best_before)
+  dates.last_where(date => date >= today and @unexpired(date) >= @minimum)
+}
+
 // Of two lots with one date, the one that was entered first is sold first. Its id is the smaller.
 pub fn Shelf.add_lot(edit self, lot: Lot) {
   claim units_in(@lots) == units_in(old @lots) + lot.quantity

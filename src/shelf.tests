@@ -35,6 +35,12 @@ test "lots are kept in date order, however they're entered" {
     == [2, 4, 1, 3]
 }
 
+test "the reserve lasts through the date of the last lot that it can't do without" {
+  lots: [(Quantity, Int)] = [(5, -1), (5, 30), (6, 200), (4, 400)]
+  last_days = [0, 4, 10, 11, 16].map(it => shelf_with(it, lots).reserve_lasts_through(today))
+  expect last_days == [none, day(400), day(200), day(30), none]
+}
+
 // ## The queue
 
 fn with_orders(take shelf: Shelf, quantities: [Quantity]) -> Shelf {

@@ -1,33 +1,83 @@
-// The storekeeper's overview of every kind of food.
+// The storekeeper's overview: what to buy, and how each kind stands against its reserve.
+import icons { Icon }
 import messages
-import ../../src/kinds
+import ../../src/kinds { KindStock }
+import ./food_icon { FoodIcon }
+import ./gauge { Gauge }
 import ./kind_form { NewKindDialog }
 import ./layout { Shell }
-import ./words
+import ./stock_notes { StockNotes, reasons_to_buy }
+import ./words { amount }
 
-table Say   | text: Literal? {
-  storeroom | `Storeroom`
-  add_kind  | `Add a kind`
-  no_kinds  | `Start by adding a kind of food, such as rice or water, with its minimum reserve.`
+table Say                               | text: Literal? {
+  storeroom                             | `Storeroom`
+  add_kind                              | `Add a kind`
+  no_kinds                              | `Start by adding a kind of food, such as rice or water, with its minimum reserve.`
+  shopping_list                         | `Shopping list`
+  shopping_hint                         | `Waiting orders are released as soon as you enter what you've bought.`
+  nothing_to_buy                        | `There's nothing to buy. Every reserve is met, and no order is waiting for replacements.`
+  in_date(unexpired: Text, aging: Text) | `{unexpired} in date, {aging} on sale`
 }
 
 Say is translated
 
 view StoreroomScreen() at "/storeroom" in Shell {
-  live all_kinds = await Server.kinds.list()
+  live stocks = await Server.kinds.list()
   var is_adding = false
 
   <title>{say(:storeroom)}</title>
   <header>
     <h1>{say(:storeroom)}</h1>
-    <button class="primary" on.click={@is_adding = true}>{say(:add_kind)}</button>
+    <button class.primary={@stocks.is_empty()} on.click={@is_adding = true}>
+      <Icon name={icons.plus}/>{say(:add_kind)}
+    </button>
   </header>
   if @is_adding { <NewKindDialog on.close={@is_adding = false}/> }
-  if @all_kinds.is_empty() { <p class="empty">{say(:no_kinds)}</p> }
-  <ul class="list">
-    for kind in @all_kinds {
-      product = kind.settings.product
-      <li>"{product.name}: {words.amount(kind.settings.minimum, product.unit)}"</li>
-    }
+  if @stocks.is_empty() {
+    <p class="empty">{say(:no_kinds)}</p>
+  } else {
+    <ShoppingList needed={@stocks.filter(stock => stock.levels.to_buy > 0)}/>
+  }
+  <ul class="cards">
+    for stock in @stocks { <KindCard stock={stock}/> }
   </ul>
+}
+
+view ShoppingList(needed: List<KindStock>) {
+  if needed.is_empty() {
+    <p class="alert success">{say(:nothing_to_buy)}</p>
+  } else {
+    <div class="card stack shopping">
+      <hgroup><h2>{say(:shopping_list)}</h2><p>{say(:shopping_hint)}</p></hgroup>
+      <ul class="list">
+        for stock in needed {
+          product = stock.settings.product
+          <li>
+            <FoodIcon category={product.category}/>
+            <div>{product.name}<small>{reasons_to_buy(stock)}</small></div>
+            <strong>{amount(stock.levels.to_buy, product.unit)}</strong>
+          </li>
+        }
+      </ul>
+    </div>
+  }
+}
+
+view KindCard(stock: KindStock) {
+  live product = stock.settings.product
+  live unit = @product.unit
+
+  <li class="card stack kind">
+    <div class="food-heading">
+      <FoodIcon category={@product.category}/>
+      <div>
+        <h2>{@product.name}</h2>
+        <p class="muted">
+          {say(:in_date(amount(stock.levels.unexpired, @unit), amount(stock.levels.aging, @unit)))}
+        </p>
+      </div>
+    </div>
+    <Gauge stock={stock}/>
+    <StockNotes stock={stock}/>
+  </li>
 }
