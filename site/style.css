@@ -67,6 +67,11 @@ fieldset[name=code] { display: contents }
 /* The storeroom */
 .shopping { border-color: var(--persimmon); box-shadow: inset 0 3px var(--persimmon) }
 .shopping strong { font-size: 1.375rem; white-space: nowrap }
+.kind { position: relative }
+.kind:hover { border-color: var(--primary) }
+.kind h2 a { color: inherit; text-decoration: none }
+.kind h2 a::after { content: ""; position: absolute; inset: 0 }
+.kind-gauge dl { display: flex; flex-wrap: wrap; gap: .25rem 2rem }
 .gauge { display: grid; gap: .75rem; print-color-adjust: exact }
 .gauge-bar { display: flex; gap: 2px; height: .875rem; overflow: hidden; border-radius: .25rem; background: var(--muted) }
 .gauge-bar > span { flex-basis: 0; min-width: 3px }

@@ -1,5 +1,6 @@
 // The kinds of food that the association keeps, with their prices and reserves.
 import calls
+import fields
 import time { Date }
 import unicode
 import server/backend { Now, Staff, Tx }
@@ -27,8 +28,10 @@ pub data Levels {
 }
 
 pub data KindStock { key id: Text, settings: Settings, levels: Levels }
-pub data LotStock { lot: Lot, freshness: Freshness, days_left: Int }
+pub data LotStock { lot: Lot, freshness: Freshness, days_left: Int, set_aside: Int }
 pub data KindDetail { stock: KindStock, lots: List<LotStock> }
+
+pub LotStock is fields.Fields
 
 fn Settings.new(kind: Kind) -> Settings {
   Settings { product: kind.product, minimum: kind.shelf.minimum, sale_days: kind.shelf.sale_days }
@@ -57,11 +60,15 @@ export query list(_: Staff, now: Now, db: State) -> List<KindStock> {
 
 export query one(staff: Staff, now: Now, db: State, id: Text) -> KindDetail {
   (kind, today) = (access.kind_to_keep(db, staff, id), japan.today(now))
-  lots = kind.shelf.lots.map(lot => LotStock {
-    lot,
-    freshness: kind.shelf.freshness(lot, today),
-    days_left: time.days_between(today, lot.best_before),
-  })
+  var lots = List<LotStock>()
+  for index, lot in kind.shelf.lots {
+    lots.push(LotStock {
+      lot,
+      freshness: kind.shelf.freshness(lot, today),
+      days_left: time.days_between(today, lot.best_before),
+      set_aside: kind.shelf.set_aside(index, today),
+    })
+  }
 
   KindDetail { stock: KindStock(id, kind, today), lots }
 }

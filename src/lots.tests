@@ -1,6 +1,7 @@
+import test_tabs { css }
 import server/scenarios { kill, start, wait }
 import ./account { signed_in }
-import ./helpers { deliver, lots_of, rice, stock }
+import ./helpers { deliver, household, lots_of, order_rice, rice, statuses, stock }
 import ./kinds
 import ./main { play }
 import ./shelf { day }
@@ -57,5 +58,49 @@ test "a corrected date moves the lot, and an out-of-date form can't undo it" {
     recounting = Edit.of(was, LotDetails { ..was, quantity: 8 })
     expect keeper.send(Server.lots.correct(kind_id, lot_id, recounting)) fails e
       and e.code == "changed_elsewhere"
+  })
+}
+
+// ## Through the page
+
+test "entering what the shopping list says clears the queue" with test_tabs {
+  play(() => {
+    (keeper, ann) = (signed_in("admin"), household("ann"))
+    _ = order_rice(ann, stock(keeper, rice, 10, [(12, 30)]), 5)
+    tab = keeper.open_tab("/storeroom")
+    expect tab.texts(css(".shopping strong")) == ["3 bags"]
+    tab.click("Enter a lot: Alpha rice")
+    tab.type("Quantity", "3")
+    tab.type("Best-before date", "2026-03-01")
+    tab.click("Add this lot")
+    expect tab.is_visible("That date has already passed.")
+    tab.type("Best-before date", "2032-03-01")
+    tab.click("Add this lot")
+    expect tab.has_text(css("main"), "There's nothing to buy.") and statuses(ann) == [:released]
+  })
+}
+
+test "a storekeeper sees each lot, writes off an expired one, and corrects another" with test_tabs {
+  play(() => {
+    keeper = signed_in("admin")
+    kind_id = stock(keeper, rice, 20, [(7, 0), (12, 31), (11, 400)])
+    for quantity in [2, 4] { _ = order_rice(keeper, kind_id, quantity) }
+    wait(6h)
+    tab = keeper.open_tab("/storeroom")
+    tab.click("Alpha rice")
+    expect tab.texts(css(".stats dd"))
+      == ["23 bags", "20 bags", "12 bags", "3 bags", "3 bags to clear the queue"]
+    expect tab.texts(css("tbody .badge"))
+      == ["Past its date", "On sale · 30 days left", "On sale from Jan 5, 2028"]
+    expect tab.texts(css("tbody td:nth-child(4)")) == ["7 bags", "12 bags", "11 bags"]
+    expect tab.texts(css("tbody td:nth-child(5)")) == ["", "2 bags", ""]
+
+    tab.click("Write off: Mar 1, 2027")
+    tab.click("Write it off")
+    tab.click("Correct: Apr 4, 2028")
+    tab.type(css("dialog input[type=number]"), "14")
+    tab.click("Save")
+    expect tab.texts(css("tbody td:nth-child(4)")) == ["12 bags", "14 bags"]
+    expect tab.texts(css(".stats dd")) == ["26 bags", "20 bags", "12 bags", "0 bags"]
   })
 }

@@ -7,6 +7,7 @@ import site
 import ./layout { Layout }
 import ./account_screen
 import ./counter_screen
+import ./kind_screen
 import ./my_orders_screen
 import ./people_screen
 import ./reset_screens

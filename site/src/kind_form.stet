@@ -1,16 +1,14 @@
 // The form in which a storekeeper describes a kind of food.
 import editing { Draft }
 import messages
-import widgets/dialog
 import ../../src/food { Category, Unit }
 import ../../src/kinds { Settings }
-import ./layout { Field }
+import ./layout { Field, FormDialog, FormFooter }
 import ./words
 
 table Say        | text: Literal? {
   new_kind       | `A new kind of food`
   add_kind       | `Add this kind`
-  cancel         | `Cancel`
   kind_name      | `Name`
   category       | `What it is`
   unit           | `Sold by`
@@ -27,8 +25,7 @@ Say is translated
 pub view NewKindDialog(on.close) {
   var draft = Draft<Settings>.blank()
 
-  <dialog.Dialog aria-label={say(:new_kind)} on.close={on.close()}>
-    <h2>{say(:new_kind)}</h2>
+  <FormDialog title={say(:new_kind)} on.close={on.close()}>
     <form
       edits={edit @draft}
       key="new"
@@ -39,12 +36,9 @@ pub view NewKindDialog(on.close) {
       }
     >
       <KindFields draft={edit @draft}/>
-      <footer>
-        <button type="button" on.click={on.close()}>{say(:cancel)}</button>
-        <button class="primary">{say(:add_kind)}</button>
-      </footer>
+      <FormFooter submit={say(:add_kind)} on.cancel={on.close()}/>
     </form>
-  </dialog.Dialog>
+  </FormDialog>
 }
 
 view KindFields(edit draft: Draft<Settings>) {

@@ -16,6 +16,7 @@ table Say       | text: Literal? {
   people        | `People`
   my_orders     | `My orders`
   handovers     | `Handovers`
+  cancel        | `Cancel`
 }
 
 Say is translated
@@ -78,4 +79,18 @@ pub view Field(label: Str, hint: Str = "", ...input) {
     <label>{label} <input .../></label>
     if not hint.is_empty() { <small class="hint">{hint}</small> }
   </div>
+}
+
+pub view FormDialog(title: Str, on.close, children: view()) {
+  <dialog.Dialog aria-label={title} on.close={on.close()}>
+    <h2>{title}</h2>
+    children()
+  </dialog.Dialog>
+}
+
+pub view FormFooter(submit: Str, on.cancel) {
+  <footer>
+    <button type="button" on.click={on.cancel()}>{say(:cancel)}</button>
+    <button class="primary">{submit}</button>
+  </footer>
 }

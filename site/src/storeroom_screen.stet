@@ -6,6 +6,7 @@ import ./food_icon { FoodIcon }
 import ./gauge { Gauge }
 import ./kind_form { NewKindDialog }
 import ./layout { Shell }
+import ./lot_forms { NewLotDialog }
 import ./stock_notes { StockNotes, reasons_to_buy }
 import ./words { amount }
 
@@ -17,6 +18,7 @@ table Say                               | text: Literal? {
   shopping_hint                         | `Waiting orders are released as soon as you enter what you've bought.`
   nothing_to_buy                        | `There's nothing to buy. Every reserve is met, and no order is waiting for replacements.`
   in_date(unexpired: Text, aging: Text) | `{unexpired} in date, {aging} on sale`
+  enter_lot                             | `Enter a lot`
 }
 
 Say is translated
@@ -50,17 +52,27 @@ view ShoppingList(needed: List<KindStock>) {
     <div class="card stack shopping">
       <hgroup><h2>{say(:shopping_list)}</h2><p>{say(:shopping_hint)}</p></hgroup>
       <ul class="list">
-        for stock in needed {
-          product = stock.settings.product
-          <li>
-            <FoodIcon category={product.category}/>
-            <div>{product.name}<small>{reasons_to_buy(stock)}</small></div>
-            <strong>{amount(stock.levels.to_buy, product.unit)}</strong>
-          </li>
-        }
+        for stock in needed { <ShoppingRow stock={stock}/> }
       </ul>
     </div>
   }
+}
+
+view ShoppingRow(stock: KindStock) {
+  live product = stock.settings.product
+  var is_entering = false
+
+  <li>
+    <FoodIcon category={@product.category}/>
+    <div>{@product.name}<small>{reasons_to_buy(stock)}</small></div>
+    <strong>{amount(stock.levels.to_buy, @product.unit)}</strong>
+    <button aria-label="{say(:enter_lot)}: {@product.name}" on.click={@is_entering = true}>
+      {say(:enter_lot)}
+    </button>
+    if @is_entering {
+      <NewLotDialog stock={stock} on.close={@is_entering = false}/>
+    }
+  </li>
 }
 
 view KindCard(stock: KindStock) {
@@ -71,11 +83,12 @@ view KindCard(stock: KindStock) {
     <div class="food-heading">
       <FoodIcon category={@product.category}/>
       <div>
-        <h2>{@product.name}</h2>
+        <h2><a href="/storeroom/{stock.id}">{@product.name}</a></h2>
         <p class="muted">
           {say(:in_date(amount(stock.levels.unexpired, @unit), amount(stock.levels.aging, @unit)))}
         </p>
       </div>
+      <Icon name={icons.chevron_right} class="muted"/>
     </div>
     <Gauge stock={stock}/>
     <StockNotes stock={stock}/>
