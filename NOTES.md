@@ -39,4 +39,4 @@ The brief is silent on these. Each has the answer that the app gives today.
 - A released order's lots can change until it's handed over, as when an older order is canceled or a lot passes its date.
 - A lot that's already past its date can't be entered.
 - The sale price has to be below the usual one, and may be zero. Households pay at the handover, and the app takes no payments.
-- A kind can only be removed once it has no lots and no open orders.
+- A kind can only be removed once it has no lots and no open orders, and its unit can't change while it has open orders.

@@ -1,5 +1,5 @@
 // The kinds of food that the association keeps, with their prices and reserves.
-import calls
+import calls { Edit, Seen }
 import fields
 import time { Date }
 import unicode
@@ -79,6 +79,46 @@ export mutation add(_: Staff, edit db: State, edit tx: Tx, settings: Settings) -
   shelf = Shelf { minimum: settings.minimum, sale_days: settings.sale_days }
   book.save(edit db, edit tx, id, Kind { product: settings.product, shelf }, :reserve_set)
   id
+}
+
+// Orders that have been placed keep their price. They also keep their unit, so that can't change
+// while they're open.
+export mutation change(
+  staff: Staff,
+  edit db: State,
+  edit tx: Tx,
+  id: Text,
+  change: Edit<Settings>,
+) -> Settings {
+  was = access.kind_to_keep(db, staff, id)
+  settings = change.over(Settings(was))
+  check_name_is_free(db, id, settings.product.name)
+  if settings.product.unit != was.product.unit and not was.shelf.queue.is_empty() {
+    fail calls.invalid("The unit can't change while there are open orders.", field: "product.unit")
+  }
+
+  shelf = Shelf { ..was.shelf, minimum: settings.minimum, sale_days: settings.sale_days }
+  kind = Kind { product: settings.product, shelf }
+  if shelf.minimum == was.shelf.minimum {
+    db.kinds.put(id, kind)
+  } else {
+    book.save(edit db, edit tx, id, kind, :reserve_set)
+  }
+
+  settings
+}
+
+// The stock book shows that its reserve has been given up.
+export mutation remove(staff: Staff, edit db: State, edit tx: Tx, id: Text, seen: Seen<Settings>) {
+  var kind = access.kind_to_keep(db, staff, id)
+  seen.check_unchanged(Settings(kind))
+  if not kind.shelf.lots.is_empty() or not kind.shelf.queue.is_empty() {
+    fail calls.invalid("A kind can't be removed while it has lots or open orders.")
+  }
+
+  kind.shelf.minimum = 0
+  book.save(edit db, edit tx, id, kind, :reserve_set)
+  db.kinds.remove(id)
 }
 
 // Two kinds with one name would split a reserve, and nobody could tell their orders apart.

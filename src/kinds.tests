@@ -1,8 +1,10 @@
 import test_tabs { BrowserTab, css }
 import server/scenarios
 import ./account { signed_in }
-import ./helpers { deliver, household, order_rice, rice, stock, water }
+import ./helpers { deliver, household, lots_of, order_rice, rice, statuses, stock, water }
+import ./lots
 import ./main { play }
+import ./orders
 
 fn fill_in_rice(tab: BrowserTab, name: Str, sale_price: Str) {
   tab.click("Add a kind")
@@ -19,6 +21,8 @@ test "a storekeeper adds a kind, but not twice under one name" with scenarios, t
   play(() => {
     tab = signed_in("admin").open_tab("/storeroom")
     fill_in_rice(tab, "Alpha rice", "150")
+    expect tab.is_visible("Sold at ¥150 (usually ¥400) from 90 days before its date")
+    tab.click("Storeroom")
     expect tab.texts(css(".shopping strong")) == ["100 bags"]
     fill_in_rice(tab, "ALPHA RICE", "150")
     expect tab.is_visible("There's already a kind with that name.")
@@ -76,5 +80,48 @@ test "the bar is drawn to scale" with scenarios, test_tabs {
     bars = keeper.open_tab("/storeroom").bounding_boxes(css(".gauge-bar > span"))
     whole = bars.sum(bar => bar.width)
     expect bars.map(bar => (100.0 * bar.width / whole).round()) == [60.0, 10.0, 30.0]
+  })
+}
+
+test "a higher reserve takes back a release, and a new price leaves orders as they were"
+    with scenarios, test_tabs {
+  play(() => {
+    (keeper, ann) = (signed_in("admin"), household("ann"))
+    kind_id = stock(keeper, rice, 10, [(15, 30)])
+    _ = order_rice(ann, kind_id, 5)
+    tab = keeper.open_tab("/storeroom/{kind_id}")
+    tab.click("Prices and reserve")
+    tab.type("Minimum reserve", "11")
+    tab.type("Sale price (yen)", "200")
+    tab.type("Sold by", "box")
+    tab.click("Save")
+    expect tab.is_visible("The unit can't change while there are open orders.")
+    tab.type("Sold by", "bag")
+    tab.click("Save")
+
+    expect statuses(ann) == [:needs_replacements] and tab.is_visible("1 bag to clear the queue")
+    expect ann.send(Server.orders.mine())[0].slip.total == 750
+    expect order_rice(ann, kind_id, 1) fails e and e.code == "changed_elsewhere"
+  })
+}
+
+test "a kind is only removed once it has no lots and no open orders" with scenarios, test_tabs {
+  play(() => {
+    (keeper, ann) = (signed_in("admin"), household("ann"))
+    kind_id = stock(keeper, rice, 10, [(15, 30)])
+    removing = Server.kinds.remove(kind_id, Seen.of(Settings { product: rice, minimum: 10 }))
+    expect keeper.send(removing) fails e and e.kind is :invalid
+    _ = order_rice(ann, kind_id, 5)
+    keeper.send(Server.lots.write_off(kind_id, Seen.of(lots_of(keeper, kind_id)[0]), 15, :used))
+    expect keeper.send(removing) fails e and e.kind is :invalid
+    ann.send(Server.orders.cancel(Seen.of(ann.send(Server.orders.mine())[0].slip)))
+
+    tab = keeper.open_tab("/storeroom/{kind_id}")
+    tab.click("Remove this kind")
+    tab.click("Remove")
+    expect tab.address() == "/storeroom" and tab.count(css(".kind")) == 0
+    expect statuses(ann) == [:canceled]
+    expect order_rice(ann, kind_id, 1) fails e
+      and e.message == "That kind of food has been removed."
   })
 }

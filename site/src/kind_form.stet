@@ -1,23 +1,32 @@
-// The form in which a storekeeper describes a kind of food.
+// The dialogs in which a storekeeper describes a kind of food.
+import calls
 import editing { Draft }
 import messages
+import router
+import widgets/dialog
 import ../../src/food { Category, Unit }
-import ../../src/kinds { Settings }
+import ../../src/kinds { KindStock, Settings }
 import ./layout { Field, FormDialog, FormFooter }
 import ./words
 
-table Say        | text: Literal? {
-  new_kind       | `A new kind of food`
-  add_kind       | `Add this kind`
-  kind_name      | `Name`
-  category       | `What it is`
-  unit           | `Sold by`
-  usual_price    | `Usual price (yen)`
-  sale_price     | `Sale price (yen)`
-  minimum        | `Minimum reserve`
-  minimum_hint   | `No sale takes the stock below this.`
-  sale_days      | `Days on sale`
-  sale_days_hint | `A lot goes on sale this long before its date.`
+table Say                   | text: Literal? {
+  new_kind                  | `A new kind of food`
+  add_kind                  | `Add this kind`
+  kind_name                 | `Name`
+  category                  | `What it is`
+  unit                      | `Sold by`
+  usual_price               | `Usual price (yen)`
+  sale_price                | `Sale price (yen)`
+  minimum                   | `Minimum reserve`
+  minimum_hint              | `No sale takes the stock below this.`
+  sale_days                 | `Days on sale`
+  sale_days_hint            | `A lot goes on sale this long before its date.`
+  settings                  | `Prices and reserve`
+  save                      | `Save`
+  keep_prices               | `Orders that have been placed keep their price. Raising the reserve may send released orders back to waiting.`
+  remove_kind               | `Remove this kind`
+  ask_to_remove(food: Text) | `Remove {food}, and stop keeping a reserve of it?`
+  remove                    | `Remove`
 }
 
 Say is translated
@@ -30,15 +39,51 @@ pub view NewKindDialog(on.close) {
       edits={edit @draft}
       key="new"
       on.submit={
-        _ = await Server.kinds.add(form)
+        id = await Server.kinds.add(form)
         form.reset()
-        await on.close()
+        router.push("/storeroom/{id}")
       }
     >
       <KindFields draft={edit @draft}/>
       <FormFooter submit={say(:add_kind)} on.cancel={on.close()}/>
     </form>
   </FormDialog>
+}
+
+pub view SettingsDialog(stock: KindStock, on.close) {
+  var draft = Draft.of(stock.settings)
+
+  <FormDialog title={say(:settings)} on.close={on.close()}>
+    <form
+      edits={edit @draft}
+      key={stock.id}
+      on.submit={
+        await Server.kinds.change(stock.id, form)
+        await on.close()
+      }
+    >
+      <KindFields draft={edit @draft}/>
+      <p class="muted">{say(:keep_prices)}</p>
+      <FormFooter submit={say(:save)} on.cancel={on.close()}/>
+    </form>
+  </FormDialog>
+}
+
+pub view RemoveKindButton(stock: KindStock) {
+  live decision = calls.deciding_on(stock.settings)
+  live question = say(:ask_to_remove(stock.settings.product.name))
+
+  <button
+    class="ghost"
+    on.click={
+      if await dialog.confirm(@question, accept: say(:remove), is_destructive: true) {
+        await Server.kinds.remove(stock.id, @decision.seen)
+        router.replace("/storeroom")
+      }
+    }
+  >
+    {say(:remove_kind)}
+  </button>
 }
 
 view KindFields(edit draft: Draft<Settings>) {

@@ -4,6 +4,7 @@ import messages
 import ../../src/kinds { KindStock }
 import ./food_icon { FoodIcon }
 import ./gauge { Gauge }
+import ./kind_form { RemoveKindButton, SettingsDialog }
 import ./layout { Shell }
 import ./lot_forms { NewLotDialog }
 import ./lots_table { LotsTable }
@@ -18,6 +19,7 @@ table Say                                    | text: Literal? {
   on_sale                                    | `On sale`
   to_buy                                     | `To buy`
   lots                                       | `Lots`
+  settings                                   | `Prices and reserve`
 }
 
 Say is translated
@@ -27,6 +29,7 @@ view KindScreen(id: Text) at "/storeroom/{id}" in Shell {
   live settings = @detail.stock.settings
   live product = @settings.product
   var is_entering = false
+  var is_changing = false
 
   <title>{@product.name}</title>
   <header>
@@ -40,6 +43,8 @@ view KindScreen(id: Text) at "/storeroom/{id}" in Shell {
       </hgroup>
     </div>
     <div class="row end">
+      if @detail.lots.is_empty() { <RemoveKindButton stock={@detail.stock}/> }
+      <button on.click={@is_changing = true}>{say(:settings)}</button>
       <button class="primary" on.click={@is_entering = true}>
         <Icon name={icons.plus}/>{say(:enter_lot)}
       </button>
@@ -47,6 +52,9 @@ view KindScreen(id: Text) at "/storeroom/{id}" in Shell {
   </header>
   if @is_entering {
     <NewLotDialog stock={@detail.stock} on.close={@is_entering = false}/>
+  }
+  if @is_changing {
+    <SettingsDialog stock={@detail.stock} on.close={@is_changing = false}/>
   }
   <Figures stock={@detail.stock}/>
   <div class="card stack kind-gauge">
