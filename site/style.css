@@ -87,3 +87,9 @@ fieldset[name=code] { display: contents }
 .stock-notes:empty { display: none }
 .stock-notes > li { display: flex; gap: .5rem }
 .stock-notes svg { flex: none; margin-top: .2em }
+
+/* The pickup notice */
+.pickup { display: flex; gap: .75rem; align-items: center; padding: .625rem 1rem; border-radius: var(--radius); background: color-mix(in srgb, var(--primary) 9%, transparent) }
+.pickup > svg { flex: none; color: var(--primary-text) }
+.pickup > p { flex: 1; min-width: 0; white-space: pre-line; overflow-wrap: anywhere }
+.pickup b { margin-inline-end: .25em }

@@ -59,7 +59,10 @@ fn set_up_users(name: Str) -> Customer {
   Customer {
     people: [user],
     staff: [copy admin, copy clerk],  // They may see every user's data.
-    staff_only: ["/_calls/people/*", "/_calls/counter/*", "/_calls/kinds/*", "/_calls/lots/*"],
+    staff_only: [
+      "/_calls/people/*", "/_calls/counter/*", "/_calls/kinds/*", "/_calls/lots/*",
+      "/_calls/pickup/set_notice",
+    ],
     refused: [
       (newcomer, closed_to_newcomers),
       (signed_out, "/_calls/account/me"),

@@ -8,6 +8,7 @@ import ./kinds
 import ./lots
 import ./orders
 import ./people
+import ./pickup
 import ./reset
 import ./sale
 import ./state { database }
@@ -27,6 +28,7 @@ pub fn add(edit router: backend.Router) {
   lots.add_routes(edit router)
   orders.add_routes(edit router)
   people.add_routes(edit router)
+  pickup.add_routes(edit router)
   reset.add_routes(edit router)
   sale.add_routes(edit router)
   backend.add_sign_out(edit router, database)

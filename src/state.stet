@@ -5,7 +5,7 @@ import server/private_rows { Private }
 import server/saved_state
 import server/store
 import ./book { Line }
-import ./food { Product }
+import ./food { Note, Product }
 import ./japan
 import ./order { Order }
 import ./order_rules
@@ -32,6 +32,7 @@ pub type State {
 
   // By number, counting from 1.
   pub orders: store.Table<Int, Private<Order>, store.InMemory, OrderIndexes> = store.Table(),
+  pub pickup_notice: Note = "",
 }
 
 pub State is store.Tables
@@ -61,11 +62,16 @@ pub State is saved_state.Stored {
   // This runs after every change, whichever mutation, job or sign-up made it. If a rule is broken,
   // nothing is saved. state.tests breaks each one on purpose.
   fn rules(before: State, after: State, edit tx: saved_state.Tx) {
-    State { names, kinds, book, orders } = after
+    State { names, kinds, book, orders, pickup_notice } = after
     is_storekeeper = tx.role >= Role.storekeeper.rank()
 
     only_own_name = names.all_changes(before.names, (member_id, _, _) => member_id == tx.user_id)
     tx.guard_rule("only a storekeeper can set someone else's name", only_own_name or is_storekeeper)
+
+    tx.guard_rule(
+      "only a storekeeper can change the pickup notice",
+      pickup_notice == before.pickup_notice or is_storekeeper,
+    )
 
     only_queues_change = kinds.all_changes(before.kinds, (_, old_kind, new_kind) => {
       old_kind is some(was) and new_kind is some(kind) and differs_only_in_queue(was, kind)

@@ -87,6 +87,10 @@ test "only a storekeeper can change a kind's food, prices or reserve" {
   expect broken.contains("only a storekeeper")
 }
 
+test "only a storekeeper can change the pickup notice" {
+  expect broken_rule("ann", :household, it => { it.pickup_notice = "Never" }).contains("notice")
+}
+
 test "the stock only changes by as much as the stock book says" {
   expect by_keeper(it => set_stock(edit it, 11)).contains("adds up")
   expect by_keeper(it => it.book.insert("2", line(-1))).contains("adds up")

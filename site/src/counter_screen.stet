@@ -4,7 +4,9 @@ import widgets/tabs
 import ../../src/counter
 import ./counter_tables { ReleasedTable, WaitingTable }
 import ./layout { Shell }
+import ./pickup_notice { PickupNotice }
 import ./words { yen }
+import ../../src/pickup
 
 table Say             | text: Literal? {
   handovers           | `Handovers`
@@ -27,10 +29,12 @@ fn tab_name(tab: CounterTab) -> Text {
 }
 
 view CounterScreen(edit show: CounterTab = :released) at "/counter" in Shell {
+  live notice = await Server.pickup.notice()
   live counter = await Server.counter.open_orders()
 
   <title>{say(:handovers)}</title>
   <header><h1>{say(:handovers)}</h1></header>
+  <PickupNotice notice={@notice} may_change={true}/>
   <dl class="stats">
     <div><dt>{say(:to_hand_over)}</dt><dd>{say(:order_count(@counter.released.size))}</dd></div>
     <div><dt>{say(:waiting)}</dt><dd>{say(:order_count(@counter.waiting.size))}</dd></div>

@@ -5,8 +5,10 @@ import ../../src/slips { ListedOrder }
 import ./food_icon { FoodIcon }
 import ./layout { Shell }
 import ./order_parts { OrderChanges, Picks, StatusBadge, order_title }
+import ./pickup_notice { PickupNotice }
 import ./words
 import ./words { amount, yen }
+import ../../src/pickup
 
 table Say             | text: Literal? {
   my_orders           | `My orders`
@@ -25,6 +27,7 @@ table Say             | text: Literal? {
 Say is translated
 
 view MyOrdersScreen() at "/orders" in Shell {
+  live notice = await Server.pickup.notice()
   live mine = await Server.orders.mine()
   live open = @mine.filter(order => order.closed_at is none)
   live closed = @mine.filter(order => order.closed_at is not none)
@@ -32,6 +35,7 @@ view MyOrdersScreen() at "/orders" in Shell {
 
   <title>{say(:my_orders)}</title>
   <h1>{say(:my_orders)}</h1>
+  <PickupNotice notice={@notice}/>
   if @open.is_empty() {
     <div class="empty"><p>{say(:no_orders)}</p><a href="/">{say(:see_the_sale)}</a></div>
   }

@@ -3,6 +3,8 @@ import messages
 import ../../src/sale
 import ./layout { Shell }
 import ./offer_card { OfferCard }
+import ./pickup_notice { PickupNotice }
+import ../../src/pickup
 
 table Say         | text: Literal? {
   on_sale         | `On sale`
@@ -13,9 +15,11 @@ table Say         | text: Literal? {
 Say is translated
 
 view SaleScreen() at "/" in Shell {
+  live notice = await Server.pickup.notice()
   live sale = await Server.sale.current()
 
   <hgroup><h1>{say(:on_sale)}</h1><p>{say(:how_it_works)}</p></hgroup>
+  <PickupNotice notice={@notice}/>
   if @sale.offers.is_empty() { <p class="empty">{say(:nothing_on_sale)}</p> }
   <ul class="cards">
     for offer in @sale.offers key offer.listing.kind_id {
