@@ -2,7 +2,7 @@ import tasks
 import test_tabs { css }
 import server/scenarios { TestClient, becomes_true, kill, start, wait }
 import ./account { signed_in }
-import ./helpers { household, lots_of, order_rice, rice, slip_of, statuses, stock }
+import ./helpers { household, lots_of, order_rice, rice, slip_of, statuses, stock, water }
 import ./lots
 import ./main { play }
 import ./people { invited }
@@ -201,5 +201,21 @@ test "the question is withdrawn if the order is canceled while it's open" with t
     wait(10s)
     expect not tab.is_visible("Record the handover") and tab.is_visible("Hand over order 2")
     expect left_in_lots(keeper, kind_id) == [9]
+  })
+}
+
+test "a storekeeper takes an order on paper, for the food that they chose" with test_tabs {
+  play(() => {
+    keeper = signed_in("admin")
+    _ = (stock(keeper, rice, 0, [(9, 60)]), stock(keeper, water, 20, [(24, 60)]))
+    tab = keeper.open_tab("/counter")
+    tab.click("Take an order on paper")
+    tab.type(css("dialog select"), "Water, 2 L")
+    expect tab.is_visible("¥60 each. 24 bottles can be ordered, with 4 bottles ready now.")
+    tab.type(css("dialog input[name=quantity]"), "4")
+    tab.type("Neighbor's name", "Mrs. Mori")
+    tab.click("Place the order")
+    expect tab.is_visible("Order 1 is ready to collect.") and tab.count(css("dialog")) == 0
+    expect tab.texts(css("tbody b")) == ["Mrs. Mori", "4 bottles"] and tab.is_visible("¥240")
   })
 }

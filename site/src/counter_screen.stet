@@ -1,11 +1,14 @@
 // Where a storekeeper hands orders over, and sees who is still waiting.
+import icons { Icon }
 import messages
 import widgets/tabs
 import ../../src/counter
+import ../../src/sale
 import ./counter_tables { ReleasedTable, WaitingTable }
 import ./layout { Shell }
 import ./pickup_notice { PickupNotice }
 import ./words { yen }
+import ./write_down_dialog { WriteDownDialog }
 import ../../src/pickup
 
 table Say             | text: Literal? {
@@ -15,6 +18,7 @@ table Say             | text: Literal? {
   handed_over_today   | `Handed over today`
   taken_today         | `Taken today`
   order_count(n: Int) | `{n, plural, one {# order} other {# orders}}`
+  write_down          | `Take an order on paper`
 }
 
 Say is translated
@@ -31,9 +35,19 @@ fn tab_name(tab: CounterTab) -> Text {
 view CounterScreen(edit show: CounterTab = :released) at "/counter" in Shell {
   live notice = await Server.pickup.notice()
   live counter = await Server.counter.open_orders()
+  live sale = await Server.sale.current()
+  var is_writing = false
 
   <title>{say(:handovers)}</title>
-  <header><h1>{say(:handovers)}</h1></header>
+  <header>
+    <h1>{say(:handovers)}</h1>
+    <button on.click={@is_writing = true}>
+      <Icon name={icons.pencil_line}/>{say(:write_down)}
+    </button>
+  </header>
+  if @is_writing {
+    <WriteDownDialog offers={@sale.offers} on.close={@is_writing = false}/>
+  }
   <PickupNotice notice={@notice} may_change={true}/>
   <dl class="stats">
     <div><dt>{say(:to_hand_over)}</dt><dd>{say(:order_count(@counter.released.size))}</dd></div>

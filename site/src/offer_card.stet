@@ -3,12 +3,12 @@ import calls
 import locale
 import messages
 import time { Date }
-import widgets/toasts
 import ../../src/food { Product, Quantity }
 import ../../src/orders
 import ../../src/sale { Offer }
 import ./food_icon { FoodIcon }
 import ./layout { Field }
+import ./order_parts { announce }
 import ./words
 import ./words { amount, yen }
 
@@ -28,8 +28,6 @@ table Say                     | text: Literal? {
   join_queue                  | `Join the queue`
   will_be_ready(total: Text)  | `{total}, to pay when you collect it.`
   will_wait(total: Text)      | `{total}. It will wait until replacements come.`
-  is_ready(number: Int)       | `Order {number} is ready to collect.`
-  is_queued(number: Int)      | `Order {number} is in the queue.`
 }
 
 Say is translated
@@ -111,16 +109,9 @@ view OrderForm(offer: Offer) {
 
   <form
     on.submit={
-      slip = await Server.orders.place(@decision.seen, form)
+      announce(await Server.orders.place(@decision.seen, form))
       form.reset()
       @typed = "1"
-
-      // Someone else may have ordered first, so this goes by the server's answer.
-      if slip.status is :released {
-        toasts.show(say(:is_ready(slip.number)), kind: :success)
-      } else {
-        toasts.show(say(:is_queued(slip.number)))
-      }
     }
   >
     <div class="order-controls">

@@ -3,6 +3,7 @@ import calls
 import locale
 import messages
 import widgets/dialog
+import widgets/toasts
 import ../../src/orders
 import ../../src/slips { Slip, Status }
 import ./layout { Field }
@@ -27,13 +28,24 @@ table Say                    | text: Literal? {
   loses_place                | `It loses its place, and its food goes to the next in the queue.`
   cancel_it                  | `Cancel the order`
   keep_it                    | `Keep it as it is`
+  is_ready(number: Int)      | `Order {number} is ready to collect.`
+  is_queued(number: Int)     | `Order {number} is in the queue.`
 }
 
 Say is translated
 
 pub fn order_title(slip: Slip) -> Text { say(:order_number(slip.number)) }
 
-pub fn status_name(status: Status) -> Text {
+// Says how a new order stands. That may not be what the form showed, if someone else ordered first.
+pub fn announce(slip: Slip) {
+  if slip.status is :released {
+    toasts.show(say(:is_ready(slip.number)), kind: :success)
+  } else {
+    toasts.show(say(:is_queued(slip.number)))
+  }
+}
+
+fn status_name(status: Status) -> Text {
   match status {
     :released => say(:released)
     :needs_replacements => say(:needs_replacements)

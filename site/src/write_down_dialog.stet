@@ -1,0 +1,75 @@
+// The dialog in which a storekeeper takes an order from a neighbor who has no account.
+import calls
+import messages
+import ../../src/counter
+import ../../src/sale { Offer }
+import ./layout { Field, FormDialog, FormFooter }
+import ./order_parts { announce }
+import ./words { amount, yen }
+
+table Say       | text: Literal? {
+  title         | `An order on paper`
+  nothing_left  | `There's nothing left to order at the moment.`
+  close         | `Close`
+  food          | `Food`
+  neighbor      | `Neighbor's name`
+  neighbor_hint | `They get no email, so tell them when it's ready.`
+  quantity      | `Quantity`
+  available(price: Text, ready: Text, all: Text) | `{price} each. {all} can be ordered, with {ready} ready now.`
+  place         | `Place the order`
+}
+
+Say is translated
+
+pub view WriteDownDialog(offers: List<Offer>, on.close) {
+  var kind_id = offers.first()?.listing.kind_id else ""
+
+  <FormDialog title={say(:title)} on.close={on.close()}>
+    if not offers.is_empty() {
+      <label>
+        {say(:food)}
+        <select value={edit @kind_id}>
+          for offer in offers key offer.listing.kind_id {
+            <option value={offer.listing.kind_id}>{offer.listing.product.name}</option>
+          }
+        </select>
+      </label>
+    }
+    if offers.first_where(it => it.listing.kind_id == @kind_id) is some(offer) {
+      <WriteDownForm key={offer.listing.kind_id} offer={offer} on.close={on.close()}/>
+    } else {
+      <p>{say(:nothing_left)}</p>
+      <button on.click={on.close()}>{say(:close)}</button>
+    }
+  </FormDialog>
+}
+
+view WriteDownForm(offer: Offer, on.close) {
+  live decision = calls.deciding_on(offer.listing)
+  live product = offer.listing.product
+  live available = say(
+    :available(
+      yen(@product.sale_price),
+      amount(offer.ready_now, @product.unit),
+      amount(offer.orderable, @product.unit),
+    )
+  )
+
+  <form
+    on.submit={
+      announce(await Server.counter.write_down(@decision.seen, form))
+      form.reset()
+      await on.close()
+    }
+  >
+    <Field label={say(:quantity)} hint={@available} name="quantity" type="number" required/>
+    <Field
+      label={say(:neighbor)}
+      hint={say(:neighbor_hint)}
+      name="neighbor"
+      required
+      autocomplete="off"
+    />
+    <FormFooter submit={say(:place)} on.cancel={on.close()}/>
+  </form>
+}
