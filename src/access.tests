@@ -60,8 +60,8 @@ fn set_up_users(name: Str) -> Customer {
     people: [user],
     staff: [copy admin, copy clerk],  // They may see every user's data.
     staff_only: [
-      "/_calls/people/*", "/_calls/counter/*", "/_calls/kinds/*", "/_calls/lots/*",
-      "/_calls/pickup/set_notice",
+      "/_calls/people/*", "/_calls/counter/*", "/_calls/history/*", "/_calls/kinds/*",
+      "/_calls/lots/*", "/_calls/pickup/set_notice",
     ],
     refused: [
       (newcomer, closed_to_newcomers),

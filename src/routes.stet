@@ -4,6 +4,7 @@ import server/http
 import ./account
 import ./account_mail
 import ./counter
+import ./history
 import ./kinds
 import ./lots
 import ./orders
@@ -24,6 +25,7 @@ pub fn config() -> http.Config {
 pub fn add(edit router: backend.Router) {
   account.add_routes(edit router)
   counter.add_routes(edit router)
+  history.add_routes(edit router)
   kinds.add_routes(edit router)
   lots.add_routes(edit router)
   orders.add_routes(edit router)

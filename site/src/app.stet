@@ -6,6 +6,7 @@ import messages
 import site
 import ./layout { Layout }
 import ./account_screen
+import ./book_screen
 import ./counter_screen
 import ./kind_screen
 import ./my_orders_screen

@@ -19,6 +19,7 @@ table Say                               | text: Literal? {
   nothing_to_buy                        | `There's nothing to buy. Every reserve is met, and no order is waiting for replacements.`
   in_date(unexpired: Text, aging: Text) | `{unexpired} in date, {aging} on sale`
   enter_lot                             | `Enter a lot`
+  stock_book                            | `Stock book`
 }
 
 Say is translated
@@ -30,6 +31,7 @@ view StoreroomScreen() at "/storeroom" in Shell {
   <title>{say(:storeroom)}</title>
   <header>
     <h1>{say(:storeroom)}</h1>
+    <a class="button ghost" href="/book"><Icon name={icons.book_open}/>{say(:stock_book)}</a>
     <button class.primary={@stocks.is_empty()} on.click={@is_adding = true}>
       <Icon name={icons.plus}/>{say(:add_kind)}
     </button>

@@ -48,3 +48,4 @@ pub fn days_left(days: Int) -> Text {
 const japan = "Asia/Tokyo"
 
 pub fn day_of(at: Moment) -> Text { locale.moment_date(at, zone: japan) }
+pub fn time_of(at: Moment) -> Text { locale.date_time(at, zone: japan) }

@@ -1,0 +1,118 @@
+// The stock book, for the storekeeper's report to the association.
+import locale
+import messages
+import extra/data_table { Column, DataTable, FilterOption, Query }
+import ../../src/book { Cause }
+import ../../src/history { Entry }
+import ./layout { Shell }
+import ./words
+import ./words { amount, yen }
+
+table Say         | text: Literal? {
+  stock_book      | `Stock book`
+  about           | `Every change to the stock or to a reserve. No line is ever changed or removed.`
+  no_lines        | `Nothing has been recorded yet.`
+  when            | `When`
+  food            | `Food`
+  cause           | `What happened`
+  change          | `Change`
+  in_date_after   | `In date after`
+  reserve         | `Reserve`
+  received        | `Received`
+  handed_over     | `Handed over`
+  used            | `Used`
+  thrown_away     | `Thrown away`
+  corrected       | `Corrected`
+  reserve_set     | `Reserve set`
+  lot(date: Text) | `Lot dated {date}`
+  sold(number: Int, household: Text, price: Text) | `Order {number}, {household}, {price}`
+}
+
+Say is translated
+
+fn cause_name(cause: Cause) -> Text {
+  match cause {
+    :received => say(:received)
+    :handed_over => say(:handed_over)
+    :used => say(:used)
+    :thrown_away => say(:thrown_away)
+    :corrected => say(:corrected)
+    :reserve_set => say(:reserve_set)
+  }
+}
+
+fn book_columns() -> List<Column> {
+  causes = Cause.all.map(it => FilterOption { value: it.name, label: cause_name(it) })
+  [
+    data_table.column("food", say(:food), sortable: false, cell_class: "wrap"),
+    data_table.column("at", say(:when), sortable: false),
+    data_table.column("cause", say(:cause), sortable: false, options: causes, cell_class: "wrap"),
+    data_table.column("change", say(:change), sortable: false),
+    data_table.column("unexpired", say(:in_date_after), sortable: false),
+    data_table.column("minimum", say(:reserve), sortable: false),
+  ]
+}
+
+view BookScreen(
+  edit search: Text = "",
+  edit filter: Text = "",
+  edit sort: Text = "",
+  edit page: Int = 1,
+  edit page_size: Int = 25,
+) at "/book" in Shell {
+  live found = await Server.history.page(Query {
+    search: @search,
+    filter: @filter,
+    sort: @sort,
+    page: @page,
+    page_size: @page_size,
+  })
+
+  live query = Query {
+    search: @search,
+    filter: @filter,
+    sort: @sort,
+    page: @page,
+    page_size: @page_size,
+  }
+
+  live columns = book_columns()
+  live table = data_table.table(
+    @found.rows,
+    entry => entry.id,
+    @columns,
+    @query,
+    server_total: @found.total,
+    is_loading: @found.query != @query,
+    on.query: (@search, @filter, @sort, @page, @page_size) = value.parts(),
+  )
+
+  <title>{say(:stock_book)}</title>
+  <hgroup><h1>{say(:stock_book)}</h1><p>{say(:about)}</p></hgroup>
+  <DataTable table={@table} label={say(:stock_book)} empty={say(:no_lines)} cell={EntryCell}/>
+}
+
+view EntryCell(entry: Entry, field: Text) {
+  match field {
+    "food" => <b>{entry.food}</b>
+    "at" => <div>{words.time_of(entry.at)}<small class="hint">{entry.keeper}</small></div>
+    "cause" => <div>{cause_name(entry.cause)}<small class="hint">{details(entry)}</small></div>
+    "change" => if entry.change > 0 {
+      <span class="success">"+{amount(entry.change, entry.unit)}"</span>
+    } else if entry.change < 0 {
+      "−{amount(-entry.change, entry.unit)}"
+    }
+    "unexpired" => <span class.danger={entry.unexpired < entry.minimum}>
+      {locale.number(entry.unexpired)}
+    </span>
+    else => "{locale.number(entry.minimum)}"
+  }
+}
+
+fn details(entry: Entry) -> Text {
+  if entry.sold is some(sold) {
+    return say(:sold(sold.number, sold.household, yen(sold.yen)))
+  }
+
+  if entry.best_before is some(date) { say(:lot(locale.date(date))) } else { "" }
+}

@@ -1,0 +1,57 @@
+import calls { Edit, Seen }
+import test_tabs { css }
+import server/scenarios { becomes_true }
+import ./account { signed_in }
+import ./counter
+import ./helpers { deliver, household, lots_of, order_rice, rice, stock }
+import ./kinds { Settings }
+import ./lots { LotDetails }
+import ./main { play }
+import ./shelf { day }
+
+with scenarios, test_tabs
+
+test "the stock book shows each change, newest first, and what it left" {
+  play(() => {
+    (keeper, ann) = (signed_in("admin"), household("ann"))
+    kind_id = stock(keeper, rice, 10, [(15, 30)])
+    keeper.send(Server.counter.hand_over(Seen.of(order_rice(ann, kind_id, 3))))
+    lot = lots_of(keeper, kind_id)[0]
+    keeper.send(Server.lots.write_off(kind_id, Seen.of(lot), 4, :used))
+    was = LotDetails { label: "", best_before: day(30), quantity: 8 }
+    _ = keeper.send(Server.lots.correct(kind_id, lot.id, Edit.of(was, LotDetails {
+      ..was,
+      best_before: day(31),
+      quantity: 9,
+    })))
+
+    settings = Settings { product: rice, minimum: 10 }
+    _ = keeper.send(Server.kinds.change(kind_id, Edit.of(settings, Settings {
+      ..settings,
+      minimum: 7,
+    })))
+
+    tab = keeper.open_tab("/storeroom")
+    tab.click("Stock book")
+    expect tab.texts(css("td:nth-child(4)"))
+      == ["", "+9 bags", "−8 bags", "−4 bags", "−3 bags", "+15 bags", ""]
+    expect tab.texts(css("td:nth-child(5)")) == ["9", "9", "0", "8", "12", "15", "0"]
+    expect tab.texts(css("td:nth-child(6)")) == ["7", "10", "10", "10", "10", "10", "10"]
+    expect tab.is_visible("Order 1, ann, ¥450") and tab.is_visible("Lot dated Apr 1, 2027")
+    expect tab.texts(css("td:nth-child(2)"))[0].contains("6:00")
+
+    tab.visit("/book?search=ann")
+    expect becomes_true(5s, () => tab.texts(css("td:nth-child(4)")) == ["−3 bags"])
+  })
+}
+
+test "the book is filtered and paged on the server" {
+  play(() => {
+    keeper = signed_in("admin")
+    kind_id = stock(keeper, rice, 10, [])
+    for quantity in 1..=27 { deliver(keeper, kind_id, quantity, 400) }
+    query = Query {}.with_filter("cause", "received", true).with_page(2)
+    found = keeper.send(Server.history.page(query))
+    expect found.total == 27 and found.rows.map(it => it.change) == [2, 1]
+  })
+}
