@@ -5,6 +5,7 @@ import server/private_rows { Private }
 import ./access { Viewer }
 import ./food { Product, Quantity }
 import ./japan
+import ./notices
 import ./order { Order }
 import ./shelf { Ticket }
 import ./slips { ListedOrder, Slip }
@@ -87,7 +88,9 @@ export mutation cancel(user: User, edit db: State, edit tx: Tx, seen: Seen<Slip>
   var open = OpenOrder(db, tx, access.viewer(user), seen.value.number)
   seen.check_unchanged(open.slip)
   open.kind.shelf.leave_queue(open.place)
-  open.order.outcome = :canceled(at: tx.now, is_by_storekeeper: open.owner != tx.user_id)
+  is_by_storekeeper = open.owner != tx.user_id
+  if is_by_storekeeper { notices.add(db, edit tx, seen.value.number, :canceled) }
+  open.order.outcome = :canceled(at: tx.now, is_by_storekeeper: is_by_storekeeper)
   db.kinds.put(open.order.kind_id, open.kind)
   db.orders.put(seen.value.number, Private(open.owner, open.order))
 }

@@ -1,12 +1,15 @@
 // The server's routes.
 import server/backend
 import server/http
+import server/jobs
 import ./account
 import ./account_mail
 import ./counter
 import ./history
 import ./kinds
 import ./lots
+import ./notice_mail
+import ./notices
 import ./orders
 import ./people
 import ./pickup
@@ -36,6 +39,8 @@ pub fn add(edit router: backend.Router) {
   backend.add_sign_out(edit router, database)
   router.background(() => account_mail.send_codes(database))
   router.background(() => account_mail.send_links(database))
+  router.background(() => jobs.every(database, "announce", 10m, notices.announce_changes))
+  router.background(() => notice_mail.send_notices())
 }
 
 // Says who sent each request.

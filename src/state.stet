@@ -32,6 +32,9 @@ pub type State {
 
   // By number, counting from 1.
   pub orders: store.Table<Int, Private<Order>, store.InMemory, OrderIndexes> = store.Table(),
+
+  // Whether a household was last told that its open order is ready, by the order's number.
+  pub announced: store.Table<Int, Bool> = store.Table(),
   pub pickup_notice: Note = "",
 }
 
@@ -62,7 +65,7 @@ pub State is saved_state.Stored {
   // This runs after every change, whichever mutation, job or sign-up made it. If a rule is broken,
   // nothing is saved. state.tests breaks each one on purpose.
   fn rules(before: State, after: State, edit tx: saved_state.Tx) {
-    State { names, kinds, book, orders, pickup_notice } = after
+    State { names, kinds, book, orders, announced: _, pickup_notice } = after
     is_storekeeper = tx.role >= Role.storekeeper.rank()
 
     only_own_name = names.all_changes(before.names, (member_id, _, _) => member_id == tx.user_id)

@@ -1,0 +1,43 @@
+// Writes and sends the mail for each notice. The server doesn't know which language a household
+// reads, so each mail is in Japanese and then English.
+import smtp
+import server/jobs { Queue }
+import server/mail
+import ./mail_settings { Mailer }
+import ./notices { News, Notice, Notices }
+import ./state { database }
+
+table wording(news: News) -> (Str, Str) {
+  :ready         => ("をお渡しできます", "is ready to collect")
+  :waiting_again => ("は順番待ちに戻りました", "has gone back to waiting")
+  :canceled      => ("は備蓄係が取り消しました", "was canceled by the storekeeper")
+}
+
+// Sends the notices until the server stops. account_mail logs what's wrong with the settings.
+pub fn send_notices() {
+  (mailer, site_url) = mail_settings.read() catch _ { return }
+  Notices {}.run_calls(database, :one_peer, job => send(mailer, site_url, job.value))
+}
+
+fn send(mailer: Mailer, site_url: Href, notice: Notice) {
+  db = database.state()
+  if not notices.is_still_true(db, notice, Clock.now()) { return }
+
+  // An order that was taken on paper has no account.
+  member = database.members().get(db.orders.get(notice.number)?.owner else "") else return
+  if member.disabled { return }
+  address = smtp.Address.parse_international(member.name) else return
+
+  (japanese, english) = wording(notice.news)
+  subject: Text = "注文{notice.number}{japanese} / Order {notice.number} {english}"
+  link: Href = "{site_url}/orders"
+  pickup = if notice.news is :ready { "{db.pickup_notice}\n\n" } else { "" }
+  message = smtp.Mail {
+    sender: smtp.Mailbox { name: "", address: mailer.sender },
+    to: [smtp.Mailbox { name: "", address }],
+    subject,
+    text: "{subject}\n\n{pickup}{link}\n",
+  }
+
+  with mail.Transport = mailer.relay { jobs.require_sent(mail.try_send("", message)) }
+}

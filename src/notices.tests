@@ -1,0 +1,81 @@
+import calls { Edit, Seen }
+import test_tabs { css }
+import server/scenarios { Checkpoint, checkpoint, kill, set_peer, start, wait }
+import ./account { signed_in }
+import ./counter
+import ./helpers { deliver, household, order_rice, rice, stock }
+import ./main { play }
+import ./orders { Listing }
+import ./pickup
+
+with scenarios
+
+fn mails_to(name: Str, since: Checkpoint) -> List<Text> {
+  since.outgoing_calls("MAIL {name}@example.com").map(it => it.body)
+}
+
+test "a household is mailed once when its order is released, even across a restart" {
+  play(() => {
+    (keeper, ann, bo) = (signed_in("admin"), household("ann"), household("bo"))
+    _ = keeper.send(Server.pickup.set_notice(Edit.of("", "Saturdays at ten")))
+    kind_id = stock(keeper, rice, 10, [(10, 30)])
+    _ = (order_rice(ann, kind_id, 2), order_rice(bo, kind_id, 2))
+    since = checkpoint()
+    wait(30m)
+    expect mails_to("ann", since).is_empty()
+
+    deliver(keeper, kind_id, 3, 900)
+    kill()
+    start([])
+    wait(30m)
+    [mail] = mails_to("ann", since) else panic("not just one mail")
+    expect mail.contains("Order 1 is ready to collect") and mail.contains("Saturdays at ten")
+    expect mail.contains("https://app.example/orders") and mails_to("bo", since).is_empty()
+  })
+}
+
+test "when midnight takes a release back, the mail and the open screen both say so" with test_tabs {
+  play(() => {
+    ann = household("ann")
+    _ = order_rice(ann, stock(signed_in("admin"), rice, 10, [(4, 0), (11, 30)]), 3)
+    wait(5h + 55m)
+    (since, tab) = (checkpoint(), ann.open_tab("/orders"))
+    expect tab.texts(css(".order .badge")) == ["Ready to collect"]
+    wait(6m)
+    expect tab.texts(css(".order .badge")) == ["Waiting for replacements"]
+    expect mails_to("ann", since).map(it => it.contains("gone back to waiting")) == [true]
+  })
+}
+
+test "a household hears of the storekeeper's canceling, but not of its own or of a handover" {
+  play(() => {
+    (keeper, ann) = (signed_in("admin"), household("ann"))
+    kind_id = stock(keeper, rice, 0, [(10, 30)])
+    placed = List.filled_by(3, _ => Seen.of(order_rice(ann, kind_id, 1)))
+    wait(30m)
+    since = checkpoint()
+    ann.send(Server.orders.cancel(placed[0]))
+    keeper.send(Server.orders.cancel(placed[1]))
+    keeper.send(Server.counter.hand_over(placed[2]))
+    _ = keeper.send(
+      Server.counter.write_down(Seen.of(Listing { kind_id, product: rice }), "Mori", 1)
+    )
+    wait(30m)
+    expect since.outgoing_calls("MAIL").map(it => it.body.contains("Order 2 was canceled"))
+      == [true]
+  })
+}
+
+test "a mail that was held up isn't sent once it's untrue" {
+  play(() => {
+    ann = household("ann")
+    slip = order_rice(ann, stock(signed_in("admin"), rice, 0, [(10, 30)]), 1)
+    set_peer("smtp", :down)
+    wait(30m)
+    ann.send(Server.orders.cancel(Seen.of(slip)))
+    since = checkpoint()
+    set_peer("smtp", :ok)
+    wait(30m)
+    expect mails_to("ann", since).is_empty()
+  })
+}
