@@ -15,6 +15,11 @@ body, .shell { background: var(--paper) }
 hgroup > p { max-width: 46rem }
 
 /* Signing in */
+.welcome { display: grid; grid-template-columns: repeat(auto-fit, minmax(min(100%, 20rem), 1fr)); gap: 2rem 4rem; align-items: center; align-content: center; max-width: 60rem; min-height: 85dvh; margin-inline: auto; padding: 1.5rem }
+.welcome h1 { font-size: clamp(1.75rem, 5vw, 2.5rem) }
+.welcome .lead { font-size: 1.25rem }
+.welcome p.row { flex-wrap: nowrap }
+.welcome p > svg { flex: none }
 .sign-in { width: 100%; max-width: 24rem; margin-inline: auto }
 .signed-out { visibility: hidden }
 .sign-in-again { width: 26rem; border: 0; background: none; box-shadow: none }

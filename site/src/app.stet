@@ -13,7 +13,7 @@ import ./my_orders_screen
 import ./people_screen
 import ./reset_screens
 import ./sale_screen
-import ./sign_in { SignInForm }
+import ./sign_in { Welcome }
 import ./storeroom_screen
 
 // The page's settings, which an ordinary app leaves as they are.
@@ -32,7 +32,7 @@ Say is translated
 view ErrorPage(error: CallError) at else in Layout {
   // If a session has just ended, the layout is already offering a sign-in.
   if error.kind is :signed_out and not Server.session_ended {
-    <SignInForm/>
+    <Welcome/>
   } else if error.code == "newcomer" {
     <div class="notice-page">
       <Icon name={icons.hourglass}/>

@@ -35,6 +35,8 @@ pub view Layout(children: view()) {
   if Server.session_ended { <title>{say(:sign_in_again)}</title> }
 }
 
+pub view VisitorLayout(children: view()) in Layout { <main class="flow narrow">children()</main> }
+
 // Goes around the screens that need an account.
 pub view Shell(children: view()) in Layout {
   live me = await Server.account.me()
