@@ -6,13 +6,27 @@
 :root {
   --font-size: 16px;
   --radius: .625rem;
-  --paper: light-dark(#faf7f1, #171614);
+  --background: light-dark(#faf7f1, #171614);
   --leaf: light-dark(#2f7a4d, #6cc48f);
   --persimmon: light-dark(#d9731a, #f0a15c);
 }
 
-body, .shell { background: var(--paper) }
 hgroup > p { max-width: 46rem }
+.stats { margin-block-end: 1.5rem }
+.stats dt + dd { font-size: 1.625rem }
+
+/* A gray button looks disabled on this paper. */
+button:not(.primary, .danger, .ghost, .link, .icon, [role]):not(th *, nav *) { border: 1px solid var(--input); background: var(--card) }
+.ghost.small { color: var(--primary-text) }
+
+/* The bar along the top */
+.brand { white-space: nowrap }
+.account-links { flex-wrap: nowrap; --gap: 0 }
+.account-links span { max-width: 9rem; overflow: hidden; text-overflow: ellipsis; white-space: nowrap }
+
+/* Tables */
+td.buttons .row { flex-wrap: nowrap; --gap: .125rem }
+td .hint { margin-top: 0; font-weight: 400 }
 
 /* Signing in */
 .welcome { display: grid; grid-template-columns: repeat(auto-fit, minmax(min(100%, 20rem), 1fr)); gap: 2rem 4rem; align-items: center; align-content: center; max-width: 60rem; min-height: 85dvh; margin-inline: auto; padding: 1.5rem }
@@ -41,6 +55,7 @@ fieldset[name=code] { display: contents }
 .cards { display: grid; grid-template-columns: repeat(auto-fill, minmax(min(100%, 19rem), 1fr)); gap: 1rem; padding: 0; list-style: none }
 .food-heading { display: flex; gap: .875rem; align-items: center }
 .food-heading > div { flex: 1; min-width: 0; overflow-wrap: anywhere }
+.food-heading :is(h1, h2, p, .hint) { margin: 0 }
 .food-icon { display: grid; flex: none; place-items: center; width: 3rem; height: 3rem; border-radius: 50%; color: var(--tint); background: color-mix(in srgb, var(--tint) 14%, transparent) }
 .food-icon > svg { width: 1.5rem; height: 1.5rem }
 .food-rice { --tint: light-dark(#9a6b08, #e3b94f) }
@@ -56,7 +71,8 @@ fieldset[name=code] { display: contents }
 .price { color: var(--muted-foreground) }
 .price strong { font-size: 1.375rem; color: var(--foreground) }
 .availability { margin-top: auto }
-.availability dl { display: grid; grid-template-columns: 1fr 1fr; gap: .5rem }
+.availability .hint { min-height: 3em; margin-top: .5rem; font-size: .875rem }
+.availability dl { margin: 0; display: grid; grid-template-columns: 1fr 1fr; gap: .5rem }
 .availability dl > div { padding: .5rem .75rem; border-radius: var(--radius); background: var(--muted) }
 .availability .is-ready { background: color-mix(in srgb, var(--leaf) 14%, transparent) }
 .availability dt { font-size: .875rem; color: var(--muted-foreground) }
@@ -64,6 +80,8 @@ fieldset[name=code] { display: contents }
 .offer form { gap: .5rem }
 .offer output { min-height: 1.5em; font-size: .875rem }
 .order-controls { display: grid; grid-template-columns: 7rem 1fr; gap: .5rem; align-items: end }
+.order-controls > div { display: contents }
+.order-controls .field-error { grid-area: 2 / 1 / auto / -1 }
 
 /* Orders */
 .order.is-ready { border-color: var(--leaf); box-shadow: inset 0 3px var(--leaf) }
@@ -71,12 +89,15 @@ fieldset[name=code] { display: contents }
 
 /* The storeroom */
 .shopping { border-color: var(--persimmon); box-shadow: inset 0 3px var(--persimmon) }
+.shopping ul { margin: 0; padding: 0; list-style: none }
+.shopping li { display: flex; flex-wrap: wrap; gap: .5rem 1.25rem; align-items: center; justify-content: end; padding-block: .625rem; border-top: 1px solid var(--border) }
+.shopping .food-heading { flex: 1 1 16rem }
 .shopping strong { font-size: 1.375rem; white-space: nowrap }
 .kind { position: relative }
 .kind:hover { border-color: var(--primary) }
 .kind h2 a { color: inherit; text-decoration: none }
 .kind h2 a::after { content: ""; position: absolute; inset: 0 }
-.kind-gauge dl { display: flex; flex-wrap: wrap; gap: .25rem 2rem }
+.kind-gauge .gauge dl { display: flex; flex-wrap: wrap; gap: .25rem 2rem }
 .gauge { display: grid; gap: .75rem; print-color-adjust: exact }
 .gauge-bar { display: flex; gap: 2px; height: .875rem; overflow: hidden; border-radius: .25rem; background: var(--muted) }
 .gauge-bar > span { flex-basis: 0; min-width: 3px }
@@ -94,7 +115,7 @@ fieldset[name=code] { display: contents }
 .stock-notes svg { flex: none; margin-top: .2em }
 
 /* The pickup notice */
-.pickup { display: flex; gap: .75rem; align-items: center; padding: .625rem 1rem; border-radius: var(--radius); background: color-mix(in srgb, var(--primary) 9%, transparent) }
+.pickup { display: flex; gap: .75rem; align-items: center; padding: .625rem 1rem; border-radius: var(--radius); background: light-dark(#e8eef9, #1d2738) }
 .pickup > svg { flex: none; color: var(--primary-text) }
-.pickup > p { flex: 1; min-width: 0; white-space: pre-line; overflow-wrap: anywhere }
+.pickup > p { flex: 1; max-width: none; margin: 0; min-width: 0; white-space: pre-line; overflow-wrap: anywhere }
 .pickup b { margin-inline-end: .25em }

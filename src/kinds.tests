@@ -49,11 +49,11 @@ test "the storeroom shows each reserve, and just what to buy" with scenarios, te
     expect tab.texts(css(".shopping strong")) == ["5 bags", "5 bottles"]
     expect tab.texts(css(".shopping small"))
       == ["5 bags to clear the queue", "5 bottles to restore the reserve"]
-    expect tab.is_visible("110 bags in date, 30 bags on sale")
+    expect tab.is_visible("110 bags in date") and tab.is_visible("30 bags on sale")
     expect tab.texts(css(".gauge dt")) == [
       "Kept in reserve",
       "Set aside for orders",
-      "Above the reserve",
+      "Left over",
       "Kept in reserve",
       "Missing from the reserve",
     ]

@@ -22,7 +22,7 @@ test "a household is offered the aging food that nobody has ordered, and nothing
     expect tab.texts(css(".lot-lines small")) == ["Last day", "30 days left"]
     expect tab.has_text(css(".lot-lines"), "Best before Apr 1, 2027")
     expect tab.texts(css(".availability dd")) == ["7 bags", "20 bags"]
-    expect tab.is_visible("The reserve of 100 bags is never sold.")
+    expect tab.is_visible("No sale takes the stock below 100 bags.")
   })
 }
 

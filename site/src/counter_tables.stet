@@ -7,12 +7,11 @@ import widgets/dialog
 import widgets/toasts
 import ../../src/counter
 import ../../src/slips { ListedOrder, Slip }
-import ./order_parts { OrderChanges, Picks, StatusBadge }
+import ./order_parts { OrderChanges, Picks, StatusBadge, order_title }
 import ./words
 import ./words { amount, yen }
 
 table Say                                | text: Literal? {
-  number                                 | `No.`
   household                              | `Household`
   food                                   | `Food`
   quantity                               | `Quantity`
@@ -39,8 +38,9 @@ Say is translated
 // The columns that every table begins with.
 fn first_columns() -> List<Column> {
   [
-    data_table.column("household", say(:household), cell_class: "wrap"),
-    data_table.column("slip.number", say(:number)),
+    data_table.column("household", say(:household), cell_class: "wrap", also_shows: [
+      "slip.number",
+    ]),
     data_table.column("slip.product.name", say(:food), cell_class: "wrap"),
     data_table.column("slip.quantity", say(:quantity), searchable: false),
   ]
@@ -67,7 +67,7 @@ pub view ReleasedTable(orders: List<ListedOrder>) {
 pub view WaitingTable(orders: List<ListedOrder>) {
   live columns = first_columns() + [
     data_table.column("placed_at", say(:ordered_on), searchable: false),
-    data_table.column("slip.status", say(:status), searchable: false),
+    data_table.column("slip.status", say(:status), sortable: false, searchable: false),
     data_table.column("buttons", say(:actions), cell_class: "buttons", has_data: false),
   ]
   live table = data_table.table(orders, id_of, @columns)
@@ -84,8 +84,9 @@ view OrderCell(order: ListedOrder, field: Text) {
   live slip = order.slip
 
   match field {
-    "household" => <b>{order.household}</b>
-    "slip.number" => "{@slip.number}"
+    "household" => <div>
+      <b>{order.household}</b><small class="hint">{order_title(@slip)}</small>
+    </div>
     "slip.product.name" => "{@slip.product.name}"
     "slip.quantity" => "{amount(@slip.quantity, @slip.product.unit)}"
     "slip.total" => "{yen(@slip.total)}"

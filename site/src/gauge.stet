@@ -7,7 +7,7 @@ table Say   | text: Literal? {
   reserve   | `Kept in reserve`
   missing   | `Missing from the reserve`
   set_aside | `Set aside for orders`
-  surplus   | `Above the reserve`
+  surplus   | `Left over`
 }
 
 Say is translated

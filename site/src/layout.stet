@@ -57,9 +57,14 @@ pub view Shell(children: view()) in Layout {
           <NavLink to="/people" icon={icons.users} label={say(:people)}/>
         }
       </nav>
-      <div class="row">
-        <a href="/account">{@me.name}</a>
-        <button class="ghost" on.click={Server.sign_out("/")}>{say(:sign_out)}</button>
+      <div class="row account-links">
+        <a class="button ghost" href="/account" aria-label={@me.name}>
+          <Icon name={icons.circle_user}/><span class="wide-only">{@me.name}</span>
+        </a>
+        <button class="ghost" aria-label={say(:sign_out)} on.click={Server.sign_out("/")}>
+          <Icon name={icons.log_out} class="narrow-only"/>
+          <span class="wide-only">{say(:sign_out)}</span>
+        </button>
       </div>
     </header>
     <main class="flow">children()</main>

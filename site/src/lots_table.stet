@@ -29,7 +29,7 @@ pub view LotsTable(detail: KindDetail) {
   live unit = detail.stock.settings.product.unit
   live columns = [
     data_table.column("lot.best_before", say(:best_before)),
-    data_table.column("days_left", say(:state), cell_class: "words"),
+    data_table.column("freshness", say(:state), sortable: false),
     data_table.column("lot.label", say(:label), cell_class: "wrap"),
     data_table.column("lot.quantity", say(:quantity)),
     data_table.column("set_aside", say(:set_aside)),
@@ -41,7 +41,7 @@ pub view LotsTable(detail: KindDetail) {
     view cell(row, field) {
       match field {
         "lot.best_before" => <b>{locale.date(row.lot.best_before)}</b>
-        "days_left" => <FreshnessBadge row={row} sale_days={detail.stock.settings.sale_days}/>
+        "freshness" => <FreshnessBadge row={row} sale_days={detail.stock.settings.sale_days}/>
         "lot.label" => "{row.lot.label}"
         "lot.quantity" => "{amount(row.lot.quantity, @unit)}"
         "set_aside" => if row.set_aside > 0 { "{amount(row.set_aside, @unit)}" }

@@ -19,7 +19,7 @@ table Say                     | text: Literal? {
   best_before(date: Text)     | `Best before {date}`
   ready_now                   | `Ready now`
   after_restocking            | `After restocking`
-  reserve_stays(amount: Text) | `The reserve of {amount} is never sold.`
+  reserve_stays(amount: Text) | `No sale takes the stock below {amount}.`
   orders_waiting(n: Int)      | `{n, plural, one {# order is} other {# orders are}} waiting.`
   all_ordered                 | `All of this has been ordered.`
   how_many                    | `How many`
@@ -92,10 +92,10 @@ view Availability(offer: Offer) {
         <dd>{amount(offer.orderable - offer.ready_now, @unit)}</dd>
       </div>
     </dl>
-    <small class="hint">
-      {say(:reserve_stays(amount(offer.minimum, @unit)))}
-      if offer.orders_waiting > 0 { " {say(:orders_waiting(offer.orders_waiting))}" }
-    </small>
+    <div class="hint">
+      <div>{say(:reserve_stays(amount(offer.minimum, @unit)))}</div>
+      if offer.orders_waiting > 0 { <div>{say(:orders_waiting(offer.orders_waiting))}</div> }
+    </div>
   </div>
 }
 

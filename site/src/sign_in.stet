@@ -11,7 +11,7 @@ import ./layout { Field }
 table Say        | text: Literal? {
   app_name       | `Pantry Rotation Sale`
   pitch          | `Take home the association's emergency food at a discount before it reaches its date.`
-  promise        | `The reserve that we keep for a disaster is never sold.`
+  promise        | `No sale dips into the reserve that we keep for a disaster.`
   welcome        | `Welcome`
   email          | `Email`
   password       | `Password`

@@ -10,16 +10,17 @@ import ./lot_forms { NewLotDialog }
 import ./stock_notes { StockNotes, reasons_to_buy }
 import ./words { amount }
 
-table Say                               | text: Literal? {
-  storeroom                             | `Storeroom`
-  add_kind                              | `Add a kind`
-  no_kinds                              | `Start by adding a kind of food, such as rice or water, with its minimum reserve.`
-  shopping_list                         | `Shopping list`
-  shopping_hint                         | `Waiting orders are released as soon as you enter what you've bought.`
-  nothing_to_buy                        | `There's nothing to buy. Every reserve is met, and no order is waiting for replacements.`
-  in_date(unexpired: Text, aging: Text) | `{unexpired} in date, {aging} on sale`
-  enter_lot                             | `Enter a lot`
-  stock_book                            | `Stock book`
+table Say               | text: Literal? {
+  storeroom             | `Storeroom`
+  add_kind              | `Add a kind`
+  no_kinds              | `Start by adding a kind of food, such as rice or water, with its minimum reserve.`
+  shopping_list         | `Shopping list`
+  shopping_hint         | `Waiting orders are released as soon as you enter what you've bought.`
+  nothing_to_buy        | `There's nothing to buy. Every reserve is met, and no order is waiting for replacements.`
+  in_date(amount: Text) | `{amount} in date`
+  on_sale(amount: Text) | `{amount} on sale`
+  enter_lot             | `Enter a lot`
+  stock_book            | `Stock book`
 }
 
 Say is translated
@@ -27,6 +28,9 @@ Say is translated
 view StoreroomScreen() at "/storeroom" in Shell {
   live stocks = await Server.kinds.list()
   var is_adding = false
+
+  // The dialog belongs here and not to a row of the shopping list, which may go while it's open.
+  var entering_id: Text? = none
 
   <title>{say(:storeroom)}</title>
   <header>
@@ -37,43 +41,49 @@ view StoreroomScreen() at "/storeroom" in Shell {
     </button>
   </header>
   if @is_adding { <NewKindDialog on.close={@is_adding = false}/> }
+  if @stocks.first_where(it => it.id == @entering_id) is some(stock) {
+    <NewLotDialog stock={stock} on.close={@entering_id = none}/>
+  }
   if @stocks.is_empty() {
     <p class="empty">{say(:no_kinds)}</p>
   } else {
-    <ShoppingList needed={@stocks.filter(stock => stock.levels.to_buy > 0)}/>
+    <ShoppingList
+      needed={@stocks.filter(stock => stock.levels.to_buy > 0)}
+      on.enter_lot={@entering_id = value}
+    />
   }
   <ul class="cards">
     for stock in @stocks { <KindCard stock={stock}/> }
   </ul>
 }
 
-view ShoppingList(needed: List<KindStock>) {
+view ShoppingList(needed: List<KindStock>, on.enter_lot: Text) {
   if needed.is_empty() {
     <p class="alert success">{say(:nothing_to_buy)}</p>
   } else {
     <div class="card stack shopping">
       <hgroup><h2>{say(:shopping_list)}</h2><p>{say(:shopping_hint)}</p></hgroup>
-      <ul class="list">
-        for stock in needed { <ShoppingRow stock={stock}/> }
+      <ul>
+        for stock in needed {
+          <ShoppingRow stock={stock} on.enter_lot={on.enter_lot(stock.id)}/>
+        }
       </ul>
     </div>
   }
 }
 
-view ShoppingRow(stock: KindStock) {
+view ShoppingRow(stock: KindStock, on.enter_lot) {
   live product = stock.settings.product
-  var is_entering = false
 
   <li>
-    <FoodIcon category={@product.category}/>
-    <div>{@product.name}<small>{reasons_to_buy(stock)}</small></div>
+    <div class="food-heading">
+      <FoodIcon category={@product.category}/>
+      <div><b>{@product.name}</b><small class="hint">{reasons_to_buy(stock)}</small></div>
+    </div>
     <strong>{amount(stock.levels.to_buy, @product.unit)}</strong>
-    <button aria-label="{say(:enter_lot)}: {@product.name}" on.click={@is_entering = true}>
+    <button aria-label="{say(:enter_lot)}: {@product.name}" on.click={on.enter_lot()}>
       {say(:enter_lot)}
     </button>
-    if @is_entering {
-      <NewLotDialog stock={stock} on.close={@is_entering = false}/>
-    }
   </li>
 }
 
@@ -86,9 +96,8 @@ view KindCard(stock: KindStock) {
       <FoodIcon category={@product.category}/>
       <div>
         <h2><a href="/storeroom/{stock.id}">{@product.name}</a></h2>
-        <p class="muted">
-          {say(:in_date(amount(stock.levels.unexpired, @unit), amount(stock.levels.aging, @unit)))}
-        </p>
+        <p class="muted">{say(:in_date(amount(stock.levels.unexpired, @unit)))}</p>
+        <p class="muted">{say(:on_sale(amount(stock.levels.aging, @unit)))}</p>
       </div>
       <Icon name={icons.chevron_right} class="muted"/>
     </div>
