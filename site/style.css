@@ -20,7 +20,9 @@ button:not(.primary, .danger, .ghost, .link, .icon, [role]):not(th *, nav *) { b
 .ghost.small { color: var(--primary-text) }
 
 /* The bar along the top */
-.brand { white-space: nowrap }
+.brand { min-width: 0 }
+.brand > span { overflow: hidden; text-overflow: ellipsis; white-space: nowrap }
+.account-links > * { padding-inline: .5rem; white-space: nowrap }
 .account-links { flex-wrap: nowrap; --gap: 0 }
 .account-links span { max-width: 9rem; overflow: hidden; text-overflow: ellipsis; white-space: nowrap }
 

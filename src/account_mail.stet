@@ -26,8 +26,8 @@ fn send_code(mailer: Mailer, address: smtp.Address, code: Str) {
   message = smtp.Mail {
     sender: smtp.Mailbox { name: "", address: mailer.sender },
     to: [smtp.Mailbox { name: "", address }],
-    subject: "Your code to join",
-    text: "{code}\n\nEnter that code within an hour. {closing}",
+    subject: "登録用のコード / Your code to join",
+    text: "{code}\n\n1時間以内にこのコードを入力してください。\nEnter that code within an hour.\n\n{closing}",
   }
 
   with mail.Transport = mailer.relay { jobs.require_sent(mail.try_send("", message)) }
@@ -44,18 +44,25 @@ pub fn send_links<D: members.Database>(database: D) {
     password_reset.mail_codes(
       mailer.sender.as_str(),
       database,
-      code => link_text(site_url, code, "an hour"),
-      subject: "Reset your password",
-      invitation_text: code => link_text(site_url, code, "a week of being invited"),
-      invitation_subject: "You're invited",
+      code => link_text(site_url, code, "1時間", "an hour"),
+      subject: "パスワードの再設定 / Reset your password",
+      invitation_text: code => link_text(
+        site_url,
+        code,
+        "招待から1週間",
+        "a week of being invited",
+      ),
+      invitation_subject: "備蓄品ローテーション販売へのご招待 / You're invited",
     )
   }
 }
 
 // A browser doesn't send what follows the # to any server, so the code stays out of access logs.
-fn link_text(site_url: Href, code: Str, limit: Str) -> Text {
+fn link_text(site_url: Href, code: Str, japanese_limit: Str, english_limit: Str) -> Text {
   link: Href = "{site_url}/reset#{code}"
-  "{link}\n\nTo choose a password, open that link within {limit}. {closing}"
+  japanese = "{japanese_limit}以内にこのリンクを開き、パスワードを決めてください。"
+  english = "To choose a password, open that link within {english_limit}."
+  "{link}\n\n{japanese}\n{english}\n\n{closing}"
 }
 
-const closing = "If you didn't expect this email, ignore it.\n"
+const closing = "お心当たりがなければ、このメールは無視してください。\nIf you didn't expect this email, ignore it.\n"

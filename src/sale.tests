@@ -72,3 +72,18 @@ test "an order is placed once, whatever the network does" {
     expect statuses(ann) == [:released]
   })
 }
+
+test "a household orders in Japanese, and is refused in Japanese too" {
+  play(() => {
+    _ = stock(signed_in("admin"), rice, 10, [(14, 30)])
+    tab = household("ann").open_tab("/")
+    tab.click("日本語")
+    expect tab.texts(css(".availability dd")) == ["4袋", "10袋"]
+    tab.type("Alpha riceの数量", "15")
+    tab.click("順番待ちで注文: Alpha rice")
+    expect tab.is_visible("注文できるのは残り14点です。")
+    tab.type("Alpha riceの数量", "4")
+    tab.click("注文する: Alpha rice")
+    expect tab.is_visible("注文1はすぐにお渡しできます。")
+  })
+}

@@ -1,5 +1,6 @@
 // What the screens share.
 import icons { Icon }
+import locale
 import messages
 import router
 import widgets/dialog
@@ -45,7 +46,7 @@ pub view Shell(children: view()) in Layout {
 
   <div class="shell">
     <header>
-      <a class="brand" href="/"><Icon name={icons.wheat}/>{say(:app_name)}</a>
+      <a class="brand" href="/"><Icon name={icons.wheat}/><span>{say(:app_name)}</span></a>
       <nav>
         if @me.is_let_in {
           <NavLink to="/" icon={icons.shopping_basket} label={say(:on_sale)}/>
@@ -58,6 +59,7 @@ pub view Shell(children: view()) in Layout {
         }
       </nav>
       <div class="row account-links">
+        <LanguageLink/>
         <a class="button ghost" href="/account" aria-label={@me.name}>
           <Icon name={icons.circle_user}/><span class="wide-only">{@me.name}</span>
         </a>
@@ -77,6 +79,15 @@ view NavLink(to: Href, icon: icons.Drawing, label: Str) {
   <a href={to} aria-current={if @is_current { "page" }}>
     <Icon name={icon}/>{label}
   </a>
+}
+
+// Each language is named in its own words, so that someone who can't read the page can find it.
+pub view LanguageLink() {
+  if locale.language().starts_with("ja") {
+    <a class="button ghost" href="?lang=en" lang="en">"English"</a>
+  } else {
+    <a class="button ghost" href="?lang=ja" lang="ja">"日本語"</a>
+  }
 }
 
 // An input and its label. If what's typed is refused, Stet puts the reason after the label, inside

@@ -6,7 +6,7 @@ import ../../share/joining { anyone_may_join }
 import ../../src/account
 import ../../src/food { Category }
 import ./food_icon { FoodIcon }
-import ./layout { Field }
+import ./layout { Field, LanguageLink }
 
 table Say        | text: Literal? {
   app_name       | `Pantry Rotation Sale`
@@ -39,6 +39,7 @@ pub view Welcome() {
         for category in [Category.rice, Category.water, Category.canned] key category {
           <FoodIcon category={category}/>
         }
+        <div class="end"><LanguageLink/></div>
       </div>
       <h1>{say(:app_name)}</h1>
       <p class="lead">{say(:pitch)}</p>
