@@ -1,12 +1,13 @@
 import server/access_test { Customer }
-import server/scenarios { anonymous }
+import server/scenarios { TestClient, anonymous }
 import server/two_worlds
 import ./account { joined, signed_in }
-import ./helpers { ordering, rice, stock }
 import ./food { Product }
+import ./helpers { household, ordering, rice, stock }
 import ./main { play }
-import ./people { invited }
 import ./orders
+import ./people { invited }
+import ./pickup
 
 // This fails if a user can see or change what's another's, or use what's only for staff. It finds
 // each export by itself. Whatever the app is meant to share is listed here.
@@ -20,9 +21,8 @@ test "each route keeps users apart" with scenarios {
 }
 
 // The test above lets a `:shared` route send anything. This one plays a scene twice, changing only
-// a secret, and fails if any route then sends an outsider something different. Copy it for each
-// thing that your app hides, such as a private title or a bid.
-test "only staff can tell what a member's email address is" with scenarios {
+// a secret, and fails if any route then sends an outsider something different.
+test "only a storekeeper can tell what a member's email address is" with scenarios {
   set_time_limit(5m)
   two_worlds.run(play, worlds => {
     (admin, (bo, _)) = (signed_in("admin"), invited("bo"))
@@ -32,7 +32,32 @@ test "only staff can tell what a member's email address is" with scenarios {
       () => admin.post_call(Server.people.invite("Ann", "ann@example.com", :household)),
       () => admin.post_call(Server.people.invite("Ann", "amy@example.com", :household)),
     )
+    try_changing_the_notice(bo)
   })
+}
+
+// How much has been ordered is no secret, since it shows in what's left.
+test "a household can't tell who else has ordered" with scenarios {
+  set_time_limit(5m)
+  two_worlds.run(play, worlds => {
+    (admin, ann, bo, cy) = (signed_in("admin"), household("ann"), household("bo"), household("cy"))
+    kind_id = stock(admin, rice, 10, [(12, 30)])
+    _ = worlds.secretly_either(
+      owner: admin,
+      outsiders: [bo, anonymous()],
+      () => ann.post_call(ordering(kind_id, 3)),
+      () => cy.post_call(ordering(kind_id, 3)),
+    )
+    _ = bo.send(ordering(kind_id, 2))
+    try_changing_the_notice(bo)
+  })
+}
+
+// two_worlds can't make up this call's arguments by itself.
+fn try_changing_the_notice(outsider: TestClient) {
+  for client in [copy outsider, anonymous()] {
+    expect client.send(Server.pickup.set_notice(calls.Edit.of("", "Never"))) fails _
+  }
 }
 
 // List what a lower role may use after `except`, so that a route that's added later is refused too.
