@@ -68,7 +68,14 @@ fn Shelf.orders_within(self, amount: Int) -> Size {
 }
 
 // How many orders are released. They're the first ones in the queue.
-pub fn Shelf.released_count(self, today: Date) -> Size { @orders_within(@spare(today)) }
+pub fn Shelf.released_count(self, today: Date) -> Size {
+  claim result <= @queue.size
+  claim every place in 0..@queue.size {
+    (place < result) == (total_of(@queue[..place + 1]) <= @spare(today))
+  }
+
+  @orders_within(@spare(today))
+}
 
 // How much is set aside for them.
 pub fn Shelf.released(self, today: Date) -> Int { @ordered_by_first(@released_count(today)) }

@@ -73,6 +73,7 @@ pub fn Shelf.unexpired(self, today: Date) -> Int {
 
 pub fn Shelf.aging(self, today: Date) -> Int {
   claim 0 <= result <= @unexpired(today)
+  claim result == units_in(@lots.filter(lot => @freshness(lot, today) is :aging))
 
   @lots.sum(lot => Int(aging_part(lot, today, @sale_days)))
 }
@@ -95,7 +96,7 @@ pub fn Shelf.reserve_lasts_through(self, today: Date) -> Date? {
 
 // Of two lots with one date, the one that was entered first is sold first. Its id is the smaller.
 pub fn Shelf.add_lot(edit self, lot: Lot) {
-  claim units_in(@lots) == units_in(old @lots) + lot.quantity
+  claim is_permutation(@lots, old @lots + [lot])
 
   place = @lots.find_where(
     other => (other.best_before, other.id[..]) > (lot.best_before, lot.id[..])
