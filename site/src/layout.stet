@@ -47,30 +47,32 @@ pub view Shell(children: view()) in Layout {
   <div class="shell">
     <header>
       <a class="brand" href="/"><Icon name={icons.wheat}/><span>{say(:app_name)}</span></a>
-      <nav>
-        if @me.is_let_in {
-          <NavLink to="/" icon={icons.shopping_basket} label={say(:on_sale)}/>
-          <NavLink to="/orders" icon={icons.receipt_japanese_yen} label={say(:my_orders)}/>
-        }
-        if @me.is_storekeeper {
-          <NavLink to="/counter" icon={icons.hand_helping} label={say(:handovers)}/>
-          <NavLink to="/storeroom" icon={icons.warehouse} label={say(:storeroom)}/>
-          <NavLink to="/people" icon={icons.users} label={say(:people)}/>
-        }
-      </nav>
+      if @me.is_let_in { <Navigation is_storekeeper={@me.is_storekeeper}/> }
       <div class="row account-links">
         <LanguageLink/>
         <a class="button ghost" href="/account" aria-label={@me.name}>
-          <Icon name={icons.circle_user}/><span class="wide-only">{@me.name}</span>
+          <Icon name={icons.circle_user}/><span>{@me.name}</span>
         </a>
         <button class="ghost" aria-label={say(:sign_out)} on.click={Server.sign_out("/")}>
-          <Icon name={icons.log_out} class="narrow-only"/>
-          <span class="wide-only">{say(:sign_out)}</span>
+          <Icon name={icons.log_out}/>
+          <span>{say(:sign_out)}</span>
         </button>
       </div>
     </header>
     <main class="flow">children()</main>
   </div>
+}
+
+view Navigation(is_storekeeper: Bool) {
+  <nav>
+    <NavLink to="/" icon={icons.shopping_basket} label={say(:on_sale)}/>
+    <NavLink to="/orders" icon={icons.receipt_japanese_yen} label={say(:my_orders)}/>
+    if is_storekeeper {
+      <NavLink to="/counter" icon={icons.hand_helping} label={say(:handovers)}/>
+      <NavLink to="/storeroom" icon={icons.warehouse} label={say(:storeroom)}/>
+      <NavLink to="/people" icon={icons.users} label={say(:people)}/>
+    }
+  </nav>
 }
 
 view NavLink(to: Href, icon: icons.Drawing, label: Str) {

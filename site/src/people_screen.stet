@@ -69,7 +69,7 @@ view PeopleScreen() at "/people" in Shell {
 }
 
 view NewcomerRow(person: Person) {
-  <li>
+  <li class="newcomer">
     <div>{person.name} <small>{person.email}</small></div>
     <PersonButton
       person={person}
