@@ -2,7 +2,7 @@ import tasks
 import test_tabs { css }
 import server/scenarios { TestClient, becomes_true, kill, start, wait }
 import ./account { signed_in }
-import ./helpers { household, lots_of, order_rice, rice, slip_of, statuses, stock, water }
+import ./helpers { household, lots_of, order_rice, ordering, rice, slip_of, statuses, stock, water }
 import ./lots
 import ./main { play }
 import ./people { invited }
@@ -218,5 +218,27 @@ test "a storekeeper takes an order on paper, for the food that they chose" with 
     tab.click("Place the order")
     expect tab.is_visible("Order 1 is ready to collect.") and tab.count(css("dialog")) == 0
     expect tab.texts(css("tbody b")) == ["Mrs. Mori", "4 bottles"] and tab.is_visible("¥240")
+  })
+}
+
+test "orders of several kinds are listed oldest first" {
+  play(() => {
+    keeper = signed_in("admin")
+    (rice_id, water_id) = (stock(keeper, rice, 0, [(9, 60)]), stock(keeper, water, 0, [(9, 60)]))
+    _ = (keeper.send(ordering(water_id, 1, product: water)), order_rice(keeper, rice_id, 1))
+    expect keeper.send(Server.counter.open_orders()).released.map(it => it.slip.number) == [1, 2]
+  })
+}
+
+test "nothing is recorded if the order is reduced while the question is open" with test_tabs {
+  play(() => {
+    (keeper, ann) = (signed_in("admin"), household("ann"))
+    slip = order_rice(ann, stock(keeper, rice, 0, [(9, 60)]), 5)
+    tab = keeper.open_tab("/counter")
+    tab.click("Hand over order 1")
+    ann.send(Server.orders.reduce(Seen.of(slip), 2))
+    wait(10s)
+    tab.click("Record the handover")
+    expect tab.has_text(css("body"), "has changed since") and statuses(ann) == [:released]
   })
 }

@@ -45,6 +45,22 @@ test "the stock book shows each change, newest first, and what it left" {
   })
 }
 
+test "each line says why the stock changed" {
+  play(() => {
+    keeper = signed_in("admin")
+    kind_id = stock(keeper, rice, 0, [(15, 30)])
+    keeper.send(Server.counter.hand_over(Seen.of(order_rice(keeper, kind_id, 3))))
+    for loss in lots.Loss.all {
+      keeper.send(Server.lots.write_off(kind_id, Seen.of(lots_of(keeper, kind_id)[0]), 1, loss))
+    }
+
+    causes = keeper.open_tab("/book").texts(css("td:nth-child(3)"))
+    expected = ["Corrected", "Thrown away", "Used", "Handed over", "Received", "Reserve set"]
+    expect causes.size == expected.size
+    for i, cause in expected { expect causes[i].starts_with(cause) }
+  })
+}
+
 test "the book is filtered and paged on the server" {
   play(() => {
     keeper = signed_in("admin")

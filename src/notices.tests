@@ -6,6 +6,7 @@ import ./counter
 import ./helpers { deliver, household, order_rice, rice, stock }
 import ./main { play }
 import ./orders { Listing }
+import ./people { invited }
 import ./pickup
 
 with scenarios
@@ -75,6 +76,19 @@ test "a mail that was held up isn't sent once it's untrue" {
     ann.send(Server.orders.cancel(Seen.of(slip)))
     since = checkpoint()
     set_peer("smtp", :ok)
+    wait(30m)
+    expect mails_to("ann", since).is_empty()
+  })
+}
+
+test "a household that has left gets no more mail" {
+  play(() => {
+    (keeper, (ann, ann_id)) = (signed_in("admin"), invited("ann"))
+    slip = order_rice(ann, stock(keeper, rice, 0, [(10, 30)]), 1)
+    keeper.send(Server.people.set_disabled(ann_id, true))
+    since = checkpoint()
+    wait(30m)
+    keeper.send(Server.orders.cancel(Seen.of(slip)))
     wait(30m)
     expect mails_to("ann", since).is_empty()
   })
