@@ -11,6 +11,7 @@ import ./order { Order }
 import ./order_rules
 import ./roles { Role }
 import ./shelf { Shelf }
+import ./stock_rules
 
 // A form shows the message that follows each `where`.
 pub type UserName = Text
@@ -51,8 +52,7 @@ pub const store_options: saved_state.Options = saved_state.Options {
   members: members.Options {
     token_transport: :cookie,
     names: :confirmed_emails,
-    // So that an admin who leaves can be removed by another. Any admin can then demote or disable
-    // the rest, so say that in your README.
+    // So that an admin who leaves can be removed by another.
     top_role: Role.admin.rank(),
   },
 }
@@ -65,7 +65,7 @@ pub State is saved_state.Stored {
   // This runs after every change, whichever mutation, job or sign-up made it. If a rule is broken,
   // nothing is saved. state.tests breaks each one on purpose.
   fn rules(before: State, after: State, edit tx: saved_state.Tx) {
-    State { names, kinds, book, orders, announced: _, pickup_notice } = after
+    State { names, kinds: _, book, orders, announced: _, pickup_notice } = after
     is_storekeeper = tx.role >= Role.storekeeper.rank()
 
     only_own_name = names.all_changes(before.names, (member_id, _, _) => member_id == tx.user_id)
@@ -76,13 +76,9 @@ pub State is saved_state.Stored {
       pickup_notice == before.pickup_notice or is_storekeeper,
     )
 
-    only_queues_change = kinds.all_changes(before.kinds, (_, old_kind, new_kind) => {
-      old_kind is some(was) and new_kind is some(kind) and differs_only_in_queue(was, kind)
-    })
-
     kept_keepers = tx.keeps_rule(
       "only a storekeeper can change the stock, a price or a reserve",
-      only_queues_change or is_storekeeper,
+      stock_rules.only_queues_change(before, after) or is_storekeeper,
     )
     proved require kept_keepers
 
@@ -102,10 +98,11 @@ pub State is saved_state.Stored {
     is_let_in = tx.role >= Role.household.rank()
     only_own_orders =
       orders.all_changes(before.orders, (_, _, row) => is_let_in and row?.owner == tx.user_id)
-    tx.guard_rule(
+    kept_owners = tx.keeps_rule(
       "only its household or a storekeeper can place or change an order",
       only_own_orders or is_storekeeper,
     )
+    proved require kept_owners
 
     kept_terms = tx.keeps_rule(
       "an order keeps its price, never grows, and is closed only once",
@@ -129,25 +126,13 @@ pub State is saved_state.Stored {
 
   // These also run on all the saved rows, when a new release starts.
   fn invariants(before: State, after: State, edit checks: saved_state.Checks) {
-    book_adds_up = after.book.totals_match(
-      before.book,
-      key: line => line.kind_id,
-      amount: line => line.change,
-      totals: after.kinds,
-      totals_before: before.kinds,
-      total: kind => kind.shelf.total(),
+    checks.guard_rule(
+      "the stock book adds up to the stock",
+      stock_rules.book_adds_up(before, after),
     )
-    checks.guard_rule("the stock book adds up to the stock", book_adds_up)
     checks.guard_rule(
       "the queues have just the open orders",
       order_rules.queues_match_orders(before, after),
     )
   }
-}
-
-fn differs_only_in_queue(a: Kind, b: Kind) -> Bool {
-  a.product == b.product
-    and a.shelf.lots == b.shelf.lots
-    and a.shelf.minimum == b.shelf.minimum
-    and a.shelf.sale_days == b.shelf.sale_days
 }
