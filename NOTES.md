@@ -7,6 +7,7 @@ The brief is silent on these. Each has the answer that the app gives today.
 2. **Does a household choose its lot?** No. It sees the lots that are on sale and orders a kind of food, since the brief has the oldest order take the earliest-dated lot.
 3. **What if the food that an order was waiting for passes its date?** The order keeps its place, and waits for another lot to near its date. Fresh replacements are never sold in its stead. The household and the storekeeper are both told on their screens, and either can cancel it or make it smaller.
 4. **May anything take stock below the reserve?** Only what isn't a sale: food passing its date, and a storekeeper recording that food was used in an emergency, thrown away or miscounted. Refusing those would only make the records wrong.
+5. **Is there a limit for each household?** No. If one orders more than its share, the storekeeper can reduce or cancel the order.
 
 ## Rules that must always hold
 
@@ -41,3 +42,4 @@ The brief is silent on these. Each has the answer that the app gives today.
 - The sale price has to be below the usual one, and may be zero. Households pay at the handover, and the app takes no payments.
 - A kind can only be removed once it has no lots and no open orders, and its unit can't change while it has open orders.
 - A household is emailed within about ten minutes when its order is released, goes back to waiting or is canceled by a storekeeper. An order that was taken on paper gets no mail.
+- An order stays open until someone closes it, even if it's never collected or its household is disabled. A handover can't be undone.
