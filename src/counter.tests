@@ -1,8 +1,10 @@
 import tasks
 import test_tabs { css }
+import extra/data_table { Query }
 import server/scenarios { TestClient, becomes_true, kill, start, wait }
 import ./account { signed_in }
 import ./helpers { household, lots_of, order_rice, ordering, rice, slip_of, statuses, stock, water }
+import ./history
 import ./lots
 import ./main { play }
 import ./people { invited }
@@ -35,14 +37,30 @@ test "a handover takes the earliest food, and lasts through a restart" {
 
 test "two storekeepers record every order at once, and stop at the reserve" {
   play(() => {
+    (keepers, ann) = ([signed_in("admin"), invited("keeper", :storekeeper).0], household("ann"))
+    kind_id = stock(keepers[0], rice, 10, [(9, 30), (7, 400)])
+    placed = List.filled_by(3, _ => order_rice(ann, kind_id, 3))
     simulate(only: [], () => {
-      (keepers, ann) = ([signed_in("admin"), invited("keeper", :storekeeper).0], household("ann"))
-      kind_id = stock(keepers[0], rice, 10, [(9, 30), (7, 400)])
-      placed = List.filled_by(3, _ => order_rice(ann, kind_id, 3))
       replies = tasks.map_index(6, i => keepers[i % 2].post_call(handing_over(placed[i / 2])))
       expect replies.count(reply => reply.status() == 200) == 2
       expect left_in_lots(keepers[0], kind_id) == [3, 7]
       expect statuses(ann) == [:needs_replacements, :handed_over, :handed_over]
+    })
+  })
+}
+
+test "a handover races a loss, and is only recorded if it comes first" {
+  play(() => {
+    keeper = signed_in("admin")
+    kind_id = stock(keeper, rice, 10, [(3, 30), (10, 400)])
+    loss = Server.lots.write_off(kind_id, Seen.of(lots_of(keeper, kind_id)[1]), 1, :used)
+    racing = [handing_over(order_rice(keeper, kind_id, 3)), loss]
+    simulate(only: [], () => {
+      replies = tasks.map_index(2, i => keeper.post_call(racing[i]))
+      expect replies[1].status() == 200
+      last_line = copy keeper.send(Server.history.page(Query {})).rows[0]
+      expect last_line.cause is :used
+      expect last_line.unexpired == if replies[0].status() == 200 { 9 } else { 12 }
     })
   })
 }

@@ -38,9 +38,9 @@ test "no more can be ordered than is nearing its date" {
 
 test "five households order at once, and get just what there is" {
   play(() => {
+    kind_id = stock(signed_in("admin"), rice, 10, [(8, 30), (7, 400)])
+    homes = ["ann", "bo", "cy", "di", "ed"].map(name => household(name))
     simulate(only: [], () => {
-      kind_id = stock(signed_in("admin"), rice, 10, [(8, 30), (7, 400)])
-      homes = ["ann", "bo", "cy", "di", "ed"].map(name => household(name))
       replies = tasks.map_index(homes.size, i => homes[i].post_call(ordering(kind_id, 2)))
       expect replies.count(reply => reply.status() == 200) == 4
       expect homes.count(home => statuses(home) == [:released]) == 2
