@@ -35,6 +35,7 @@ spec fn Shelf.overlap(self, place: Size, index: Size, today: Date) -> Int {
 // How much of a lot is set aside for released orders.
 pub fn Shelf.set_aside(self, index: Size, today: Date) -> Count {
   require index < @lots.size
+  claim result == @given_to_first(@released_count(today), index, today)
 
   @part_within(index, @released(today), today)
 }
@@ -42,10 +43,20 @@ pub fn Shelf.set_aside(self, index: Size, today: Date) -> Count {
 // The aging food that nobody has ordered. It's all that households are offered.
 pub fn Shelf.unclaimed(self, today: Date) -> List<Lot> {
   claim every lot in result { freshness(lot, today, @sale_days) is :aging }
+  claim units_in(result) == @orderable(today)
+  claim every i, lot in @lots {
+    has_part(
+      result,
+      lot,
+      aging_part(lot, today, @sale_days) - @given_to_first(@queue.size, i, today),
+    )
+  }
 
   ordered = @ordered()
   var unclaimed = List<Lot>()
   for index, lot in @lots {
+    invariant units_in(unclaimed) == max(0, aging_in(@lots[..index], today, @sale_days) - ordered)
+
     left = aging_part(lot, today, @sale_days) - @part_within(index, ordered, today)
     if left > 0 { unclaimed.push(Lot { ..lot, quantity: left }) }
   }

@@ -48,7 +48,11 @@ pub fn Shelf.is_released(self, place: Size, today: Date) -> Bool {
 pub fn Shelf.ready_now(self, today: Date) -> Int { max(0, @spare(today) - @ordered()) }
 
 // The most that a new order could have, if it's willing to wait.
-pub fn Shelf.orderable(self, today: Date) -> Int { max(0, @aging(today) - @ordered()) }
+pub fn Shelf.orderable(self, today: Date) -> Int {
+  claim result == max(0, aging_in(@lots, today, @sale_days) - total_of(@queue))
+
+  max(0, @aging(today) - @ordered())
+}
 
 // How many of the oldest orders fit in `amount`.
 fn Shelf.orders_within(self, amount: Int) -> Size {
@@ -74,11 +78,18 @@ pub fn Shelf.released_count(self, today: Date) -> Size {
     (place < result) == (total_of(@queue[..place + 1]) <= @spare(today))
   }
 
+  claim every place in 0..@queue.size { (place < result) == @is_released(place, today) }
+
   @orders_within(@spare(today))
 }
 
 // How much is set aside for them.
-pub fn Shelf.released(self, today: Date) -> Int { @ordered_by_first(@released_count(today)) }
+pub fn Shelf.released(self, today: Date) -> Int {
+  claim result == total_of(@queue[..@released_count(today)])
+  claim result == 0 or unexpired_in(@lots, today) - result >= @minimum
+
+  @ordered_by_first(@released_count(today))
+}
 
 // How much is ordered that there's aging food for, whether or not it's released.
 pub fn Shelf.fillable(self, today: Date) -> Int { @ordered_by_first(@orders_within(@aging(today))) }
@@ -117,6 +128,18 @@ pub proof fn what_is_offered_as_ready_is_released(
 ) {
   require identical(after, Shelf { ..shelf, queue: shelf.queue + [ticket] })
   claim after.is_released(shelf.queue.size, today) == (ticket.quantity <= shelf.ready_now(today))
+}
+
+// Buying replacements can release any order that's accepted, and couldn't release a larger one.
+pub proof fn there_is_aging_food_for_what_is_orderable(
+  shelf: Shelf,
+  after: Shelf,
+  ticket: Ticket,
+  today: Date,
+) {
+  require identical(after, Shelf { ..shelf, queue: shelf.queue + [ticket] })
+  claim (after.standing(shelf.queue.size, today) is not :needs_aging_food)
+    == (ticket.quantity <= shelf.orderable(today))
 }
 
 // `after` is the shelf once some fresh food has come. The shopping list is enough, and no less is.

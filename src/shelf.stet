@@ -82,6 +82,7 @@ pub fn Shelf.aging(self, today: Date) -> Int {
 pub fn Shelf.spare(self, today: Date) -> Int {
   claim 0 <= result <= @aging(today)
   claim result == 0 or @unexpired(today) - result >= @minimum
+  claim result == @aging(today) or @unexpired(today) - result <= @minimum
 
   max(0, min(@aging(today), @unexpired(today) - @minimum))
 }
@@ -89,9 +90,44 @@ pub fn Shelf.spare(self, today: Date) -> Int {
 // The last day on which these lots meet the reserve. It's none if they don't today, or if there's
 // no reserve to meet.
 pub fn Shelf.reserve_lasts_through(self, today: Date) -> Date? {
+  claim (result is none) == (@minimum == 0 or unexpired_in(@lots, today) < @minimum)
+  claim if result is some(last_day) {
+    today <= last_day and every date: Date {
+      (unexpired_in(@lots, date) >= @minimum) == (date <= last_day)
+    }
+  }
+
   if @minimum == 0 { return none }
-  dates = @lots.map(lot => lot.best_before)
-  dates.last_where(date => date >= today and @unexpired(date) >= @minimum)
+  for index, lot in reverse @lots {
+    invariant units_in(@lots[index..]) < @minimum
+
+    if lot.best_before < today {
+      proof only_later_lots_last(self, index, today)
+      return none
+    }
+
+    if @lots[index..].sum(it => Int(it.quantity)) >= @minimum {
+      prove every date: Date {
+        (unexpired_in(@lots, date) >= @minimum) == (date <= lot.best_before)
+      } by {
+        only_later_lots_last(self, index, date)
+      }
+
+      return lot.best_before
+    }
+  }
+
+  none
+}
+
+// The lots are in date order, so those that are good on any date are the last ones.
+proof fn only_later_lots_last(shelf: Shelf, index: Size, date: Date) {
+  require index < shelf.lots.size
+  claim if date <= shelf.lots[index].best_before {
+    unexpired_in(shelf.lots, date) >= units_in(shelf.lots[index..])
+  } else {
+    unexpired_in(shelf.lots, date) <= units_in(shelf.lots[index + 1..])
+  }
 }
 
 // Of two lots with one date, the one that was entered first is sold first. Its id is the smaller.

@@ -41,6 +41,13 @@ test "the reserve lasts through the date of the last lot that it can't do withou
   expect last_days == [none, day(400), day(200), day(30), none]
 }
 
+test "lots with one date last together, and an empty or expired shelf doesn't last at all" {
+  expect shelf_with(7, [(2, 5), (3, 30), (4, 30)]).reserve_lasts_through(today) == day(30)
+  expect shelf_with(7, [(7, 0)]).reserve_lasts_through(today) == today
+  expect shelf_with(7, []).reserve_lasts_through(today) is none
+  expect shelf_with(7, [(9, -1)]).reserve_lasts_through(today) is none
+}
+
 // ## The queue
 
 fn with_orders(take shelf: Shelf, quantities: [Quantity]) -> Shelf {
@@ -92,6 +99,12 @@ test "the oldest order gets the earliest lot that isn't past its date" {
   expect picked(shelf, 1, today) == ["1 of lot 10", "4 of lot 60"]
   expect picked(shelf, 2, today) == ["2 of lot 60"]
   expect picked(shelf, 0, day(11)) == ["3 of lot 60"]
+}
+
+test "a lot is set aside for released orders, and only what nobody has ordered is offered" {
+  shelf = with_orders(shelf_with(14, [(7, -1), (4, 10), (9, 60), (7, 400)]), [3, 2, 4])
+  expect List.filled_by(4, index => shelf.set_aside(index, today)) == [0, 4, 1, 0]
+  expect shelf.unclaimed(today).map(lot => "{lot.quantity} of lot {lot.id}") == ["4 of lot 60"]
 }
 
 test "collecting a newer order first leaves the older one its lot" {
