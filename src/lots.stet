@@ -6,6 +6,8 @@ import ./access
 import ./book { Cause }
 import ./food { Lot, Note, Quantity }
 import ./japan
+import ./shelf
+import ./shelf { Shelf }
 import ./state { Kind, State }
 
 pub data LotDetails { label: Note, best_before: Date, quantity: Quantity }
@@ -20,14 +22,36 @@ table cause_of(loss: Loss) -> Cause {
 }
 
 export mutation add(staff: Staff, edit db: State, edit tx: Tx, kind_id: Text, details: LotDetails) {
+  spec today = japan.today(old tx.now)
+  claim succeeds == (old db.kinds.row(kind_id) is not none and details.best_before >= today)
+
+  claim if succeeds {
+    old db.kinds.row(kind_id) is some(was)
+      and db.kinds.row(kind_id) is some(saved)
+      and is_delivery(was.shelf, saved.shelf, details, today)
+  }
+
   var kind = access.kind_to_keep(db, staff, kind_id)
   LotDetails { label, best_before, quantity } = details
   if best_before < japan.today(tx.now) {
     fail calls.invalid("That date has already passed.", field: "best_before")
   }
 
-  kind.shelf.add_lot(Lot { id: tx.new_id(), label, best_before, quantity })
+  spec earlier = kind.shelf
+  lot = Lot { id: tx.new_id(), label, best_before, quantity }
+  kind.shelf.add_lot(lot)
+  proof shelf.a_lot_restocks_if_it_covers_the_list(earlier, kind.shelf, lot, today)
   book.save(edit db, edit tx, kind_id, kind, :received, change: quantity, best_before: best_before)
+}
+
+// The shelf gains just that lot. What the shopping list says is enough, and less isn't.
+spec fn is_delivery(was: Shelf, saved: Shelf, details: LotDetails, today: Date) -> Bool {
+  is_added = any lot in saved.lots {
+    details == LotDetails { label: lot.label, best_before: lot.best_before, quantity: lot.quantity }
+      and is_permutation(saved.lots, was.lots + [lot])
+  }
+
+  is_added and saved.is_restocked(was, today) == (details.quantity >= was.to_buy(today))
 }
 
 // Unlike a new lot, this may have a date that has passed, since the box may really say so.

@@ -40,8 +40,17 @@ pub fn Shelf.standing(self, place: Size, today: Date) -> Standing {
 
 pub fn Shelf.is_released(self, place: Size, today: Date) -> Bool {
   require place < @queue.size
+  claim result == @fits(place, today)
 
   @standing(place, today) is :released
+}
+
+// The same for the claims: it and all the older orders fit in the aging food and above the reserve.
+spec fn Shelf.fits(self, place: Size, today: Date) -> Bool {
+  require place < @queue.size
+
+  wanted = total_of(@queue[..place + 1])
+  wanted <= aging_in(@lots, today, @sale_days) and unexpired_in(@lots, today) - wanted >= @minimum
 }
 
 // The most that a new order could have and be released at once.
@@ -92,7 +101,15 @@ pub fn Shelf.released(self, today: Date) -> Int {
 }
 
 // How much is ordered that there's aging food for, whether or not it's released.
-pub fn Shelf.fillable(self, today: Date) -> Int { @ordered_by_first(@orders_within(@aging(today))) }
+pub fn Shelf.fillable(self, today: Date) -> Int {
+  spec aging = aging_in(@lots, today, @sale_days)
+  claim result <= aging and any count in 0..=@queue.size { result == total_of(@queue[..count]) }
+  claim every count in 0..=@queue.size {
+    total_of(@queue[..count]) <= result or total_of(@queue[..count]) > aging
+  }
+
+  @ordered_by_first(@orders_within(@aging(today)))
+}
 
 // How much fresh food would restore the reserve and release every order that's waiting for it.
 pub fn Shelf.to_buy(self, today: Date) -> Int {
@@ -167,6 +184,33 @@ pub proof fn the_shopping_list_is_exact(shelf: Shelf, after: Shelf, bought: Size
       more_orders_come_to_more(shelf.queue, count + 1, place + 1)
     }
   }
+}
+
+// Whether the reserve is met, and every order that `earlier` had aging food for is released.
+pub spec fn Shelf.is_restocked(self, earlier: Shelf, today: Date) -> Bool {
+  unexpired_in(@lots, today) >= @minimum and every place in 0..@queue.size {
+    total_of(@queue[..place + 1]) > aging_in(earlier.lots, today, earlier.sale_days)
+      or @fits(place, today)
+  }
+}
+
+// The same of a real lot, whether it's fresh or already nearing its date.
+pub proof fn a_lot_restocks_if_it_covers_the_list(
+  shelf: Shelf,
+  after: Shelf,
+  lot: Lot,
+  today: Date,
+) {
+  require lot.best_before >= today and is_permutation(after.lots, shelf.lots + [lot])
+  require identical(after, Shelf { ..shelf, lots: after.lots })
+  claim after.is_restocked(shelf, today) == (lot.quantity >= shelf.to_buy(today))
+
+  prove unexpired_in(after.lots, today) == unexpired_in(shelf.lots, today) + lot.quantity
+  prove aging_in(after.lots, today, after.sale_days) >= aging_in(shelf.lots, today, shelf.sale_days)
+
+  // The newest order that can be filled is the last to be released.
+  count = shelf.orders_within(shelf.aging(today))
+  if count > 0 and after.is_restocked(shelf, today) { prove after.fits(count - 1, today) }
 }
 
 proof fn more_orders_come_to_more(queue: [Ticket], fewer: Int, more: Int) {

@@ -133,6 +133,7 @@ proof fn only_later_lots_last(shelf: Shelf, index: Size, date: Date) {
 // Of two lots with one date, the one that was entered first is sold first. Its id is the smaller.
 pub fn Shelf.add_lot(edit self, lot: Lot) {
   claim is_permutation(@lots, old @lots + [lot])
+  claim identical(self, Shelf { ..old self, lots: @lots })
 
   place = @lots.find_where(
     other => (other.best_before, other.id[..]) > (lot.best_before, lot.id[..])
@@ -142,6 +143,8 @@ pub fn Shelf.add_lot(edit self, lot: Lot) {
 
 pub fn Shelf.remove_lot(edit self, index: Size) -> Lot {
   require index < @lots.size
+  claim result == old @lots[index] and @lots == (old @lots).without(index)
+  claim identical(self, Shelf { ..old self, lots: @lots })
 
   @lots.remove(index)
 }

@@ -82,6 +82,13 @@ test "nothing is bought for an order whose food has passed its date" {
   expect shelf.to_buy(day(6)) == 2 + 6
 }
 
+test "replacements that are themselves aging release the same orders, and give others their food" {
+  var shelf = with_orders(shelf_with(13, [(6, 20), (10, 400)]), [6, 3])
+  expect standings(shelf, today) == [:needs_replacements, :needs_aging_food]
+  shelf.add_lot(Lot { id: "a", label: "", best_before: day(30), quantity: shelf.to_buy(today) })
+  expect standings(shelf, today) == [:released, :needs_replacements] and shelf.to_buy(today) == 3
+}
+
 test "an empty shelf needs its whole reserve" {
   shelf = shelf_with(40, [])
   expect shelf.to_buy(today) == 40 and shelf.orderable(today) == 0 and shelf.released(today) == 0
