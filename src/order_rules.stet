@@ -2,7 +2,7 @@
 import time { Date }
 import server/private_rows { Private }
 import ./order { Order }
-import ./shelf { Shelf }
+import ./shelf { Shelf, Ticket }
 import ./state { State }
 
 // The rules judge every household's orders. They answer only yes or no.
@@ -22,6 +22,40 @@ pub fn orders_keep_their_terms(before: State, after: State) -> Bool {
       and order == Order { ..was, quantity: order.quantity, outcome: order.outcome }
   })
 }
+
+// ## New orders
+
+// A new order is open, is numbered after every earlier one, and has a ticket behind theirs.
+pub fn new_orders_wait_their_turn(before: State, after: State) -> Bool {
+  after.orders.all_changes(before.orders, (number, old_row, new_row) => {
+    if old_row is not none { return true }
+    order = inside(new_row else return true)
+    (was, kind) = (before.kinds.get(order.kind_id) else return false, after.kinds.get(order.kind_id) else return false)
+    order.outcome is :open
+      and before.orders.size() < number <= after.orders.size()
+      and was.shelf.queue.all(ticket => ticket.number < number)
+      and kind.shelf.queue.has(Ticket { number, quantity: order.quantity })
+  })
+}
+
+pub fn new_orders_have_the_listed_price(before: State, after: State) -> Bool {
+  after.orders.all_changes(before.orders, (_, old_row, new_row) => {
+    if old_row is not none { return true }
+    order = inside(new_row else return true)
+    before.kinds.get(order.kind_id)?.product == order.product
+  })
+}
+
+// This counts the whole queue, so one change can't place two orders for the same food.
+pub fn new_orders_have_aging_food(before: State, after: State, today: Date) -> Bool {
+  after.orders.all_changes(before.orders, (_, old_row, new_row) => {
+    if old_row is not none { return true }
+    order = inside(new_row else return true)
+    after.kinds.get(order.kind_id) is some(kind) and kind.shelf.ordered() <= kind.shelf.aging(today)
+  })
+}
+
+// ## Handovers
 
 pub fn handovers_keep_the_reserve(before: State, after: State, today: Date) -> Bool {
   after.orders.all_changes(before.orders, (_, _, row) => {
@@ -52,6 +86,8 @@ fn has_lost_aging_food(was: Shelf, shelf: Shelf, quantity: Int, today: Date) -> 
     and shelf.total() == was.total() - quantity
     and shelf.aging(today) == was.aging(today) - quantity
 }
+
+// ## Queues
 
 // Each ticket is for an open order, and the totals leave no open order without one.
 pub fn queues_match_orders(before: State, after: State) -> Bool {

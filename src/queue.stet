@@ -120,6 +120,10 @@ pub fn Shelf.to_buy(self, today: Date) -> Int {
 
 pub fn Shelf.join_queue(edit self, ticket: Ticket) {
   claim identical(self, Shelf { ..old self, queue: old @queue + [ticket] })
+  claim total_of(@queue) == total_of(old @queue) + ticket.quantity
+
+  // Shelf's `where` checks this as it runs.
+  claim every older in old @queue { older.number < ticket.number }
 
   @queue.push(ticket)
 }

@@ -110,7 +110,25 @@ pub State is saved_state.Stored {
     )
     proved require kept_terms
 
+    kept_turns = tx.keeps_rule(
+      "a new order joins the back of its queue",
+      order_rules.new_orders_wait_their_turn(before, after),
+    )
+    proved require kept_turns
+
+    kept_prices = tx.keeps_rule(
+      "a new order has the listed price",
+      order_rules.new_orders_have_the_listed_price(before, after),
+    )
+    proved require kept_prices
+
     today = japan.today(tx.now)
+    kept_supply = tx.keeps_rule(
+      "no more is ordered than is nearing its date",
+      order_rules.new_orders_have_aging_food(before, after, today),
+    )
+    proved require kept_supply
+
     kept_reserve = tx.keeps_rule(
       "no handover takes unexpired stock below the reserve",
       order_rules.handovers_keep_the_reserve(before, after, today),

@@ -19,9 +19,16 @@ fn rice_order(quantity: Int) -> Order {
 }
 
 fn place(edit current: State, owner: Str, quantity: Int) {
-  number = current.orders.size() + 1
-  current.orders.insert(number, Private(owner, rice_order(quantity)))
-  _ = current.kinds.update("rice", kind => kind.shelf.join_queue(Ticket { number, quantity }))
+  place_as(edit current, owner, current.orders.size() + 1, rice_order(quantity))
+}
+
+// The ticket goes wherever its number puts it.
+fn place_as(edit current: State, owner: Str, number: Int, order: Order) {
+  current.orders.insert(number, Private(owner, order))
+  _ = current.kinds.update("rice", kind => {
+    older = kind.shelf.queue.count(ticket => ticket.number < number)
+    kind.shelf.queue.insert(older, Ticket { number, quantity: order.quantity })
+  })
 }
 
 // Replaces Ann's order, and keeps her ticket in step with it.
@@ -62,6 +69,8 @@ fn broken_rule(user_id: Str, role: Role, make_edit: fn(edit State)) -> Text {
 }
 
 fn by_keeper(make_edit: fn(edit State)) -> Text { broken_rule("keeper", :storekeeper, make_edit) }
+
+fn by_cy(make_edit: fn(edit State)) -> Text { broken_rule("cy", :household, make_edit) }
 
 fn set_stock(edit current: State, quantity: Int) {
   _ = current.kinds.update("rice", kind => { kind.shelf.lots[0].quantity = quantity })
@@ -124,6 +133,43 @@ test "an order keeps its household and its price, and never grows" {
   expect by_keeper(it => replace_anns(edit it, "ann", each(dearer, rice_order(3))))
     .contains("keeps its price")
   expect by_keeper(it => replace_anns(edit it, "bo", rice_order(2))).contains("keeps its price")
+}
+
+test "a new order takes the next number, and so the last place" {
+  expect by_cy(it => place_as(edit it, "cy", 3, rice_order(1))) == ""
+  expect by_cy(it => place_as(edit it, "cy", each(-1, 0, 4), rice_order(1))).contains("the back")
+}
+
+test "a new order doesn't begin closed, or take over a canceled one's ticket" {
+  canceled = Order { ..rice_order(2), outcome: :canceled(Moment.epoch(), true) }
+  expect by_cy(it => it.orders.insert(3, Private("cy", canceled))).contains("the back")
+  expect by_keeper(it => {
+    it.orders.put(1, Private("ann", canceled))
+    it.orders.insert(3, Private("cy", rice_order(2)))
+  }).contains("the back")
+}
+
+test "a new order has its kind's price and unit, even if a storekeeper places it" {
+  product = each(
+    Product { ..rice, sale_price: 0 },
+    Product { ..rice, sale_price: 151 },
+    Product { ..rice, unit: :box },
+  )
+  order = Order { ..rice_order(1), product }
+  expect by_cy(it => place_as(edit it, "cy", 3, order)).contains("listed price")
+  expect by_keeper(it => place_as(edit it, "cy", 3, order)).contains("listed price")
+}
+
+test "no more is ordered than is nearing its date, counting the other orders" {
+  expect by_cy(it => place(edit it, "cy", 9)) == ""
+  expect by_cy(it => place(edit it, "cy", each(10, 500))).contains("no more is ordered")
+  expect by_cy(it => for _ in 0..2 { place(edit it, "cy", 5) }).contains("no more is ordered")
+
+  // The lot is still fresh on the first of these days, and past its date on the second.
+  before = sample_state()
+  var after = copy before
+  place(edit after, "cy", 1)
+  expect not order_rules.new_orders_have_aging_food(before, after, day(each(-61, 31)))
 }
 
 test "a closed order isn't opened again" {
