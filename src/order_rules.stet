@@ -75,6 +75,24 @@ pub fn handovers_were_released(before: State, after: State, today: Date) -> Bool
   })
 }
 
+// The shelf and the order's record are just as picking.stet has them, so its claims are true of
+// what's saved. One change can therefore hand over only one order of a kind.
+pub fn handovers_take_their_own_lots(before: State, after: State, today: Date) -> Bool {
+  after.orders.all_changes(before.orders, (number, _, row) => {
+    order = inside(row else return true)
+    :handed_over(_, picks) = order.outcome else return true
+    was = before.kinds.get(order.kind_id) else return false
+    place = was.shelf.place_of(number) else return false
+    if not was.shelf.is_released(place, today) { return false }
+
+    var expected = copy was.shelf
+    expected.hand_over(place, today)
+    after.kinds.get(order.kind_id)?.shelf == expected
+      and picks == was.shelf.picks(place, today)
+      and order.quantity == was.shelf.queue[place].quantity
+  })
+}
+
 fn kind_if_handed_over(row: Private<Order>?) -> Text? {
   order = inside(try row)
   if order.outcome is :handed_over(_, _) { order.kind_id } else { none }

@@ -113,7 +113,7 @@ pub fn Shelf.picks(self, place: Size, today: Date) -> List<Lot> {
 // Whether `lots` has just that much of `lot`, if that's any at all.
 spec fn has_part(lots: [Lot], lot: Lot, quantity: Int) -> Bool {
   quantity == 0 or any other in lots {
-    other.id == lot.id and other.best_before == lot.best_before and other.quantity == quantity
+    other.quantity == quantity and other == Lot { ..lot, quantity: other.quantity }
   }
 }
 
@@ -122,6 +122,7 @@ pub fn Shelf.hand_over(edit self, place: Size, today: Date) {
   proved require place < @queue.size and @is_released(place, today)
   spec quantity = old @queue[place].quantity
   claim @minimum == old @minimum and unexpired_in(@lots, today) >= @minimum
+  claim @sale_days == old @sale_days
   claim units_in(@lots) == units_in(old @lots) - quantity
   claim unexpired_in(@lots, today) == unexpired_in(old @lots, today) - quantity
   claim aging_in(@lots, today, @sale_days) == aging_in(old @lots, today, @sale_days) - quantity

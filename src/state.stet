@@ -140,6 +140,12 @@ pub State is saved_state.Stored {
       order_rules.handovers_were_released(before, after, today),
     )
     proved require kept_releases
+
+    kept_picks = tx.keeps_rule(
+      "a handover takes the lots that are due to its order, and records them",
+      order_rules.handovers_take_their_own_lots(before, after, today),
+    )
+    proved require kept_picks
   }
 
   // These also run on all the saved rows, when a new release starts.

@@ -1,5 +1,6 @@
 // These tests break each rule on purpose. The mutations never do, so nothing else would notice if
 // one were weakened.
+import ./food { Quantity }
 import ./helpers { rice }
 import ./shelf { Ticket, day, shelf_with, today }
 
@@ -61,7 +62,10 @@ fn line(change: Int) -> Line {
 
 // Returns the name of the rule that this edit breaks, or "" if it breaks none.
 fn broken_rule(user_id: Str, role: Role, make_edit: fn(edit State)) -> Text {
-  before = sample_state()
+  broken_from(sample_state(), user_id, role, make_edit)
+}
+
+fn broken_from(before: State, user_id: Str, role: Role, make_edit: fn(edit State)) -> Text {
   var after = copy before, tx = saved_state.fake_tx(user_id, today.start_of_day(), role.rank())
   make_edit(edit after)
   saved_state.run_rules(before, after, edit tx)
@@ -197,11 +201,17 @@ test "nobody is dropped from a queue, or given another's place in it" {
   expect dropped.contains("open orders") and swapped.contains("open orders")
 }
 
+// ## Handovers
+
+// Each pick is given as its quantity and the days that its lot has left.
+fn handed_over(quantity: Int, picks: [(Quantity, Int)]) -> Order {
+  Order { ..rice_order(quantity), outcome: :handed_over(Moment.epoch(), shelf_with(0, picks).lots) }
+}
+
 // Marks an order as handed over and takes `taken` bags, without any of the counter's checks.
 fn force_handover(edit current: State, number: Int, taken: Int) {
   (owner, quantity) = if number == 1 { ("ann", 2) } else { ("bo", 1) }
-  handed_over = Order { ..rice_order(quantity), outcome: :handed_over(Moment.epoch(), []) }
-  current.orders.put(number, Private(owner, handed_over))
+  current.orders.put(number, Private(owner, handed_over(quantity, [(quantity, 30)])))
   _ = current.kinds.update("rice", kind => kind.shelf.leave_queue(number - 1))
   set_stock(edit current, 12 - taken)
   current.book.insert("2", line(-taken))
@@ -219,4 +229,52 @@ test "no handover takes unexpired stock below the reserve" {
 test "a waiting order isn't handed over, and a released one takes all of its food" {
   expect by_keeper(it => force_handover(edit it, 2, 1)).contains("only a released order")
   expect by_keeper(it => force_handover(edit it, 1, 1)).contains("only a released order")
+}
+
+// Three bags have 5 days left and nine have 30. Ann and then Bo have ordered two each, and there's
+// no reserve.
+fn two_lots() -> State {
+  var sample = State {}
+  sample.kinds.insert("rice", Kind { product: rice, shelf: shelf_with(0, [(3, 5), (9, 30)]) })
+  sample.book.insert("1", line(12))
+  place(edit sample, "ann", 2)
+  place(edit sample, "bo", 2)
+  sample
+}
+
+// Returns the rule that's broken by saving these orders, and leaving these lots.
+fn settle(orders: [(Int, Order)], left: [(Quantity, Int)]) -> Text {
+  broken_from(two_lots(), "keeper", :storekeeper, current => {
+    for (number, order) in orders {
+      current.orders.put(number, Private(if number == 1 { "ann" } else { "bo" }, order))
+    }
+
+    _ = current.kinds.update("rice", kind => {
+      kind.shelf.lots = shelf_with(0, left).lots
+      kind.shelf.queue.retain(ticket => orders.all(it => it.0 != ticket.number))
+    })
+
+    current.book.insert("2", line(-2))
+  })
+}
+
+const wrong_lots = "the lots that are due"
+
+test "a handover takes the earliest food that no older order is due" {
+  expect settle([(1, handed_over(2, [(2, 5)]))], [(1, 5), (9, 30)]) == ""
+  expect settle([(1, handed_over(2, [(2, 30)]))], [(3, 5), (7, 30)]).contains(wrong_lots)
+  expect settle([(2, handed_over(2, [(1, 5), (1, 30)]))], [(2, 5), (8, 30)]) == ""
+  expect settle([(2, handed_over(2, [(2, 5)]))], [(1, 5), (9, 30)]).contains(wrong_lots)
+}
+
+test "a handover's record names just the lots that were taken" {
+  expect settle([(1, handed_over(2, []))], [(1, 5), (9, 30)]).contains(wrong_lots)
+  expect settle([(1, handed_over(2, [(2, 30)]))], [(1, 5), (9, 30)]).contains(wrong_lots)
+  expect settle([(1, handed_over(2, [(2, 5)]))], [(3, 5), (7, 30)]).contains(wrong_lots)
+}
+
+test "a household isn't charged for less than it takes, and two don't get the same bags" {
+  expect settle([(1, handed_over(1, [(2, 5)]))], [(1, 5), (9, 30)]).contains(wrong_lots)
+  both = [(1, handed_over(2, [(2, 5)])), (2, handed_over(2, [(1, 5), (1, 30)]))]
+  expect settle(both, [(1, 5), (9, 30)]).contains(wrong_lots)
 }
