@@ -75,6 +75,7 @@ export query one(staff: Staff, now: Now, db: State, id: Text) -> KindDetail {
 
 export mutation add(_: Staff, edit db: State, edit tx: Tx, settings: Settings) -> Text {
   id = tx.new_id()
+  if db.kinds.has(id) { panic("a new id isn't in use") }
   check_name_is_free(db, id, settings.product.name)
   shelf = Shelf { minimum: settings.minimum, sale_days: settings.sale_days }
   book.save(edit db, edit tx, id, Kind { product: settings.product, shelf }, :reserve_set)

@@ -4,6 +4,7 @@ import server/private_rows { Private }
 import ./order { Order }
 import ./shelf { Shelf, Ticket }
 import ./state { State }
+import ./stock_rules
 
 // The rules judge every household's orders. They answer only yes or no.
 fn inside(stored: Private<Order>) -> read Order {
@@ -30,7 +31,10 @@ pub fn new_orders_wait_their_turn(before: State, after: State) -> Bool {
   after.orders.all_changes(before.orders, (number, old_row, new_row) => {
     if old_row is not none { return true }
     order = inside(new_row else return true)
-    (was, kind) = (before.kinds.get(order.kind_id) else return false, after.kinds.get(order.kind_id) else return false)
+    (was, kind) = (
+      before.kinds.get(order.kind_id) else return false,
+      after.kinds.get(order.kind_id) else return false,
+    )
     order.outcome is :open
       and before.orders.size() < number <= after.orders.size()
       and was.shelf.queue.all(ticket => ticket.number < number)
@@ -90,6 +94,26 @@ pub fn handovers_take_their_own_lots(before: State, after: State, today: Date) -
     after.kinds.get(order.kind_id)?.shelf == expected
       and picks == was.shelf.picks(place, today)
       and order.quantity == was.shelf.queue[place].quantity
+  })
+}
+
+// The day's takings are added up from these lines. Without the second half, food could go as a
+// "handover" that no order accounts for, and so escape the rules above.
+pub fn handovers_match_the_book(before: State, after: State) -> Bool {
+  each_has_one_line = after.orders.all_changes(before.orders, (number, _, row) => {
+    kind_if_handed_over(row) is none
+      or stock_rules.count_new_lines(before, after, line => line.order_number == number) == 1
+  })
+
+  each_has_one_line and after.book.all_changes(before.book, (_, _, new_line) => {
+    line = new_line else return true
+    number = line.order_number else return line.cause is not :handed_over
+    (was, row) =
+      (before.orders.get(number) else return false, after.orders.get(number) else return false)
+    line.cause is :handed_over
+      and inside(was).outcome is :open
+      and kind_if_handed_over(row) == line.kind_id
+      and line.change == -inside(row).quantity
   })
 }
 

@@ -108,7 +108,10 @@ pub fn OpenOrder.new(db: State, tx: Tx, viewer: Viewer, number: Int) -> OpenOrde
 
   kind = db.kind_of(order)
   place = kind.shelf.place_of(number) else panic("an open order is in its queue")
-  if kind.shelf.queue[place].quantity != order.quantity { panic("a ticket has its order's quantity") }
+  if kind.shelf.queue[place].quantity != order.quantity {
+    panic("a ticket has its order's quantity")
+  }
+
   slip = slips.listed(db, viewer, number, japan.today(tx.now)).slip
   OpenOrder { owner, order, kind, place, slip }
 }

@@ -62,6 +62,19 @@ spec fn aging_in(lots: [Lot], today: Date, sale_days: SaleDays) -> Int {
   lots.sum(lot => Int(aging_part(lot, today, sale_days)))
 }
 
+spec fn dated_in(lots: [Lot], date: Date) -> Int { lots.sum(lot => Int(dated_part(lot, date))) }
+
+fn dated_part(lot: Lot, date: Date) -> Count {
+  if lot.best_before == date { lot.quantity } else { 0 }
+}
+
+// How much has that best-before date.
+pub fn dated(lots: [Lot], date: Date) -> Int {
+  claim result == dated_in(lots, date)
+
+  lots.sum(lot => Int(dated_part(lot, date)))
+}
+
 // All that's in the storeroom, whatever its date.
 pub fn Shelf.total(self) -> Int { @lots.sum(lot => Int(lot.quantity)) }
 
@@ -133,6 +146,10 @@ proof fn only_later_lots_last(shelf: Shelf, index: Size, date: Date) {
 // Of two lots with one date, the one that was entered first is sold first. Its id is the smaller.
 pub fn Shelf.add_lot(edit self, lot: Lot) {
   claim is_permutation(@lots, old @lots + [lot])
+  claim every date: Date {
+    dated_in(@lots, date) == dated_in(old @lots, date) + dated_part(lot, date)
+  }
+
   claim identical(self, Shelf { ..old self, lots: @lots })
 
   place = @lots.find_where(
@@ -144,6 +161,10 @@ pub fn Shelf.add_lot(edit self, lot: Lot) {
 pub fn Shelf.remove_lot(edit self, index: Size) -> Lot {
   require index < @lots.size
   claim result == old @lots[index] and @lots == (old @lots).without(index)
+  claim every date: Date {
+    dated_in(@lots, date) == dated_in(old @lots, date) - dated_part(result, date)
+  }
+
   claim identical(self, Shelf { ..old self, lots: @lots })
 
   @lots.remove(index)

@@ -95,6 +95,18 @@ pub State is saved_state.Stored {
       tx.keeps_rule("a line of the stock book names the storekeeper who wrote it", is_signed)
     proved require kept_signatures
 
+    kept_reserve_lines = tx.keeps_rule(
+      "a new reserve is written in the stock book",
+      stock_rules.reserves_are_booked(before, after),
+    )
+    proved require kept_reserve_lines
+
+    kept_lot_lines = tx.keeps_rule(
+      "a change to a lot is written in the stock book, under its date",
+      stock_rules.lots_are_booked(before, after),
+    )
+    proved require kept_lot_lines
+
     is_let_in = tx.role >= Role.household.rank()
     only_own_orders =
       orders.all_changes(before.orders, (_, _, row) => is_let_in and row?.owner == tx.user_id)
@@ -146,6 +158,12 @@ pub State is saved_state.Stored {
       order_rules.handovers_take_their_own_lots(before, after, today),
     )
     proved require kept_picks
+
+    kept_sales = tx.keeps_rule(
+      "the stock book has each handover once, and no other",
+      order_rules.handovers_match_the_book(before, after),
+    )
+    proved require kept_sales
   }
 
   // These also run on all the saved rows, when a new release starts.

@@ -44,7 +44,7 @@ fn replace_anns(edit current: State, owner: Str, order: Order) {
   })
 }
 
-fn line(change: Int) -> Line {
+fn line(change: Int, days_left: Int = 30) -> Line {
   Line {
     at: Moment.epoch(),
     keeper_id: "keeper",
@@ -53,11 +53,19 @@ fn line(change: Int) -> Line {
     unit: :bag,
     cause: :corrected,
     change,
-    best_before: none,
+    best_before: day(days_left),
     order_number: none,
-    unexpired: 0,
+    unexpired: 10,
     minimum: 10,
   }
+}
+
+fn sale_line(number: Int, quantity: Int) -> Line {
+  Line { ..line(-quantity), cause: :handed_over, best_before: none, order_number: number }
+}
+
+fn write(edit current: State, lines: [Line]) {
+  for new_line in lines { current.book.insert("{current.book.size() + 1}", new_line) }
 }
 
 // Returns the name of the rule that this edit breaks, or "" if it breaks none.
@@ -105,12 +113,67 @@ test "only a storekeeper can change the pickup notice" {
 }
 
 test "the stock only changes by as much as the stock book says" {
-  expect by_keeper(it => set_stock(edit it, 11)).contains("adds up")
+  expect by_keeper(it => set_stock(edit it, 11)).contains("under its date")
   expect by_keeper(it => it.book.insert("2", line(-1))).contains("adds up")
   expect by_keeper(it => {
     set_stock(edit it, 11)
     it.book.insert("2", line(-1))
   }) == ""
+
+  // A start has only this rule to go by.
+  before = sample_state()
+  var after = copy before
+  set_stock(edit after, 11)
+  expect not stock_rules.book_adds_up(before, after)
+}
+
+// Returns the rule that's broken by moving the lot's date a day later, and writing these lines.
+fn redate(lines: [Line]) -> Text {
+  by_keeper(current => {
+    _ = current.kinds.update("rice", kind => { kind.shelf.lots[0].best_before = day(31) })
+    write(edit current, lines)
+  })
+}
+
+test "a lot's date only moves if the stock book has both the old date and the new" {
+  expect redate([line(-12), line(12, days_left: 31)]) == ""
+  expect redate([]).contains("under its date")
+  expect redate([line(0, days_left: 31)]).contains("under its date")
+  expect redate([line(-12), line(12, days_left: 32)]).contains("under its date")
+}
+
+test "a lot isn't relabeled without a line" {
+  expect by_keeper(it => {
+    _ = it.kinds.update("rice", kind => { kind.shelf.lots[0].label = "Shed" })
+  }).contains("under its date")
+}
+
+// Returns the rule that's broken by lowering the reserve to 0, and writing these lines.
+fn give_up_reserve(lines: [Line]) -> Text {
+  by_keeper(current => {
+    _ = current.kinds.update("rice", kind => { kind.shelf.minimum = 0 })
+    write(edit current, lines)
+  })
+}
+
+test "a reserve only changes if the stock book says what it now is" {
+  noted = Line { ..line(0), cause: :reserve_set, minimum: 0 }
+  expect give_up_reserve([noted]) == ""
+  expect give_up_reserve([]).contains("a new reserve")
+  expect give_up_reserve([
+    each(
+      Line { ..noted, minimum: 9 },
+      Line { ..noted, cause: :corrected },
+      Line { ..noted, kind_id: "water" },
+    ),
+  ]).contains("a new reserve")
+}
+
+test "a reserve isn't given up unnoticed by removing its kind" {
+  var before = State {}
+  before.kinds.insert("rice", Kind { product: rice, shelf: shelf_with(10, []) })
+  expect broken_from(before, "keeper", :storekeeper, it => it.kinds.remove("rice"))
+    .contains("a new reserve")
 }
 
 test "the stock book is never rewritten, and nobody writes in another's name" {
@@ -214,7 +277,7 @@ fn force_handover(edit current: State, number: Int, taken: Int) {
   current.orders.put(number, Private(owner, handed_over(quantity, [(quantity, 30)])))
   _ = current.kinds.update("rice", kind => kind.shelf.leave_queue(number - 1))
   set_stock(edit current, 12 - taken)
-  current.book.insert("2", line(-taken))
+  write(edit current, [sale_line(number, taken)])
 }
 
 test "no handover takes unexpired stock below the reserve" {
@@ -229,6 +292,32 @@ test "no handover takes unexpired stock below the reserve" {
 test "a waiting order isn't handed over, and a released one takes all of its food" {
   expect by_keeper(it => force_handover(edit it, 2, 1)).contains("only a released order")
   expect by_keeper(it => force_handover(edit it, 1, 1)).contains("only a released order")
+}
+
+test "food doesn't go as a handover without its order being closed" {
+  sale = each(sale_line(1, 2), sale_line(7, 2), Line { ..sale_line(1, 2), order_number: none })
+  expect by_keeper(it => {
+    set_stock(edit it, 10)
+    write(edit it, [sale])
+  }).contains("each handover once")
+}
+
+test "a handover is in the stock book once, as a handover" {
+  expect by_keeper(it => {
+    force_handover(edit it, 1, 2)
+    it.book.put("2", each(line(-2), Line { ..line(-2), order_number: 1 }))
+  }).contains("each handover once")
+
+  expect by_keeper(it => {
+    force_handover(edit it, 1, 2)
+    write(edit it, [sale_line(1, 2), line(2)])
+  }).contains("each handover once")
+
+  var before = sample_state()
+  force_handover(edit before, 1, 2)
+  expect broken_from(before, "keeper", :storekeeper, it => write(edit it, [
+    sale_line(1, 2), line(2),
+  ])).contains("each handover once")
 }
 
 // Three bags have 5 days left and nine have 30. Ann and then Bo have ordered two each, and there's
@@ -247,14 +336,13 @@ fn settle(orders: [(Int, Order)], left: [(Quantity, Int)]) -> Text {
   broken_from(two_lots(), "keeper", :storekeeper, current => {
     for (number, order) in orders {
       current.orders.put(number, Private(if number == 1 { "ann" } else { "bo" }, order))
+      write(edit current, [sale_line(number, order.quantity)])
     }
 
     _ = current.kinds.update("rice", kind => {
       kind.shelf.lots = shelf_with(0, left).lots
       kind.shelf.queue.retain(ticket => orders.all(it => it.0 != ticket.number))
     })
-
-    current.book.insert("2", line(-2))
   })
 }
 

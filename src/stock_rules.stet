@@ -1,5 +1,9 @@
 // The rules about the stock that `State.rules` and `State.invariants` hold every change to.
-import ./state { State }
+import time { Date }
+import ./book { Line }
+import ./food { Lot }
+import ./shelf { dated }
+import ./state { Kind, State }
 
 // That's all that a household's order does to a kind.
 pub fn only_queues_change(before: State, after: State) -> Bool {
@@ -22,4 +26,47 @@ pub fn book_adds_up(before: State, after: State) -> Bool {
     totals_before: before.kinds,
     total: kind => kind.shelf.total(),
   )
+}
+
+// A kind that doesn't exist has a reserve of 0.
+pub fn reserves_are_booked(before: State, after: State) -> Bool {
+  after.kinds.all_changes(before.kinds, (kind_id, old_kind, new_kind) => {
+    minimum = new_kind?.shelf.minimum else 0
+    minimum == (old_kind?.shelf.minimum else 0) or has_new_line(before, after, line => {
+      line.kind_id == kind_id and line.cause is :reserve_set and line.minimum == minimum
+    })
+  })
+}
+
+// The food of each date goes up or down by what the new lines say of that date. A handover's line
+// has no date, since its order names the lots.
+pub fn lots_are_booked(before: State, after: State) -> Bool {
+  after.kinds.all_changes(before.kinds, (kind_id, old_kind, new_kind) => {
+    (was, lots) = (lots_of(old_kind), lots_of(new_kind))
+    if lots == was { return true }
+    if has_new_line(before, after, line => line.kind_id == kind_id and line.cause is :handed_over) {
+      return true
+    }
+
+    has_new_line(before, after, line => line.kind_id == kind_id) and (was + lots).all(lot => {
+      date = lot.best_before
+      i128(dated(lots, date) - dated(was, date)) == booked(before, after, kind_id, date)
+    })
+  })
+}
+
+fn lots_of(kind: Kind?) -> List<Lot> { kind?.shelf.lots else [] }
+
+fn booked(before: State, after: State, kind_id: Str, date: Date) -> i128 {
+  after.book.total_change(before.book, line => {
+    if line.kind_id == kind_id and line.best_before == date { line.change } else { 0 }
+  })
+}
+
+fn has_new_line(before: State, after: State, is_wanted: fn(Line) -> Bool) -> Bool {
+  count_new_lines(before, after, is_wanted) > 0
+}
+
+pub fn count_new_lines(before: State, after: State, is_wanted: fn(Line) -> Bool) -> i128 {
+  after.book.total_change(before.book, line => if is_wanted(line) { 1 } else { 0 })
 }
