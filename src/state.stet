@@ -69,12 +69,17 @@ pub State is saved_state.Stored {
     is_storekeeper = tx.role >= Role.storekeeper.rank()
 
     only_own_name = names.all_changes(before.names, (member_id, _, _) => member_id == tx.user_id)
-    tx.guard_rule("only a storekeeper can set someone else's name", only_own_name or is_storekeeper)
+    kept_names = tx.keeps_rule(
+      "only a storekeeper can set someone else's name",
+      only_own_name or is_storekeeper,
+    )
+    proved require kept_names
 
-    tx.guard_rule(
+    kept_notice = tx.keeps_rule(
       "only a storekeeper can change the pickup notice",
       pickup_notice == before.pickup_notice or is_storekeeper,
     )
+    proved require kept_notice
 
     kept_keepers = tx.keeps_rule(
       "only a storekeeper can change the stock, a price or a reserve",
@@ -95,6 +100,17 @@ pub State is saved_state.Stored {
       tx.keeps_rule("a line of the stock book names the storekeeper who wrote it", is_signed)
     proved require kept_signatures
 
+    is_dated = book.all_new_values(before.book, line => line.at, at => at == tx.now)
+    kept_times =
+      tx.keeps_rule("a line of the stock book has the time that it was written", is_dated)
+    proved require kept_times
+
+    // A proof doesn't know that a new id sorts last.
+    tx.guard_rule(
+      "a line goes at the end of the stock book",
+      stock_rules.lines_go_last(before, after),
+    )
+
     kept_reserve_lines = tx.keeps_rule(
       "a new reserve is written in the stock book",
       stock_rules.reserves_are_booked(before, after),
@@ -106,6 +122,12 @@ pub State is saved_state.Stored {
       stock_rules.lots_are_booked(before, after),
     )
     proved require kept_lot_lines
+
+    kept_kinds = tx.keeps_rule(
+      "a kind isn't removed while it's in use, and its open orders keep their unit",
+      stock_rules.kinds_in_use_stay(before, after),
+    )
+    proved require kept_kinds
 
     is_let_in = tx.role >= Role.household.rank()
     only_own_orders =

@@ -46,7 +46,7 @@ fn replace_anns(edit current: State, owner: Str, order: Order) {
 
 fn line(change: Int, days_left: Int = 30) -> Line {
   Line {
-    at: Moment.epoch(),
+    at: today.start_of_day(),
     keeper_id: "keeper",
     kind_id: "rice",
     name: "Rice",
@@ -184,6 +184,35 @@ test "the stock book is never rewritten, and nobody writes in another's name" {
 
   expect broken_rule("other", :storekeeper, it => it.book.insert("2", line(0)))
     .contains("who wrote")
+}
+
+test "a line isn't backdated, or slipped in among older ones" {
+  expect by_keeper(it => write(edit it, [Line { ..line(0), at: day(-1).start_of_day() }]))
+    .contains("the time")
+  expect by_keeper(it => it.book.insert("0", line(0))).contains("at the end")
+}
+
+test "a kind keeps its unit while it has open orders, and stays while it has those or lots" {
+  var unordered = State {}
+  unordered.kinds.insert("rice", Kind { product: rice, shelf: shelf_with(0, [(12, 30)]) })
+  write(edit unordered, [line(12)])
+  expect by_keeper(sell_by_the_box).contains("their unit")
+  expect broken_from(unordered, "keeper", :storekeeper, sell_by_the_box) == ""
+  expect broken_from(unordered, "keeper", :storekeeper, it => {
+    it.kinds.remove("rice")
+    write(edit it, [line(-12)])
+  }).contains("in use")
+
+  var emptied = State {}
+  emptied.kinds.insert("rice", Kind { product: rice, shelf: shelf_with(0, []) })
+  expect broken_from(emptied, "keeper", :storekeeper, it => it.kinds.remove("rice")) == ""
+  place(edit emptied, "ann", 1)
+  expect broken_from(emptied, "keeper", :storekeeper, it => it.kinds.remove("rice"))
+    .contains("in use")
+}
+
+fn sell_by_the_box(edit current: State) {
+  _ = current.kinds.update("rice", kind => { kind.product.unit = :box })
 }
 
 test "only its household or a storekeeper can place or change an order" {

@@ -17,6 +17,24 @@ pub fn only_queues_change(before: State, after: State) -> Bool {
   })
 }
 
+// With another unit, an order for two bags would take two boxes off the shelf.
+pub fn kinds_in_use_stay(before: State, after: State) -> Bool {
+  after.kinds.all_changes(before.kinds, (_, old_kind, new_kind) => {
+    was = old_kind else return true
+    kind = new_kind else return was.shelf.lots.is_empty() and was.shelf.queue.is_empty()
+    kind.product.unit == was.product.unit or was.shelf.queue.is_empty()
+  })
+}
+
+// ## The stock book
+
+pub fn lines_go_last(before: State, after: State) -> Bool {
+  after.book.all_changes(
+    before.book,
+    (id, _, _) => before.book.all().after(id).limit(1).count() == 0,
+  )
+}
+
 pub fn book_adds_up(before: State, after: State) -> Bool {
   after.book.totals_match(
     before.book,
