@@ -73,7 +73,7 @@ export mutation hand_over(staff: Staff, edit db: State, edit tx: Tx, seen: Seen<
 }
 
 // No account has this id, so only storekeepers can see such an order.
-const no_account = "no account"
+pub const no_account = "no account"
 
 // For a neighbor who orders on paper or at the door. They join the same queue as everyone else.
 export mutation write_down(

@@ -1,0 +1,164 @@
+// A server that refused every order would keep all of `State.rules`, and the rules can't see what
+// was asked for or what's shown. These functions prove that much. Nothing calls them: each returns
+// whether its promise was kept, and claims that it always is.
+import calls { CallError, Seen }
+import time { Date }
+import server/backend { Staff, Tx, User }
+import server/private_rows { Private }
+import ./access { Viewer }
+import ./counter
+import ./food { Quantity }
+import ./japan
+import ./order { Order }
+import ./orders
+import ./orders { Listing }
+import ./slips
+import ./slips { Slip }
+import ./state { State, UserName }
+
+// ## Ordering
+
+// The server gives `user` and `tx` the same id, but a proof doesn't know that.
+pub fn a_household_can_order_what_is_on_offer(
+  edit db: State,
+  edit tx: Tx,
+  user: User,
+  seen: Seen<Listing>,
+  quantity: Quantity,
+) -> Bool fails nothing {
+  require user.id == tx.user_id
+  claim result
+
+  is_fair = access.is_let_in(user) and is_on_offer(db, seen.value, quantity, tx.now)
+  slip = orders.place(user, edit db, edit tx, seen, quantity) catch _ { return not is_fair }
+  is_fair
+    and db.orders.get(slip.number) == Private(user.id, as_asked(seen.value, quantity, tx.now, none))
+}
+
+pub fn a_storekeeper_can_write_down_what_is_on_offer(
+  edit db: State,
+  edit tx: Tx,
+  staff: Staff,
+  seen: Seen<Listing>,
+  neighbor: UserName,
+  quantity: Quantity,
+) -> Bool fails nothing {
+  claim result
+
+  is_fair = is_on_offer(db, seen.value, quantity, tx.now)
+  slip = counter.write_down(staff, edit db, edit tx, seen, neighbor, quantity) catch _ {
+    return not is_fair
+  }
+
+  is_fair
+    and db.orders.get(slip.number)
+      == Private(counter.no_account, as_asked(seen.value, quantity, tx.now, neighbor))
+}
+
+fn is_on_offer(db: State, listing: Listing, quantity: Quantity, now: Moment) -> Bool {
+  db.kinds.get(listing.kind_id) is some(kind)
+    and kind.product == listing.product
+    and quantity <= kind.shelf.orderable(japan.today(now))
+}
+
+// That many, at the price that they saw.
+fn as_asked(listing: Listing, quantity: Quantity, now: Moment, neighbor: UserName?) -> Order {
+  Order { kind_id: listing.kind_id, product: listing.product, quantity, placed_at: now, neighbor }
+}
+
+// ## What's shown
+
+// A slip has the order's own price. It says that the order is released just when it is, and names
+// the lots that a handover would take, or that it took.
+pub fn a_slip_is_true(db: State, viewer: Viewer, number: Int, today: Date) -> Bool fails nothing {
+  claim result
+
+  (_, order) = access.order(db, viewer, number) catch _ { return true }
+  slip = slip_of(db, viewer, number, today) else return false
+  has_terms = slip.number == number
+    and slip.product == order.product
+    and slip.quantity == order.quantity
+    and slip.total == order.quantity * order.product.sale_price
+
+  has_terms and match order.outcome {
+    :handed_over(_, picks) => slip.status is :handed_over and slip.picks == picks
+    :canceled(_, _) => slip.status is :canceled and slip.picks.is_empty()
+    :open => {
+      shelf = db.kind_of(order).shelf
+      place = shelf.place_of(number) else return false
+      match shelf.standing(place, today) {
+        :released => slip.status is :released and slip.picks == shelf.picks(place, today)
+        :needs_replacements => slip.status is :needs_replacements and slip.picks.is_empty()
+        :needs_aging_food => slip.status is :needs_aging_food and slip.picks.is_empty()
+      }
+    }
+  }
+}
+
+fn slip_of(db: State, viewer: Viewer, number: Int, today: Date) -> Slip? {
+  (slips.listed(db, viewer, number, today) catch _ { return none }).slip
+}
+
+// ## Changing an order
+//
+// Each of these is accepted just when the caller's slip is up to date, and allows it.
+
+pub fn a_released_order_can_be_handed_over(
+  edit db: State,
+  edit tx: Tx,
+  staff: Staff,
+  seen: Seen<Slip>,
+) -> Bool fails nothing {
+  claim result
+
+  (slip, viewer, today) = (seen.value, access.storekeeper(staff), japan.today(tx.now))
+  is_fair = slip_of(db, viewer, slip.number, today) == slip and slip.status is :released
+  (was, now) = (order_of(db, viewer, slip.number), tx.now)
+  counter.hand_over(staff, edit db, edit tx, seen) catch _ { return not is_fair }
+  prove is_fair
+  (owner, order) = was else return false
+  is_fair and db.orders.get(slip.number) == Private(owner, Order { ..order, outcome: :handed_over(now, slip.picks) })
+}
+
+pub fn an_open_order_can_be_canceled(
+  edit db: State,
+  edit tx: Tx,
+  user: User,
+  seen: Seen<Slip>,
+) -> Bool fails nothing {
+  claim result
+
+  (slip, viewer, today) =
+    (seen.value, access.viewer(user) catch _ { return true }, japan.today(tx.now))
+  is_fair = slip_of(db, viewer, slip.number, today) == slip and is_open(slip)
+  orders.cancel(user, edit db, edit tx, seen) catch _ { return not is_fair }
+  prove is_fair
+  (_, order) = access.order(db, viewer, slip.number) catch _ { return false }
+  is_fair and order.outcome is :canceled(_, _)
+}
+
+pub fn an_open_order_can_be_reduced(
+  edit db: State,
+  edit tx: Tx,
+  user: User,
+  seen: Seen<Slip>,
+  quantity: Quantity,
+) -> Bool fails nothing {
+  claim result
+
+  (slip, viewer, today) =
+    (seen.value, access.viewer(user) catch _ { return true }, japan.today(tx.now))
+  is_fair =
+    slip_of(db, viewer, slip.number, today) == slip and is_open(slip) and quantity < slip.quantity
+  orders.reduce(user, edit db, edit tx, seen, quantity) catch _ { return not is_fair }
+  is_fair
+    and slip_of(db, viewer, slip.number, today) is some(reduced)
+    and is_open(reduced)
+    and reduced.quantity == quantity
+}
+
+fn order_of(db: State, viewer: Viewer, number: Int) -> (Text, Order)? {
+  access.order(db, viewer, number) catch _ { return none }
+}
+
+fn is_open(slip: Slip) -> Bool { slip.status is not :handed_over | :canceled }
