@@ -42,6 +42,12 @@ fn kind(db: State, id: Str) -> Kind {
 
 // The numbers of the viewer's orders, oldest first.
 pub fn own_orders(db: State, viewer: Viewer) -> List<Int> {
+  claim every number: Int {
+    result.has(number) == (db.orders.row(number)?.owner == viewer.id)
+  }
+
+  claim every i in 1..result.size { result[i - 1] < result[i] }
+
   db.orders.all_with_key(it => it.owner, viewer.id).keys()
 }
 

@@ -2,6 +2,7 @@ import server/access_test { Customer }
 import server/scenarios { TestClient, anonymous }
 import server/two_worlds
 import ./account { joined, signed_in }
+import ./counter
 import ./food { Product }
 import ./helpers { household, ordering, rice, stock }
 import ./main { play }
@@ -47,6 +48,23 @@ test "a household can't tell who else has ordered" with scenarios {
       outsiders: [bo, anonymous()],
       () => ann.post_call(ordering(kind_id, 3)),
       () => cy.post_call(ordering(kind_id, 3)),
+    )
+    _ = bo.send(ordering(kind_id, 2))
+    try_changing_the_notice(bo)
+  })
+}
+
+test "a household can't tell whose order was taken on paper" with scenarios {
+  set_time_limit(5m)
+  two_worlds.run(play, worlds => {
+    (admin, bo) = (signed_in("admin"), household("bo"))
+    kind_id = stock(admin, rice, 10, [(12, 30)])
+    listing = calls.Seen.of(orders.Listing { kind_id, product: rice })
+    _ = worlds.secretly_either(
+      owner: admin,
+      outsiders: [bo, anonymous()],
+      () => admin.post_call(Server.counter.write_down(listing, "Mori", 3)),
+      () => admin.post_call(Server.counter.write_down(listing, "Sato", 3)),
     )
     _ = bo.send(ordering(kind_id, 2))
     try_changing_the_notice(bo)

@@ -1,7 +1,7 @@
 // A server that refused every order would keep all of `State.rules`, and the rules can't see what
 // was asked for or what's shown. These functions prove that much. Nothing calls them: each returns
 // whether its promise was kept, and claims that it always is.
-import calls { CallError, Seen }
+import calls { Seen }
 import time { Date }
 import server/backend { Staff, Tx, User }
 import server/private_rows { Private }
@@ -117,7 +117,9 @@ pub fn a_released_order_can_be_handed_over(
   counter.hand_over(staff, edit db, edit tx, seen) catch _ { return not is_fair }
   prove is_fair
   (owner, order) = was else return false
-  is_fair and db.orders.get(slip.number) == Private(owner, Order { ..order, outcome: :handed_over(now, slip.picks) })
+  is_fair
+    and db.orders.get(slip.number)
+      == Private(owner, Order { ..order, outcome: :handed_over(now, slip.picks) })
 }
 
 pub fn an_open_order_can_be_canceled(

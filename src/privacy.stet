@@ -1,0 +1,149 @@
+// Proves that a household can't tell who else has ordered, and that a newcomer sees nothing of the
+// pantry. Nothing calls these functions. Add to them when you add an export for households.
+import calls { Seen }
+import time { Date }
+import server/backend { Now, Tx, User }
+import server/private_rows { Private }
+import ./access
+import ./food { Quantity }
+import ./order { Order }
+import ./orders
+import ./orders { Listing }
+import ./pickup
+import ./roles { Role }
+import ./sale
+import ./slips
+import ./slips { Slip }
+import ./state { State, UserName }
+
+// What some other household might have ordered instead.
+pub data Swap { number: Int, owner: Text, order: Order, name: UserName }
+
+// Gives one order to someone else, with any terms at all, and renames them. It's false if the user
+// is a storekeeper, or would own that order before or after.
+fn swap_in(edit db: State, user: User, swap: Swap) -> Bool {
+  row = db.orders.get(swap.number) else return false
+  if user.role >= Role.storekeeper.rank() or user.id == row.owner or user.id == swap.owner {
+    return false
+  }
+
+  db.orders.put(swap.number, Private(swap.owner, swap.order))
+  db.names.put(swap.owner, swap.name)
+  true
+}
+
+// A refusal could give a secret away too.
+type Outcome<T, E> = replied(T) | refused(E)
+
+fn outcome<T, E>(call: fn() -> T fails E) -> Outcome<T, E> {
+  :replied(call() catch refusal { return :refused(refusal) })
+}
+
+fn try_out<T, E>(db: State, tx: Tx, call: fn(edit State, edit Tx) -> T fails E) -> Outcome<T, E> {
+  var draft = copy db, change = copy tx
+
+  // allow(lost-edit): only the reply is compared
+  :replied(call(edit draft, edit change) catch refusal { return :refused(refusal) })
+}
+
+pub fn the_sale_tells_nothing(edit db: State, user: User, now: Now, swap: Swap) -> ProofOnly<Bool>
+    fails nothing {
+  claim result
+
+  before = (outcome(() => sale.current(user, now, db)), outcome(() => pickup.notice(user, db)))
+  if not swap_in(edit db, user, swap) { return proof_only(true) }
+  after = (outcome(() => sale.current(user, now, db)), outcome(() => pickup.notice(user, db)))
+  proof_only(identical(before, after))
+}
+
+// These are the two halves of `orders.mine`. That it adds nothing to them is only tested.
+pub fn own_orders_tell_nothing(
+  edit db: State,
+  user: User,
+  number: Int,
+  today: Date,
+  swap: Swap,
+) -> ProofOnly<Bool> fails nothing {
+  claim result
+
+  viewer = access.viewer(user) catch _ { return proof_only(true) }
+  before = (access.own_orders(db, viewer), outcome(() => slips.listed(db, viewer, number, today)))
+  if not swap_in(edit db, user, swap) { return proof_only(true) }
+  after = (access.own_orders(db, viewer), outcome(() => slips.listed(db, viewer, number, today)))
+  proof same_members_sorted(before.0, after.0, (a, b) => a < b)
+  proof_only(identical(before, after))
+}
+
+pub fn ordering_tells_nothing(
+  edit db: State,
+  tx: Tx,
+  user: User,
+  seen: Seen<Listing>,
+  quantity: Quantity,
+  swap: Swap,
+) -> ProofOnly<Bool> fails nothing {
+  claim result
+
+  before = try_out(
+    db,
+    tx,
+    (edit draft, edit change) => orders.place(user, edit draft, edit change, seen, quantity),
+  )
+  if not swap_in(edit db, user, swap) { return proof_only(true) }
+  after = try_out(
+    db,
+    tx,
+    (edit draft, edit change) => orders.place(user, edit draft, edit change, seen, quantity),
+  )
+  proof_only(identical(before, after))
+}
+
+pub fn reducing_tells_nothing(
+  edit db: State,
+  tx: Tx,
+  user: User,
+  seen: Seen<Slip>,
+  quantity: Quantity,
+  swap: Swap,
+) -> ProofOnly<Bool> fails nothing {
+  claim result
+
+  before = try_out(
+    db,
+    tx,
+    (edit draft, edit change) => orders.reduce(user, edit draft, edit change, seen, quantity),
+  )
+  if not swap_in(edit db, user, swap) { return proof_only(true) }
+  after = try_out(
+    db,
+    tx,
+    (edit draft, edit change) => orders.reduce(user, edit draft, edit change, seen, quantity),
+  )
+  proof_only(identical(before, after))
+}
+
+pub fn canceling_tells_nothing(
+  edit db: State,
+  tx: Tx,
+  user: User,
+  seen: Seen<Slip>,
+  swap: Swap,
+) -> ProofOnly<Bool> fails nothing {
+  claim result
+
+  before =
+    try_out(db, tx, (edit draft, edit change) => orders.cancel(user, edit draft, edit change, seen))
+  if not swap_in(edit db, user, swap) { return proof_only(true) }
+  after =
+    try_out(db, tx, (edit draft, edit change) => orders.cancel(user, edit draft, edit change, seen))
+  proof_only(identical(before, after))
+}
+
+pub fn a_newcomer_sees_nothing(db: State, user: User, now: Now) -> Bool fails nothing {
+  require user.role < Role.household.rank()
+  claim result
+
+  outcome(() => sale.current(user, now, db)) is :refused(_)
+    and outcome(() => orders.mine(user, now, db)) is :refused(_)
+    and outcome(() => pickup.notice(user, db)) is :refused(_)
+}
