@@ -7,10 +7,13 @@ import ./counter
 import ./helpers { deliver, lots_of, ordering, rice }
 import ./kinds { Settings }
 import ./lots
+import ./lots { LotDetails }
 import ./main { play }
 import ./orders
 import ./slips { Slip }
 import ./food
+import ./food { Quantity }
+import ./sale
 import ./shelf
 
 type Few = Int where 1 <= it <= 5
@@ -21,14 +24,24 @@ type Step =
   | order(Few)
   | hand_over(Choice)
   | cancel(Choice)
+  | reduce_by_one(Choice)
+  | redate(lot: Choice, days_left: Choice)
+  | go_shopping
   | lose_one(Choice)
   | set_minimum(Choice)
   | next_day
 
 const sale_days = 3
+const fresh_days = 6
 
 // A unit is known by the day of its date. `orders` has the open ones' quantities, oldest first.
-data ByHand { day: Int = 0, minimum: Int = 4, units: List<Int> = [], orders: List<Int> = [] }
+data ByHand {
+  day: Int = 0,
+  minimum: Int = 4,
+  units: List<Int> = [],
+  orders: List<Int> = [],
+  sold_today: Int = 0,
+}
 
 fn ByHand.in_date(self) -> List<Int> { @units.filter(date => date >= @day).sorted() }
 
@@ -42,6 +55,41 @@ fn ByHand.baskets(self) -> List<List<Int>> {
   }
 
   baskets
+}
+
+// What's left of the aging food once every order has had its turn.
+fn ByHand.on_offer(self) -> List<Int> {
+  aging = @in_date().filter(date => date <= @day + sale_days)
+  copy aging[min(@orders.sum(), aging.size)..]
+}
+
+fn ByHand.with_plenty(self) -> ByHand {
+  ByHand { ..self, units: @units + List.filled(@minimum + @orders.sum(), @day + fresh_days) }
+}
+
+// Buys one unit at a time, until the reserve is met and buying plenty would release no more.
+fn ByHand.to_buy(self) -> Int {
+  plenty = @with_plenty()
+  var trial = copy self
+  while trial.in_date().size < @minimum or trial.baskets().size < plenty.baskets().size {
+    trial.units.push(@day + fresh_days)
+  }
+
+  trial.units.size - @units.size
+}
+
+// Tries one more order of each size.
+fn ByHand.ready_now(self) -> Int {
+  var most = 0
+  while ByHand { ..self, orders: @orders + [most + 1] }.baskets().size > @orders.size { most += 1 }
+  most
+}
+
+// Lets the days go by.
+fn ByHand.reserve_lasts_through(self) -> Int? {
+  var later = copy self
+  while @minimum > 0 and later.in_date().size >= @minimum { later.day += 1 }
+  if later.day > @day { later.day - 1 } else { none }
 }
 
 fn ByHand.take_out(edit self, date: Int) { _ = @units.remove(@units.find(date) else never) }
@@ -74,6 +122,25 @@ fn take_step(keeper: TestClient, kind_id: Str, edit hand: ByHand, step: Step) {
       keeper.send(Server.orders.cancel(Seen.of(open_slips(keeper)[choice % hand.orders.size])))
       _ = hand.orders.remove(choice % hand.orders.size)
     }
+    :reduce_by_one(choice) => if hand.orders.get(choice) is some(quantity) and quantity > 1 {
+      keeper.send(Server.orders.reduce(Seen.of(open_slips(keeper)[choice]), quantity - 1))
+      hand.orders[choice] -= 1
+    }
+    :redate(choice, days_left) => if lots_of(keeper, kind_id).get(choice) is some(lot) {
+      date = hand.day + days_left - 1
+      was = LotDetails { label: lot.label, best_before: lot.best_before, quantity: lot.quantity }
+      _ = keeper.send(Server.lots.correct(kind_id, lot.id, Edit.of(was, LotDetails {
+        ..was,
+        best_before: shelf.day(date),
+      })))
+
+      for unit in units_of([lot]) { hand.take_out(unit) }
+      hand.units.grow_by(lot.quantity, date)
+    }
+    :go_shopping => if Quantity.of(hand.to_buy()) is some(quantity) {
+      deliver(keeper, kind_id, quantity, hand.day + fresh_days)
+      hand.units.grow_by(quantity, hand.day + fresh_days)
+    }
     :lose_one(choice) => if lots_of(keeper, kind_id).get(choice) is some(lot) {
       keeper.send(Server.lots.write_off(kind_id, Seen.of(lot), 1, :thrown_away))
       hand.take_out(units_of([lot])[0])
@@ -85,7 +152,7 @@ fn take_step(keeper: TestClient, kind_id: Str, edit hand: ByHand, step: Step) {
     }
     :next_day => {
       move_clock(24h)
-      hand.day += 1
+      (hand.day, hand.sold_today) = (hand.day + 1, 0)
     }
   }
 }
@@ -97,8 +164,40 @@ fn hand_over(keeper: TestClient, edit hand: ByHand, place: Int) {
   if place >= baskets.size { return }
 
   for date in baskets[place] { hand.take_out(date) }
-  _ = hand.orders.remove(place)
+  hand.sold_today += hand.orders.remove(place)
   expect hand.in_date().size >= hand.minimum
+}
+
+fn check_the_storeroom(keeper: TestClient, kind_id: Str, hand: ByHand) {
+  detail = keeper.send(Server.kinds.one(kind_id))
+  (levels, baskets, in_date) = (detail.stock.levels, hand.baskets(), hand.in_date())
+  expect units_of(detail.lots.map(it => it.lot)) == hand.units.sorted()
+  expect levels.unexpired == in_date.size and levels.expired == hand.units.size - in_date.size
+  expect levels.aging == in_date.count(date => date <= hand.day + sale_days)
+  expect levels.released == baskets.sum(basket => basket.size)
+  expect levels.shortfall == ByHand { ..hand, orders: [] }.to_buy()
+  expect levels.unfillable == hand.orders[hand.with_plenty().baskets().size..].sum()
+  expect levels.to_buy == hand.to_buy()
+  expect levels.reserve_lasts_through == hand.reserve_lasts_through().map(it => shelf.day(it))
+  expect detail.lots.flat_map(it => List.filled(it.set_aside, hand.day + it.days_left))
+    == baskets.flat_map(basket => basket)
+}
+
+fn check_the_counter(keeper: TestClient, hand: ByHand) {
+  (at_counter, baskets) = (keeper.send(Server.counter.open_orders()), hand.baskets())
+  expect (at_counter.released + at_counter.waiting).map(it => Int(it.slip.quantity)) == hand.orders
+  expect at_counter.released.map(it => units_of(it.slip.picks)) == baskets
+  expect at_counter.waiting.map(it => it.turn)
+    == List.filled_by(hand.orders.size - baskets.size, i => i + 1)
+  expect at_counter.today.yen == hand.sold_today * rice.sale_price
+}
+
+fn check_the_sale(keeper: TestClient, hand: ByHand) {
+  offers = keeper.send(Server.sale.current()).offers
+  expect offers.flat_map(offer => units_of(offer.lots)) == hand.on_offer()
+  offer = offers.first() else return
+  expect offer.orderable == hand.on_offer().size and offer.ready_now == hand.ready_now()
+  expect offer.orders_waiting == hand.orders.size - hand.baskets().size
 }
 
 // It starts with aging food and a queue, so that a few steps can reach a handover.
@@ -114,11 +213,9 @@ test "the server keeps the same storeroom as a careful person would" (steps: [St
       keeper.send(Server.kinds.add(Settings { product: rice, minimum: hand.minimum, sale_days }))
     for step in opening + steps {
       take_step(keeper, kind_id, edit hand, step)
-      slips = open_slips(keeper)
-      expect slips.map(slip => Int(slip.quantity)) == hand.orders
-      expect slips.filter(it => it.status is :released).map(it => units_of(it.picks))
-        == hand.baskets()
-      expect units_of(lots_of(keeper, kind_id)) == hand.units.sorted()
+      check_the_storeroom(keeper, kind_id, hand)
+      check_the_counter(keeper, hand)
+      check_the_sale(keeper, hand)
     }
   })
 }
