@@ -21,7 +21,10 @@ pub fn send_notices() {
 
 fn send(mailer: Mailer, site_url: Href, notice: Notice) {
   db = database.state()
-  if not notices.is_still_true(db, notice, Clock.now()) { return }
+  if not notices.is_still_true(db, notice, Clock.now()) {
+    if notices.is_latest(db, notice) { fail jobs.again_in(1m) }
+    return
+  }
 
   // An order that was taken on paper has no account.
   member = database.members().get(db.orders.get(notice.number)?.owner else "") else return

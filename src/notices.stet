@@ -59,3 +59,9 @@ pub fn is_still_true(db: State, notice: Notice, now: Moment) -> Bool {
     :canceled => true
   }
 }
+
+// Whether the household counts as having been told this. If it comes true again before the next
+// round, that round won't send it afresh.
+pub fn is_latest(db: State, notice: Notice) -> Bool {
+  db.announced.get(notice.number) == (notice.news is :ready)
+}

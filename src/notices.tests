@@ -3,7 +3,8 @@ import test_tabs { css }
 import server/scenarios { Checkpoint, checkpoint, kill, set_peer, start, wait }
 import ./account { signed_in }
 import ./counter
-import ./helpers { deliver, household, order_rice, rice, stock }
+import ./helpers { deliver, household, lots_of, order_rice, rice, stock }
+import ./lots
 import ./main { play }
 import ./orders { Listing }
 import ./people { invited }
@@ -78,6 +79,44 @@ test "a mail that was held up isn't sent once it's untrue" {
     set_peer("smtp", :ok)
     wait(30m)
     expect mails_to("ann", since).is_empty()
+  })
+}
+
+test "a mail that was held up still goes if it was only untrue for a few minutes" {
+  play(() => {
+    (keeper, ann) = (signed_in("admin"), household("ann"))
+    kind_id = stock(keeper, rice, 9, [(10, 30)])
+    _ = order_rice(ann, kind_id, 1)
+    set_peer("smtp", :down)
+    wait(11m)
+
+    // All of this comes between two rounds of announcing.
+    keeper.send(Server.lots.write_off(kind_id, Seen.of(lots_of(keeper, kind_id)[0]), 1, :used))
+    wait(8m)
+    deliver(keeper, kind_id, 1, 900)
+
+    since = checkpoint()
+    set_peer("smtp", :ok)
+    wait(30m)
+    expect mails_to("ann", since).map(it => it.contains("ready to collect")) == [true]
+  })
+}
+
+test "a mail that was held up gives way to the newer news" {
+  play(() => {
+    (keeper, ann) = (signed_in("admin"), household("ann"))
+    kind_id = stock(keeper, rice, 9, [(10, 30)])
+    _ = order_rice(ann, kind_id, 1)
+    set_peer("smtp", :down)
+    wait(11m)
+    keeper.send(Server.lots.write_off(kind_id, Seen.of(lots_of(keeper, kind_id)[0]), 1, :used))
+
+    since = checkpoint()
+    set_peer("smtp", :ok)
+    wait(30m)
+    deliver(keeper, kind_id, 1, 900)
+    wait(30m)
+    expect mails_to("ann", since).map(it => it.contains("ready to collect")) == [false, true]
   })
 }
 
