@@ -42,6 +42,9 @@ export mutation add(staff: Staff, edit db: State, edit tx: Tx, kind_id: Text, de
   kind.shelf.add_lot(lot)
   proof shelf.a_lot_restocks_if_it_covers_the_list(earlier, kind.shelf, lot, today)
   book.save(edit db, edit tx, kind_id, kind, :received, change: quantity, best_before: best_before)
+
+  // This step keeps the proof quick.
+  prove db.kinds.row(kind_id) is some(saved) and identical(saved, kind)
 }
 
 // The shelf gains just that lot. What the shopping list says is enough, and less isn't.

@@ -76,7 +76,11 @@ pub fn dated(lots: [Lot], date: Date) -> Int {
 }
 
 // All that's in the storeroom, whatever its date.
-pub fn Shelf.total(self) -> Int { @lots.sum(lot => Int(lot.quantity)) }
+pub fn Shelf.total(self) -> Int {
+  claim result == units_in(@lots)
+
+  @lots.sum(lot => Int(lot.quantity))
+}
 
 pub fn Shelf.unexpired(self, today: Date) -> Int {
   claim result == @lots.filter(lot => lot.best_before >= today).sum(lot => Int(lot.quantity))
@@ -85,7 +89,7 @@ pub fn Shelf.unexpired(self, today: Date) -> Int {
 }
 
 pub fn Shelf.aging(self, today: Date) -> Int {
-  claim 0 <= result <= @unexpired(today)
+  claim 0 <= result <= @unexpired(today) and result == aging_in(@lots, today, @sale_days)
   claim result == units_in(@lots.filter(lot => @freshness(lot, today) is :aging))
 
   @lots.sum(lot => Int(aging_part(lot, today, @sale_days)))
