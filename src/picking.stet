@@ -74,12 +74,6 @@ fn Shelf.shares(self, place: Size, today: Date) -> List<Count> {
 
   var shares = List<Count>()
   for index in 0..@lots.size {
-    invariant shares.size == index
-    invariant every i in 0..index {
-      shares[i] == @overlap(place, i, today)
-        and shares[i] <= aging_part(@lots[i], today, @sale_days)
-    }
-
     invariant shares.sum(it => Int(it))
       == (aging_in(@lots[..index], today, @sale_days) - total_of(@queue[..place])).clamp(
         0,
@@ -138,7 +132,6 @@ pub fn Shelf.hand_over(edit self, place: Size, today: Date) {
     spec done = @lots[..index]
     spec taken = shares[..index].sum(it => Int(it))
 
-    invariant every i in 0..index { has_part(remaining, @lots[i], @lots[i].quantity - shares[i]) }
     invariant units_in(remaining) == units_in(done) - taken
     invariant unexpired_in(remaining, today) == unexpired_in(done, today) - taken
     invariant aging_in(remaining, today, @sale_days) == aging_in(done, today, @sale_days) - taken

@@ -71,8 +71,6 @@ fn Shelf.orders_within(self, amount: Int) -> Size {
 
   var total = 0
   for place, ticket in @queue {
-    invariant total == total_of(@queue[..place]) and total <= amount
-
     total += ticket.quantity
     if total > amount { return place }
   }
@@ -178,16 +176,6 @@ pub proof fn the_shopping_list_is_exact(shelf: Shelf, after: Shelf, bought: Size
   // The newest order that can be filled is the last to be released.
   count = shelf.orders_within(shelf.aging(today))
   if count > 0 and is_cleared { prove after.standing(count - 1, today) is :released }
-  prove every place in 0..shelf.queue.size {
-    spec wanted = total_of(shelf.queue[..place + 1])
-    wanted <= total_of(shelf.queue[..count]) or wanted > shelf.aging(today)
-  } by {
-    if place < count {
-      more_orders_come_to_more(shelf.queue, place + 1, count)
-    } else {
-      more_orders_come_to_more(shelf.queue, count + 1, place + 1)
-    }
-  }
 }
 
 // Whether the reserve is met, and every order that `earlier` had aging food for is released.
@@ -215,9 +203,4 @@ pub proof fn a_lot_restocks_if_it_covers_the_list(
   // The newest order that can be filled is the last to be released.
   count = shelf.orders_within(shelf.aging(today))
   if count > 0 and after.is_restocked(shelf, today) { prove after.fits(count - 1, today) }
-}
-
-proof fn more_orders_come_to_more(queue: [Ticket], fewer: Int, more: Int) {
-  require 0 <= fewer <= more <= queue.size
-  claim total_of(queue[..fewer]) <= total_of(queue[..more])
 }

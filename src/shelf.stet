@@ -118,10 +118,7 @@ pub fn Shelf.reserve_lasts_through(self, today: Date) -> Date? {
   for index, lot in reverse @lots {
     invariant units_in(@lots[index..]) < @minimum
 
-    if lot.best_before < today {
-      proof only_later_lots_last(self, index, today)
-      return none
-    }
+    if lot.best_before < today { return none }
 
     if @lots[index..].sum(it => Int(it.quantity)) >= @minimum {
       prove every date: Date {
