@@ -8,6 +8,7 @@ The brief is silent on these. Each has the answer that the app gives today.
 3. **What if the food that an order was waiting for passes its date?** The order keeps its place, and waits for another lot to near its date. Fresh replacements are never sold in its stead. The household and the storekeeper are both told on their screens, and either can cancel it or make it smaller.
 4. **May anything take stock below the reserve?** Only what isn't a sale: food passing its date, and a storekeeper recording that food was used in an emergency, thrown away or miscounted. Refusing those would only make the records wrong.
 5. **Is there a limit for each household?** No. If one orders more than its share, the storekeeper can reduce or cancel the order.
+6. **Should a new price or sale window be in the stock book?** It isn't. The book has the stock and the reserves, and each order keeps its own price. So a storekeeper can put fresh food on sale, by lengthening the window, and leave no line.
 
 ## Rules that must always hold
 
@@ -19,11 +20,12 @@ The brief is silent on these. Each has the answer that the app gives today.
 - Food past its date is neither offered, handed over nor counted toward the reserve.
 - Food that isn't nearing its date is never sold.
 - Buying what the shopping list says restores the reserve and releases every order that there's aging food for. Buying one less doesn't.
-- Every change to the stock is in the stock book, which is never rewritten.
+- Every change to the stock, to a lot's date or to a reserve is in the stock book, which is never rewritten or backdated.
 
 ### Orders
 - An order is handed over at most once, and only while it's released. One that's handed over or canceled stays so.
-- A household pays the price that it saw when it ordered.
+- A new order joins the back of its queue, at the listed price. Households can order no more in all than is nearing its date, so that buying replacements can clear the queue.
+- A household pays the price that it saw when it ordered, for as much as it takes. The handover's record names the lots.
 
 ### Who may do what
 - **A visitor** can only sign in or join.
@@ -35,11 +37,10 @@ The brief is silent on these. Each has the answer that the app gives today.
 ## Other rules that a user would notice
 - Dates are Japan's. Food is good through its best-before date, and is past it from midnight.
 - A lot is nearing its date, and so on sale, for the number of days that the storekeeper sets for its kind.
-- Households can order no more in all than is nearing its date, so that buying replacements can clear the queue.
 - Released food stays in the storeroom until it's handed over. If the stock falls or the reserve is raised meanwhile, the newest released orders go back to waiting.
 - A released order's lots can change until it's handed over, as when an older order is canceled or a lot passes its date.
 - A lot that's already past its date can't be entered.
 - The sale price has to be below the usual one, and may be zero. Households pay at the handover, and the app takes no payments.
 - A kind can only be removed once it has no lots and no open orders, and its unit can't change while it has open orders.
-- A household is emailed within about ten minutes when its order is released, goes back to waiting or is canceled by a storekeeper. An order that was taken on paper gets no mail.
+- A household is emailed within about ten minutes when its order is released, goes back to waiting or is canceled by a storekeeper. A mail that's held up goes only while it's still true. An order that was taken on paper gets no mail.
 - An order stays open until someone closes it, even if it's never collected or its household is disabled. A handover can't be undone.

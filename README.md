@@ -15,34 +15,50 @@ Open http://127.0.0.1:8081 and sign in as that admin, who is a storekeeper too. 
 To check it, run `stet prove --thorough` and `stet test --thorough --scripts`.
 
 ## What's proved
-Of every change that the server can save:
+Of every change that the server can save, including any that's added later:
 - No handover leaves less unexpired stock than the reserve.
-- Only a released order is handed over. Just its quantity leaves the shelf, and all of that was nearing its date.
-- An order keeps its household and its price, never grows, and once it's handed over or canceled it stays so.
-- Only its household or a storekeeper places or changes an order, and only a storekeeper changes the stock, a price or a reserve.
-- The stock book is never rewritten, and each line names the storekeeper who wrote it.
+- Only a released order is handed over. It takes just the lots that are due to it, all nearing their date, and its record names them.
+- A new order has its kind's listed price and the next number, and its queue then comes to no more than is nearing its date.
+- An order keeps its household and its price, never grows, and once it's handed over or canceled it stays so. A kind keeps its unit while it has open orders, and isn't removed while it has those or lots.
+- Only its household or a storekeeper places or changes an order. Only a storekeeper changes the stock, a price, a reserve, the pickup notice or someone else's name.
+- The stock book has each new reserve, each handover exactly once, and every other gain or loss under its best-before date, so a lot's date can't move without it. It has no handover that didn't happen.
+- No line of the book is changed or removed, and each has its storekeeper and the time that it was written.
 
 Of the functions that work out a shelf, for any lots, orders and date:
-- Food past its date isn't offered, picked or counted toward the reserve.
-- An order is released exactly when it and all the older ones fit both in the aging food and above the reserve, so nobody jumps the queue.
+- Food past its date isn't offered, picked or counted toward the reserve, and a day begins at midnight in Japan.
+- An order is released exactly when it and all the older ones fit both in the aging food and above the reserve.
 - An older order never gets a later-dated lot than a newer one, no earlier lot is skipped, and no food is promised twice.
-- Adding as much fresh food as the shopping list says meets the reserve and leaves no order waiting for replacements. Adding less doesn't.
+- What's offered is all the aging food that nobody has ordered, lot by lot, and that's how much can be ordered. What's set aside in a lot is just what the released orders get from it.
+- The lots meet the reserve on every day through the one that's given for that, and on none after it.
 
-An order's record can be opened only for its household or a storekeeper, apart from the server's own rules. The proofs cover calls that return, and take Stet's store on trust, including that it saves changes one at a time.
+Of the calls that people make today:
+- An order for what's on offer is accepted, and is saved with the quantity and the price that were seen. A handover, a reduction or a cancellation is accepted exactly when the caller's slip is up to date and allows it.
+- A slip has its order's price and standing, and the lots that a handover would take or took.
+- A lot that isn't past its date is accepted and saved as entered. If it's as large as the shopping list says, the reserve is met and every order that had aging food is released. If it's smaller, that isn't so.
+- Whose another order is makes no difference to what a household gets back from the sale, the pickup notice, or placing, reducing or canceling an order, refusals included. Nor does it change which orders are listed as theirs, or any of their slips. How much has been ordered is no secret.
+- A newcomer is refused the sale, the list of orders and the pickup notice. An order's record can be opened only for its household or a storekeeper, apart from the server's own rules.
+
+The proofs cover calls that return, so they don't rule out a panic, which saves nothing. They take Stet's store and sign-in on trust, including that changes are saved one at a time. They say nothing of timing, or of rows that another release saved.
 
 ## What's checked as it runs
-Every change is refused unless the lots are in date order, each queue is oldest first and has just the open orders, and the stock book adds up to the stock.
+Every change is refused unless:
+- The lots are in date order, and each queue is oldest first. That a new order goes behind all the open ones rests on this check.
+- Each queue has just the open orders, with their quantities. That a household pays for as much as leaves the shelf rests on this, which a handover tests again.
+- The stock book adds up to the stock, and a new line goes at its end.
+
+A new release also tests the queues and the book's totals on all the saved rows.
 
 ## What's only tested
-- Everything on the screens, the queries that feed them, the mail, and that today's date is Japan's.
-- That an order is saved with the quantity and the price that the household saw, and that a handover's record names the lots that were taken.
-- That a household can't tell who else has ordered, and that a newcomer sees nothing of the pantry.
-- Races, lost replies, crashes and restarts. src/season.tests also compares generated seasons with a storeroom that's kept by hand, and test/rush.py races eight storekeepers on the built server.
+- Everything on the screens, the mail, the day's takings, and the queries that carry the shelf's figures and the slips to the screens. src/season.tests compares those figures, over generated seasons, with a storeroom that's kept by hand.
+- That a correction, a write-off or a kind's settings are accepted and saved as asked, and the reason and the running totals on their lines of the book.
+- Accounts, and who may give out roles.
+- That a household can't tell who else has ordered in any other way, such as from the account screens or from what it sees after its own change.
+- Races, lost replies, crashes and restarts. test/rush.py races eight storekeepers on the built server.
 
 The Japanese hasn't been read by a native speaker, or looked at in a Japanese font.
 
 ## Reading the code
-Start with src/shelf.stet and its parts, queue.stet and picking.stet. Being released isn't saved: it's worked out from the shelf and the date, so it can't go stale. src/state.stet has the saved data and its rules, and src/access.stet says who may see what. The screens are in site/src/, and site/catalogs/ja.json translates them. After you change any wording, `stet build` lists what needs translating again.
+Start with src/shelf.stet and its parts, queue.stet and picking.stet. Being released isn't saved: it's worked out from the shelf and the date, so it can't go stale. src/state.stet has the saved data and its rules, and src/access.stet says who may see what. src/promises.stet and src/privacy.stet hold only proofs, about the calls. The screens are in site/src/, and site/catalogs/ja.json translates them. After you change any wording, `stet build` lists what needs translating again.
 
 The page uses Stet's look, data tables, dialogs, tabs, toasts and icons. It leaves out menus, since a row has at most four buttons and they're easier to find in plain sight, the combobox, since every list of choices is short, and relative times, since what matters here is the date on the box.
 
