@@ -29,7 +29,7 @@ Of the functions that work out a shelf, for any lots, orders and date:
 - An order is released exactly when it and all the older ones fit both in the aging food and above the reserve.
 - An older order never gets a later-dated lot than a newer one, no earlier lot is skipped, and no food is promised twice.
 - What's offered is all the aging food that nobody has ordered, lot by lot, and that's how much can be ordered. What's set aside in a lot is just what the released orders get from it.
-- The lots meet the reserve on every day through the one that's given for that, and on none after it.
+- The day that the reserve is said to hold through is the last on which today's lots meet it.
 
 Of the calls that people make today:
 - An order for what's on offer is accepted, and is saved with the quantity and the price that were seen. A handover, a reduction or a cancellation is accepted exactly when the caller's slip is up to date and allows it.

@@ -152,11 +152,11 @@ pub fn an_open_order_can_be_reduced(
     (seen.value, access.viewer(user) catch _ { return true }, japan.today(tx.now))
   is_fair =
     slip_of(db, viewer, slip.number, today) == slip and is_open(slip) and quantity < slip.quantity
+  was = order_of(db, viewer, slip.number)
   orders.reduce(user, edit db, edit tx, seen, quantity) catch _ { return not is_fair }
-  is_fair
-    and slip_of(db, viewer, slip.number, today) is some(reduced)
-    and is_open(reduced)
-    and reduced.quantity == quantity
+  prove is_fair
+  (owner, order) = was else return false
+  is_fair and db.orders.get(slip.number) == Private(owner, Order { ..order, quantity })
 }
 
 fn order_of(db: State, viewer: Viewer, number: Int) -> (Text, Order)? {
