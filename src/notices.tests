@@ -49,6 +49,18 @@ test "when midnight takes a release back, the mail and the open screen both say 
   })
 }
 
+test "a household that's told its new order is ready hears if midnight takes that back" {
+  play(() => {
+    ann = household("ann")
+    kind_id = stock(signed_in("admin"), rice, 10, [(4, 0), (11, 30)])
+    wait(5h + 55m)
+    since = checkpoint()
+    expect order_rice(ann, kind_id, 3).status is :released
+    wait(30m)
+    expect mails_to("ann", since).last()?.contains("gone back to waiting") == true
+  })
+}
+
 test "a household hears of the storekeeper's canceling, but not of its own or of a handover" {
   play(() => {
     (keeper, ann) = (signed_in("admin"), household("ann"))
