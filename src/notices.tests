@@ -3,12 +3,13 @@ import test_tabs { css }
 import server/scenarios { Checkpoint, checkpoint, kill, set_peer, start, wait }
 import ./account { signed_in }
 import ./counter
-import ./helpers { deliver, household, lots_of, order_rice, rice, stock }
+import ./helpers { deliver, household, lots_of, order_rice, rice, slip_of, stock }
 import ./lots
 import ./main { play }
 import ./orders { Listing }
 import ./people { invited }
 import ./pickup
+import ./slips { Slip }
 
 with scenarios
 
@@ -142,5 +143,47 @@ test "a household that has left gets no more mail" {
     keeper.send(Server.orders.cancel(Seen.of(slip)))
     wait(30m)
     expect mails_to("ann", since).is_empty()
+  })
+}
+
+// ## Generated evenings
+
+type Minutes = Int where 1 <= it <= 12
+type Step = order | cancel_oldest | lose_one | deliver_one | pause(Minutes) | relay(is_up: Bool)
+
+// Whether the last that Ann heard of an order was that it's ready. `placed` is the reply she got.
+fn was_told_ready(placed: Slip, since: Checkpoint) -> Bool {
+  latest = mails_to("ann", since).last_where(it => it.contains("Order {placed.number} "))
+  latest?.contains("ready to collect") else (placed.status is :released)
+}
+
+test "in the end, the last that a household heard of each open order is true" (steps: [Step; 8]) {
+  set_time_limit(2m)
+  play(() => {
+    (keeper, ann) = (signed_in("admin"), household("ann"))
+    (kind_id, since) = (stock(keeper, rice, 19, [(20, 30)]), checkpoint())
+    var open = List.filled(1, order_rice(ann, kind_id, 1))
+    for step in steps {
+      match step {
+        :order => open.push(order_rice(ann, kind_id, 1))
+        :cancel_oldest => if not open.is_empty() {
+          ann.send(Server.orders.cancel(Seen.of(slip_of(ann, open.remove(0)))))
+        }
+        :lose_one => {
+          keeper.send(
+            Server.lots.write_off(kind_id, Seen.of(lots_of(keeper, kind_id)[0]), 1, :used)
+          )
+        }
+        :deliver_one => deliver(keeper, kind_id, 1, 900)
+        :pause(minutes) => wait(1m * minutes)
+        :relay(is_up) => set_peer("smtp", if is_up { :ok } else { :down }, optional: true)
+      }
+    }
+
+    set_peer("smtp", :ok, optional: true)
+    wait(30m)
+    for placed in open {
+      expect was_told_ready(placed, since) == (slip_of(ann, placed).status is :released)
+    }
   })
 }
