@@ -84,5 +84,13 @@ export mutation write_down(
   neighbor: UserName,
   quantity: Quantity,
 ) -> Slip {
-  orders.place_for(edit db, tx, access.storekeeper(staff), no_account, neighbor, seen, quantity)
+  orders.place_for(
+    edit db,
+    edit tx,
+    access.storekeeper(staff),
+    no_account,
+    neighbor,
+    seen,
+    quantity,
+  )
 }

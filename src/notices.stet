@@ -32,11 +32,14 @@ pub fn announce_changes(edit db: State, edit tx: Tx) {
     if not releases.has(number) { db.announced.remove(number) }
   }
 
-  for number, is_released in releases {
-    if is_released == (db.announced.get(number) else false) { continue }
-    db.announced.put(number, is_released)
-    add(db, edit tx, number, if is_released { :ready } else { :waiting_again })
-  }
+  for number, is_released in releases { announce(edit db, edit tx, number, is_released) }
+}
+
+// Tells the household how its open order stands, unless that's the last that it heard.
+pub fn announce(edit db: State, edit tx: Tx, number: Int, is_released: Bool) {
+  if is_released == (db.announced.get(number) else false) { return }
+  db.announced.put(number, is_released)
+  add(db, edit tx, number, if is_released { :ready } else { :waiting_again })
 }
 
 // Whether each open order is released, by its number.

@@ -84,8 +84,8 @@ test "a household hears of the storekeeper's canceling, but not of its own or of
 test "a mail that was held up isn't sent once it's untrue" {
   play(() => {
     ann = household("ann")
-    slip = order_rice(ann, stock(signed_in("admin"), rice, 0, [(10, 30)]), 1)
     set_peer("smtp", :down)
+    slip = order_rice(ann, stock(signed_in("admin"), rice, 0, [(10, 30)]), 1)
     wait(30m)
     ann.send(Server.orders.cancel(Seen.of(slip)))
     since = checkpoint()
@@ -99,8 +99,8 @@ test "a mail that was held up still goes if it was only untrue for a few minutes
   play(() => {
     (keeper, ann) = (signed_in("admin"), household("ann"))
     kind_id = stock(keeper, rice, 9, [(10, 30)])
-    _ = order_rice(ann, kind_id, 1)
     set_peer("smtp", :down)
+    _ = order_rice(ann, kind_id, 1)
     wait(11m)
 
     // All of this comes between two rounds of announcing.
@@ -119,8 +119,8 @@ test "a mail that was held up gives way to the newer news" {
   play(() => {
     (keeper, ann) = (signed_in("admin"), household("ann"))
     kind_id = stock(keeper, rice, 9, [(10, 30)])
-    _ = order_rice(ann, kind_id, 1)
     set_peer("smtp", :down)
+    _ = order_rice(ann, kind_id, 1)
     wait(11m)
     keeper.send(Server.lots.write_off(kind_id, Seen.of(lots_of(keeper, kind_id)[0]), 1, :used))
 
@@ -136,11 +136,14 @@ test "a mail that was held up gives way to the newer news" {
 test "a household that has left gets no more mail" {
   play(() => {
     (keeper, (ann, ann_id)) = (signed_in("admin"), invited("ann"))
-    slip = order_rice(ann, stock(keeper, rice, 0, [(10, 30)]), 1)
+    kind_id = stock(keeper, rice, 10, [(10, 30)])
+    _ = order_rice(ann, kind_id, 1)
     keeper.send(Server.people.set_disabled(ann_id, true))
     since = checkpoint()
+    deliver(keeper, kind_id, 1, 900)
     wait(30m)
-    keeper.send(Server.orders.cancel(Seen.of(slip)))
+    released = keeper.send(Server.counter.open_orders()).released[0].slip
+    keeper.send(Server.orders.cancel(Seen.of(released)))
     wait(30m)
     expect mails_to("ann", since).is_empty()
   })

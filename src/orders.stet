@@ -27,12 +27,12 @@ export mutation place(
   seen: Seen<Listing>,
   quantity: Quantity,
 ) -> Slip {
-  place_for(edit db, tx, access.viewer(user), tx.user_id, none, seen, quantity)
+  place_for(edit db, edit tx, access.viewer(user), tx.user_id, none, seen, quantity)
 }
 
 pub fn place_for(
   edit db: State,
-  tx: Tx,
+  edit tx: Tx,
   viewer: Viewer,
   owner: Str,
   neighbor: UserName?,
@@ -49,7 +49,11 @@ pub fn place_for(
   kind.shelf.join_queue(Ticket { number, quantity })
   db.kinds.put(kind_id, kind)
   db.orders.insert(number, Private(owner, order))
-  slips.listed(db, viewer, number, today).slip
+  slip = slips.listed(db, viewer, number, today).slip
+
+  // The reply says whether it's ready, so the next round has to know that in order to take it back.
+  notices.announce(edit db, edit tx, number, slip.status is :released)
+  slip
 }
 
 fn check_there_is_enough(orderable: Int, quantity: Quantity) {
