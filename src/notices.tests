@@ -1,6 +1,6 @@
 import calls { Edit, Seen }
 import test_tabs { css }
-import server/scenarios { Checkpoint, checkpoint, kill, set_peer, start, wait }
+import server/scenarios { Checkpoint, PeerResponse, checkpoint, kill, set_peer, start, wait }
 import ./account { signed_in }
 import ./counter
 import ./helpers { deliver, household, lots_of, order_rice, rice, slip_of, stock }
@@ -130,6 +130,22 @@ test "a mail that was held up gives way to the newer news" {
     deliver(keeper, kind_id, 1, 900)
     wait(30m)
     expect mails_to("ann", since).map(it => it.contains("ready to collect")) == [false, true]
+  })
+}
+
+test "a mail still goes after the relay has been down for days, or has refused it" {
+  play(() => {
+    ann = household("ann")
+    kind_id = stock(signed_in("admin"), rice, 0, [(10, 30)])
+    (fault, length) = each((PeerResponse.status(550), 1h), (PeerResponse.down, 96h))
+    set_peer("smtp", fault)
+    _ = order_rice(ann, kind_id, 1)
+    wait(length)
+
+    since = checkpoint()
+    set_peer("smtp", :ok)
+    wait(30m)
+    expect mails_to("ann", since).map(it => it.contains("ready to collect")) == [true]
   })
 }
 
