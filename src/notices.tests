@@ -165,10 +165,26 @@ test "a household that has left gets no more mail" {
   })
 }
 
-// ## Generated evenings
+// ## Generated orders and outages
 
 type Minutes = Int where 1 <= it <= 12
-type Step = order | cancel_oldest | lose_one | deliver_one | pause(Minutes) | relay(is_up: Bool)
+type Days = Int where 1 <= it <= 3  // Eight of these fit in a session.
+type Relay = up | down | refusing
+
+table response_of(relay: Relay) -> PeerResponse {
+  :up       => :ok
+  :down     => :down
+  :refusing => :status(550)
+}
+
+type Step =
+  | order
+  | cancel_oldest
+  | lose_one
+  | deliver_one
+  | pause(Minutes)
+  | leave_for(Days)
+  | relay(Relay)
 
 // Whether the last that Ann heard of an order was that it's ready. `placed` is the reply she got.
 fn was_told_ready(placed: Slip, since: Checkpoint) -> Bool {
@@ -195,7 +211,8 @@ test "in the end, the last that a household heard of each open order is true" (s
         }
         :deliver_one => deliver(keeper, kind_id, 1, 900)
         :pause(minutes) => wait(1m * minutes)
-        :relay(is_up) => set_peer("smtp", if is_up { :ok } else { :down }, optional: true)
+        :leave_for(days) => wait(24h * days, jumps: 10)
+        :relay(relay) => set_peer("smtp", response_of(relay), optional: true)
       }
     }
 
