@@ -16,7 +16,10 @@ table wording(news: News) -> (Str, Str) {
 // Sends the notices until the server stops. account_mail logs what's wrong with the settings.
 pub fn send_notices() {
   (mailer, site_url) = mail_settings.read() catch _ { return }
-  Notices {}.run_calls(database, :one_peer, job => send(mailer, site_url, job.value))
+
+  // A household counts as told once its notice is queued, so nothing would send one again.
+  options = jobs.Options { give_up: :not_ever }
+  Notices {}.run_calls(database, :one_peer, job => send(mailer, site_url, job.value), options: options)
 }
 
 fn send(mailer: Mailer, site_url: Href, notice: Notice) {
