@@ -165,6 +165,20 @@ test "a household that has left gets no more mail" {
   })
 }
 
+test "someone who is made a newcomer again isn't mailed the pickup notice" {
+  play(() => {
+    (keeper, (ann, ann_id)) = (signed_in("admin"), invited("ann"))
+    kind_id = stock(keeper, rice, 10, [(10, 30)])
+    _ = order_rice(ann, kind_id, 1)
+    keeper.send(Server.people.set_role(ann_id, :newcomer))
+    since = checkpoint()
+    _ = keeper.send(Server.pickup.set_notice(Edit.of("", "The key is under the mat")))
+    deliver(keeper, kind_id, 1, 900)
+    wait(30m)
+    expect mails_to("ann", since).is_empty()
+  })
+}
+
 // ## Generated orders and outages
 
 type Minutes = Int where 1 <= it <= 12
