@@ -9,6 +9,7 @@ import ./main { play }
 import ./orders { Listing }
 import ./people { invited }
 import ./pickup
+import ./roles { Role }
 import ./slips { Slip }
 
 with scenarios
@@ -176,6 +177,27 @@ test "someone who is made a newcomer again isn't mailed the pickup notice" {
     deliver(keeper, kind_id, 1, 900)
     wait(30m)
     expect mails_to("ann", since).is_empty()
+  })
+}
+
+test "each kind of news is mailed to just those who could read it on the site" {
+  (role, is_disabled) = (each(0..Role.all.size), each(false, true))
+  play(() => {
+    (keeper, (ann, ann_id)) = (signed_in("admin"), invited("ann"))
+    kind_id = stock(keeper, rice, 10, [(10, 30)])
+    slip = order_rice(ann, kind_id, 1)
+    keeper.send(Server.people.set_role(ann_id, Role.all[role]))
+    keeper.send(Server.people.set_disabled(ann_id, is_disabled))
+
+    since = checkpoint()
+    deliver(keeper, kind_id, 1, 900)
+    wait(11m)
+    keeper.send(Server.lots.write_off(kind_id, Seen.of(lots_of(keeper, kind_id)[1]), 1, :used))
+    wait(11m)
+    keeper.send(Server.orders.cancel(Seen.of(slip)))
+    wait(11m)
+    can_read = ann.post_call(Server.orders.mine()).status() == 200
+    expect mails_to("ann", since).size == if can_read { News.all.size } else { 0 }
   })
 }
 
