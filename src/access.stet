@@ -2,6 +2,7 @@
 // themselves. What's only for storekeepers takes `Staff`.
 import calls
 import server/backend { Staff, User }
+import server/members { Member }
 import server/private_rows
 import ./order { Order }
 import ./roles { Role }
@@ -10,6 +11,11 @@ import ./state { Kind, State }
 pub fn is_let_in(user: User) -> Bool { user.role >= Role.household.rank() }
 pub fn is_storekeeper(user: User) -> Bool { user.role >= Role.storekeeper.rank() }
 pub fn is_admin(user: User) -> Bool { user.role >= Role.admin.rank() }
+
+// A mail says no more than its reader could see by signing in.
+pub fn may_be_mailed(member: Member) -> Bool {
+  not member.disabled and member.role >= Role.household.rank()
+}
 
 // Someone who has been let in. Only this module can make one, so a query can't skip the test.
 pub check Viewer { id: Text, is_storekeeper: Bool }

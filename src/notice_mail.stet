@@ -3,6 +3,7 @@
 import smtp
 import server/jobs { Queue }
 import server/mail
+import ./access
 import ./mail_settings { Mailer }
 import ./notices { News, Notice, Notices }
 import ./state { database }
@@ -31,7 +32,7 @@ fn send(mailer: Mailer, site_url: Href, notice: Notice) {
 
   // An order that was taken on paper has no account.
   member = database.members().get(db.orders.get(notice.number)?.owner else "") else return
-  if member.disabled { return }
+  if not access.may_be_mailed(member) { return }
   address = smtp.Address.parse_international(member.name) else return
 
   (japanese, english) = wording(notice.news)
