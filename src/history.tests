@@ -1,12 +1,14 @@
 import calls { Edit, Seen }
 import test_tabs { css }
 import server/scenarios { becomes_true }
+import ./account
 import ./account { signed_in }
 import ./counter
 import ./helpers { deliver, household, lots_of, order_rice, rice, stock }
 import ./kinds { Settings }
 import ./lots { LotDetails }
 import ./main { play }
+import ./people { invited }
 import ./shelf { day }
 
 with scenarios, test_tabs
@@ -69,5 +71,15 @@ test "the book is filtered and paged on the server" {
     query = Query {}.with_filter("cause", "received", true).with_page(2)
     found = keeper.send(Server.history.page(query))
     expect found.total == 27 and found.rows.map(it => it.change) == [2, 1]
+  })
+}
+
+test "a storekeeper can't pin a write-off on another by taking their name" {
+  play(() => {
+    (admin, (ann, _)) = (signed_in("admin"), invited("ann", :storekeeper))
+    kind_id = stock(admin, rice, 0, [(15, 30)])
+    ann.send(Server.lots.write_off(kind_id, Seen.of(lots_of(ann, kind_id)[0]), 15, :thrown_away))
+    _ = ann.send(Server.account.rename(Edit.of("ann", "Admin")))
+    expect admin.open_tab("/book").texts(css("tbody tr"))[0].contains("ann@example.com")
   })
 }
