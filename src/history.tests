@@ -1,6 +1,6 @@
 import calls { Edit, Seen }
 import test_tabs { css }
-import server/scenarios { becomes_true }
+import server/scenarios { TestClient, becomes_true }
 import ./account
 import ./account { signed_in }
 import ./counter
@@ -10,6 +10,7 @@ import ./lots { LotDetails }
 import ./main { play }
 import ./people { invited }
 import ./shelf { day }
+import ./slips { Slip }
 
 with scenarios, test_tabs
 
@@ -81,5 +82,49 @@ test "a storekeeper can't pin a write-off on another by taking their name" {
     ann.send(Server.lots.write_off(kind_id, Seen.of(lots_of(ann, kind_id)[0]), 15, :thrown_away))
     _ = ann.send(Server.account.rename(Edit.of("ann", "Admin")))
     expect admin.open_tab("/book").texts(css("tbody tr"))[0].contains("ann@example.com")
+  })
+}
+
+// ## Who did what
+
+const everyone: List<Text> = ["ann", "bo", "cy"]
+
+type Who = Int where 0 <= it <= 2
+type Step = rename(who: Who, after: Who) | deliver(Who) | order(Who) | hand_over(Who)
+
+// For each row of a screen's table, whose accounts it points to. People lists those by address.
+fn accounts_in_rows(reader: TestClient, path: Str) -> List<List<Text>> {
+  rows = reader.open_tab(path).texts(css("tbody tr:has(b)"))
+  rows.map(row => everyone.filter(name => row.contains("{name}@example.com")))
+}
+
+test "the book and the counter show whose account it was, whatever people call themselves" (
+  steps: [Step; 8],
+) {
+  set_time_limit(2m)
+  play(() => {
+    clients = everyone.map(name => invited(name, :storekeeper).0)
+    kind_id = stock(clients[0], rice, 0, [(20, 30)])
+    var lines: List<List<Text>> = [["ann"], ["ann"]], open = List<(Slip, Text)>()
+    for step in steps {
+      match step {
+        :rename(who, after) => {
+          name = clients[who].send(Server.account.me()).name
+          _ = clients[who].send(Server.account.rename(Edit.of(name, everyone[after])))
+        }
+        :deliver(who) => {
+          deliver(clients[who], kind_id, 1, 400)
+          lines.insert(0, [everyone[who]])
+        }
+        :order(who) => open.push((order_rice(clients[who], kind_id, 1), everyone[who]))
+        :hand_over(who) => if open.pop() is some((slip, buyer)) {
+          clients[who].send(Server.counter.hand_over(Seen.of(slip)))
+          lines.insert(0, everyone.filter(name => name == everyone[who] or name == buyer))
+        }
+      }
+    }
+
+    expect accounts_in_rows(clients[0], "/book") == lines
+    expect accounts_in_rows(clients[0], "/counter") == open.map(it => List.filled(1, it.1))
   })
 }
