@@ -45,7 +45,7 @@ button:not(.primary, .danger, .ghost, .link, .icon, [role]):not(th *, nav *) {
 
 /* Tables */
 td.buttons .row { flex-wrap: nowrap; --gap: .125rem }
-td .hint { margin-top: 0; font-weight: 400 }
+td .hint { margin-top: 0; font-weight: 400; white-space: normal; overflow-wrap: anywhere }
 
 /* On a tablet, a row grows taller so that its buttons stay in view. */
 @media (48rem < width < 75rem) {

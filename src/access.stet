@@ -6,7 +6,7 @@ import server/members { Member }
 import server/private_rows
 import ./order { Order }
 import ./roles { Role }
-import ./state { Kind, State }
+import ./state { database, Kind, State }
 
 pub fn is_let_in(user: User) -> Bool { user.role >= Role.household.rank() }
 pub fn is_storekeeper(user: User) -> Bool { user.role >= Role.storekeeper.rank() }
@@ -34,6 +34,10 @@ pub fn viewer(user: User) -> Viewer {
 }
 
 pub fn storekeeper(staff: Staff) -> Viewer { Viewer { id: staff.id, is_storekeeper: true } }
+
+// Anyone can take any name, so storekeepers are shown the address too, which never changes. It's
+// none for a neighbor who has no account.
+pub fn email_of(_: Staff, user_id: Str) -> Text? { database.members().get(user_id)?.name }
 
 // ## Kinds
 

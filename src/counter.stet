@@ -11,17 +11,19 @@ import ./order { Order }
 import ./orders
 import ./orders { Listing, OpenOrder }
 import ./slips { ListedOrder, Slip }
-import ./state { State, UserName }
+import ./state { database, State, UserName }
 
 pub data Takings { orders: Int = 0, yen: Int = 0 }
 
 // Both lists are oldest first.
 pub data Counter { released: List<ListedOrder>, waiting: List<ListedOrder>, today: Takings }
 
-export query open_orders(staff: Staff, now: Now, db: State) -> Counter {
+export query open_orders(staff: Staff, now: Now) -> Counter {
+  db = database.state()  // A query that takes `db` can't read the accounts.
   (viewer, today) = (access.storekeeper(staff), japan.today(now))
   tickets = db.kinds.all().values().flat_map(kind => kind.shelf.queue)
-  open = tickets.map(it => it.number).sorted().map(it => slips.listed(db, viewer, it, today))
+  open =
+    tickets.map(it => it.number).sorted().map(it => slips.for_storekeeper(db, staff, it, today))
   Counter {
     released: open.filter(order => order.slip.status is :released),
     waiting: open.filter(order => order.slip.status is not :released),

@@ -174,7 +174,8 @@ test "a storekeeper sees who is due, what to take and collect, and who waits" wi
     tab.click("Waiting")
     expect tab.texts(css("tbody td"))[1..5]
       == ["Alpha rice", "4 bags", "Mar 1, 2027", "Waiting for replacements"]
-    expect tab.texts(css("tbody td:first-child :is(b, small)")) == ["ann", "Order 3"]
+    expect tab.texts(css("tbody td:first-child :is(b, small)"))
+      == ["ann", "Order 3", "ann@example.com"]
     expect not tab.is_visible("Hand over order 3")
     expect bo.open_tab("/counter").count(css("table")) == 0
   })

@@ -4,20 +4,21 @@ import text_search
 import time { Date }
 import extra/data_table { Query, ServerPage }
 import server/backend { Staff }
-import ./access { Viewer }
+import ./access
 import ./account
 import ./book { Cause, Line }
 import ./food { Unit }
 import ./japan
 import ./slips
-import ./state { State }
+import ./state { database, State }
 
-pub data Sold { number: Int, household: Text, yen: Int }
+pub data Sold { number: Int, household: Text, email: Text?, yen: Int }
 
 pub data Entry {
   id: Text,
   at: Moment,
   keeper: Text,
+  keeper_email: Text,
   food: Text,
   unit: Unit,
   cause: Cause,
@@ -31,14 +32,14 @@ pub data Entry {
 pub Entry is fields.Fields
 
 // Newest first. The search looks at the food, the household and the storekeeper.
-export query page(staff: Staff, db: State, query: Query) -> ServerPage<Entry> {
-  viewer = access.storekeeper(staff)
+export query page(staff: Staff, query: Query) -> ServerPage<Entry> {
+  db = database.state()  // A query that takes `db` can't read the accounts.
   (words, causes) = (query.search_words(), query.filter_values("cause"))
   var entries = List<Entry>()
   for row in db.book.all().reversed() {
     line = row.value()
     if not causes.is_empty() and not causes.has(line.cause.name) { continue }
-    shown = entry(db, viewer, row.key(), line)
+    shown = entry(db, staff, row.key(), line)
     if words.all(word => text_search.contains(searched_text(shown), word)) { entries.push(shown) }
   }
 
@@ -46,21 +47,25 @@ export query page(staff: Staff, db: State, query: Query) -> ServerPage<Entry> {
 }
 
 fn searched_text(entry: Entry) -> Text {
-  "{entry.food} {entry.keeper} {entry.sold?.household else ""}"
+  buyer: Text = "{entry.sold?.household else ""} {entry.sold?.email else ""}"
+  "{entry.food} {entry.keeper} {entry.keeper_email} {buyer}"
 }
 
-fn entry(db: State, viewer: Viewer, id: Str, line: Line) -> Entry {
+fn entry(db: State, staff: Staff, id: Str, line: Line) -> Entry {
   Line { at, unit, cause, change, best_before, unexpired, minimum, .. } = line
   sold = line.order_number.map(number => {
-    order = slips.listed(db, viewer, number, japan.today(at))
-    Sold { number, household: order.household, yen: order.slip.total }
+    order = slips.for_storekeeper(db, staff, number, japan.today(at))
+    Sold { number, household: order.household, email: order.email, yen: order.slip.total }
   })
 
   keeper = account.name_of(db, line.keeper_id)
+  keeper_email =
+    access.email_of(staff, line.keeper_id) else panic("an account that's been used stays")
   Entry {
     id,
     at,
     keeper,
+    keeper_email,
     food: line.name,
     unit,
     cause,

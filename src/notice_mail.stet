@@ -20,7 +20,12 @@ pub fn send_notices() {
 
   // A household counts as told once its notice is queued, so nothing would send one again.
   options = jobs.Options { give_up: :not_ever }
-  Notices {}.run_calls(database, :one_peer, job => send(mailer, site_url, job.value), options: options)
+  Notices {}.run_calls(
+    database,
+    :one_peer,
+    job => send(mailer, site_url, job.value),
+    options: options,
+  )
 }
 
 fn send(mailer: Mailer, site_url: Href, notice: Notice) {

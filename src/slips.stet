@@ -1,6 +1,7 @@
 // An order as it's shown, to its household or to a storekeeper.
 import fields
 import time { Date }
+import server/backend { Staff }
 import ./access { Viewer }
 import ./account
 import ./food { Lot, Product, Quantity }
@@ -22,10 +23,11 @@ pub data Slip {
 }
 
 // A slip, with what can change harmlessly. `turn` is 1 for the next order of its kind to be
-// released, and 0 if it isn't waiting.
+// released, and 0 if it isn't waiting. Only `for_storekeeper` gives the household's `email`.
 pub data ListedOrder {
   slip: Slip,
   household: Text,
+  email: Text? = none,
   placed_at: Moment,
   turn: Int = 0,
   closed_at: Moment? = none,
@@ -60,6 +62,12 @@ pub fn listed(db: State, viewer: Viewer, number: Int, today: Date) -> ListedOrde
   }
 
   shown
+}
+
+pub fn for_storekeeper(db: State, staff: Staff, number: Int, today: Date) -> ListedOrder {
+  viewer = access.storekeeper(staff)
+  (owner, _) = access.order(db, viewer, number)
+  ListedOrder { ..listed(db, viewer, number, today), email: access.email_of(staff, owner) }
 }
 
 fn add_standing(edit shown: ListedOrder, shelf: Shelf, today: Date) {

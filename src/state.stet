@@ -26,7 +26,7 @@ pub OrderIndexes is store.Indexes<Int, Private<Order>> {
 }
 
 pub type State {
-  // By user id. Show these to others, and not email addresses.
+  // By user id. Only storekeepers are shown email addresses as well.
   pub names: store.Table<Text, UserName> = store.Table(),
   pub kinds: store.Table<Text, Kind> = store.Table(),  // by id
   pub book: store.Table<Text, Line> = store.Table(),   // oldest first

@@ -95,8 +95,16 @@ view BookScreen(
 view EntryCell(entry: Entry, field: Text) {
   match field {
     "food" => <b>{entry.food}</b>
-    "at" => <div>{words.time_of(entry.at)}<small class="hint">{entry.keeper}</small></div>
-    "cause" => <div>{cause_name(entry.cause)}<small class="hint">{details(entry)}</small></div>
+    "at" => <div>
+      {words.time_of(entry.at)}
+      <small class="hint">{entry.keeper}</small>
+      <small class="hint">{entry.keeper_email}</small>
+    </div>
+    "cause" => <div>
+      {cause_name(entry.cause)}
+      <small class="hint">{details(entry)}</small>
+      if entry.sold?.email is some(email) { <small class="hint">{email}</small> }
+    </div>
     "change" => if entry.change > 0 {
       <span class="success">"+{amount(entry.change, entry.unit)}"</span>
     } else if entry.change < 0 {

@@ -39,7 +39,7 @@ Say is translated
 fn first_columns() -> List<Column> {
   [
     data_table.column("household", say(:household), cell_class: "wrap", also_shows: [
-      "slip.number",
+      "slip.number", "email",
     ]),
     data_table.column("slip.product.name", say(:food), cell_class: "wrap"),
     data_table.column("slip.quantity", say(:quantity), searchable: false),
@@ -86,6 +86,7 @@ view OrderCell(order: ListedOrder, field: Text) {
   match field {
     "household" => <div>
       <b>{order.household}</b><small class="hint">{order_title(@slip)}</small>
+      if order.email is some(email) { <small class="hint">{email}</small> }
     </div>
     "slip.product.name" => "{@slip.product.name}"
     "slip.quantity" => "{amount(@slip.quantity, @slip.product.unit)}"
