@@ -4,6 +4,7 @@ import server/scenarios { TestClient, becomes_true }
 import ./account
 import ./account { signed_in }
 import ./counter
+import ./food { Product }
 import ./helpers { deliver, household, lots_of, order_rice, rice, stock }
 import ./kinds { Settings }
 import ./lots { LotDetails }
@@ -61,6 +62,18 @@ test "each line says why the stock changed" {
     expected = ["Corrected", "Thrown away", "Used", "Handed over", "Received", "Reserve set"]
     expect causes.size == expected.size
     for i, cause in expected { expect causes[i].starts_with(cause) }
+  })
+}
+
+test "the book shows it when bags become boxes" {
+  play(() => {
+    keeper = signed_in("admin")
+    kind_id = stock(keeper, rice, 10, [(15, 30)])
+    was = Settings { product: rice, minimum: 10 }
+    boxed = Settings { ..was, product: Product { ..rice, unit: :box } }
+    _ = keeper.send(Server.kinds.change(kind_id, Edit.of(was, boxed)))
+    expect keeper.open_tab("/book").texts(css("td:nth-child(3)"))
+      == ["Reserve set 10 boxes", "Received Lot dated Mar 31, 2027", "Reserve set 10 bags"]
   })
 }
 
