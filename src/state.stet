@@ -129,6 +129,12 @@ pub State is saved_state.Stored {
     )
     proved require kept_kinds
 
+    kept_unit_lines = tx.keeps_rule(
+      "a new unit is written in the stock book",
+      stock_rules.units_are_booked(before, after),
+    )
+    proved require kept_unit_lines
+
     is_let_in = tx.role >= Role.household.rank()
     only_own_orders =
       orders.all_changes(before.orders, (_, _, row) => is_let_in and row?.owner == tx.user_id)

@@ -192,12 +192,17 @@ test "a line isn't backdated, or slipped in among older ones" {
   expect by_keeper(it => it.book.insert("0", line(0))).contains("at the end")
 }
 
+fn unordered_state() -> State {
+  var sample = State {}
+  sample.kinds.insert("rice", Kind { product: rice, shelf: shelf_with(0, [(12, 30)]) })
+  write(edit sample, [line(12)])
+  sample
+}
+
 test "a kind keeps its unit while it has open orders, and stays while it has those or lots" {
-  var unordered = State {}
-  unordered.kinds.insert("rice", Kind { product: rice, shelf: shelf_with(0, [(12, 30)]) })
-  write(edit unordered, [line(12)])
-  expect by_keeper(sell_by_the_box).contains("their unit")
-  expect broken_from(unordered, "keeper", :storekeeper, sell_by_the_box) == ""
+  (unordered, noted) = (unordered_state(), [boxed_line()])
+  expect by_keeper(it => sell_by_the_box(edit it, noted)).contains("their unit")
+  expect broken_from(unordered, "keeper", :storekeeper, it => sell_by_the_box(edit it, noted)) == ""
   expect broken_from(unordered, "keeper", :storekeeper, it => {
     it.kinds.remove("rice")
     write(edit it, [line(-12)])
@@ -211,8 +216,29 @@ test "a kind keeps its unit while it has open orders, and stays while it has tho
     .contains("in use")
 }
 
-fn sell_by_the_box(edit current: State) {
+fn boxed_line() -> Line { Line { ..line(0), cause: :reserve_set, unit: :box } }
+
+fn sell_by_the_box(edit current: State, lines: [Line]) {
   _ = current.kinds.update("rice", kind => { kind.product.unit = :box })
+  write(edit current, lines)
+}
+
+test "a unit only changes if the stock book says what it now is" {
+  noted = boxed_line()
+  wrong = each(
+    Line { ..noted, unit: :bag },
+    Line { ..noted, cause: :corrected },
+    Line { ..noted, kind_id: "water" },
+  )
+
+  for lines in [List<Line>(), List.filled(1, wrong)] {
+    expect broken_from(
+      unordered_state(),
+      "keeper",
+      :storekeeper,
+      it => sell_by_the_box(edit it, lines),
+    ).contains("a new unit")
+  }
 }
 
 test "only its household or a storekeeper can place or change an order" {

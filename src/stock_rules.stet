@@ -56,6 +56,16 @@ pub fn reserves_are_booked(before: State, after: State) -> Bool {
   })
 }
 
+// The stock and the reserve are counted in it, so both change when it does.
+pub fn units_are_booked(before: State, after: State) -> Bool {
+  after.kinds.all_changes(before.kinds, (kind_id, old_kind, new_kind) => {
+    unit = new_kind?.product.unit else return true
+    old_kind?.product.unit == unit or has_new_line(before, after, line => {
+      line.kind_id == kind_id and line.cause is :reserve_set and line.unit == unit
+    })
+  })
+}
+
 // The food of each date goes up or down by what the new lines say of that date. A handover's line
 // has no date, since its order names the lots.
 pub fn lots_are_booked(before: State, after: State) -> Bool {
