@@ -20,7 +20,7 @@ The brief is silent on these. Each has the answer that the app gives today.
 - Food past its date is neither offered, handed over nor counted toward the reserve.
 - Food that isn't nearing its date is never sold.
 - Buying what the shopping list says restores the reserve and releases every order that there's aging food for. Buying one less doesn't.
-- Every change to the stock, to a lot's date or to a reserve is in the stock book, which is never rewritten or backdated.
+- Every change to the stock, to a lot's date, to a reserve or to the unit that they're counted in is in the stock book, which is never rewritten or backdated.
 
 ### Orders
 - An order is handed over at most once, and only while it's released. One that's handed over or canceled stays so.

@@ -21,7 +21,7 @@ Of every change that the server can save, including any that's added later:
 - A new order has its kind's listed price and the next number, and its queue then comes to no more than is nearing its date.
 - An order keeps its household and its price, never grows, and once it's handed over or canceled it stays so. A kind keeps its unit while it has open orders, and isn't removed while it has those or lots.
 - Only its household or a storekeeper places or changes an order. Only a storekeeper changes the stock, a price, a reserve, the pickup notice or someone else's name.
-- The stock book has each new reserve, each handover exactly once, and every other gain or loss under its best-before date, so a lot's date can't move without it. It has no handover that didn't happen.
+- The stock book has each new reserve or unit, each handover exactly once, and every other gain or loss under its best-before date, so a lot's date can't move without it. It has no handover that didn't happen.
 - No line of the book is changed or removed, and each has its storekeeper and the time that it was written.
 
 Of the functions that work out a shelf, for any lots, orders and date:

@@ -100,7 +100,7 @@ export mutation change(
 
   shelf = Shelf { ..was.shelf, minimum: settings.minimum, sale_days: settings.sale_days }
   kind = Kind { product: settings.product, shelf }
-  if shelf.minimum == was.shelf.minimum {
+  if shelf.minimum == was.shelf.minimum and kind.product.unit == was.product.unit {
     db.kinds.put(id, kind)
   } else {
     book.save(edit db, edit tx, id, kind, :reserve_set)

@@ -122,5 +122,6 @@ fn details(entry: Entry) -> Text {
     return say(:sold(sold.number, sold.household, yen(sold.yen)))
   }
 
+  if entry.cause is :reserve_set { return amount(entry.minimum, entry.unit) }
   if entry.best_before is some(date) { say(:lot(locale.date(date))) } else { "" }
 }
