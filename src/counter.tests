@@ -240,6 +240,18 @@ test "a storekeeper takes an order on paper, for the food that they chose" with 
   })
 }
 
+test "a paper order's form doesn't say that nothing is left when other food is" with test_tabs {
+  play(() => {
+    keeper = signed_in("admin")
+    _ = (stock(keeper, rice, 0, [(9, 0)]), stock(keeper, water, 0, [(24, 60)]))
+    wait(5h + 59m)
+    tab = keeper.open_tab("/counter")
+    tab.click("Take an order on paper")
+    wait(2m)
+    expect not tab.has_text(css("dialog"), "nothing left")
+  })
+}
+
 test "orders of several kinds are listed oldest first" {
   play(() => {
     keeper = signed_in("admin")
