@@ -240,15 +240,31 @@ test "a storekeeper takes an order on paper, for the food that they chose" with 
   })
 }
 
-test "a paper order's form doesn't say that nothing is left when other food is" with test_tabs {
+type Exit = expired | written_off | handed_over
+
+test "however the chosen food goes, a paper order's form says if any other is left" with test_tabs {
+  set_time_limit(2m)
+  (exit, has_water) = (each(Exit.expired, Exit.written_off, Exit.handed_over), each(true, false))
   play(() => {
     keeper = signed_in("admin")
-    _ = (stock(keeper, rice, 0, [(9, 0)]), stock(keeper, water, 0, [(24, 60)]))
+    kind_id = stock(keeper, rice, 0, [(9, 0)])
+    _ = stock(keeper, water, 0, [(24, if has_water { 60 } else { 400 })])
     wait(5h + 59m)
     tab = keeper.open_tab("/counter")
     tab.click("Take an order on paper")
-    wait(2m)
-    expect not tab.has_text(css("dialog"), "nothing left")
+    match exit {
+      :expired => wait(1m)
+      :written_off => {
+        keeper.send(Server.lots.write_off(kind_id, Seen.of(lots_of(keeper, kind_id)[0]), 9, :used))
+      }
+      :handed_over => keeper.send(handing_over(order_rice(keeper, kind_id, 9)))
+    }
+
+    wait(5s)
+    expect tab.has_text(css("dialog"), "nothing left") == not has_water
+    if not has_water { return }
+    tab.type(css("dialog select"), "Water, 2 L")
+    expect tab.has_text(css("dialog"), "24 bottles can be ordered")
   })
 }
 
