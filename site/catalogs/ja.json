@@ -262,6 +262,7 @@
   "site/src/words.Say.past_its_date: Past its date": "期限切れ",
   "site/src/write_down_dialog.Say.title: An order on paper": "紙の注文",
   "site/src/write_down_dialog.Say.nothing_left: There's nothing left to order at the moment.": "いま注文できる品はありません。",
+  "site/src/write_down_dialog.Say.choose_again: Choose one of the foods that are on sale now.": "いま販売中の品目から選んでください。",
   "site/src/write_down_dialog.Say.close: Close": "閉じる",
   "site/src/write_down_dialog.Say.neighbor: Neighbor's name": "注文した方のお名前",
   "site/src/write_down_dialog.Say.neighbor_hint: They get no email, so tell them when it's ready.": "メールは届きません。用意ができたら直接お知らせください。",

@@ -10,6 +10,7 @@ import ./words { amount, yen }
 table Say       | text: Literal? {
   title         | `An order on paper`
   nothing_left  | `There's nothing left to order at the moment.`
+  choose_again  | `Choose one of the foods that are on sale now.`
   close         | `Close`
   food          | `Food`
   neighbor      | `Neighbor's name`
@@ -38,7 +39,7 @@ pub view WriteDownDialog(offers: List<Offer>, on.close) {
     if offers.first_where(it => it.listing.kind_id == @kind_id) is some(offer) {
       <WriteDownForm key={offer.listing.kind_id} offer={offer} on.close={on.close()}/>
     } else {
-      <p>{say(:nothing_left)}</p>
+      <p>{if offers.is_empty() { say(:nothing_left) } else { say(:choose_again) }}</p>
       <button on.click={on.close()}>{say(:close)}</button>
     }
   </FormDialog>
