@@ -34,6 +34,7 @@ Of the functions that work out a shelf, for any lots, orders and date:
 Of the calls that people make today:
 - An order for what's on offer is accepted, and is saved with the quantity and the price that were seen. A handover, a reduction or a cancellation is accepted exactly when the caller's slip is up to date and allows it.
 - A slip has its order's price and standing, and the lots that a handover would take or took.
+- A kind's prices, reserve and sale window are saved as they were entered. A delivery, a write-off or a correction changes the food of each date by just what was entered, and leaves the kind's prices, reserve and queue alone. A write-off or a correction is accepted whenever it's up to date and the lot has that much.
 - A lot that isn't past its date is accepted and saved as entered. If it's as large as the shopping list says, the reserve is met and every order that had aging food is released. If it's smaller, that isn't so.
 - Whose another order is makes no difference to what a household gets back from the sale, the pickup notice, or placing, reducing or canceling an order, refusals included. Nor does it change which orders are listed as theirs, or any of their slips. How much has been ordered is no secret.
 - A newcomer is refused the sale, the list of orders and the pickup notice. An order's record can be opened only for its household or a storekeeper, apart from the server's own rules.
@@ -50,7 +51,7 @@ A new release also tests the queues and the book's totals on all the saved rows.
 
 ## What's only tested
 - Everything on the screens, the mail, the day's takings, and the queries that carry the shelf's figures and the slips to the screens. src/season.tests compares those figures, over generated seasons, with a storeroom that's kept by hand.
-- That a correction, a write-off or a kind's settings are accepted and saved as asked, and the reason and the running totals on their lines of the book.
+- That a kind's settings are accepted, which of two lots with one date a write-off or a correction changes, a corrected label, and the reason and the running totals on the book's lines.
 - Accounts, and who may give out roles.
 - That a household can't tell who else has ordered in any other way, such as from the account screens or from what it sees after its own change.
 - Races, lost replies, crashes and restarts. test/rush.py races eight storekeepers on the built server.
@@ -58,7 +59,7 @@ A new release also tests the queues and the book's totals on all the saved rows.
 The Japanese hasn't been read by a native speaker, or looked at in a Japanese font.
 
 ## Reading the code
-Start with src/shelf.stet and its parts, queue.stet and picking.stet. Being released isn't saved: it's worked out from the shelf and the date, so it can't go stale. src/state.stet has the saved data and its rules, and src/access.stet says who may see what. src/promises.stet and src/privacy.stet hold only proofs, about the calls. The screens are in site/src/, and site/catalogs/ja.json translates them. After you change any wording, `stet build` lists what needs translating again.
+Start with src/shelf.stet and its parts, queue.stet and picking.stet. Being released isn't saved: it's worked out from the shelf and the date, so it can't go stale. src/state.stet has the saved data and its rules, and src/access.stet says who may see what. src/promises.stet, src/stock_promises.stet and src/privacy.stet hold only proofs, about the calls. The screens are in site/src/, and site/catalogs/ja.json translates them. After you change any wording, `stet build` lists what needs translating again.
 
 The page uses Stet's look, data tables, dialogs, tabs, toasts and icons. It leaves out menus, since a row has at most four buttons and they're easier to find in plain sight, the combobox, since every list of choices is short, and relative times, since what matters here is the date on the box.
 

@@ -18,6 +18,7 @@ import ./privacy
 import ./promises
 import ./routes
 import ./state { database }
+import ./stock_promises
 
 // Apart from the rules, only access.order can look inside an order.
 claim never uses private_rows.read_as except [

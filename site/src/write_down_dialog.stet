@@ -39,7 +39,9 @@ pub view WriteDownDialog(offers: List<Offer>, on.close) {
     if offers.first_where(it => it.listing.kind_id == @kind_id) is some(offer) {
       <WriteDownForm key={offer.listing.kind_id} offer={offer} on.close={on.close()}/>
     } else {
-      <p>{if offers.is_empty() { say(:nothing_left) } else { say(:choose_again) }}</p>
+      <p>
+        {if offers.is_empty() { say(:nothing_left) } else { say(:choose_again) }}
+      </p>
       <button on.click={on.close()}>{say(:close)}</button>
     }
   </FormDialog>
