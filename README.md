@@ -32,11 +32,13 @@ Of the functions that work out a shelf, for any lots, orders and date:
 - The day that the reserve is said to hold through is the last on which today's lots meet it.
 
 Of the calls that people make today:
+- The sale lists every kind that has aging food, at its price. It offers only food that's nearing its date, and just as much as nobody has ordered.
 - An order for what's on offer is accepted, and is saved with the quantity and the price that were seen. A handover, a reduction or a cancellation is accepted exactly when the caller's slip is up to date and allows it.
+- None of those changes any other order, a price or a reserve.
 - A slip has its order's price and standing, and the lots that a handover would take or took.
 - A kind's prices, reserve and sale window are saved as they were entered. A delivery, a write-off or a correction changes the food of each date by just what was entered, and leaves the kind's prices, reserve and queue alone. A write-off or a correction is accepted whenever it's up to date and the lot has that much.
 - A lot that isn't past its date is accepted and saved as entered. If it's as large as the shopping list says, the reserve is met and every order that had aging food is released. If it's smaller, that isn't so.
-- Whose another order is makes no difference to what a household gets back from the sale, the pickup notice, or placing, reducing or canceling an order, refusals included. Nor does it change which orders are listed as theirs, or any of their slips. How much has been ordered is no secret.
+- Whose another order is makes no difference to what a household gets back from the sale, the pickup notice, their list of orders, or placing, reducing or canceling an order, refusals included. How much has been ordered is no secret.
 - A newcomer is refused the sale, the list of orders and the pickup notice. An order's record can be opened only for its household or a storekeeper, apart from the server's own rules.
 
 The proofs cover calls that return, so they don't rule out a panic, which saves nothing. They take Stet's store and sign-in on trust, including that changes are saved one at a time. They say nothing of timing, or of rows that another release saved.
@@ -50,9 +52,9 @@ Every change is refused unless:
 A new release also tests the queues and the book's totals on all the saved rows.
 
 ## What's only tested
-- Everything on the screens, the mail, the day's takings, and the queries that carry the shelf's figures and the slips to the screens. src/season.tests compares those figures, over generated seasons, with a storeroom that's kept by hand.
+- Everything on the screens, the mail, the day's takings, the sale's count of waiting orders and its reserve figure, and the queries that carry the shelf's figures and the slips to the storekeeper's screens. src/season.tests compares those figures, over generated seasons, with a storeroom that's kept by hand. src/notices.tests generates orders, losses and outages, and checks that the last a household heard is true.
 - That a kind's settings are accepted, which of two lots with one date a write-off or a correction changes, a corrected label, and the reason and the running totals on the book's lines.
-- Accounts, and who may give out roles.
+- Accounts, who may give out roles, and that the book and the counter show the right account.
 - That a household can't tell who else has ordered in any other way, such as from the account screens or from what it sees after its own change.
 - Races, lost replies, crashes and restarts. test/rush.py races eight storekeepers on the built server.
 

@@ -6,6 +6,7 @@ import server/backend { Now, Tx, User }
 import server/private_rows { Private }
 import ./access
 import ./food { Quantity }
+import ./japan
 import ./order { Order }
 import ./orders
 import ./orders { Listing }
@@ -56,7 +57,7 @@ pub fn the_sale_tells_nothing(edit db: State, user: User, now: Now, swap: Swap) 
   proof_only(identical(before, after))
 }
 
-// These are the two halves of `orders.mine`. That it adds nothing to them is only tested.
+// These are the two halves of `orders.mine`, and the next function proves that it adds nothing.
 pub fn own_orders_tell_nothing(
   edit db: State,
   user: User,
@@ -72,6 +73,18 @@ pub fn own_orders_tell_nothing(
   after = (access.own_orders(db, viewer), outcome(() => slips.listed(db, viewer, number, today)))
   proof same_members_sorted(before.0, after.0, (a, b) => a < b)
   proof_only(identical(before, after))
+}
+
+pub fn mine_is_just_own_orders(db: State, user: User, now: Now, index: Size) -> Bool fails nothing {
+  claim result
+
+  viewer = access.viewer(user) catch _ { return true }
+  numbers = access.own_orders(db, viewer).reversed()
+  mine = orders.mine(user, now, db) catch _ { return false }
+  if mine.size != numbers.size { return false }
+  if index >= mine.size { return true }
+  mine[index]
+    == (slips.listed(db, viewer, numbers[index], japan.today(now)) catch _ { return false })
 }
 
 pub fn ordering_tells_nothing(

@@ -7,7 +7,7 @@ import server/backend { Staff, Tx, User }
 import server/private_rows { Private }
 import ./access { Viewer }
 import ./counter
-import ./food { Quantity }
+import ./food { Product, Quantity }
 import ./japan
 import ./order { Order }
 import ./orders
@@ -157,6 +157,55 @@ pub fn an_open_order_can_be_reduced(
   prove is_fair
   (owner, order) = was else return false
   is_fair and db.orders.get(slip.number) == Private(owner, Order { ..order, quantity })
+}
+
+// ## What's left alone
+//
+// The rules would let a storekeeper's change cancel every order, or set any price.
+
+pub type OrderCall =
+  | place(Seen<Listing>, Quantity)
+  | write_down(Seen<Listing>, UserName, Quantity)
+  | reduce(Seen<Slip>, Quantity)
+  | cancel(Seen<Slip>)
+  | hand_over(Seen<Slip>)
+
+pub fn a_call_changes_no_other_order_and_no_terms(
+  edit db: State,
+  edit tx: Tx,
+  user: User,
+  staff: Staff,
+  call: OrderCall,
+  number: Int,
+  kind_id: Text,
+) -> Bool fails nothing {
+  claim result
+
+  (order, terms) = (db.orders.get(number) else return true, terms_of(db, kind_id))
+  target = make(edit db, edit tx, user, staff, call) catch _ { return true }
+  (number == target or db.orders.get(number) == order) and terms_of(db, kind_id) == terms
+}
+
+// Returns the number of the existing order that it's about, if any.
+fn make(edit db: State, edit tx: Tx, user: User, staff: Staff, call: OrderCall) -> Int? {
+  match call {
+    :place(seen, quantity) => _ = orders.place(user, edit db, edit tx, seen, quantity)
+    :write_down(seen, neighbor, quantity) =>
+      _ = counter.write_down(staff, edit db, edit tx, seen, neighbor, quantity)
+    :reduce(seen, quantity) => orders.reduce(user, edit db, edit tx, seen, quantity)
+    :cancel(seen) => orders.cancel(user, edit db, edit tx, seen)
+    :hand_over(seen) => counter.hand_over(staff, edit db, edit tx, seen)
+  }
+
+  match call {
+    :reduce(seen, _) | :cancel(seen) | :hand_over(seen) => seen.value.number
+    else => none
+  }
+}
+
+fn terms_of(db: State, kind_id: Str) -> (Product, Int, Int)? {
+  kind = try db.kinds.get(kind_id)
+  (kind.product, kind.shelf.minimum, kind.shelf.sale_days)
 }
 
 fn order_of(db: State, viewer: Viewer, number: Int) -> (Text, Order)? {
