@@ -5,10 +5,11 @@ The brief is silent on these. Each has the answer that the app gives today.
 
 1. **May an order be released in part?** No. A household makes one trip and pays once. An order that doesn't fit yet holds up the newer ones behind it, even small ones. It can be made smaller without losing its place.
 2. **Does a household choose its lot?** No. It sees the lots that are on sale and orders a kind of food, since the brief has the oldest order take the earliest-dated lot.
-3. **What if the food that an order was waiting for passes its date?** The order keeps its place, and waits for another lot to near its date. Fresh replacements are never sold in its stead. The household and the storekeeper are both told on their screens, and either can cancel it or make it smaller.
+3. **What if the food that an order was waiting for passes its date?** The order keeps its place, and waits for another lot to near its date. Fresh replacements are never sold in its stead. The household and the storekeeper are both told on their screens, and either can cancel it or make it smaller. Until one of them does, it holds up every newer order and nothing more can be ordered, so the aging food that's left may pass its date unsold. The alternative is to let orders that fit go past it, which bends "oldest first".
 4. **May anything take stock below the reserve?** Only what isn't a sale: food passing its date, and a storekeeper recording that food was used in an emergency, thrown away or miscounted. Refusing those would only make the records wrong.
 5. **Is there a limit for each household?** No. If one orders more than its share, the storekeeper can reduce or cancel the order.
-6. **Should a new price or sale window be in the stock book?** It isn't. The book has the stock and the reserves, and each order keeps its own price. So a storekeeper can put fresh food on sale, by lengthening the window, and leave no line.
+6. **Should a new price, name or sale window be in the stock book?** It isn't. The book has the stock and the reserves, and each order keeps its own price. So a storekeeper can lengthen the window, set the price to 0, hand fresh food above the reserve to themselves, and put both back. The book then shows only the handover, with who took it and for how much. The alternative is a line for every change of settings.
+7. **Should a household be emailed when a storekeeper makes its order smaller?** It isn't, and sees the new quantity only under My orders. Nothing keeps the earlier quantity, or which storekeeper reduced or canceled an order. The alternative is a mail, as for a cancellation, and a record on the order.
 
 ## Rules that must always hold
 
@@ -37,7 +38,7 @@ The brief is silent on these. Each has the answer that the app gives today.
 ## Other rules that a user would notice
 - Dates are Japan's. Food is good through its best-before date, and is past it from midnight.
 - A lot is nearing its date, and so on sale, for the number of days that the storekeeper sets for its kind.
-- Released food stays in the storeroom until it's handed over. If the stock falls or the reserve is raised meanwhile, the newest released orders go back to waiting.
+- Released food stays in the storeroom until it's handed over. If the stock falls, the reserve is raised or the sale window is shortened meanwhile, the newest released orders go back to waiting.
 - A released order's lots can change until it's handed over, as when an older order is canceled or a lot passes its date.
 - A lot that's already past its date can't be entered.
 - The sale price has to be below the usual one, and may be zero. Households pay at the handover, and the app takes no payments.
