@@ -1,6 +1,6 @@
 import calls { Edit, Seen }
 import test_tabs { css }
-import server/scenarios { TestClient, becomes_true }
+import server/scenarios { becomes_true }
 import ./account
 import ./account { signed_in }
 import ./counter
@@ -43,8 +43,9 @@ test "the stock book shows each change, newest first, and what it left" {
     expect tab.texts(css("td:nth-child(6)")) == ["7", "10", "10", "10", "10", "10", "10"]
     expect tab.is_visible("Order 1, ann, ¥450") and tab.is_visible("Lot dated Apr 1, 2027")
     expect tab.texts(css("td:nth-child(2)"))[0].contains("6:00")
+    expect tab.texts(css("td:nth-child(3)"))[4].ends_with("ann@example.com")
 
-    tab.visit("/book?search=ann")
+    tab.visit(each("/book?search=ann", "/book?search=ann@example"))
     expect becomes_true(5s, () => tab.texts(css("td:nth-child(4)")) == ["−3 bags"])
   })
 }
@@ -105,10 +106,9 @@ const everyone: List<Text> = ["ann", "bo", "cy"]
 type Who = Int where 0 <= it <= 2
 type Step = rename(who: Who, after: Who) | deliver(Who) | order(Who) | hand_over(Who)
 
-// For each row of a screen's table, whose accounts it points to. People lists those by address.
-fn accounts_in_rows(reader: TestClient, path: Str) -> List<List<Text>> {
-  rows = reader.open_tab(path).texts(css("tbody tr:has(b)"))
-  rows.map(row => everyone.filter(name => row.contains("{name}@example.com")))
+// Whose accounts a row points to. People lists those by address.
+fn accounts(emails: [Text?]) -> List<Text> {
+  everyone.filter(name => emails.any(email => email == "{name}@example.com"))
 }
 
 test "the book and the counter show whose account it was, whatever people call themselves" (
@@ -137,7 +137,9 @@ test "the book and the counter show whose account it was, whatever people call t
       }
     }
 
-    expect accounts_in_rows(clients[0], "/book") == lines
-    expect accounts_in_rows(clients[0], "/counter") == open.map(it => List.filled(1, it.1))
+    entries = clients[0].send(Server.history.page(Query {})).rows
+    expect entries.map(it => accounts([it.keeper_email, it.sold?.email])) == lines
+    due = clients[0].send(Server.counter.open_orders()).released
+    expect due.map(it => accounts([it.email])) == open.map(it => List.filled(1, it.1))
   })
 }
