@@ -1,7 +1,7 @@
 import tasks
 import test_tabs { css }
 import extra/data_table { Query }
-import server/scenarios { TestClient, becomes_true, kill, start, wait }
+import server/scenarios { TestClient, becomes_true, kill, move_clock, start, wait }
 import ./account { signed_in }
 import ./helpers { household, lots_of, order_rice, ordering, rice, slip_of, statuses, stock, water }
 import ./history
@@ -131,6 +131,22 @@ test "the day's takings start again at midnight" {
     }
 
     expect keeper.send(Server.counter.open_orders()).today == Takings { orders: 2, yen: 900 }
+  })
+}
+
+test "a handover that was made while the clock ran fast counts on the date that it was given" {
+  play(() => {
+    (keeper, ann) = (signed_in("admin"), household("ann"))
+    kind_id = stock(keeper, rice, 10, [(20, 30)])
+    keeper.send(handing_over(order_rice(ann, kind_id, 1)))
+    move_clock(72h)
+    keeper.send(handing_over(order_rice(ann, kind_id, 2)))
+    move_clock(-72h)
+    keeper.send(handing_over(order_rice(ann, kind_id, 4)))
+    expect keeper.send(Server.counter.open_orders()).today == Takings { orders: 2, yen: 750 }
+
+    wait(72h)
+    expect keeper.send(Server.counter.open_orders()).today == Takings { orders: 1, yen: 300 }
   })
 }
 
