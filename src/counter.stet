@@ -5,6 +5,7 @@ import server/backend { Now, Staff, Tx }
 import server/private_rows { Private }
 import ./access { Viewer }
 import ./book
+import ./book { Line }
 import ./food { Quantity }
 import ./japan
 import ./order { Order }
@@ -32,6 +33,15 @@ export query open_orders(staff: Staff, now: Now) -> Counter {
 }
 
 fn takings(db: State, viewer: Viewer, today: Date) -> Takings {
+  spec handovers = db.book.entries().filter(((_, line)) => {
+    line.cause is :handed_over and japan.today(line.at) == today
+  })
+
+  claim if succeeds {
+    result.orders == handovers.size
+      and result.yen == handovers.sum(((_, line)) => price_paid(db, viewer, line))
+  }
+
   var sum = Takings {}
   for row in db.book.all().reversed() {
     line = row.value()
@@ -42,6 +52,12 @@ fn takings(db: State, viewer: Viewer, today: Date) -> Takings {
   }
 
   sum
+}
+
+spec fn price_paid(db: State, viewer: Viewer, handover: Line) -> Int {
+  number = handover.order_number else return 0
+  (_, order) = access.order(db, viewer, number) catch _ { return 0 }
+  order.quantity * order.product.sale_price
 }
 
 // Changes are saved one at a time, so of two handovers, the second sees what the first has left.

@@ -30,6 +30,7 @@ type Step =
   | lose_one(Choice)
   | set_minimum(Choice)
   | next_day
+  | set_clock_back
 
 const sale_days = 3
 const fresh_days = 6
@@ -40,7 +41,7 @@ data ByHand {
   minimum: Int = 4,
   units: List<Int> = [],
   orders: List<Int> = [],
-  sold_today: Int = 0,
+  sales: List<(Int, Int)> = [],  // each handover's day and quantity
 }
 
 fn ByHand.in_date(self) -> List<Int> { @units.filter(date => date >= @day).sorted() }
@@ -152,7 +153,11 @@ fn take_step(keeper: TestClient, kind_id: Str, edit hand: ByHand, step: Step) {
     }
     :next_day => {
       move_clock(24h)
-      (hand.day, hand.sold_today) = (hand.day + 1, 0)
+      hand.day += 1
+    }
+    :set_clock_back => {
+      move_clock(-24h)
+      hand.day -= 1
     }
   }
 }
@@ -164,7 +169,7 @@ fn hand_over(keeper: TestClient, edit hand: ByHand, place: Int) {
   if place >= baskets.size { return }
 
   for date in baskets[place] { hand.take_out(date) }
-  hand.sold_today += hand.orders.remove(place)
+  hand.sales.push((hand.day, hand.orders.remove(place)))
   expect hand.in_date().size >= hand.minimum
 }
 
@@ -189,7 +194,10 @@ fn check_the_counter(keeper: TestClient, hand: ByHand) {
   expect at_counter.released.map(it => units_of(it.slip.picks)) == baskets
   expect at_counter.waiting.map(it => it.turn)
     == List.filled_by(hand.orders.size - baskets.size, i => i + 1)
-  expect at_counter.today.yen == hand.sold_today * rice.sale_price
+
+  sold_today = hand.sales.filter(it => it.0 == hand.day)
+  expect at_counter.today.orders == sold_today.size
+  expect at_counter.today.yen == sold_today.sum(it => it.1) * rice.sale_price
 }
 
 fn check_the_sale(keeper: TestClient, hand: ByHand) {
