@@ -27,6 +27,7 @@ The brief is silent on these. Each has the answer that the app gives today.
 - An order is handed over at most once, and only while it's released. One that's handed over or canceled stays so.
 - A new order joins the back of its queue, at the listed price. Households can order no more in all than is nearing its date, so that buying replacements can clear the queue.
 - A household pays the price that it saw when it ordered, for as much as it takes. The handover's record names the lots.
+- Today's takings are exactly the handovers that the stock book dates today.
 
 ### Who may do what
 - **A visitor** can only sign in or join.

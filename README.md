@@ -5,6 +5,8 @@ A web app in which a Japanese neighborhood association sells its aging emergency
 - **Households** order from the lots that are nearing their date. What the reserve can spare is released at once, and the rest waits its turn. They're emailed when an order is ready.
 - **The storekeeper** enters lots, sets each kind's reserve and prices, and gets a shopping list that clears the queue. They hand orders over, take orders on paper for neighbors who aren't online, and have a stock book of every change.
 
+Today's takings are the handovers that the stock book dates today in Japan. The app can't know when a wrongly dated handover really happened, so one that was recorded while the server's clock was wrong counts on the date that the clock gave it.
+
 NOTES.md has the rules, and the questions that the brief leaves open.
 
 ## Starting it
@@ -35,6 +37,7 @@ Of the calls that people make today:
 - The sale lists every kind that has aging food, at its price. It offers only food that's nearing its date, and just as much as nobody has ordered.
 - An order for what's on offer is accepted, and is saved with the quantity and the price that were seen. A handover, a reduction or a cancellation is accepted exactly when the caller's slip is up to date and allows it.
 - None of those changes any other order, a price or a reserve.
+- The day's takings count just the handovers that the stock book dates that day, wherever they stand in it, each at its order's price.
 - A slip has its order's price and standing, and the lots that a handover would take or took.
 - A kind's prices, reserve and sale window are saved as they were entered. A delivery, a write-off or a correction changes the food of each date by just what was entered, and leaves the kind's prices, reserve and queue alone. A write-off or a correction is accepted whenever it's up to date and the lot has that much.
 - A lot that isn't past its date is accepted and saved as entered. If it's as large as the shopping list says, the reserve is met and every order that had aging food is released. If it's smaller, that isn't so.
@@ -52,7 +55,7 @@ Every change is refused unless:
 A new release also tests the queues and the book's totals on all the saved rows.
 
 ## What's only tested
-- Everything on the screens, the mail, the day's takings, the sale's count of waiting orders and its reserve figure, and the queries that carry the shelf's figures and the slips to the storekeeper's screens. src/season.tests compares those figures, over generated seasons, with a storeroom that's kept by hand. src/notices.tests generates orders, losses and outages, and checks that the last a household heard is true.
+- Everything on the screens, the mail, the sale's count of waiting orders and its reserve figure, and the queries that carry the shelf's figures, the slips and today's takings to the storekeeper's screens. src/season.tests compares those figures, over generated seasons in which the clock also goes back, with a storeroom that's kept by hand. src/notices.tests generates orders, losses and outages, and checks that the last a household heard is true.
 - That a kind's settings are accepted, which of two lots with one date a write-off or a correction changes, a corrected label, and the reason and the running totals on the book's lines.
 - Accounts, who may give out roles, and that the book and the counter show the right account.
 - That a household can't tell who else has ordered in any other way, such as from the account screens or from what it sees after its own change.

@@ -33,20 +33,24 @@ export query open_orders(staff: Staff, now: Now) -> Counter {
 }
 
 fn takings(db: State, viewer: Viewer, today: Date) -> Takings {
-  spec handovers = db.book.entries().filter(((_, line)) => {
-    line.cause is :handed_over and japan.today(line.at) == today
-  })
+  spec handovers = db.book.entries()
+    .filter(((_, line)) => { line.cause is :handed_over and japan.today(line.at) == today })
 
   claim if succeeds {
     result.orders == handovers.size
       and result.yen == handovers.sum(((_, line)) => price_paid(db, viewer, line))
   }
 
+  // A clock can be set back, so one day's lines needn't be together in the book.
+  lines = db.book.all_with_key(it => it.handed_over_on, today).to_list()
+  proof same_members_sorted(lines, handovers, (a, b) => a.0 < b.0)
+
   var sum = Takings {}
-  for row in db.book.all().reversed() {
-    line = row.value()
-    if japan.today(line.at) < today { break }
-    number = line.order_number else continue
+  for done, (_, line) in lines {
+    invariant sum.orders == done
+    invariant sum.yen == lines[..done].sum(((_, it)) => price_paid(db, viewer, it))
+
+    number = line.order_number else panic("a handover's line has its order")
     sum.orders += 1
     sum.yen += slips.listed(db, viewer, number, today).slip.total
   }

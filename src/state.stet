@@ -1,5 +1,6 @@
 // What the server saves, and the rules that it follows. Rows are held in memory, and each change is
 // synced to a log on disk before the reply is sent.
+import time { Date }
 import server/members
 import server/private_rows { Private }
 import server/saved_state
@@ -25,11 +26,21 @@ pub OrderIndexes is store.Indexes<Int, Private<Order>> {
   fn add_keys(edit self, _number: Int, order: Private<Order>) { @owner.add(order.owner) }
 }
 
+pub data LineIndexes { handed_over_on: store.Index<Date> }
+
+pub LineIndexes is store.Indexes<Text, Line> {
+  fn add_keys(edit self, _id: Text, line: Line) {
+    if line.cause is :handed_over { @handed_over_on.add(japan.today(line.at)) }
+  }
+}
+
 pub type State {
   // By user id. Only storekeepers are shown email addresses as well.
   pub names: store.Table<Text, UserName> = store.Table(),
   pub kinds: store.Table<Text, Kind> = store.Table(),  // by id
-  pub book: store.Table<Text, Line> = store.Table(),   // oldest first
+
+  // In the order that they were written.
+  pub book: store.Table<Text, Line, store.InMemory, LineIndexes> = store.Table(),
 
   // By number, counting from 1.
   pub orders: store.Table<Int, Private<Order>, store.InMemory, OrderIndexes> = store.Table(),
