@@ -150,6 +150,26 @@ test "a mail still goes after the relay has been down for days, or has refused i
   })
 }
 
+test "a cancellation's mail is given up after 14 days, and a ready order's isn't" {
+  (length, is_in_time) = each((24h * 13, true), (24h * 15, false))
+  play(() => {
+    (keeper, ann) = (signed_in("admin"), household("ann"))
+    kind_id = stock(keeper, rice, 10, [(20, 30)])
+    set_peer("smtp", :status(550))
+    (first, _) = (order_rice(ann, kind_id, 1), order_rice(ann, kind_id, 1))
+    keeper.send(Server.orders.cancel(Seen.of(first)))
+    wait(length)
+
+    since = checkpoint()
+    set_peer("smtp", :ok)
+    wait(30m)
+    mails = mails_to("ann", since)
+    expect mails.count(it => it.contains("Order 2 is ready")) == 1
+    expect mails.any(it => it.contains("Order 1 was canceled")) == is_in_time
+    expect mails.size == if is_in_time { 2 } else { 1 }
+  })
+}
+
 test "a household that has left gets no more mail" {
   play(() => {
     (keeper, (ann, ann_id)) = (signed_in("admin"), invited("ann"))
