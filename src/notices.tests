@@ -279,3 +279,44 @@ test "in the end, the last that a household heard of each open order is true" (s
     }
   })
 }
+
+type LongDays = Int where 0 <= it <= 15
+
+// The storekeeper cancels an order as each spell begins.
+data Spell { relay: Relay, begins_with_restart: Bool, days: LongDays }
+
+test "a cancellation is mailed once if the relay lets it within 14 days, and isn't tried later" (
+  spells: [Spell; 4],
+) {
+  set_time_limit(2m)
+  play(() => {
+    ann = household("ann")
+    kind_id = stock(signed_in("admin"), rice, 10, [(10, 90)])
+    placed = List.filled_by(spells.size, _ => order_rice(ann, kind_id, 1))
+    var today = 0, unsent = List<(Int, Text)>()  // the day of each, and what its mail says
+    for i, spell in spells {
+      if spell.begins_with_restart {
+        kill()
+        start([])
+      }
+
+      since = checkpoint()
+      set_peer("smtp", response_of(spell.relay), optional: true)
+      signed_in("admin").send(Server.orders.cancel(Seen.of(placed[i])))
+      unsent.push((today, "Order {placed[i].number} was canceled"))
+      unsent.retain(((day, _)) => today - day < 14)
+      wait(30m, jumps: 10)
+
+      // These include the mails that were refused.
+      tries = mails_to("ann", since)
+      expect tries.all(mail => unsent.any(((_, news)) => mail.contains(news)))
+      if spell.relay is :up {
+        for (_, news) in unsent { expect tries.count(mail => mail.contains(news)) == 1 }
+        unsent.clear()
+      }
+
+      wait(24h * spell.days, jumps: 10)
+      today += spell.days
+    }
+  })
+}
