@@ -44,6 +44,6 @@ The brief is silent on these. Each has the answer that the app gives today.
 - A lot that's already past its date can't be entered.
 - The sale price has to be below the usual one, and may be zero. Households pay at the handover, and the app takes no payments.
 - A kind can only be removed once it has no lots and no open orders, and its unit can't change while it has open orders.
-- A household is emailed within about ten minutes when its order is released, goes back to waiting or is canceled by a storekeeper. A change that's undone in that time may get no mail. A mail that the relay holds up or refuses is tried again for as long as it's true, and no longer. An order that was taken on paper gets no mail, nor does anyone who is disabled or is a newcomer again.
+- A household is emailed within about ten minutes when its order is released, goes back to waiting or is canceled by a storekeeper. A change that's undone in that time may get no mail. A mail that the relay holds up or refuses is tried again for as long as it's true, and no longer. One about a cancellation is given up 14 days after that happened. An order that was taken on paper gets no mail, nor does anyone who is disabled or is a newcomer again.
 - Anyone can change their own name, even to a neighbor's. The counter and the stock book show today's name, with the account's email address, which never changes.
 - An order stays open until someone closes it, even if it's never collected or its household is disabled. A handover can't be undone.

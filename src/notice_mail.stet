@@ -1,7 +1,8 @@
 // Writes and sends the mail for each notice. The server doesn't know which language a household
 // reads, so each mail is in Japanese and then English.
+import error
 import smtp
-import server/jobs { Queue }
+import server/jobs { Job, Queue }
 import server/mail
 import ./access
 import ./mail_settings { Mailer }
@@ -23,13 +24,17 @@ pub fn send_notices() {
   Notices {}.run_calls(
     database,
     :one_peer,
-    job => send(mailer, site_url, job.value),
+    job => send(mailer, site_url, job),
     options: options,
   )
 }
 
-fn send(mailer: Mailer, site_url: Href, notice: Notice) {
-  db = database.state()
+fn send(mailer: Mailer, site_url: Href, job: Job<Notice>) {
+  (db, notice) = (database.state(), job.value)
+  if notices.is_too_old(notice.news, Clock.now() - job.added_at) {
+    fail jobs.give_up(error.other("the news is too old to send"))
+  }
+
   if not notices.is_still_true(db, notice, Clock.now()) {
     if notices.is_latest(db, notice) { fail jobs.again_in(1m) }
     return

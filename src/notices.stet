@@ -63,6 +63,12 @@ pub fn is_still_true(db: State, notice: Notice, now: Moment) -> Bool {
   }
 }
 
+// News of what has happened never stops being true, so its age has to end it.
+pub table is_too_old(news: News, age: Duration) -> Bool {
+  :ready or :waiting_again | _ => false
+  :canceled                | _ => age >= 24h * 14
+}
+
 // Whether the household counts as having been told this. If it comes true again before the next
 // round, that round won't send it afresh.
 pub fn is_latest(db: State, notice: Notice) -> Bool {
