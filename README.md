@@ -7,7 +7,7 @@ A web app in which a Japanese neighborhood association sells its aging emergency
 
 Today's takings are the handovers that the stock book dates today in Japan. The app can't know when a wrongly dated handover really happened, so one that was recorded while the server's clock was wrong counts on the date that the clock gave it.
 
-NOTES.md has the rules, and the questions that the brief leaves open.
+NOTES.md has the rules.
 
 ## Starting it
     ADMIN_EMAIL=you@example.com ADMIN_PASSWORD=… stet run --watch
