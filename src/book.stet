@@ -1,11 +1,35 @@
-// The stock book, which has a line for every change to the stock or to a reserve.
+// The stock book, which has a line for every change to the stock or to a kind's settings.
 import time { Date }
 import server/backend { Tx }
-import ./food { Count, FoodName, Unit }
+import ./food { Category, Count, FoodName, Product, SaleDays, Unit, Yen }
 import ./japan
 import ./state { Kind, State }
 
-pub type Cause = received | handed_over | used | thrown_away | corrected | reserve_set
+pub type Cause =
+  | received
+  | handed_over
+  | used
+  | thrown_away
+  | corrected
+  | reserve_set
+  | settings_changed
+
+// A kind's settings, apart from the reserve and its unit, which every line has.
+pub data Terms {
+  name: FoodName,
+  category: Category,
+  usual_price: Yen,
+  sale_price: Yen,
+  sale_days: SaleDays,
+}
+
+pub fn Terms.new(kind: Kind) -> Terms {
+  // A new field of Product won't compile until it's listed here.
+  Product { name, category, unit: _, usual_price, sale_price } = kind.product
+  Terms { name, category, usual_price, sale_price, sale_days: kind.shelf.sale_days }
+}
+
+pub data TermsChange { before: Terms, after: Terms }
 
 // A line copies its kind's name, so that it still makes sense if that's renamed or removed.
 // `unexpired` and `minimum` are as the change left them.
@@ -21,9 +45,10 @@ pub data Line {
   order_number: Int?,
   unexpired: Int,
   minimum: Count,
+  terms: TermsChange? = none,
 } where cause is not :handed_over or unexpired >= minimum
 
-// Saves a kind, with a line that says why its stock has gone up or down by `change`.
+// Saves a kind, with a line that says what happened. Its stock has gone up or down by `change`.
 pub fn save(
   edit db: State,
   edit tx: Tx,
@@ -33,6 +58,7 @@ pub fn save(
   change: Int = 0,
   best_before: Date? = none,
   order_number: Int? = none,
+  terms: TermsChange? = none,
 ) {
   line = Line {
     at: tx.now,
@@ -46,6 +72,7 @@ pub fn save(
     order_number,
     unexpired: kind.shelf.unexpired(japan.today(tx.now)),
     minimum: kind.shelf.minimum,
+    terms,
   }
 
   db.kinds.put(kind_id, kind)

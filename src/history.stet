@@ -6,7 +6,7 @@ import extra/data_table { Query, ServerPage }
 import server/backend { Staff }
 import ./access
 import ./account
-import ./book { Cause, Line }
+import ./book { Cause, Line, TermsChange }
 import ./food { Unit }
 import ./japan
 import ./slips
@@ -25,6 +25,7 @@ pub data Entry {
   change: Int,
   best_before: Date?,
   sold: Sold?,
+  terms: TermsChange?,
   unexpired: Int,
   minimum: Int,
 }
@@ -48,7 +49,8 @@ export query page(staff: Staff, query: Query) -> ServerPage<Entry> {
 
 fn searched_text(entry: Entry) -> Text {
   buyer: Text = "{entry.sold?.household else ""} {entry.sold?.email else ""}"
-  "{entry.food} {entry.keeper} {entry.keeper_email} {buyer}"
+  old_name = entry.terms?.before.name else ""
+  "{entry.food} {old_name} {entry.keeper} {entry.keeper_email} {buyer}"
 }
 
 fn entry(db: State, staff: Staff, id: Str, line: Line) -> Entry {
@@ -72,6 +74,7 @@ fn entry(db: State, staff: Staff, id: Str, line: Line) -> Entry {
     change,
     best_before,
     sold,
+    terms: line.terms,
     unexpired,
     minimum,
   }

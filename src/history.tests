@@ -1,11 +1,11 @@
 import calls { Edit, Seen }
-import test_tabs { css }
-import server/scenarios { becomes_true }
+import test_tabs { BrowserTab, css }
+import server/scenarios { TestClient, becomes_true }
 import ./account
 import ./account { signed_in }
 import ./counter
 import ./food { Product }
-import ./helpers { deliver, household, lots_of, order_rice, rice, stock }
+import ./helpers { deliver, household, lots_of, order_rice, ordering, rice, stock, water }
 import ./kinds { Settings }
 import ./lots { LotDetails }
 import ./main { play }
@@ -96,6 +96,119 @@ test "a storekeeper can't pin a write-off on another by taking their name" {
     ann.send(Server.lots.write_off(kind_id, Seen.of(lots_of(ann, kind_id)[0]), 15, :thrown_away))
     _ = ann.send(Server.account.rename(Edit.of("ann", "Admin")))
     expect admin.open_tab("/book").texts(css("tbody tr"))[0].contains("ann@example.com")
+  })
+}
+
+// ## Settings
+
+const usual = Settings { product: rice, minimum: 10 }
+
+fn save(keeper: TestClient, kind_id: Str, was: Settings, settings: Settings) {
+  _ = keeper.send(Server.kinds.change(kind_id, Edit.of(was, settings)))
+}
+
+// Oldest first.
+fn what_happened(tab: BrowserTab) -> List<Text> { tab.texts(css("td:nth-child(3)")).reversed() }
+
+test "the book shows how a storekeeper gave themselves fresh food for nothing" {
+  play(() => {
+    keeper = signed_in("admin")
+    kind_id = stock(keeper, rice, 10, [(30, 400)])
+    free = Settings { ..usual, product: Product { ..rice, sale_price: 0 }, sale_days: 730 }
+    save(keeper, kind_id, usual, free)
+    slip = keeper.send(ordering(kind_id, 20, product: free.product))
+    keeper.send(Server.counter.hand_over(Seen.of(slip)))
+    save(keeper, kind_id, free, usual)
+
+    lowered = "Settings changed Sale price from ¥150 to ¥0 Days on sale from 90 to 730"
+    put_back = "Settings changed Sale price from ¥0 to ¥150 Days on sale from 730 to 90"
+    tab = keeper.open_tab("/book")
+    expect what_happened(tab) == [
+      "Reserve set 10 bags",
+      "Received Lot dated Apr 4, 2028",
+      lowered,
+      "Handed over Order 1, Admin, ¥0 admin@example.com",
+      put_back,
+    ]
+    expect tab.texts(css("td:nth-child(4)")) == ["", "−20 bags", "", "+30 bags", ""]
+    expect tab.texts(css("td:nth-child(5)")) == ["10", "10", "30", "30", "0"]
+    expect tab.texts(css("td:nth-child(2)"))[0] == "Mar 1, 2027, 6:00 PM Admin admin@example.com"
+
+    tab.click("Filter by What happened")
+    tab.click("Settings changed")
+    expect becomes_true(5s, () => what_happened(tab) == [lowered, put_back])
+  })
+}
+
+test "a save writes a line for its reserve and one for the rest, and none if nothing changes" {
+  play(() => {
+    (keeper, plain) = (signed_in("admin"), Product { ..rice, name: "Rice" })
+    kind_id = stock(keeper, plain, 10, [])
+    tab = keeper.open_tab("/storeroom/{kind_id}")
+    tab.click("Prices and reserve")
+    tab.type("Sale price (yen)", "400")
+    tab.click("Save")
+    expect tab.has_text(css("dialog"), "The sale price has to be below the usual price.")
+
+    was = Settings { ..usual, product: plain }
+    save(keeper, kind_id, was, was)
+    expect save(keeper, kind_id, usual, Settings { ..was, sale_days: 1 }) fails _
+    save(keeper, kind_id, was, Settings { ..usual, minimum: 12 })
+    expect what_happened(keeper.open_tab("/book")) == [
+      "Reserve set 10 bags",
+      "Reserve set 12 bags",
+      "Settings changed Name from “Rice” to “Alpha rice”",
+    ]
+  })
+}
+
+test "a setting that changes alone is shown alone" {
+  (settings, shown) = each(
+    (
+      Settings { ..usual, product: Product { ..rice, category: :other } },
+      "Category from Rice to Something else",
+    ),
+    (
+      Settings { ..usual, product: Product { ..rice, usual_price: 1200 } },
+      "Usual price from ¥400 to ¥1,200",
+    ),
+    (
+      Settings { ..usual, product: Product { ..rice, sale_price: 0 } },
+      "Sale price from ¥150 to ¥0",
+    ),
+    (Settings { ..usual, sale_days: 1 }, "Days on sale from 90 to 1"),
+  )
+
+  play(() => {
+    keeper = signed_in("admin")
+    save(keeper, stock(keeper, rice, 10, []), usual, settings)
+    expect what_happened(keeper.open_tab("/book"))
+      == ["Reserve set 10 bags", "Settings changed {shown}"]
+  })
+}
+
+test "a line shows every setting that changed, in either language, and is found by either name" {
+  play(() => {
+    keeper = signed_in("admin")
+    kind_id = stock(keeper, rice, 10, [])
+    save(keeper, kind_id, usual, Settings { product: water, minimum: 10, sale_days: 30 })
+    tab = keeper.open_tab("/book?search={each("alpha", "water")}")
+    expect tab.texts(css("tr:first-child td:nth-child(3) small")) == [
+      "Name from “Alpha rice” to “Water, 2 L”",
+      "Category from Rice to Water",
+      "Usual price from ¥400 to ¥180",
+      "Sale price from ¥150 to ¥60",
+      "Days on sale from 90 to 30",
+    ]
+
+    tab.visit("/book?lang=ja")
+    expect tab.texts(css("tr:first-child td:nth-child(3) small")) == [
+      "品名を「Alpha rice」から「Water, 2 L」に変更",
+      "種類をお米から水に変更",
+      "通常価格を￥400から￥180に変更",
+      "販売価格を￥150から￥60に変更",
+      "販売日数を90日から30日に変更",
+    ]
   })
 }
 

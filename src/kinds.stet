@@ -6,6 +6,7 @@ import unicode
 import server/backend { Now, Staff, Tx }
 import ./access
 import ./book
+import ./book { Terms, TermsChange }
 import ./food { Count, Freshness, Lot, Product, SaleDays }
 import ./japan
 import ./shelf { Shelf }
@@ -100,10 +101,13 @@ export mutation change(
 
   shelf = Shelf { ..was.shelf, minimum: settings.minimum, sale_days: settings.sale_days }
   kind = Kind { product: settings.product, shelf }
-  if shelf.minimum == was.shelf.minimum and kind.product.unit == was.product.unit {
-    db.kinds.put(id, kind)
-  } else {
+  if shelf.minimum != was.shelf.minimum or kind.product.unit != was.product.unit {
     book.save(edit db, edit tx, id, kind, :reserve_set)
+  }
+
+  terms = TermsChange { before: Terms(was), after: Terms(kind) }
+  if terms.after != terms.before {
+    book.save(edit db, edit tx, id, kind, :settings_changed, terms: terms)
   }
 
   settings

@@ -21,12 +21,7 @@ pub fn send_notices() {
 
   // A household counts as told once its notice is queued, so nothing would send one again.
   options = jobs.Options { give_up: :not_ever }
-  Notices {}.run_calls(
-    database,
-    :one_peer,
-    job => send(mailer, site_url, job),
-    options: options,
-  )
+  Notices {}.run_calls(database, :one_peer, job => send(mailer, site_url, job), options: options)
 }
 
 fn send(mailer: Mailer, site_url: Href, job: Job<Notice>) {

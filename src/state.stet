@@ -146,6 +146,12 @@ pub State is saved_state.Stored {
     )
     proved require kept_unit_lines
 
+    kept_settings_lines = tx.keeps_rule(
+      "the stock book has each change of settings once, and no other",
+      stock_rules.settings_match_the_book(before, after),
+    )
+    proved require kept_settings_lines
+
     is_let_in = tx.role >= Role.household.rank()
     only_own_orders =
       orders.all_changes(before.orders, (_, _, row) => is_let_in and row?.owner == tx.user_id)

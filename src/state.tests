@@ -1,5 +1,6 @@
 // These tests break each rule on purpose. The mutations never do, so nothing else would notice if
 // one were weakened.
+import ./book { Terms, TermsChange }
 import ./food { Quantity }
 import ./helpers { rice }
 import ./shelf { Ticket, day, shelf_with, today }
@@ -239,6 +240,67 @@ test "a unit only changes if the stock book says what it now is" {
       it => sell_by_the_box(edit it, lines),
     ).contains("a new unit")
   }
+}
+
+const rice_terms = Terms {
+  name: "Alpha rice",
+  category: :rice,
+  usual_price: 400,
+  sale_price: 150,
+  sale_days: 90,
+}
+
+fn settings_line(after: Terms, before: Terms = rice_terms) -> Line {
+  Line {
+    ..line(0),
+    name: after.name,
+    cause: :settings_changed,
+    terms: TermsChange { before, after },
+  }
+}
+
+// Returns the rule that's broken by giving the rice these terms, and writing these lines.
+fn set_terms(terms: Terms, lines: [Line]) -> Text {
+  Terms { name, category, usual_price, sale_price, sale_days } = terms
+  by_keeper(current => {
+    _ = current.kinds.update("rice", kind => {
+      kind.product = Product { name, category, unit: :bag, usual_price, sale_price }
+      kind.shelf.sale_days = sale_days
+    })
+
+    write(edit current, lines)
+  })
+}
+
+test "a setting only changes if the stock book says once what it was and what it now is" {
+  terms = each(
+    Terms { ..rice_terms, name: "Porridge" },
+    Terms { ..rice_terms, category: :other },
+    Terms { ..rice_terms, usual_price: 401 },
+    Terms { ..rice_terms, sale_price: 0 },
+    Terms { ..rice_terms, sale_days: 730 },
+  )
+
+  (noted, untrue) = (settings_line(terms), Terms { ..rice_terms, sale_price: 149 })
+  expect set_terms(terms, [noted]) == ""
+  wrong_lines: List<List<Line>> = [
+    [],
+    [noted, noted],
+    [settings_line(untrue)],
+    [settings_line(terms, before: untrue)],
+    [Line { ..noted, terms: none }],
+    [Line { ..noted, name: "Water" }],
+    [Line { ..noted, kind_id: "water" }],
+    [Line { ..noted, cause: :reserve_set }],
+    [Line { ..noted, change: -1 }, line(1)],
+  ]
+
+  for lines in wrong_lines {
+    expect set_terms(terms, lines).contains("change of settings")
+  }
+
+  expect set_terms(rice_terms, [noted]).contains("change of settings")
+  expect set_terms(rice_terms, [settings_line(rice_terms)]).contains("change of settings")
 }
 
 test "only its household or a storekeeper can place or change an order" {

@@ -1,6 +1,6 @@
 // The rules about the stock that `State.rules` and `State.invariants` hold every change to.
 import time { Date }
-import ./book { Line }
+import ./book { Line, Terms }
 import ./food { Lot }
 import ./shelf { dated }
 import ./state { Kind, State }
@@ -64,6 +64,40 @@ pub fn units_are_booked(before: State, after: State) -> Bool {
       line.kind_id == kind_id and line.cause is :reserve_set and line.unit == unit
     })
   })
+}
+
+// A kind that's added or removed has only its reserve's line.
+pub fn settings_match_the_book(before: State, after: State) -> Bool {
+  each_has_one_line = after.kinds.all_changes(before.kinds, (kind_id, old_kind, new_kind) => {
+    (was, kind) = (old_kind else return true, new_kind else return true)
+    has_terms(kind, Terms(was))
+      or count_new_lines(before, after, line => {
+        line.kind_id == kind_id and line.cause is :settings_changed
+      }) == 1
+  })
+
+  each_has_one_line and after.book.all_changes(before.book, (_, _, new_line) => {
+    line = new_line else return true
+    terms = line.terms else return line.cause is not :settings_changed
+    (was, kind) = (
+      before.kinds.get(line.kind_id) else return false,
+      after.kinds.get(line.kind_id) else return false,
+    )
+    line.cause is :settings_changed
+      and line.change == 0
+      and line.name == kind.product.name
+      and terms.before != terms.after
+      and has_terms(was, terms.before)
+      and has_terms(kind, terms.after)
+  })
+}
+
+fn has_terms(kind: Kind, terms: Terms) -> Bool {
+  kind.product.name == terms.name
+    and kind.product.category == terms.category
+    and kind.product.usual_price == terms.usual_price
+    and kind.product.sale_price == terms.sale_price
+    and kind.shelf.sale_days == terms.sale_days
 }
 
 // The food of each date goes up or down by what the new lines say of that date. A handover's line

@@ -2,30 +2,36 @@
 import locale
 import messages
 import extra/data_table { Column, DataTable, FilterOption, Query }
-import ../../src/book { Cause }
+import ../../src/book { Cause, TermsChange }
 import ../../src/history { Entry }
 import ./layout { Shell }
 import ./words
-import ./words { amount, yen }
+import ./words { amount, category_name, yen }
 
-table Say         | text: Literal? {
-  stock_book      | `Stock book`
-  about           | `Every change to the stock or to a reserve. No line is ever changed or removed.`
-  no_lines        | `Nothing has been recorded yet.`
-  when            | `When`
-  food            | `Food`
-  cause           | `What happened`
-  change          | `Change`
-  in_date_after   | `In date after`
-  reserve         | `Reserve`
-  received        | `Received`
-  handed_over     | `Handed over`
-  used            | `Used`
-  thrown_away     | `Thrown away`
-  corrected       | `Corrected`
-  reserve_set     | `Reserve set`
-  lot(date: Text) | `Lot dated {date}`
+table Say                                    | text: Literal? {
+  stock_book                                 | `Stock book`
+  about                                      | `Every change to the stock or to a kind's settings. No line is ever changed or removed.`
+  no_lines                                   | `Nothing has been recorded yet.`
+  when                                       | `When`
+  food                                       | `Food`
+  cause                                      | `What happened`
+  change                                     | `Change`
+  in_date_after                              | `In date after`
+  reserve                                    | `Reserve`
+  received                                   | `Received`
+  handed_over                                | `Handed over`
+  used                                       | `Used`
+  thrown_away                                | `Thrown away`
+  corrected                                  | `Corrected`
+  reserve_set                                | `Reserve set`
+  settings_changed                           | `Settings changed`
+  lot(date: Text)                            | `Lot dated {date}`
   sold(number: Int, household: Text, price: Text) | `Order {number}, {household}, {price}`
+  new_name(before: Text, after: Text)        | `Name from “{before}” to “{after}”`
+  new_category(before: Text, after: Text)    | `Category from {before} to {after}`
+  new_usual_price(before: Text, after: Text) | `Usual price from {before} to {after}`
+  new_sale_price(before: Text, after: Text)  | `Sale price from {before} to {after}`
+  new_sale_days(before: Int, after: Int)     | `Days on sale from {before} to {after}`
 }
 
 Say is translated
@@ -38,6 +44,7 @@ fn cause_name(cause: Cause) -> Text {
     :thrown_away => say(:thrown_away)
     :corrected => say(:corrected)
     :reserve_set => say(:reserve_set)
+    :settings_changed => say(:settings_changed)
   }
 }
 
@@ -102,7 +109,11 @@ view EntryCell(entry: Entry, field: Text) {
     </div>
     "cause" => <div>
       {cause_name(entry.cause)}
-      <small class="hint">{details(entry)}</small>
+      if entry.terms is some(terms) {
+        for change in changes_in(terms) { <small class="hint">{change}</small> }
+      } else {
+        <small class="hint">{details(entry)}</small>
+      }
       if entry.sold?.email is some(email) { <small class="hint">{email}</small> }
     </div>
     "change" => if entry.change > 0 {
@@ -124,4 +135,27 @@ fn details(entry: Entry) -> Text {
 
   if entry.cause is :reserve_set { return amount(entry.minimum, entry.unit) }
   if entry.best_before is some(date) { say(:lot(locale.date(date))) } else { "" }
+}
+
+fn changes_in(terms: TermsChange) -> List<Text> {
+  TermsChange { before, after } = terms
+  var changes = List<Text>()
+  if before.name != after.name { changes.push(say(:new_name(before.name, after.name))) }
+  if before.category != after.category {
+    changes.push(say(:new_category(category_name(before.category), category_name(after.category))))
+  }
+
+  if before.usual_price != after.usual_price {
+    changes.push(say(:new_usual_price(yen(before.usual_price), yen(after.usual_price))))
+  }
+
+  if before.sale_price != after.sale_price {
+    changes.push(say(:new_sale_price(yen(before.sale_price), yen(after.sale_price))))
+  }
+
+  if before.sale_days != after.sale_days {
+    changes.push(say(:new_sale_days(before.sale_days, after.sale_days)))
+  }
+
+  changes
 }
