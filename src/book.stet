@@ -1,7 +1,8 @@
-// The stock book, which has a line for every change to the stock or to a kind's settings.
+// The stock book, which has a line for every change to the stock or to a kind's settings, and for
+// each time that a storekeeper reduces or cancels someone else's order.
 import time { Date }
 import server/backend { Tx }
-import ./food { Category, Count, FoodName, Product, SaleDays, Unit, Yen }
+import ./food { Category, Count, FoodName, Product, Quantity, SaleDays, Unit, Yen }
 import ./japan
 import ./state { Kind, State }
 
@@ -13,6 +14,8 @@ pub type Cause =
   | corrected
   | reserve_set
   | settings_changed
+  | order_reduced
+  | order_canceled
 
 // A kind's settings, apart from the reserve and its unit, which every line has.
 pub data Terms {
@@ -31,6 +34,9 @@ pub fn Terms.new(kind: Kind) -> Terms {
 
 pub data TermsChange { before: Terms, after: Terms }
 
+// An order's quantity before and after a storekeeper changed it. A cancellation leaves 0.
+pub data Cut { before: Quantity, after: Count }
+
 // A line copies its kind's name, so that it still makes sense if that's renamed or removed.
 // `unexpired` and `minimum` are as the change left them.
 pub data Line {
@@ -46,6 +52,7 @@ pub data Line {
   unexpired: Int,
   minimum: Count,
   terms: TermsChange? = none,
+  cut: Cut? = none,
 } where cause is not :handed_over or unexpired >= minimum
 
 // Saves a kind, with a line that says what happened. Its stock has gone up or down by `change`.
@@ -59,6 +66,7 @@ pub fn save(
   best_before: Date? = none,
   order_number: Int? = none,
   terms: TermsChange? = none,
+  cut: Cut? = none,
 ) {
   line = Line {
     at: tx.now,
@@ -73,6 +81,7 @@ pub fn save(
     unexpired: kind.shelf.unexpired(japan.today(tx.now)),
     minimum: kind.shelf.minimum,
     terms,
+    cut,
   }
 
   db.kinds.put(kind_id, kind)

@@ -6,13 +6,15 @@ import extra/data_table { Query, ServerPage }
 import server/backend { Staff }
 import ./access
 import ./account
-import ./book { Cause, Line, TermsChange }
+import ./book { Cause, Cut, Line, TermsChange }
 import ./food { Unit }
 import ./japan
 import ./slips
+import ./slips { ListedOrder }
 import ./state { database, State }
 
 pub data Sold { number: Int, household: Text, email: Text?, yen: Int }
+pub data CutOrder { number: Int, household: Text, email: Text?, quantity: Cut }
 
 pub data Entry {
   id: Text,
@@ -25,6 +27,7 @@ pub data Entry {
   change: Int,
   best_before: Date?,
   sold: Sold?,
+  cut: CutOrder?,
   terms: TermsChange?,
   unexpired: Int,
   minimum: Int,
@@ -48,17 +51,23 @@ export query page(staff: Staff, query: Query) -> ServerPage<Entry> {
 }
 
 fn searched_text(entry: Entry) -> Text {
-  buyer: Text = "{entry.sold?.household else ""} {entry.sold?.email else ""}"
+  household = entry.sold?.household else entry.cut?.household else ""
+  email = entry.sold?.email else entry.cut?.email else ""
   old_name = entry.terms?.before.name else ""
-  "{entry.food} {old_name} {entry.keeper} {entry.keeper_email} {buyer}"
+  "{entry.food} {old_name} {entry.keeper} {entry.keeper_email} {household} {email}"
 }
 
 fn entry(db: State, staff: Staff, id: Str, line: Line) -> Entry {
   Line { at, unit, cause, change, best_before, unexpired, minimum, .. } = line
-  sold = line.order_number.map(number => {
-    order = slips.for_storekeeper(db, staff, number, japan.today(at))
-    Sold { number, household: order.household, email: order.email, yen: order.slip.total }
-  })
+  var sold: Sold? = none, cut: CutOrder? = none
+  if line.order_number is some(number) {
+    ListedOrder { slip, household, email, .. } =
+      slips.for_storekeeper(db, staff, number, japan.today(at))
+    match line.cut {
+      some(quantity) => cut = CutOrder { number, household, email, quantity }
+      none => sold = Sold { number, household, email, yen: slip.total }
+    }
+  }
 
   keeper = account.name_of(db, line.keeper_id)
   keeper_email =
@@ -74,6 +83,7 @@ fn entry(db: State, staff: Staff, id: Str, line: Line) -> Entry {
     change,
     best_before,
     sold,
+    cut,
     terms: line.terms,
     unexpired,
     minimum,

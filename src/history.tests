@@ -1,14 +1,18 @@
 import calls { Edit, Seen }
+import tasks
 import test_tabs { BrowserTab, css }
-import server/scenarios { TestClient, becomes_true }
+import server/scenarios { TestClient, becomes_true, checkpoint, wait }
 import ./account
 import ./account { signed_in }
 import ./counter
+import ./counter { Takings }
 import ./food { Product }
-import ./helpers { deliver, household, lots_of, order_rice, ordering, rice, stock, water }
+import ./helpers { deliver, household, lots_of, order_rice, ordering, rice, slip_of, stock, water }
 import ./kinds { Settings }
 import ./lots { LotDetails }
 import ./main { play }
+import ./orders
+import ./orders { Listing }
 import ./people { invited }
 import ./shelf { day }
 import ./slips { Slip }
@@ -209,6 +213,94 @@ test "a line shows every setting that changed, in either language, and is found 
       "販売価格を￥150から￥60に変更",
       "販売日数を90日から30日に変更",
     ]
+  })
+}
+
+// ## Orders that a storekeeper cuts
+
+test "the book shows who cut whose order, and the stock and the takings stay as they were" {
+  play(() => {
+    (keeper, ann, bo) = (signed_in("admin"), household("ann"), household("bo"))
+    kind_id = stock(keeper, rice, 10, [(20, 30)])
+    (slip, _) = (order_rice(ann, kind_id, 10), order_rice(bo, kind_id, 4))
+    keeper.send(Server.orders.reduce(Seen.of(slip), 1))
+    tab = keeper.open_tab(each("/book?search=ann", "/book?search=ann@example"))
+    expect tab.texts(css("td")) == [
+      "Alpha rice",
+      "Mar 1, 2027, 6:00 PM Admin admin@example.com",
+      "Order reduced Order 1, ann, from 10 bags to 1 bag ann@example.com",
+      "",
+      "20",
+      "10",
+    ]
+
+    expect keeper.send(Server.counter.open_orders()).today == Takings {}
+    keeper.send(Server.counter.hand_over(Seen.of(slip_of(ann, slip))))
+    expect keeper.send(Server.counter.open_orders()).today == Takings { orders: 1, yen: 150 }
+  })
+}
+
+test "an order that was taken on paper is someone else's, even to the storekeeper who took it" {
+  play(() => {
+    keeper = signed_in("admin")
+    listing = Seen.of(Listing { kind_id: stock(keeper, rice, 10, [(20, 30)]), product: rice })
+    since = checkpoint()
+    slip = keeper.send(Server.counter.write_down(listing, "Mori", 4))
+    keeper.send(Server.orders.reduce(Seen.of(slip), 2))
+    keeper.send(
+      Server.orders.cancel(Seen.of(keeper.send(Server.counter.open_orders()).released[0].slip))
+    )
+    wait(30m)
+    expect since.outgoing_calls("MAIL").is_empty()
+
+    (reduced, canceled) =
+      ("Order reduced Order 1, Mori, from 4 bags to 2 bags", "Order canceled Order 1, Mori, 2 bags")
+    tab = keeper.open_tab("/book?search=mori")
+    expect what_happened(tab) == [reduced, canceled]
+    (cause, line) = each(("Order reduced", reduced), ("Order canceled", canceled))
+    tab.click("Filter by What happened")
+    tab.click(cause)
+    expect becomes_true(5s, () => what_happened(tab) == [line])
+
+    expect what_happened(keeper.open_tab("/book?search=mori&lang=ja"))
+      == ["注文の減量 注文1、Mori、4袋から2袋に変更", "注文の取り消し 注文1、Mori、2袋"]
+  })
+}
+
+test "reducing or canceling your own order leaves no line and sends no mail" {
+  play(() => {
+    (keeper, ann) = (signed_in("admin"), household("ann"))
+    (kind_id, since) = (stock(keeper, rice, 10, [(20, 30)]), checkpoint())
+    for home in [ann, copy keeper] {
+      slip = order_rice(home, kind_id, 5)
+      home.send(Server.orders.reduce(Seen.of(slip), 3))
+      home.send(Server.orders.cancel(Seen.of(slip_of(home, slip))))
+    }
+
+    wait(30m)
+    expect keeper.send(Server.history.page(Query {})).rows.map(it => it.cause)
+      == [:received, :reserve_set]
+    expect since.outgoing_calls("MAIL").all(it => it.body.contains("is ready to collect"))
+  })
+}
+
+test "when several people cut one order at once, the book has just the cut that was made" {
+  play(() => {
+    (admin, (keeper, _), ann) =
+      (signed_in("admin"), invited("keeper", :storekeeper), household("ann"))
+    slip = order_rice(ann, stock(admin, rice, 10, [(20, 30)]), 9)
+    simulate(only: [], () => {
+      replies = tasks.map_index(3, i => match i {
+        0 => admin.post_call(Server.orders.cancel(Seen.of(slip)))
+        1 => keeper.post_call(Server.orders.reduce(Seen.of(slip), 1))
+        else => ann.post_call(Server.orders.reduce(Seen.of(slip), 2))
+      })
+
+      made = [0, 1, 2].filter(i => replies[i].status() == 200)
+      cuts = admin.send(Server.history.page(Query {})).rows.filter_map(it => it.cut?.quantity)
+      expect made.size == 1
+      expect cuts == made.filter(i => i < 2).map(left => Cut { before: 9, after: left })
+    })
   })
 }
 

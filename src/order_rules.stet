@@ -1,6 +1,8 @@
 // The rules about orders that `State.rules` and `State.invariants` hold every change to.
 import time { Date }
 import server/private_rows { Private }
+import ./book { Cut }
+import ./food { Count }
 import ./order { Order }
 import ./shelf { Shelf, Ticket }
 import ./state { State }
@@ -102,11 +104,18 @@ pub fn handovers_take_their_own_lots(before: State, after: State, today: Date) -
 pub fn handovers_match_the_book(before: State, after: State) -> Bool {
   each_has_one_line = after.orders.all_changes(before.orders, (number, _, row) => {
     kind_if_handed_over(row) is none
-      or stock_rules.count_new_lines(before, after, line => line.order_number == number) == 1
+      or stock_rules.count_new_lines(
+        before,
+        after,
+        line => line.order_number == number and line.cause is :handed_over,
+      ) == 1
   })
 
   each_has_one_line and after.book.all_changes(before.book, (_, _, new_line) => {
     line = new_line else return true
+
+    // `cuts_match_the_book` tests those.
+    if line.cause is :order_reduced | :order_canceled { return true }
     number = line.order_number else return line.cause is not :handed_over
     (was, row) =
       (before.orders.get(number) else return false, after.orders.get(number) else return false)
@@ -127,6 +136,47 @@ fn has_lost_aging_food(was: Shelf, shelf: Shelf, quantity: Int, today: Date) -> 
   shelf.minimum == was.minimum
     and shelf.total() == was.total() - quantity
     and shelf.aging(today) == was.aging(today) - quantity
+}
+
+// ## Reductions and cancellations
+
+// `user_id` is whoever made the change.
+pub fn cuts_match_the_book(before: State, after: State, user_id: Str) -> Bool {
+  each_has_one_line = after.orders.all_changes(before.orders, (number, old_row, new_row) => {
+    cut_by(user_id, old_row, new_row) is none
+      or stock_rules.count_new_lines(
+        before,
+        after,
+        line => line.order_number == number and line.cut is not none,
+      ) == 1
+  })
+
+  each_has_one_line and after.book.all_changes(before.book, (_, _, new_line) => {
+    line = new_line else return true
+    cut = line.cut else return line.cause is not :order_reduced | :order_canceled
+    number = line.order_number else return false
+    (row, kind) =
+      (before.orders.get(number) else return false, after.kinds.get(line.kind_id) else return false)
+    cut_by(user_id, row, after.orders.get(number)) == cut
+      and (if cut.after == 0 {
+        line.cause is :order_canceled
+      } else {
+        line.cause is :order_reduced
+      })
+      and line.kind_id == inside(row).kind_id
+      and line.name == kind.product.name
+      and line.unit == kind.product.unit
+      and line.change == 0
+  })
+}
+
+// It's none unless an open order of someone else's has been made smaller or canceled.
+fn cut_by(user_id: Str, old_row: Private<Order>?, new_row: Private<Order>?) -> Cut? {
+  (earlier, later) = (try old_row, try new_row)
+  (was, order) = (inside(earlier), inside(later))
+  left: Count = if order.outcome is :canceled(_, _) { 0 } else { order.quantity }
+  if earlier.owner == user_id or was.outcome is not :open or left >= was.quantity { return none }
+  Cut { before: was.quantity, after: left }
 }
 
 // ## Queues

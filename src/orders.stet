@@ -3,7 +3,9 @@ import calls { Seen }
 import server/backend { Now, Tx, User }
 import server/private_rows { Private }
 import ./access { Viewer }
-import ./food { Product, Quantity }
+import ./book
+import ./book { Cut }
+import ./food { Count, Product, Quantity }
 import ./japan
 import ./notices
 import ./order { Order }
@@ -84,7 +86,7 @@ export mutation reduce(
   }
 
   open.kind.shelf.queue[open.place].quantity = quantity
-  db.kinds.put(open.order.kind_id, open.kind)
+  save_cut(edit db, edit tx, open, seen.value.number, left: quantity)
   db.orders.put(seen.value.number, Private(open.owner, Order { ..open.order, quantity }))
 }
 
@@ -95,8 +97,26 @@ export mutation cancel(user: User, edit db: State, edit tx: Tx, seen: Seen<Slip>
   is_by_storekeeper = open.owner != tx.user_id
   if is_by_storekeeper { notices.add(db, edit tx, seen.value.number, :canceled) }
   open.order.outcome = :canceled(at: tx.now, is_by_storekeeper: is_by_storekeeper)
-  db.kinds.put(open.order.kind_id, open.kind)
+  save_cut(edit db, edit tx, open, seen.value.number, left: 0)
   db.orders.put(seen.value.number, Private(open.owner, open.order))
+}
+
+// Saves the kind's shorter queue, with a line in the stock book unless it's the caller's own order.
+fn save_cut(edit db: State, edit tx: Tx, open: OpenOrder, number: Int, left: Count) {
+  if open.owner == tx.user_id {
+    db.kinds.put(open.order.kind_id, open.kind)
+    return
+  }
+
+  book.save(
+    edit db,
+    edit tx,
+    open.order.kind_id,
+    open.kind,
+    if left == 0 { :order_canceled } else { :order_reduced },
+    order_number: number,
+    cut: Cut { before: open.order.quantity, after: left },
+  )
 }
 
 // Copies of an open order and its kind, for a mutation to change and save.

@@ -209,6 +209,12 @@ pub State is saved_state.Stored {
       order_rules.handovers_match_the_book(before, after),
     )
     proved require kept_sales
+
+    kept_cuts = tx.keeps_rule(
+      "the stock book has each cut to someone else's order once, and no other",
+      order_rules.cuts_match_the_book(before, after, tx.user_id),
+    )
+    proved require kept_cuts
   }
 
   // These also run on all the saved rows, when a new release starts.

@@ -1,7 +1,7 @@
 // These tests break each rule on purpose. The mutations never do, so nothing else would notice if
 // one were weakened.
-import ./book { Terms, TermsChange }
-import ./food { Quantity }
+import ./book { Cut, Terms, TermsChange }
+import ./food { Count, Quantity }
 import ./helpers { rice }
 import ./shelf { Ticket, day, shelf_with, today }
 
@@ -309,7 +309,64 @@ test "only its household or a storekeeper can place or change an order" {
   expect broken_rule("cy", :household, it => place(edit it, "bo", 1)).contains("its household")
   expect broken_rule("bo", :household, it => replace_anns(edit it, "ann", rice_order(1)))
     .contains("its household")
-  expect by_keeper(it => replace_anns(edit it, "ann", rice_order(1))) == ""
+  expect cut_anns("keeper", 1, [cut_line(1)]) == ""
+}
+
+// Says that Ann's order for two has been cut to `left`.
+fn cut_line(left: Count) -> Line {
+  Line {
+    ..line(0),
+    name: rice.name,
+    cause: if left == 0 { :order_canceled } else { :order_reduced },
+    order_number: 1,
+    cut: Cut { before: 2, after: left },
+  }
+}
+
+// Returns the rule that's broken if a storekeeper cuts Ann's order, and writes these lines.
+fn cut_anns(keeper_id: Str, left: Count, lines: [Line]) -> Text {
+  canceled = Order { ..rice_order(2), outcome: :canceled(Moment.epoch(), keeper_id != "ann") }
+  broken_rule(keeper_id, :storekeeper, current => {
+    replace_anns(edit current, "ann", if left == 0 { canceled } else { rice_order(left) })
+    write(edit current, lines.map(it => Line { ..it, keeper_id }))
+  })
+}
+
+test "someone else's order is only reduced or canceled if the stock book says so once, and truly" {
+  left: Count = each(0, 1)
+  noted = cut_line(left)
+  expect cut_anns("keeper", left, [noted]) == ""
+  wrong_lines: List<List<Line>> = [
+    [],
+    [noted, noted],
+    [cut_line(1 - left)],
+    [Line { ..noted, cause: cut_line(1 - left).cause }],
+    [Line { ..noted, cut: Cut { before: 3, after: left } }],
+    [Line { ..noted, cut: none }],
+    [Line { ..noted, order_number: 2 }],
+    [Line { ..noted, kind_id: "water" }],
+    [Line { ..noted, name: "Water" }],
+    [Line { ..noted, unit: :box }],
+    [Line { ..noted, change: -1 }, line(1)],
+  ]
+
+  for lines in wrong_lines { expect cut_anns("keeper", left, lines).contains("each cut") }
+}
+
+test "the stock book has no cut to a storekeeper's own order, and none that didn't happen" {
+  left: Count = each(0, 1)
+  expect cut_anns("ann", left, []) == ""
+  expect cut_anns("ann", left, [cut_line(left)]).contains("each cut")
+  expect by_keeper(it => write(edit it, [cut_line(left)])).contains("each cut")
+
+  var before = sample_state()
+  replace_anns(edit before, "ann", Order {
+    ..rice_order(2),
+    outcome: :canceled(Moment.epoch(), false),
+  })
+
+  expect broken_from(before, "keeper", :storekeeper, it => write(edit it, [cut_line(left)]))
+    .contains("each cut")
 }
 
 test "an order keeps its household and its price, and never grows" {

@@ -45,7 +45,7 @@
   "site/src/app.Say.wait_to_be_let_in: The storekeeper will let you in once they know that you're in the association. You can order after that.": "備蓄係が町内会の会員であることを確認して承認すると、注文できるようになります。",
   "site/src/app.Say.go_home: Go to the first page": "最初のページへ",
   "site/src/book_screen.Say.stock_book: Stock book": "在庫台帳",
-  "site/src/book_screen.Say.about: Every change to the stock or to a kind's settings. No line is ever changed or removed.": "在庫と品目の設定の変更をすべて記録しています。記録の書き換えや削除はできません。",
+  "site/src/book_screen.Say.about: Every change to the stock or to a kind's settings, and every order that a storekeeper has reduced or canceled for someone else. No line is ever changed or removed.": "在庫と品目の設定の変更、および備蓄係によるほかの方の注文の減量・取り消しをすべて記録しています。記録の書き換えや削除はできません。",
   "site/src/book_screen.Say.no_lines: Nothing has been recorded yet.": "まだ記録がありません。",
   "site/src/book_screen.Say.when: When": "日時",
   "site/src/book_screen.Say.food: Food": "品目",
@@ -63,8 +63,12 @@
   "site/src/book_screen.Say.corrected: Corrected": "訂正",
   "site/src/book_screen.Say.reserve_set: Reserve set": "最低備蓄数の設定",
   "site/src/book_screen.Say.settings_changed: Settings changed": "設定の変更",
+  "site/src/book_screen.Say.order_reduced: Order reduced": "注文の減量",
+  "site/src/book_screen.Say.order_canceled: Order canceled": "注文の取り消し",
   "site/src/book_screen.Say.lot: Lot dated {date}": "賞味期限 {date}",
   "site/src/book_screen.Say.sold: Order {number}, {household}, {price}": "注文{number}、{household}、{price}",
+  "site/src/book_screen.Say.reduced: Order {number}, {household}, from {before} to {after}": "注文{number}、{household}、{before}から{after}に変更",
+  "site/src/book_screen.Say.canceled: Order {number}, {household}, {amount}": "注文{number}、{household}、{amount}",
   "site/src/book_screen.Say.new_name: Name from “{before}” to “{after}”": "品名を「{before}」から「{after}」に変更",
   "site/src/book_screen.Say.new_category: Category from {before} to {after}": "種類を{before}から{after}に変更",
   "site/src/book_screen.Say.new_usual_price: Usual price from {before} to {after}": "通常価格を{before}から{after}に変更",

@@ -10,7 +10,7 @@ import ./words { amount, category_name, yen }
 
 table Say                                    | text: Literal? {
   stock_book                                 | `Stock book`
-  about                                      | `Every change to the stock or to a kind's settings. No line is ever changed or removed.`
+  about                                      | `Every change to the stock or to a kind's settings, and every order that a storekeeper has reduced or canceled for someone else. No line is ever changed or removed.`
   no_lines                                   | `Nothing has been recorded yet.`
   when                                       | `When`
   food                                       | `Food`
@@ -25,8 +25,12 @@ table Say                                    | text: Literal? {
   corrected                                  | `Corrected`
   reserve_set                                | `Reserve set`
   settings_changed                           | `Settings changed`
+  order_reduced                              | `Order reduced`
+  order_canceled                             | `Order canceled`
   lot(date: Text)                            | `Lot dated {date}`
   sold(number: Int, household: Text, price: Text) | `Order {number}, {household}, {price}`
+  reduced(number: Int, household: Text, before: Text, after: Text) | `Order {number}, {household}, from {before} to {after}`
+  canceled(number: Int, household: Text, amount: Text) | `Order {number}, {household}, {amount}`
   new_name(before: Text, after: Text)        | `Name from “{before}” to “{after}”`
   new_category(before: Text, after: Text)    | `Category from {before} to {after}`
   new_usual_price(before: Text, after: Text) | `Usual price from {before} to {after}`
@@ -45,6 +49,8 @@ fn cause_name(cause: Cause) -> Text {
     :corrected => say(:corrected)
     :reserve_set => say(:reserve_set)
     :settings_changed => say(:settings_changed)
+    :order_reduced => say(:order_reduced)
+    :order_canceled => say(:order_canceled)
   }
 }
 
@@ -115,6 +121,7 @@ view EntryCell(entry: Entry, field: Text) {
         <small class="hint">{details(entry)}</small>
       }
       if entry.sold?.email is some(email) { <small class="hint">{email}</small> }
+      if entry.cut?.email is some(email) { <small class="hint">{email}</small> }
     </div>
     "change" => if entry.change > 0 {
       <span class="success">"+{amount(entry.change, entry.unit)}"</span>
@@ -131,6 +138,13 @@ view EntryCell(entry: Entry, field: Text) {
 fn details(entry: Entry) -> Text {
   if entry.sold is some(sold) {
     return say(:sold(sold.number, sold.household, yen(sold.yen)))
+  }
+
+  if entry.cut is some(cut) {
+    (before, after) =
+      (amount(cut.quantity.before, entry.unit), amount(cut.quantity.after, entry.unit))
+    if entry.cause is :order_canceled { return say(:canceled(cut.number, cut.household, before)) }
+    return say(:reduced(cut.number, cut.household, before, after))
   }
 
   if entry.cause is :reserve_set { return amount(entry.minimum, entry.unit) }
