@@ -5,14 +5,38 @@ import smtp
 import server/jobs { Job, Queue }
 import server/mail
 import ./access
+import ./food { Unit }
 import ./mail_settings { Mailer }
 import ./notices { News, Notice, Notices }
 import ./state { database }
 
-table wording(news: News) -> (Str, Str) {
-  :ready         => ("をお渡しできます", "is ready to collect")
-  :waiting_again => ("は順番待ちに戻りました", "has gone back to waiting")
-  :canceled      => ("は備蓄係が取り消しました", "was canceled by the storekeeper")
+fn wording(news: News) -> (Text, Text) {
+  match news {
+    :ready => ("をお渡しできます", "is ready to collect")
+    :waiting_again => ("は順番待ちに戻りました", "has gone back to waiting")
+    :canceled => ("は備蓄係が取り消しました", "was canceled by the storekeeper")
+    :reduced(before, after, unit) => {
+      (from, to) = (amount(before, unit), amount(after, unit))
+      (
+        "は備蓄係が{from.0}から{to.0}に減らしました",
+        "was reduced by the storekeeper from {from.1} to {to.1}",
+      )
+    }
+  }
+}
+
+// Gives ("3袋", "3 bags"), for example.
+fn amount(count: Int, unit: Unit) -> (Text, Text) {
+  (japanese, one, several) = unit_words(unit)
+  ("{count.with_commas()}{japanese}", count.with_noun(one, several))
+}
+
+table unit_words(unit: Unit) -> (Str, Str, Str) {
+  :bag    => ("袋", "bag", "bags")
+  :bottle => ("本", "bottle", "bottles")
+  :can    => ("缶", "can", "cans")
+  :pack   => ("パック", "pack", "packs")
+  :box    => ("箱", "box", "boxes")
 }
 
 // Sends the notices until the server stops. account_mail logs what's wrong with the settings.

@@ -1,12 +1,13 @@
-// Tells a household by email when its order is ready, is put back in the queue, or is canceled by a
-// storekeeper.
+// Tells a household by email when its order is ready, is put back in the queue, or is reduced or
+// canceled by a storekeeper.
 import json { Json }
 import server/backend { Tx }
 import server/jobs
+import ./food { Unit }
 import ./japan
 import ./state { State }
 
-pub type News = ready | waiting_again | canceled
+pub type News = ready | waiting_again | canceled | reduced(before: Int, after: Int, unit: Unit)
 
 pub data Notice { number: Int, news: News }
 
@@ -59,14 +60,14 @@ pub fn is_still_true(db: State, notice: Notice, now: Moment) -> Bool {
   match notice.news {
     :ready => is_released == true
     :waiting_again => is_released == false
-    :canceled => true
+    :canceled | :reduced(_, _, _) => true
   }
 }
 
 // News of what has happened never stops being true, so its age has to end it.
 pub table is_too_old(news: News, age: Duration) -> Bool {
-  :ready or :waiting_again | _ => false
-  :canceled                | _ => age >= 24h * 14
+  :ready or :waiting_again       | _ => false
+  :canceled or :reduced(_, _, _) | _ => age >= 24h * 14
 }
 
 // Whether the household counts as having been told this. If it comes true again before the next

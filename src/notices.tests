@@ -3,7 +3,7 @@ import test_tabs { css }
 import server/scenarios { Checkpoint, PeerResponse, checkpoint, kill, set_peer, start, wait }
 import ./account { signed_in }
 import ./counter
-import ./helpers { deliver, household, lots_of, order_rice, rice, slip_of, stock }
+import ./helpers { deliver, household, lots_of, order_rice, ordering, rice, slip_of, stock, water }
 import ./lots
 import ./main { play }
 import ./orders { Listing }
@@ -79,6 +79,45 @@ test "a household hears of the storekeeper's canceling, but not of its own or of
     wait(30m)
     expect since.outgoing_calls("MAIL").map(it => it.body.contains("Order 2 was canceled"))
       == [true]
+  })
+}
+
+test "a household is mailed both quantities when a storekeeper reduces its order" {
+  play(() => {
+    (keeper, ann, bo) = (signed_in("admin"), household("ann"), household("bo"))
+    kind_id = stock(keeper, rice, 10, [(20, 30)])
+    (slip, _) = (order_rice(ann, kind_id, 10), order_rice(bo, kind_id, 4))
+    wait(30m)
+    since = checkpoint()
+    keeper.send(Server.orders.reduce(Seen.of(slip), 1))
+    wait(11m)
+    [mail] = mails_to("ann", since) else panic("not just one mail")
+    expect mail.contains("Order 1 was reduced by the storekeeper from 10 bags to 1 bag")
+    expect mail.contains("注文1は備蓄係が10袋から1袋に減らしました")
+    expect mails_to("bo", since).map(it => it.contains("Order 2 is ready to collect")) == [true]
+  })
+}
+
+test "each reduction is mailed, in its own unit, even if the order is closed before it can be" {
+  play(() => {
+    (keeper, ann) = (signed_in("admin"), household("ann"))
+    kind_id = stock(keeper, water, 0, [(2000, 30)])
+    set_peer("smtp", :down)
+    slip = ann.send(ordering(kind_id, 1200, product: water))
+    for left in [6, 2] {
+      keeper.send(Server.orders.reduce(Seen.of(slip_of(ann, slip)), left))
+    }
+
+    keeper.send(Server.counter.hand_over(Seen.of(slip_of(ann, slip))))
+    wait(30m)
+
+    since = checkpoint()
+    set_peer("smtp", :ok)
+    wait(30m)
+    mails = mails_to("ann", since)
+    expect mails.size == 2
+    expect mails.any(it => it.contains("from 1,200 bottles to 6 bottles"))
+    expect mails.any(it => it.contains("6本から2本に"))
   })
 }
 
@@ -205,19 +244,20 @@ test "each kind of news is mailed to just those who could read it on the site" {
   play(() => {
     (keeper, (ann, ann_id)) = (signed_in("admin"), invited("ann"))
     kind_id = stock(keeper, rice, 10, [(10, 30)])
-    slip = order_rice(ann, kind_id, 1)
+    slip = order_rice(ann, kind_id, 2)
     keeper.send(Server.people.set_role(ann_id, Role.all[role]))
     keeper.send(Server.people.set_disabled(ann_id, is_disabled))
 
     since = checkpoint()
+    keeper.send(Server.orders.reduce(Seen.of(slip), 1))
     deliver(keeper, kind_id, 1, 900)
     wait(11m)
     keeper.send(Server.lots.write_off(kind_id, Seen.of(lots_of(keeper, kind_id)[1]), 1, :used))
     wait(11m)
-    keeper.send(Server.orders.cancel(Seen.of(slip)))
+    keeper.send(Server.orders.cancel(Seen.of(Slip { ..slip, quantity: 1, total: 150 })))
     wait(11m)
     can_read = ann.post_call(Server.orders.mine()).status() == 200
-    expect mails_to("ann", since).size == if can_read { News.all.size } else { 0 }
+    expect mails_to("ann", since).size == if can_read { 4 } else { 0 }
   })
 }
 
@@ -282,17 +322,17 @@ test "in the end, the last that a household heard of each open order is true" (s
 
 type LongDays = Int where 0 <= it <= 15
 
-// The storekeeper cancels an order as each spell begins.
-data Spell { relay: Relay, begins_with_restart: Bool, days: LongDays }
+// The storekeeper cancels or reduces an order as each spell begins.
+data Spell { relay: Relay, begins_with_restart: Bool, is_canceled: Bool, days: LongDays }
 
-test "a cancellation is mailed once if the relay lets it within 14 days, and isn't tried later" (
+test "a cut is mailed once if the relay lets it within 14 days, and isn't tried later" (
   spells: [Spell; 4],
 ) {
   set_time_limit(2m)
   play(() => {
     ann = household("ann")
     kind_id = stock(signed_in("admin"), rice, 10, [(10, 90)])
-    placed = List.filled_by(spells.size, _ => order_rice(ann, kind_id, 1))
+    placed = List.filled_by(spells.size, _ => order_rice(ann, kind_id, 2))
     var today = 0, unsent = List<(Int, Text)>()  // the day of each, and what its mail says
     for i, spell in spells {
       if spell.begins_with_restart {
@@ -302,8 +342,14 @@ test "a cancellation is mailed once if the relay lets it within 14 days, and isn
 
       since = checkpoint()
       set_peer("smtp", response_of(spell.relay), optional: true)
-      signed_in("admin").send(Server.orders.cancel(Seen.of(placed[i])))
-      unsent.push((today, "Order {placed[i].number} was canceled"))
+      if spell.is_canceled {
+        signed_in("admin").send(Server.orders.cancel(Seen.of(placed[i])))
+        unsent.push((today, "Order {placed[i].number} was canceled"))
+      } else {
+        signed_in("admin").send(Server.orders.reduce(Seen.of(placed[i]), 1))
+        unsent.push((today, "Order {placed[i].number} was reduced"))
+      }
+
       unsent.retain(((day, _)) => today - day < 14)
       wait(30m, jumps: 10)
 

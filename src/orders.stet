@@ -4,10 +4,11 @@ import server/backend { Now, Tx, User }
 import server/private_rows { Private }
 import ./access { Viewer }
 import ./book
-import ./book { Cut }
+import ./book { Cause, Cut }
 import ./food { Count, Product, Quantity }
 import ./japan
 import ./notices
+import ./notices { News }
 import ./order { Order }
 import ./shelf { Ticket }
 import ./slips { ListedOrder, Slip }
@@ -94,29 +95,28 @@ export mutation cancel(user: User, edit db: State, edit tx: Tx, seen: Seen<Slip>
   var open = OpenOrder(db, tx, access.viewer(user), seen.value.number)
   seen.check_unchanged(open.slip)
   open.kind.shelf.leave_queue(open.place)
-  is_by_storekeeper = open.owner != tx.user_id
-  if is_by_storekeeper { notices.add(db, edit tx, seen.value.number, :canceled) }
-  open.order.outcome = :canceled(at: tx.now, is_by_storekeeper: is_by_storekeeper)
+  open.order.outcome = :canceled(at: tx.now, is_by_storekeeper: open.owner != tx.user_id)
   save_cut(edit db, edit tx, open, seen.value.number, left: 0)
   db.orders.put(seen.value.number, Private(open.owner, open.order))
 }
 
-// Saves the kind's shorter queue, with a line in the stock book unless it's the caller's own order.
+// Saves the kind's shorter queue. Someone else's order also gets a line in the book, and a mail.
 fn save_cut(edit db: State, edit tx: Tx, open: OpenOrder, number: Int, left: Count) {
+  Order { kind_id, product, quantity, .. } = open.order
   if open.owner == tx.user_id {
-    db.kinds.put(open.order.kind_id, open.kind)
+    db.kinds.put(kind_id, open.kind)
     return
   }
 
-  book.save(
-    edit db,
-    edit tx,
-    open.order.kind_id,
-    open.kind,
-    if left == 0 { :order_canceled } else { :order_reduced },
-    order_number: number,
-    cut: Cut { before: open.order.quantity, after: left },
-  )
+  (cause, news): (Cause, News) = if left == 0 {
+    (:order_canceled, :canceled)
+  } else {
+    (:order_reduced, :reduced(before: quantity, after: left, unit: product.unit))
+  }
+
+  cut = Cut { before: quantity, after: left }
+  book.save(edit db, edit tx, kind_id, open.kind, cause, order_number: number, cut: cut)
+  notices.add(db, edit tx, number, news)
 }
 
 // Copies of an open order and its kind, for a mutation to change and save.
