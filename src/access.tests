@@ -71,6 +71,21 @@ test "a household can't tell whose order was taken on paper" with scenarios {
   })
 }
 
+test "a household can't tell which storekeeper reduced its order" with scenarios {
+  set_time_limit(5m)
+  two_worlds.run(play, worlds => {
+    (admin, (clerk, _), bo) = (signed_in("admin"), invited("clerk", :storekeeper), household("bo"))
+    seen = calls.Seen.of(bo.send(ordering(stock(admin, rice, 10, [(12, 30)]), 3)))
+    _ = worlds.secretly_either(
+      owner: admin,
+      outsiders: [bo, anonymous()],
+      () => admin.post_call(Server.orders.reduce(seen, 2)),
+      () => clerk.post_call(Server.orders.reduce(seen, 2)),
+    )
+    try_changing_the_notice(bo)
+  })
+}
+
 // two_worlds can't make up this call's arguments by itself.
 fn try_changing_the_notice(outsider: TestClient) {
   for client in [copy outsider, anonymous()] {

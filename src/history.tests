@@ -267,7 +267,7 @@ test "an order that was taken on paper is someone else's, even to the storekeepe
   })
 }
 
-test "reducing or canceling your own order leaves no line and sends no mail" {
+test "reducing or canceling your own order causes no line, mail or note" {
   play(() => {
     (keeper, ann) = (signed_in("admin"), household("ann"))
     (kind_id, since) = (stock(keeper, rice, 10, [(20, 30)]), checkpoint())
@@ -275,6 +275,8 @@ test "reducing or canceling your own order leaves no line and sends no mail" {
       slip = order_rice(home, kind_id, 5)
       home.send(Server.orders.reduce(Seen.of(slip), 3))
       home.send(Server.orders.cancel(Seen.of(slip_of(home, slip))))
+      [listed] = home.send(Server.orders.mine()) else panic("not just one order")
+      expect listed.reductions.is_empty() and not listed.is_canceled_by_storekeeper
     }
 
     wait(30m)

@@ -20,7 +20,9 @@ pub data Listing { key kind_id: Text, product: Product }
 // Newest first.
 export query mine(user: User, now: Now, db: State) -> List<ListedOrder> {
   viewer = access.viewer(user)
-  access.own_orders(db, viewer).reversed().map(it => slips.listed(db, viewer, it, japan.today(now)))
+  access.own_orders(db, viewer)
+    .reversed()
+    .map(it => slips.for_household(db, viewer, it, japan.today(now)))
 }
 
 export mutation place(

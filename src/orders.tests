@@ -135,3 +135,31 @@ test "a household whose food has passed its date is told, and reduces or cancels
     expect tab.is_visible("You have no open orders.") and tab.is_visible("Order 1 · Mar 2, 2027")
   })
 }
+
+test "an order shows each time that a storekeeper reduced it, also once it's closed"
+    with test_tabs {
+  play(() => {
+    (keeper, ann, bo) = (signed_in("admin"), household("ann"), household("bo"))
+    kind_id = stock(keeper, rice, 10, [(20, 30)])
+    (slip, _) = (order_rice(ann, kind_id, 10), order_rice(bo, kind_id, 4))
+    keeper.send(Server.orders.reduce(Seen.of(slip), 6))
+    ann.send(Server.orders.reduce(Seen.of(slip_of(ann, slip)), 5))
+    wait(6h)
+    keeper.send(Server.orders.reduce(Seen.of(slip_of(ann, slip)), 1))
+    notes: List<Text> = [
+      "Reduced by the storekeeper on Mar 1, 2027, from 10 bags to 6 bags",
+      "Reduced by the storekeeper on Mar 2, 2027, from 5 bags to 1 bag",
+    ]
+
+    tab = ann.open_tab("/orders")
+    expect tab.texts(css(".order .reduction")) == notes
+    expect bo.open_tab("/orders").count(css(".reduction")) == 0
+
+    seen = Seen.of(slip_of(ann, slip))
+    keeper.send(each(Server.counter.hand_over(seen), Server.orders.cancel(seen)))
+    tab.reload()
+    expect tab.texts(css(".list .reduction")) == notes
+    tab.visit("/orders?lang=ja")
+    expect tab.texts(css(".reduction"))[1] == "2027/03/02に備蓄係が5袋から1袋に減らしました"
+  })
+}

@@ -68,9 +68,11 @@ pub fn own_orders_tell_nothing(
   claim result
 
   viewer = access.viewer(user) catch _ { return proof_only(true) }
-  before = (access.own_orders(db, viewer), outcome(() => slips.listed(db, viewer, number, today)))
+  before =
+    (access.own_orders(db, viewer), outcome(() => slips.for_household(db, viewer, number, today)))
   if not swap_in(edit db, user, swap) { return proof_only(true) }
-  after = (access.own_orders(db, viewer), outcome(() => slips.listed(db, viewer, number, today)))
+  after =
+    (access.own_orders(db, viewer), outcome(() => slips.for_household(db, viewer, number, today)))
   proof same_members_sorted(before.0, after.0, (a, b) => a < b)
   proof_only(identical(before, after))
 }
@@ -84,7 +86,7 @@ pub fn mine_is_just_own_orders(db: State, user: User, now: Now, index: Size) -> 
   if mine.size != numbers.size { return false }
   if index >= mine.size { return true }
   mine[index]
-    == (slips.listed(db, viewer, numbers[index], japan.today(now)) catch _ { return false })
+    == (slips.for_household(db, viewer, numbers[index], japan.today(now)) catch _ { return false })
 }
 
 pub fn ordering_tells_nothing(

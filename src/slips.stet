@@ -4,6 +4,7 @@ import time { Date }
 import server/backend { Staff }
 import ./access { Viewer }
 import ./account
+import ./book { Line }
 import ./food { Lot, Product, Quantity }
 import ./order { Order }
 import ./shelf { Shelf }
@@ -22,8 +23,12 @@ pub data Slip {
   picks: List<Lot> = [],
 }
 
+// All that a household is shown of a line of the stock book. It leaves out the storekeeper.
+pub data Reduction { at: Moment, before: Int, after: Int }
+
 // A slip, with what can change harmlessly. `turn` is 1 for the next order of its kind to be
-// released, and 0 if it isn't waiting. Only `for_storekeeper` gives the household's `email`.
+// released, and 0 if it isn't waiting. Only `for_storekeeper` gives the household's `email`, and
+// only `for_household` the `reductions`.
 pub data ListedOrder {
   slip: Slip,
   household: Text,
@@ -32,6 +37,7 @@ pub data ListedOrder {
   turn: Int = 0,
   closed_at: Moment? = none,
   is_canceled_by_storekeeper: Bool = false,
+  reductions: List<Reduction> = [],
 }
 
 pub ListedOrder is fields.Fields
@@ -68,6 +74,32 @@ pub fn for_storekeeper(db: State, staff: Staff, number: Int, today: Date) -> Lis
   viewer = access.storekeeper(staff)
   (owner, _) = access.order(db, viewer, number)
   ListedOrder { ..listed(db, viewer, number, today), email: access.email_of(staff, owner) }
+}
+
+pub fn for_household(db: State, viewer: Viewer, number: Int, today: Date) -> ListedOrder {
+  ListedOrder { ..listed(db, viewer, number, today), reductions: reductions_of(db, number) }
+}
+
+// Oldest first.
+fn reductions_of(db: State, number: Int) -> List<Reduction> {
+  spec in_book = db.book.entries()
+    .filter(((_, line)) => line.cause is :order_reduced and line.order_number == number)
+
+  claim result.size == in_book.size
+  claim every i, (_, line) in in_book {
+    result[i].at == line.at
+      and result[i].before == line.cut?.before
+      and result[i].after == line.cut?.after
+  }
+
+  lines = db.book.all_with_key(it => it.reduced_order, number).to_list()
+  proof same_members_sorted(lines, in_book, (a, b) => a.0 < b.0)
+  lines.map(((_, line)) => Reduction(line))
+}
+
+fn Reduction.new(line: Line) -> Reduction {
+  cut = line.cut else panic("a reduction's line has its quantities")
+  Reduction { at: line.at, before: cut.before, after: cut.after }
 }
 
 fn add_standing(edit shown: ListedOrder, shelf: Shelf, today: Date) {

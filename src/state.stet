@@ -26,11 +26,14 @@ pub OrderIndexes is store.Indexes<Int, Private<Order>> {
   fn add_keys(edit self, _number: Int, order: Private<Order>) { @owner.add(order.owner) }
 }
 
-pub data LineIndexes { handed_over_on: store.Index<Date> }
+pub data LineIndexes { handed_over_on: store.Index<Date>, reduced_order: store.Index<Int> }
 
 pub LineIndexes is store.Indexes<Text, Line> {
   fn add_keys(edit self, _id: Text, line: Line) {
     if line.cause is :handed_over { @handed_over_on.add(japan.today(line.at)) }
+    if line.cause is :order_reduced and line.order_number is some(number) {
+      @reduced_order.add(number)
+    }
   }
 }
 

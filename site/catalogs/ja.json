@@ -170,6 +170,7 @@
   "site/src/my_orders_screen.Say.ran_short: Some of the food that was on sale has passed its date or been lost. You can wait for more to go on sale, order fewer, or cancel.": "販売中の品の一部が、期限切れなどでなくなりました。次の販売を待つか、数量を減らすか、キャンセルしてください。",
   "site/src/my_orders_screen.Say.earlier: Earlier orders": "これまでの注文",
   "site/src/my_orders_screen.Say.by_storekeeper: Canceled by the storekeeper": "備蓄係が取り消し",
+  "site/src/my_orders_screen.Say.reduced: Reduced by the storekeeper on {date}, from {before} to {after}": "{date}に備蓄係が{before}から{after}に減らしました",
   "site/src/offer_card.Say.price_for: for {amount}": "／{amount}",
   "site/src/offer_card.Say.percent_off: {percent}% off": "{percent}%引き",
   "site/src/offer_card.Say.usually: Usually": "通常",

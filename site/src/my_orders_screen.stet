@@ -10,18 +10,19 @@ import ./words
 import ./words { amount, yen }
 import ../../src/pickup
 
-table Say             | text: Literal? {
-  my_orders           | `My orders`
-  no_orders           | `You have no open orders.`
-  see_the_sale        | `See what's on sale`
-  to_collect          | `Ready to collect`
-  to_pay              | `To pay at the handover`
-  order_count(n: Int) | `{n, plural, one {# order} other {# orders}}`
-  ahead(n: Int)       | `{n, plural, =0 {Yours is next} one {# order is ahead of yours} other {# orders are ahead of yours}}`
-  once_restocked      | `It will be released once the reserve can spare it.`
-  ran_short           | `Some of the food that was on sale has passed its date or been lost. You can wait for more to go on sale, order fewer, or cancel.`
-  earlier             | `Earlier orders`
-  by_storekeeper      | `Canceled by the storekeeper`
+table Say                                        | text: Literal? {
+  my_orders                                      | `My orders`
+  no_orders                                      | `You have no open orders.`
+  see_the_sale                                   | `See what's on sale`
+  to_collect                                     | `Ready to collect`
+  to_pay                                         | `To pay at the handover`
+  order_count(n: Int)                            | `{n, plural, one {# order} other {# orders}}`
+  ahead(n: Int)                                  | `{n, plural, =0 {Yours is next} one {# order is ahead of yours} other {# orders are ahead of yours}}`
+  once_restocked                                 | `It will be released once the reserve can spare it.`
+  ran_short                                      | `Some of the food that was on sale has passed its date or been lost. You can wait for more to go on sale, order fewer, or cancel.`
+  earlier                                        | `Earlier orders`
+  by_storekeeper                                 | `Canceled by the storekeeper`
+  reduced(date: Text, before: Text, after: Text) | `Reduced by the storekeeper on {date}, from {before} to {after}`
 }
 
 Say is translated
@@ -79,6 +80,7 @@ view OpenOrderCard(order: ListedOrder) {
         <b>{say(:ahead(order.turn - 1))}</b><small class="hint">{say(:once_restocked)}</small>
       </p>
     }
+    <Reductions order={order}/>
     <footer class="row">
       <small class="muted">"{order_title(@slip)} · {words.day_of(order.placed_at)}"</small>
       <div class="row end"><OrderChanges slip={@slip}/></div>
@@ -93,6 +95,7 @@ view ClosedOrderRow(order: ListedOrder) {
     <div>
       "{@slip.product.name} · {amount(@slip.quantity, @slip.product.unit)}"
       <small>"{order_title(@slip)} · {words.day_of(order.closed_at else order.placed_at)}"</small>
+      <Reductions order={order}/>
     </div>
     if @slip.status is :handed_over { <b>{yen(@slip.total)}</b> }
     if order.is_canceled_by_storekeeper {
@@ -101,4 +104,13 @@ view ClosedOrderRow(order: ListedOrder) {
       <StatusBadge status={@slip.status}/>
     }
   </li>
+}
+
+view Reductions(order: ListedOrder) {
+  live unit = order.slip.product.unit
+
+  for i, reduction in order.reductions key i {
+    (before, after) = (amount(reduction.before, @unit), amount(reduction.after, @unit))
+    <small class="hint reduction">{say(:reduced(words.day_of(reduction.at), before, after))}</small>
+  }
 }
