@@ -81,7 +81,7 @@ fieldset[name=code] { display: contents }
 /* Forms */
 .pairs { display: grid; grid-template-columns: 1fr 1fr; gap: 1rem; align-items: start }
 .hint { display: block; margin-top: .25rem; color: var(--muted-foreground) }
-.newcomer small { white-space: normal; overflow-wrap: anywhere }
+.newcomer small, .list .reduction { white-space: normal; overflow-wrap: anywhere }
 .narrow-form { max-width: 30rem }
 
 /* A page that has only a message */

@@ -163,3 +163,18 @@ test "an order shows each time that a storekeeper reduced it, also once it's clo
     expect tab.texts(css(".reduction"))[1] == "2027/03/02に備蓄係が5袋から1袋に減らしました"
   })
 }
+
+// This one needs a layout, so it runs in Chromium.
+test "on a phone, a closed order's reduction wraps and isn't cut off" with test_tabs {
+  set_time_limit(2m)
+  play(() => {
+    (keeper, ann) = (signed_in("admin"), household("ann"))
+    slip = order_rice(ann, stock(keeper, rice, 10, [(20, 30)]), 10)
+    keeper.send(Server.orders.reduce(Seen.of(slip), 1))
+    keeper.send(Server.orders.cancel(Seen.of(slip_of(ann, slip))))
+    tab = ann.open_tab("/orders")
+    tab.resize(390, 800)
+    [title, note] = tab.bounding_boxes(css(".list small")) else panic("not just two")
+    expect note.height > 1.5 * title.height
+  })
+}
