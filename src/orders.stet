@@ -89,8 +89,8 @@ export mutation reduce(
   }
 
   open.kind.shelf.queue[open.place].quantity = quantity
-  save_cut(edit db, edit tx, open, seen.value.number, left: quantity)
   db.orders.put(seen.value.number, Private(open.owner, Order { ..open.order, quantity }))
+  save_cut(edit db, edit tx, open, seen.value.number, left: quantity)
 }
 
 export mutation cancel(user: User, edit db: State, edit tx: Tx, seen: Seen<Slip>) {
@@ -98,8 +98,8 @@ export mutation cancel(user: User, edit db: State, edit tx: Tx, seen: Seen<Slip>
   seen.check_unchanged(open.slip)
   open.kind.shelf.leave_queue(open.place)
   open.order.outcome = :canceled(at: tx.now, is_by_storekeeper: open.owner != tx.user_id)
-  save_cut(edit db, edit tx, open, seen.value.number, left: 0)
   db.orders.put(seen.value.number, Private(open.owner, open.order))
+  save_cut(edit db, edit tx, open, seen.value.number, left: 0)
 }
 
 // Saves the kind's shorter queue. Someone else's order also gets a line in the book, and a mail.
@@ -125,6 +125,11 @@ fn save_cut(edit db: State, edit tx: Tx, open: OpenOrder, number: Int, left: Cou
 pub data OpenOrder { owner: Text, order: Order, kind: Kind, place: Size, slip: Slip }
 
 pub fn OpenOrder.new(db: State, tx: Tx, viewer: Viewer, number: Int) -> OpenOrder {
+  // The proofs of `State.rules` need this to compare what's saved with the row that it replaces.
+  claim if succeeds {
+    db.orders.row(number) is some(row) and identical(row, Private(result.owner, result.order))
+  }
+
   (owner, order) = access.order(db, viewer, number)
   match order.outcome {
     :open => {}

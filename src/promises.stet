@@ -95,6 +95,16 @@ pub fn a_slip_is_true(db: State, viewer: Viewer, number: Int, today: Date) -> Bo
   }
 }
 
+// A household's list has those same slips.
+pub fn a_household_gets_its_slip(db: State, viewer: Viewer, number: Int, today: Date) -> Bool
+    fails nothing {
+  claim result
+
+  slip = slip_of(db, viewer, number, today)
+  shown = slips.for_household(db, viewer, number, today) catch _ { return slip is none }
+  shown.slip == slip
+}
+
 fn slip_of(db: State, viewer: Viewer, number: Int, today: Date) -> Slip? {
   (slips.listed(db, viewer, number, today) catch _ { return none }).slip
 }
