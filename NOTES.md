@@ -45,6 +45,6 @@ None.
 - When a storekeeper reduces or cancels someone else's order, the book gets an "Order reduced" or "Order canceled" line, with the order's number, its household, and the quantity before and, for a reduction, after. My orders shows each such reduction with its date and both quantities, also once the order is closed, and doesn't name the storekeeper. Reducing or canceling your own order causes no line, mail or note.
 - Those three kinds of line change neither the stock nor the takings, and there are none for what happened before the app wrote them.
 - The book's search looks at a line's food, storekeeper and household. The line that renames a food is found by either name.
-- A household is emailed within about ten minutes when its order is released, goes back to waiting, or is reduced or canceled by a storekeeper. A reduction's mail has both quantities. A release that's undone in that time may get no mail. A mail that the relay holds up or refuses is tried again for as long as it's true, and no longer. One about a reduction or a cancellation is given up 14 days after that happened. An order that was taken on paper gets no mail, nor does anyone who is disabled or is a newcomer again.
+- A household is emailed within about ten minutes when its order is released, goes back to waiting, or is reduced or canceled by a storekeeper. A reduction's mail has both quantities. A release, or a return to waiting, that's undone in that time may get no mail. A mail that the relay holds up or refuses is tried again for as long as it's true, and no longer. One about a reduction or a cancellation is given up 14 days after that happened. An order that was taken on paper gets no mail, nor does anyone who is disabled or is a newcomer again.
 - Anyone can change their own name, even to a neighbor's. The counter and the stock book show today's name, with the account's email address, which never changes.
 - An order stays open until someone closes it, even if it's never collected or its household is disabled. A handover can't be undone.

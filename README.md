@@ -2,8 +2,8 @@
 
 A web app in which a Japanese neighborhood association sells its aging emergency food to its own households, without ever selling the reserve. It's in Japanese and English, and works on a phone.
 
-- **Households** order from the lots that are nearing their date. What the reserve can spare is released at once, and the rest waits its turn. They're emailed when an order is ready.
-- **The storekeeper** enters lots, sets each kind's reserve and prices, and gets a shopping list that clears the queue. They hand orders over, take orders on paper for neighbors who aren't online, and have a stock book of every change.
+- **Households** order from the lots that are nearing their date. What the reserve can spare is released at once, and the rest waits its turn. They're emailed when an order is ready, and when a storekeeper reduces or cancels it.
+- **The storekeeper** enters lots, sets each kind's reserve and prices, and gets a shopping list that clears the queue. They hand orders over, take orders on paper for neighbors who aren't online, and have a stock book of every change to the stock or the settings, and of every order that they reduce or cancel for someone else.
 
 Today's takings are the handovers that the stock book dates today in Japan. The app can't know when a wrongly dated handover really happened, so one that was recorded while the server's clock was wrong counts on the date that the clock gave it.
 
@@ -24,6 +24,7 @@ Of every change that the server can save, including any that's added later:
 - An order keeps its household and its price, never grows, and once it's handed over or canceled it stays so. A kind keeps its unit while it has open orders, and isn't removed while it has those or lots.
 - Only its household or a storekeeper places or changes an order. Only a storekeeper changes the stock, a price, a reserve, the pickup notice or someone else's name.
 - The stock book has each new reserve or unit, each handover exactly once, and every other gain or loss under its best-before date, so a lot's date can't move without it. It has no handover that didn't happen.
+- A change to a kind's name, category, prices or sale window has exactly one line, with the true values before and after. So does reducing or canceling someone else's order, with its number and the true quantities. The book has no other such lines, and none of them counts as a gain or a loss.
 - No line of the book is changed or removed, and each has its storekeeper and the time that it was written.
 
 Of the functions that work out a shelf, for any lots, orders and date:
@@ -39,6 +40,7 @@ Of the calls that people make today:
 - None of those changes any other order, a price or a reserve.
 - The day's takings count just the handovers that the stock book dates that day, wherever they stand in it, each at its order's price.
 - A slip has its order's price and standing, and the lots that a handover would take or took.
+- The reductions that are looked up for an order are just its "Order reduced" lines in the book, with their times and quantities.
 - A kind's prices, reserve and sale window are saved as they were entered. A delivery, a write-off or a correction changes the food of each date by just what was entered, and leaves the kind's prices, reserve and queue alone. A write-off or a correction is accepted whenever it's up to date and the lot has that much.
 - A lot that isn't past its date is accepted and saved as entered. If it's as large as the shopping list says, the reserve is met and every order that had aging food is released. If it's smaller, that isn't so.
 - Whose another order is makes no difference to what a household gets back from the sale, the pickup notice, their list of orders, or placing, reducing or canceling an order, refusals included. How much has been ordered is no secret.
@@ -55,10 +57,10 @@ Every change is refused unless:
 A new release also tests the queues and the book's totals on all the saved rows.
 
 ## What's only tested
-- Everything on the screens, the mail, the sale's count of waiting orders and its reserve figure, and the queries that carry the shelf's figures, the slips and today's takings to the storekeeper's screens. src/season.tests compares those figures, over generated seasons in which the clock also goes back, with a storeroom that's kept by hand. src/notices.tests generates orders, losses and outages, and checks that the last a household heard is true.
-- That a kind's settings are accepted, which of two lots with one date a write-off or a correction changes, a corrected label, and the reason and the running totals on the book's lines.
+- Everything on the screens, including which of a line's settings are shown and the reductions under My orders, the mail, the sale's count of waiting orders and its reserve figure, and the queries that carry the shelf's figures, the slips and today's takings to the storekeeper's screens. src/season.tests compares those figures, over generated seasons in which the clock also goes back, with a storeroom that's kept by hand. src/notices.tests generates orders, losses and outages, and checks that the last a household heard is true, and that the mail about a reduction or a cancellation goes within 14 days or not at all.
+- That a kind's settings are accepted, which of two lots with one date a write-off or a correction changes, a corrected label, the reason for a gain or a loss, and the running totals on the book's lines.
 - Accounts, who may give out roles, and that the book and the counter show the right account.
-- That a household can't tell who else has ordered in any other way, such as from the account screens or from what it sees after its own change.
+- That a household can't tell who else has ordered in any other way, such as from the account screens or from what it sees after its own change, and that it can't tell which storekeeper reduced its order.
 - Races, lost replies, crashes and restarts. test/rush.py races eight storekeepers on the built server.
 
 The Japanese hasn't been read by a native speaker, or looked at in a Japanese font.
@@ -74,6 +76,6 @@ Stet's pages are experimental, and `stet doc KNOWN.pages` lists their known bugs
 For a hosting service, run `stet release --verify --target x86_64-linux-gnu` and then `stet deploy docker`, which adds a Dockerfile and out/backup. Ship everything in out/, and give it these settings. `stet doc DEPLOY BACKUPS` has the rest.
 - HOST=0.0.0.0 serves other machines, and PORT is 8080 by default. HOSTS lists the names that people call it by, separated by commas, such as notes.example.com or a router's nas.lan or nas.fritz.box. The server refuses any other, apart from an address or a local name such as localhost.
 - STET_BEHIND_PROXY=https says that a proxy in front of it handles TLS. With no proxy, as on a local network, set it to `none`. Passwords and cookies then travel unencrypted.
-- DATA is the folder that it saves in, which has to be on a disk that lasts. After the first start, set DATA_THERE=1, so that it won't start empty if that disk is missing. Back it up with `out/backup --from FOLDER --to NEW_FOLDER`, and never with cp.
+- DATA is the folder that it saves in, which has to be on a disk that lasts. After the first start, set DATA_THERE=1, so that it won't start empty if that disk is missing. Back it up with `out/backup --from FOLDER --to NEW_FOLDER`, and never with cp. Once the book has a line about settings or a reduced or canceled order, a release from before those lines won't start on it.
 - ADMIN_EMAIL and ADMIN_PASSWORD add an admin. Use an address that's yours, since its mail can reset the password. If no admin can sign in, a new address adds another.
 - SMTP is the mail relay's HOST:PORT, and SMTP_LOGIN is user:password@HOST if it needs a login. MAIL_FROM is the sender's address, and SITE_URL is where a mail's links lead.
