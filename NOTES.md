@@ -1,7 +1,8 @@
 # Notes
 
 ## Open questions
-None.
+1. If the server is stopped, and an order's food passes its date before its last day, should the order still lapse on starting? It does, by the standing and the day that it had when the server stopped, since the ticket says that overdue orders lapse on starting.
+2. If "there's more" is held up by the relay until all of it has been ordered again, should it still go? It doesn't, since it's untrue, and the request stands until a mail does go.
 
 ## Rules that must always hold
 
@@ -19,17 +20,20 @@ None.
 - No kind's settings change without a true line in the stock book.
 
 ### Orders
-- An order is handed over at most once, and only while it's released. One that's handed over or canceled stays so.
+- An order is handed over at most once, and only while it's released. One that's handed over, canceled or lapsed stays so.
 - A new order joins the back of its queue, at the listed price. Households can order no more in all than is nearing its date, so that buying replacements can clear the queue. There's no limit for a household.
 - No storekeeper reduces or cancels someone else's order, including one taken on paper, without a true line in the stock book.
+- An order lapses only after its last day has ended, and a ready order is never handed over after its last day, even when the two race.
+- Every lapse and extension has exactly one true line in the stock book. A lapse's line has "Automatic" for its storekeeper, and no other line lacks one.
+- By itself, the app changes no stock, price, reserve or order's quantity.
 - A household pays the price that it saw when it ordered, for as much as it takes. The handover's record names the lots.
 - Today's takings are exactly the handovers that the stock book dates today.
 
 ### Who may do what
 - **A visitor** can only sign in or join.
 - **A newcomer** has joined, and sees nothing of the pantry until a storekeeper lets them in.
-- **A household** sees what's on sale, orders it, and sees, reduces and cancels its own orders. It never learns who else has ordered.
-- **A storekeeper** can also keep the kinds, lots and reserves, see every order, hand one over, reduce or cancel it, write one down for a neighbor who has no account, and let in, invite and disable households.
+- **A household** sees what's on sale, orders it, and sees, reduces and cancels its own orders. It can ask to be told when there's more. It never learns who else has ordered or asked.
+- **A storekeeper** can also keep the kinds, lots and reserves, see every order, hand one over, reduce, cancel or extend it, write one down for a neighbor who has no account, and let in, invite and disable households.
 - **An admin** can also give out roles.
 
 ## Other rules that a user would notice
@@ -37,14 +41,28 @@ None.
 - A lot is nearing its date, and so on sale, for the number of days that the storekeeper sets for its kind.
 - Released food stays in the storeroom until it's handed over. If the stock falls, the reserve is raised or the sale window is shortened meanwhile, the newest released orders go back to waiting.
 - A released order's lots can change until it's handed over, as when an older order is canceled or a lot passes its date.
-- If the food that an order was waiting for passes its date, the order keeps its place and waits for another lot to near its date. The household and the storekeeper are both told on their screens. Until one of them reduces or cancels it, it holds up every newer order, and nothing more can be ordered.
+- If the food that an order was waiting for passes its date, the order keeps its place and waits for another lot to near its date. The household and the storekeeper are both told on their screens. Until it's reduced or canceled, or lapses, it holds up every newer order, and nothing more can be ordered.
 - A lot that's already past its date can't be entered.
 - The sale price has to be below the usual one, and may be zero. Households pay at the handover, and the app takes no payments.
 - A kind can only be removed once it has no lots and no open orders, and its unit can't change while it has open orders.
-- A save that changes a kind's name, category, usual price, sale price or sale window writes one "Settings changed" line, with the old and the new value of just those that changed. A new reserve or unit writes a "Reserve set" line, so one save may write both. Adding or removing a kind writes only "Reserve set". A save that changes nothing, or is refused, writes nothing.
+- A save that changes a kind's name, category, usual price, sale price, sale window or days to collect writes one "Settings changed" line, with the old and the new value of just those that changed. A new reserve or unit writes a "Reserve set" line, so one save may write both. Adding or removing a kind writes only "Reserve set". A save that changes nothing, or is refused, writes nothing.
 - When a storekeeper reduces or cancels someone else's order, the book gets an "Order reduced" or "Order canceled" line, with the order's number, its household, and the quantity before and, for a reduction, after. My orders shows each such reduction with its date and both quantities, also once the order is closed, and doesn't name the storekeeper. Reducing or canceling your own order causes no line, mail or note.
-- Those three kinds of line change neither the stock nor the takings, and there are none for what happened before the app wrote them.
-- The book's search looks at a line's food, storekeeper and household. The line that renames a food is found by either name.
-- A household is emailed within about ten minutes when its order is released, goes back to waiting, or is reduced or canceled by a storekeeper. A reduction's mail has both quantities. A release, or a return to waiting, that's undone in that time may get no mail. A mail that the relay holds up or refuses is tried again for as long as it's true, and no longer. One about a reduction or a cancellation is given up 14 days after that happened. An order that was taken on paper gets no mail, nor does anyone who is disabled or is a newcomer again.
+- A lapse writes "Order lapsed", with the order's number, household, quantity and reason. An extension writes "Order extended", with the number, the household and both dates, even for a storekeeper's own order.
+- Those five kinds of line change neither the stock nor the takings, and there are none for what happened before the app wrote them.
+- The book's search looks at a line's food, storekeeper and household. A lapse is also found by "Automatic", in either language. The line that renames a food is found by either name.
+- A household is emailed within about ten minutes when its order is released, goes back to waiting, lapses, or is reduced or canceled by a storekeeper. A reduction's mail has both quantities. A release, or a return to waiting, that's undone in that time may get no mail. A mail that the relay holds up or refuses is tried again for as long as it's true, and no longer. One about a reduction, a cancellation or a lapse is given up 14 days after that happened. An order that was taken on paper gets no mail, nor does anyone who is disabled or is a newcomer again.
 - Anyone can change their own name, even to a neighbor's. The counter and the stock book show today's name, with the account's email address, which never changes.
-- An order stays open until someone closes it, even if it's never collected or its household is disabled. A handover can't be undone.
+- An order that has no last day stays open until someone closes it, even if it's never collected or its household is disabled. A handover can't be undone.
+
+### Last days
+- A kind's "Days to collect" is 1 to 60, or blank for no last days. A new kind's form starts at 14, and a kind from before the setting is blank.
+- When an order becomes ready, or short ("Not enough on sale"), its last day is that day plus the setting. Each change of standing starts afresh, even after an extension. An order that's waiting for replacements has none. A reduction or a change of lots doesn't itself move the day.
+- Filling in a blank setting gives ready and short orders their days from today. Another number leaves given days alone. Blanking it removes them, but doesn't save an order that's already due to lapse.
+- My orders and Handovers show the day, and both warn if a ready order has food dated before it. My orders says whether to collect or to reduce by then.
+- Once their last day has ended, orders lapse by themselves, oldest first, whoever's they are. One that was ready always lapses, and can't be handed over from midnight. One that was short is spared if it's no longer short once the older ones have gone. My orders shows "Lapsed", with the date and the reason.
+- A storekeeper can move a ready or a short order's last day later, to at most 60 days from today, until that day has ended.
+- A household is mailed each new last day, within the "ready" or "back to waiting" mail where one goes anyway. It's reminded once of each last day, at 9:00 two days before, if the order had that day by then. A reminder that's held up goes late, for as long as it's true. No mail says that a last day has been removed.
+
+### "Tell me when there's more"
+- A household can ask this of a kind that's on sale and has all been ordered. It sees its request, and can withdraw it, even once the kind has left the sale. A request holds no food and no place.
+- When some can be ordered again, for any reason, everyone who asked gets one mail, which ends their request. Someone who gets no mail has their request ended without one. Removing the kind ends it too.
