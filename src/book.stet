@@ -2,7 +2,7 @@
 // each time that a storekeeper reduces or cancels someone else's order.
 import time { Date }
 import server/backend { Tx }
-import ./food { Category, Count, FoodName, Product, Quantity, SaleDays, Unit, Yen }
+import ./food { Category, CollectDays, Count, FoodName, Product, Quantity, SaleDays, Unit, Yen }
 import ./japan
 import ./state { Kind, State }
 
@@ -24,12 +24,14 @@ pub data Terms {
   usual_price: Yen,
   sale_price: Yen,
   sale_days: SaleDays,
+  collect_days: CollectDays? = none,
 }
 
 pub fn Terms.new(kind: Kind) -> Terms {
   // A new field of Product won't compile until it's listed here.
   Product { name, category, unit: _, usual_price, sale_price } = kind.product
-  Terms { name, category, usual_price, sale_price, sale_days: kind.shelf.sale_days }
+  (sale_days, collect_days) = (kind.shelf.sale_days, kind.collect_days)
+  Terms { name, category, usual_price, sale_price, sale_days, collect_days }
 }
 
 pub data TermsChange { before: Terms, after: Terms }

@@ -11,6 +11,7 @@ pub type Yen = Int where 0 <= it <= 1_000_000, "Enter a price from 0 to 1,000,00
 pub type Count = Int where 0 <= it <= 1_000_000, "Enter a number from 0 to 1,000,000."
 pub type Quantity = Int where 1 <= it <= 1_000_000, "Enter a number from 1 to 1,000,000."
 pub type SaleDays = Int where 1 <= it <= 730, "Enter a number of days from 1 to 730."
+pub type CollectDays = Int where 1 <= it <= 60, "Enter a number of days from 1 to 60."
 
 // What a household agrees to when it orders. The prices are for one unit.
 pub data Product {

@@ -181,6 +181,7 @@ test "a setting that changes alone is shown alone" {
       "Sale price from ¥150 to ¥0",
     ),
     (Settings { ..usual, sale_days: 1 }, "Days on sale from 90 to 1"),
+    (Settings { ..usual, collect_days: 7 }, "Days to collect from blank to 7"),
   )
 
   play(() => {

@@ -7,13 +7,18 @@ import server/backend { Now, Staff, Tx }
 import ./access
 import ./book
 import ./book { Terms, TermsChange }
-import ./food { Count, Freshness, Lot, Product, SaleDays }
+import ./food { CollectDays, Count, Freshness, Lot, Product, SaleDays }
 import ./japan
 import ./shelf { Shelf }
 import ./state { Kind, State }
 
 // All that a storekeeper decides about a kind.
-pub data Settings { product: Product, minimum: Count, sale_days: SaleDays = 90 }
+pub data Settings {
+  product: Product,
+  minimum: Count,
+  sale_days: SaleDays = 90,
+  collect_days: CollectDays? = none,
+}
 
 // How much of a kind there is today, and how much is needed. `to_buy` includes the `shortfall` in
 // the reserve. `unfillable` is what's been ordered that there's no longer aging food for.
@@ -35,7 +40,12 @@ pub data KindDetail { stock: KindStock, lots: List<LotStock> }
 pub LotStock is fields.Fields
 
 fn Settings.new(kind: Kind) -> Settings {
-  Settings { product: kind.product, minimum: kind.shelf.minimum, sale_days: kind.shelf.sale_days }
+  Settings {
+    product: kind.product,
+    minimum: kind.shelf.minimum,
+    sale_days: kind.shelf.sale_days,
+    collect_days: kind.collect_days,
+  }
 }
 
 fn Levels.new(shelf: Shelf, today: Date) -> Levels {
@@ -79,7 +89,8 @@ export mutation add(_: Staff, edit db: State, edit tx: Tx, settings: Settings) -
   if db.kinds.has(id) { panic("a new id isn't in use") }
   check_name_is_free(db, id, settings.product.name)
   shelf = Shelf { minimum: settings.minimum, sale_days: settings.sale_days }
-  book.save(edit db, edit tx, id, Kind { product: settings.product, shelf }, :reserve_set)
+  kind = Kind { product: settings.product, shelf, collect_days: settings.collect_days }
+  book.save(edit db, edit tx, id, kind, :reserve_set)
   id
 }
 
@@ -100,7 +111,7 @@ export mutation change(
   }
 
   shelf = Shelf { ..was.shelf, minimum: settings.minimum, sale_days: settings.sale_days }
-  kind = Kind { product: settings.product, shelf }
+  kind = Kind { product: settings.product, shelf, collect_days: settings.collect_days }
   if shelf.minimum != was.shelf.minimum or kind.product.unit != was.product.unit {
     book.save(edit db, edit tx, id, kind, :reserve_set)
   }

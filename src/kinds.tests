@@ -29,6 +29,39 @@ test "a storekeeper adds a kind, but not twice under one name" with scenarios, t
   })
 }
 
+test "a new kind's form starts at 14 days to collect, which can be 1 to 60 or blank"
+    with scenarios, test_tabs {
+  play(() => {
+    keeper = signed_in("admin")
+    tab = keeper.open_tab("/storeroom")
+    fill_in_rice(tab, "Alpha rice", "150")
+    expect keeper.send(Server.kinds.list())[0].settings.collect_days == 14
+    for days in ["0", "61"] {
+      tab.click("Prices and reserve")
+      tab.type("Days to collect", days)
+      tab.click("Save")
+      expect tab.has_text(css("dialog"), "Enter a number of days from 1 to 60.")
+      tab.click("Cancel")
+    }
+
+    for days in ["1", "60", ""] {
+      tab.click("Prices and reserve")
+      tab.type("Days to collect", days)
+      tab.click("Save")
+    }
+
+    tab.click("Prices and reserve")
+    expect tab.value("Days to collect") == ""
+    expect keeper.open_tab("/book").texts(css("td:nth-child(3)")).reversed() == [
+      "Reserve set 100 bags",
+      "Settings changed Days to collect from 14 to 1",
+      "Settings changed Days to collect from 1 to 60",
+      "Settings changed Days to collect from 60 to blank",
+    ]
+    expect keeper.open_tab("/book?lang=ja").is_visible("受け取り日数を60日から空欄に変更")
+  })
+}
+
 test "a sale price has to be a discount" with scenarios, test_tabs {
   play(() => {
     tab = signed_in("admin").open_tab("/storeroom")

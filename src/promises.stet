@@ -7,7 +7,7 @@ import server/backend { Staff, Tx, User }
 import server/private_rows { Private }
 import ./access { Viewer }
 import ./counter
-import ./food { Product, Quantity }
+import ./food { CollectDays, Product, Quantity }
 import ./japan
 import ./order { Order }
 import ./orders
@@ -213,9 +213,9 @@ fn make(edit db: State, edit tx: Tx, user: User, staff: Staff, call: OrderCall) 
   }
 }
 
-fn terms_of(db: State, kind_id: Str) -> (Product, Int, Int)? {
+fn terms_of(db: State, kind_id: Str) -> (Product, Int, Int, CollectDays?)? {
   kind = try db.kinds.get(kind_id)
-  (kind.product, kind.shelf.minimum, kind.shelf.sale_days)
+  (kind.product, kind.shelf.minimum, kind.shelf.sale_days, kind.collect_days)
 }
 
 fn order_of(db: State, viewer: Viewer, number: Int) -> (Text, Order)? {

@@ -6,7 +6,7 @@ import server/private_rows { Private }
 import server/saved_state
 import server/store
 import ./book { Line }
-import ./food { Note, Product }
+import ./food { CollectDays, Note, Product }
 import ./japan
 import ./order { Order }
 import ./order_rules
@@ -18,7 +18,8 @@ import ./stock_rules
 pub type UserName = Text
   where not it.is_blank() and it.char_count() <= 100, "Enter a name of up to 100 characters."
 
-pub data Kind { product: Product, shelf: Shelf }
+// Without `collect_days`, its orders have no last days.
+pub data Kind { product: Product, shelf: Shelf, collect_days: CollectDays? = none }
 
 pub data OrderIndexes { owner: store.Index<Text> }
 

@@ -96,12 +96,13 @@ test "only a storekeeper can set someone else's name" {
 }
 
 test "only a storekeeper can change a kind's food, prices or reserve" {
-  part = each(0..4)
+  part = each(0..5)
   broken = broken_rule("ann", :household, current => {
     _ = current.kinds.update("rice", kind => match part {
       0 => kind.shelf.minimum = 0
       1 => kind.shelf.sale_days = 700
       2 => kind.product.sale_price = 0
+      3 => kind.collect_days = 60
       else => kind.shelf.lots[0].label = "Mine"
     })
   })
@@ -261,11 +262,12 @@ fn settings_line(after: Terms, before: Terms = rice_terms) -> Line {
 
 // Returns the rule that's broken by giving the rice these terms, and writing these lines.
 fn set_terms(terms: Terms, lines: [Line]) -> Text {
-  Terms { name, category, usual_price, sale_price, sale_days } = terms
+  Terms { name, category, usual_price, sale_price, sale_days, collect_days } = terms
   by_keeper(current => {
     _ = current.kinds.update("rice", kind => {
       kind.product = Product { name, category, unit: :bag, usual_price, sale_price }
       kind.shelf.sale_days = sale_days
+      kind.collect_days = collect_days
     })
 
     write(edit current, lines)
@@ -279,6 +281,7 @@ test "a setting only changes if the stock book says once what it was and what it
     Terms { ..rice_terms, usual_price: 401 },
     Terms { ..rice_terms, sale_price: 0 },
     Terms { ..rice_terms, sale_days: 730 },
+    Terms { ..rice_terms, collect_days: 7 },
   )
 
   (noted, untrue) = (settings_line(terms), Terms { ..rice_terms, sale_price: 149 })

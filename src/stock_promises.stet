@@ -26,7 +26,7 @@ pub fn a_new_kind_is_saved_as_asked(
 
   id = kinds.add(staff, edit db, edit tx, asked) catch _ { return true }
   shelf = Shelf { minimum: asked.minimum, sale_days: asked.sale_days }
-  db.kinds.get(id) == Kind { product: asked.product, shelf }
+  db.kinds.get(id) == Kind { product: asked.product, shelf, collect_days: asked.collect_days }
 }
 
 pub fn settings_are_saved_as_asked(
@@ -42,7 +42,7 @@ pub fn settings_are_saved_as_asked(
   was = db.kinds.get(id) else return true
   _ = kinds.change(staff, edit db, edit tx, id, Edit.of(seen, asked)) catch _ { return true }
   shelf = Shelf { ..was.shelf, minimum: asked.minimum, sale_days: asked.sale_days }
-  db.kinds.get(id) == Kind { product: asked.product, shelf }
+  db.kinds.get(id) == Kind { product: asked.product, shelf, collect_days: asked.collect_days }
 }
 
 // ## Lots
@@ -117,12 +117,13 @@ fn part_dated(lot: LotDetails, date: Date) -> Int {
   if lot.best_before == date { lot.quantity } else { 0 }
 }
 
-// Whether there's that much more food of that date, and the prices, reserve and queue are the same.
+// Whether there's that much more food of that date, and the settings and the queue are the same.
 fn has_gained(was: Kind, saved: Kind?, date: Date, gain: Int) -> Bool {
   kind = saved else return false
   kind.product == was.product
     and kind.shelf.minimum == was.shelf.minimum
     and kind.shelf.sale_days == was.shelf.sale_days
+    and kind.collect_days == was.collect_days
     and kind.shelf.queue == was.shelf.queue
     and dated(kind.shelf.lots, date) == dated(was.shelf.lots, date) + gain
 }

@@ -14,6 +14,7 @@ pub fn only_queues_change(before: State, after: State) -> Bool {
       and kind.shelf.lots == was.shelf.lots
       and kind.shelf.minimum == was.shelf.minimum
       and kind.shelf.sale_days == was.shelf.sale_days
+      and kind.collect_days == was.collect_days
   })
 }
 
@@ -98,6 +99,7 @@ fn has_terms(kind: Kind, terms: Terms) -> Bool {
     and kind.product.usual_price == terms.usual_price
     and kind.product.sale_price == terms.sale_price
     and kind.shelf.sale_days == terms.sale_days
+    and kind.collect_days == terms.collect_days
 }
 
 // The food of each date goes up or down by what the new lines say of that date. A handover's line

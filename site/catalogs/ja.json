@@ -74,6 +74,9 @@
   "site/src/book_screen.Say.new_usual_price: Usual price from {before} to {after}": "通常価格を{before}から{after}に変更",
   "site/src/book_screen.Say.new_sale_price: Sale price from {before} to {after}": "販売価格を{before}から{after}に変更",
   "site/src/book_screen.Say.new_sale_days: Days on sale from {before} to {after}": "販売日数を{before, number}日から{after, number}日に変更",
+  "site/src/book_screen.Say.new_collect_days: Days to collect from {before} to {after}": "受け取り日数を{before}から{after}に変更",
+  "site/src/book_screen.Say.days: {n}": "{n, number}日",
+  "site/src/book_screen.Say.blank: blank": "空欄",
   "site/src/counter_screen.Say.handovers: Handovers": "受け渡し",
   "site/src/counter_screen.Say.to_hand_over: To hand over": "お渡し待ち",
   "site/src/counter_screen.Say.waiting: Waiting": "順番待ち",
@@ -122,6 +125,8 @@
   "site/src/kind_form.Say.remove_kind: Remove this kind": "この品目を削除",
   "site/src/kind_form.Say.ask_to_remove: Remove {food}, and stop keeping a reserve of it?": "{food}を削除し、備蓄をやめますか？",
   "site/src/kind_form.Say.remove: Remove": "削除",
+  "site/src/kind_form.Say.collect_days: Days to collect": "受け取り日数",
+  "site/src/kind_form.Say.collect_days_hint: An order lapses if it isn't collected in this time. Leave it blank for no last days.": "この日数のうちに受け取りがない注文は失効します。空欄にすると期限はありません。",
   "site/src/kind_screen.Say.terms: Sold at {price} (usually {usual}) from {days, plural, one {# day} other {# days}} before its date": "賞味期限の{days, number}日前から{price}で販売（通常{usual}）",
   "site/src/kind_screen.Say.enter_lot: Enter a lot": "入庫する",
   "site/src/lot_forms.Say.enter_lot: A new lot of {food}": "{food}の入庫",
@@ -344,6 +349,7 @@
   "text: What you had typed here has been put back.": "入力途中の内容を復元しました。",
   "text: Enter a price from 0 to 1,000,000 yen.": "0〜1,000,000円の価格を入力してください。",
   "text: Enter a number of days from 1 to 730.": "1〜730の日数を入力してください。",
+  "text: Enter a number of days from 1 to 60.": "1〜60の日数を入力してください。",
   "text: Enter a number from 0 to 1,000,000.": "0〜1,000,000の数を入力してください。",
   "text: Enter a number from 1 to 1,000,000.": "1〜1,000,000の数を入力してください。",
   "text: Keep this to 200 characters.": "200文字以内で入力してください。",

@@ -3,39 +3,43 @@ import locale
 import messages
 import extra/data_table { Column, DataTable, FilterOption, Query }
 import ../../src/book { Cause, TermsChange }
+import ../../src/food { CollectDays }
 import ../../src/history { Entry }
 import ./layout { Shell }
 import ./words
 import ./words { amount, category_name, yen }
 
-table Say                                    | text: Literal? {
-  stock_book                                 | `Stock book`
-  about                                      | `Every change to the stock or to a kind's settings, and every order that a storekeeper has reduced or canceled for someone else. No line is ever changed or removed.`
-  no_lines                                   | `Nothing has been recorded yet.`
-  when                                       | `When`
-  food                                       | `Food`
-  cause                                      | `What happened`
-  change                                     | `Change`
-  in_date_after                              | `In date after`
-  reserve                                    | `Reserve`
-  received                                   | `Received`
-  handed_over                                | `Handed over`
-  used                                       | `Used`
-  thrown_away                                | `Thrown away`
-  corrected                                  | `Corrected`
-  reserve_set                                | `Reserve set`
-  settings_changed                           | `Settings changed`
-  order_reduced                              | `Order reduced`
-  order_canceled                             | `Order canceled`
-  lot(date: Text)                            | `Lot dated {date}`
+table Say                                     | text: Literal? {
+  stock_book                                  | `Stock book`
+  about                                       | `Every change to the stock or to a kind's settings, and every order that a storekeeper has reduced or canceled for someone else. No line is ever changed or removed.`
+  no_lines                                    | `Nothing has been recorded yet.`
+  when                                        | `When`
+  food                                        | `Food`
+  cause                                       | `What happened`
+  change                                      | `Change`
+  in_date_after                               | `In date after`
+  reserve                                     | `Reserve`
+  received                                    | `Received`
+  handed_over                                 | `Handed over`
+  used                                        | `Used`
+  thrown_away                                 | `Thrown away`
+  corrected                                   | `Corrected`
+  reserve_set                                 | `Reserve set`
+  settings_changed                            | `Settings changed`
+  order_reduced                               | `Order reduced`
+  order_canceled                              | `Order canceled`
+  lot(date: Text)                             | `Lot dated {date}`
   sold(number: Int, household: Text, price: Text) | `Order {number}, {household}, {price}`
   reduced(number: Int, household: Text, before: Text, after: Text) | `Order {number}, {household}, from {before} to {after}`
   canceled(number: Int, household: Text, amount: Text) | `Order {number}, {household}, {amount}`
-  new_name(before: Text, after: Text)        | `Name from “{before}” to “{after}”`
-  new_category(before: Text, after: Text)    | `Category from {before} to {after}`
-  new_usual_price(before: Text, after: Text) | `Usual price from {before} to {after}`
-  new_sale_price(before: Text, after: Text)  | `Sale price from {before} to {after}`
-  new_sale_days(before: Int, after: Int)     | `Days on sale from {before} to {after}`
+  new_name(before: Text, after: Text)         | `Name from “{before}” to “{after}”`
+  new_category(before: Text, after: Text)     | `Category from {before} to {after}`
+  new_usual_price(before: Text, after: Text)  | `Usual price from {before} to {after}`
+  new_sale_price(before: Text, after: Text)   | `Sale price from {before} to {after}`
+  new_sale_days(before: Int, after: Int)      | `Days on sale from {before} to {after}`
+  new_collect_days(before: Text, after: Text) | `Days to collect from {before} to {after}`
+  days(n: Int)                                | `{n}`
+  blank                                       | `blank`
 }
 
 Say is translated
@@ -171,5 +175,15 @@ fn changes_in(terms: TermsChange) -> List<Text> {
     changes.push(say(:new_sale_days(before.sale_days, after.sale_days)))
   }
 
+  if before.collect_days != after.collect_days {
+    changes.push(
+      say(:new_collect_days(days_or_blank(before.collect_days), days_or_blank(after.collect_days)))
+    )
+  }
+
   changes
+}
+
+fn days_or_blank(days: CollectDays?) -> Text {
+  if days is some(count) { say(:days(count)) } else { say(:blank) }
 }

@@ -21,6 +21,8 @@ table Say                   | text: Literal? {
   minimum_hint              | `No sale takes the stock below this.`
   sale_days                 | `Days on sale`
   sale_days_hint            | `A lot goes on sale this long before its date.`
+  collect_days              | `Days to collect`
+  collect_days_hint         | `An order lapses if it isn't collected in this time. Leave it blank for no last days.`
   settings                  | `Prices and reserve`
   save                      | `Save`
   keep_prices               | `Orders that have been placed keep their price. Raising the reserve may send released orders back to waiting.`
@@ -32,7 +34,7 @@ table Say                   | text: Literal? {
 Say is translated
 
 pub view NewKindDialog(on.close) {
-  var draft = Draft<Settings>.blank()
+  var draft = Draft<Settings>.blank().preset((edit new) => new.collect_days.set(14))
 
   <FormDialog title={say(:new_kind)} on.close={on.close()}>
     <form
@@ -127,4 +129,10 @@ view KindFields(edit draft: Draft<Settings>) {
       required
     />
   </div>
+  <Field
+    label={say(:collect_days)}
+    hint={say(:collect_days_hint)}
+    type="number"
+    value={edit @draft.collect_days}
+  />
 }
