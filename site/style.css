@@ -154,6 +154,7 @@ fieldset[name=code] { display: contents }
 
 /* Orders */
 .order.is-ready { border-color: var(--leaf); box-shadow: inset 0 3px var(--leaf) }
+.dated-early { display: block; white-space: normal }
 .order > footer {
   margin-top: auto;
   padding-top: .75rem;

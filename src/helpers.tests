@@ -1,7 +1,9 @@
 // What the scenes share. A scene starts on 2027-03-01, at six in the evening in Japan.
-import calls { ExportCall, Seen }
-import server/scenarios { TestClient }
-import ./food { Count, Lot, Product, Quantity }
+import calls { Edit, ExportCall, Seen }
+import test_tabs { css }
+import time
+import server/scenarios { TestClient, checkpoint, wait }
+import ./food { CollectDays, Count, Lot, Product, Quantity }
 import ./kinds { Settings }
 import ./lots { LotDetails }
 import ./orders { Listing }
@@ -32,10 +34,27 @@ pub fn stock(
   product: Product,
   minimum: Count,
   lots: [(Quantity, Int)],
+  collect_days: CollectDays? = none,
 ) -> Text {
-  kind_id = keeper.send(Server.kinds.add(Settings { product, minimum }))
+  kind_id = keeper.send(Server.kinds.add(Settings { product, minimum, collect_days }))
   for (quantity, days_left) in lots { deliver(keeper, kind_id, quantity, days_left) }
   kind_id
+}
+
+// Rice with a reserve of 10. Its usual lot is dated April 30.
+pub fn stock_rice(
+  keeper: TestClient,
+  lots: [(Quantity, Int)] = [(20, 60)],
+  collect_days: CollectDays? = 14,
+) -> Text {
+  stock(keeper, rice, 10, lots, collect_days: collect_days)
+}
+
+pub fn change_settings(keeper: TestClient, kind_id: Str, change: fn(edit Settings)) {
+  was = keeper.send(Server.kinds.one(kind_id)).stock.settings
+  var settings = copy was
+  change(edit settings)
+  _ = keeper.send(Server.kinds.change(kind_id, Edit.of(was, settings)))
 }
 
 pub fn deliver(keeper: TestClient, kind_id: Str, quantity: Quantity, days_left: Int) {
@@ -69,4 +88,29 @@ pub fn slip_of(home: TestClient, earlier: Slip) -> Slip {
 // Newest first.
 pub fn statuses(home: TestClient) -> List<Status> {
   home.send(Server.orders.mine()).map(it => it.slip.status)
+}
+
+// Newest first, each as "03-15", or as "" if the order has none.
+pub fn last_days_of(home: TestClient) -> List<Text> {
+  home.send(Server.orders.mine()).map(it => it.last_day.map(date => Text("{date}"[5..])) else "")
+}
+
+// How long it is until a time in Japan in 2027, such as "03-15 23:59".
+pub fn time_until(when: Str) -> Duration {
+  at = time.parse("2027-{when.replace(" ", "T")}:00+09:00") else panic("that isn't a time")
+  Duration.from_ms(at.ms() - checkpoint().at)
+}
+
+// The server makes a round at least twice a day on the way, and each one of the last hour.
+pub fn wait_until(when: Str) {
+  if time_until(when) > 1h { wait(time_until(when) - 1h, jumps: 50) }
+  wait(time_until(when))
+}
+
+// What a screen shows at a selector. A tab that's left open slows a long wait, so this closes it.
+pub fn shown(client: TestClient, address: Str, selector: Str) -> List<Text> {
+  tab = client.open_tab(address)
+  texts = tab.texts(css(selector))
+  tab.close()
+  texts
 }

@@ -90,7 +90,19 @@ pub fn Shelf.released_count(self, today: Date) -> Size {
   @orders_within(@spare(today))
 }
 
-// How much is set aside for them.
+// Every order's standing, in one pass.
+pub fn Shelf.standings(self, today: Date) -> List<Standing> {
+  claim result.size == @queue.size
+  claim every place in 0..@queue.size { result[place] == @standing(place, today) }
+
+  (released, fillable) = (@released_count(today), @orders_within(@aging(today)))
+  List.filled_by(@queue.size, place => {
+    if place < released { return Standing.released }
+    if place < fillable { :needs_replacements } else { :needs_aging_food }
+  })
+}
+
+// How much is set aside for the released orders.
 pub fn Shelf.released(self, today: Date) -> Int {
   claim result == total_of(@queue[..@released_count(today)])
   claim result == 0 or unexpired_in(@lots, today) - result >= @minimum

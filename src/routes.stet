@@ -9,11 +9,11 @@ import ./history
 import ./kinds
 import ./lots
 import ./notice_mail
-import ./notices
 import ./orders
 import ./people
 import ./pickup
 import ./reset
+import ./rounds
 import ./sale
 import ./state { database }
 
@@ -39,7 +39,7 @@ pub fn add(edit router: backend.Router) {
   backend.add_sign_out(edit router, database)
   router.background(() => account_mail.send_codes(database))
   router.background(() => account_mail.send_links(database))
-  router.background(() => jobs.every(database, "announce", 10m, notices.announce_changes))
+  router.background(() => jobs.every(database, "announce", rounds.period, rounds.make_round))
   router.background(() => notice_mail.send_notices())
 }
 

@@ -6,6 +6,7 @@ import ./access { Viewer }
 import ./account
 import ./book { Line }
 import ./food { Lot, Product, Quantity }
+import ./last_days
 import ./order { Order }
 import ./shelf { Shelf }
 import ./state { State }
@@ -28,13 +29,14 @@ pub data Reduction { at: Moment, before: Int, after: Int }
 
 // A slip, with what can change harmlessly. `turn` is 1 for the next order of its kind to be
 // released, and 0 if it isn't waiting. Only `for_storekeeper` gives the household's `email`, and
-// only `for_household` the `reductions`.
+// only `for_household` the `reductions`. Both give the `last_day`.
 pub data ListedOrder {
   slip: Slip,
   household: Text,
   email: Text? = none,
   placed_at: Moment,
   turn: Int = 0,
+  last_day: Date? = none,
   closed_at: Moment? = none,
   is_canceled_by_storekeeper: Bool = false,
   reductions: List<Reduction> = [],
@@ -73,11 +75,29 @@ pub fn listed(db: State, viewer: Viewer, number: Int, today: Date) -> ListedOrde
 pub fn for_storekeeper(db: State, staff: Staff, number: Int, today: Date) -> ListedOrder {
   viewer = access.storekeeper(staff)
   (owner, _) = access.order(db, viewer, number)
-  ListedOrder { ..listed(db, viewer, number, today), email: access.email_of(staff, owner) }
+  shown = listed(db, viewer, number, today)
+  ListedOrder {
+    ..shown,
+    last_day: last_day_of(db, shown.slip),
+    email: access.email_of(staff, owner),
+  }
 }
 
 pub fn for_household(db: State, viewer: Viewer, number: Int, today: Date) -> ListedOrder {
-  ListedOrder { ..listed(db, viewer, number, today), reductions: reductions_of(db, number) }
+  shown = listed(db, viewer, number, today)
+  ListedOrder {
+    ..shown,
+    last_day: last_day_of(db, shown.slip),
+    reductions: reductions_of(db, number),
+  }
+}
+
+fn last_day_of(db: State, slip: Slip) -> Date? {
+  match slip.status {
+    :released => last_days.date_for(db, slip.number, :released)
+    :needs_aging_food => last_days.date_for(db, slip.number, :needs_aging_food)
+    else => none
+  }
 }
 
 // Oldest first.

@@ -8,6 +8,8 @@ import server/store
 import ./book { Line }
 import ./food { CollectDays, Note, Product }
 import ./japan
+import ./last_days
+import ./last_days { LastDay }
 import ./order { Order }
 import ./order_rules
 import ./roles { Role }
@@ -49,6 +51,9 @@ pub type State {
   // By number, counting from 1.
   pub orders: store.Table<Int, Private<Order>, store.InMemory, OrderIndexes> = store.Table(),
 
+  // By the order's number.
+  pub last_days: store.Table<Int, LastDay> = store.Table(),
+
   // Whether a household was last told that its open order is ready, by the order's number.
   pub announced: store.Table<Int, Bool> = store.Table(),
   pub pickup_notice: Note = "",
@@ -77,10 +82,14 @@ pub State is saved_state.Stored {
   keeps_jobs = true
   staff_role = Role.storekeeper.rank()  // The lowest rank for an export that takes `Staff`.
 
+  fn add_to_change(before: State, edit after: State, edit tx: saved_state.Tx) {
+    last_days.follow_changes(before, edit after, tx.now)
+  }
+
   // This runs after every change, whichever mutation, job or sign-up made it. If a rule is broken,
   // nothing is saved. state.tests breaks each one on purpose.
   fn rules(before: State, after: State, edit tx: saved_state.Tx) {
-    State { names, kinds: _, book, orders, announced: _, pickup_notice } = after
+    State { names, kinds: _, book, orders, last_days: _, announced: _, pickup_notice } = after
     is_storekeeper = tx.role >= Role.storekeeper.rank()
 
     only_own_name = names.all_changes(before.names, (member_id, _, _) => member_id == tx.user_id)

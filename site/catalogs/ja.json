@@ -103,6 +103,7 @@
   "site/src/counter_tables.Say.instructions: Take {picks}, and collect {total}. This can't be undone.": "{picks}取り出し、{total}を受け取ってください。この記録は取り消せません。",
   "site/src/counter_tables.Say.record_it: Record the handover": "お渡しを記録",
   "site/src/counter_tables.Say.recorded: Order {number} has been handed over.": "注文{number}のお渡しを記録しました。",
+  "site/src/counter_tables.Say.last_day: Last day": "期限",
   "site/src/gauge.Say.missing: Missing from the reserve": "備蓄の不足",
   "site/src/gauge.Say.set_aside: Set aside for orders": "注文の取り置き",
   "site/src/lots_table.Say.set_aside: Set aside": "取り置き",
@@ -176,6 +177,8 @@
   "site/src/my_orders_screen.Say.earlier: Earlier orders": "これまでの注文",
   "site/src/my_orders_screen.Say.by_storekeeper: Canceled by the storekeeper": "備蓄係が取り消し",
   "site/src/my_orders_screen.Say.reduced: Reduced by the storekeeper on {date}, from {before} to {after}": "{date}に備蓄係が{before}から{after}に減らしました",
+  "site/src/my_orders_screen.Say.collect_by: Collect it by {date}, or it lapses.": "{date}までにお受け取りください。過ぎると失効します。",
+  "site/src/my_orders_screen.Say.reduce_by: Reduce it by {date}. It lapses if there still isn't enough.": "{date}までに数量を減らしてください。不足したままだと失効します。",
   "site/src/offer_card.Say.price_for: for {amount}": "／{amount}",
   "site/src/offer_card.Say.percent_off: {percent}% off": "{percent}%引き",
   "site/src/offer_card.Say.usually: Usually": "通常",
@@ -206,6 +209,7 @@
   "site/src/order_parts.Say.keep_it: Keep it as it is": "そのままにする",
   "site/src/order_parts.Say.is_ready: Order {number} is ready to collect.": "注文{number}はすぐにお渡しできます。",
   "site/src/order_parts.Say.is_queued: Order {number} is in the queue.": "注文{number}を順番待ちで受け付けました。",
+  "site/src/order_parts.Say.dated_early: Has food dated {date}, before the last day.": "受け取り期限より前の{date}に賞味期限を迎える品があります。",
   "site/src/people_screen.Say.at_the_door: Waiting to be let in": "承認待ち",
   "site/src/people_screen.Say.at_the_door_hint: Only let in someone whom you know to be in the association.": "町内会の会員だと確認できた方だけを承認してください。",
   "site/src/people_screen.Say.let_in: Let in": "承認する",

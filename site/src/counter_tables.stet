@@ -7,7 +7,7 @@ import widgets/dialog
 import widgets/toasts
 import ../../src/counter
 import ../../src/slips { ListedOrder, Slip }
-import ./order_parts { OrderChanges, Picks, StatusBadge, order_title }
+import ./order_parts { EarlyFoodWarning, OrderChanges, Picks, StatusBadge, order_title }
 import ./words
 import ./words { amount, yen }
 
@@ -19,6 +19,7 @@ table Say                                | text: Literal? {
   price                                  | `Price`
   ordered_on                             | `Ordered`
   status                                 | `Status`
+  last_day                               | `Last day`
   actions                                | `Actions`
   released_orders                        | `Orders to hand over`
   none_released                          | `Nobody has anything to collect.`
@@ -46,12 +47,17 @@ fn first_columns() -> List<Column> {
   ]
 }
 
+fn last_day_column() -> Column {
+  data_table.column("last_day", say(:last_day), cell_class: "last-day", searchable: false)
+}
+
 fn id_of(order: ListedOrder) -> Text { "{order.slip.number}" }
 
 pub view ReleasedTable(orders: List<ListedOrder>) {
   live columns = first_columns() + [
     data_table.column("picks", say(:take_from), has_data: false),
     data_table.column("slip.total", say(:price), searchable: false),
+    last_day_column(),
     data_table.column("buttons", say(:actions), cell_class: "buttons", has_data: false),
   ]
   live table = data_table.table(orders, id_of, @columns)
@@ -68,6 +74,7 @@ pub view WaitingTable(orders: List<ListedOrder>) {
   live columns = first_columns() + [
     data_table.column("placed_at", say(:ordered_on), searchable: false),
     data_table.column("slip.status", say(:status), sortable: false, searchable: false),
+    last_day_column(),
     data_table.column("buttons", say(:actions), cell_class: "buttons", has_data: false),
   ]
   live table = data_table.table(orders, id_of, @columns)
@@ -94,6 +101,9 @@ view OrderCell(order: ListedOrder, field: Text) {
     "slip.status" => <StatusBadge status={@slip.status}/>
     "picks" => <Picks slip={@slip}/>
     "placed_at" => "{words.day_of(order.placed_at)}"
+    "last_day" => if order.last_day is some(date) {
+      <div>{locale.date(date)}<EarlyFoodWarning order={order}/></div>
+    }
     else => <div class="row">
       if @slip.status is :released {
         <HandOverButton slip={@slip} household={order.household}/>

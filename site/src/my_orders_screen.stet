@@ -1,10 +1,11 @@
 // A household's own orders.
+import locale
 import messages
 import ../../src/orders
 import ../../src/slips { ListedOrder }
 import ./food_icon { FoodIcon }
 import ./layout { Shell }
-import ./order_parts { OrderChanges, Picks, StatusBadge, order_title }
+import ./order_parts { EarlyFoodWarning, OrderChanges, Picks, StatusBadge, order_title }
 import ./pickup_notice { PickupNotice }
 import ./words
 import ./words { amount, yen }
@@ -20,6 +21,8 @@ table Say                                        | text: Literal? {
   ahead(n: Int)                                  | `{n, plural, =0 {Yours is next} one {# order is ahead of yours} other {# orders are ahead of yours}}`
   once_restocked                                 | `It will be released once the reserve can spare it.`
   ran_short                                      | `Some of the food that was on sale has passed its date or been lost. You can wait for more to go on sale, order fewer, or cancel.`
+  collect_by(date: Text)                         | `Collect it by {date}, or it lapses.`
+  reduce_by(date: Text)                          | `Reduce it by {date}. It lapses if there still isn't enough.`
   earlier                                        | `Earlier orders`
   by_storekeeper                                 | `Canceled by the storekeeper`
   reduced(date: Text, before: Text, after: Text) | `Reduced by the storekeeper on {date}, from {before} to {after}`
@@ -73,6 +76,15 @@ view OpenOrderCard(order: ListedOrder) {
       </div>
     </div>
     <p><StatusBadge status={@slip.status}/></p>
+    if order.last_day is some(last_day) {
+      date = locale.date(last_day)
+      <div>
+        <b class="last-day">
+          {if @slip.status is :released { say(:collect_by(date)) } else { say(:reduce_by(date)) }}
+        </b>
+        <EarlyFoodWarning order={order}/>
+      </div>
+    }
     match @slip.status {
       :released => <Picks slip={@slip}/>
       :needs_aging_food => <p>{say(:ran_short)}</p>

@@ -5,7 +5,7 @@ import messages
 import widgets/dialog
 import widgets/toasts
 import ../../src/orders
-import ../../src/slips { Slip, Status }
+import ../../src/slips { ListedOrder, Slip, Status }
 import ./layout { Field }
 import ./words { amount }
 
@@ -17,6 +17,7 @@ table Say                    | text: Literal? {
   canceled                   | `Canceled`
   order_number(number: Int)  | `Order {number}`
   best_before(date: Text)    | `Best before {date}`
+  dated_early(date: Text)    | `Has food dated {date}, before the last day.`
   reduce                     | `Reduce`
   reduce_order(number: Int)  | `Reduce order {number}`
   keeps_place                | `The order keeps its place in the queue.`
@@ -79,6 +80,15 @@ pub view Picks(slip: Slip) {
       </li>
     }
   </ul>
+}
+
+// Once that food has passed its date, the order may no longer be ready.
+pub view EarlyFoodWarning(order: ListedOrder) {
+  live earliest = order.slip.picks.map(it => it.best_before).min()
+
+  if @earliest is some(date) and order.last_day is some(last_day) and date < last_day {
+    <small class="warning dated-early">{say(:dated_early(locale.date(date)))}</small>
+  }
 }
 
 // The buttons that reduce or cancel an open order.

@@ -1,0 +1,142 @@
+import calls { Edit, Seen }
+import test_tabs { css }
+import server/scenarios
+import ./account { signed_in }
+import ./food { Lot }
+import ./helpers {
+  change_settings, deliver, household, last_days_of, lots_of, order_rice, shown, slip_of, statuses,
+  stock_rice, wait_until,
+}
+import ./lots
+import ./lots { LotDetails }
+import ./main { play }
+import ./orders
+import ./kinds
+
+with scenarios
+
+test "a ready order has a last day, which a reduction doesn't move, and a waiting one has none"
+    with test_tabs {
+  play(() => {
+    (keeper, ann, bo) = (signed_in("admin"), household("ann"), household("bo"))
+    kind_id = stock_rice(keeper)
+    (slip, _) = (order_rice(ann, kind_id, 10), order_rice(bo, kind_id, 4))
+    expect last_days_of(ann) == ["03-15"] and last_days_of(bo) == [""]
+
+    wait_until("03-05 12:00")
+    ann.send(Server.orders.reduce(Seen.of(slip), 8))
+    expect keeper.send(Server.kinds.list())[0].levels.to_buy == 2
+    expect shown(bo, "/orders", ".last-day").is_empty()
+    tab = ann.open_tab("/orders")
+    expect tab.texts(css(".last-day")) == ["Collect it by Mar 15, 2027, or it lapses."]
+    tab.visit("/orders?lang=ja")
+    expect tab.texts(css(".last-day"))
+      == ["2027/03/15までにお受け取りください。過ぎると失効します。"]
+  })
+}
+
+test "an order that goes back to waiting loses its day, and starts afresh once it's ready" {
+  play(() => {
+    (keeper, ann) = (signed_in("admin"), household("ann"))
+    kind_id = stock_rice(keeper)
+    _ = order_rice(ann, kind_id, 10)
+    wait_until("03-10 12:00")
+    change_settings(keeper, kind_id, it => { it.minimum = 12 })
+    expect statuses(ann) == [:needs_replacements] and last_days_of(ann) == [""]
+
+    // The next round is on the 21st.
+    wait_until("03-20 23:55")
+    expect statuses(ann) == [:needs_replacements]
+    deliver(keeper, kind_id, 2, 1100)
+    wait_until("03-21 00:15")
+    expect statuses(ann) == [:released] and last_days_of(ann) == ["04-03"]
+  })
+}
+
+test "an order is warned of food that's dated before its last day, and is then short"
+    with test_tabs {
+  play(() => {
+    (keeper, ann, bo) = (signed_in("admin"), household("ann"), household("bo"))
+    kind_id = stock_rice(keeper, lots: [(10, 4), (6, 60), (10, 1100)])
+    (slip, _) = (order_rice(ann, kind_id, 12), order_rice(bo, kind_id, 2))
+    warning: Text = "Has food dated Mar 5, 2027, before the last day."
+    expect last_days_of(ann) == ["03-15"] and last_days_of(bo) == ["03-15"]
+    expect shown(ann, "/orders", ".dated-early") == [warning]
+    expect shown(bo, "/orders", ".dated-early").is_empty()
+    expect shown(keeper, "/counter", "td.last-day") == ["Mar 15, 2027 {warning}", "Mar 15, 2027"]
+
+    wait_until("03-06 00:15")
+    expect shown(ann, "/orders", ".last-day")
+      == ["Reduce it by Mar 20, 2027. It lapses if there still isn't enough."]
+    expect shown(keeper, "/counter?show=waiting", "td.last-day") == ["Mar 20, 2027", "Mar 20, 2027"]
+
+    wait_until("03-10 12:00")
+    ann.send(Server.orders.reduce(Seen.of(slip_of(ann, slip)), 4))
+    for home in [ann, bo] {
+      expect statuses(home) == [:released] and last_days_of(home) == ["03-24"]
+    }
+  })
+}
+
+test "food that's dated on the last day itself gets no warning" with test_tabs {
+  play(() => {
+    ann = household("ann")
+    _ = order_rice(ann, stock_rice(signed_in("admin"), lots: [(20, 14)]), 1)
+    expect shown(ann, "/orders", ".dated-early").is_empty()
+  })
+}
+
+test "a change of lots doesn't move the day, even one that takes the lot out and puts it back" {
+  play(() => {
+    (keeper, ann) = (signed_in("admin"), household("ann"))
+    kind_id = stock_rice(keeper)
+    _ = order_rice(ann, kind_id, 5)
+    wait_until("03-03 12:00")
+    Lot { id, label, best_before, quantity } = copy lots_of(keeper, kind_id)[0]
+    was = LotDetails { label, best_before, quantity }
+    redated = LotDetails { ..was, best_before: shelf.day(61) }
+    _ = keeper.send(Server.lots.correct(kind_id, id, Edit.of(was, redated)))
+    deliver(keeper, kind_id, 3, 20)
+    wait_until("03-03 12:15")
+    expect last_days_of(ann) == ["03-15"]
+  })
+}
+
+test "filling the setting in gives days, another number leaves them, and blanking removes them" {
+  play(() => {
+    (keeper, ann, bo) = (signed_in("admin"), household("ann"), household("bo"))
+    kind_id = stock_rice(keeper, collect_days: none)
+    _ = order_rice(ann, kind_id, 5)
+    wait_until("03-20 12:00")
+    expect statuses(ann) == [:released] and last_days_of(ann) == [""]
+    change_settings(keeper, kind_id, it => { it.collect_days = 7 })
+    expect last_days_of(ann) == ["03-27"]
+
+    wait_until("03-20 13:00")
+    change_settings(keeper, kind_id, it => { it.collect_days = 3 })
+    _ = order_rice(bo, kind_id, 2)
+    expect last_days_of(ann) == ["03-27"] and last_days_of(bo) == ["03-23"]
+
+    wait_until("03-21 12:00")
+    change_settings(keeper, kind_id, it => { it.collect_days = none })
+    wait_until("04-10 12:00")
+    for home in [signed_in("ann"), signed_in("bo")] {
+      expect statuses(home) == [:released] and last_days_of(home) == [""]
+    }
+  })
+}
+
+test "a storekeeper sorts the orders by their last days" with test_tabs {
+  play(() => {
+    keeper = signed_in("admin")
+    kind_id = stock_rice(keeper)
+    for days in [14, 40, 3] {
+      change_settings(keeper, kind_id, it => { it.collect_days = days })
+      _ = order_rice(keeper, kind_id, 1)
+    }
+
+    tab = keeper.open_tab("/counter")
+    tab.click(css("th button", text: "Last day"))
+    expect tab.texts(css("td.last-day")) == ["Mar 4, 2027", "Mar 15, 2027", "Apr 10, 2027"]
+  })
+}

@@ -1,0 +1,14 @@
+// What the app does by itself.
+import server/backend { Tx }
+import ./last_days
+import ./notices
+import ./state { State }
+
+// Rounds are on the clock's tens of minutes, so there's one at midnight. One that's missed while
+// the server is stopped is made as it starts.
+pub const period = 10m
+
+pub fn make_round(edit db: State, edit tx: Tx) {
+  last_days.follow_the_date(edit db, tx.now)
+  notices.announce_changes(edit db, edit tx)
+}
