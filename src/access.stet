@@ -35,6 +35,9 @@ pub fn viewer(user: User) -> Viewer {
 
 pub fn storekeeper(staff: Staff) -> Viewer { Viewer { id: staff.id, is_storekeeper: true } }
 
+// Any household's order can lapse. A claim in main.stet keeps this to that job.
+pub fn the_app() -> Viewer { Viewer { id: "", is_storekeeper: true } }
+
 // Anyone can take any name, so storekeepers are shown the address too, which never changes. It's
 // none for a neighbor who has no account.
 pub fn email_of(_: Staff, user_id: Str) -> Text? { database.members().get(user_id)?.name }

@@ -1,9 +1,10 @@
-// The stock book, which has a line for every change to the stock or to a kind's settings, and for
-// each time that a storekeeper reduces or cancels someone else's order.
+// The stock book, which has a line for every change to the stock or to a kind's settings, for each
+// time that a storekeeper reduces or cancels someone else's order, and for each lapse.
 import time { Date }
 import server/backend { Tx }
 import ./food { Category, CollectDays, Count, FoodName, Product, Quantity, SaleDays, Unit, Yen }
 import ./japan
+import ./order { LapseReason }
 import ./state { Kind, State }
 
 pub type Cause =
@@ -16,6 +17,7 @@ pub type Cause =
   | settings_changed
   | order_reduced
   | order_canceled
+  | order_lapsed
 
 // A kind's settings, apart from the reserve and its unit, which every line has.
 pub data Terms {
@@ -39,8 +41,10 @@ pub data TermsChange { before: Terms, after: Terms }
 // An order's quantity before and after a storekeeper changed it. A cancellation leaves 0.
 pub data Cut { before: Quantity, after: Count }
 
+pub data Lapse { quantity: Quantity, reason: LapseReason }
+
 // A line copies its kind's name, so that it still makes sense if that's renamed or removed.
-// `unexpired` and `minimum` are as the change left them.
+// `unexpired` and `minimum` are as the change left them. A lapse has "" for its `keeper_id`.
 pub data Line {
   at: Moment,
   keeper_id: Text,
@@ -55,6 +59,7 @@ pub data Line {
   minimum: Count,
   terms: TermsChange? = none,
   cut: Cut? = none,
+  lapse: Lapse? = none,
 } where cause is not :handed_over or unexpired >= minimum
 
 // Saves a kind, with a line that says what happened. Its stock has gone up or down by `change`.
@@ -69,10 +74,11 @@ pub fn save(
   order_number: Int? = none,
   terms: TermsChange? = none,
   cut: Cut? = none,
+  lapse: Lapse? = none,
 ) {
   line = Line {
     at: tx.now,
-    keeper_id: tx.user_id,
+    keeper_id: if cause is :order_lapsed { "" } else { tx.user_id },
     kind_id,
     name: kind.product.name,
     unit: kind.product.unit,
@@ -84,6 +90,7 @@ pub fn save(
     minimum: kind.shelf.minimum,
     terms,
     cut,
+    lapse,
   }
 
   db.kinds.put(kind_id, kind)

@@ -69,6 +69,10 @@ export mutation hand_over(staff: Staff, edit db: State, edit tx: Tx, seen: Seen<
   (number, today) = (seen.value.number, japan.today(tx.now))
   OpenOrder { owner, order, kind, place, slip } =
     OpenOrder(db, tx, access.storekeeper(staff), number)
+  if db.last_days.get(number) is some(day) and day.is_missed(today) {
+    fail calls.invalid("That order's last day has passed.")
+  }
+
   if not kind.shelf.is_released(place, today) {
     fail calls.invalid(
       "That order has to wait. There isn't enough aging food above the reserve for it."

@@ -6,7 +6,7 @@ import extra/data_table { Query, ServerPage }
 import server/backend { Staff }
 import ./access
 import ./account
-import ./book { Cause, Cut, Line, TermsChange }
+import ./book { Cause, Cut, Lapse, Line, TermsChange }
 import ./food { Unit }
 import ./japan
 import ./slips
@@ -15,12 +15,14 @@ import ./state { database, State }
 
 pub data Sold { number: Int, household: Text, email: Text?, yen: Int }
 pub data CutOrder { number: Int, household: Text, email: Text?, quantity: Cut }
+pub data LapsedOrder { number: Int, household: Text, email: Text?, what: Lapse }
 
+// A lapse has no `keeper`.
 pub data Entry {
   id: Text,
   at: Moment,
-  keeper: Text,
-  keeper_email: Text,
+  keeper: Text?,
+  keeper_email: Text?,
   food: Text,
   unit: Unit,
   cause: Cause,
@@ -28,6 +30,7 @@ pub data Entry {
   best_before: Date?,
   sold: Sold?,
   cut: CutOrder?,
+  lapse: LapsedOrder?,
   terms: TermsChange?,
   unexpired: Int,
   minimum: Int,
@@ -51,27 +54,31 @@ export query page(staff: Staff, query: Query) -> ServerPage<Entry> {
 }
 
 fn searched_text(entry: Entry) -> Text {
-  household = entry.sold?.household else entry.cut?.household else ""
-  email = entry.sold?.email else entry.cut?.email else ""
+  household = entry.sold?.household else entry.cut?.household else entry.lapse?.household else ""
+  email = entry.sold?.email else entry.cut?.email else entry.lapse?.email else ""
   old_name = entry.terms?.before.name else ""
-  "{entry.food} {old_name} {entry.keeper} {entry.keeper_email} {household} {email}"
+  keeper = entry.keeper else "Automatic 自動"  // as the page has it, in either language
+  "{entry.food} {old_name} {keeper} {entry.keeper_email else ""} {household} {email}"
 }
 
 fn entry(db: State, staff: Staff, id: Str, line: Line) -> Entry {
   Line { at, unit, cause, change, best_before, unexpired, minimum, .. } = line
-  var sold: Sold? = none, cut: CutOrder? = none
+  var sold: Sold? = none, cut: CutOrder? = none, lapse: LapsedOrder? = none
   if line.order_number is some(number) {
     ListedOrder { slip, household, email, .. } =
       slips.for_storekeeper(db, staff, number, japan.today(at))
-    match line.cut {
-      some(quantity) => cut = CutOrder { number, household, email, quantity }
-      none => sold = Sold { number, household, email, yen: slip.total }
-    }
+    if cause is :handed_over { sold = Sold { number, household, email, yen: slip.total } }
+    cut = line.cut.map(quantity => CutOrder { number, household, email, quantity })
+    lapse = line.lapse.map(what => LapsedOrder { number, household, email, what })
   }
 
-  keeper = account.name_of(db, line.keeper_id)
-  keeper_email =
-    access.email_of(staff, line.keeper_id) else panic("an account that's been used stays")
+  var keeper: Text? = none, keeper_email: Text? = none
+  if cause is not :order_lapsed {
+    keeper = account.name_of(db, line.keeper_id)
+    keeper_email =
+      access.email_of(staff, line.keeper_id) else panic("an account that's been used stays")
+  }
+
   Entry {
     id,
     at,
@@ -84,6 +91,7 @@ fn entry(db: State, staff: Staff, id: Str, line: Line) -> Entry {
     best_before,
     sold,
     cut,
+    lapse,
     terms: line.terms,
     unexpired,
     minimum,

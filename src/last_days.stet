@@ -3,15 +3,29 @@
 import time { Date }
 import ./food { CollectDays }
 import ./japan
+import ./order { LapseReason }
 import ./shelf { Standing }
 import ./state { Kind, State }
 
 // It only holds for as long as the order keeps the `standing` that it was given for.
 pub data LastDay { date: Date, standing: Standing, given_at: Moment }
 
+// The order was ready, and wasn't collected in time. Nothing saves it now.
+pub fn LastDay.is_missed(self, today: Date) -> Bool { @standing is :released and @date < today }
+
+// Whether an order that now has this standing is to lapse.
+pub fn LastDay.is_due(self, standing: Standing, today: Date) -> Bool {
+  @is_missed(today) or (@date < today and standing is :needs_aging_food)
+}
+
+pub fn LastDay.reason(self) -> LapseReason {
+  if @standing is :released { :not_collected } else { :not_enough_on_sale }
+}
+
 // The last day of an order that had `was`, and now has this standing.
 fn next(was: LastDay?, standing: Standing, collect_days: CollectDays?, now: Moment) -> LastDay? {
   today = japan.today(now)
+  if was is some(day) and day.is_due(standing, today) { return was }
   days = try collect_days
   if standing is :needs_replacements { return none }
   if was?.standing == standing { return was }

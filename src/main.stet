@@ -13,6 +13,7 @@ import server/http
 import server/private_rows
 import server/saved_state
 import ./access
+import ./lapses
 import ./people
 import ./privacy
 import ./promises
@@ -26,6 +27,8 @@ claim never uses private_rows.read_as except [
   state.State.rules,
   state.State.invariants,
 ]
+
+claim never uses access.the_app except [lapses.lapse_overdue]
 
 fn main() {
   system.private_file_modes()  // so that this machine's other users can't read what it saves

@@ -2,10 +2,13 @@
 import ./food { Lot, Product, Quantity }
 import ./state { UserName }
 
+pub type LapseReason = not_collected | not_enough_on_sale
+
 pub type Outcome =
   | open
   | handed_over(at: Moment, picks: List<Lot>)
   | canceled(at: Moment, is_by_storekeeper: Bool)
+  | lapsed(at: Moment, reason: LapseReason)
 
 // `product` is a copy, so the price stays what the household saw. `neighbor` names someone who has
 // no account, and whose order a storekeeper wrote down.

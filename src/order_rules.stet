@@ -1,8 +1,9 @@
 // The rules about orders that `State.rules` and `State.invariants` hold every change to.
 import time { Date }
 import server/private_rows { Private }
-import ./book { Cut }
+import ./book { Cut, Lapse, Line }
 import ./food { Count }
+import ./japan
 import ./order { Order }
 import ./shelf { Shelf, Ticket }
 import ./state { State }
@@ -114,8 +115,8 @@ pub fn handovers_match_the_book(before: State, after: State) -> Bool {
   each_has_one_line and after.book.all_changes(before.book, (_, _, new_line) => {
     line = new_line else return true
 
-    // `cuts_match_the_book` tests those.
-    if line.cause is :order_reduced | :order_canceled { return true }
+    // Those have rules of their own, below.
+    if line.cause is :order_reduced | :order_canceled | :order_lapsed { return true }
     number = line.order_number else return line.cause is not :handed_over
     (was, row) =
       (before.orders.get(number) else return false, after.orders.get(number) else return false)
@@ -177,6 +178,80 @@ fn cut_by(user_id: Str, old_row: Private<Order>?, new_row: Private<Order>?) -> C
   left: Count = if order.outcome is :canceled(_, _) { 0 } else { order.quantity }
   if earlier.owner == user_id or was.outcome is not :open or left >= was.quantity { return none }
   Cut { before: was.quantity, after: left }
+}
+
+// ## Last days
+
+pub fn handovers_are_in_time(before: State, after: State, today: Date) -> Bool {
+  after.orders.all_changes(before.orders, (number, _, row) => {
+    day = before.last_days.get(number) else return true
+    kind_if_handed_over(row) is none or day.standing is not :released or today <= day.date
+  })
+}
+
+// Otherwise one change could backdate or drop a day, and the next lapse or hand over its order.
+pub fn last_days_are_fair(before: State, after: State, today: Date) -> Bool {
+  after.last_days.all_changes(before.last_days, (number, old_day, new_day) => {
+    if old_day is some(was) and was.standing is :released and was.date < today {
+      return new_day is none
+        and after.orders.get(number) is some(row)
+        and inside(row).outcome is not :open
+    }
+
+    day = new_day else return true
+    1 <= time.days_between(today, day.date) <= 60
+  })
+}
+
+// ## Lapses
+
+pub fn has_lapsed(row: Private<Order>?) -> Bool { lapse_of(row) is not none }
+
+fn lapse_of(row: Private<Order>?) -> Lapse? {
+  order = inside(try row)
+  :lapsed(_, reason) = order.outcome else return none
+  Lapse { quantity: order.quantity, reason }
+}
+
+pub fn lapses_are_overdue(before: State, after: State, now: Moment) -> Bool {
+  after.orders.all_changes(before.orders, (number, old_row, new_row) => {
+    order = inside(new_row else return true)
+    :lapsed(at, reason) = order.outcome else return true
+    (was, day) = (inside(old_row else return false), before.last_days.get(number) else return false)
+    day.date < japan.today(now)
+      and at == now
+      and order.quantity == was.quantity
+      and (reason is :not_collected) == (day.standing is :released)
+  })
+}
+
+pub fn lapses_match_the_book(before: State, after: State) -> Bool {
+  each_has_one_line = after.orders.all_changes(before.orders, (number, _, row) => {
+    not has_lapsed(row)
+      or stock_rules.count_new_lines(before, after, line => {
+        line.order_number == number and line.cause is :order_lapsed
+      }) == 1
+  })
+
+  each_has_one_line and after.book.all_changes(before.book, (_, _, new_line) => {
+    line = new_line else return true
+    lapse = line.lapse else return line.cause is not :order_lapsed
+    number = line.order_number else return false
+    line.cause is :order_lapsed
+      and lapse_of(after.orders.get(number)) == lapse
+      and is_about_open_order(before, after, line, number)
+  })
+}
+
+// Whether the order was open, and the line has its food and counts as no gain or loss.
+fn is_about_open_order(before: State, after: State, line: Line, number: Int) -> Bool {
+  (row, kind) =
+    (before.orders.get(number) else return false, after.kinds.get(line.kind_id) else return false)
+  inside(row).outcome is :open
+    and line.kind_id == inside(row).kind_id
+    and line.name == kind.product.name
+    and line.unit == kind.product.unit
+    and line.change == 0
 }
 
 // ## Queues

@@ -135,6 +135,7 @@ pub fn OpenOrder.new(db: State, tx: Tx, viewer: Viewer, number: Int) -> OpenOrde
     :open => {}
     :handed_over(_, _) => fail calls.invalid("That order has already been handed over.")
     :canceled(_, _) => fail calls.invalid("That order has been canceled.")
+    :lapsed(_, _) => fail calls.invalid("That order has lapsed.")
   }
 
   kind = db.kind_of(order)

@@ -83,6 +83,7 @@ pub fn a_slip_is_true(db: State, viewer: Viewer, number: Int, today: Date) -> Bo
   has_terms and match order.outcome {
     :handed_over(_, picks) => slip.status is :handed_over and slip.picks == picks
     :canceled(_, _) => slip.status is :canceled and slip.picks.is_empty()
+    :lapsed(_, _) => slip.status is :lapsed and slip.picks.is_empty()
     :open => {
       shelf = db.kind_of(order).shelf
       place = shelf.place_of(number) else return false
@@ -111,7 +112,8 @@ fn slip_of(db: State, viewer: Viewer, number: Int, today: Date) -> Slip? {
 
 // ## Changing an order
 //
-// Each of these is accepted just when the caller's slip is up to date, and allows it.
+// Each of these is accepted just when the caller's slip is up to date, and allows it. A handover
+// also has to be in time.
 
 pub fn a_released_order_can_be_handed_over(
   edit db: State,
@@ -122,7 +124,10 @@ pub fn a_released_order_can_be_handed_over(
   claim result
 
   (slip, viewer, today) = (seen.value, access.storekeeper(staff), japan.today(tx.now))
-  is_fair = slip_of(db, viewer, slip.number, today) == slip and slip.status is :released
+  is_late =
+    db.last_days.get(slip.number) is some(day) and day.standing is :released and day.date < today
+  is_fair =
+    slip_of(db, viewer, slip.number, today) == slip and slip.status is :released and not is_late
   (was, now) = (order_of(db, viewer, slip.number), tx.now)
   counter.hand_over(staff, edit db, edit tx, seen) catch _ { return not is_fair }
   prove is_fair
@@ -222,4 +227,4 @@ fn order_of(db: State, viewer: Viewer, number: Int) -> (Text, Order)? {
   access.order(db, viewer, number) catch _ { return none }
 }
 
-fn is_open(slip: Slip) -> Bool { slip.status is not :handed_over | :canceled }
+fn is_open(slip: Slip) -> Bool { slip.status is not :handed_over | :canceled | :lapsed }

@@ -1,5 +1,6 @@
 // What the app does by itself.
 import server/backend { Tx }
+import ./lapses
 import ./last_days
 import ./notices
 import ./state { State }
@@ -8,7 +9,9 @@ import ./state { State }
 // the server is stopped is made as it starts.
 pub const period = 10m
 
+// Lapses come first, so the other orders are only judged by how they stand afterward.
 pub fn make_round(edit db: State, edit tx: Tx) {
+  lapses.lapse_overdue(edit db, edit tx)
   last_days.follow_the_date(edit db, tx.now)
   notices.announce_changes(edit db, edit tx)
 }

@@ -7,11 +7,11 @@ import ./account
 import ./book { Line }
 import ./food { Lot, Product, Quantity }
 import ./last_days
-import ./order { Order }
+import ./order { LapseReason, Order }
 import ./shelf { Shelf }
 import ./state { State }
 
-pub type Status = released | needs_replacements | needs_aging_food | handed_over | canceled
+pub type Status = released | needs_replacements | needs_aging_food | handed_over | canceled | lapsed
 
 // What someone goes by when they hand an order over, reduce it or cancel it. If any of it has
 // changed since they saw it, they're asked to look again.
@@ -39,6 +39,7 @@ pub data ListedOrder {
   last_day: Date? = none,
   closed_at: Moment? = none,
   is_canceled_by_storekeeper: Bool = false,
+  lapse_reason: LapseReason? = none,
   reductions: List<Reduction> = [],
 }
 
@@ -66,6 +67,9 @@ pub fn listed(db: State, viewer: Viewer, number: Int, today: Date) -> ListedOrde
     }
     :canceled(at, is_by_storekeeper) => {
       (shown.closed_at, shown.is_canceled_by_storekeeper) = (at, is_by_storekeeper)
+    }
+    :lapsed(at, reason) => {
+      (shown.slip.status, shown.lapse_reason, shown.closed_at) = (:lapsed, reason, at)
     }
   }
 

@@ -115,13 +115,16 @@ pub State is saved_state.Stored {
     kept_book = tx.keeps_rule("the stock book is never rewritten", book_is_fixed)
     proved require kept_book
 
-    is_signed = book.all_new_values(
-      before.book,
-      line => line.keeper_id,
-      id => id == tx.user_id and is_storekeeper,
+    is_signed = book.all_changes(before.book, (_, _, new_line) => {
+      line = new_line else return true
+      if line.cause is :order_lapsed { return line.keeper_id == "" }
+      line.keeper_id == tx.user_id and is_storekeeper
+    })
+
+    kept_signatures = tx.keeps_rule(
+      "a line of the stock book names the storekeeper who wrote it, unless it's a lapse",
+      is_signed,
     )
-    kept_signatures =
-      tx.keeps_rule("a line of the stock book names the storekeeper who wrote it", is_signed)
     proved require kept_signatures
 
     is_dated = book.all_new_values(before.book, line => line.at, at => at == tx.now)
@@ -166,10 +169,12 @@ pub State is saved_state.Stored {
     proved require kept_settings_lines
 
     is_let_in = tx.role >= Role.household.rank()
-    only_own_orders =
-      orders.all_changes(before.orders, (_, _, row) => is_let_in and row?.owner == tx.user_id)
+    only_own_orders = orders.all_changes(before.orders, (_, _, row) => {
+      (is_let_in and row?.owner == tx.user_id) or order_rules.has_lapsed(row)
+    })
+
     kept_owners = tx.keeps_rule(
-      "only its household or a storekeeper can place or change an order",
+      "only its household or a storekeeper can place or change an order, unless it lapses",
       only_own_orders or is_storekeeper,
     )
     proved require kept_owners
@@ -228,6 +233,30 @@ pub State is saved_state.Stored {
       order_rules.cuts_match_the_book(before, after, tx.user_id),
     )
     proved require kept_cuts
+
+    kept_in_time = tx.keeps_rule(
+      "a ready order is never handed over after its last day",
+      order_rules.handovers_are_in_time(before, after, today),
+    )
+    proved require kept_in_time
+
+    kept_days = tx.keeps_rule(
+      "a new last day is 1 to 60 days away, and one that's been missed stays",
+      order_rules.last_days_are_fair(before, after, today),
+    )
+    proved require kept_days
+
+    kept_lapses = tx.keeps_rule(
+      "an order lapses whole, and only after its last day has ended",
+      order_rules.lapses_are_overdue(before, after, tx.now),
+    )
+    proved require kept_lapses
+
+    kept_lapse_lines = tx.keeps_rule(
+      "the stock book has each lapse once, and no other",
+      order_rules.lapses_match_the_book(before, after),
+    )
+    proved require kept_lapse_lines
   }
 
   // These also run on all the saved rows, when a new release starts.

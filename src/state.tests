@@ -1,9 +1,9 @@
 // These tests break each rule on purpose. The mutations never do, so nothing else would notice if
 // one were weakened.
-import ./book { Cut, Terms, TermsChange }
+import ./book { Cut, Lapse, Terms, TermsChange }
 import ./food { Count, Quantity }
 import ./helpers { rice }
-import ./shelf { Ticket, day, shelf_with, today }
+import ./shelf { Standing, Ticket, day, shelf_with, today }
 
 // There are 12 bags of rice that are nearing their date, and the reserve is 10. Ann's order for two
 // is released, and Bo's for one waits.
@@ -542,4 +542,111 @@ test "a household isn't charged for less than it takes, and two don't get the sa
   expect settle([(1, handed_over(1, [(2, 5)]))], [(1, 5), (9, 30)]).contains(wrong_lots)
   both = [(1, handed_over(2, [(2, 5)])), (2, handed_over(2, [(1, 5), (1, 30)]))]
   expect settle(both, [(1, 5), (9, 30)]).contains(wrong_lots)
+}
+
+// ## Last days and lapses
+
+fn last_day(days_left: Int, standing: Standing = :released) -> LastDay {
+  LastDay { date: day(days_left), standing, given_at: Moment.epoch() }
+}
+
+// Ann's order has that last day.
+fn with_last_day(anns: LastDay) -> State {
+  var sample = sample_state()
+  sample.last_days.insert(1, anns)
+  sample
+}
+
+fn by_keeper_given(anns: LastDay, make_edit: fn(edit State)) -> Text {
+  broken_from(with_last_day(anns), "keeper", :storekeeper, make_edit)
+}
+
+test "a ready order is handed over on its last day, and not after" {
+  expect by_keeper_given(last_day(0), it => force_handover(edit it, 1, 2)) == ""
+  expect by_keeper_given(last_day(-1), it => force_handover(edit it, 1, 2)).contains("never handed")
+}
+
+test "a new last day is 1 to 60 days away, and a missed one isn't dropped or replaced" {
+  expect by_keeper(it => it.last_days.put(1, last_day(each(1, 60)))) == ""
+  expect by_keeper(it => it.last_days.put(1, last_day(each(-1, 0, 61)))).contains("1 to 60")
+  expect by_keeper_given(last_day(0), it => it.last_days.remove(1)) == ""
+  expect by_keeper_given(last_day(-1), it => it.last_days.remove(1)).contains("missed")
+  expect by_keeper_given(last_day(-1), it => it.last_days.put(1, last_day(5))).contains("missed")
+}
+
+const uncollected = Order {
+  ..rice_order(2),
+  outcome: :lapsed(today.start_of_day(), :not_collected),
+}
+
+const lapse_line = Line {
+  ..line(0),
+  keeper_id: "",
+  name: rice.name,
+  cause: :order_lapsed,
+  order_number: 1,
+  lapse: Lapse { quantity: 2, reason: :not_collected },
+}
+
+// Returns the rule that's broken if the app itself saves this as Ann's order, with these lines.
+fn lapse_anns(before: State, order: Order, lines: [Line]) -> Text {
+  broken_from(before, "", :newcomer, current => {
+    replace_anns(edit current, "ann", order)
+    write(edit current, lines)
+  })
+}
+
+test "an order lapses whole, for its true reason, and only after its last day has ended" {
+  overdue = with_last_day(last_day(-1))
+  expect lapse_anns(overdue, uncollected, [lapse_line]) == ""
+  for before in [
+    sample_state(),
+    with_last_day(last_day(0)),
+    with_last_day(last_day(-1, standing: :needs_aging_food)),
+  ] {
+    expect lapse_anns(before, uncollected, [lapse_line]).contains("lapses whole")
+  }
+
+  backdated = Order { ..uncollected, outcome: :lapsed(Moment.epoch(), :not_collected) }
+  expect lapse_anns(overdue, backdated, [lapse_line]).contains("lapses whole")
+
+  // The rule about cuts would refuse this first.
+  var smaller = copy overdue
+  replace_anns(edit smaller, "ann", Order { ..uncollected, quantity: 1 })
+  expect not order_rules.lapses_are_overdue(overdue, smaller, today.start_of_day())
+}
+
+test "an order only lapses if the stock book says so once, and truly" {
+  wrong_lines: List<List<Line>> = [
+    [],
+    [lapse_line, lapse_line],
+    [Line { ..lapse_line, lapse: none }],
+    [Line { ..lapse_line, lapse: Lapse { quantity: 1, reason: :not_collected } }],
+    [Line { ..lapse_line, lapse: Lapse { quantity: 2, reason: :not_enough_on_sale } }],
+    [Line { ..lapse_line, kind_id: "water" }],
+    [Line { ..lapse_line, name: "Water" }],
+    [Line { ..lapse_line, unit: :box }],
+    [Line { ..lapse_line, change: -2 }],
+    [lapse_line, Line { ..lapse_line, order_number: 2 }],
+  ]
+
+  for lines in wrong_lines {
+    expect lapse_anns(with_last_day(last_day(-1)), uncollected, lines).contains("each lapse")
+  }
+
+  var lapsed = sample_state()
+  replace_anns(edit lapsed, "ann", uncollected)
+  expect broken_from(lapsed, "", :newcomer, it => write(edit it, [lapse_line]))
+    .contains("each lapse")
+}
+
+test "by itself the app changes no stock or quantity, and only a lapse's line has no storekeeper" {
+  overdue = with_last_day(last_day(-1))
+  expect lapse_anns(overdue, rice_order(1), []).contains("its household")
+  expect broken_rule("", :newcomer, it => set_stock(edit it, 11)).contains("only a storekeeper")
+  unsigned = Line { ..line(0), keeper_id: "" }
+  expect lapse_anns(overdue, uncollected, [lapse_line, unsigned]).contains("who wrote")
+  expect by_keeper(it => write(edit it, [unsigned])).contains("who wrote")
+  expect lapse_anns(overdue, uncollected, [Line { ..lapse_line, keeper_id: "keeper" }])
+    .contains("who wrote")
 }

@@ -45,7 +45,7 @@
   "site/src/app.Say.wait_to_be_let_in: The storekeeper will let you in once they know that you're in the association. You can order after that.": "備蓄係が町内会の会員であることを確認して承認すると、注文できるようになります。",
   "site/src/app.Say.go_home: Go to the first page": "最初のページへ",
   "site/src/book_screen.Say.stock_book: Stock book": "在庫台帳",
-  "site/src/book_screen.Say.about: Every change to the stock or to a kind's settings, and every order that a storekeeper has reduced or canceled for someone else. No line is ever changed or removed.": "在庫と品目の設定の変更、および備蓄係によるほかの方の注文の減量・取り消しをすべて記録しています。記録の書き換えや削除はできません。",
+  "site/src/book_screen.Say.about: Every change to the stock or to a kind's settings, every order that a storekeeper has reduced or canceled for someone else, and every lapse. No line is ever changed or removed.": "在庫と品目の設定の変更、備蓄係によるほかの方の注文の減量・取り消し、および注文の失効をすべて記録しています。記録の書き換えや削除はできません。",
   "site/src/book_screen.Say.no_lines: Nothing has been recorded yet.": "まだ記録がありません。",
   "site/src/book_screen.Say.when: When": "日時",
   "site/src/book_screen.Say.food: Food": "品目",
@@ -68,7 +68,7 @@
   "site/src/book_screen.Say.lot: Lot dated {date}": "賞味期限 {date}",
   "site/src/book_screen.Say.sold: Order {number}, {household}, {price}": "注文{number}、{household}、{price}",
   "site/src/book_screen.Say.reduced: Order {number}, {household}, from {before} to {after}": "注文{number}、{household}、{before}から{after}に変更",
-  "site/src/book_screen.Say.canceled: Order {number}, {household}, {amount}": "注文{number}、{household}、{amount}",
+  "site/src/book_screen.Say.closed: Order {number}, {household}, {amount}": "注文{number}、{household}、{amount}",
   "site/src/book_screen.Say.new_name: Name from “{before}” to “{after}”": "品名を「{before}」から「{after}」に変更",
   "site/src/book_screen.Say.new_category: Category from {before} to {after}": "種類を{before}から{after}に変更",
   "site/src/book_screen.Say.new_usual_price: Usual price from {before} to {after}": "通常価格を{before}から{after}に変更",
@@ -77,6 +77,8 @@
   "site/src/book_screen.Say.new_collect_days: Days to collect from {before} to {after}": "受け取り日数を{before}から{after}に変更",
   "site/src/book_screen.Say.days: {n}": "{n, number}日",
   "site/src/book_screen.Say.blank: blank": "空欄",
+  "site/src/book_screen.Say.order_lapsed: Order lapsed": "注文の失効",
+  "site/src/book_screen.Say.automatic: Automatic": "自動",
   "site/src/counter_screen.Say.handovers: Handovers": "受け渡し",
   "site/src/counter_screen.Say.to_hand_over: To hand over": "お渡し待ち",
   "site/src/counter_screen.Say.waiting: Waiting": "順番待ち",
@@ -210,6 +212,8 @@
   "site/src/order_parts.Say.is_ready: Order {number} is ready to collect.": "注文{number}はすぐにお渡しできます。",
   "site/src/order_parts.Say.is_queued: Order {number} is in the queue.": "注文{number}を順番待ちで受け付けました。",
   "site/src/order_parts.Say.dated_early: Has food dated {date}, before the last day.": "受け取り期限より前の{date}に賞味期限を迎える品があります。",
+  "site/src/order_parts.Say.lapsed: Lapsed": "失効",
+  "site/src/order_parts.Say.not_collected: Not collected": "受け取りなし",
   "site/src/people_screen.Say.at_the_door: Waiting to be let in": "承認待ち",
   "site/src/people_screen.Say.at_the_door_hint: Only let in someone whom you know to be in the association.": "町内会の会員だと確認できた方だけを承認してください。",
   "site/src/people_screen.Say.let_in: Let in": "承認する",
@@ -386,6 +390,8 @@
   "text: That name or email address already has an account. If it's yours, sign in.": "その名前またはメールアドレスは登録済みです。ご自身のものならログインしてください。",
   "text: That order has already been handed over.": "その注文はすでにお渡し済みです。",
   "text: That order has been canceled.": "その注文はキャンセルされています。",
+  "text: That order has lapsed.": "その注文は失効しています。",
+  "text: That order's last day has passed.": "その注文の期限は過ぎています。",
   "text: That order has to wait. There isn't enough aging food above the reserve for it.": "その注文はまだ渡せません。最低備蓄数を超える販売分が足りません。",
   "text: That password is too common.": "そのパスワードは推測されやすいため使えません。",
   "text: The lot doesn't have that many.": "そのロットの在庫数を超えています。",

@@ -6,12 +6,13 @@ import ../../src/book { Cause, TermsChange }
 import ../../src/food { CollectDays }
 import ../../src/history { Entry }
 import ./layout { Shell }
+import ./order_parts { reason_name }
 import ./words
 import ./words { amount, category_name, yen }
 
 table Say                                     | text: Literal? {
   stock_book                                  | `Stock book`
-  about                                       | `Every change to the stock or to a kind's settings, and every order that a storekeeper has reduced or canceled for someone else. No line is ever changed or removed.`
+  about                                       | `Every change to the stock or to a kind's settings, every order that a storekeeper has reduced or canceled for someone else, and every lapse. No line is ever changed or removed.`
   no_lines                                    | `Nothing has been recorded yet.`
   when                                        | `When`
   food                                        | `Food`
@@ -28,10 +29,12 @@ table Say                                     | text: Literal? {
   settings_changed                            | `Settings changed`
   order_reduced                               | `Order reduced`
   order_canceled                              | `Order canceled`
+  order_lapsed                                | `Order lapsed`
+  automatic                                   | `Automatic`
   lot(date: Text)                             | `Lot dated {date}`
   sold(number: Int, household: Text, price: Text) | `Order {number}, {household}, {price}`
   reduced(number: Int, household: Text, before: Text, after: Text) | `Order {number}, {household}, from {before} to {after}`
-  canceled(number: Int, household: Text, amount: Text) | `Order {number}, {household}, {amount}`
+  closed(number: Int, household: Text, amount: Text) | `Order {number}, {household}, {amount}`
   new_name(before: Text, after: Text)         | `Name from “{before}” to “{after}”`
   new_category(before: Text, after: Text)     | `Category from {before} to {after}`
   new_usual_price(before: Text, after: Text)  | `Usual price from {before} to {after}`
@@ -55,6 +58,7 @@ fn cause_name(cause: Cause) -> Text {
     :settings_changed => say(:settings_changed)
     :order_reduced => say(:order_reduced)
     :order_canceled => say(:order_canceled)
+    :order_lapsed => say(:order_lapsed)
   }
 }
 
@@ -114,8 +118,8 @@ view EntryCell(entry: Entry, field: Text) {
     "food" => <b>{entry.food}</b>
     "at" => <div>
       {words.time_of(entry.at)}
-      <small class="hint">{entry.keeper}</small>
-      <small class="hint">{entry.keeper_email}</small>
+      <small class="hint">{entry.keeper else say(:automatic)}</small>
+      if entry.keeper_email is some(email) { <small class="hint">{email}</small> }
     </div>
     "cause" => <div>
       {cause_name(entry.cause)}
@@ -124,8 +128,10 @@ view EntryCell(entry: Entry, field: Text) {
       } else {
         <small class="hint">{details(entry)}</small>
       }
-      if entry.sold?.email is some(email) { <small class="hint">{email}</small> }
-      if entry.cut?.email is some(email) { <small class="hint">{email}</small> }
+      if entry.lapse is some(lapse) {
+        <small class="hint">{reason_name(lapse.what.reason)}</small>
+      }
+      if household_email(entry) is some(email) { <small class="hint">{email}</small> }
     </div>
     "change" => if entry.change > 0 {
       <span class="success">"+{amount(entry.change, entry.unit)}"</span>
@@ -139,6 +145,10 @@ view EntryCell(entry: Entry, field: Text) {
   }
 }
 
+fn household_email(entry: Entry) -> Text? {
+  entry.sold?.email else entry.cut?.email else entry.lapse?.email
+}
+
 fn details(entry: Entry) -> Text {
   if entry.sold is some(sold) {
     return say(:sold(sold.number, sold.household, yen(sold.yen)))
@@ -147,8 +157,12 @@ fn details(entry: Entry) -> Text {
   if entry.cut is some(cut) {
     (before, after) =
       (amount(cut.quantity.before, entry.unit), amount(cut.quantity.after, entry.unit))
-    if entry.cause is :order_canceled { return say(:canceled(cut.number, cut.household, before)) }
+    if entry.cause is :order_canceled { return say(:closed(cut.number, cut.household, before)) }
     return say(:reduced(cut.number, cut.household, before, after))
+  }
+
+  if entry.lapse is some(lapse) {
+    return say(:closed(lapse.number, lapse.household, amount(lapse.what.quantity, entry.unit)))
   }
 
   if entry.cause is :reserve_set { return amount(entry.minimum, entry.unit) }

@@ -5,7 +5,9 @@ import ../../src/orders
 import ../../src/slips { ListedOrder }
 import ./food_icon { FoodIcon }
 import ./layout { Shell }
-import ./order_parts { EarlyFoodWarning, OrderChanges, Picks, StatusBadge, order_title }
+import ./order_parts {
+  EarlyFoodWarning, OrderChanges, Picks, StatusBadge, order_title, reason_name,
+}
 import ./pickup_notice { PickupNotice }
 import ./words
 import ./words { amount, yen }
@@ -107,6 +109,7 @@ view ClosedOrderRow(order: ListedOrder) {
     <div>
       "{@slip.product.name} · {amount(@slip.quantity, @slip.product.unit)}"
       <small>"{order_title(@slip)} · {words.day_of(order.closed_at else order.placed_at)}"</small>
+      if order.lapse_reason is some(reason) { <small class="reason">{reason_name(reason)}</small> }
       <Reductions order={order}/>
     </div>
     if @slip.status is :handed_over { <b>{yen(@slip.total)}</b> }

@@ -4,6 +4,7 @@ import locale
 import messages
 import widgets/dialog
 import widgets/toasts
+import ../../src/order { LapseReason }
 import ../../src/orders
 import ../../src/slips { ListedOrder, Slip, Status }
 import ./layout { Field }
@@ -15,6 +16,8 @@ table Say                    | text: Literal? {
   needs_aging_food           | `Not enough on sale`
   handed_over                | `Handed over`
   canceled                   | `Canceled`
+  lapsed                     | `Lapsed`
+  not_collected              | `Not collected`
   order_number(number: Int)  | `Order {number}`
   best_before(date: Text)    | `Best before {date}`
   dated_early(date: Text)    | `Has food dated {date}, before the last day.`
@@ -53,6 +56,14 @@ fn status_name(status: Status) -> Text {
     :needs_aging_food => say(:needs_aging_food)
     :handed_over => say(:handed_over)
     :canceled => say(:canceled)
+    :lapsed => say(:lapsed)
+  }
+}
+
+pub fn reason_name(reason: LapseReason) -> Text {
+  match reason {
+    :not_collected => say(:not_collected)
+    :not_enough_on_sale => say(:needs_aging_food)
   }
 }
 
