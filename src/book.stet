@@ -1,5 +1,6 @@
 // The stock book, which has a line for every change to the stock or to a kind's settings, for each
-// time that a storekeeper reduces or cancels someone else's order, and for each lapse.
+// time that a storekeeper reduces or cancels someone else's order, and for each lapse and
+// extension.
 import time { Date }
 import server/backend { Tx }
 import ./food { Category, CollectDays, Count, FoodName, Product, Quantity, SaleDays, Unit, Yen }
@@ -18,6 +19,7 @@ pub type Cause =
   | order_reduced
   | order_canceled
   | order_lapsed
+  | order_extended
 
 // A kind's settings, apart from the reserve and its unit, which every line has.
 pub data Terms {
@@ -43,6 +45,9 @@ pub data Cut { before: Quantity, after: Count }
 
 pub data Lapse { quantity: Quantity, reason: LapseReason }
 
+// An order's last day before and after a storekeeper moved it.
+pub data Extension { before: Date, after: Date }
+
 // A line copies its kind's name, so that it still makes sense if that's renamed or removed.
 // `unexpired` and `minimum` are as the change left them. A lapse has "" for its `keeper_id`.
 pub data Line {
@@ -60,6 +65,7 @@ pub data Line {
   terms: TermsChange? = none,
   cut: Cut? = none,
   lapse: Lapse? = none,
+  extension: Extension? = none,
 } where cause is not :handed_over or unexpired >= minimum
 
 // Saves a kind, with a line that says what happened. Its stock has gone up or down by `change`.
@@ -75,6 +81,7 @@ pub fn save(
   terms: TermsChange? = none,
   cut: Cut? = none,
   lapse: Lapse? = none,
+  extension: Extension? = none,
 ) {
   line = Line {
     at: tx.now,
@@ -91,6 +98,7 @@ pub fn save(
     terms,
     cut,
     lapse,
+    extension,
   }
 
   db.kinds.put(kind_id, kind)

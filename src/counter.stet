@@ -1,13 +1,14 @@
-// The storekeeper's side of the orders: who is due, handing over, and the day's takings.
+// The storekeeper's side of the orders: who is due, handing over, extending, and the day's takings.
 import calls { Seen }
 import time { Date }
 import server/backend { Now, Staff, Tx }
 import server/private_rows { Private }
 import ./access { Viewer }
 import ./book
-import ./book { Line }
+import ./book { Extension, Line }
 import ./food { Quantity }
 import ./japan
+import ./last_days { LastDay }
 import ./order { Order }
 import ./orders
 import ./orders { Listing, OpenOrder }
@@ -95,6 +96,43 @@ export mutation hand_over(staff: Staff, edit db: State, edit tx: Tx, seen: Seen<
     :handed_over,
     change: -order.quantity,
     order_number: number,
+  )
+}
+
+export mutation extend(
+  staff: Staff,
+  edit db: State,
+  edit tx: Tx,
+  seen: Seen<Slip>,
+  last_day: Date,
+) {
+  (number, today) = (seen.value.number, japan.today(tx.now))
+  OpenOrder { order, kind, place, slip, .. } = OpenOrder(db, tx, access.storekeeper(staff), number)
+  seen.check_unchanged(slip)
+  was = db.last_days.get(number) else fail calls.invalid("That order has no last day.")
+  if was.date < today { fail calls.invalid("That order's last day has passed.") }
+  if was.standing != kind.shelf.standing(place, today) {
+    fail calls.invalid("That order has no last day.")
+  }
+
+  if last_day <= was.date {
+    fail calls.invalid("Choose a day after the order's last day.", field: "last_day")
+  }
+
+  if time.days_between(today, last_day) > 60 {
+    fail calls.invalid("Choose a day that's at most 60 days from today.", field: "last_day")
+  }
+
+  db.last_days.put(number, LastDay { ..was, date: last_day, given_at: tx.now })
+  extension = Extension { before: was.date, after: last_day }
+  book.save(
+    edit db,
+    edit tx,
+    order.kind_id,
+    kind,
+    :order_extended,
+    order_number: number,
+    extension: extension,
   )
 }
 

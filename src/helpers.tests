@@ -3,6 +3,7 @@ import calls { Edit, ExportCall, Seen }
 import test_tabs { css }
 import time
 import server/scenarios { TestClient, checkpoint, wait }
+import ./counter
 import ./food { CollectDays, Count, Lot, Product, Quantity }
 import ./kinds { Settings }
 import ./lots { LotDetails }
@@ -77,6 +78,11 @@ pub fn ordering(kind_id: Str, quantity: Quantity, product: Product = rice) -> Ex
 
 pub fn order_rice(home: TestClient, kind_id: Str, quantity: Quantity) -> Slip {
   home.send(ordering(kind_id, quantity))
+}
+
+// The new last day is counted from March 1.
+pub fn extending(slip: Slip, days_ahead: Int) -> ExportCall<()> {
+  Server.counter.extend(Seen.of(slip), day(days_ahead))
 }
 
 // Returns an earlier slip as it is now.

@@ -6,7 +6,7 @@ import extra/data_table { Query, ServerPage }
 import server/backend { Staff }
 import ./access
 import ./account
-import ./book { Cause, Cut, Lapse, Line, TermsChange }
+import ./book { Cause, Cut, Extension, Lapse, Line, TermsChange }
 import ./food { Unit }
 import ./japan
 import ./slips
@@ -16,6 +16,7 @@ import ./state { database, State }
 pub data Sold { number: Int, household: Text, email: Text?, yen: Int }
 pub data CutOrder { number: Int, household: Text, email: Text?, quantity: Cut }
 pub data LapsedOrder { number: Int, household: Text, email: Text?, what: Lapse }
+pub data ExtendedOrder { number: Int, household: Text, email: Text?, last_day: Extension }
 
 // A lapse has no `keeper`.
 pub data Entry {
@@ -31,6 +32,7 @@ pub data Entry {
   sold: Sold?,
   cut: CutOrder?,
   lapse: LapsedOrder?,
+  extension: ExtendedOrder?,
   terms: TermsChange?,
   unexpired: Int,
   minimum: Int,
@@ -54,8 +56,16 @@ export query page(staff: Staff, query: Query) -> ServerPage<Entry> {
 }
 
 fn searched_text(entry: Entry) -> Text {
-  household = entry.sold?.household else entry.cut?.household else entry.lapse?.household else ""
-  email = entry.sold?.email else entry.cut?.email else entry.lapse?.email else ""
+  household = entry.sold?.household
+    else entry.cut?.household
+    else entry.lapse?.household
+    else entry.extension?.household
+    else ""
+  email = entry.sold?.email
+    else entry.cut?.email
+    else entry.lapse?.email
+    else entry.extension?.email
+    else ""
   old_name = entry.terms?.before.name else ""
   keeper = entry.keeper else "Automatic 自動"  // as the page has it, in either language
   "{entry.food} {old_name} {keeper} {entry.keeper_email else ""} {household} {email}"
@@ -63,13 +73,15 @@ fn searched_text(entry: Entry) -> Text {
 
 fn entry(db: State, staff: Staff, id: Str, line: Line) -> Entry {
   Line { at, unit, cause, change, best_before, unexpired, minimum, .. } = line
-  var sold: Sold? = none, cut: CutOrder? = none, lapse: LapsedOrder? = none
+  var sold: Sold? = none, cut: CutOrder? = none
+  var lapse: LapsedOrder? = none, extension: ExtendedOrder? = none
   if line.order_number is some(number) {
     ListedOrder { slip, household, email, .. } =
       slips.for_storekeeper(db, staff, number, japan.today(at))
     if cause is :handed_over { sold = Sold { number, household, email, yen: slip.total } }
     cut = line.cut.map(quantity => CutOrder { number, household, email, quantity })
     lapse = line.lapse.map(what => LapsedOrder { number, household, email, what })
+    extension = line.extension.map(last_day => ExtendedOrder { number, household, email, last_day })
   }
 
   var keeper: Text? = none, keeper_email: Text? = none
@@ -92,6 +104,7 @@ fn entry(db: State, staff: Staff, id: Str, line: Line) -> Entry {
     sold,
     cut,
     lapse,
+    extension,
     terms: line.terms,
     unexpired,
     minimum,

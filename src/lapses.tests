@@ -1,4 +1,4 @@
-import calls { Seen }
+import calls { Edit, Seen }
 import tasks
 import test_tabs { css }
 import extra/data_table { Query }
@@ -8,11 +8,12 @@ import ./counter
 import ./counter { Takings }
 import ./food { Quantity }
 import ./helpers {
-  change_settings, household, last_days_of, lots_of, order_rice, ordering, rice, shown, slip_of,
-  statuses, stock, stock_rice, time_until, wait_until, water,
+  change_settings, extending, household, last_days_of, lots_of, order_rice, ordering, rice, shown,
+  slip_of, statuses, stock, stock_rice, time_until, wait_until, water,
 }
 import ./history
 import ./kinds
+import ./kinds { Settings }
 import ./main { play }
 import ./orders
 import ./orders { Listing }
@@ -81,29 +82,35 @@ test "an order is handed over until midnight, and paper orders and storekeepers'
 
     wait_until("03-16 00:01")
     expect keeper.send(Server.counter.hand_over(Seen.of(bos))) fails e and e.kind is :invalid
+    expect keeper.send(extending(bos, 21)) fails e and e.kind is :invalid
     expect statuses(ann) == [:handed_over] and lapsed_in_book(keeper) == [2, 3, 4]
     expect lots_of(keeper, kind_id).map(lot => Int(lot.quantity)) == [17]
   })
 }
 
-test "from midnight a ready order isn't handed over or saved, even before it has lapsed" {
+// The round follows a jump of the clock within milliseconds, so these two make one call after it.
+test "from midnight a ready order isn't handed over or extended, even before it has lapsed" {
   play(() => {
-    (keeper, ann) = (signed_in("admin"), household("ann"))
-    kind_id = stock_rice(keeper)
-    slip = order_rice(ann, kind_id, 3)
-    wait(1m)
+    keeper = signed_in("admin")
+    slip = order_rice(keeper, stock_rice(keeper), 3)
+    call = each(Server.counter.hand_over(Seen.of(slip)), extending(slip, 21))
     move_clock(time_until("03-16 00:01"))
-    expect keeper.send(Server.counter.hand_over(Seen.of(slip))) fails e
-      and e.message == "That order's last day has passed."
-    change_settings(keeper, kind_id, it => if each(true, false) {
-      it.collect_days = none
-    } else {
-      it.minimum = 20
-    })
+    expect keeper.send(call) fails e and e.message == "That order's last day has passed."
+  })
+}
 
-    expect statuses(ann) != [:lapsed]
+test "from midnight no change of settings saves a ready order, even before it has lapsed" {
+  play(() => {
+    keeper = signed_in("admin")
+    kind_id = stock_rice(keeper)
+    _ = order_rice(keeper, kind_id, 3)
+    was = Settings { product: rice, minimum: 10, collect_days: 14 }
+    settings = each(Settings { ..was, collect_days: none }, Settings { ..was, minimum: 20 })
+    move_clock(time_until("03-16 00:01"))
+    _ = keeper.send(Server.kinds.change(kind_id, Edit.of(was, settings)))
     wait(10m)
-    expect statuses(ann) == [:lapsed]
+    expect statuses(keeper) == [:lapsed]
+    expect keeper.send(Server.history.page(Query {})).rows[0].cause is :order_lapsed
   })
 }
 

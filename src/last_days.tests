@@ -1,12 +1,17 @@
 import calls { Edit, Seen }
+import tasks
 import test_tabs { css }
-import server/scenarios
+import extra/data_table { Query }
+import server/scenarios { becomes_true }
 import ./account { signed_in }
+import ./counter
+import ./counter { Takings }
 import ./food { Lot }
 import ./helpers {
-  change_settings, deliver, household, last_days_of, lots_of, order_rice, shown, slip_of, statuses,
-  stock_rice, wait_until,
+  change_settings, deliver, extending, household, last_days_of, lots_of, order_rice, shown, slip_of,
+  statuses, stock_rice, wait_until,
 }
+import ./history
 import ./lots
 import ./lots { LotDetails }
 import ./main { play }
@@ -138,5 +143,88 @@ test "a storekeeper sorts the orders by their last days" with test_tabs {
     tab = keeper.open_tab("/counter")
     tab.click(css("th button", text: "Last day"))
     expect tab.texts(css("td.last-day")) == ["Mar 4, 2027", "Mar 15, 2027", "Apr 10, 2027"]
+  })
+}
+
+// ## Extending
+
+test "a storekeeper moves a last day later, and the book says so" with test_tabs {
+  play(() => {
+    (keeper, ann) = (signed_in("admin"), household("ann"))
+    slip = order_rice(ann, stock_rice(keeper), 5)
+    wait_until("03-14 12:00")
+    expect ann.send(extending(slip, 21)) fails e and e.kind is :forbidden
+    tab = keeper.open_tab("/counter")
+    tab.click("Extend order 1")
+    for (date, refusal) in [
+      ("2027-03-15", "Choose a day after the order's last day."),
+      ("2027-05-14", "Choose a day that's at most 60 days from today."),
+    ] {
+      tab.type("New last day", date)
+      tab.click("Save")
+      expect tab.has_text(css("dialog"), refusal)
+    }
+
+    tab.type("New last day", "2027-03-22")
+    tab.click("Save")
+    expect tab.texts(css("td.last-day")) == ["Mar 22, 2027"] and tab.count(css("dialog")) == 0
+    expect keeper.send(Server.counter.open_orders()).today == Takings {}
+
+    line: List<Text> = [
+      "Alpha rice",
+      "Mar 14, 2027, 12:00 PM Admin admin@example.com",
+      "Order extended Order 1, ann, last day from Mar 15, 2027 to Mar 22, 2027 ann@example.com",
+      "",
+      "20",
+      "10",
+    ]
+
+    tab.visit("/book")
+    tab.click("Filter by What happened")
+    tab.click("Order extended")
+    expect becomes_true(5s, () => tab.texts(css("td")) == line)
+    tab.close()
+    for word in ["ann", "ann@example"] { expect shown(keeper, "/book?search={word}", "td") == line }
+
+    wait_until("03-22 23:59")
+    expect statuses(ann) == [:released]
+    wait_until("03-23 00:15")
+    expect statuses(ann) == [:lapsed]
+  })
+}
+
+test "a storekeeper's own short order is extended with a line, but a waiting one has no day to move" {
+  play(() => {
+    keeper = signed_in("admin")
+    kind_id = stock_rice(keeper, lots: [(4, 0), (6, 80), (5, 1100)])
+    (waiting, short) = (order_rice(keeper, kind_id, 6), order_rice(keeper, kind_id, 4))
+    wait_until("03-02 00:15")
+    expect keeper.send(extending(waiting, 61)) fails e
+      and e.message == "That order has no last day."
+    expect keeper.send(extending(short, 61)) fails e and e.code == "changed_elsewhere"
+    keeper.send(extending(slip_of(keeper, short), 61))
+    expect last_days_of(keeper) == ["05-01", ""]
+    expect keeper.send(Server.history.page(Query {})).rows.filter_map(it => it.extension?.number)
+      == [2]
+
+    // A change of standing starts afresh, even though that's sooner.
+    deliver(keeper, kind_id, 9, 80)
+    expect last_days_of(keeper) == ["03-16", "03-16"]
+  })
+}
+
+test "when several storekeepers extend one order at once, each line starts where the last ended" {
+  play(() => {
+    keeper = signed_in("admin")
+    slip = order_rice(keeper, stock_rice(keeper), 5)
+    simulate(only: [], () => {
+      replies = tasks.map_index(3, i => keeper.post_call(extending(slip, 20 + i)))
+      lines =
+        keeper.send(Server.history.page(Query {})).rows.filter_map(it => it.extension?.last_day)
+      expect lines.size == replies.count(reply => reply.status() == 200)
+      expect lines.map(it => it.after) + [shelf.day(14)]
+        == [shelf.day(22)] + lines.map(it => it.before)
+      expect last_days_of(keeper) == ["03-23"]
+    })
   })
 }

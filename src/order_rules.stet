@@ -1,9 +1,10 @@
 // The rules about orders that `State.rules` and `State.invariants` hold every change to.
 import time { Date }
 import server/private_rows { Private }
-import ./book { Cut, Lapse, Line }
+import ./book { Cut, Extension, Lapse, Line }
 import ./food { Count }
 import ./japan
+import ./last_days { LastDay }
 import ./order { Order }
 import ./shelf { Shelf, Ticket }
 import ./state { State }
@@ -116,7 +117,10 @@ pub fn handovers_match_the_book(before: State, after: State) -> Bool {
     line = new_line else return true
 
     // Those have rules of their own, below.
-    if line.cause is :order_reduced | :order_canceled | :order_lapsed { return true }
+    if line.cause is :order_reduced | :order_canceled | :order_lapsed | :order_extended {
+      return true
+    }
+
     number = line.order_number else return line.cause is not :handed_over
     (was, row) =
       (before.orders.get(number) else return false, after.orders.get(number) else return false)
@@ -201,6 +205,32 @@ pub fn last_days_are_fair(before: State, after: State, today: Date) -> Bool {
     day = new_day else return true
     1 <= time.days_between(today, day.date) <= 60
   })
+}
+
+pub fn extensions_match_the_book(before: State, after: State, today: Date) -> Bool {
+  each_has_one_line = after.last_days.all_changes(before.last_days, (number, old_day, new_day) => {
+    extension_of(old_day, new_day) is none
+      or stock_rules.count_new_lines(before, after, line => {
+        line.order_number == number and line.cause is :order_extended
+      }) == 1
+  })
+
+  each_has_one_line and after.book.all_changes(before.book, (_, _, new_line) => {
+    line = new_line else return true
+    extension = line.extension else return line.cause is not :order_extended
+    number = line.order_number else return false
+    line.cause is :order_extended
+      and extension_of(before.last_days.get(number), after.last_days.get(number)) == extension
+      and today <= extension.before < extension.after
+      and is_about_open_order(before, after, line, number)
+  })
+}
+
+// It's none unless the day has moved without a change of standing.
+fn extension_of(old_day: LastDay?, new_day: LastDay?) -> Extension? {
+  (was, day) = (try old_day, try new_day)
+  if day.standing != was.standing or day.date == was.date { return none }
+  Extension { before: was.date, after: day.date }
 }
 
 // ## Lapses

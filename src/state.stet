@@ -257,6 +257,12 @@ pub State is saved_state.Stored {
       order_rules.lapses_match_the_book(before, after),
     )
     proved require kept_lapse_lines
+
+    kept_extensions = tx.keeps_rule(
+      "the stock book has each extension once, and no other",
+      order_rules.extensions_match_the_book(before, after, today),
+    )
+    proved require kept_extensions
   }
 
   // These also run on all the saved rows, when a new release starts.

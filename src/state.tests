@@ -1,6 +1,6 @@
 // These tests break each rule on purpose. The mutations never do, so nothing else would notice if
 // one were weakened.
-import ./book { Cut, Lapse, Terms, TermsChange }
+import ./book { Cut, Extension, Lapse, Terms, TermsChange }
 import ./food { Count, Quantity }
 import ./helpers { rice }
 import ./shelf { Standing, Ticket, day, shelf_with, today }
@@ -649,4 +649,41 @@ test "by itself the app changes no stock or quantity, and only a lapse's line ha
   expect by_keeper(it => write(edit it, [unsigned])).contains("who wrote")
   expect lapse_anns(overdue, uncollected, [Line { ..lapse_line, keeper_id: "keeper" }])
     .contains("who wrote")
+}
+
+fn extension_line(before: Int, after: Int) -> Line {
+  Line {
+    ..line(0),
+    name: rice.name,
+    cause: :order_extended,
+    order_number: 1,
+    extension: Extension { before: day(before), after: day(after) },
+  }
+}
+
+// Returns the rule that's broken by moving Ann's last day from the fifth, and writing these lines.
+fn move_anns(days_left: Int, lines: [Line]) -> Text {
+  by_keeper_given(last_day(5), current => {
+    current.last_days.put(1, last_day(days_left))
+    write(edit current, lines)
+  })
+}
+
+test "a last day only moves later, and only if the stock book says so once, and truly" {
+  noted = extension_line(5, 9)
+  expect move_anns(9, [noted]) == ""
+  wrong_lines: List<List<Line>> = [
+    [],
+    [noted, noted],
+    [extension_line(4, 9)],
+    [extension_line(5, 8)],
+    [Line { ..noted, extension: none }],
+    [Line { ..noted, kind_id: "water" }],
+    [Line { ..noted, change: -1 }, line(1)],
+    [noted, Line { ..noted, order_number: 2 }],
+  ]
+
+  for lines in wrong_lines { expect move_anns(9, lines).contains("each extension") }
+  expect move_anns(5, [noted]).contains("each extension")
+  expect move_anns(4, [extension_line(5, 4)]).contains("each extension")
 }

@@ -45,7 +45,7 @@
   "site/src/app.Say.wait_to_be_let_in: The storekeeper will let you in once they know that you're in the association. You can order after that.": "備蓄係が町内会の会員であることを確認して承認すると、注文できるようになります。",
   "site/src/app.Say.go_home: Go to the first page": "最初のページへ",
   "site/src/book_screen.Say.stock_book: Stock book": "在庫台帳",
-  "site/src/book_screen.Say.about: Every change to the stock or to a kind's settings, every order that a storekeeper has reduced or canceled for someone else, and every lapse. No line is ever changed or removed.": "在庫と品目の設定の変更、備蓄係によるほかの方の注文の減量・取り消し、および注文の失効をすべて記録しています。記録の書き換えや削除はできません。",
+  "site/src/book_screen.Say.about: Every change to the stock or to a kind's settings, every order that a storekeeper has reduced or canceled for someone else, and every lapse and extension. No line is ever changed or removed.": "在庫と品目の設定の変更、備蓄係によるほかの方の注文の減量・取り消し、および注文の失効と期限の延長をすべて記録しています。記録の書き換えや削除はできません。",
   "site/src/book_screen.Say.no_lines: Nothing has been recorded yet.": "まだ記録がありません。",
   "site/src/book_screen.Say.when: When": "日時",
   "site/src/book_screen.Say.food: Food": "品目",
@@ -79,6 +79,8 @@
   "site/src/book_screen.Say.blank: blank": "空欄",
   "site/src/book_screen.Say.order_lapsed: Order lapsed": "注文の失効",
   "site/src/book_screen.Say.automatic: Automatic": "自動",
+  "site/src/book_screen.Say.order_extended: Order extended": "期限の延長",
+  "site/src/book_screen.Say.extended: Order {number}, {household}, last day from {before} to {after}": "注文{number}、{household}、期限を{before}から{after}に延長",
   "site/src/counter_screen.Say.handovers: Handovers": "受け渡し",
   "site/src/counter_screen.Say.to_hand_over: To hand over": "お渡し待ち",
   "site/src/counter_screen.Say.waiting: Waiting": "順番待ち",
@@ -106,6 +108,11 @@
   "site/src/counter_tables.Say.record_it: Record the handover": "お渡しを記録",
   "site/src/counter_tables.Say.recorded: Order {number} has been handed over.": "注文{number}のお渡しを記録しました。",
   "site/src/counter_tables.Say.last_day: Last day": "期限",
+  "site/src/counter_tables.Say.extend: Extend": "延長",
+  "site/src/counter_tables.Say.extend_order: Extend order {number}": "注文{number}の期限を延長",
+  "site/src/counter_tables.Say.new_last_day: New last day": "新しい期限",
+  "site/src/counter_tables.Say.extend_hint: It's now {date}. It can be at most 60 days from today.": "現在の期限は{date}です。今日から60日以内で延長できます。",
+  "site/src/counter_tables.Say.save: Save": "保存",
   "site/src/gauge.Say.missing: Missing from the reserve": "備蓄の不足",
   "site/src/gauge.Say.set_aside: Set aside for orders": "注文の取り置き",
   "site/src/lots_table.Say.set_aside: Set aside": "取り置き",
@@ -392,6 +399,9 @@
   "text: That order has been canceled.": "その注文はキャンセルされています。",
   "text: That order has lapsed.": "その注文は失効しています。",
   "text: That order's last day has passed.": "その注文の期限は過ぎています。",
+  "text: That order has no last day.": "その注文には期限がありません。",
+  "text: Choose a day after the order's last day.": "現在の期限より後の日付を選んでください。",
+  "text: Choose a day that's at most 60 days from today.": "今日から60日以内の日付を選んでください。",
   "text: That order has to wait. There isn't enough aging food above the reserve for it.": "その注文はまだ渡せません。最低備蓄数を超える販売分が足りません。",
   "text: That password is too common.": "そのパスワードは推測されやすいため使えません。",
   "text: The lot doesn't have that many.": "そのロットの在庫数を超えています。",

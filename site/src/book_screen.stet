@@ -12,7 +12,7 @@ import ./words { amount, category_name, yen }
 
 table Say                                     | text: Literal? {
   stock_book                                  | `Stock book`
-  about                                       | `Every change to the stock or to a kind's settings, every order that a storekeeper has reduced or canceled for someone else, and every lapse. No line is ever changed or removed.`
+  about                                       | `Every change to the stock or to a kind's settings, every order that a storekeeper has reduced or canceled for someone else, and every lapse and extension. No line is ever changed or removed.`
   no_lines                                    | `Nothing has been recorded yet.`
   when                                        | `When`
   food                                        | `Food`
@@ -30,11 +30,13 @@ table Say                                     | text: Literal? {
   order_reduced                               | `Order reduced`
   order_canceled                              | `Order canceled`
   order_lapsed                                | `Order lapsed`
+  order_extended                              | `Order extended`
   automatic                                   | `Automatic`
   lot(date: Text)                             | `Lot dated {date}`
   sold(number: Int, household: Text, price: Text) | `Order {number}, {household}, {price}`
   reduced(number: Int, household: Text, before: Text, after: Text) | `Order {number}, {household}, from {before} to {after}`
   closed(number: Int, household: Text, amount: Text) | `Order {number}, {household}, {amount}`
+  extended(number: Int, household: Text, before: Text, after: Text) | `Order {number}, {household}, last day from {before} to {after}`
   new_name(before: Text, after: Text)         | `Name from “{before}” to “{after}”`
   new_category(before: Text, after: Text)     | `Category from {before} to {after}`
   new_usual_price(before: Text, after: Text)  | `Usual price from {before} to {after}`
@@ -59,6 +61,7 @@ fn cause_name(cause: Cause) -> Text {
     :order_reduced => say(:order_reduced)
     :order_canceled => say(:order_canceled)
     :order_lapsed => say(:order_lapsed)
+    :order_extended => say(:order_extended)
   }
 }
 
@@ -146,7 +149,7 @@ view EntryCell(entry: Entry, field: Text) {
 }
 
 fn household_email(entry: Entry) -> Text? {
-  entry.sold?.email else entry.cut?.email else entry.lapse?.email
+  entry.sold?.email else entry.cut?.email else entry.lapse?.email else entry.extension?.email
 }
 
 fn details(entry: Entry) -> Text {
@@ -163,6 +166,11 @@ fn details(entry: Entry) -> Text {
 
   if entry.lapse is some(lapse) {
     return say(:closed(lapse.number, lapse.household, amount(lapse.what.quantity, entry.unit)))
+  }
+
+  if entry.extension is some(moved) {
+    (before, after) = (locale.date(moved.last_day.before), locale.date(moved.last_day.after))
+    return say(:extended(moved.number, moved.household, before, after))
   }
 
   if entry.cause is :reserve_set { return amount(entry.minimum, entry.unit) }

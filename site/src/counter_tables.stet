@@ -2,11 +2,13 @@
 import calls
 import locale
 import messages
+import time { Date }
 import extra/data_table { Column, DataTable }
 import widgets/dialog
 import widgets/toasts
 import ../../src/counter
 import ../../src/slips { ListedOrder, Slip }
+import ./layout { Field, FormDialog, FormFooter }
 import ./order_parts { EarlyFoodWarning, OrderChanges, Picks, StatusBadge, order_title }
 import ./words
 import ./words { amount, yen }
@@ -32,6 +34,11 @@ table Say                                | text: Literal? {
   instructions(picks: Text, total: Text) | `Take {picks}, and collect {total}. This can't be undone.`
   record_it                              | `Record the handover`
   recorded(number: Int)                  | `Order {number} has been handed over.`
+  extend                                 | `Extend`
+  extend_order(number: Int)              | `Extend order {number}`
+  new_last_day                           | `New last day`
+  extend_hint(date: Text)                | `It's now {date}. It can be at most 60 days from today.`
+  save                                   | `Save`
 }
 
 Say is translated
@@ -108,6 +115,7 @@ view OrderCell(order: ListedOrder, field: Text) {
       if @slip.status is :released {
         <HandOverButton slip={@slip} household={order.household}/>
       }
+      if order.last_day is some(date) { <ExtendButton slip={@slip} last_day={date}/> }
       <OrderChanges slip={@slip}/>
     </div>
   }
@@ -138,4 +146,33 @@ fn confirm_handover(slip: Slip, household: Str) -> Bool {
     detail: say(:instructions(locale.list(picks), yen(slip.total))),
     accept: say(:record_it),
   )
+}
+
+view ExtendButton(slip: Slip, last_day: Date) {
+  live decision = calls.deciding_on(slip)
+  live title = say(:extend_order(slip.number))
+  var is_extending = false
+
+  <button class="ghost small" aria-label={@title} on.click={@is_extending = true}>
+    {say(:extend)}
+  </button>
+  if @is_extending {
+    <FormDialog title={@title} on.close={@is_extending = false}>
+      <form
+        on.submit={
+          await Server.counter.extend(@decision.seen, form)
+          @is_extending = false
+        }
+      >
+        <Field
+          label={say(:new_last_day)}
+          hint={say(:extend_hint(locale.date(last_day)))}
+          name="last_day"
+          type="date"
+          required
+        />
+        <FormFooter submit={say(:save)} on.cancel={@is_extending = false}/>
+      </form>
+    </FormDialog>
+  }
 }
