@@ -2,7 +2,7 @@
 import calls { Edit, ExportCall, Seen }
 import test_tabs { css }
 import time
-import server/scenarios { TestClient, checkpoint, wait }
+import server/scenarios { Checkpoint, TestClient, checkpoint, wait }
 import ./counter
 import ./food { CollectDays, Count, Lot, Product, Quantity }
 import ./kinds { Settings }
@@ -119,4 +119,8 @@ pub fn shown(client: TestClient, address: Str, selector: Str) -> List<Text> {
   texts = tab.texts(css(selector))
   tab.close()
   texts
+}
+
+pub fn mails_to(name: Str, since: Checkpoint) -> List<Text> {
+  since.outgoing_calls("MAIL {name}@example.com").map(it => it.body)
 }

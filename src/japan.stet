@@ -4,6 +4,8 @@ import time
 // Japan is nine hours ahead of UTC all year.
 pub fn today(now: Moment) -> time.Date { time.date(now + 9h) }
 
+pub fn start_of(date: time.Date) -> Moment { date.start_of_day() - 9h }
+
 const first_day = time.Date { year: 0, month: 1, day: 1 }
 const last_day = time.Date { year: 9999, month: 12, day: 31 }
 

@@ -5,6 +5,7 @@ import ./access { Viewer }
 import ./book
 import ./book { Lapse }
 import ./japan
+import ./notices
 import ./order { Order }
 import ./state { State }
 
@@ -40,4 +41,6 @@ fn lapse_if_due(edit db: State, edit tx: Tx, viewer: Viewer, number: Int) {
     order_number: number,
     lapse: lapse,
   )
+
+  notices.add(db, edit tx, number, :lapsed(lapse.reason))
 }

@@ -2,12 +2,14 @@
 // reads, so each mail is in Japanese and then English.
 import error
 import smtp
+import time { Date }
+import zone
 import server/jobs { Job, Queue }
 import server/mail
 import ./access
 import ./food { Unit }
 import ./mail_settings { Mailer }
-import ./notices { News, Notice, Notices }
+import ./notices { News, Notice, Notices, Outlook }
 import ./state { database }
 
 fn wording(news: News) -> (Text, Text) {
@@ -22,7 +24,42 @@ fn wording(news: News) -> (Text, Text) {
         "was reduced by the storekeeper from {from.1} to {to.1}",
       )
     }
+    :new_last_day(date) => {
+      day = date_words(date)
+      ("の期限は{day.0}になりました", "has a new last day: {day.1}")
+    }
+    :reminder(date) => {
+      day = date_words(date)
+      ("の期限（{day.0}）が近づいています", "is near its last day: {day.1}")
+    }
+    :lapsed(:not_collected) =>
+      ("は、お受け取りがなかったため失効しました", "has lapsed, since it wasn't collected")
+    :lapsed(:not_enough_on_sale) =>
+      ("は、販売分が不足したため失効しました", "has lapsed, since there wasn't enough on sale")
   }
+}
+
+// What the household should do about its open order, and by when.
+fn what_to_do(order: Outlook, pickup_notice: Str) -> Text {
+  pickup = if order.is_released { "{pickup_notice}\n\n" } else { "" }
+  day = date_words(order.last_day else return pickup)
+  (japanese, english): (Text, Text) = if order.is_released {
+    (
+      "{day.0}までにお受け取りください。過ぎると失効します。",
+      "Please collect it by {day.1}, or it lapses.",
+    )
+  } else {
+    (
+      "販売分が不足しています。{day.0}までに数量を減らしてください。不足したままだと失効します。",
+      "There isn't enough on sale. Please reduce it by {day.1}. It lapses if there still isn't enough.",
+    )
+  }
+
+  "{japanese}\n{english}\n\n{pickup}"
+}
+
+fn date_words(date: Date) -> (Text, Text) {
+  ("{date.year}年{date.month}月{date.day}日", zone.format("%B %-d, %Y", date.start_of_day()))
 }
 
 // Gives ("3袋", "3 bags"), for example.
@@ -54,7 +91,14 @@ fn send(mailer: Mailer, site_url: Href, job: Job<Notice>) {
     fail jobs.give_up(error.other("the news is too old to send"))
   }
 
-  if not notices.is_still_true(db, notice, Clock.now()) {
+  // News of what has happened says nothing of how the order now stands.
+  outlook = if notice.news.has_happened() {
+    none
+  } else {
+    notices.outlook(db, notice.number, Clock.now())
+  }
+
+  if not notices.is_still_true(notice.news, outlook) {
     if notices.is_latest(db, notice) { fail jobs.again_in(1m) }
     return
   }
@@ -67,12 +111,12 @@ fn send(mailer: Mailer, site_url: Href, job: Job<Notice>) {
   (japanese, english) = wording(notice.news)
   subject: Text = "注文{notice.number}{japanese} / Order {notice.number} {english}"
   link: Href = "{site_url}/orders"
-  pickup = if notice.news is :ready { "{db.pickup_notice}\n\n" } else { "" }
+  advice = outlook.map(it => what_to_do(it, db.pickup_notice)) else ""
   message = smtp.Mail {
     sender: smtp.Mailbox { name: "", address: mailer.sender },
     to: [smtp.Mailbox { name: "", address }],
     subject,
-    text: "{subject}\n\n{pickup}{link}\n",
+    text: "{subject}\n\n{advice}{link}\n",
   }
 
   with mail.Transport = mailer.relay { jobs.require_sent(mail.try_send("", message)) }

@@ -1,13 +1,27 @@
-// Tells a household by email when its order is ready, is put back in the queue, or is reduced or
-// canceled by a storekeeper.
+// Tells a household by email when its order is ready, is put back in the queue, has a new last day
+// or is near it, lapses, or is reduced or canceled by a storekeeper.
 import json { Json }
+import time { Date }
 import server/backend { Tx }
 import server/jobs
 import ./food { Unit }
 import ./japan
+import ./last_days
+import ./order { LapseReason }
+import ./shelf { Standing }
 import ./state { State }
 
-pub type News = ready | waiting_again | canceled | reduced(before: Int, after: Int, unit: Unit)
+// `ready` and `waiting_again` also give whatever last day the order has when they're sent.
+pub type News =
+  | ready
+  | waiting_again
+  | canceled
+  | reduced(before: Int, after: Int, unit: Unit)
+  | new_last_day(Date)
+  | reminder(Date)
+  | lapsed(LapseReason)
+
+pub data AnnouncedDay { date: Date, is_reminded: Bool = false }
 
 pub data Notice { number: Int, news: News }
 
@@ -28,50 +42,101 @@ pub fn add(db: State, edit tx: Tx, number: Int, news: News) {
 // This runs every few minutes, and not with each change. So it also sees what midnight has changed,
 // and a slip that the storekeeper puts right at once seldom sends anything.
 pub fn announce_changes(edit db: State, edit tx: Tx) {
-  releases = open_orders(db, tx.now)
+  standings = open_orders(db, tx.now)
   for number in db.announced.all().keys() {
-    if not releases.has(number) { db.announced.remove(number) }
+    if not standings.has(number) { db.announced.remove(number) }
   }
 
-  for number, is_released in releases { announce(edit db, edit tx, number, is_released) }
+  for number in db.announced_days.all().keys() {
+    if not standings.has(number) { db.announced_days.remove(number) }
+  }
+
+  for number, standing in standings {
+    announce(edit db, edit tx, number, standing is :released)
+    remind(edit db, edit tx, number)
+  }
 }
 
-// Tells the household how its open order stands, unless that's the last that it heard.
+// Tells the household how its open order stands and its last day, unless that's the last it heard.
 pub fn announce(edit db: State, edit tx: Tx, number: Int, is_released: Bool) {
-  if is_released == (db.announced.get(number) else false) { return }
-  db.announced.put(number, is_released)
-  add(db, edit tx, number, if is_released { :ready } else { :waiting_again })
+  new_day = note_last_day(edit db, number)
+  if is_released != (db.announced.get(number) else false) {
+    db.announced.put(number, is_released)
+    add(db, edit tx, number, if is_released { :ready } else { :waiting_again })
+  } else if new_day is some(date) {
+    add(db, edit tx, number, :new_last_day(date))
+  }
 }
 
-// Whether each open order is released, by its number.
-fn open_orders(db: State, now: Moment) -> Map<Int, Bool> {
-  var releases = Map<Int, Bool>()
-  for kind in db.kinds.all().values() {
-    released_count = kind.shelf.released_count(japan.today(now))
-    for place, ticket in kind.shelf.queue { releases[ticket.number] = place < released_count }
+// Counts the order's last day as announced, and returns it if it wasn't already.
+fn note_last_day(edit db: State, number: Int) -> Date? {
+  last_day = db.last_days.get(number)?.date
+  if last_day == db.announced_days.get(number)?.date { return none }
+  match last_day {
+    some(date) => db.announced_days.put(number, AnnouncedDay { date })
+    none => db.announced_days.remove(number)
   }
 
-  releases
+  last_day
+}
+
+fn remind(edit db: State, edit tx: Tx, number: Int) {
+  day = db.last_days.get(number) else return
+  reminded = AnnouncedDay { date: day.date, is_reminded: true }
+  remind_at = japan.start_of(day.date) - 48h + 9h
+  if day.given_at <= remind_at <= tx.now and db.announced_days.get(number) != reminded {
+    db.announced_days.put(number, reminded)
+    add(db, edit tx, number, :reminder(day.date))
+  }
+}
+
+// Each open order's standing, by its number.
+fn open_orders(db: State, now: Moment) -> Map<Int, Standing> {
+  var standings = Map<Int, Standing>()
+  for kind in db.kinds.all().values() {
+    for place, standing in kind.shelf.standings(japan.today(now)) {
+      standings[kind.shelf.queue[place].number] = standing
+    }
+  }
+
+  standings
+}
+
+pub data Outlook { is_released: Bool, last_day: Date? }
+
+// It's none for an order that's closed, or is about to lapse.
+pub fn outlook(db: State, number: Int, now: Moment) -> Outlook? {
+  standing = try open_orders(db, now).get(number)
+  if db.last_days.get(number) is some(day) and day.is_due(standing, japan.today(now)) {
+    return none
+  }
+
+  Outlook { is_released: standing is :released, last_day: last_days.date_for(db, number, standing) }
 }
 
 // A mail may be held up, and shouldn't go if things have changed meanwhile.
-pub fn is_still_true(db: State, notice: Notice, now: Moment) -> Bool {
-  is_released = open_orders(db, now).get(notice.number)
-  match notice.news {
-    :ready => is_released == true
-    :waiting_again => is_released == false
-    :canceled | :reduced(_, _, _) => true
+pub fn is_still_true(news: News, order: Outlook?) -> Bool {
+  match news {
+    :ready => order?.is_released == true
+    :waiting_again => order?.is_released == false
+    :new_last_day(date) | :reminder(date) => order?.last_day == date
+    :canceled | :reduced(_, _, _) | :lapsed(_) => true
   }
 }
 
-// News of what has happened never stops being true, so its age has to end it.
-pub table is_too_old(news: News, age: Duration) -> Bool {
-  :ready or :waiting_again       | _ => false
-  :canceled or :reduced(_, _, _) | _ => age >= 24h * 14
+pub table News.has_happened(self) -> Bool {
+  :ready or :waiting_again or :new_last_day(_) or :reminder(_) => false
+  :canceled or :reduced(_, _, _) or :lapsed(_)                 => true
 }
+
+// News of what has happened never stops being true, so its age has to end it.
+pub fn is_too_old(news: News, age: Duration) -> Bool { news.has_happened() and age >= 24h * 14 }
 
 // Whether the household counts as having been told this. If it comes true again before the next
 // round, that round won't send it afresh.
 pub fn is_latest(db: State, notice: Notice) -> Bool {
-  db.announced.get(notice.number) == (notice.news is :ready)
+  match notice.news {
+    :new_last_day(date) | :reminder(date) => db.announced_days.get(notice.number)?.date == date
+    else => db.announced.get(notice.number) == (notice.news is :ready)
+  }
 }

@@ -3,7 +3,10 @@ import test_tabs { css }
 import server/scenarios { Checkpoint, PeerResponse, checkpoint, kill, set_peer, start, wait }
 import ./account { signed_in }
 import ./counter
-import ./helpers { deliver, household, lots_of, order_rice, ordering, rice, slip_of, stock, water }
+import ./helpers {
+  change_settings, deliver, extending, household, lots_of, mails_to, order_rice, ordering, rice,
+  slip_of, stock, stock_rice, wait_until, water,
+}
 import ./lots
 import ./main { play }
 import ./orders { Listing }
@@ -13,10 +16,6 @@ import ./roles { Role }
 import ./slips { Slip }
 
 with scenarios
-
-fn mails_to(name: Str, since: Checkpoint) -> List<Text> {
-  since.outgoing_calls("MAIL {name}@example.com").map(it => it.body)
-}
 
 test "a household is mailed once when its order is released, even across a restart" {
   play(() => {
@@ -258,6 +257,199 @@ test "each kind of news is mailed to just those who could read it on the site" {
     wait(11m)
     can_read = ann.post_call(Server.orders.mine()).status() == 200
     expect mails_to("ann", since).size == if can_read { 4 } else { 0 }
+  })
+}
+
+// ## Last days
+
+// The English half of each subject.
+fn news_for(name: Str, since: Checkpoint) -> List<Text> {
+  mails_to(name, since).map(mail => Text(mail.lines()[0].cut_text(" / ").1 else never))
+}
+
+const uncollected = "Order 1 has lapsed, since it wasn't collected"
+
+test "a household is mailed its day once, is reminded two days before, and hears of the lapse" {
+  play(() => {
+    (keeper, ann, bo) = (signed_in("admin"), household("ann"), household("bo"))
+    (kind_id, since) = (stock_rice(keeper), checkpoint())
+    (slip, _) = (order_rice(ann, kind_id, 10), order_rice(bo, kind_id, 4))
+    wait_until("03-05 12:00")
+    ann.send(Server.orders.reduce(Seen.of(slip), 8))
+    wait_until("03-13 08:59")
+    [mail] = mails_to("ann", since) else panic("not just one mail")
+    expect mail.contains("Please collect it by March 15, 2027, or it lapses.")
+    expect mail.contains("2027年3月15日までにお受け取りください。")
+
+    wait_until("03-13 09:01")
+    expect mails_to("ann", since).size == 2 and mails_to("bo", since).is_empty()
+    wait_until("03-16 00:15")
+    expect news_for("ann", since) == [
+      "Order 1 is ready to collect",
+      "Order 1 is near its last day: March 15, 2027",
+      uncollected,
+    ]
+    expect mails_to("bo", since).map(it => it.contains("collect it by March 30, 2027")) == [true]
+  })
+}
+
+test "of the orders that reach their last day, only a household's uncollected one is mailed" {
+  play(() => {
+    (keeper, ann, bo) = (signed_in("admin"), household("ann"), household("bo"))
+    kind_id = stock_rice(keeper)
+    (_, anns) = (order_rice(bo, kind_id, 3), order_rice(ann, kind_id, 3))
+    _ = keeper.send(
+      Server.counter.write_down(Seen.of(Listing { kind_id, product: rice }), "Mori", 2)
+    )
+    wait_until("03-15 23:59")
+    since = checkpoint()
+    keeper.send(Server.counter.hand_over(Seen.of(anns)))
+    wait(30m)
+    expect news_for("bo", since) == [uncollected] and since.outgoing_calls("MAIL").size == 1
+  })
+}
+
+test "an extension is mailed, and brings a reminder of its own if it's in time for one" {
+  (when, new_day, is_reminded) =
+    each(("03-14 12:00", 22, true), ("03-14 08:55", 16, true), ("03-14 09:05", 16, false))
+  play(() => {
+    keeper = signed_in("admin")
+    slip = order_rice(household("ann"), stock_rice(keeper), 5)
+    wait_until(when)
+    since = checkpoint()
+    keeper.send(extending(slip, new_day - 1))
+    wait_until("03-23 00:15")
+    date: Text = "March {new_day}, 2027"
+    var expected: List<Text> = ["Order 1 has a new last day: {date}", uncollected]
+    if is_reminded { expected.push("Order 1 is near its last day: {date}") }
+    expect news_for("ann", since).sorted() == expected.sorted()
+  })
+}
+
+test "an order that goes back to waiting is mailed no day and no reminder until it's ready" {
+  play(() => {
+    keeper = signed_in("admin")
+    kind_id = stock_rice(keeper)
+    _ = order_rice(household("ann"), kind_id, 10)
+    wait_until("03-10 12:00")
+    since = checkpoint()
+    change_settings(keeper, kind_id, it => { it.minimum = 12 })
+    wait_until("03-20 12:00")
+    deliver(keeper, kind_id, 2, 1100)
+    wait(11m)
+    [waiting, ready] = mails_to("ann", since) else panic("not just two mails")
+    expect waiting.contains("gone back to waiting") and not waiting.contains("2027")
+    expect ready.contains("collect it by April 3, 2027")
+  })
+}
+
+test "a short order is mailed its day, with the news that it's waiting if it was ready" {
+  play(() => {
+    (keeper, ann, bo) = (signed_in("admin"), household("ann"), household("bo"))
+    kind_id = stock_rice(keeper, lots: [(10, 4), (6, 60), (6, 1100)])
+    _ = (order_rice(ann, kind_id, 12), order_rice(bo, kind_id, 2))
+    wait(30m)
+    since = checkpoint()
+    wait_until("03-21 00:15")
+    expect news_for("ann", since) == [
+      "Order 1 has gone back to waiting",
+      "Order 1 is near its last day: March 20, 2027",
+      "Order 1 has lapsed, since there wasn't enough on sale",
+    ]
+
+    expect news_for("bo", since) == [
+      "Order 2 has a new last day: March 20, 2027",
+      "Order 2 is near its last day: March 20, 2027",
+      "Order 2 is ready to collect",
+    ]
+
+    for mail in mails_to("ann", since)[..2] + mails_to("bo", since)[..2] {
+      expect mail.contains("Please reduce it by March 20, 2027.")
+    }
+  })
+}
+
+test "filling the setting in mails the day, and changing or blanking it mails nothing" {
+  play(() => {
+    keeper = signed_in("admin")
+    kind_id = stock_rice(keeper, collect_days: none)
+    _ = order_rice(household("ann"), kind_id, 5)
+    wait_until("03-20 12:00")
+    since = checkpoint()
+    for days in [some(7), some(3), none] {
+      change_settings(keeper, kind_id, it => { it.collect_days = days })
+      wait(1h)
+    }
+
+    wait_until("04-10 12:00")
+    expect news_for("ann", since) == ["Order 1 has a new last day: March 27, 2027"]
+  })
+}
+
+test "after a stop, a lapse is mailed once, with no reminder and no held-up mail that it's ready" {
+  play(() => {
+    (keeper, ann, bo) = (signed_in("admin"), household("ann"), household("bo"))
+    kind_id = stock_rice(keeper)
+    set_peer("smtp", each(PeerResponse.ok, PeerResponse.down))
+    _ = (order_rice(ann, kind_id, 10), order_rice(bo, kind_id, 4))
+    wait_until("03-02 12:00")
+    since = checkpoint()
+    for restart in ["04-10 12:01", "04-10 13:01"] {
+      kill()
+      set_peer("smtp", :ok, optional: true)
+      wait_until(restart)
+      start([])
+      wait(30m)
+      expect news_for("ann", since) == [uncollected]
+      expect mails_to("bo", since).map(it => it.contains("collect it by April 24, 2027")) == [true]
+    }
+  })
+}
+
+test "a day or a reminder that was held up doesn't go once the day has moved" {
+  play(() => {
+    keeper = signed_in("admin")
+    slip = order_rice(household("ann"), stock_rice(keeper, collect_days: 2), 5)
+    wait(30m)
+    set_peer("smtp", :down)
+    keeper.send(extending(slip, 3))
+    wait_until("03-02 12:00")
+    keeper.send(extending(slip, 9))
+
+    since = checkpoint()
+    set_peer("smtp", :ok)
+    wait(30m)
+    expect news_for("ann", since) == ["Order 1 has a new last day: March 10, 2027"]
+  })
+}
+
+test "a lapse's mail is given up after 14 days" {
+  (until, is_in_time) = each(("03-16 12:00", true), ("03-17 12:00", false))
+  play(() => {
+    ann = household("ann")
+    set_peer("smtp", :status(550))
+    _ = order_rice(ann, stock_rice(signed_in("admin"), collect_days: 1), 5)
+    wait_until(until)
+    since = checkpoint()
+    set_peer("smtp", :ok)
+    wait(30m)
+    expect news_for("ann", since) == if is_in_time { [uncollected] } else { [] }
+  })
+}
+
+test "someone who is disabled or a newcomer again is mailed no day, reminder or lapse" {
+  play(() => {
+    (keeper, (ann, ann_id)) = (signed_in("admin"), invited("ann"))
+    slip = order_rice(ann, stock_rice(keeper, collect_days: 1), 5)
+    wait(30m)
+    keeper.send(
+      each(Server.people.set_disabled(ann_id, true), Server.people.set_role(ann_id, :newcomer))
+    )
+    since = checkpoint()
+    keeper.send(extending(slip, 4))
+    wait_until("03-06 00:15")
+    expect keeper.send(Server.counter.open_orders()).released.is_empty()
+    expect mails_to("ann", since).is_empty()
   })
 }
 

@@ -7,6 +7,7 @@ import ./book
 import ./book { Cause, Cut }
 import ./food { Count, Product, Quantity }
 import ./japan
+import ./last_days
 import ./notices
 import ./notices { News }
 import ./order { Order }
@@ -57,6 +58,8 @@ pub fn place_for(
   slip = slips.listed(db, viewer, number, today).slip
 
   // The reply says whether it's ready, so the next round has to know that in order to take it back.
+  // Its last day goes in that same mail.
+  if slip.status is :released { last_days.update(edit db, number, :released, kind, tx.now) }
   notices.announce(edit db, edit tx, number, slip.status is :released)
   slip
 }

@@ -10,6 +10,7 @@ import ./food { CollectDays, Note, Product }
 import ./japan
 import ./last_days
 import ./last_days { LastDay }
+import ./notices { AnnouncedDay }
 import ./order { Order }
 import ./order_rules
 import ./roles { Role }
@@ -56,6 +57,9 @@ pub type State {
 
   // Whether a household was last told that its open order is ready, by the order's number.
   pub announced: store.Table<Int, Bool> = store.Table(),
+
+  // The last day that it was last told of, in the same way.
+  pub announced_days: store.Table<Int, AnnouncedDay> = store.Table(),
   pub pickup_notice: Note = "",
 }
 
@@ -89,7 +93,17 @@ pub State is saved_state.Stored {
   // This runs after every change, whichever mutation, job or sign-up made it. If a rule is broken,
   // nothing is saved. state.tests breaks each one on purpose.
   fn rules(before: State, after: State, edit tx: saved_state.Tx) {
-    State { names, kinds: _, book, orders, last_days: _, announced: _, pickup_notice } = after
+    State {
+      names,
+      kinds: _,
+      book,
+      orders,
+      last_days: _,
+      announced: _,
+      announced_days: _,
+      pickup_notice,
+    } = after
+
     is_storekeeper = tx.role >= Role.storekeeper.rank()
 
     only_own_name = names.all_changes(before.names, (member_id, _, _) => member_id == tx.user_id)
