@@ -73,3 +73,9 @@ pub fn order(db: State, viewer: Viewer, number: Int) -> (Text, Order) {
   reader = private_rows.read_as(if viewer.is_storekeeper { stored.owner } else { viewer.id })
   (stored.owner, stored.read(reader) else fail calls.not_found())
 }
+
+// ## Requests
+
+pub fn has_asked(db: State, viewer: Viewer, kind_id: Str) -> Bool {
+  db.requests.has((viewer.id, kind_id))
+}

@@ -4,11 +4,12 @@ import server/two_worlds
 import ./account { joined, signed_in }
 import ./counter
 import ./food { Product }
-import ./helpers { household, ordering, rice, stock }
+import ./helpers { household, ordering, rice, stock, water }
 import ./main { play }
 import ./orders
 import ./people { invited }
 import ./pickup
+import ./requests
 
 // This fails if a user can see or change what's another's, or use what's only for staff. It finds
 // each export by itself. Whatever the app is meant to share is listed here.
@@ -18,6 +19,10 @@ test "each route keeps users apart" with scenarios {
     :shared("/_calls/account/join"),
     :shared("/_calls/reset/*"),
     :shared_reply("/_calls/sale/current"),
+
+    // The foods are everyone's, as in the sale. A test below hides whose requests there are.
+    :shared_input("POST /_calls/requests/ask", "kind_id"),
+    :shared_reply("/_calls/requests/mine"),
   ])
 }
 
@@ -51,6 +56,24 @@ test "a household can't tell who else has ordered" with scenarios {
     )
     _ = bo.send(ordering(kind_id, 2))
     try_changing_the_notice(bo)
+    try_asking(bo, kind_id)
+  })
+}
+
+test "a household can't tell who else has asked for more, or whether anyone has" with scenarios {
+  set_time_limit(5m)
+  two_worlds.run(play, worlds => {
+    (admin, ann, bo) = (signed_in("admin"), household("ann"), household("bo"))
+    kind_id = stock(admin, rice, 10, [(12, 30)])
+    _ = bo.send(ordering(kind_id, 12))
+    _ = worlds.secretly_either(
+      owner: ann,
+      outsiders: [bo, anonymous()],
+      () => ann.post_call(Server.requests.ask(kind_id)),
+      () => ann.post_call(Server.requests.withdraw(kind_id)),
+    )
+    try_changing_the_notice(bo)
+    try_asking(bo, kind_id)
   })
 }
 
@@ -68,6 +91,7 @@ test "a household can't tell whose order was taken on paper" with scenarios {
     )
     _ = bo.send(ordering(kind_id, 2))
     try_changing_the_notice(bo)
+    try_asking(bo, kind_id)
   })
 }
 
@@ -75,14 +99,17 @@ test "a household can't tell which storekeeper reduced its order" with scenarios
   set_time_limit(5m)
   two_worlds.run(play, worlds => {
     (admin, (clerk, _), bo) = (signed_in("admin"), invited("clerk", :storekeeper), household("bo"))
-    seen = calls.Seen.of(bo.send(ordering(stock(admin, rice, 10, [(12, 30)]), 3)))
+    kind_id = stock(admin, rice, 10, [(12, 30)])
+    seen = calls.Seen.of(bo.send(ordering(kind_id, 3)))
     _ = worlds.secretly_either(
       owner: admin,
       outsiders: [bo, anonymous()],
       () => admin.post_call(Server.orders.reduce(seen, 2)),
       () => clerk.post_call(Server.orders.reduce(seen, 2)),
     )
+    _ = bo.send(ordering(kind_id, 10))  // so that there's none left, and he can ask
     try_changing_the_notice(bo)
+    try_asking(bo, kind_id)
   })
 }
 
@@ -91,6 +118,11 @@ fn try_changing_the_notice(outsider: TestClient) {
   for client in [copy outsider, anonymous()] {
     expect client.send(Server.pickup.set_notice(calls.Edit.of("", "Never"))) fails _
   }
+}
+
+// Nor this one's.
+fn try_asking(outsider: TestClient, kind_id: Str) {
+  for client in [copy outsider, anonymous()] { _ = client.post_call(Server.requests.ask(kind_id)) }
 }
 
 // List what a lower role may use after `except`, so that a route that's added later is refused too.
@@ -114,6 +146,10 @@ fn set_up_users(name: Str) -> Customer {
   kind_id = stock(admin, product, 2, [(6, 30)])
   slip = user.send(ordering(kind_id, 4, product: product))
   user.send(Server.orders.reduce(calls.Seen.of(slip), 3))
+  sold_out = Product { ..water, name: "Water for {name}" }
+  sold_out_id = stock(admin, sold_out, 0, [(1, 30)])
+  _ = admin.send(ordering(sold_out_id, 1, product: sold_out))
+  user.send(Server.requests.ask(sold_out_id))
   Customer {
     people: [user],
     staff: [copy admin, copy clerk],  // They may see every user's data.

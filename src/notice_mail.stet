@@ -1,5 +1,5 @@
-// Writes and sends the mail for each notice. The server doesn't know which language a household
-// reads, so each mail is in Japanese and then English.
+// Writes and sends the mail for each notice, and the answer to each request. The server doesn't
+// know which language a household reads, so each mail is in Japanese and then English.
 import error
 import smtp
 import time { Date }
@@ -10,6 +10,8 @@ import ./access
 import ./food { Unit }
 import ./mail_settings { Mailer }
 import ./notices { News, Notice, Notices, Outlook }
+import ./requests
+import ./requests { Answer, Answers }
 import ./state { database }
 
 fn wording(news: News) -> (Text, Text) {
@@ -103,15 +105,39 @@ fn send(mailer: Mailer, site_url: Href, job: Job<Notice>) {
     return
   }
 
-  // An order that was taken on paper has no account.
-  member = database.members().get(db.orders.get(notice.number)?.owner else "") else return
-  if not access.may_be_mailed(member) { return }
-  address = smtp.Address.parse_international(member.name) else return
-
   (japanese, english) = wording(notice.news)
   subject: Text = "注文{notice.number}{japanese} / Order {notice.number} {english}"
-  link: Href = "{site_url}/orders"
   advice = outlook.map(it => what_to_do(it, db.pickup_notice)) else ""
+  owner = db.orders.get(notice.number)?.owner else ""
+  send_to(mailer, owner, subject, advice, "{site_url}/orders")
+}
+
+// Answers the requests until the server stops.
+pub fn send_answers() {
+  (mailer, site_url) = mail_settings.read() catch _ { return }
+  Answers {}.run(
+    database,
+    :one_peer,
+    job => send_answer(mailer, site_url, job.value),
+    requests.end_if_answered,
+    options: jobs.Options { give_up: :not_ever },
+  )
+}
+
+// Returns whether that ends the request.
+fn send_answer(mailer: Mailer, site_url: Href, answer: Answer) -> Bool {
+  food = requests.food_to_announce(database.state(), answer, Clock.now()) else return false
+  subject: Text = "{food}をまた注文できます / {food} can be ordered again"
+  advice = "お取り置きはしていません。\nNone is being held for you.\n\n"
+  send_to(mailer, answer.user_id, subject, advice, "{site_url}/")
+  true
+}
+
+fn send_to(mailer: Mailer, user_id: Str, subject: Str, advice: Str, link: Href) {
+  // An order that was taken on paper has no account.
+  member = database.members().get(user_id) else return
+  if not access.may_be_mailed(member) { return }
+  address = smtp.Address.parse_international(member.name) else return
   message = smtp.Mail {
     sender: smtp.Mailbox { name: "", address: mailer.sender },
     to: [smtp.Mailbox { name: "", address }],

@@ -3,6 +3,7 @@ import server/backend { Tx }
 import ./lapses
 import ./last_days
 import ./notices
+import ./requests
 import ./state { State }
 
 // Rounds are on the clock's tens of minutes, so there's one at midnight. One that's missed while
@@ -14,4 +15,5 @@ pub fn make_round(edit db: State, edit tx: Tx) {
   lapses.lapse_overdue(edit db, edit tx)
   last_days.follow_the_date(edit db, tx.now)
   notices.announce_changes(edit db, edit tx)
+  requests.queue_answers(edit db, edit tx)
 }

@@ -12,6 +12,7 @@ import ./notice_mail
 import ./orders
 import ./people
 import ./pickup
+import ./requests
 import ./reset
 import ./rounds
 import ./sale
@@ -34,6 +35,7 @@ pub fn add(edit router: backend.Router) {
   orders.add_routes(edit router)
   people.add_routes(edit router)
   pickup.add_routes(edit router)
+  requests.add_routes(edit router)
   reset.add_routes(edit router)
   sale.add_routes(edit router)
   backend.add_sign_out(edit router, database)
@@ -41,6 +43,7 @@ pub fn add(edit router: backend.Router) {
   router.background(() => account_mail.send_links(database))
   router.background(() => jobs.every(database, "announce", rounds.period, rounds.make_round))
   router.background(() => notice_mail.send_notices())
+  router.background(() => notice_mail.send_answers())
 }
 
 // Says who sent each request.

@@ -60,6 +60,9 @@ pub type State {
 
   // The last day that it was last told of, in the same way.
   pub announced_days: store.Table<Int, AnnouncedDay> = store.Table(),
+
+  // When each household asked to be told that there's more, by its user id and the kind's id.
+  pub requests: store.Table<(Text, Text), Moment> = store.Table(),
   pub pickup_notice: Note = "",
 }
 
@@ -101,6 +104,7 @@ pub State is saved_state.Stored {
       last_days: _,
       announced: _,
       announced_days: _,
+      requests,
       pickup_notice,
     } = after
 
@@ -192,6 +196,16 @@ pub State is saved_state.Stored {
       only_own_orders or is_storekeeper,
     )
     proved require kept_owners
+
+    only_own_requests = requests.all_changes(before.requests, (key, _, asked_at) => {
+      (is_let_in and key.0 == tx.user_id) or (tx.user_id == "" and asked_at is none)
+    })
+
+    kept_requests = tx.keeps_rule(
+      "only its household makes a request, and only they or the app end it",
+      only_own_requests,
+    )
+    proved require kept_requests
 
     kept_terms = tx.keeps_rule(
       "an order keeps its price, never grows, and is closed only once",

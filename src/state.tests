@@ -315,6 +315,18 @@ test "only its household or a storekeeper can place or change an order" {
   expect cut_anns("keeper", 1, [cut_line(1)]) == ""
 }
 
+test "only its household makes a request, and only they or the app end it" {
+  var asked = sample_state()
+  asked.requests.put(("ann", "rice"), Moment.epoch())
+  (user_id, role) =
+    each(("ann", Role.household), ("ann", Role.newcomer), ("bo", Role.admin), ("", Role.newcomer))
+  is_hers = user_id == "ann" and role is :household
+  making = broken_rule(user_id, role, it => it.requests.put(("ann", "rice"), Moment.epoch()))
+  ending = broken_from(asked, user_id, role, it => it.requests.remove(("ann", "rice")))
+  expect making.contains("request") != is_hers
+  expect ending.contains("request") != (is_hers or user_id == "")
+}
+
 // Says that Ann's order for two has been cut to `left`.
 fn cut_line(left: Count) -> Line {
   Line {

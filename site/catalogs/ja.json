@@ -249,6 +249,10 @@
   "site/src/pickup_notice.Say.change_notice: Change the pickup notice": "受け取りの案内を変更",
   "site/src/pickup_notice.Say.where_and_when: Where and when": "場所と日時",
   "site/src/pickup_notice.Say.example: Saturdays from 10 to 12, at the storehouse in the park": "毎週土曜10時〜12時、公園の防災倉庫にて",
+  "site/src/request_parts.Say.tell_me: Tell me when there's more": "注文できるようになったら知らせる",
+  "site/src/request_parts.Say.asked: You've asked to be emailed when there's more. That holds no food and no place for you.": "注文できるようになったらメールでお知らせします。お取り置きや順番の確保はしていません。",
+  "site/src/request_parts.Say.withdraw: Withdraw the request": "お知らせを取り消す",
+  "site/src/request_parts.Say.not_on_sale: None of this is on sale at the moment.": "いまは販売していません。",
   "site/src/reset_screens.Say.forgot: Forgot your password?": "パスワードをお忘れですか？",
   "site/src/reset_screens.Say.send_link: Send a link": "リンクを送る",
   "site/src/reset_screens.Say.link_sent: If that address has an account, a link is on its way. We send at most one every ten minutes. If your invitation has expired, ask to be invited again.": "そのアドレスのアカウントがあれば、リンクをお送りします。送信は10分に1回までです。招待の期限が切れた場合は、もう一度招待してもらってください。",
@@ -381,6 +385,8 @@
   "text: A service that this site needs isn't available. Please try again.": "必要なサービスを利用できません。もう一度お試しください。",
   "text: Enter fewer than were ordered. For more, place another order.": "注文した数より少ない数を入力してください。増やす場合は、新しく注文してください。",
   "text: None of that lot is left.": "そのロットはもう残っていません。",
+  "text: None of that is on sale at the moment.": "その品目はいま販売していません。",
+  "text: Some of that can be ordered now.": "その品目はいま注文できます。",
   "text: Sign in again first.": "もう一度ログインしてください。",
   "text: That account has been disabled.": "そのアカウントは停止されています。",
   "text: That account needs a code to sign in, and this page can't take one.": "そのアカウントのログインにはコードが必要ですが、このページでは入力できません。",

@@ -9,6 +9,7 @@ import ../../src/sale { Offer }
 import ./food_icon { FoodIcon }
 import ./layout { Field }
 import ./order_parts { announce }
+import ./request_parts { AskButton, Asked }
 import ./words
 import ./words { amount, yen }
 
@@ -32,7 +33,7 @@ table Say                     | text: Literal? {
 
 Say is translated
 
-pub view OfferCard(offer: Offer, today: Date) {
+pub view OfferCard(offer: Offer, today: Date, has_asked: Bool) {
   live product = offer.listing.product
 
   <li class="card stack offer">
@@ -60,6 +61,11 @@ pub view OfferCard(offer: Offer, today: Date) {
       </ul>
       <Availability offer={offer}/>
       <OrderForm offer={offer}/>
+    }
+    if has_asked {
+      <Asked kind_id={offer.listing.kind_id} name={@product.name}/>
+    } else if offer.orderable == 0 {
+      <AskButton kind_id={offer.listing.kind_id} name={@product.name}/>
     }
   </li>
 }

@@ -1,9 +1,11 @@
 // The first screen, where households see what's on sale.
 import messages
+import ../../src/requests
 import ../../src/sale
 import ./layout { Shell }
 import ./offer_card { OfferCard }
 import ./pickup_notice { PickupNotice }
+import ./request_parts { RequestCard }
 import ../../src/pickup
 
 table Say         | text: Literal? {
@@ -17,13 +19,21 @@ Say is translated
 view SaleScreen() at "/" in Shell {
   live notice = await Server.pickup.notice()
   live sale = await Server.sale.current()
+  live asked = await Server.requests.mine()
+  live off_sale =
+    @asked.filter(it => @sale.offers.all(offer => offer.listing.kind_id != it.kind_id))
 
   <hgroup><h1>{say(:on_sale)}</h1><p>{say(:how_it_works)}</p></hgroup>
   <PickupNotice notice={@notice}/>
   if @sale.offers.is_empty() { <p class="empty">{say(:nothing_on_sale)}</p> }
   <ul class="cards">
     for offer in @sale.offers key offer.listing.kind_id {
-      <OfferCard offer={offer} today={@sale.today}/>
+      <OfferCard
+        offer={offer}
+        today={@sale.today}
+        has_asked={@asked.any(it => it.kind_id == offer.listing.kind_id)}
+      />
     }
+    for request in @off_sale { <RequestCard request={request}/> }
   </ul>
 }
