@@ -81,7 +81,7 @@ fieldset[name=code] { display: contents }
 /* Forms */
 .pairs { display: grid; grid-template-columns: 1fr 1fr; gap: 1rem; align-items: start }
 .hint { display: block; margin-top: .25rem; color: var(--muted-foreground) }
-.newcomer small, .list .reduction { white-space: normal; overflow-wrap: anywhere }
+.newcomer small, .earlier small { white-space: normal; overflow-wrap: anywhere }
 .narrow-form { max-width: 30rem }
 
 /* A page that has only a message */
@@ -161,6 +161,11 @@ fieldset[name=code] { display: contents }
   border-top: 1px solid var(--border);
   --gap: .25rem;
 }
+
+/* A badge that doesn't fit beside its order goes under it, and each note has a line to itself. */
+.earlier > li { flex-wrap: wrap; row-gap: .25rem }
+.earlier > li > div { flex: 1 1 auto; white-space: normal; overflow-wrap: anywhere }
+.earlier > li > .hint { flex: 0 0 100%; margin: 0 }
 
 /* The storeroom */
 .shopping { border-color: var(--persimmon); box-shadow: inset 0 3px var(--persimmon) }

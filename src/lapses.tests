@@ -40,8 +40,8 @@ test "an order that isn't collected lapses, and its food passes down the queue" 
 
     wait_until("03-16 00:15")
     expect shown(ann, "/orders", ".list li")
-      == ["Alpha rice · 8 bags Order 1 · Mar 16, 2027 Not collected Lapsed"]
-    expect shown(ann, "/orders?lang=ja", ".list :is(.reason, .badge)") == ["受け取りなし", "失効"]
+      == ["Alpha rice · 8 bags Order 1 · Mar 16, 2027 Lapsed Not collected"]
+    expect shown(ann, "/orders?lang=ja", ".list :is(.reason, .badge)") == ["失効", "受け取りなし"]
     expect statuses(bo) == [:released] and last_days_of(bo) == ["03-30"]
     expect keeper.send(Server.kinds.list())[0].levels.to_buy == 0 and orderable(bo) == 16
     expect keeper.send(Server.counter.open_orders()).today == Takings {}

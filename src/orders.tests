@@ -3,7 +3,9 @@ import test_tabs { css }
 import server/scenarios { anonymous, becomes_true, wait }
 import ./account { joined, signed_in }
 import ./counter
-import ./helpers { deliver, household, order_rice, ordering, rice, slip_of, statuses, stock }
+import ./helpers {
+  deliver, household, order_rice, ordering, rice, slip_of, statuses, stock, stock_rice, wait_until,
+}
 import ./main { play }
 
 with scenarios
@@ -176,5 +178,25 @@ test "on a phone, a closed order's reduction wraps and isn't cut off" with test_
     tab.resize(390, 800)
     [title, note] = tab.bounding_boxes(css(".list small")) else panic("not just two")
     expect note.height > 1.5 * title.height
+  })
+}
+
+test "on a phone, a closed order's badge neither cuts off its date nor squeezes its note"
+    with test_tabs {
+  set_time_limit(2m)
+  play(() => {
+    (keeper, ann) = (signed_in("admin"), household("ann"))
+    slip = order_rice(ann, stock_rice(keeper, collect_days: 1), 10)
+    keeper.send(Server.orders.reduce(Seen.of(slip), 1))
+    if each(true, false) {
+      keeper.send(Server.orders.cancel(Seen.of(slip_of(ann, slip))))
+    }
+
+    wait_until("03-03 00:15")
+    tab = ann.open_tab("/orders")
+    tab.resize(340, 800)
+    boxes = tab.bounding_boxes(css(".list :is(li, li > div > small, .reduction)"))
+    [row, date, note] = boxes else panic("not just three")
+    expect date.width > 0.6 * row.width and note.width > 0.9 * row.width
   })
 }

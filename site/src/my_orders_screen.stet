@@ -59,7 +59,7 @@ view MyOrdersScreen() at "/orders" in Shell {
   if not @closed.is_empty() {
     <section>
       <h2>{say(:earlier)}</h2>
-      <ul class="list">
+      <ul class="list earlier">
         for order in @closed key order.slip.number { <ClosedOrderRow order={order}/> }
       </ul>
     </section>
@@ -109,8 +109,6 @@ view ClosedOrderRow(order: ListedOrder) {
     <div>
       "{@slip.product.name} · {amount(@slip.quantity, @slip.product.unit)}"
       <small>"{order_title(@slip)} · {words.day_of(order.closed_at else order.placed_at)}"</small>
-      if order.lapse_reason is some(reason) { <small class="reason">{reason_name(reason)}</small> }
-      <Reductions order={order}/>
     </div>
     if @slip.status is :handed_over { <b>{yen(@slip.total)}</b> }
     if order.is_canceled_by_storekeeper {
@@ -118,6 +116,8 @@ view ClosedOrderRow(order: ListedOrder) {
     } else {
       <StatusBadge status={@slip.status}/>
     }
+    if order.lapse_reason is some(reason) { <small class="hint reason">{reason_name(reason)}</small> }
+    <Reductions order={order}/>
   </li>
 }
 
