@@ -47,11 +47,20 @@ button:not(.primary, .danger, .ghost, .link, .icon, [role]):not(th *, nav *) {
 td.buttons .row { flex-wrap: nowrap; --gap: .125rem }
 td .hint { margin-top: 0; font-weight: 400; white-space: normal; overflow-wrap: anywhere }
 
+/* An order's row has too much for one line of buttons. */
+td.buttons .row.order-buttons { flex-wrap: wrap; padding-block: .25rem }
+
+@media (width >= 75rem) {
+  .order-buttons { min-width: 10.5rem }
+}
+
 /* On a tablet, a row grows taller so that its buttons stay in view. */
 @media (48rem < width < 75rem) {
   main :is(th, td) { min-width: 0; padding-inline: .375rem }
   td.buttons .row { flex-wrap: wrap; padding-block: .25rem }
   td .lot-lines > li { flex-direction: column-reverse; gap: 0 }
+  table:has(.order-buttons) :is(td, .badge) { white-space: normal }
+  table:has(.order-buttons) td .lot-lines > li { overflow-wrap: normal }
 }
 
 /* Signing in */

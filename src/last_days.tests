@@ -228,3 +228,18 @@ test "when several storekeepers extend one order at once, each line starts where
     })
   })
 }
+
+// This one needs a layout, so it runs in Chromium.
+test "an order's four buttons stay in view on a phone, a tablet and a laptop" with test_tabs {
+  set_time_limit(2m)
+  play(() => {
+    keeper = signed_in("admin")
+    _ = order_rice(keeper, stock_rice(keeper, lots: [(10, 4), (20, 60)]), 12)
+    tab = keeper.open_tab("/counter")
+    for width in [360, 800, 1200] {
+      tab.resize(width, 900)
+      (buttons, page) = (tab.bounding_boxes(css("td button")), tab.bounding_boxes(css("main"))[0])
+      expect buttons.size == 4 and buttons.all(it => it.x + it.width <= page.x + page.width)
+    }
+  })
+}

@@ -111,7 +111,7 @@
   "site/src/counter_tables.Say.extend: Extend": "延長",
   "site/src/counter_tables.Say.extend_order: Extend order {number}": "注文{number}の期限を延長",
   "site/src/counter_tables.Say.new_last_day: New last day": "新しい期限",
-  "site/src/counter_tables.Say.extend_hint: It's now {date}. It can be at most 60 days from today.": "現在の期限は{date}です。今日から60日以内で延長できます。",
+  "site/src/counter_tables.Say.extend_hint: Its last day is {date}. The new one can be up to 60 days from today.": "現在の期限は{date}です。今日から60日以内で延長できます。",
   "site/src/counter_tables.Say.save: Save": "保存",
   "site/src/gauge.Say.missing: Missing from the reserve": "備蓄の不足",
   "site/src/gauge.Say.set_aside: Set aside for orders": "注文の取り置き",

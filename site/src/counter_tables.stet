@@ -37,7 +37,7 @@ table Say                                | text: Literal? {
   extend                                 | `Extend`
   extend_order(number: Int)              | `Extend order {number}`
   new_last_day                           | `New last day`
-  extend_hint(date: Text)                | `It's now {date}. It can be at most 60 days from today.`
+  extend_hint(date: Text)                | `Its last day is {date}. The new one can be up to 60 days from today.`
   save                                   | `Save`
 }
 
@@ -111,7 +111,7 @@ view OrderCell(order: ListedOrder, field: Text) {
     "last_day" => if order.last_day is some(date) {
       <div>{locale.date(date)}<EarlyFoodWarning order={order}/></div>
     }
-    else => <div class="row">
+    else => <div class="row order-buttons">
       if @slip.status is :released {
         <HandOverButton slip={@slip} household={order.household}/>
       }
