@@ -1,16 +1,18 @@
 // Plays generated sale seasons against the real server, beside a storeroom that's kept by hand.
 import calls { Edit, Seen }
 import time
-import server/scenarios { TestClient, move_clock }
+import extra/data_table { Query }
+import server/scenarios { TestClient, move_clock, wait }
 import ./account { signed_in }
 import ./counter
-import ./helpers { deliver, lots_of, ordering, rice }
+import ./helpers { change_settings, deliver, extending, lots_of, ordering, rice }
+import ./history
 import ./kinds { Settings }
 import ./lots
 import ./lots { LotDetails }
 import ./main { play }
 import ./orders
-import ./slips { Slip }
+import ./slips { Slip, Status }
 import ./food
 import ./food { Quantity }
 import ./sale
@@ -18,6 +20,7 @@ import ./shelf
 
 type Few = Int where 1 <= it <= 5
 type Choice = Int where 0 <= it <= 7
+type Days = Int where 1 <= it <= 3
 
 type Step =
   | deliver(quantity: Few, days_left: Choice)
@@ -29,19 +32,28 @@ type Step =
   | go_shopping
   | lose_one(Choice)
   | set_minimum(Choice)
+  | set_collect_days(Days?)
+  | extend(order: Choice, days_left: Choice)
   | next_day
   | set_clock_back
 
 const sale_days = 3
 const fresh_days = 6
 
-// A unit is known by the day of its date. `orders` has the open ones' quantities, oldest first.
+// How an order stood when it was last looked at.
+data Tag { status: Status = :needs_replacements, last_day: Int? = none }
+
+// A unit is known by the day of its date. `orders` has the open ones' quantities, oldest first, and
+// `tags` has one for each of them.
 data ByHand {
   day: Int = 0,
   minimum: Int = 4,
   units: List<Int> = [],
   orders: List<Int> = [],
   sales: List<(Int, Int)> = [],  // each handover's day and quantity
+  collect_days: Days? = none,
+  tags: List<Tag> = [],
+  lapses: List<(Int, Bool)> = [],  // each one's quantity, and whether it was ready
 }
 
 fn ByHand.in_date(self) -> List<Int> { @units.filter(date => date >= @day).sorted() }
@@ -93,6 +105,41 @@ fn ByHand.reserve_lasts_through(self) -> Int? {
   if later.day > @day { later.day - 1 } else { none }
 }
 
+fn ByHand.status(self, place: Int) -> Status {
+  if place < @baskets().size { return :released }
+  if place < @with_plenty().baskets().size { :needs_replacements } else { :needs_aging_food }
+}
+
+// Returns the order's quantity.
+fn ByHand.close(edit self, place: Int) -> Int {
+  _ = @tags.remove(place)
+  @orders.remove(place)
+}
+
+fn ByHand.lapse_overdue(edit self) {
+  var place = 0
+  while place < @orders.size {
+    was_ready = @tags[place].status is :released
+    is_overdue = (@tags[place].last_day else @day) < @day
+    if is_overdue and (was_ready or @status(place) is :needs_aging_food) {
+      quantity = @close(place)
+      @lapses.push((quantity, was_ready))
+    } else {
+      place += 1
+    }
+  }
+}
+
+fn ByHand.retag(edit self) {
+  for place in 0..@orders.size {
+    status = @status(place)
+    if status != @tags[place].status or @collect_days is none { @tags[place] = Tag { status } }
+    if status is not :needs_replacements and @tags[place].last_day is none {
+      @tags[place].last_day = @collect_days.map(days => @day + days)
+    }
+  }
+}
+
 fn ByHand.take_out(edit self, date: Int) { _ = @units.remove(@units.find(date) else never) }
 
 fn units_of(lots: [food.Lot]) -> List<Int> {
@@ -114,14 +161,17 @@ fn take_step(keeper: TestClient, kind_id: Str, edit hand: ByHand, step: Step) {
       aging = hand.in_date().count(date => date <= hand.day + sale_days)
       is_accepted = keeper.post_call(ordering(kind_id, quantity)).status() == 200
       expect is_accepted == (hand.orders.sum() + quantity <= aging)
-      if is_accepted { hand.orders.push(quantity) }
+      if is_accepted {
+        hand.orders.push(quantity)
+        hand.tags.push(Tag {})
+      }
     }
     :hand_over(choice) => if not hand.orders.is_empty() {
       hand_over(keeper, edit hand, choice % hand.orders.size)
     }
     :cancel(choice) => if not hand.orders.is_empty() {
       keeper.send(Server.orders.cancel(Seen.of(open_slips(keeper)[choice % hand.orders.size])))
-      _ = hand.orders.remove(choice % hand.orders.size)
+      _ = hand.close(choice % hand.orders.size)
     }
     :reduce_by_one(choice) => if hand.orders.get(choice) is some(quantity) and quantity > 1 {
       keeper.send(Server.orders.reduce(Seen.of(open_slips(keeper)[choice]), quantity - 1))
@@ -147,19 +197,40 @@ fn take_step(keeper: TestClient, kind_id: Str, edit hand: ByHand, step: Step) {
       hand.take_out(units_of([lot])[0])
     }
     :set_minimum(minimum) => {
-      was = Settings { product: rice, minimum: hand.minimum, sale_days }
+      was = Settings {
+        product: rice,
+        minimum: hand.minimum,
+        sale_days,
+        collect_days: hand.collect_days,
+      }
+
       _ = keeper.send(Server.kinds.change(kind_id, Edit.of(was, Settings { ..was, minimum })))
       hand.minimum = minimum
     }
+    :set_collect_days(days) => {
+      change_settings(keeper, kind_id, it => { it.collect_days = days })
+      hand.collect_days = days
+    }
+    :extend(choice, days_left) => if not hand.orders.is_empty() {
+      (place, day) = (choice % hand.orders.size, hand.day + days_left)
+      is_accepted = keeper.post_call(extending(open_slips(keeper)[place], day)).status() == 200
+      expect is_accepted == (hand.tags[place].last_day is some(last_day) and last_day < day)
+      if is_accepted { hand.tags[place].last_day = day }
+    }
     :next_day => {
       move_clock(24h)
+      wait(10m)
       hand.day += 1
+      hand.lapse_overdue()
     }
     :set_clock_back => {
       move_clock(-24h)
+      wait(10m)
       hand.day -= 1
     }
   }
+
+  hand.retag()
 }
 
 fn hand_over(keeper: TestClient, edit hand: ByHand, place: Int) {
@@ -169,7 +240,8 @@ fn hand_over(keeper: TestClient, edit hand: ByHand, place: Int) {
   if place >= baskets.size { return }
 
   for date in baskets[place] { hand.take_out(date) }
-  hand.sales.push((hand.day, hand.orders.remove(place)))
+  quantity = hand.close(place)
+  hand.sales.push((hand.day, quantity))
   expect hand.in_date().size >= hand.minimum
 }
 
@@ -195,6 +267,9 @@ fn check_the_counter(keeper: TestClient, hand: ByHand) {
   expect at_counter.waiting.map(it => it.turn)
     == List.filled_by(hand.orders.size - baskets.size, i => i + 1)
 
+  expect (at_counter.released + at_counter.waiting).map(it => (it.slip.status, it.last_day))
+    == hand.tags.map(tag => (tag.status, tag.last_day.map(it => shelf.day(it))))
+
   sold_today = hand.sales.filter(it => it.0 == hand.day)
   expect at_counter.today.orders == sold_today.size
   expect at_counter.today.yen == sold_today.sum(it => it.1) * rice.sale_price
@@ -208,12 +283,16 @@ fn check_the_sale(keeper: TestClient, hand: ByHand) {
   expect offer.orders_waiting == hand.orders.size - hand.baskets().size
 }
 
+fn check_the_lapses(keeper: TestClient, hand: ByHand) {
+  lines = keeper.send(Server.history.page(Query {}.with_filter("cause", "order_lapsed", true))).rows
+  lapses = lines.filter_map(line => line.lapse?.what).reversed()
+  expect lapses.map(it => (Int(it.quantity), it.reason is :not_collected)) == hand.lapses
+}
+
 // It starts with aging food and a queue, so that a few steps can reach a handover.
 const opening: List<Step> = [:deliver(3, 1), :deliver(5, 3), :order(2), :order(2), :order(1)]
 
-test "the server keeps the same storeroom as a careful person would" (steps: [Step; 20])
-    with scenarios {
-  set_time_limit(2m)
+fn play_season(steps: [Step]) {
   play(() => {
     keeper = signed_in("admin")
     var hand = ByHand {}
@@ -225,5 +304,22 @@ test "the server keeps the same storeroom as a careful person would" (steps: [St
       check_the_counter(keeper, hand)
       check_the_sale(keeper, hand)
     }
+
+    check_the_lapses(keeper, hand)
   })
+}
+
+test "the server keeps the same storeroom as a careful person would" (steps: [Step; 20])
+    with scenarios {
+  set_time_limit(2m)
+  play_season(steps)
+}
+
+// A day passes after every third step, so most of these seasons reach a last day.
+test "the server lapses the same orders as a careful person would" (days: Days, steps: [Step; 15])
+    with scenarios {
+  set_time_limit(2m)
+  var season: List<Step> = [:set_collect_days(days), :order(3)]
+  for three in steps.chunks(3) { season += three + [Step.next_day] }
+  play_season(season)
 }
