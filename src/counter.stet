@@ -107,13 +107,11 @@ export mutation extend(
   last_day: Date,
 ) {
   (number, today) = (seen.value.number, japan.today(tx.now))
-  OpenOrder { order, kind, place, slip, .. } = OpenOrder(db, tx, access.storekeeper(staff), number)
+  OpenOrder { order, kind, slip, .. } = OpenOrder(db, tx, access.storekeeper(staff), number)
   seen.check_unchanged(slip)
   was = db.last_days.get(number) else fail calls.invalid("That order has no last day.")
   if was.date < today { fail calls.invalid("That order's last day has passed.") }
-  if was.standing != kind.shelf.standing(place, today) {
-    fail calls.invalid("That order has no last day.")
-  }
+  if slips.last_day_of(db, slip) is none { fail calls.invalid("That order has no last day.") }
 
   if last_day <= was.date {
     fail calls.invalid("Choose a day after the order's last day.", field: "last_day")

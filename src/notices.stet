@@ -42,6 +42,12 @@ pub fn add(db: State, edit tx: Tx, number: Int, news: News) {
 // This runs every few minutes, and not with each change. So it also sees what midnight has changed,
 // and a slip that the storekeeper puts right at once seldom sends anything.
 pub fn announce_changes(edit db: State, edit tx: Tx) {
+  claim identical(db, State {
+    ..old db,
+    announced: db.announced,
+    announced_days: db.announced_days,
+  })
+
   standings = open_orders(db, tx.now)
   for number in db.announced.all().keys() {
     if not standings.has(number) { db.announced.remove(number) }

@@ -11,7 +11,7 @@ import ./state { State }
 import ./stock_rules
 
 // The rules judge every household's orders. They answer only yes or no.
-fn inside(stored: Private<Order>) -> read Order {
+pub fn inside(stored: Private<Order>) -> read Order {
   stored.read(private_rows.read_as(stored.owner)) else panic("its owner can read it")
 }
 
@@ -257,10 +257,7 @@ pub fn lapses_are_overdue(before: State, after: State, now: Moment) -> Bool {
 
 pub fn lapses_match_the_book(before: State, after: State) -> Bool {
   each_has_one_line = after.orders.all_changes(before.orders, (number, _, row) => {
-    not has_lapsed(row)
-      or stock_rules.count_new_lines(before, after, line => {
-        line.order_number == number and line.cause is :order_lapsed
-      }) == 1
+    not has_lapsed(row) or count_lapse_lines(before, after, number) == 1
   })
 
   each_has_one_line and after.book.all_changes(before.book, (_, _, new_line) => {
@@ -270,6 +267,12 @@ pub fn lapses_match_the_book(before: State, after: State) -> Bool {
     line.cause is :order_lapsed
       and lapse_of(after.orders.get(number)) == lapse
       and is_about_open_order(before, after, line, number)
+  })
+}
+
+pub fn count_lapse_lines(before: State, after: State, number: Int) -> i128 {
+  stock_rules.count_new_lines(before, after, line => {
+    line.order_number == number and line.cause is :order_lapsed
   })
 }
 

@@ -59,7 +59,7 @@ pub fn place_for(
 
   // The reply says whether it's ready, so the next round has to know that in order to take it back.
   // Its last day goes in that same mail.
-  if slip.status is :released { last_days.update(edit db, number, :released, kind, tx.now) }
+  if slip.status is :released { last_days.start(edit db, number, kind, tx.now) }
   notices.announce(edit db, edit tx, number, slip.status is :released)
   slip
 }

@@ -1,5 +1,6 @@
-// Proves that a household can't tell who else has ordered, and that a newcomer sees nothing of the
-// pantry. Nothing calls these functions. Add to them when you add an export for households.
+// Proves that a household can't tell who else has ordered or asked for more, and that a newcomer
+// sees nothing of the pantry. Nothing calls these functions. Add to them when you add an export for
+// households.
 import calls { Seen }
 import time { Date }
 import server/backend { Now, Tx, User }
@@ -11,6 +12,7 @@ import ./order { Order }
 import ./orders
 import ./orders { Listing }
 import ./pickup
+import ./requests
 import ./roles { Role }
 import ./sale
 import ./slips
@@ -154,6 +156,86 @@ pub fn canceling_tells_nothing(
   proof_only(identical(before, after))
 }
 
+// A request that some other household might have made, or withdrawn.
+pub data OtherRequest { user_id: Text, kind_id: Text, asked_at: Moment? }
+
+fn put_in(edit db: State, other: OtherRequest) {
+  key = (other.user_id, other.kind_id)
+  if other.asked_at is some(at) { db.requests.put(key, at) } else { db.requests.remove(key) }
+}
+
+pub fn the_sale_tells_of_no_requests(
+  edit db: State,
+  user: User,
+  now: Now,
+  other: OtherRequest,
+) -> ProofOnly<Bool> fails nothing {
+  claim result
+
+  before = outcome(() => sale.current(user, now, db))
+  put_in(edit db, other)
+  after = outcome(() => sale.current(user, now, db))
+  proof_only(identical(before, after))
+}
+
+pub fn own_requests_tell_nothing(edit db: State, user: User, other: OtherRequest) -> ProofOnly<Bool>
+    fails nothing {
+  require other.user_id != user.id
+  claim result
+
+  // `a_newcomer_sees_nothing` covers this refusal.
+  viewer = access.viewer(user) catch _ { return proof_only(true) }
+  before = outcome(() => requests.mine(user, db))
+  spec earlier = db
+  put_in(edit db, other)
+  proof filter_same(
+    db.kinds.entries(),
+    ((kind_id, _)) => access.has_asked(earlier, viewer, kind_id),
+    ((kind_id, _)) => access.has_asked(db, viewer, kind_id),
+  )
+  after = outcome(() => requests.mine(user, db))
+  proof_only(identical(before, after))
+}
+
+pub fn asking_tells_nothing(
+  edit db: State,
+  tx: Tx,
+  user: User,
+  kind_id: Text,
+  other: OtherRequest,
+) -> ProofOnly<Bool> fails nothing {
+  claim result
+
+  before = (
+    try_out(
+      db,
+      tx,
+      (edit draft, edit change) => requests.ask(user, edit draft, edit change, kind_id),
+    ),
+    try_out(
+      db,
+      tx,
+      (edit draft, edit change) => requests.withdraw(user, edit draft, edit change, kind_id),
+    ),
+  )
+
+  put_in(edit db, other)
+  after = (
+    try_out(
+      db,
+      tx,
+      (edit draft, edit change) => requests.ask(user, edit draft, edit change, kind_id),
+    ),
+    try_out(
+      db,
+      tx,
+      (edit draft, edit change) => requests.withdraw(user, edit draft, edit change, kind_id),
+    ),
+  )
+
+  proof_only(identical(before, after))
+}
+
 pub fn a_newcomer_sees_nothing(db: State, user: User, now: Now) -> Bool fails nothing {
   require user.role < Role.household.rank()
   claim result
@@ -161,4 +243,5 @@ pub fn a_newcomer_sees_nothing(db: State, user: User, now: Now) -> Bool fails no
   outcome(() => sale.current(user, now, db)) is :refused(_)
     and outcome(() => orders.mine(user, now, db)) is :refused(_)
     and outcome(() => pickup.notice(user, db)) is :refused(_)
+    and outcome(() => requests.mine(user, db)) is :refused(_)
 }

@@ -174,6 +174,27 @@ pub fn an_open_order_can_be_reduced(
   is_fair and db.orders.get(slip.number) == Private(owner, Order { ..order, quantity })
 }
 
+// It has to have a last day that hasn't ended. The new one is later, and at most 60 days away.
+pub fn a_last_day_can_be_extended(
+  edit db: State,
+  edit tx: Tx,
+  staff: Staff,
+  seen: Seen<Slip>,
+  asked: Date,
+) -> Bool fails nothing {
+  claim result
+
+  (slip, viewer, today) = (seen.value, access.storekeeper(staff), japan.today(tx.now))
+  is_fair = slip_of(db, viewer, slip.number, today) == slip
+    and slips.last_day_of(db, slip) is some(last_day)
+    and today <= last_day < asked
+    and time.days_between(today, asked) <= 60
+  order = db.orders.get(slip.number)
+  counter.extend(staff, edit db, edit tx, seen, asked) catch _ { return not is_fair }
+  prove is_fair
+  is_fair and slips.last_day_of(db, slip) == asked and db.orders.get(slip.number) == order
+}
+
 // ## What's left alone
 //
 // The rules would let a storekeeper's change cancel every order, or set any price.
@@ -184,6 +205,7 @@ pub type OrderCall =
   | reduce(Seen<Slip>, Quantity)
   | cancel(Seen<Slip>)
   | hand_over(Seen<Slip>)
+  | extend(Seen<Slip>, Date)
 
 pub fn a_call_changes_no_other_order_and_no_terms(
   edit db: State,
@@ -210,6 +232,7 @@ fn make(edit db: State, edit tx: Tx, user: User, staff: Staff, call: OrderCall) 
     :reduce(seen, quantity) => orders.reduce(user, edit db, edit tx, seen, quantity)
     :cancel(seen) => orders.cancel(user, edit db, edit tx, seen)
     :hand_over(seen) => counter.hand_over(staff, edit db, edit tx, seen)
+    :extend(seen, last_day) => counter.extend(staff, edit db, edit tx, seen, last_day)
   }
 
   match call {

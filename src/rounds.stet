@@ -12,8 +12,9 @@ pub const period = 10m
 
 // Lapses come first, so the other orders are only judged by how they stand afterward.
 pub fn make_round(edit db: State, edit tx: Tx) {
+  before = copy db
   lapses.lapse_overdue(edit db, edit tx)
-  last_days.follow_the_date(edit db, tx.now)
+  last_days.follow_the_date(before, edit db, tx.now)
   notices.announce_changes(edit db, edit tx)
   requests.queue_answers(edit db, edit tx)
 }

@@ -96,7 +96,7 @@ pub fn for_household(db: State, viewer: Viewer, number: Int, today: Date) -> Lis
   }
 }
 
-fn last_day_of(db: State, slip: Slip) -> Date? {
+pub fn last_day_of(db: State, slip: Slip) -> Date? {
   match slip.status {
     :released => last_days.date_for(db, slip.number, :released)
     :needs_aging_food => last_days.date_for(db, slip.number, :needs_aging_food)

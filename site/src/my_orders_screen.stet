@@ -116,7 +116,9 @@ view ClosedOrderRow(order: ListedOrder) {
     } else {
       <StatusBadge status={@slip.status}/>
     }
-    if order.lapse_reason is some(reason) { <small class="hint reason">{reason_name(reason)}</small> }
+    if order.lapse_reason is some(reason) {
+      <small class="hint reason">{reason_name(reason)}</small>
+    }
     <Reductions order={order}/>
   </li>
 }
