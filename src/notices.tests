@@ -1,5 +1,6 @@
 import calls { Edit, Seen }
 import test_tabs { css }
+import time
 import server/scenarios { Checkpoint, PeerResponse, checkpoint, kill, set_peer, start, wait }
 import ./account { signed_in }
 import ./counter
@@ -508,6 +509,51 @@ test "in the end, the last that a household heard of each open order is true" (s
     wait(30m)
     for placed in open {
       expect was_told_ready(placed, since) == (slip_of(ann, placed).status is :released)
+    }
+  })
+}
+
+type DayStep = other(Step) | extend_oldest | set_collect_days(Days?)
+
+test "in the end, a household's last mail about each order has its last day, or its lapse" (
+  steps: [DayStep; 8],
+) {
+  set_time_limit(2m)
+  play(() => {
+    (keeper, ann) = (signed_in("admin"), household("ann"))
+    (kind_id, since) = (stock(keeper, rice, 18, [(20, 30)], collect_days: 3), checkpoint())
+    _ = order_rice(ann, kind_id, 1)
+    for step in steps {
+      mine = ann.send(Server.orders.mine())
+      oldest = mine.last_where(it => it.closed_at is none)
+      match step {
+        :other(:order) => _ = order_rice(ann, kind_id, 1)
+        :other(:cancel_oldest) => if oldest is some(order) {
+          ann.send(Server.orders.cancel(Seen.of(order.slip)))
+        }
+        :other(:lose_one) => keeper.send(
+          Server.lots.write_off(kind_id, Seen.of(lots_of(keeper, kind_id)[0]), 1, :used)
+        )
+        :other(:deliver_one) => deliver(keeper, kind_id, 1, 900)
+        :other(:pause(minutes)) => wait(1m * minutes)
+        :other(:leave_for(days)) => wait(24h * days, jumps: 10)
+        :other(:relay(relay)) => set_peer("smtp", response_of(relay), optional: true)
+        :extend_oldest => if oldest is some(order) and order.last_day is some(date) {
+          keeper.send(extending(order.slip, time.days_between(shelf.today, date) + 1))
+        }
+        :set_collect_days(days) =>
+          change_settings(keeper, kind_id, it => { it.collect_days = days })
+      }
+    }
+
+    set_peer("smtp", :ok, optional: true)
+    wait(30m)
+    for order in ann.send(Server.orders.mine()) {
+      latest =
+        mails_to("ann", since).last_where(it => it.contains("Order {order.slip.number} ")) else ""
+      if order.last_day is some(date) { expect latest.contains("{date.month}月{date.day}日まで") }
+      is_recent = (order.closed_at?.ms() else 0) > checkpoint().at - (24h * 13).ms()
+      if order.slip.status is :lapsed and is_recent { expect latest.contains("has lapsed") }
     }
   })
 }

@@ -49,7 +49,8 @@ def is_handed_over(slip):
 
 def rush():
     call("account/sign_in", **ADMIN)
-    kind_id = call("kinds/add", settings={"product": RICE, "minimum": RESERVE, "sale_days": 90})
+    settings = {"product": RICE, "minimum": RESERVE, "sale_days": 90, "collect_days": 14}
+    kind_id = call("kinds/add", settings=settings)
     for lot in range(LOTS):
         deliver(kind_id, ORDERS // LOTS, 10 + lot)
     deliver(kind_id, RESERVE + SPARE - ORDERS, 900)
@@ -61,6 +62,8 @@ def rush():
     counter = call("counter/open_orders")
     print(f"{ORDERS} open orders were listed in {time.time() - started:.2f} s")
     assert len(counter["released"]) == SPARE
+    assert all("last_day" in order for order in counter["released"])
+    assert not any("last_day" in order for order in counter["waiting"])
 
     # Each order is recorded twice, and the waiting ones are tried too.
     slips = [order["slip"] for order in counter["released"] + counter["waiting"] for _ in range(2)]
