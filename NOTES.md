@@ -59,7 +59,7 @@
 - When an order becomes ready, or short ("Not enough on sale"), its last day is that day plus the setting. Each change of standing starts afresh, even after an extension. An order that's waiting for replacements has none. A reduction or a change of lots doesn't itself move the day.
 - Filling in a blank setting gives ready and short orders their days from today. Another number leaves given days alone. Blanking it removes them, but doesn't save an order that's already due to lapse.
 - My orders and Handovers show the day, and both warn if a ready order has food dated before it. My orders says whether to collect or to reduce by then.
-- Once their last day has ended, orders lapse by themselves, oldest first, whoever's they are. One that was ready always lapses, and can't be handed over from midnight. One that was short is spared if it's no longer short once the older ones have gone. My orders shows "Lapsed", with the date and the reason.
+- Once their last day has ended, orders lapse by themselves, oldest first, whoever's they are. One that was ready always lapses, and can't be handed over from midnight, though it can be reduced or canceled in the moments before it lapses. One that was short is spared if it's no longer short once the older ones have gone. My orders shows "Lapsed", with the date and the reason.
 - A storekeeper can move a ready or a short order's last day later, to at most 60 days from today, until that day has ended.
 - A household is mailed each new last day, within the "ready" or "back to waiting" mail where one goes anyway. It's reminded once of each last day, at 9:00 two days before, if the order had that day by then. A reminder that's held up goes late, for as long as it's true. No mail says that a last day has been removed.
 

@@ -2,10 +2,15 @@
 
 A web app in which a Japanese neighborhood association sells its aging emergency food to its own households, without ever selling the reserve. It's in Japanese and English, and works on a phone.
 
-- **Households** order from the lots that are nearing their date. What the reserve can spare is released at once, and the rest waits its turn. They're emailed when an order is ready, and when a storekeeper reduces or cancels it.
-- **The storekeeper** enters lots, sets each kind's reserve and prices, and gets a shopping list that clears the queue. They hand orders over, take orders on paper for neighbors who aren't online, and have a stock book of every change to the stock or the settings, and of every order that they reduce or cancel for someone else.
+- **Households** order from the lots that are nearing their date. What the reserve can spare is released at once, and the rest waits its turn. An order that isn't collected by its last day lapses, and its food passes down the queue. They're emailed when an order is ready, has a new last day or is near it, lapses, or is reduced or canceled by a storekeeper. Where all of a kind has been ordered, they can ask to be told when there's more.
+- **The storekeeper** enters lots, sets each kind's reserve, prices and days to collect, and gets a shopping list that clears the queue. They hand orders over, extend their last days, take orders on paper for neighbors who aren't online, and have a stock book of every change to the stock or the settings, of every order that they reduce or cancel for someone else, and of every lapse and extension.
 
 Today's takings are the handovers that the stock book dates today in Japan. The app can't know when a wrongly dated handover really happened, so one that was recorded while the server's clock was wrong counts on the date that the clock gave it.
+
+What the app does by itself has these limits:
+- It has about ten minutes for each of its own steps, such as a lapse, a reminder or any other mail. It may miss a change that's undone in that time, such as food that's freed and at once ordered again.
+- It trusts the server's clock. One that runs fast lapses orders early, and a lapse can't be undone.
+- It does nothing while it's stopped. Overdue orders lapse on starting, and new last days count from then.
 
 NOTES.md has the rules.
 
@@ -21,11 +26,14 @@ Of every change that the server can save, including any that's added later:
 - No handover leaves less unexpired stock than the reserve.
 - Only a released order is handed over. It takes just the lots that are due to it, all nearing their date, and its record names them.
 - A new order has its kind's listed price and the next number, and its queue then comes to no more than is nearing its date.
-- An order keeps its household and its price, never grows, and once it's handed over or canceled it stays so. A kind keeps its unit while it has open orders, and isn't removed while it has those or lots.
-- Only its household or a storekeeper places or changes an order. Only a storekeeper changes the stock, a price, a reserve, the pickup notice or someone else's name.
+- An order keeps its household and its price, never grows, and once it's handed over, canceled or lapsed it stays so. A kind keeps its unit while it has open orders, and isn't removed while it has those or lots.
+- Apart from a lapse, only its household or a storekeeper places or changes an order. Only a storekeeper changes the stock, a price, a reserve, the days to collect, the pickup notice or someone else's name. So by itself the app changes none of those, and no order's quantity.
+- An order lapses only after its saved last day has ended. It lapses whole, and as "not collected" just if that day was given while it was ready.
+- Once a day that was given to a ready order has ended, that order is never handed over, and the day stays for as long as the order is open. Every new last day is 1 to 60 days away.
+- Only a household itself asks to be told when there's more, and only it or the app ends that request.
 - The stock book has each new reserve or unit, each handover exactly once, and every other gain or loss under its best-before date, so a lot's date can't move without it. It has no handover that didn't happen.
-- A change to a kind's name, category, prices or sale window has exactly one line, with the true values before and after. So does reducing or canceling someone else's order, with its number and the true quantities. The book has no other such lines, and none of them counts as a gain or a loss.
-- No line of the book is changed or removed, and each has its storekeeper and the time that it was written.
+- A change to a kind's name, category, prices, sale window or days to collect has exactly one line, with the true values before and after. So does reducing or canceling someone else's order, with its number and the true quantities. So does each lapse, with its quantity and reason, and each extension, with both dates. Without a change of standing, a last day only moves later, by an extension, before it has ended. The book has no other such lines, and none of them counts as a gain or a loss.
+- No line of the book is changed or removed, and each has the time that it was written. A lapse's has no storekeeper, and every other has the one who wrote it.
 
 Of the functions that work out a shelf, for any lots, orders and date:
 - Food past its date isn't offered, picked or counted toward the reserve, and a day begins at midnight in Japan.
@@ -33,18 +41,21 @@ Of the functions that work out a shelf, for any lots, orders and date:
 - An older order never gets a later-dated lot than a newer one, no earlier lot is skipped, and no food is promised twice.
 - What's offered is all the aging food that nobody has ordered, lot by lot, and that's how much can be ordered. What's set aside in a lot is just what the released orders get from it.
 - The day that the reserve is said to hold through is the last on which today's lots meet it.
+- The day that's worked out for an order that has become ready or short is today plus the setting. It stays while the standing does. There's none for an order that's waiting for replacements, or for a blank setting, unless the order is already due to lapse.
 
 Of the calls that people make today:
 - The sale lists every kind that has aging food, at its price. It offers only food that's nearing its date, and just as much as nobody has ordered.
-- An order for what's on offer is accepted, and is saved with the quantity and the price that were seen. A handover, a reduction or a cancellation is accepted exactly when the caller's slip is up to date and allows it.
-- None of those changes any other order, a price or a reserve.
+- An order for what's on offer is accepted, and is saved with the quantity and the price that were seen. A handover, a reduction or a cancellation is accepted exactly when the caller's slip is up to date and allows it, and for a handover, a ready order's last day hasn't ended.
+- An extension is accepted exactly when the slip is up to date, the order's last day hasn't ended, and the new one is later and at most 60 days away. It's saved as entered, and leaves the order as it was.
+- None of those changes any other order's record, a price, a reserve or the days to collect.
 - The day's takings count just the handovers that the stock book dates that day, wherever they stand in it, each at its order's price.
 - A slip has its order's price and standing, and the lots that a handover would take or took.
 - The reductions that are looked up for an order are just its "Order reduced" lines in the book, with their times and quantities.
-- A kind's prices, reserve and sale window are saved as they were entered. A delivery, a write-off or a correction changes the food of each date by just what was entered, and leaves the kind's prices, reserve and queue alone. A write-off or a correction is accepted whenever it's up to date and the lot has that much.
+- A kind's prices, reserve, sale window and days to collect are saved as they were entered. A delivery, a write-off or a correction changes the food of each date by just what was entered, and leaves the kind's settings and queue alone. A write-off or a correction is accepted whenever it's up to date and the lot has that much.
 - A lot that isn't past its date is accepted and saved as entered. If it's as large as the shopping list says, the reserve is met and every order that had aging food is released. If it's smaller, that isn't so.
 - Whose another order is makes no difference to what a household gets back from the sale, the pickup notice, their list of orders, or placing, reducing or canceling an order, refusals included. How much has been ordered is no secret.
-- A newcomer is refused the sale, the list of orders and the pickup notice. An order's record can be opened only for its household or a storekeeper, apart from the server's own rules.
+- Another household's request makes no difference to what a household gets back from the sale, its own list of requests, asking or withdrawing.
+- A newcomer is refused the sale, the lists of orders and requests, and the pickup notice. An order's record can be opened only for its household or a storekeeper, apart from the server's own rules and its lapsing of orders.
 
 The proofs cover calls that return, so they don't rule out a panic, which saves nothing. They take Stet's store and sign-in on trust, including that changes are saved one at a time. They say nothing of timing, or of rows that another release saved.
 
@@ -57,16 +68,18 @@ Every change is refused unless:
 A new release also tests the queues and the book's totals on all the saved rows.
 
 ## What's only tested
-- Everything on the screens, including which of a line's settings are shown and the reductions under My orders, the mail, the sale's count of waiting orders and its reserve figure, and the queries that carry the shelf's figures, the slips and today's takings to the storekeeper's screens. src/season.tests compares those figures, over generated seasons in which the clock also goes back, with a storeroom that's kept by hand. src/notices.tests generates orders, losses and outages, and checks that the last a household heard is true, and that the mail about a reduction or a cancellation goes within 14 days or not at all.
+- Everything on the screens, including which of a line's settings are shown and the reductions under My orders, the mail, the sale's count of waiting orders and its reserve figure, and the queries that carry the shelf's figures, the slips and today's takings to the storekeeper's screens. src/season.tests compares those figures, over generated seasons in which the clock also goes back, with a storeroom that's kept by hand. src/notices.tests generates orders, losses and outages, and checks that the last a household heard is true and has its order's last day, and that the mail about a reduction or a cancellation goes within 14 days or not at all.
+- That every ready or short order is given its day, that overdue orders do lapse, oldest first, and which short ones are spared. The generated seasons cover those too.
+- When a household may ask for more, and that its request is answered once.
 - That a kind's settings are accepted, which of two lots with one date a write-off or a correction changes, a corrected label, the reason for a gain or a loss, and the running totals on the book's lines.
 - Accounts, who may give out roles, and that the book and the counter show the right account.
-- That a household can't tell who else has ordered in any other way, such as from the account screens or from what it sees after its own change, and that it can't tell which storekeeper reduced its order.
+- That a household can't tell who else has ordered or asked in any other way, such as from the account screens or from what it sees after its own change, and that it can't tell which storekeeper reduced its order.
 - Races, lost replies, crashes and restarts. test/rush.py races eight storekeepers on the built server.
 
 The Japanese hasn't been read by a native speaker, or looked at in a Japanese font.
 
 ## Reading the code
-Start with src/shelf.stet and its parts, queue.stet and picking.stet. Being released isn't saved: it's worked out from the shelf and the date, so it can't go stale. src/state.stet has the saved data and its rules, and src/access.stet says who may see what. src/promises.stet, src/stock_promises.stet and src/privacy.stet hold only proofs, about the calls. The screens are in site/src/, and site/catalogs/ja.json translates them. After you change any wording, `stet build` lists what needs translating again.
+Start with src/shelf.stet and its parts, queue.stet and picking.stet. Being released isn't saved: it's worked out from the shelf and the date, so it can't go stale. Last days are saved, and src/last_days.stet brings them up to date at the end of every change. src/rounds.stet is what the app does by itself every ten minutes. src/state.stet has the saved data and its rules, and src/access.stet says who may see what. src/promises.stet, src/stock_promises.stet and src/privacy.stet hold only proofs, about the calls. The screens are in site/src/, and site/catalogs/ja.json translates them. After you change any wording, `stet build` lists what needs translating again.
 
 The page uses Stet's look, data tables, dialogs, tabs, toasts and icons. It leaves out menus, since a row has at most four buttons and they're easier to find in plain sight, the combobox, since every list of choices is short, and relative times, since what matters here is the date on the box.
 
@@ -76,6 +89,6 @@ Stet's pages are experimental, and `stet doc KNOWN.pages` lists their known bugs
 For a hosting service, run `stet release --verify --target x86_64-linux-gnu` and then `stet deploy docker`, which adds a Dockerfile and out/backup. Ship everything in out/, and give it these settings. `stet doc DEPLOY BACKUPS` has the rest.
 - HOST=0.0.0.0 serves other machines, and PORT is 8080 by default. HOSTS lists the names that people call it by, separated by commas, such as notes.example.com or a router's nas.lan or nas.fritz.box. The server refuses any other, apart from an address or a local name such as localhost.
 - STET_BEHIND_PROXY=https says that a proxy in front of it handles TLS. With no proxy, as on a local network, set it to `none`. Passwords and cookies then travel unencrypted.
-- DATA is the folder that it saves in, which has to be on a disk that lasts. After the first start, set DATA_THERE=1, so that it won't start empty if that disk is missing. Back it up with `out/backup --from FOLDER --to NEW_FOLDER`, and never with cp. Once the book has a line about settings or a reduced or canceled order, a release from before those lines won't start on it.
+- DATA is the folder that it saves in, which has to be on a disk that lasts. After the first start, set DATA_THERE=1, so that it won't start empty if that disk is missing. Back it up with `out/backup --from FOLDER --to NEW_FOLDER`, and never with cp. An older release won't start on data that uses something newer than it, such as a new kind of line in the book, days to collect or a request, so take a backup before you upgrade.
 - ADMIN_EMAIL and ADMIN_PASSWORD add an admin. Use an address that's yours, since its mail can reset the password. If no admin can sign in, a new address adds another.
 - SMTP is the mail relay's HOST:PORT, and SMTP_LOGIN is user:password@HOST if it needs a login. MAIL_FROM is the sender's address, and SITE_URL is where a mail's links lead.
