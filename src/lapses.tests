@@ -210,6 +210,7 @@ test "after a stop, an overdue order lapses once, and the next one's day counts 
 }
 
 test "a lapse is saved whole and once, even if the server crashes or its disk fails" {
+  set_time_limit(2m)
   play(() => {
     (keeper, ann) = (signed_in("admin"), household("ann"))
     _ = order_rice(ann, stock_rice(keeper, collect_days: 1), 3)

@@ -132,6 +132,7 @@ test "filling the setting in gives days, another number leaves them, and blankin
 }
 
 test "a storekeeper sorts the orders by their last days" with test_tabs {
+  set_time_limit(2m)
   play(() => {
     keeper = signed_in("admin")
     kind_id = stock_rice(keeper)

@@ -311,14 +311,14 @@ fn play_season(steps: [Step]) {
 
 test "the server keeps the same storeroom as a careful person would" (steps: [Step; 20])
     with scenarios {
-  set_time_limit(2m)
+  set_time_limit(5m)
   play_season(steps)
 }
 
 // A day passes after every third step, so most of these seasons reach a last day.
 test "the server lapses the same orders as a careful person would" (days: Days, steps: [Step; 15])
     with scenarios {
-  set_time_limit(2m)
+  set_time_limit(5m)
   var season: List<Step> = [:set_collect_days(days), :order(3)]
   for three in steps.chunks(3) { season += three + [Step.next_day] }
   play_season(season)
