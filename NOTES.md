@@ -1,8 +1,8 @@
 # Notes
 
 ## Open questions
-1. If the server is stopped, and an order's food passes its date before its last day, should the order still lapse on starting? It does, by the standing and the day that it had when the server stopped, since the ticket says that overdue orders lapse on starting.
-2. If "there's more" is held up by the relay until all of it has been ordered again, should it still go? It doesn't, since it's untrue, and the request stands until a mail does go.
+1. Should a sale on the spot really go "up to what's left to order"? That includes food which an order on paper would have to wait for, so handing it over would take the stock below the reserve, or pass an older order. Those rules outrank the ticket, so only what's "ready now" is sold. More is refused, and the form suggests an order on paper.
+2. Should its "earliest-dated food first" include food that's set aside for a ready order? It doesn't, since the oldest order gets the earliest-dated lot. The sale takes the earliest food that's left after those.
 
 ## Rules that must always hold
 
@@ -27,13 +27,15 @@
 - Every lapse and extension has exactly one true line in the stock book. A lapse's line has "Automatic" for its storekeeper, and no other line lacks one.
 - By itself, the app changes no stock, price, reserve or order's quantity.
 - A household pays the price that it saw when it ordered, for as much as it takes. The handover's record names the lots.
+- A sale on the spot is saved whole and once, or not at all. It never leaves an open order behind.
+- The total and the lots that the storekeeper is shown for a sale on the spot are the ones that are recorded.
 - Today's takings are exactly the handovers that the stock book dates today.
 
 ### Who may do what
 - **A visitor** can only sign in or join.
 - **A newcomer** has joined, and sees nothing of the pantry until a storekeeper lets them in.
 - **A household** sees what's on sale, orders it, and sees, reduces and cancels its own orders. It can ask to be told when there's more. It never learns who else has ordered or asked.
-- **A storekeeper** can also keep the kinds, lots and reserves, see every order, hand one over, reduce, cancel or extend it, write one down for a neighbor who has no account, and let in, invite and disable households.
+- **A storekeeper** can also keep the kinds, lots and reserves, see every order, hand one over, reduce, cancel or extend it, write one down for a neighbor who has no account, sell on the spot, and let in, invite and disable households.
 - **An admin** can also give out roles.
 
 ## Other rules that a user would notice
@@ -42,6 +44,7 @@
 - Released food stays in the storeroom until it's handed over. If the stock falls, the reserve is raised or the sale window is shortened meanwhile, the newest released orders go back to waiting.
 - A released order's lots can change until it's handed over, as when an older order is canceled or a lot passes its date.
 - If the food that an order was waiting for passes its date, the order keeps its place and waits for another lot to near its date. The household and the storekeeper are both told on their screens. Until it's reduced or canceled, or lapses, it holds up every newer order, and nothing more can be ordered.
+- "The reserve holds through" is shown as a warning when that day is at most 30 days away. That puts nothing on the shopping list.
 - A lot that's already past its date can't be entered.
 - The sale price has to be below the usual one, and may be zero. Households pay at the handover, and the app takes no payments.
 - A kind can only be removed once it has no lots and no open orders, and its unit can't change while it has open orders.
@@ -54,15 +57,23 @@
 - Anyone can change their own name, even to a neighbor's. The counter and the stock book show today's name, with the account's email address, which never changes.
 - An order that has no last day stays open until someone closes it, even if it's never collected or its household is disabled. A handover can't be undone.
 
+### "Sell on the spot"
+- It makes an order for a named neighbor, with the next number and the listed price, and hands it over in the same step. It's accepted just when that order would be released at once, so never while an order of that kind is waiting.
+- The form shows the total before it's confirmed. If the sale is refused, as when the price has changed since it was shown, the form says why and keeps what was typed.
+- The number, the total and how much to take from each lot are then shown until the storekeeper closes them.
+- The sale has one ordinary "Handed over" line, and counts in today's takings. It has no last day, and nobody is mailed about it.
+
 ### Last days
 - A kind's "Days to collect" is 1 to 60, or blank for no last days. A new kind's form starts at 14, and a kind from before the setting is blank.
 - When an order becomes ready, or short ("Not enough on sale"), its last day is that day plus the setting. Each change of standing starts afresh, even after an extension. An order that's waiting for replacements has none. A reduction or a change of lots doesn't itself move the day.
 - Filling in a blank setting gives ready and short orders their days from today. Another number leaves given days alone. Blanking it removes them, but doesn't save an order that's already due to lapse.
 - My orders and Handovers show the day, and both warn if a ready order has food dated before it. My orders says whether to collect or to reduce by then.
 - Once their last day has ended, orders lapse by themselves, oldest first, whoever's they are. One that was ready always lapses, and can't be handed over from midnight, though it can be reduced or canceled in the moments before it lapses. One that was short is spared if it's no longer short once the older ones have gone. My orders shows "Lapsed", with the date and the reason.
+- After a stop, an overdue order lapses on starting, by the standing and the day that it had, even if its food passed its date during the stop.
 - A storekeeper can move a ready or a short order's last day later, to at most 60 days from today, until that day has ended.
 - A household is mailed each new last day, within the "ready" or "back to waiting" mail where one goes anyway. It's reminded once of each last day, at 9:00 two days before, if the order had that day by then. A reminder that's held up goes late, for as long as it's true. No mail says that a last day has been removed.
 
 ### "Tell me when there's more"
 - A household can ask this of a kind that's on sale and has all been ordered. It sees its request, and can withdraw it, even once the kind has left the sale. A request holds no food and no place.
 - When some can be ordered again, for any reason, everyone who asked gets one mail, which ends their request. Someone who gets no mail has their request ended without one. Removing the kind ends it too.
+- A request stands until a true mail goes. If "there's more" is held up until all of it has been ordered again, it isn't sent.
