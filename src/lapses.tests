@@ -209,6 +209,17 @@ test "after a stop, an overdue order lapses once, and the next one's day counts 
   })
 }
 
+test "an overdue order lapses on starting, even if its food passed its date during the stop" {
+  play(() => {
+    _ = order_rice(household("ann"), stock_rice(signed_in("admin"), lots: [(20, 4)]), 10)
+    kill()
+    wait_until("03-16 12:01")
+    start([])
+    wait(5s)
+    expect signed_in("ann").send(Server.orders.mine())[0].lapse_reason is some(:not_collected)
+  })
+}
+
 test "a lapse is saved whole and once, even if the server crashes or its disk fails" {
   set_time_limit(2m)
   play(() => {
