@@ -47,11 +47,24 @@ button:not(.primary, .danger, .ghost, .link, .icon, [role]):not(th *, nav *) {
 td.buttons .row { flex-wrap: nowrap; --gap: .125rem }
 td .hint { margin-top: 0; font-weight: 400; white-space: normal; overflow-wrap: anywhere }
 
-/* An order's row has too much for one line of buttons. */
-td.buttons .row.order-buttons { flex-wrap: wrap; padding-block: .25rem }
+/* An order's row has too much for one line of buttons. Cancel stays in the last column. */
+.order-buttons {
+  display: grid;
+  grid-template-columns: 1fr 1fr;
+  gap: .25rem;
+  padding-block: .25rem;
+}
+.order-buttons > button { padding-inline: .375rem; white-space: nowrap }
+.order-buttons > .ghost { border: 1px solid var(--border) }
+.order-buttons > button:last-of-type { grid-column-end: -1 }
 
 @media (width >= 75rem) {
-  .order-buttons { min-width: 10.5rem }
+  .order-buttons { min-width: 11.5rem }
+}
+
+/* The smallest phones, and a tablet's table, have room for just one column. */
+@media (width < 22rem), (48rem < width < 75rem) {
+  .order-buttons { grid-template-columns: 1fr }
 }
 
 /* On a tablet, a row grows taller so that its buttons stay in view. */

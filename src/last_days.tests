@@ -231,16 +231,20 @@ test "when several storekeepers extend one order at once, each line starts where
 }
 
 // This one needs a layout, so it runs in Chromium.
-test "an order's four buttons stay in view on a phone, a tablet and a laptop" with test_tabs {
+test "an order's four buttons line up, in view, on a phone, a tablet and a laptop" with test_tabs {
   set_time_limit(2m)
+  language = each("en", "ja")
   play(() => {
     keeper = signed_in("admin")
     _ = order_rice(keeper, stock_rice(keeper, lots: [(10, 4), (20, 60)]), 12)
-    tab = keeper.open_tab("/counter")
-    for width in [360, 800, 1200] {
+    tab = keeper.open_tab("/counter?lang={language}")
+    for (width, columns) in [(320, 1), (360, 2), (800, 1), (1200, 2)] {
       tab.resize(width, 900)
       (buttons, page) = (tab.bounding_boxes(css("td button")), tab.bounding_boxes(css("main"))[0])
       expect buttons.size == 4 and buttons.all(it => it.x + it.width <= page.x + page.width)
+      expect buttons.all(it => (it.width - buttons[0].width).abs() < 1.0)
+      expect Set.of(buttons.map(it => it.x.to_int())).size == columns
+      expect Set.of(buttons.map(it => it.y.to_int())).size == 4 / columns
     }
   })
 }

@@ -111,7 +111,7 @@ view OrderCell(order: ListedOrder, field: Text) {
     "last_day" => if order.last_day is some(date) {
       <div>{locale.date(date)}<EarlyFoodWarning order={order}/></div>
     }
-    else => <div class="row order-buttons">
+    else => <div class="order-buttons">
       if @slip.status is :released {
         <HandOverButton slip={@slip} household={order.household}/>
       }
