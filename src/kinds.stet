@@ -31,7 +31,11 @@ pub data Levels {
   shortfall: Int,
   to_buy: Int,
   reserve_lasts_through: Date?,
+  is_reserve_ending: Bool,
 }
+
+// A reserve is ending once the day that it holds through is no further off than this.
+const reserve_warning_days = 30
 
 pub data KindStock { key id: Text, settings: Settings, levels: Levels }
 pub data LotStock { lot: Lot, freshness: Freshness, days_left: Int, set_aside: Int }
@@ -49,6 +53,7 @@ fn Settings.new(kind: Kind) -> Settings {
 }
 
 fn Levels.new(shelf: Shelf, today: Date) -> Levels {
+  lasts_through = shelf.reserve_lasts_through(today)
   Levels {
     unexpired: shelf.unexpired(today),
     aging: shelf.aging(today),
@@ -57,7 +62,9 @@ fn Levels.new(shelf: Shelf, today: Date) -> Levels {
     unfillable: shelf.ordered() - shelf.fillable(today),
     shortfall: max(0, shelf.minimum - shelf.unexpired(today)),
     to_buy: shelf.to_buy(today),
-    reserve_lasts_through: shelf.reserve_lasts_through(today),
+    reserve_lasts_through: lasts_through,
+    is_reserve_ending: lasts_through is some(last_day)
+      and time.days_between(today, last_day) <= reserve_warning_days,
   }
 }
 

@@ -1,7 +1,10 @@
 import test_tabs { BrowserTab, css }
 import server/scenarios
 import ./account { signed_in }
-import ./helpers { deliver, household, lots_of, order_rice, rice, statuses, stock, water }
+import ./helpers {
+  deliver, household, lots_of, order_rice, rice, shown, statuses, stock, stock_rice, wait_until,
+  water,
+}
 import ./lots
 import ./main { play }
 import ./orders
@@ -101,6 +104,23 @@ test "the storeroom shows each reserve, and just what to buy" with scenarios, te
     for kind_id in [rice_id, water_id] { deliver(keeper, kind_id, 5, 900) }
     tab.reload()
     expect tab.has_text(css("main"), "There's nothing to buy.")
+  })
+}
+
+test "the day that the reserve holds through is a warning once it's 30 days away"
+    with scenarios, test_tabs {
+  play(() => {
+    keeper = signed_in("admin")
+    kind_id = stock_rice(keeper, lots: [(6, 31), (8, 1100)])
+    note: List<Text> = ["If nothing is bought, the reserve holds through Apr 1, 2027."]
+    for (when, tone) in [("03-01 23:59", "muted"), ("03-02 00:01", "warning")] {
+      wait_until(when)
+      for address in [Text("/storeroom"), "/storeroom/{kind_id}"] {
+        expect shown(keeper, address, ".stock-notes li[class={tone}]") == note
+      }
+
+      expect shown(keeper, "/storeroom", ".alert")[0].starts_with("There's nothing to buy.")
+    }
   })
 }
 

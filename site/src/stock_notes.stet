@@ -44,8 +44,11 @@ pub view StockNotes(stock: KindStock) {
       </li>
     }
     if @levels.reserve_lasts_through is some(last_day) {
-      <li class="muted">
-        <Icon name={icons.shield_check}/>{say(:lasts_until(locale.date(last_day)))}
+      <li class={if @levels.is_reserve_ending { "warning" } else { "muted" }}>
+        <Icon
+          name={if @levels.is_reserve_ending { icons.triangle_alert } else { icons.shield_check }}
+        />
+        {say(:lasts_until(locale.date(last_day)))}
       </li>
     }
   </ul>
