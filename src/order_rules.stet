@@ -30,7 +30,8 @@ pub fn orders_keep_their_terms(before: State, after: State) -> Bool {
 
 // ## New orders
 
-// A new order is open, is numbered after every earlier one, and has a ticket behind theirs.
+// A new order is numbered after every earlier one. It's open, with a ticket behind theirs, or it's
+// sold on the spot. Only the very next number can be, so that two sales can't take the same food.
 pub fn new_orders_wait_their_turn(before: State, after: State) -> Bool {
   after.orders.all_changes(before.orders, (number, old_row, new_row) => {
     if old_row is not none { return true }
@@ -39,10 +40,13 @@ pub fn new_orders_wait_their_turn(before: State, after: State) -> Bool {
       before.kinds.get(order.kind_id) else return false,
       after.kinds.get(order.kind_id) else return false,
     )
-    order.outcome is :open
-      and before.orders.size() < number <= after.orders.size()
+    before.orders.size() < number <= after.orders.size()
       and was.shelf.queue.all(ticket => ticket.number < number)
-      and kind.shelf.queue.has(Ticket { number, quantity: order.quantity })
+      and match order.outcome {
+        :open => kind.shelf.queue.has(Ticket { number, quantity: order.quantity })
+        :handed_over(_, _) => number == before.orders.size() + 1
+        else => false
+      }
   })
 }
 
@@ -74,12 +78,13 @@ pub fn handovers_keep_the_reserve(before: State, after: State, today: Date) -> B
 
 pub fn handovers_were_released(before: State, after: State, today: Date) -> Bool {
   after.orders.all_changes(before.orders, (number, _, row) => {
-    kind_id = kind_if_handed_over(row) else return true
-    (was, kind) =
-      (before.kinds.get(kind_id) else return false, after.kinds.get(kind_id) else return false)
-    place = was.shelf.place_of(number) else return false
-    was.shelf.is_released(place, today)
-      and has_lost_aging_food(was.shelf, kind.shelf, was.shelf.queue[place].quantity, today)
+    order = inside(row else return true)
+    if order.outcome is not :handed_over(_, _) { return true }
+    was = shelf_to_take_from(before, number, order) else return false
+    kind = after.kinds.get(order.kind_id) else return false
+    place = was.place_of(number) else return false
+    was.is_released(place, today)
+      and has_lost_aging_food(was, kind.shelf, was.queue[place].quantity, today)
   })
 }
 
@@ -89,16 +94,25 @@ pub fn handovers_take_their_own_lots(before: State, after: State, today: Date) -
   after.orders.all_changes(before.orders, (number, _, row) => {
     order = inside(row else return true)
     :handed_over(_, picks) = order.outcome else return true
-    was = before.kinds.get(order.kind_id) else return false
-    place = was.shelf.place_of(number) else return false
-    if not was.shelf.is_released(place, today) { return false }
+    was = shelf_to_take_from(before, number, order) else return false
+    place = was.place_of(number) else return false
+    if not was.is_released(place, today) { return false }
 
-    var expected = copy was.shelf
+    var expected = copy was
     expected.hand_over(place, today)
     after.kinds.get(order.kind_id)?.shelf == expected
-      and picks == was.shelf.picks(place, today)
-      and order.quantity == was.shelf.queue[place].quantity
+      and picks == was.picks(place, today)
+      and order.quantity == was.queue[place].quantity
   })
+}
+
+// An order that's sold on the spot is new, so it's judged from the back of the queue.
+fn shelf_to_take_from(before: State, number: Int, order: Order) -> Shelf? {
+  var shelf = try before.kinds.get(order.kind_id)?.shelf
+  if before.orders.has(number) { return shelf }
+  if shelf.queue.any(ticket => ticket.number >= number) { return none }
+  shelf.join_queue(Ticket { number, quantity: order.quantity })
+  shelf
 }
 
 // The day's takings are added up from these lines. Without the second half, food could go as a
@@ -122,10 +136,9 @@ pub fn handovers_match_the_book(before: State, after: State) -> Bool {
     }
 
     number = line.order_number else return line.cause is not :handed_over
-    (was, row) =
-      (before.orders.get(number) else return false, after.orders.get(number) else return false)
+    row = after.orders.get(number) else return false
+    if before.orders.get(number) is some(was) and inside(was).outcome is not :open { return false }
     line.cause is :handed_over
-      and inside(was).outcome is :open
       and kind_if_handed_over(row) == line.kind_id
       and line.change == -inside(row).quantity
   })

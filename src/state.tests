@@ -396,7 +396,7 @@ test "a new order takes the next number, and so the last place" {
   expect by_cy(it => place_as(edit it, "cy", each(-1, 0, 4), rice_order(1))).contains("the back")
 }
 
-test "a new order doesn't begin closed, or take over a canceled one's ticket" {
+test "a new order doesn't begin canceled, or take over a canceled one's ticket" {
   canceled = Order { ..rice_order(2), outcome: :canceled(Moment.epoch(), true) }
   expect by_cy(it => it.orders.insert(3, Private("cy", canceled))).contains("the back")
   expect by_keeper(it => {
@@ -554,6 +554,63 @@ test "a household isn't charged for less than it takes, and two don't get the sa
   expect settle([(1, handed_over(1, [(2, 5)]))], [(1, 5), (9, 30)]).contains(wrong_lots)
   both = [(1, handed_over(2, [(2, 5)])), (2, handed_over(2, [(1, 5), (1, 30)]))]
   expect settle(both, [(1, 5), (9, 30)]).contains(wrong_lots)
+}
+
+// ## Sales on the spot
+
+// Adds these orders, already handed over, with their lines, and leaves these lots.
+fn force_sales(edit current: State, orders: [Order], left: [(Quantity, Int)]) {
+  for order in orders {
+    number = current.orders.size() + 1
+    current.orders.insert(number, Private("no account", order))
+    write(edit current, [sale_line(number, order.quantity)])
+  }
+
+  _ = current.kinds.update("rice", kind => { kind.shelf.lots = shelf_with(0, left).lots })
+}
+
+fn sell_beside_two_orders(make_edit: fn(edit State)) -> Text {
+  broken_from(two_lots(), "keeper", :storekeeper, make_edit)
+}
+
+test "a sale on the spot takes the earliest food that no older order is due, and records it" {
+  (due, early) = (handed_over(2, [(2, 30)]), handed_over(2, [(2, 5)]))
+  expect sell_beside_two_orders(it => force_sales(edit it, [due], [(3, 5), (7, 30)])) == ""
+  expect sell_beside_two_orders(it => force_sales(edit it, [early], [(3, 5), (7, 30)]))
+    .contains(wrong_lots)
+  expect sell_beside_two_orders(it => force_sales(edit it, [each(due, early)], [(1, 5), (9, 30)]))
+    .contains(wrong_lots)
+}
+
+test "a sale on the spot doesn't pass a waiting order, or take the reserve" {
+  expect by_keeper(it => force_sales(edit it, [handed_over(1, [(1, 30)])], [(11, 30)]))
+    .contains("only a released order")
+  expect by_keeper(it => force_sales(edit it, [handed_over(3, [(3, 30)])], [(9, 30)]))
+    .contains("below the reserve")
+}
+
+test "a sale on the spot has the listed price and one line, and leaves no ticket" {
+  sold = handed_over(2, [(2, 30)])
+  free = Order { ..sold, product: Product { ..rice, sale_price: 0 } }
+  expect sell_beside_two_orders(it => force_sales(edit it, [free], [(3, 5), (7, 30)]))
+    .contains("listed price")
+  expect sell_beside_two_orders(it => {
+    force_sales(edit it, [sold], [(3, 5), (7, 30)])
+    it.book.put("2", line(-2))
+  }).contains("each handover once")
+
+  expect sell_beside_two_orders(it => {
+    force_sales(edit it, [sold], [(3, 5), (7, 30)])
+    _ = it.kinds.update("rice", kind => kind.shelf.join_queue(Ticket { number: 3, quantity: 2 }))
+  }).contains(wrong_lots)
+}
+
+test "two sales on the spot don't get the same bags" {
+  sold = handed_over(2, [(2, 30)])
+  expect sell_beside_two_orders(it => {
+    force_sales(edit it, [sold, sold], [(3, 5), (7, 30)])
+    write(edit it, [line(2)])
+  }).contains("the back")
 }
 
 // ## Last days and lapses
