@@ -4,7 +4,7 @@ import server/two_worlds
 import ./account { joined, signed_in }
 import ./counter
 import ./food { Product }
-import ./helpers { household, ordering, rice, stock, water }
+import ./helpers { household, ordering, rice, selling, stock, water }
 import ./main { play }
 import ./orders
 import ./people { invited }
@@ -57,6 +57,7 @@ test "a household can't tell who else has ordered" with scenarios {
     _ = bo.send(ordering(kind_id, 2))
     try_changing_the_notice(bo)
     try_asking(bo, kind_id)
+    try_selling(bo, kind_id)
   })
 }
 
@@ -74,6 +75,7 @@ test "a household can't tell who else has asked for more, or whether anyone has"
     )
     try_changing_the_notice(bo)
     try_asking(bo, kind_id)
+    try_selling(bo, kind_id)
   })
 }
 
@@ -92,6 +94,7 @@ test "a household can't tell whose order was taken on paper" with scenarios {
     _ = bo.send(ordering(kind_id, 2))
     try_changing_the_notice(bo)
     try_asking(bo, kind_id)
+    try_selling(bo, kind_id)
   })
 }
 
@@ -110,6 +113,7 @@ test "a household can't tell which storekeeper reduced its order" with scenarios
     _ = bo.send(ordering(kind_id, 10))  // so that there's none left, and he can ask
     try_changing_the_notice(bo)
     try_asking(bo, kind_id)
+    try_selling(bo, kind_id)
   })
 }
 
@@ -123,6 +127,11 @@ fn try_changing_the_notice(outsider: TestClient) {
 // Nor this one's.
 fn try_asking(outsider: TestClient, kind_id: Str) {
   for client in [copy outsider, anonymous()] { _ = client.post_call(Server.requests.ask(kind_id)) }
+}
+
+// Nor this one's.
+fn try_selling(outsider: TestClient, kind_id: Str) {
+  for client in [copy outsider, anonymous()] { expect client.send(selling(kind_id, 1)) fails _ }
 }
 
 // List what a lower role may use after `except`, so that a route that's added later is refused too.

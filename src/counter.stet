@@ -1,4 +1,5 @@
-// The storekeeper's side of the orders: who is due, handing over, extending, and the day's takings.
+// The storekeeper's side of the orders: who is due, handing over, extending, selling on the spot,
+// and the day's takings.
 import calls { Seen }
 import time { Date }
 import server/backend { Now, Staff, Tx }
@@ -12,6 +13,7 @@ import ./last_days { LastDay }
 import ./order { Order }
 import ./orders
 import ./orders { Listing, OpenOrder }
+import ./shelf { Shelf, Ticket }
 import ./slips { ListedOrder, Slip }
 import ./state { database, State, UserName }
 
@@ -155,4 +157,57 @@ export mutation write_down(
     seen,
     quantity,
   )
+}
+
+// For a neighbor at the counter. The order joins the back of the queue and is handed over in the
+// same change, so it's never saved as open, and gets no last day and no mail.
+export mutation sell(
+  staff: Staff,
+  edit db: State,
+  edit tx: Tx,
+  seen: Seen<Listing>,
+  neighbor: UserName,
+  quantity: Quantity,
+) -> Slip {
+  (viewer, kind_id, today) = (access.storekeeper(staff), seen.value.kind_id, japan.today(tx.now))
+  var kind = access.kind_to_order(db, viewer, kind_id)
+  check_it_is_ready(kind.shelf, quantity, today)
+  seen.check_unchanged(Listing { kind_id, product: kind.product })
+
+  (number, place) = (db.orders.size() + 1, kind.shelf.queue.size)
+  if db.last_days.has(number) { panic("a new order has no last day") }
+  kind.shelf.join_queue(Ticket { number, quantity })
+  picks = kind.shelf.picks(place, today)
+  kind.shelf.hand_over(place, today)
+  db.orders.insert(number, Private(no_account, Order {
+    kind_id,
+    product: kind.product,
+    quantity,
+    placed_at: tx.now,
+    neighbor,
+    outcome: :handed_over(tx.now, picks),
+  }))
+
+  book.save(edit db, edit tx, kind_id, kind, :handed_over, change: -quantity, order_number: number)
+  slips.listed(db, viewer, number, today).slip
+}
+
+// What an order on paper would have to wait for can't be sold on the spot. That would take the
+// reserve, or pass an older order.
+fn check_it_is_ready(shelf: Shelf, quantity: Quantity, today: Date) {
+  claim succeeds == (quantity <= shelf.ready_now(today))
+
+  (ready, orderable) = (shelf.ready_now(today), shelf.orderable(today))
+  if ready == orderable {
+    orders.check_there_is_enough(orderable, quantity)
+  } else if ready == 0 {
+    fail calls.invalid(
+      "The reserve can't spare any more of that until replacements come. Take an order on paper."
+    )
+  } else if quantity > ready {
+    fail calls.invalid(
+      "The reserve can only spare \{count} now. For more, take an order on paper.",
+      field: "quantity",
+    ).with_value("count", "{ready}")
+  }
 }

@@ -80,6 +80,10 @@ pub fn order_rice(home: TestClient, kind_id: Str, quantity: Quantity) -> Slip {
   home.send(ordering(kind_id, quantity))
 }
 
+pub fn selling(kind_id: Str, quantity: Quantity) -> ExportCall<Slip> {
+  Server.counter.sell(Seen.of(Listing { kind_id, product: rice }), "Mori", quantity)
+}
+
 // The new last day is counted from March 1.
 pub fn extending(slip: Slip, days_ahead: Int) -> ExportCall<()> {
   Server.counter.extend(Seen.of(slip), day(days_ahead))

@@ -64,7 +64,7 @@ pub fn place_for(
   slip
 }
 
-fn check_there_is_enough(orderable: Int, quantity: Quantity) {
+pub fn check_there_is_enough(orderable: Int, quantity: Quantity) {
   claim succeeds == (quantity <= orderable)
 
   if orderable <= 0 { fail calls.invalid("There's none of that left to order.") }

@@ -415,6 +415,8 @@
   "text: The password is too long. It can be at most {count} bytes.": "パスワードが長すぎます。{count}バイト以内にしてください。",
   "text: The password is too long. It can have at most {count} characters.": "パスワードが長すぎます。{count}文字以内にしてください。",
   "text: The password is too short. It needs at least {count} characters.": "パスワードが短すぎます。{count}文字以上にしてください。",
+  "text: The reserve can only spare {count} now. For more, take an order on paper.": "最低備蓄数を保つため、いま渡せるのは{count}点までです。それを超える分は、紙の注文で受け付けてください。",
+  "text: The reserve can't spare any more of that until replacements come. Take an order on paper.": "最低備蓄数を保つため、補充されるまでこれ以上は渡せません。紙の注文で受け付けてください。",
   "text: The storekeeper hasn't let you in yet.": "備蓄係の承認がまだです。",
   "text: The unit can't change while there are open orders.": "受付中の注文がある間は、販売単位を変更できません。",
   "text: There are only {count} left to order.": "注文できるのは残り{count}点です。",

@@ -1,0 +1,193 @@
+// "Sell on the spot", at the counter.
+import calls { Seen }
+import tasks
+import time
+import extra/data_table { Query }
+import server/scenarios { TestClient, checkpoint, kill, start }
+import ./account { signed_in }
+import ./counter
+import ./counter { Counter, Takings }
+import ./helpers {
+  deliver, household, last_days_of, lots_of, mails_to, order_rice, selling, slip_of, statuses,
+  stock_rice, wait_until,
+}
+import ./history
+import ./main { play }
+import ./people { invited }
+import ./sale
+import ./shelf
+import ./slips { Slip }
+
+with scenarios
+
+const fresh = 1100  // days, which is in 2030
+
+fn bags_left(keeper: TestClient, kind_id: Str) -> Int {
+  lots_of(keeper, kind_id).sum(lot => Int(lot.quantity))
+}
+
+// Each as its quantity and the days that its lot had left on March 1.
+fn picks_of(slip: Slip) -> List<(Int, Int)> {
+  slip.picks.map(it => (Int(it.quantity), time.days_between(shelf.today, it.best_before)))
+}
+
+// Newest first.
+fn book_of(keeper: TestClient) -> List<history.Entry> {
+  keeper.send(Server.history.page(Query {})).rows
+}
+
+// Whether no order is open, and the day's takings are these.
+fn has_only_taken(keeper: TestClient, orders: Int, yen: Int) -> Bool {
+  keeper.send(Server.counter.open_orders())
+    == Counter { released: [], waiting: [], today: Takings { orders, yen } }
+}
+
+test "a sale has one line, counts in the takings, and is never mailed or lapsed" {
+  play(() => {
+    keeper = signed_in("admin")
+    kind_id = stock_rice(keeper)
+    (earlier, since) = (book_of(keeper), checkpoint())
+    slip = keeper.send(selling(kind_id, 3))
+    expect (slip.number, slip.total) == (1, 450) and picks_of(slip) == [(3, 60)]
+    expect bags_left(keeper, kind_id) == 17 and has_only_taken(keeper, 1, 450)
+
+    wait_until("03-17 12:00")
+    lines = book_of(keeper)
+    expect lines[1..] == earlier
+    expect lines[0].cause is :handed_over and (lines[0].change, lines[0].unexpired) == (-3, 17)
+    expect lines[0].sold == history.Sold { number: 1, household: "Mori", email: none, yen: 450 }
+    expect since.outgoing_calls("MAIL").is_empty() and statuses(keeper).is_empty()
+  })
+}
+
+test "a sale takes the earliest-dated food first" {
+  play(() => {
+    keeper = signed_in("admin")
+    kind_id = stock_rice(keeper, lots: [(6, 60), (10, fresh), (4, 19)])
+    slip = keeper.send(selling(kind_id, 6))
+    expect slip.total == 900 and picks_of(slip) == [(4, 19), (2, 60)]
+    expect bags_left(keeper, kind_id) == 14
+    expect keeper.send(Server.sale.current()).offers[0].orderable == 4
+  })
+}
+
+test "a sale leaves a ready order its last day, and sends its household no mail" {
+  play(() => {
+    (keeper, ann) = (signed_in("admin"), household("ann"))
+    kind_id = stock_rice(keeper)
+    anns = order_rice(ann, kind_id, 4)
+    wait_until("03-05 12:00")
+    since = checkpoint()
+    slip = keeper.send(selling(kind_id, 5))
+    expect (slip.number, slip.total) == (2, 750)
+
+    wait_until("03-05 13:00")
+    expect slip_of(ann, anns) == anns and last_days_of(ann) == ["03-15"]
+    expect mails_to("ann", since).is_empty()
+    keeper.send(Server.counter.hand_over(Seen.of(anns)))
+    expect bags_left(keeper, kind_id) == 11 and has_only_taken(keeper, 2, 1350)
+  })
+}
+
+test "a sale leaves a ready order its lots, even if they're the earliest" {
+  play(() => {
+    (keeper, ann) = (signed_in("admin"), household("ann"))
+    kind_id = stock_rice(keeper, lots: [(4, 19), (6, 60), (10, fresh)])
+    anns = order_rice(ann, kind_id, 3)
+    expect picks_of(keeper.send(selling(kind_id, 3))) == [(1, 19), (2, 60)]
+    expect slip_of(ann, anns) == anns and picks_of(anns) == [(3, 19)]
+  })
+}
+
+test "only a storekeeper sells, and no more than is left to order" {
+  play(() => {
+    (keeper, ann) = (signed_in("admin"), household("ann"))
+    kind_id = stock_rice(keeper, lots: [(6, 60), (20, fresh)])
+    earlier = book_of(keeper)
+    expect keeper.send(selling(kind_id, 7)) fails e
+      and e.message == "There are only 6 left to order."
+    expect ann.send(selling(kind_id, 1)) fails e and e.kind is :forbidden
+    expect bags_left(keeper, kind_id) == 26 and book_of(keeper) == earlier
+
+    slip = keeper.send(selling(kind_id, 6))
+    expect (slip.number, slip.total) == (1, 900)
+    expect keeper.send(Server.sale.current()).offers.is_empty()
+  })
+}
+
+test "a sale doesn't take the reserve or a ready order's food, though more is left to order" {
+  play(() => {
+    (keeper, ann) = (signed_in("admin"), household("ann"))
+    kind_id = stock_rice(keeper)
+    _ = order_rice(ann, kind_id, 4)
+    for quantity in [7, 16, 17] {
+      expect keeper.send(selling(kind_id, quantity)) fails e
+        and e.message.starts_with("The reserve can only spare 6 now.")
+    }
+
+    expect keeper.send(selling(kind_id, 6)).number == 2 and statuses(ann) == [:released]
+  })
+}
+
+test "a sale doesn't pass a waiting order, however small it is" {
+  play(() => {
+    (keeper, ann) = (signed_in("admin"), household("ann"))
+    kind_id = stock_rice(keeper)
+    _ = order_rice(ann, kind_id, 11)
+    expect keeper.send(selling(kind_id, 1)) fails e
+      and e.message.starts_with("The reserve can't spare any more")
+    deliver(keeper, kind_id, 2, fresh)
+    expect keeper.send(selling(kind_id, 1)).number == 2 and statuses(ann) == [:released]
+  })
+}
+
+test "a sale that's sent again is saved once and gets the same slip, even after a restart" {
+  play(() => {
+    keeper = signed_in("admin")
+    kind_id = stock_rice(keeper)
+    same_call = keeper.with_header("idempotency-key", "k1")
+    slip = same_call.send(selling(kind_id, 2))
+    for _ in 0..2 {
+      expect same_call.send(selling(kind_id, 2)) == slip
+      expect book_of(keeper).count(line => line.cause is :handed_over) == 1
+      expect bags_left(keeper, kind_id) == 18 and has_only_taken(keeper, 1, 300)
+      kill()
+      start([])
+    }
+  })
+}
+
+test "a sale is saved whole and once, even if the server crashes or its disk fails" {
+  set_time_limit(2m)
+  play(() => {
+    keeper = signed_in("admin")
+    kind_id = stock_rice(keeper)
+    same_call = keeper.with_header("idempotency-key", "k1")
+    _ = simulate(() => same_call.post_call(selling(kind_id, 2)))
+    sold = book_of(keeper).count(line => line.cause is :handed_over)
+    expect bags_left(keeper, kind_id) == 20 - 2 * sold and has_only_taken(keeper, sold, 300 * sold)
+    expect same_call.send(selling(kind_id, 2)).number == 1
+    expect bags_left(keeper, kind_id) == 18 and has_only_taken(keeper, 1, 300)
+  })
+}
+
+test "storekeepers who sell and hand over at once stop at the reserve" {
+  set_time_limit(2m)
+  play(() => {
+    (keepers, ann) = ([signed_in("admin"), invited("keeper", :storekeeper).0], household("ann"))
+    kind_id = stock_rice(keepers[0])
+    anns = order_rice(ann, kind_id, 3)
+    simulate(only: [], () => {
+      replies = tasks.map_index(5, i => {
+        if i == 2 {
+          return keepers[0].post_call(Server.counter.hand_over(Seen.of(anns)))
+        }
+
+        keepers[i % 2].post_call(selling(kind_id, 3))
+      })
+
+      expect replies[2].status() == 200 and replies.count(reply => reply.status() == 200) == 3
+      expect bags_left(keepers[0], kind_id) == 11 and has_only_taken(keepers[0], 3, 1350)
+    })
+  })
+}
