@@ -184,6 +184,9 @@ fieldset[name=code] { display: contents }
   --gap: .25rem;
 }
 
+.total { display: flex; gap: 1rem; justify-content: space-between; align-items: baseline }
+.total output { font-size: 1.625rem; font-weight: 600 }
+
 /* A badge that doesn't fit beside its order goes under it, and each note has a line to itself. */
 .earlier > li { flex-wrap: wrap; row-gap: .25rem }
 .earlier > li > div { flex: 1 1 auto; white-space: normal; overflow-wrap: anywhere }

@@ -1,15 +1,16 @@
 // "Sell on the spot", at the counter.
 import calls { Seen }
 import tasks
+import test_tabs { BrowserTab, css }
 import time
 import extra/data_table { Query }
-import server/scenarios { TestClient, checkpoint, kill, start }
+import server/scenarios { TestClient, becomes_true, checkpoint, kill, start, wait }
 import ./account { signed_in }
 import ./counter
 import ./counter { Counter, Takings }
 import ./helpers {
-  deliver, household, last_days_of, lots_of, mails_to, order_rice, selling, slip_of, statuses,
-  stock_rice, wait_until,
+  change_settings, stock, water, deliver, household, last_days_of, lots_of, mails_to, order_rice,
+  selling, slip_of, statuses, stock_rice, wait_until,
 }
 import ./history
 import ./main { play }
@@ -189,5 +190,180 @@ test "storekeepers who sell and hand over at once stop at the reserve" {
       expect replies[2].status() == 200 and replies.count(reply => reply.status() == 200) == 3
       expect bags_left(keepers[0], kind_id) == 11 and has_only_taken(keepers[0], 3, 1350)
     })
+  })
+}
+
+// ## Through the page
+
+fn fill_in(tab: BrowserTab, neighbor: Str, quantity: Str) {
+  tab.type("Neighbor's name", neighbor)
+  tab.type(css("dialog [name=quantity]"), quantity)
+}
+
+// Opens the form, and fills it in for Mori.
+fn begin_sale(keeper: TestClient, quantity: Str) -> BrowserTab {
+  tab = keeper.open_tab("/counter")
+  tab.click("Sell on the spot")
+  fill_in(tab, "Mori", quantity)
+  tab
+}
+
+fn is_filled_in(tab: BrowserTab, quantity: Str) -> Bool {
+  tab.value("Neighbor's name") == "Mori" and tab.value(css("dialog [name=quantity]")) == quantity
+}
+
+// The dialog's title, its total and any lots.
+fn dialog_of(tab: BrowserTab) -> List<Text> { tab.texts(css("dialog :is(h2, output, li)")) }
+
+test "a storekeeper sees the total, and then the number and lots until they close them"
+    with test_tabs {
+  set_time_limit(2m)
+  play(() => {
+    keeper = signed_in("admin")
+    _ = stock_rice(keeper)
+    tab = begin_sale(keeper, "3")
+    expect tab.is_visible("¥150 each. 10 bags can be sold now.")
+    expect dialog_of(tab) == ["Sell on the spot", "¥450"]
+    tab.double_click("Confirm the sale")
+    tab.press("enter")
+    wait(1m)
+    expect dialog_of(tab) == ["Sold as order 1", "¥450", "Best before Apr 30, 2027 3 bags"]
+    tab.click("Close")
+    expect tab.count(css("dialog")) == 0
+    expect tab.texts(css(".stats dd")) == ["0 orders", "0 orders", "1 order", "¥450"]
+
+    // The same again is another sale.
+    tab.click("Sell on the spot")
+    expect tab.value("Neighbor's name") == "" and dialog_of(tab) == ["Sell on the spot", "–"]
+    fill_in(tab, "Mori", "3")
+    tab.click("Confirm the sale")
+    expect tab.is_visible("Sold as order 2") and has_only_taken(keeper, 2, 900)
+  })
+}
+
+test "each lot of a sale is shown, in Japanese too" with test_tabs {
+  play(() => {
+    keeper = signed_in("admin")
+    _ = stock_rice(keeper, lots: [(4, 19), (6, 60), (10, fresh)])
+    tab = keeper.open_tab("/counter?lang=ja")
+    tab.click("その場で販売")
+    tab.type("購入する方のお名前", "森")
+    tab.type(css("dialog [name=quantity]"), "6")
+    tab.click("販売を確定")
+    expect dialog_of(tab)
+      == ["注文1として販売しました", "￥900", "賞味期限 2027/03/20 4袋", "賞味期限 2027/04/30 2袋"]
+  })
+}
+
+test "a refused sale says why and keeps what was typed, and the last of the food can be sold"
+    with test_tabs {
+  play(() => {
+    keeper = signed_in("admin")
+    kind_id = stock_rice(keeper, lots: [(6, 60), (20, fresh)])
+    (earlier, tab) = (book_of(keeper), begin_sale(keeper, "1"))
+    for (neighbor, quantity, reason) in [
+      ("Mori", "0", "Enter a number from 1 to 1,000,000."),
+      ("Mori", "7", "There are only 6 left to order."),
+      ("", "1", "Enter a name of up to 100 characters."),
+      (" ", "1", "Enter a name of up to 100 characters."),
+    ] {
+      fill_in(tab, neighbor, quantity)
+      tab.click("Confirm the sale")
+      expect tab.texts(css(".field-error")) == [reason]
+      expect tab.value("Neighbor's name") == neighbor
+      expect tab.value(css("dialog [name=quantity]")) == quantity
+    }
+
+    expect bags_left(keeper, kind_id) == 26 and book_of(keeper) == earlier
+    fill_in(tab, "Mori", "6")
+    tab.click("Confirm the sale")
+    wait(10s)
+    expect dialog_of(tab) == ["Sold as order 1", "¥900", "Best before Apr 30, 2027 6 bags"]
+    tab.click("Close")
+    tab.click("Sell on the spot")
+    expect tab.is_visible("Nothing is on sale at the moment.")
+  })
+}
+
+test "a sale is refused once if the price has changed, whether or not the page had heard"
+    with test_tabs {
+  has_heard = each(false, true)
+  play(() => {
+    keeper = signed_in("admin")
+    kind_id = stock_rice(keeper)
+    tab = begin_sale(invited("keeper", :storekeeper).0, "2")
+    expect dialog_of(tab) == ["Sell on the spot", "¥300"]
+    if not has_heard { tab.set_network(:offline) }
+    change_settings(keeper, kind_id, it => { it.product.sale_price = 120 })
+    wait(2s)
+    expect dialog_of(tab)[1] == if has_heard { "¥240" } else { "¥300" }
+
+    tab.set_network(:ok)
+    tab.click("Confirm the sale")
+    expect tab.has_text(css("dialog"), "price or details have changed") and is_filled_in(tab, "2")
+    expect dialog_of(tab) == ["Sell on the spot", "¥240"] and has_only_taken(keeper, 0, 0)
+    tab.click("Confirm the sale")
+    expect dialog_of(tab)[..2] == ["Sold as order 1", "¥240"] and has_only_taken(keeper, 1, 240)
+  })
+}
+
+test "if the chosen food goes, the form stays, and another food can be sold" with test_tabs {
+  play(() => {
+    keeper = signed_in("admin")
+    kind_id = stock_rice(keeper, lots: [(6, 60), (20, fresh)])
+    _ = stock(keeper, water, 0, [(24, 60)])
+    tab = begin_sale(keeper, "2")
+    _ = keeper.send(selling(kind_id, 6))
+    wait(5s)
+    tab.click("Confirm the sale")
+    expect tab.is_visible("There's none of that left to order.") and is_filled_in(tab, "2")
+
+    tab.type(css("dialog select"), "Water, 2 L")
+    expect dialog_of(tab) == ["Sell on the spot", "¥120"]
+    tab.click("Confirm the sale")
+    expect dialog_of(tab) == ["Sold as order 2", "¥120", "Best before Apr 30, 2027 2 bottles"]
+  })
+}
+
+test "a sale whose reply is lost is made once, and shown" with test_tabs {
+  play(() => {
+    keeper = signed_in("admin")
+    kind_id = stock_rice(keeper)
+    tab = begin_sale(keeper, "2")
+    tab.set_network(:lost_reply(1))
+    tab.click("Confirm the sale")
+    wait(45s)
+    expect dialog_of(tab) == ["Sold as order 1", "¥300", "Best before Apr 30, 2027 2 bags"]
+    expect bags_left(keeper, kind_id) == 18 and has_only_taken(keeper, 1, 300)
+  })
+}
+
+test "confirming again after a long outage shows the first sale, and makes no other"
+    with test_tabs {
+  set_time_limit(2m)
+  play(() => {
+    keeper = signed_in("admin")
+    kind_id = stock_rice(keeper, lots: [(each(2, 20), 60), (10, fresh)])
+    (bags, tab) = (bags_left(keeper, kind_id), begin_sale(keeper, "2"))
+    tab.set_network(:lost_reply(1000))
+    tab.click("Confirm the sale")
+    wait(2m)
+    tab.set_network(:ok)
+    wait(2m)
+    tab.click("Confirm the sale")
+    expect dialog_of(tab) == ["Sold as order 1", "¥300", "Best before Apr 30, 2027 2 bags"]
+    expect bags_left(keeper, kind_id) == bags - 2 and has_only_taken(keeper, 1, 300)
+  })
+}
+
+test "a sale is shown even if its form was closed while it was on its way" with test_tabs {
+  play(() => {
+    keeper = signed_in("admin")
+    _ = stock_rice(keeper)
+    tab = begin_sale(keeper, "2")
+    tab.set_network(:late_reply(5s))
+    tab.click("Confirm the sale")
+    tab.press("escape")
+    expect becomes_true(10s, () => tab.is_visible("Sold as order 1"))
   })
 }

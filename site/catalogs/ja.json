@@ -88,6 +88,7 @@
   "site/src/counter_screen.Say.taken_today: Taken today": "本日の売上",
   "site/src/counter_screen.Say.order_count: {n, plural, one {# order} other {# orders}}": "{n, number}件",
   "site/src/counter_screen.Say.write_down: Take an order on paper": "紙の注文を入力",
+  "site/src/counter_screen.Say.sell: Sell on the spot": "その場で販売",
   "site/src/counter_tables.Say.household: Household": "世帯",
   "site/src/people_screen.Say.household: household": "会員",
   "site/src/counter_tables.Say.quantity: Quantity": "数量",
@@ -275,6 +276,13 @@
   "site/src/sign_in.Say.join: Join": "登録する",
   "site/src/sign_in.Say.session_ended: Your session has ended.": "ログインの有効期限が切れました。",
   "site/src/sign_in.Say.as_visitor: Continue as a visitor": "ログインせずに続ける",
+  "site/src/spot_sale.Say.nothing_on_sale: Nothing is on sale at the moment.": "いま販売中の品はありません。",
+  "site/src/spot_sale.Say.buyer: Neighbor's name": "購入する方のお名前",
+  "site/src/spot_sale.Say.available: {price} each. {ready} can be sold now.": "単価{price}。いま{ready}まで販売できます。",
+  "site/src/spot_sale.Say.total: Total": "合計",
+  "site/src/spot_sale.Say.confirm: Confirm the sale": "販売を確定",
+  "site/src/spot_sale.Say.has_changed: The food's price or details have changed. Check the total, and confirm again.": "品目の価格または内容が変わりました。合計を確認して、もう一度確定してください。",
+  "site/src/spot_sale.Say.sold: Sold as order {number}": "注文{number}として販売しました",
   "site/src/stock_notes.Say.expired: Past its date, and not counted: {amount}": "期限切れ（備蓄に数えません）：{amount}",
   "site/src/stock_notes.Say.unfillable: Ordered, but waiting for more to go on sale: {amount}. Buying won't release these.": "販売分が足りない注文：{amount}。購入しても解消されません。",
   "site/src/stock_notes.Say.lasts_until: If nothing is bought, the reserve holds through {date}.": "買い足さない場合、最低備蓄数を保てるのは{date}までです。",

@@ -4,9 +4,11 @@ import messages
 import widgets/tabs
 import ../../src/counter
 import ../../src/sale
+import ../../src/slips { Slip }
 import ./counter_tables { ReleasedTable, WaitingTable }
 import ./layout { Shell }
 import ./pickup_notice { PickupNotice }
+import ./spot_sale { SoldDialog, SpotSaleDialog }
 import ./words { yen }
 import ./write_down_dialog { WriteDownDialog }
 import ../../src/pickup
@@ -19,6 +21,7 @@ table Say             | text: Literal? {
   taken_today         | `Taken today`
   order_count(n: Int) | `{n, plural, one {# order} other {# orders}}`
   write_down          | `Take an order on paper`
+  sell                | `Sell on the spot`
 }
 
 Say is translated
@@ -37,6 +40,8 @@ view CounterScreen(edit show: CounterTab = :released) at "/counter" in Shell {
   live counter = await Server.counter.open_orders()
   live sale = await Server.sale.current()
   var is_writing = false
+  var is_selling = false
+  var sold: Slip? = none
 
   <title>{say(:handovers)}</title>
   <header>
@@ -44,10 +49,19 @@ view CounterScreen(edit show: CounterTab = :released) at "/counter" in Shell {
     <button on.click={@is_writing = true}>
       <Icon name={icons.pencil_line}/>{say(:write_down)}
     </button>
+    <button on.click={@is_selling = true}><Icon name={icons.hand_coins}/>{say(:sell)}</button>
   </header>
   if @is_writing {
     <WriteDownDialog offers={@sale.offers} on.close={@is_writing = false}/>
   }
+  if @is_selling {
+    <SpotSaleDialog
+      offers={@sale.offers}
+      on.sold={(@sold, @is_selling) = (value, false)}
+      on.close={@is_selling = false}
+    />
+  }
+  if @sold is some(slip) { <SoldDialog slip={slip} on.close={@sold = none}/> }
   <PickupNotice notice={@notice} may_change={true}/>
   <dl class="stats">
     <div><dt>{say(:to_hand_over)}</dt><dd>{say(:order_count(@counter.released.size))}</dd></div>
