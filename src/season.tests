@@ -5,7 +5,7 @@ import extra/data_table { Query }
 import server/scenarios { TestClient, move_clock, wait }
 import ./account { signed_in }
 import ./counter
-import ./helpers { change_settings, deliver, extending, lots_of, ordering, rice }
+import ./helpers { change_settings, deliver, extending, lots_of, ordering, rice, selling }
 import ./history
 import ./kinds { Settings }
 import ./lots
@@ -25,6 +25,7 @@ type Days = Int where 1 <= it <= 3
 type Step =
   | deliver(quantity: Few, days_left: Choice)
   | order(Few)
+  | sell(Few)
   | hand_over(Choice)
   | cancel(Choice)
   | reduce_by_one(Choice)
@@ -166,6 +167,7 @@ fn take_step(keeper: TestClient, kind_id: Str, edit hand: ByHand, step: Step) {
         hand.tags.push(Tag {})
       }
     }
+    :sell(quantity) => sell(keeper, kind_id, edit hand, quantity)
     :hand_over(choice) => if not hand.orders.is_empty() {
       hand_over(keeper, edit hand, choice % hand.orders.size)
     }
@@ -245,6 +247,20 @@ fn hand_over(keeper: TestClient, edit hand: ByHand, place: Int) {
   expect hand.in_date().size >= hand.minimum
 }
 
+// It's an order that's handed over at once, or else nothing.
+fn sell(keeper: TestClient, kind_id: Str, edit hand: ByHand, quantity: Few) {
+  basket = ByHand { ..hand, orders: hand.orders + [quantity] }.baskets().get(hand.orders.size)
+  slip = keeper.send(selling(kind_id, quantity)) catch e {
+    expect e.kind is :invalid and basket is none
+    return
+  }
+
+  expect units_of(slip.picks) == basket and slip.total == quantity * rice.sale_price
+  for date in units_of(slip.picks) { hand.take_out(date) }
+  hand.sales.push((hand.day, quantity))
+  expect hand.in_date().size >= hand.minimum
+}
+
 fn check_the_storeroom(keeper: TestClient, kind_id: Str, hand: ByHand) {
   detail = keeper.send(Server.kinds.one(kind_id))
   (levels, baskets, in_date) = (detail.stock.levels, hand.baskets(), hand.in_date())
@@ -313,6 +329,16 @@ test "the server keeps the same storeroom as a careful person would" (steps: [St
     with scenarios {
   set_time_limit(5m)
   play_season(steps)
+}
+
+// There's food to spare beside the queue, so most of these seasons have sales that are accepted.
+test "the server sells the same food on the spot as a careful person would" (
+  steps: [(Step, Few); 8],
+) with scenarios {
+  set_time_limit(5m)
+  var season: List<Step> = [:deliver(5, 2), :deliver(5, 3), :deliver(5, 7)]
+  for (step, quantity) in steps { season += [step, Step.sell(quantity)] }
+  play_season(season)
 }
 
 // A day passes after every third step, so most of these seasons reach a last day.

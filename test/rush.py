@@ -1,6 +1,6 @@
 #!/usr/bin/env python3
 """Runs the built server with far more orders than an association has, and has eight storekeepers
-hand them all over at once. The stock must stop at the reserve."""
+hand them all over at once, and then sell on the spot. The stock must stop at the reserve."""
 import datetime
 import json
 import os
@@ -47,6 +47,14 @@ def is_handed_over(slip):
         return False
 
 
+def sold(listing):
+    try:
+        return call("counter/sell", seen=listing, neighbor="Mori", quantity=5)
+    except urllib.error.HTTPError as refusal:
+        assert refusal.code == 400, refusal.read()
+        return None
+
+
 def rush():
     call("account/sign_in", **ADMIN)
     settings = {"product": RICE, "minimum": RESERVE, "sale_days": 90, "collect_days": 14}
@@ -73,6 +81,19 @@ def rush():
     levels = call("kinds/one", id=kind_id)["stock"]["levels"]
     assert (levels["unexpired"], levels["to_buy"]) == (RESERVE, ORDERS - SPARE), levels
     assert call("counter/open_orders")["today"] == {"orders": SPARE, "yen": SPARE * 150}
+
+    # Nobody passes the waiting orders. Once they're released, there's enough left for 20 sales.
+    assert sold(listing) is None
+    deliver(kind_id, 200, 80)
+    deliver(kind_id, 100, 900)
+    with ThreadPoolExecutor(8) as storekeepers:
+        sales = [slip for slip in storekeepers.map(sold, [listing] * 40) if slip]
+    assert sorted(slip["number"] for slip in sales) == list(range(ORDERS + 1, ORDERS + 21))
+
+    counter = call("counter/open_orders")
+    assert (len(counter["released"]), counter["waiting"]) == (ORDERS - SPARE, [])
+    assert counter["today"] == {"orders": SPARE + 20, "yen": (SPARE + 100) * 150}
+    assert call("kinds/one", id=kind_id)["stock"]["levels"]["unexpired"] == RESERVE + ORDERS - SPARE
 
 
 settings = {"ADMIN_EMAIL": ADMIN["email"], "ADMIN_PASSWORD": ADMIN["password"]}
