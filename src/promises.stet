@@ -12,6 +12,7 @@ import ./japan
 import ./order { Order }
 import ./orders
 import ./orders { Listing }
+import ./shelf { losing_what_is_ready_makes_nobody_wait }
 import ./slips
 import ./slips { Slip }
 import ./state { State, UserName }
@@ -64,6 +65,62 @@ fn is_on_offer(db: State, listing: Listing, quantity: Quantity, now: Moment) -> 
 // That many, at the price that they saw.
 fn as_asked(listing: Listing, quantity: Quantity, now: Moment, neighbor: UserName?) -> Order {
   Order { kind_id: listing.kind_id, product: listing.product, quantity, placed_at: now, neighbor }
+}
+
+// ## Selling on the spot
+
+// It's accepted just when an order would be released at once. The total that was seen is the one
+// that's charged, and the slip that comes back has the number and the lots that are saved.
+pub fn a_storekeeper_can_sell_what_is_ready(
+  edit db: State,
+  edit tx: Tx,
+  staff: Staff,
+  seen: Seen<Listing>,
+  neighbor: UserName,
+  quantity: Quantity,
+) -> Bool fails nothing {
+  claim result
+
+  (listing, now, number) = (seen.value, tx.now, db.orders.size() + 1)
+  is_fair = db.kinds.get(listing.kind_id) is some(kind)
+    and kind.product == listing.product
+    and quantity <= kind.shelf.ready_now(japan.today(now))
+  slip = counter.sell(staff, edit db, edit tx, seen, neighbor, quantity) catch _ {
+    return not is_fair
+  }
+
+  prove is_fair
+  sold = Order {
+    ..as_asked(listing, quantity, now, neighbor),
+    outcome: :handed_over(now, slip.picks),
+  }
+
+  is_fair
+    and slip.number == number
+    and slip.total == quantity * listing.product.sale_price
+    and db.orders.get(number) == Private(counter.no_account, sold)
+}
+
+// It passes nobody, makes nobody wait, and leaves no ticket and no last day.
+pub fn a_sale_leaves_the_queue_as_it_was(
+  edit db: State,
+  edit tx: Tx,
+  staff: Staff,
+  seen: Seen<Listing>,
+  neighbor: UserName,
+  quantity: Quantity,
+  place: Size,
+) -> Bool fails nothing {
+  claim result
+
+  (kind_id, today) = (seen.value.kind_id, japan.today(tx.now))
+  was = db.kinds.get(kind_id)?.shelf else return true
+  slip = counter.sell(staff, edit db, edit tx, seen, neighbor, quantity) catch _ { return true }
+  left = db.kinds.get(kind_id)?.shelf else return false
+  if left.queue != was.queue or db.last_days.has(slip.number) { return false }
+  if place >= was.queue.size { return true }
+  proof losing_what_is_ready_makes_nobody_wait(was, left, quantity, place, today)
+  was.is_released(place, today) and left.is_released(place, today)
 }
 
 // ## What's shown
@@ -202,6 +259,7 @@ pub fn a_last_day_can_be_extended(
 pub type OrderCall =
   | place(Seen<Listing>, Quantity)
   | write_down(Seen<Listing>, UserName, Quantity)
+  | sell(Seen<Listing>, UserName, Quantity)
   | reduce(Seen<Slip>, Quantity)
   | cancel(Seen<Slip>)
   | hand_over(Seen<Slip>)
@@ -229,6 +287,8 @@ fn make(edit db: State, edit tx: Tx, user: User, staff: Staff, call: OrderCall) 
     :place(seen, quantity) => _ = orders.place(user, edit db, edit tx, seen, quantity)
     :write_down(seen, neighbor, quantity) =>
       _ = counter.write_down(staff, edit db, edit tx, seen, neighbor, quantity)
+    :sell(seen, neighbor, quantity) =>
+      _ = counter.sell(staff, edit db, edit tx, seen, neighbor, quantity)
     :reduce(seen, quantity) => orders.reduce(user, edit db, edit tx, seen, quantity)
     :cancel(seen) => orders.cancel(user, edit db, edit tx, seen)
     :hand_over(seen) => counter.hand_over(staff, edit db, edit tx, seen)

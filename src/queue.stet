@@ -161,6 +161,22 @@ pub proof fn what_is_offered_as_ready_is_released(
   claim after.is_released(shelf.queue.size, today) == (ticket.quantity <= shelf.ready_now(today))
 }
 
+// `after` is the shelf once that much has been sold on the spot.
+pub proof fn losing_what_is_ready_makes_nobody_wait(
+  shelf: Shelf,
+  after: Shelf,
+  sold: Quantity,
+  place: Size,
+  today: Date,
+) {
+  require place < shelf.queue.size and sold <= shelf.ready_now(today)
+  require after.minimum == shelf.minimum and after.queue == shelf.queue
+  require aging_in(after.lots, today, after.sale_days)
+    == aging_in(shelf.lots, today, shelf.sale_days) - sold
+  require unexpired_in(after.lots, today) == unexpired_in(shelf.lots, today) - sold
+  claim shelf.is_released(place, today) and after.is_released(place, today)
+}
+
 // Buying replacements can release any order that's accepted, and couldn't release a larger one.
 pub proof fn there_is_aging_food_for_what_is_orderable(
   shelf: Shelf,
