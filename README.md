@@ -3,9 +3,11 @@
 A web app in which a Japanese neighborhood association sells its aging emergency food to its own households, without ever selling the reserve. It's in Japanese and English, and works on a phone.
 
 - **Households** order from the lots that are nearing their date. What the reserve can spare is released at once, and the rest waits its turn. An order that isn't collected by its last day lapses, and its food passes down the queue. They're emailed when an order is ready, has a new last day or is near it, lapses, or is reduced or canceled by a storekeeper. Where all of a kind has been ordered, they can ask to be told when there's more.
-- **The storekeeper** enters lots, sets each kind's reserve, prices and days to collect, and gets a shopping list that clears the queue. They hand orders over, extend their last days, take orders on paper for neighbors who aren't online, and have a stock book of every change to the stock or the settings, of every order that they reduce or cancel for someone else, and of every lapse and extension.
+- **The storekeeper** enters lots, sets each kind's reserve, prices and days to collect, gets a shopping list that clears the queue, and is warned when a reserve has 30 days or fewer to run. They hand orders over, extend their last days, take orders on paper for neighbors who aren't online, sell on the spot to one who's at the counter, and have a stock book of every change to the stock or the settings, of every order that they reduce or cancel for someone else, and of every lapse and extension.
 
 Today's takings are the handovers that the stock book dates today in Japan. The app can't know when a wrongly dated handover really happened, so one that was recorded while the server's clock was wrong counts on the date that the clock gave it.
+
+A sale on the spot is limited to what an order would get at once, which can be less than is left to order. Its lots are shown until the storekeeper closes them or leaves the page, and no other screen has them.
 
 What the app does by itself has these limits:
 - It has about ten minutes for each of its own steps, such as a lapse, a reminder or any other mail. It may miss a change that's undone in that time, such as food that's freed and at once ordered again.
@@ -24,7 +26,7 @@ To check it, run `stet prove --thorough` and `stet test --thorough --scripts`.
 ## What's proved
 Of every change that the server can save, including any that's added later:
 - No handover leaves less unexpired stock than the reserve.
-- Only a released order is handed over. It takes just the lots that are due to it, all nearing their date, and its record names them.
+- Only a released order is handed over. It takes just the lots that are due to it, all nearing their date, and its record names them. A sale on the spot is held to all of this, as an order at the back of its queue.
 - A new order has its kind's listed price and the next number, and its queue then comes to no more than is nearing its date.
 - An order keeps its household and its price, never grows, and once it's handed over, canceled or lapsed it stays so. A kind keeps its unit while it has open orders, and isn't removed while it has those or lots.
 - Apart from a lapse, only its household or a storekeeper places or changes an order. Only a storekeeper changes the stock, a price, a reserve, the days to collect, the pickup notice or someone else's name. So by itself the app changes none of those, and no order's quantity.
@@ -47,6 +49,7 @@ Of the calls that people make today:
 - The sale lists every kind that has aging food, at its price. It offers only food that's nearing its date, and just as much as nobody has ordered.
 - An order for what's on offer is accepted, and is saved with the quantity and the price that were seen. A handover, a reduction or a cancellation is accepted exactly when the caller's slip is up to date and allows it, and for a handover, a ready order's last day hasn't ended.
 - An extension is accepted exactly when the slip is up to date, the order's last day hasn't ended, and the new one is later and at most 60 days away. It's saved as entered, and leaves the order as it was.
+- A sale on the spot is accepted exactly when the food's price and details are as they were seen, and an order for that much would be released at once. It's saved as handed over, with the next number, and the slip that comes back has the saved total and lots. It leaves its queue as it was, with every order in it still released, and has no last day.
 - None of those changes any other order's record, a price, a reserve or the days to collect.
 - The day's takings count just the handovers that the stock book dates that day, wherever they stand in it, each at its order's price.
 - A slip has its order's price and standing, and the lots that a handover would take or took.
@@ -68,13 +71,14 @@ Every change is refused unless:
 A new release also tests the queues and the book's totals on all the saved rows.
 
 ## What's only tested
-- Everything on the screens, including which of a line's settings are shown and the reductions under My orders, the mail, the sale's count of waiting orders and its reserve figure, and the queries that carry the shelf's figures, the slips and today's takings to the storekeeper's screens. src/season.tests compares those figures, over generated seasons in which the clock also goes back, with a storeroom that's kept by hand. src/notices.tests generates orders, losses and outages, and checks that the last a household heard is true and has its order's last day, and that the mail about a reduction or a cancellation goes within 14 days or not at all.
+- Everything on the screens, including which of a line's settings are shown, the reductions under My orders, the total and the lots of a sale on the spot and the reserve's warning, the mail, the sale's count of waiting orders and its reserve figure, and the queries that carry the shelf's figures, the slips and today's takings to the storekeeper's screens. src/season.tests compares those figures, over generated seasons in which the clock also goes back, with a storeroom that's kept by hand. src/notices.tests generates orders, losses and outages, and checks that the last a household heard is true and has its order's last day, and that the mail about a reduction or a cancellation goes within 14 days or not at all.
 - That every ready or short order is given its day, that overdue orders do lapse, oldest first, and which short ones are spared. The generated seasons cover those too.
+- That a sale on the spot leaves older orders their lots and last days, and sends no mail.
 - When a household may ask for more, and that its request is answered once.
 - That a kind's settings are accepted, which of two lots with one date a write-off or a correction changes, a corrected label, the reason for a gain or a loss, and the running totals on the book's lines.
 - Accounts, who may give out roles, and that the book and the counter show the right account.
 - That a household can't tell who else has ordered or asked in any other way, such as from the account screens or from what it sees after its own change, and that it can't tell which storekeeper reduced its order.
-- Races, lost replies, crashes and restarts. test/rush.py races eight storekeepers on the built server.
+- Races, lost replies, crashes and restarts, and so that a sale on the spot that's sent twice is saved once. test/rush.py races eight storekeepers on the built server.
 
 The Japanese hasn't been read by a native speaker, or looked at in a Japanese font.
 
