@@ -24,20 +24,29 @@ Open http://127.0.0.1:8081 and sign in as that admin, who is a storekeeper too. 
 To check it, run `stet prove --thorough` and `stet test --thorough --scripts`.
 
 ## What's proved
+Food is *aging* while it's nearing its date, and so on sale. An open order's *standing* is ready (released), waiting for replacements, or short of aging food. Its *slip* is what the screens show of it: the number, food, quantity, total, standing and lots.
+
 Of every change that the server can save, including any that's added later:
 - No handover leaves less unexpired stock than the reserve.
 - Only a released order is handed over. It takes just the lots that are due to it, all nearing their date, and its record names them. A sale on the spot is held to all of this, as an order at the back of its queue.
 - A new order has its kind's listed price and the next number, and its queue then comes to no more than is nearing its date.
 - An order keeps its household and its price, never grows, and once it's handed over, canceled or lapsed it stays so. A kind keeps its unit while it has open orders, and isn't removed while it has those or lots.
 - Apart from a lapse, only its household or a storekeeper places or changes an order. Only a storekeeper changes the stock, a price, a reserve, the days to collect, the pickup notice or someone else's name. So by itself the app changes none of those, and no order's quantity.
-- An order lapses only after its saved last day has ended. It lapses whole, and as "not collected" just if that day was given while it was ready.
-- Once a day that was given to a ready order has ended, that order is never handed over, and the day stays for as long as the order is open. Every new last day is 1 to 60 days away.
+- An order lapses whole, and only after its saved last day has ended. The reason is "not collected" just if that was a ready order's day.
+- Once a ready order's last day has ended, the order is never handed over, and the day stays for as long as the order is open.
+- Every new last day is 1 to 60 days away. An extension only moves it later, and only before it has ended. A day that hasn't ended can also be removed or given afresh, and may then be earlier than it was.
 - Only a household itself asks to be told when there's more, and only it or the app ends that request.
 - The stock book has each new reserve or unit, each handover exactly once, and every other gain or loss under its best-before date, so a lot's date can't move without it. It has no handover that didn't happen.
-- A change to a kind's name, category, prices, sale window or days to collect has exactly one line, with the true values before and after. So does reducing or canceling someone else's order, with its number and the true quantities. So does each lapse, with its quantity and reason, and each extension, with both dates. Without a change of standing, a last day only moves later, by an extension, before it has ended. The book has no other such lines, and none of them counts as a gain or a loss.
+- Each of these has exactly one true line in the book, which counts as no gain or loss, and there's no such line for one that didn't happen:
+  - a change to a kind's name, category, prices, sale window or days to collect, with the values before and after
+  - reducing or canceling someone else's order, with its number and quantities
+  - a lapse, with its quantity and reason
+  - an extension, with both dates
 - No line of the book is changed or removed, and each has the time that it was written. A lapse's has no storekeeper, and every other has the one who wrote it.
 
-Of the functions that work out a shelf, for any lots, orders and date:
+The rules about last days go by the standing that's saved with each day. That this was the order's true standing, and that a day is only removed or given afresh when NOTES.md says so, are only tested.
+
+Of the functions that work out what can be sold and who gets it, for any lots, orders and date:
 - Food past its date isn't offered, picked or counted toward the reserve, and a day begins at midnight in Japan.
 - An order is released exactly when it and all the older ones fit both in the aging food and above the reserve.
 - An older order never gets a later-dated lot than a newer one, no earlier lot is skipped, and no food is promised twice.
@@ -47,17 +56,18 @@ Of the functions that work out a shelf, for any lots, orders and date:
 
 Of the calls that people make today:
 - The sale lists every kind that has aging food, at its price. It offers only food that's nearing its date, and just as much as nobody has ordered.
-- An order for what's on offer is accepted, and is saved with the quantity and the price that were seen. A handover, a reduction or a cancellation is accepted exactly when the caller's slip is up to date and allows it, and for a handover, a ready order's last day hasn't ended.
+- An order for what's on offer is accepted, and is saved with the quantity and the price that were seen.
+- Canceling an open order, or making it smaller, is accepted exactly when the caller's slip is up to date. So is handing over a ready order whose last day hasn't ended. They're refused for any other order.
 - An extension is accepted exactly when the slip is up to date, the order's last day hasn't ended, and the new one is later and at most 60 days away. It's saved as entered, and leaves the order as it was.
-- A sale on the spot is accepted exactly when the food's price and details are as they were seen, and an order for that much would be released at once. It's saved as handed over, with the next number, and the slip that comes back has the saved total and lots. It leaves its queue as it was, with every order in it still released, and has no last day.
-- None of those changes any other order's record, a price, a reserve or the days to collect.
+- A sale on the spot is accepted exactly when the food's price and details are as they were seen, and an order for that much would be released at once. It's saved as handed over, with the next number, and the slip that comes back has the saved total and lots. It leaves its queue as it was, with every order in it still released.
+- None of those calls changes a price, a reserve or the days to collect, or edits or closes any other order. Other orders' standings, lots and last days can change as a result.
 - The day's takings count just the handovers that the stock book dates that day, wherever they stand in it, each at its order's price.
 - A slip has its order's price and standing, and the lots that a handover would take or took.
 - The reductions that are looked up for an order are just its "Order reduced" lines in the book, with their times and quantities.
 - A kind's prices, reserve, sale window and days to collect are saved as they were entered. A delivery, a write-off or a correction changes the food of each date by just what was entered, and leaves the kind's settings and queue alone. A write-off or a correction is accepted whenever it's up to date and the lot has that much.
 - A lot that isn't past its date is accepted and saved as entered. If it's as large as the shopping list says, the reserve is met and every order that had aging food is released. If it's smaller, that isn't so.
-- Whose another order is makes no difference to what a household gets back from the sale, the pickup notice, their list of orders, or placing, reducing or canceling an order, refusals included. How much has been ordered is no secret.
-- Another household's request makes no difference to what a household gets back from the sale, its own list of requests, asking or withdrawing.
+- A household gets the same answers, refusals included, whoever placed the other orders. That covers the sale, the pickup notice, its list of orders, and placing, reducing or canceling an order. How much has been ordered is no secret.
+- It also gets the same answers whoever else has asked to be told of more. That covers the sale, its own list of requests, asking and withdrawing.
 - A newcomer is refused the sale, the lists of orders and requests, and the pickup notice. An order's record can be opened only for its household or a storekeeper, apart from the server's own rules and its lapsing of orders.
 
 The proofs cover calls that return, so they don't rule out a panic, which saves nothing. They take Stet's store and sign-in on trust, including that changes are saved one at a time. They say nothing of timing, or of rows that another release saved.
@@ -73,7 +83,7 @@ A new release also tests the queues and the book's totals on all the saved rows.
 ## What's only tested
 - Everything on the screens, including which of a line's settings are shown, the reductions under My orders, the total and the lots of a sale on the spot and the reserve's warning, the mail, the sale's count of waiting orders and its reserve figure, and the queries that carry the shelf's figures, the slips and today's takings to the storekeeper's screens. src/season.tests compares those figures, over generated seasons in which the clock also goes back, with a storeroom that's kept by hand. src/notices.tests generates orders, losses and outages, and checks that the last a household heard is true and has its order's last day, and that the mail about a reduction or a cancellation goes within 14 days or not at all.
 - That every ready or short order is given its day, that overdue orders do lapse, oldest first, and which short ones are spared. The generated seasons cover those too.
-- That a sale on the spot leaves older orders their lots and last days, and sends no mail.
+- That a sale on the spot gets no last day, leaves older orders their lots and last days, and sends no mail.
 - When a household may ask for more, and that its request is answered once.
 - That a kind's settings are accepted, which of two lots with one date a write-off or a correction changes, a corrected label, the reason for a gain or a loss, and the running totals on the book's lines.
 - Accounts, who may give out roles, and that the book and the counter show the right account.
