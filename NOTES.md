@@ -1,8 +1,7 @@
 # Notes
 
 ## Open questions
-1. Should a sale on the spot really go "up to what's left to order"? That includes food which an order on paper would have to wait for, so handing it over would take the stock below the reserve, or pass an older order. Those rules outrank the ticket, so only what's "ready now" is sold. More is refused, and the form suggests an order on paper.
-2. Should its "earliest-dated food first" include food that's set aside for a ready order? It doesn't, since the oldest order gets the earliest-dated lot. The sale takes the earliest food that's left after those.
+There are none.
 
 ## Rules that must always hold
 
@@ -59,6 +58,8 @@
 
 ### "Sell on the spot"
 - It makes an order for a named neighbor, with the next number and the listed price, and hands it over in the same step. It's accepted just when that order would be released at once, so never while an order of that kind is waiting.
+- So it's limited to what's "ready now", which can be less than is left to order. More is refused, and the form suggests an order on paper.
+- It leaves ready orders their lots, and takes the earliest-dated food that's left after those.
 - The form shows the total before it's confirmed. If the sale is refused, as when the price has changed since it was shown, the form says why and keeps what was typed.
 - The number, the total and how much to take from each lot are then shown until the storekeeper closes them.
 - The sale has one ordinary "Handed over" line, and counts in today's takings. It has no last day, and nobody is mailed about it.
