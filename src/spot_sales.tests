@@ -23,7 +23,7 @@ with scenarios
 
 const fresh = 1100  // days, which is in 2030
 
-fn bags_left(keeper: TestClient, kind_id: Str) -> Int {
+pub fn bags_left(keeper: TestClient, kind_id: Str) -> Int {
   lots_of(keeper, kind_id).sum(lot => Int(lot.quantity))
 }
 
@@ -33,12 +33,12 @@ fn picks_of(slip: Slip) -> List<(Int, Int)> {
 }
 
 // Newest first.
-fn book_of(keeper: TestClient) -> List<history.Entry> {
+pub fn book_of(keeper: TestClient) -> List<history.Entry> {
   keeper.send(Server.history.page(Query {})).rows
 }
 
 // Whether no order is open, and the day's takings are these.
-fn has_only_taken(keeper: TestClient, orders: Int, yen: Int) -> Bool {
+pub fn has_only_taken(keeper: TestClient, orders: Int, yen: Int) -> Bool {
   keeper.send(Server.counter.open_orders())
     == Counter { released: [], waiting: [], today: Takings { orders, yen } }
 }
@@ -195,25 +195,25 @@ test "storekeepers who sell and hand over at once stop at the reserve" {
 
 // ## Through the page
 
-fn fill_in(tab: BrowserTab, neighbor: Str, quantity: Str) {
+pub fn fill_in(tab: BrowserTab, neighbor: Str, quantity: Str) {
   tab.type("Neighbor's name", neighbor)
   tab.type(css("dialog [name=quantity]"), quantity)
 }
 
 // Opens the form, and fills it in for Mori.
-fn begin_sale(keeper: TestClient, quantity: Str) -> BrowserTab {
+pub fn begin_sale(keeper: TestClient, quantity: Str) -> BrowserTab {
   tab = keeper.open_tab("/counter")
   tab.click("Sell on the spot")
   fill_in(tab, "Mori", quantity)
   tab
 }
 
-fn is_filled_in(tab: BrowserTab, quantity: Str) -> Bool {
+pub fn is_filled_in(tab: BrowserTab, quantity: Str) -> Bool {
   tab.value("Neighbor's name") == "Mori" and tab.value(css("dialog [name=quantity]")) == quantity
 }
 
 // The dialog's title, its total and any lots.
-fn dialog_of(tab: BrowserTab) -> List<Text> { tab.texts(css("dialog :is(h2, output, li)")) }
+pub fn dialog_of(tab: BrowserTab) -> List<Text> { tab.texts(css("dialog :is(h2, output, li)")) }
 
 test "a storekeeper sees the total, and then the number and lots until they close them"
     with test_tabs {
