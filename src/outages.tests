@@ -1,8 +1,10 @@
 // What a form says and saves when it's pressed again after an outage.
+import calls { Edit }
 import test_tabs { BrowserTab, css }
-import server/scenarios { wait }
+import server/scenarios { TestClient, wait }
 import ./account { signed_in }
-import ./helpers { change_settings, household, selling, stock_rice }
+import ./helpers { change_settings, deliver, household, order_rice, rice, selling, stock_rice }
+import ./history
 import ./main { play }
 import ./people { invited }
 import ./spot_sales {
@@ -10,6 +12,8 @@ import ./spot_sales {
 }
 import ./orders
 import ./counter
+import ./sale
+import ./pickup
 
 with scenarios, test_tabs
 
@@ -114,5 +118,130 @@ test "a sale that never reached the server is refused once if the price has chan
     expect dialog_of(tab) == ["Sell on the spot", "¥240"] and bags_left(other, kind_id) == 20
     tab.click("Confirm the sale")
     expect dialog_of(tab)[..2] == ["Sold as order 1", "¥240"] and has_only_taken(other, 1, 240)
+  })
+}
+
+// ## Every form
+
+// Each form that saves something for someone who is signed in, apart from their password, which
+// ends their session. `says` is what it shows once it has saved, if it doesn't only close.
+table Form    | button: Str         | says: Str?                      | goes_by_a_record: Bool {
+  sale        | "Confirm the sale"  | "Sold as order 2"               | true
+  order       | "Order: Alpha rice" | "Order 2 is ready to collect."  | true
+  paper_order | "Place the order"   | "Order 2 is ready to collect."  | true
+  reduction   | "Save"              | none                            | true
+  extension   | "Save"              | none                            | true
+  write_off   | "Write it off"      | none                            | true
+  correction  | "Save"              | none                            | true
+  settings    | "Save"              | none                            | true
+  notice      | "Save"              | none                            | true
+  own_name    | "Change name"       | "Your name has been changed."   | true
+  new_lot     | "Add this lot"      | none                            | false
+  new_kind    | "Add this kind"     | none                            | false
+  invitation  | "Invite"            | "The invitation is on its way." | false
+}
+
+fn open_form(keeper: TestClient, form: Form, kind_id: Str) -> BrowserTab {
+  (kind, quantity): (Text, Text) = ("/storeroom/{kind_id}", "Quantity")
+  match form {
+    :sale => begin_sale(keeper, "2")
+
+    // That's more than will be ready once it's been placed.
+    :order => filled_in(keeper, "/", none, [("How many of Alpha rice", "4")])
+    :paper_order => filled_in(keeper, "/counter", "Take an order on paper", [
+      ("Neighbor's name", "Mori"),
+      (quantity, "2"),
+    ])
+
+    // This leaves the quantity that the form suggests.
+    :reduction => filled_in(keeper, "/orders", "Reduce order 1", [])
+    :extension => filled_in(keeper, "/counter", "Extend order 1", [("New last day", "2027-03-20")])
+    :write_off => filled_in(keeper, kind, "Write off: Apr 30, 2027", [(quantity, "1")])
+    :correction => filled_in(keeper, kind, "Correct: Apr 30, 2027", [(quantity, "19")])
+    :settings => filled_in(keeper, kind, "Prices and reserve", [("Minimum reserve", "9")])
+    :notice =>
+      filled_in(keeper, "/counter", "Change the pickup notice", [("Where and when", "Here")])
+    :own_name => filled_in(keeper, "/account", none, [("Name", "Sato")])
+    :new_lot =>
+      filled_in(keeper, kind, "Enter a lot", [(quantity, "5"), ("Best-before date", "2030-01-01")])
+    :new_kind => filled_in(keeper, "/storeroom", "Add a kind", [
+      ("Name", "Water"), ("What it is", "Water"), ("Sold by", "1 bottle"),
+      ("Usual price (yen)", "180"), ("Sale price (yen)", "60"), ("Minimum reserve", "5"),
+    ])
+    :invitation =>
+      filled_in(keeper, "/people", none, [("Their name", "cy"), ("Their email", "cy@example.com")])
+  }
+}
+
+fn filled_in(keeper: TestClient, address: Str, opener: Str?, fields: [(Str, Str)]) -> BrowserTab {
+  tab = keeper.open_tab(address)
+  if opener is some(button) { tab.click(button) }
+  for (label, text) in fields { tab.type(label, text) }
+  tab
+}
+
+// From another device, this changes the lot, the order's lots, what's left to order, the price, the
+// notice and the name.
+fn change_everything(keeper: TestClient, kind_id: Str) {
+  _ = keeper.send(selling(kind_id, 1))
+  deliver(keeper, kind_id, 1, 30)
+  _ = order_rice(keeper, kind_id, keeper.send(Server.sale.current()).offers[0].orderable)
+  change_settings(keeper, kind_id, it => { it.product.sale_price = 120 })
+  _ = keeper.send(Server.pickup.set_notice(Edit.of(keeper.send(Server.pickup.notice()), "There")))
+  _ = keeper.send(Server.account.rename(Edit.of(keeper.send(Server.account.me()).name, "Kato")))
+}
+
+// The admin has ordered 4 of the 20 bags, and has filled in the form.
+fn with_form(form: Form, scene: fn(TestClient, Str, BrowserTab)) {
+  play(() => {
+    keeper = signed_in("admin")
+    kind_id = stock_rice(keeper)
+    _ = order_rice(keeper, kind_id, 4)
+    scene(keeper, kind_id, open_form(signed_in("admin"), form, kind_id))
+  })
+}
+
+fn all_that_is_saved(
+  keeper: TestClient,
+) -> (List<history.Entry>, counter.Counter, List<people.Person>, Text) {
+  (
+    book_of(keeper),
+    keeper.send(Server.counter.open_orders()),
+    keeper.send(Server.people.list()),
+    keeper.send(Server.pickup.notice()),
+  )
+}
+
+test "one press after an outage shows what any form saved, and saves no more" {
+  set_time_limit(5m)
+  (form, has_changed) = (each(Form.all), each(false, true))
+  with_form(form, (keeper, kind_id, tab) => {
+    earlier = all_that_is_saved(keeper)
+    press_in_outage(tab, form.button)
+    expect all_that_is_saved(keeper) != earlier
+    if has_changed { change_everything(keeper, kind_id) }
+    saved = all_that_is_saved(keeper)
+
+    press_once_back(tab, form.button)
+    expect errors_on(tab).is_empty() and tab.count(css("dialog form")) == 0
+    if form.says is some(words) { expect tab.is_visible(words) }
+    expect tab.is_visible("That was the same as your earlier try, so it's been saved only once.")
+    expect all_that_is_saved(keeper) == saved
+  })
+}
+
+test "a try that never arrived is refused if what it went by has changed" {
+  set_time_limit(5m)
+  form = each(Form.all.filter(it => it.goes_by_a_record))
+  with_form(form, (keeper, kind_id, tab) => {
+    tab.set_network(:lost_request(1000))
+    tab.click(form.button)
+    wait(2m)
+    change_everything(keeper, kind_id)
+    saved = all_that_is_saved(keeper)
+    press_once_back(tab, form.button)
+    expect all_that_is_saved(keeper) == saved
+    expect tab.texts(css(".form-error, #notices"))
+      .any(it => it.contains("changed") or it.contains("none of that left"))
   })
 }
