@@ -30,6 +30,9 @@ There are none.
 - The total and the lots that the storekeeper is shown for a sale on the spot are the ones that are recorded.
 - Today's takings are exactly the handovers that the stock book dates today.
 
+### Forms
+- A form never says that something wasn't saved when it was.
+
 ### Who may do what
 - **A visitor** can only sign in or join.
 - **A newcomer** has joined, and sees nothing of the pantry until a storekeeper lets them in.
@@ -55,6 +58,7 @@ There are none.
 - A household is emailed within about ten minutes when its order is released, goes back to waiting, lapses, or is reduced or canceled by a storekeeper. A reduction's mail has both quantities. A release, or a return to waiting, that's undone in that time may get no mail. A mail that the relay holds up or refuses is tried again for as long as it's true, and no longer. One about a reduction, a cancellation or a lapse is given up 14 days after that happened. An order that was taken on paper gets no mail, nor does anyone who is disabled or is a newcomer again.
 - Anyone can change their own name, even to a neighbor's. The counter and the stock book show today's name, with the account's email address, which never changes.
 - An order that has no last day stays open until someone closes it, even if it's never collected or its household is disabled. A handover can't be undone.
+- If a reply is lost, the form keeps showing the price or the record that it was sent with. Left as typed, its next press shows what was saved, whatever has changed since. If that try never arrived, the press is refused when the price or the record has changed.
 
 ### "Sell on the spot"
 - It makes an order for a named neighbor, with the next number and the listed price, and hands it over in the same step. It's accepted just when that order would be released at once, so never while an order of that kind is waiting.

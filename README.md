@@ -9,6 +9,11 @@ Today's takings are the handovers that the stock book dates today in Japan. The 
 
 A sale on the spot is limited to what an order would get at once, which can be less than is left to order. Its lots are shown until the storekeeper closes them or leaves the page, and no other screen has them.
 
+If a form says "This may or may not have been saved", leave it as typed, and press it again once the network is back. That shows what was saved, and saves nothing twice. That no longer works once the form has been closed, the page has been reloaded, or its lot, order or food has left the screen. So after a reload, or any of those, check before you enter anything again:
+- for a household's order or reduction, My orders
+- for an order on paper or an extension, both tabs of Handovers
+- for a sale on the spot, a write-off, a lot or a change of settings, the stock book. A sale's line has its number and total, but not its lots.
+
 What the app does by itself has these limits:
 - It has about ten minutes for each of its own steps, such as a lapse, a reminder or any other mail. It may miss a change that's undone in that time, such as food that's freed and at once ordered again.
 - It trusts the server's clock. One that runs fast lapses orders early, and a lapse can't be undone.
@@ -88,6 +93,7 @@ A new release also tests the queues and the book's totals on all the saved rows.
 - That a kind's settings are accepted, which of two lots with one date a write-off or a correction changes, a corrected label, the reason for a gain or a loss, and the running totals on the book's lines.
 - Accounts, who may give out roles, and that the book and the counter show the right account.
 - That a household can't tell who else has ordered or asked in any other way, such as from the account screens or from what it sees after its own change, and that it can't tell which storekeeper reduced its order.
+- That a form shows what it saved in an outage. src/outages.tests loses the replies of thirteen forms, with and without other changes meanwhile.
 - Races, lost replies, crashes and restarts, and so that a sale on the spot that's sent twice is saved once. test/rush.py races eight storekeepers on the built server.
 
 The Japanese hasn't been read by a native speaker, or looked at in a Japanese font.

@@ -121,6 +121,47 @@ test "a sale that never reached the server is refused once if the price has chan
   })
 }
 
+test "a sale is made once, if it's pressed again during the outage or is retyped after it" {
+  set_time_limit(2m)
+  quantity = each("2", "3")
+  play(() => {
+    other = signed_in("admin")
+    kind_id = stock_rice(other)
+    tab = begin_sale(invited("keeper", :storekeeper).0, "2")
+    press_in_outage(tab, "Confirm the sale")
+    change_settings(other, kind_id, it => { it.product.sale_price = 120 })
+    press_in_outage(tab, "Confirm the sale")
+    expect dialog_of(tab) == ["Sell on the spot", "¥300"]
+    fill_in(tab, "Mori", "7")
+    fill_in(tab, "Mori", quantity)
+    press_once_back(tab, "Confirm the sale")
+    if quantity == "2" {
+      expect dialog_of(tab)[..2] == ["Sold as order 1", "¥300"]
+    } else {
+      expect errors_on(tab)
+        == ["Your earlier try was saved, so this one wasn't sent. Please check."]
+    }
+
+    expect has_only_taken(other, 1, 300)
+  })
+}
+
+test "an order can be canceled after its reduction was left in doubt" {
+  set_time_limit(2m)
+  play(() => {
+    ann = household("ann")
+    _ = order_rice(ann, stock_rice(signed_in("admin")), 4)
+    tab = ann.open_tab("/orders")
+    tab.click("Reduce order 1")
+    press_in_outage(tab, "Save")
+    press_once_back(tab, "Keep it as it is")
+    tab.click("Cancel order 1")
+    tab.click("Cancel the order")
+    expect ann.send(Server.orders.mine()).map(it => (Int(it.slip.quantity), it.slip.status))
+      == [(3, :canceled)]
+  })
+}
+
 // ## Every form
 
 // Each form that saves something for someone who is signed in, apart from their password, which

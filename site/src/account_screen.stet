@@ -1,9 +1,11 @@
 // A user's own account.
+import calls { Edit }
 import editing { Draft }
 import messages
 import widgets/toasts
 import ../../src/account
 import ./layout { Field, Shell }
+import ./outages { holding }
 
 table Say          | text: Literal? {
   your_account     | `Your account`
@@ -29,14 +31,19 @@ view AccountScreen() at "/account" in Shell {
 }
 
 view NameForm(name: account.UserName) {
-  var draft = Draft.of(name)
+  live held = holding(name)
+  var draft = Draft.of(@held.shown)
+
+  fn rename(change: Edit<account.UserName>) {
+    await @held.send(() => await Server.account.rename(change))
+  }
 
   <form
     class="card narrow-form"
     edits={edit @draft}
     key="name"
     on.submit={
-      await Server.account.rename(form)
+      await rename(form)
       toasts.show(say(:renamed), kind: :success)
     }
   >

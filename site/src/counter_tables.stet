@@ -10,6 +10,7 @@ import ../../src/counter
 import ../../src/slips { ListedOrder, Slip }
 import ./layout { Field, FormDialog, FormFooter }
 import ./order_parts { EarlyFoodWarning, OrderChanges, Picks, StatusBadge, order_title }
+import ./outages { holding }
 import ./words
 import ./words { amount, yen }
 
@@ -149,9 +150,14 @@ fn confirm_handover(slip: Slip, household: Str) -> Bool {
 }
 
 view ExtendButton(slip: Slip, last_day: Date) {
-  live decision = calls.deciding_on(slip)
+  live held = holding(slip)
+  live decision = calls.deciding_on(@held.shown)
   live title = say(:extend_order(slip.number))
   var is_extending = false
+
+  fn extend(last_day: Date) {
+    await @held.send(() => await Server.counter.extend(@decision.seen, last_day))
+  }
 
   <button class="ghost small" aria-label={@title} on.click={@is_extending = true}>
     {say(:extend)}
@@ -160,7 +166,7 @@ view ExtendButton(slip: Slip, last_day: Date) {
     <FormDialog title={@title} on.close={@is_extending = false}>
       <form
         on.submit={
-          await Server.counter.extend(@decision.seen, form)
+          await extend(form)
           @is_extending = false
         }
       >

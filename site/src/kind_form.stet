@@ -1,5 +1,5 @@
 // The dialogs in which a storekeeper describes a kind of food.
-import calls
+import calls { Edit }
 import editing { Draft }
 import messages
 import router
@@ -7,6 +7,7 @@ import widgets/dialog
 import ../../src/food { Category, Unit }
 import ../../src/kinds { KindStock, Settings }
 import ./layout { Field, FormDialog, FormFooter }
+import ./outages { holding }
 import ./words
 
 table Say                   | text: Literal? {
@@ -53,14 +54,19 @@ pub view NewKindDialog(on.close) {
 }
 
 pub view SettingsDialog(stock: KindStock, on.close) {
-  var draft = Draft.of(stock.settings)
+  live held = holding(stock.settings)
+  var draft = Draft.of(@held.shown)
+
+  fn save(change: Edit<Settings>) {
+    await @held.send(() => await Server.kinds.change(stock.id, change))
+  }
 
   <FormDialog title={say(:settings)} on.close={on.close()}>
     <form
       edits={edit @draft}
       key={stock.id}
       on.submit={
-        await Server.kinds.change(stock.id, form)
+        await save(form)
         await on.close()
       }
     >

@@ -1,12 +1,13 @@
 // The dialogs that enter a lot, correct one, and write food off.
-import calls
+import calls { Edit }
 import editing { Draft }
 import locale
 import messages
-import ../../src/food { Lot }
+import ../../src/food { Lot, Quantity }
 import ../../src/kinds { KindStock }
-import ../../src/lots { LotDetails }
+import ../../src/lots { LotDetails, Loss }
 import ./layout { Field, FormDialog, FormFooter }
+import ./outages { holding }
 
 table Say                    | text: Literal? {
   enter_lot(food: Text)      | `A new lot of {food}`
@@ -48,15 +49,20 @@ pub view NewLotDialog(stock: KindStock, on.close) {
 }
 
 pub view CorrectLotDialog(kind_id: Str, lot: Lot, on.close) {
-  var draft =
-    Draft.of(LotDetails { label: lot.label, best_before: lot.best_before, quantity: lot.quantity })
+  live held =
+    holding(LotDetails { label: lot.label, best_before: lot.best_before, quantity: lot.quantity })
+  var draft = Draft.of(@held.shown)
+
+  fn correct(details: Edit<LotDetails>) {
+    await @held.send(() => await Server.lots.correct(kind_id, lot.id, details))
+  }
 
   <FormDialog title={say(:correct_lot)} on.close={on.close()}>
     <form
       edits={edit @draft}
       key={lot.id}
       on.submit={
-        await Server.lots.correct(kind_id, lot.id, form)
+        await correct(form)
         await on.close()
       }
     >
@@ -75,17 +81,28 @@ view LotFields(edit draft: Draft<LotDetails>) {
 }
 
 pub view WriteOffDialog(kind_id: Str, lot: Lot, on.close) {
-  live decision = calls.deciding_on(lot)
+  live held = holding(lot)
+  live decision = calls.deciding_on(@held.shown)
+
+  fn write_off(quantity: Quantity, loss: Loss) {
+    await @held.send(() => await Server.lots.write_off(kind_id, @decision.seen, quantity, loss))
+  }
 
   <FormDialog title={say(:write_off_from(locale.date(lot.best_before)))} on.close={on.close()}>
     <form
       on.submit={
-        await Server.lots.write_off(kind_id, @decision.seen, form)
+        await write_off(form)
         await on.close()
       }
     >
       <p class="muted">{say(:write_off_hint)}</p>
-      <Field label={say(:quantity)} name="quantity" type="number" value="{lot.quantity}" required/>
+      <Field
+        label={say(:quantity)}
+        name="quantity"
+        type="number"
+        value="{@held.shown.quantity}"
+        required
+      />
       <label>
         {say(:reason)}
         <select name="loss">

@@ -6,9 +6,11 @@ import time { Date }
 import ../../src/food { Product, Quantity }
 import ../../src/orders
 import ../../src/sale { Offer }
+import ../../src/slips { Slip }
 import ./food_icon { FoodIcon }
 import ./layout { Field }
 import ./order_parts { announce }
+import ./outages { holding }
 import ./request_parts { AskButton, Asked }
 import ./words
 import ./words { amount, yen }
@@ -36,6 +38,9 @@ Say is translated
 pub view OfferCard(offer: Offer, today: Date, has_asked: Bool) {
   live product = offer.listing.product
 
+  // This is the card's, so that the form outlasts the food while an order is in doubt.
+  live held = holding(offer)
+
   <li class="card stack offer">
     <div class="food-heading">
       <FoodIcon category={@product.category}/>
@@ -60,8 +65,8 @@ pub view OfferCard(offer: Offer, today: Date, has_asked: Bool) {
         }
       </ul>
       <Availability offer={offer}/>
-      <OrderForm offer={offer}/>
     }
+    if @held.shown.orderable > 0 { <OrderForm held={@held}/> }
     if has_asked {
       <Asked kind_id={offer.listing.kind_id} name={@product.name}/>
     } else if offer.orderable == 0 {
@@ -105,17 +110,22 @@ view Availability(offer: Offer) {
   </div>
 }
 
-view OrderForm(offer: Offer) {
+view OrderForm(held: holding<Offer>) {
   var typed = "1"
-  live product = offer.listing.product
-  live decision = calls.deciding_on(offer.listing)
+  live offer = held.shown
+  live product = @offer.listing.product
+  live decision = calls.deciding_on(@offer.listing)
   live quantity = Quantity.of(@typed.trim().to_int() else 0)
-  live will_wait = (@quantity else 1) > offer.ready_now
+  live will_wait = (@quantity else 1) > @offer.ready_now
   live verb = if @will_wait { say(:join_queue) } else { say(:order) }
+
+  fn place(quantity: Quantity) -> Slip {
+    await held.send(() => await Server.orders.place(@decision.seen, quantity))
+  }
 
   <form
     on.submit={
-      announce(await Server.orders.place(@decision.seen, form))
+      announce(await place(form))
       form.reset()
       @typed = "1"
     }
@@ -134,7 +144,7 @@ view OrderForm(offer: Offer) {
       <button class.primary={not @will_wait} aria-label="{@verb}: {@product.name}">{@verb}</button>
     </div>
     <output>
-      if @quantity is some(count) and count <= offer.orderable {
+      if @quantity is some(count) and count <= @offer.orderable {
         total = yen(count * @product.sale_price)
         if @will_wait { {say(:will_wait(total))} } else { {say(:will_be_ready(total))} }
       }

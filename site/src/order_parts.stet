@@ -4,10 +4,12 @@ import locale
 import messages
 import widgets/dialog
 import widgets/toasts
+import ../../src/food { Quantity }
 import ../../src/order { LapseReason }
 import ../../src/orders
 import ../../src/slips { ListedOrder, Slip, Status }
 import ./layout { Field }
+import ./outages { holding }
 import ./words { amount }
 
 table Say                    | text: Literal? {
@@ -104,8 +106,14 @@ pub view EarlyFoodWarning(order: ListedOrder) {
 
 // The buttons that reduce or cancel an open order.
 pub view OrderChanges(slip: Slip) {
-  live decision = calls.deciding_on(slip)
+  live canceling = calls.deciding_on(slip)
+  live held = holding(slip)
+  live reducing = calls.deciding_on(@held.shown)
   var is_reducing = false
+
+  fn reduce(quantity: Quantity) {
+    await @held.send(() => await Server.orders.reduce(@reducing.seen, quantity))
+  }
 
   if slip.quantity > 1 {
     <button
@@ -119,7 +127,7 @@ pub view OrderChanges(slip: Slip) {
   <button
     class="ghost small"
     aria-label={say(:cancel_order(slip.number))}
-    on.click={if await confirm_canceling(slip) { await Server.orders.cancel(@decision.seen) }}
+    on.click={if await confirm_canceling(slip) { await Server.orders.cancel(@canceling.seen) }}
   >
     {say(:cancel)}
   </button>
@@ -128,7 +136,7 @@ pub view OrderChanges(slip: Slip) {
       <hgroup><h2>{say(:reduce_order(slip.number))}</h2><p>{say(:keeps_place)}</p></hgroup>
       <form
         on.submit={
-          await Server.orders.reduce(@decision.seen, form)
+          await reduce(form)
           @is_reducing = false
         }
       >
@@ -136,7 +144,7 @@ pub view OrderChanges(slip: Slip) {
           label={say(:new_quantity)}
           name="quantity"
           type="number"
-          value="{slip.quantity - 1}"
+          value="{@held.shown.quantity - 1}"
           required
         />
         <footer>

@@ -1,10 +1,12 @@
 // Says where and when orders are collected, and lets a storekeeper change that.
+import calls { Edit }
 import editing { Draft }
 import icons { Icon }
 import messages
 import ../../src/food { Note }
 import ../../src/pickup
 import ./layout { FormDialog, FormFooter }
+import ./outages { holding }
 
 table Say        | text: Literal? {
   pickup         | `Pickup`
@@ -40,14 +42,19 @@ pub view PickupNotice(notice: Note, may_change: Bool = false) {
 }
 
 view NoticeDialog(notice: Note, on.close) {
-  var draft = Draft.of(notice)
+  live held = holding(notice)
+  var draft = Draft.of(@held.shown)
+
+  fn save(change: Edit<Note>) {
+    await @held.send(() => await Server.pickup.set_notice(change))
+  }
 
   <FormDialog title={say(:change_notice)} on.close={on.close()}>
     <form
       edits={edit @draft}
       key="pickup"
       on.submit={
-        await Server.pickup.set_notice(form)
+        await save(form)
         await on.close()
       }
     >

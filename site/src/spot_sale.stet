@@ -2,6 +2,7 @@
 import calls
 import messages
 import widgets/dialog
+import ../../src/account { UserName }
 import ../../src/counter
 import ../../src/food { Quantity }
 import ../../src/orders { Listing }
@@ -9,6 +10,7 @@ import ../../src/sale { Offer }
 import ../../src/slips { Slip }
 import ./layout { Field, FormDialog, FormFooter }
 import ./order_parts { Picks }
+import ./outages { holding }
 import ./words { amount, yen }
 
 table Say                             | text: Literal? {
@@ -51,17 +53,22 @@ pub view SpotSaleDialog(offers: List<Offer>, on.sold: Slip, on.close) {
 view SpotSaleForm(offers: List<Offer>, first: Listing, on.sold: Slip, on.close) {
   var chosen = first
   var quantity: Quantity? = none
-  live offer = offers.first_where(it => it.listing.kind_id == @chosen.kind_id)
+  live held = holding(offers)
+  live offer = @held.shown.first_where(it => it.listing.kind_id == @chosen.kind_id)
   live listing = @offer?.listing else @chosen
   live product = @listing.product
   live decision = calls.deciding_on(@listing)
 
   // The chosen food stays among the choices after it has left the sale.
-  live choices = offers.map(it => it.listing) + if @offer is none { [@chosen] } else { [] }
+  live choices = @held.shown.map(it => it.listing) + if @offer is none { [@chosen] } else { [] }
+
+  fn sell(neighbor: UserName, quantity: Quantity) -> Slip {
+    await @held.send(() => await Server.counter.sell(@decision.seen, neighbor, quantity))
+  }
 
   <form
     on.submit={
-      slip = await Server.counter.sell(@decision.seen, form) catch e {
+      slip = await sell(form) catch e {
         fail if e.code == "changed_elsewhere" { calls.invalid(say(:has_changed)) } else { e }
       }
 

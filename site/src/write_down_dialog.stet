@@ -1,10 +1,14 @@
 // The dialog in which a storekeeper takes an order from a neighbor who has no account.
 import calls
 import messages
+import ../../src/account { UserName }
 import ../../src/counter
+import ../../src/food { Quantity }
 import ../../src/sale { Offer }
+import ../../src/slips { Slip }
 import ./layout { Field, FormDialog, FormFooter }
 import ./order_parts { announce }
+import ./outages { holding }
 import ./words { amount, yen }
 
 table Say       | text: Literal? {
@@ -24,30 +28,31 @@ Say is translated
 
 pub view WriteDownDialog(offers: List<Offer>, on.close) {
   var kind_id = offers.first()?.listing.kind_id else ""
+  live held = holding(offers)
 
   <FormDialog title={say(:title)} on.close={on.close()}>
-    if not offers.is_empty() {
+    if not @held.shown.is_empty() {
       <label>
         {say(:food)}
         <select value={edit @kind_id}>
-          for offer in offers key offer.listing.kind_id {
+          for offer in @held.shown key offer.listing.kind_id {
             <option value={offer.listing.kind_id}>{offer.listing.product.name}</option>
           }
         </select>
       </label>
     }
-    if offers.first_where(it => it.listing.kind_id == @kind_id) is some(offer) {
-      <WriteDownForm key={offer.listing.kind_id} offer={offer} on.close={on.close()}/>
+    if @held.shown.first_where(it => it.listing.kind_id == @kind_id) is some(offer) {
+      <WriteDownForm key={offer.listing.kind_id} offer={offer} held={@held} on.close={on.close()}/>
     } else {
       <p>
-        {if offers.is_empty() { say(:nothing_left) } else { say(:choose_again) }}
+        {if @held.shown.is_empty() { say(:nothing_left) } else { say(:choose_again) }}
       </p>
       <button on.click={on.close()}>{say(:close)}</button>
     }
   </FormDialog>
 }
 
-view WriteDownForm(offer: Offer, on.close) {
+view WriteDownForm(offer: Offer, held: holding<List<Offer>>, on.close) {
   live decision = calls.deciding_on(offer.listing)
   live product = offer.listing.product
   live available = say(
@@ -58,9 +63,13 @@ view WriteDownForm(offer: Offer, on.close) {
     )
   )
 
+  fn write_down(neighbor: UserName, quantity: Quantity) -> Slip {
+    await held.send(() => await Server.counter.write_down(@decision.seen, neighbor, quantity))
+  }
+
   <form
     on.submit={
-      announce(await Server.counter.write_down(@decision.seen, form))
+      announce(await write_down(form))
       form.reset()
       await on.close()
     }
