@@ -80,3 +80,59 @@ test "only a storekeeper lets someone in, and doing so never demotes them" with 
     expect ann.send(Server.account.me()).is_storekeeper
   })
 }
+
+// ## Removing an admin
+
+// Returns the code in their link.
+fn invitation(staff: TestClient, name: Str, role: Role) -> Text {
+  since = checkpoint()
+  staff.send(Server.people.invite(name, "{name}@example.com", role))
+  mailed_code(name, since)
+}
+
+fn can_accept(code: Str) -> Bool {
+  anonymous().send(Server.reset.set_password(code, "a-password")) catch e {
+    expect e.message == "This link has been used or has expired."
+    return false
+  }
+
+  true
+}
+
+// Each as "cy admin", in the order that they were added.
+fn roles_of_everyone(staff: TestClient) -> List<Text> {
+  staff.send(Server.people.list()).map(it => Text("{it.name} {it.role.name}"))
+}
+
+test "removing an admin withdraws the invitations to be staff, and says whose"
+    with scenarios, test_tabs {
+  set_time_limit(2m)
+  removal = each("Disable", "Make storekeeper")
+  play(() => {
+    (first, (ann, ann_id)) = (signed_in("admin"), invited("ann", :admin))
+    (cy, ed) = (invitation(ann, "cy", :admin), invitation(ann, "ed", :household))
+    di = invitation(first, "di", :storekeeper)
+    office = first.open_tab("/people")
+    office.click("{removal}: ann@example.com")
+    expect not can_accept(cy) and not can_accept(di)
+    expect office.texts(css(".withdrawn li"))
+      == ["cy (cy@example.com), as admin", "di (di@example.com), as storekeeper"]
+
+    first.send(Server.people.set_disabled(ann_id, false))
+    first.send(Server.people.set_role(ann_id, :admin))
+    expect not can_accept(cy) and not can_accept(di) and can_accept(ed)
+    expect can_accept(invitation(first, "di", :storekeeper))
+    expect roles_of_everyone(first)
+      == ["Admin admin", "ann admin", "ed household", "di storekeeper"]
+  })
+}
+
+test "disabling a household or a storekeeper withdraws nothing" with scenarios, test_tabs {
+  play(() => {
+    (first, _) = (signed_in("admin"), invited("bo", each(:household, :storekeeper)))
+    (cy, office) = (invitation(first, "cy", :admin), first.open_tab("/people"))
+    office.click("Disable: bo@example.com")
+    expect office.is_visible("Disabled") and office.count(css(".withdrawn")) == 0
+    expect can_accept(cy)
+  })
+}
