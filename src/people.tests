@@ -1,3 +1,4 @@
+import tasks
 import test_tabs { css, open_tab }
 import server/scenarios { TestClient, anonymous, becomes_true, checkpoint }
 import ./account { join_by_form, joined, mailed_code, signed_in }
@@ -134,5 +135,107 @@ test "disabling a household or a storekeeper withdraws nothing" with scenarios, 
     office.click("Disable: bo@example.com")
     expect office.is_visible("Disabled") and office.count(css(".withdrawn")) == 0
     expect can_accept(cy)
+  })
+}
+
+type Who = ann | bo | cy
+type Given = household | storekeeper | admin
+
+type AccountStep = invite(Who, Given) | accept(Who) | set_role(Who, Given) | set_disabled(Who, Bool)
+
+// An account as a careful admin would note it down. It has a `code` until it's been accepted.
+data Noted { role: Role, code: Text?, is_disabled: Bool = false }
+
+fn Given.role(self) -> Role { Role.from_name(@name) else panic("each is a role") }
+
+fn take_step(first: TestClient, edit noted: Map<Text, Noted>, step: AccountStep) {
+  match step {
+    :invite(who, given) => if noted.get(who.name)
+          .map(it => it.code is not none and not it.is_disabled)
+        else true {
+      noted[who.name] = Noted {
+        role: given.role(),
+        code: invitation(first, who.name, given.role()),
+      }
+    }
+    :accept(who) => if edit noted.get(who.name) is some(it)
+        and it.code is some(code)
+        and can_accept(code) {
+      it.code = none
+    }
+    :set_role(who, given) => if edit noted.get(who.name) is some(it) {
+      _ = first.send(Server.people.set_role(id_of(first, who.name), given.role()))
+      it.role = given.role()
+    }
+    :set_disabled(who, is_disabled) => if edit noted.get(who.name) is some(it) {
+      _ = first.send(Server.people.set_disabled(id_of(first, who.name), is_disabled))
+      it.is_disabled = is_disabled
+    }
+  }
+}
+
+fn has_lost_an_admin(before: Map<Text, Noted>, after: Map<Text, Noted>) -> Bool {
+  before.any((name, was) => {
+    now = after.get(name) else panic("a step removes nobody by name")
+    was.role is :admin
+      and was.code is none
+      and (now.role is not :admin or (now.is_disabled and not was.is_disabled))
+  })
+}
+
+test "no invitation to be staff outlasts an admin's removal, and nothing else is withdrawn" (
+  steps: [AccountStep; 10],
+) with scenarios {
+  set_time_limit(5m)
+  play(() => {
+    first = signed_in("admin")
+    var noted = Map<Text, Noted>(), dead_codes = List<Text>()
+
+    // There's an admin to remove, and an invitation to withdraw.
+    opening: List<AccountStep> = [:invite(:ann, :admin), :accept(:ann), :invite(:bo, :admin)]
+    for step in opening + steps {
+      before = copy noted
+      take_step(first, edit noted, step)
+      if has_lost_an_admin(before, noted) {
+        for name, it in before {
+          if it.role is not :household and it.code is some(code) {
+            dead_codes.push(code)
+            _ = noted.swap_remove(name)
+          }
+        }
+      }
+
+      listed = first.send(Server.people.list())[1..]
+        .map(it => (it.name, it.role.name, it.is_invited, it.is_disabled))
+      expect listed.sorted()
+        == noted
+          .map((name, it) => (name, it.role.name, it.code is not none, it.is_disabled))
+          .sorted()
+    }
+
+    for code in dead_codes { expect not can_accept(code) }
+  })
+}
+
+test "an invitation that races its sender's removal doesn't outlast it" with scenarios {
+  set_time_limit(2m)
+  play(() => {
+    (first, (ann, ann_id)) = (signed_in("admin"), invited("ann", :admin))
+    is_demoted = each(false, true)
+    simulate(only: [], () => {
+      replies = tasks.map_index(2, i => {
+        if i == 0 {
+          return ann.post_call(Server.people.invite("cy", "cy@example.com", :admin))
+        }
+
+        if is_demoted {
+          return first.post_call(Server.people.set_role(ann_id, :storekeeper))
+        }
+
+        first.post_call(Server.people.set_disabled(ann_id, true))
+      })
+
+      expect replies[1].status() == 200 and first.send(Server.people.list()).size == 2
+    })
   })
 }
