@@ -39,6 +39,7 @@ There are none.
 - **A household** sees what's on sale, orders it, and sees, reduces and cancels its own orders. It can ask to be told when there's more. It never learns who else has ordered or asked.
 - **A storekeeper** can also keep the kinds, lots and reserves, see every order, hand one over, reduce, cancel or extend it, write one down for a neighbor who has no account, sell on the spot, and let in, invite and disable households.
 - **An admin** can also give out roles.
+- No invitation to be a storekeeper or an admin outlasts the removal of an admin.
 
 ## Other rules that a user would notice
 - Dates are Japan's. Food is good through its best-before date, and is past it from midnight.
@@ -56,6 +57,7 @@ There are none.
 - Those five kinds of line change neither the stock nor the takings, and there are none for what happened before the app wrote them.
 - The book's search looks at a line's food, storekeeper and household. A lapse is also found by "Automatic", in either language. The line that renames a food is found by either name.
 - A household is emailed within about ten minutes when its order is released, goes back to waiting, lapses, or is reduced or canceled by a storekeeper. A reduction's mail has both quantities. A release, or a return to waiting, that's undone in that time may get no mail. A mail that the relay holds up or refuses is tried again for as long as it's true, and no longer. One about a reduction, a cancellation or a lapse is given up 14 days after that happened. An order that was taken on paper gets no mail, nor does anyone who is disabled or is a newcomer again.
+- Disabling or demoting an admin who has joined withdraws, in the same change, every unaccepted invitation to be a storekeeper or an admin, whoever sent it and whenever. Enabling the admin doesn't bring them back. Demoting one who is disabled withdraws them too, and disabling them a second time doesn't. People says whose were withdrawn to whoever removed the admin, until they leave the screen.
 - Anyone can change their own name, even to a neighbor's. The counter and the stock book show today's name, with the account's email address, which never changes.
 - An order that has no last day stays open until someone closes it, even if it's never collected or its household is disabled. A handover can't be undone.
 - If a reply is lost, the form keeps showing the price or the record that it was sent with. Left as typed, its next press shows what was saved, whatever has changed since. If that try never arrived, the press is refused when the price or the record has changed.

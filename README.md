@@ -24,7 +24,9 @@ NOTES.md has the rules.
 ## Starting it
     ADMIN_EMAIL=you@example.com ADMIN_PASSWORD=… stet run --watch
 
-Open http://127.0.0.1:8081 and sign in as that admin, who is a storekeeper too. Add a kind and its lots under Storeroom. Neighbors create their own accounts, and you let them in under People, where you can also invite them and appoint storekeepers. Any admin can demote or disable another. `stet run` prints its mail in place of sending it, and needs Node 22.15 or later. The server also starts with no settings, but then nobody is in charge.
+Open http://127.0.0.1:8081 and sign in as that admin, who is a storekeeper too. Add a kind and its lots under Storeroom. Neighbors create their own accounts, and you let them in under People, where you can also invite them and appoint storekeepers. `stet run` prints its mail in place of sending it, and needs Node 22.15 or later. The server also starts with no settings, but then nobody is in charge.
+
+Any admin can demote or disable another, which withdraws every unaccepted invitation to be a storekeeper or an admin. Note whose before you leave People, and invite them again if need be. Then look over the roles there, since everyone who has accepted keeps theirs, including anyone whom the removed admin invited or appointed.
 
 To check it, run `stet prove --thorough` and `stet test --thorough --scripts`.
 
@@ -92,6 +94,7 @@ A new release also tests the queues and the book's totals on all the saved rows.
 - When a household may ask for more, and that its request is answered once.
 - That a kind's settings are accepted, which of two lots with one date a write-off or a correction changes, a corrected label, the reason for a gain or a loss, and the running totals on the book's lines.
 - Accounts, who may give out roles, and that the book and the counter show the right account.
+- That removing an admin withdraws the invitations to be staff, and no others. src/people.tests generates invitations and removals, and races one with the other.
 - That a household can't tell who else has ordered or asked in any other way, such as from the account screens or from what it sees after its own change, and that it can't tell which storekeeper reduced its order.
 - That a form shows what it saved in an outage. src/outages.tests loses the replies of thirteen forms, with and without other changes meanwhile.
 - Races, lost replies, crashes and restarts, and so that a sale on the spot that's sent twice is saved once. test/rush.py races eight storekeepers on the built server.

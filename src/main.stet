@@ -10,6 +10,7 @@ import server/compression
 import server/config
 import server/earlier_pages
 import server/http
+import server/members
 import server/private_rows
 import server/saved_state
 import ./access
@@ -29,6 +30,11 @@ claim never uses private_rows.read_as except [
 ]
 
 claim never uses access.the_app except [lapses.lapse_overdue]
+
+// So that an admin can't be removed without the invitations to be staff being withdrawn. An
+// invitation or letting someone in never lowers the role of anyone who has joined.
+claim never uses members.disable except [people.set_disabled]
+claim never uses members.set_role except [people.set_role, people.let_in, people.Invitation.save]
 
 fn main() {
   system.private_file_modes()  // so that this machine's other users can't read what it saves

@@ -214,7 +214,7 @@ test "a household that has left gets no more mail" {
     (keeper, (ann, ann_id)) = (signed_in("admin"), invited("ann"))
     kind_id = stock(keeper, rice, 10, [(10, 30)])
     _ = order_rice(ann, kind_id, 1)
-    keeper.send(Server.people.set_disabled(ann_id, true))
+    _ = keeper.send(Server.people.set_disabled(ann_id, true))
     since = checkpoint()
     deliver(keeper, kind_id, 1, 900)
     wait(30m)
@@ -230,7 +230,7 @@ test "someone who is made a newcomer again isn't mailed the pickup notice" {
     (keeper, (ann, ann_id)) = (signed_in("admin"), invited("ann"))
     kind_id = stock(keeper, rice, 10, [(10, 30)])
     _ = order_rice(ann, kind_id, 1)
-    keeper.send(Server.people.set_role(ann_id, :newcomer))
+    _ = keeper.send(Server.people.set_role(ann_id, :newcomer))
     since = checkpoint()
     _ = keeper.send(Server.pickup.set_notice(Edit.of("", "The key is under the mat")))
     deliver(keeper, kind_id, 1, 900)
@@ -245,8 +245,8 @@ test "each kind of news is mailed to just those who could read it on the site" {
     (keeper, (ann, ann_id)) = (signed_in("admin"), invited("ann"))
     kind_id = stock(keeper, rice, 10, [(10, 30)])
     slip = order_rice(ann, kind_id, 2)
-    keeper.send(Server.people.set_role(ann_id, Role.all[role]))
-    keeper.send(Server.people.set_disabled(ann_id, is_disabled))
+    _ = keeper.send(Server.people.set_role(ann_id, Role.all[role]))
+    _ = keeper.send(Server.people.set_disabled(ann_id, is_disabled))
 
     since = checkpoint()
     keeper.send(Server.orders.reduce(Seen.of(slip), 1))
@@ -443,7 +443,7 @@ test "someone who is disabled or a newcomer again is mailed no day, reminder or 
     (keeper, (ann, ann_id)) = (signed_in("admin"), invited("ann"))
     slip = order_rice(ann, stock_rice(keeper, collect_days: 1), 5)
     wait(30m)
-    keeper.send(
+    _ = keeper.send(
       each(Server.people.set_disabled(ann_id, true), Server.people.set_role(ann_id, :newcomer))
     )
     since = checkpoint()

@@ -18,14 +18,14 @@ import ./pickup
 with scenarios, test_tabs
 
 // The server saves the form, but every reply is lost for two minutes.
-fn press_in_outage(tab: BrowserTab, button: Str) {
+pub fn press_in_outage(tab: BrowserTab, button: Str) {
   tab.set_network(:lost_reply(1000))
   tab.click(button)
   wait(2m)
 }
 
 // The page has time to hear of what has changed.
-fn press_once_back(tab: BrowserTab, button: Str) {
+pub fn press_once_back(tab: BrowserTab, button: Str) {
   tab.set_network(:ok)
   wait(10s)
   tab.click(button)

@@ -7,7 +7,7 @@
 import calls
 import fields
 import server/backend { After, Staff, Tx }
-import server/members
+import server/members { Member }
 import server/password_reset
 import ./account
 import ./account { UserName }
@@ -86,22 +86,54 @@ export mutation let_in(staff: Staff, edit _db: State, edit tx: Tx, id: Text) {
   members.set_role(edit tx, id, Role.household.rank(), members.as_staff(staff), database)
 }
 
-export mutation set_role(staff: Staff, edit _db: State, edit tx: Tx, id: Text, role: Role) {
+export mutation set_role(
+  staff: Staff,
+  edit db: State,
+  edit tx: Tx,
+  id: Text,
+  role: Role,
+) -> List<Withdrawn> {
   roles.check_at_least(staff.role, :admin)
+  removes_an_admin = role is not :admin and joined_admin(tx, id) is not none
   members.set_role(edit tx, id, role.rank(), members.as_staff(staff), database)
+  if removes_an_admin { withdraw_staff_invitations(staff, edit db, edit tx) } else { [] }
 }
 
 // For someone who has left. They're signed out and can't sign in, and their rows stay.
 export mutation set_disabled(
   staff: Staff,
-  edit _db: State,
+  edit db: State,
   edit tx: Tx,
   id: Text,
   is_disabled: Bool,
-) {
-  if is_disabled {
-    members.disable(edit tx, id, members.as_staff(staff), database)
-  } else {
+) -> List<Withdrawn> {
+  if not is_disabled {
     members.enable(edit tx, id, members.as_staff(staff), database)
+    return []
   }
+
+  removes_an_admin = joined_admin(tx, id) is some(admin) and not admin.disabled
+  members.disable(edit tx, id, members.as_staff(staff), database)
+  if removes_an_admin { withdraw_staff_invitations(staff, edit db, edit tx) } else { [] }
+}
+
+fn joined_admin(tx: Tx, id: Str) -> Member? {
+  member = try tx.members.get(id)
+  if member.role >= Role.admin.rank() and not member.invited { member } else { none }
+}
+
+// An invitation that went with an admin's removal, as it would have to be entered again.
+pub data Withdrawn { name: Text, email: Text, role: Role }
+
+// It doesn't matter who sent one, since the removed admin could have raised anyone's.
+fn withdraw_staff_invitations(staff: Staff, edit db: State, edit tx: Tx) -> List<Withdrawn> {
+  invited = tx.members.list().items.filter(it => it.invited and it.role >= Role.storekeeper.rank())
+  var withdrawn = List<Withdrawn>()
+  for member in invited {
+    name = account.name_of(db, member.id)
+    withdrawn.push(Withdrawn { name, email: member.name, role: roles.with_rank(member.role) })
+    withdraw(staff, edit db, edit tx, member.id)
+  }
+
+  withdrawn
 }

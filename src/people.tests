@@ -3,6 +3,7 @@ import test_tabs { css, open_tab }
 import server/scenarios { TestClient, anonymous, becomes_true, checkpoint }
 import ./account { join_by_form, joined, mailed_code, signed_in }
 import ./main { play }
+import ./outages { press_in_outage, press_once_back }
 import ./people
 import ./reset
 import ./roles { Role }
@@ -53,7 +54,7 @@ test "a storekeeper can't give a role, or change their equals or an admin" with 
 test "an admin can disable another, even the first, but not themselves" with scenarios {
   play(() => {
     ((ann, ann_id), first) = (invited("ann", :admin), signed_in("admin"))
-    ann.send(Server.people.set_disabled(id_of(ann, "admin"), true))
+    _ = ann.send(Server.people.set_disabled(id_of(ann, "admin"), true))
     expect first.send(Server.people.list()) fails e and e.kind is :signed_out
     expect ann.send(Server.people.set_disabled(ann_id, true)) fails e and e.kind is :forbidden
   })
@@ -76,7 +77,7 @@ test "only a storekeeper lets someone in, and doing so never demotes them" with 
     expect ann.send(letting_in) fails e and e.kind is :forbidden
     expect bo.send(letting_in) fails e and e.kind is :forbidden
 
-    admin.send(Server.people.set_role(id_of(admin, "ann"), :storekeeper))
+    _ = admin.send(Server.people.set_role(id_of(admin, "ann"), :storekeeper))
     admin.send(letting_in)
     expect ann.send(Server.account.me()).is_storekeeper
   })
@@ -119,12 +120,26 @@ test "removing an admin withdraws the invitations to be staff, and says whose"
     expect office.texts(css(".withdrawn li"))
       == ["cy (cy@example.com), as admin", "di (di@example.com), as storekeeper"]
 
-    first.send(Server.people.set_disabled(ann_id, false))
-    first.send(Server.people.set_role(ann_id, :admin))
+    _ = first.send(Server.people.set_disabled(ann_id, false))
+    _ = first.send(Server.people.set_role(ann_id, :admin))
     expect not can_accept(cy) and not can_accept(di) and can_accept(ed)
     expect can_accept(invitation(first, "di", :storekeeper))
     expect roles_of_everyone(first)
       == ["Admin admin", "ann admin", "ed household", "di storekeeper"]
+  })
+}
+
+test "if the reply to a removal is lost, pressing again says whose were withdrawn"
+    with scenarios, test_tabs {
+  set_time_limit(2m)
+  removal: Text = "{each("利用を停止", "会員にする")}: ann@example.com"
+  play(() => {
+    (first, (ann, _)) = (signed_in("admin"), invited("ann", :admin))
+    _ = invitation(ann, "cy", :admin)
+    office = first.open_tab("/people?lang=ja")
+    press_in_outage(office, removal)
+    press_once_back(office, removal)
+    expect office.texts(css(".withdrawn li")) == ["cy（cy@example.com）：管理者への招待"]
   })
 }
 

@@ -152,7 +152,7 @@ test "a request ends without a mail if its household is disabled, or its kind is
     since = checkpoint()
     keeper.send(Server.orders.cancel(Seen.of(slip)))
     if each(true, false) {
-      keeper.send(Server.people.set_disabled(bo_id, true))
+      _ = keeper.send(Server.people.set_disabled(bo_id, true))
     } else {
       for lot in lots_of(keeper, kind_id) {
         keeper.send(Server.lots.write_off(kind_id, Seen.of(lot), lot.quantity, :used))

@@ -235,6 +235,8 @@
   "site/src/people_screen.Say.disable: Disable": "利用を停止",
   "site/src/people_screen.Say.withdraw: Withdraw invitation": "招待を取り消す",
   "site/src/people_screen.Say.make: Make {role}": "{role}にする",
+  "site/src/people_screen.Say.were_withdrawn: These invitations were withdrawn, since an admin was removed. Invite again anyone who should still have one.": "管理者の停止または降格にともない、次の招待を取り消しました。必要な方は、もう一度招待してください。",
+  "site/src/people_screen.Say.invited_as: {name} ({email}), as {role}": "{name}（{email}）：{role}への招待",
   "site/src/people_screen.Say.invite_someone: Invite someone": "招待",
   "site/src/people_screen.Say.their_name: Their name": "相手のお名前",
   "site/src/people_screen.Say.their_email: Their email": "相手のメールアドレス",

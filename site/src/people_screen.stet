@@ -3,9 +3,10 @@ import messages
 import extra/data_table { DataTable }
 import widgets/toasts
 import ../../src/account
-import ../../src/people { Person }
+import ../../src/people { Person, Withdrawn }
 import ../../src/roles { Role }
 import ./layout { Field, Shell }
+import ./outages { holding }
 
 table Say          | text: Literal? {
   people           | `People`
@@ -23,6 +24,8 @@ table Say          | text: Literal? {
   disable          | `Disable`
   withdraw         | `Withdraw invitation`
   make(role: Text) | `Make {role}`
+  were_withdrawn   | `These invitations were withdrawn, since an admin was removed. Invite again anyone who should still have one.`
+  invited_as(name: Text, email: Text, role: Text) | `{name} ({email}), as {role}`
   invite_someone   | `Invite someone`
   their_name       | `Their name`
   their_email      | `Their email`
@@ -53,6 +56,7 @@ view PeopleScreen() at "/people" in Shell {
   live everyone = await Server.people.list()
   live me = await Server.account.me()
   live newcomers = @everyone.filter(is_at_the_door)
+  var withdrawn: List<Withdrawn> = []
 
   <title>{say(:people)}</title>
   <h1>{say(:people)}</h1>
@@ -64,7 +68,14 @@ view PeopleScreen() at "/people" in Shell {
       </ul>
     </div>
   }
-  <PeopleTable everyone={@everyone.filter(it => not is_at_the_door(it))} is_admin={@me.is_admin}/>
+  <PeopleTable
+    everyone={@everyone.filter(it => not is_at_the_door(it))}
+    is_admin={@me.is_admin}
+    on.withdrawn={@withdrawn += value}
+  />
+  if not @withdrawn.is_empty() {
+    <WithdrawnNotice key={@withdrawn.size} withdrawn={@withdrawn}/>
+  }
   <InviteForm is_admin={@me.is_admin}/>
 }
 
@@ -74,7 +85,7 @@ view NewcomerRow(person: Person) {
     <PersonButton
       person={person}
       label={say(:turn_away)}
-      on.click={await Server.people.set_disabled(person.id, true)}
+      on.click={_ = await Server.people.set_disabled(person.id, true)}
     />
     <PersonButton
       person={person}
@@ -85,7 +96,7 @@ view NewcomerRow(person: Person) {
   </li>
 }
 
-view PeopleTable(everyone: List<Person>, is_admin: Bool) {
+view PeopleTable(everyone: List<Person>, is_admin: Bool, on.withdrawn: List<Withdrawn>) {
   live columns = [
     data_table.column("name", say(:person_name)),
     data_table.column("email", say(:email)),
@@ -98,7 +109,13 @@ view PeopleTable(everyone: List<Person>, is_admin: Bool) {
     view cell(person, field) {
       match field {
         "role" => <RoleBadges person={person}/>
-        "buttons" => if person.may_change { <PersonButtons person={person} is_admin={is_admin}/> }
+        "buttons" => if person.may_change {
+          <PersonButtons
+            latest={person}
+            is_admin={is_admin}
+            on.withdrawn={await on.withdrawn(value)}
+          />
+        }
         else => "{@table.cell_text(person, field)}"
       }
     }
@@ -113,27 +130,41 @@ view RoleBadges(person: Person) {
   </span>
 }
 
-view PersonButtons(person: Person, is_admin: Bool) {
+view PersonButtons(latest: Person, is_admin: Bool, on.withdrawn: List<Withdrawn>) {
+  // If a reply is lost, the button stays, so that pressing it again tells whose were withdrawn.
+  live held = holding(latest)
+  live person = @held.shown
+
+  fn set_role(role: Role) {
+    withdrawn = await @held.send(() => await Server.people.set_role(latest.id, role))
+    await on.withdrawn(withdrawn)
+  }
+
+  fn set_disabled(is_disabled: Bool) {
+    withdrawn = await @held.send(() => await Server.people.set_disabled(latest.id, is_disabled))
+    await on.withdrawn(withdrawn)
+  }
+
   <div class="row">
     if is_admin {
-      for role in Role.all.filter(it => it is not :newcomer and it != person.role) key role {
+      for role in Role.all.filter(it => it is not :newcomer and it != @person.role) key role {
         <PersonButton
-          person={person}
+          person={@person}
           label={say(:make(role_name(role)))}
-          on.click={await Server.people.set_role(person.id, role)}
+          on.click={await set_role(role)}
         />
       }
     }
     <PersonButton
-      person={person}
-      label={if person.is_disabled { say(:enable) } else { say(:disable) }}
-      on.click={await Server.people.set_disabled(person.id, not person.is_disabled)}
+      person={@person}
+      label={if @person.is_disabled { say(:enable) } else { say(:disable) }}
+      on.click={await set_disabled(not @person.is_disabled)}
     />
-    if person.is_invited {
+    if @person.is_invited {
       <PersonButton
-        person={person}
+        person={@person}
         label={say(:withdraw)}
-        on.click={await Server.people.withdraw(person.id)}
+        on.click={await Server.people.withdraw(@person.id)}
       />
     }
   </div>
@@ -141,6 +172,20 @@ view PersonButtons(person: Person, is_admin: Bool) {
 
 view PersonButton(person: Person, label: Str, ...button) {
   <button class="small" aria-label="{label}: {person.email}" ...>{label}</button>
+}
+
+// It takes the focus, since it may be below a long table.
+view WithdrawnNotice(withdrawn: List<Withdrawn>) {
+  <div class="alert warning withdrawn" role="status" tabindex="-1" autofocus>
+    <div>
+      <p>{say(:were_withdrawn)}</p>
+      <ul>
+        for i, it in withdrawn key i {
+          <li>{say(:invited_as(it.name, it.email, role_name(it.role)))}</li>
+        }
+      </ul>
+    </div>
+  </div>
 }
 
 view InviteForm(is_admin: Bool) {
