@@ -4,7 +4,8 @@ import test_tabs
 import server/scenarios { Checkpoint, TestClient, checkpoint }
 import ./account { signed_in }
 import ./helpers {
-  household, last_days_of, mails_to, order_rice, shown, slip_of, statuses, stock_rice, wait_until,
+  deliver, household, last_days_of, mails_to, order_rice, shown, slip_of, statuses, stock_rice,
+  wait_until,
 }
 import ./main { play }
 import ./orders
@@ -83,5 +84,61 @@ test "a short order is told how much would fit, and a new figure alone sends no 
     bo.send(Server.orders.reduce(Seen.of(slip_of(bo, bos)), 5))
     expect statuses(bo) == [:released] and last_days_of(bo) == ["03-17"]
     expect statuses(cy) == [:needs_aging_food]
+  })
+}
+
+type Few = Int where 1 <= it <= 5
+type Left = Int where 0 <= it <= 9
+
+// The figure that some words say to reduce to. Without one, they have to say that it won't help.
+fn figure_in(words: Str) -> Int? {
+  figure = words.cut_text("educe it to ").1?.cut(' ').0.to_int()
+  expect words.contains("won't help") == (figure is none)
+  if figure is none {
+    expect not words.contains("educe it") and not words.contains("fewer")
+  }
+
+  figure
+}
+
+test "following the advice ends a shortage, and nothing less or else would" (
+  quantities: [Few; 3],
+  left: Left,
+  has_last_days: Bool,
+) {
+  set_time_limit(5m)
+  play(() => {
+    (keeper, ann, since) = (signed_in("admin"), household("ann"), checkpoint())
+    kind_id = stock_rice(
+      keeper,
+      lots: [(15, 0), (6, fresh)],
+      collect_days: if has_last_days { 14 } else { none },
+    )
+    if left > 0 { deliver(keeper, kind_id, left, 60) }
+    placed = quantities.map(it => order_rice(ann, kind_id, it))
+    wait_until("03-02 00:15")
+    cards = shown(ann, "/orders", ".order")
+
+    // A reduction doesn't change what an older order was told.
+    for earlier in reverse placed {
+      card = cards.first_where(it => it.contains("Order {earlier.number} ")) else panic("no card")
+      if slip_of(ann, earlier).status is not :needs_aging_food {
+        expect not card.contains("educe it")
+        continue
+      }
+
+      figure = figure_in(card)
+      if has_last_days {
+        mail = mails_to("ann", since).last_where(it => it.contains("Order {earlier.number} "))
+        expect figure_in(mail else panic("no mail")) == figure
+      }
+
+      expect figure is none or 1 <= (figure else 0) < earlier.quantity
+      for quantity in reverse 1..Int(earlier.quantity) {
+        ann.send(Server.orders.reduce(Seen.of(slip_of(ann, earlier)), quantity))
+        expect (slip_of(ann, earlier).status is not :needs_aging_food)
+          == (quantity <= (figure else 0))
+      }
+    }
   })
 }
