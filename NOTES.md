@@ -24,6 +24,7 @@ There are none.
 - No storekeeper reduces or cancels someone else's order, including one taken on paper, without a true line in the stock book.
 - An order lapses only after its last day has ended, and a ready order is never handed over after its last day, even when the two race.
 - Every lapse and extension has exactly one true line in the stock book. A lapse's line has "Automatic" for its storekeeper, and no other line lacks one.
+- A household is only told to reduce when reducing to the figure shown would stop its order being short.
 - By itself, the app changes no stock, price, reserve or order's quantity.
 - A household pays the price that it saw when it ordered, for as much as it takes. The handover's record names the lots.
 - A sale on the spot is saved whole and once, or not at all. It never leaves an open order behind.
@@ -74,7 +75,8 @@ There are none.
 - A kind's "Days to collect" is 1 to 60, or blank for no last days. A new kind's form starts at 14, and a kind from before the setting is blank.
 - When an order becomes ready, or short ("Not enough on sale"), its last day is that day plus the setting. Each change of standing starts afresh, even after an extension. An order that's waiting for replacements has none. A reduction or a change of lots doesn't itself move the day.
 - Filling in a blank setting gives ready and short orders their days from today. Another number leaves given days alone. Blanking it removes them, but doesn't save an order that's already due to lapse.
-- My orders and Handovers show the day, and both warn if a ready order has food dated before it. My orders says whether to collect or to reduce by then.
+- My orders and Handovers show the day, and both warn if a ready order has food dated before it. My orders says to collect a ready order by then.
+- What would fit of a short order is the food that's nearing its date, less all older open orders of its kind. If that's at least 1, My orders and any mail that gives the last day say to reduce to that many or fewer by then. Otherwise they say that reducing won't help at present, and that the order lapses after that day if there still isn't enough. With no last day, My orders gives the same advice without a date, and no mail gives any. A mail has the figure as it is when it's sent, and a new figure alone sends none.
 - Once their last day has ended, orders lapse by themselves, oldest first, whoever's they are. One that was ready always lapses, and can't be handed over from midnight, though it can be reduced or canceled in the moments before it lapses. One that was short is spared if it's no longer short once the older ones have gone. My orders shows "Lapsed", with the date and the reason.
 - After a stop, an overdue order lapses on starting, by the standing and the day that it had, even if its food passed its date during the stop.
 - A storekeeper can move a ready or a short order's last day later, to at most 60 days from today, until that day has ended.

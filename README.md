@@ -70,6 +70,7 @@ Of the calls that people make today:
 - None of those calls changes a price, a reserve or the days to collect, or edits or closes any other order. Other orders' standings, lots and last days can change as a result.
 - The day's takings count just the handovers that the stock book dates that day, wherever they stand in it, each at its order's price.
 - A slip has its order's price and standing, and the lots that a handover would take or took.
+- The figure in a household's list for a short order is the aging food less the older orders. A reduction ends the shortage exactly when it's to that many or fewer. The words around that figure, and the mail's own look-up of it, are only tested.
 - The reductions that are looked up for an order are just its "Order reduced" lines in the book, with their times and quantities.
 - A kind's prices, reserve, sale window and days to collect are saved as they were entered. A delivery, a write-off or a correction changes the food of each date by just what was entered, and leaves the kind's settings and queue alone. A write-off or a correction is accepted whenever it's up to date and the lot has that much.
 - A lot that isn't past its date is accepted and saved as entered. If it's as large as the shopping list says, the reserve is met and every order that had aging food is released. If it's smaller, that isn't so.
@@ -90,6 +91,7 @@ A new release also tests the queues and the book's totals on all the saved rows.
 ## What's only tested
 - Everything on the screens, including which of a line's settings are shown, the reductions under My orders, the total and the lots of a sale on the spot and the reserve's warning, the mail, the sale's count of waiting orders and its reserve figure, and the queries that carry the shelf's figures, the slips and today's takings to the storekeeper's screens. src/season.tests compares those figures, over generated seasons in which the clock also goes back, with a storeroom that's kept by hand. src/notices.tests generates orders, losses and outages, and checks that the last a household heard is true and has its order's last day, and that the mail about a reduction or a cancellation goes within 14 days or not at all.
 - That every ready or short order is given its day, that overdue orders do lapse, oldest first, and which short ones are spared. The generated seasons cover those too.
+- What My orders and the mail tell a short order to do. src/short_orders.tests follows that advice over generated queues.
 - That a sale on the spot gets no last day, leaves older orders their lots and last days, and sends no mail.
 - When a household may ask for more, and that its request is answered once.
 - That a kind's settings are accepted, which of two lots with one date a write-off or a correction changes, a corrected label, the reason for a gain or a loss, and the running totals on the book's lines.

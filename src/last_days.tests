@@ -72,7 +72,7 @@ test "an order is warned of food that's dated before its last day, and is then s
 
     wait_until("03-06 00:15")
     expect shown(ann, "/orders", ".last-day")
-      == ["Reduce it by Mar 20, 2027. It lapses if there still isn't enough."]
+      == ["Reduce it to 6 bags or fewer by Mar 20, 2027. It lapses if there still isn't enough."]
     expect shown(keeper, "/counter?show=waiting", "td.last-day") == ["Mar 20, 2027", "Mar 20, 2027"]
 
     wait_until("03-10 12:00")

@@ -50,10 +50,16 @@ fn what_to_do(order: Outlook, pickup_notice: Str) -> Text {
       "{day.0}までにお受け取りください。過ぎると失効します。",
       "Please collect it by {day.1}, or it lapses.",
     )
+  } else if order.room >= 1 {
+    room = amount(order.room, order.unit)
+    (
+      "販売分が不足しています。{day.0}までに数量を{room.0}以下に減らしてください。不足したままだと失効します。",
+      "There isn't enough on sale. Please reduce it to {room.1} or fewer by {day.1}. It lapses if there still isn't enough.",
+    )
   } else {
     (
-      "販売分が不足しています。{day.0}までに数量を減らしてください。不足したままだと失効します。",
-      "There isn't enough on sale. Please reduce it by {day.1}. It lapses if there still isn't enough.",
+      "販売分が不足しています。いまは数量を減らしても解消しません。{day.0}を過ぎても不足したままだと失効します。",
+      "There isn't enough on sale. Reducing it won't help at present. It lapses after {day.1} if there still isn't enough.",
     )
   }
 

@@ -108,16 +108,25 @@ fn open_orders(db: State, now: Moment) -> Map<Int, Standing> {
   standings
 }
 
-pub data Outlook { is_released: Bool, last_day: Date? }
+// `room` is the most that the order could have and not be short.
+pub data Outlook { is_released: Bool, last_day: Date?, room: Int, unit: Unit }
 
 // It's none for an order that's closed, or is about to lapse.
 pub fn outlook(db: State, number: Int, now: Moment) -> Outlook? {
-  standing = try open_orders(db, now).get(number)
-  if db.last_days.get(number) is some(day) and day.is_due(standing, japan.today(now)) {
-    return none
+  today = japan.today(now)
+  for kind in db.kinds.all().values() {
+    place = kind.shelf.place_of(number) else continue
+    standing = kind.shelf.standing(place, today)
+    if db.last_days.get(number) is some(day) and day.is_due(standing, today) { return none }
+    return Outlook {
+      is_released: standing is :released,
+      last_day: last_days.date_for(db, number, standing),
+      room: kind.shelf.room_for(place, today),
+      unit: kind.product.unit,
+    }
   }
 
-  Outlook { is_released: standing is :released, last_day: last_days.date_for(db, number, standing) }
+  none
 }
 
 // A mail may be held up, and shouldn't go if things have changed meanwhile.

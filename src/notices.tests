@@ -364,8 +364,12 @@ test "a short order is mailed its day, with the news that it's waiting if it was
       "Order 2 is ready to collect",
     ]
 
-    for mail in mails_to("ann", since)[..2] + mails_to("bo", since)[..2] {
-      expect mail.contains("Please reduce it by March 20, 2027.")
+    for mail in mails_to("ann", since)[..2] {
+      expect mail.contains("Please reduce it to 6 bags or fewer by March 20, 2027.")
+    }
+
+    for mail in mails_to("bo", since)[..2] {
+      expect mail.contains("won't help at present. It lapses after March 20, 2027")
     }
   })
 }

@@ -12,7 +12,7 @@ import ./japan
 import ./order { Order }
 import ./orders
 import ./orders { Listing }
-import ./shelf { losing_what_is_ready_makes_nobody_wait }
+import ./shelf { Shelf, Ticket, losing_what_is_ready_makes_nobody_wait }
 import ./slips
 import ./slips { Slip }
 import ./state { State, UserName }
@@ -229,6 +229,42 @@ pub fn an_open_order_can_be_reduced(
   prove is_fair
   (owner, order) = was else return false
   is_fair and db.orders.get(slip.number) == Private(owner, Order { ..order, quantity })
+}
+
+// A reduction ends a shortage just if it's to the figure that the household was shown, or fewer.
+pub fn reducing_to_the_figure_ends_a_shortage(
+  edit db: State,
+  edit tx: Tx,
+  user: User,
+  seen: Seen<Slip>,
+  quantity: Quantity,
+) -> Bool fails nothing {
+  claim result
+
+  (number, viewer, today) =
+    (seen.value.number, access.viewer(user) catch _ { return true }, japan.today(tx.now))
+  room = room_shown(db, viewer, number, today) else return true
+  (_, order) = order_of(db, viewer, number) else return false
+  was = db.kind_of(order).shelf
+  place = was.place_of(number) else return false
+  orders.reduce(user, edit db, edit tx, seen, quantity) catch _ { return true }
+  saved = db.kind_of(order).shelf
+  prove identical(saved, Shelf { ..was, queue: saved.queue })
+  prove saved.queue == was.queue.with_item_at(place, Ticket { number, quantity })
+  (saved.standing(place, today) is not :needs_aging_food) == (quantity <= room)
+}
+
+// It's none unless the order is shown as short.
+fn room_shown(db: State, viewer: Viewer, number: Int, today: Date) -> Int? {
+  claim if result is some(room) {
+    order_of(db, viewer, number) is some((_, order))
+      and db.kinds.row(order.kind_id) is some(kind)
+      and kind.shelf.place_of(number) is some(place)
+      and room == kind.shelf.room_for(place, today)
+  }
+
+  shown = slips.for_household(db, viewer, number, today) catch _ { return none }
+  if shown.slip.status is :needs_aging_food { shown.room } else { none }
 }
 
 // It has to have a last day that hasn't ended. The new one is later, and at most 60 days away.

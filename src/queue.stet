@@ -53,6 +53,14 @@ spec fn Shelf.fits(self, place: Size, today: Date) -> Bool {
   wanted <= aging_in(@lots, today, @sale_days) and unexpired_in(@lots, today) - wanted >= @minimum
 }
 
+// The most that an open order could have and not be short.
+pub fn Shelf.room_for(self, place: Size, today: Date) -> Int {
+  require place < @queue.size
+  claim result == max(0, aging_in(@lots, today, @sale_days) - total_of(@queue[..place]))
+
+  max(0, @aging(today) - @ordered_by_first(place))
+}
+
 // The most that a new order could have and be released at once.
 pub fn Shelf.ready_now(self, today: Date) -> Int { max(0, @spare(today) - @ordered()) }
 

@@ -111,6 +111,16 @@ fn ByHand.status(self, place: Int) -> Status {
   if place < @with_plenty().baskets().size { :needs_replacements } else { :needs_aging_food }
 }
 
+// Tries a short order at each smaller size.
+fn ByHand.room(self, place: Int) -> Int {
+  var trial = copy self
+  while trial.orders[place] > 0 and trial.status(place) is :needs_aging_food {
+    trial.orders[place] -= 1
+  }
+
+  if trial.orders[place] < @orders[place] { trial.orders[place] } else { 0 }
+}
+
 // Returns the order's quantity.
 fn ByHand.close(edit self, place: Int) -> Int {
   _ = @tags.remove(place)
@@ -291,6 +301,11 @@ fn check_the_counter(keeper: TestClient, hand: ByHand) {
   expect at_counter.today.yen == sold_today.sum(it => it.1) * rice.sale_price
 }
 
+fn check_the_advice(keeper: TestClient, hand: ByHand) {
+  open = keeper.send(Server.orders.mine()).filter(it => it.closed_at is none).reversed()
+  expect open.map(it => it.room) == List.filled_by(hand.orders.size, place => hand.room(place))
+}
+
 fn check_the_sale(keeper: TestClient, hand: ByHand) {
   offers = keeper.send(Server.sale.current()).offers
   expect offers.flat_map(offer => units_of(offer.lots)) == hand.on_offer()
@@ -318,6 +333,7 @@ fn play_season(steps: [Step]) {
       take_step(keeper, kind_id, edit hand, step)
       check_the_storeroom(keeper, kind_id, hand)
       check_the_counter(keeper, hand)
+      check_the_advice(keeper, hand)
       check_the_sale(keeper, hand)
     }
 

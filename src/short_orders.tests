@@ -1,7 +1,7 @@
 // What a household is told to do about an order that's short of aging food.
 import calls { Seen }
 import test_tabs
-import server/scenarios { Checkpoint, TestClient, checkpoint }
+import server/scenarios { Checkpoint, TestClient, checkpoint, set_peer }
 import ./account { signed_in }
 import ./helpers {
   deliver, household, last_days_of, mails_to, order_rice, shown, slip_of, statuses, stock_rice,
@@ -84,6 +84,32 @@ test "a short order is told how much would fit, and a new figure alone sends no 
     bo.send(Server.orders.reduce(Seen.of(slip_of(bo, bos)), 5))
     expect statuses(bo) == [:released] and last_days_of(bo) == ["03-17"]
     expect statuses(cy) == [:needs_aging_food]
+  })
+}
+
+test "a mail that was held up has the figure as it is when it's sent, in both languages" {
+  set_time_limit(2m)
+  play(() => {
+    (keeper, ann, bo) = (signed_in("admin"), household("ann"), household("bo"))
+    kind_id = stock_rice(keeper, lots: [(4, 1), (5, 60), (10, fresh)])
+    (anns, _) = (order_rice(ann, kind_id, 2), order_rice(bo, kind_id, 6))
+    _ = order_rice(bo, kind_id, 1)
+    wait_until("03-02 23:00")
+    set_peer("smtp", :down)
+    wait_until("03-03 00:15")
+    ann.send(Server.orders.reduce(Seen.of(slip_of(ann, anns)), 1))
+
+    since = checkpoint()
+    set_peer("smtp", :ok)
+    wait_until("03-03 01:00")
+    [second, third] = mails_to("bo", since).sorted() else panic("not just two mails")
+    expect second.contains("4 bags or fewer")
+      and second.contains("3月17日までに数量を4袋以下に減らして")
+    expect third.contains("減らしても解消しません。2027年3月17日を過ぎても")
+    expect shown(bo, "/orders?lang=ja", ".last-day") == [
+      "いまは数量を減らしても解消しません。2027/03/17を過ぎても不足したままだと失効します。",
+      "2027/03/17までに数量を4袋以下に減らしてください。不足したままだと失効します。",
+    ]
   })
 }
 

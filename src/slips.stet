@@ -29,7 +29,8 @@ pub data Reduction { at: Moment, before: Int, after: Int }
 
 // A slip, with what can change harmlessly. `turn` is 1 for the next order of its kind to be
 // released, and 0 if it isn't waiting. Only `for_storekeeper` gives the household's `email`, and
-// only `for_household` the `reductions`. Both give the `last_day`.
+// only `for_household` the `reductions` and the `room`, which is how much of a short order would
+// fit. Both give the `last_day`.
 pub data ListedOrder {
   slip: Slip,
   household: Text,
@@ -41,6 +42,7 @@ pub data ListedOrder {
   is_canceled_by_storekeeper: Bool = false,
   lapse_reason: LapseReason? = none,
   reductions: List<Reduction> = [],
+  room: Int = 0,
 }
 
 pub ListedOrder is fields.Fields
@@ -93,7 +95,13 @@ pub fn for_household(db: State, viewer: Viewer, number: Int, today: Date) -> Lis
     ..shown,
     last_day: last_day_of(db, shown.slip),
     reductions: reductions_of(db, number),
+    room: if shown.slip.status is :needs_aging_food { room_for(db, viewer, number, today) } else { 0 },
   }
+}
+
+fn room_for(db: State, viewer: Viewer, number: Int, today: Date) -> Int {
+  shelf = db.kind_of(access.order(db, viewer, number).1).shelf
+  shelf.room_for(shelf.place_of(number) else panic("an open order is in its queue"), today)
 }
 
 pub fn last_day_of(db: State, slip: Slip) -> Date? {

@@ -183,12 +183,15 @@
   "site/src/my_orders_screen.Say.to_pay: To pay at the handover": "受け取り時のお支払い",
   "site/src/my_orders_screen.Say.ahead: {n, plural, =0 {Yours is next} one {# order is ahead of yours} other {# orders are ahead of yours}}": "{n, plural, =0 {次はあなたの番です} other {前に#件の注文があります}}",
   "site/src/my_orders_screen.Say.once_restocked: It will be released once the reserve can spare it.": "備蓄に余裕ができしだい、お渡しできるようになります。",
-  "site/src/my_orders_screen.Say.ran_short: Some of the food that was on sale has passed its date or been lost. You can wait for more to go on sale, order fewer, or cancel.": "販売中の品の一部が、期限切れなどでなくなりました。次の販売を待つか、数量を減らすか、キャンセルしてください。",
+  "site/src/my_orders_screen.Say.ran_short: Some of the food that was on sale has passed its date or been lost. You can wait for more to go on sale, or cancel.": "販売中の品の一部が、期限切れなどでなくなりました。次の販売を待つことも、キャンセルすることもできます。",
   "site/src/my_orders_screen.Say.earlier: Earlier orders": "これまでの注文",
   "site/src/my_orders_screen.Say.by_storekeeper: Canceled by the storekeeper": "備蓄係が取り消し",
   "site/src/my_orders_screen.Say.reduced: Reduced by the storekeeper on {date}, from {before} to {after}": "{date}に備蓄係が{before}から{after}に減らしました",
   "site/src/my_orders_screen.Say.collect_by: Collect it by {date}, or it lapses.": "{date}までにお受け取りください。過ぎると失効します。",
-  "site/src/my_orders_screen.Say.reduce_by: Reduce it by {date}. It lapses if there still isn't enough.": "{date}までに数量を減らしてください。不足したままだと失効します。",
+  "site/src/my_orders_screen.Say.reduce_to: Reduce it to {room} or fewer.": "数量を{room}以下に減らしてください。",
+  "site/src/my_orders_screen.Say.reduce_by: Reduce it to {room} or fewer by {date}. It lapses if there still isn't enough.": "{date}までに数量を{room}以下に減らしてください。不足したままだと失効します。",
+  "site/src/my_orders_screen.Say.no_room: Reducing it won't help at present.": "いまは数量を減らしても解消しません。",
+  "site/src/my_orders_screen.Say.no_room_by: Reducing it won't help at present. It lapses after {date} if there still isn't enough.": "いまは数量を減らしても解消しません。{date}を過ぎても不足したままだと失効します。",
   "site/src/offer_card.Say.price_for: for {amount}": "／{amount}",
   "site/src/offer_card.Say.percent_off: {percent}% off": "{percent}%引き",
   "site/src/offer_card.Say.usually: Usually": "通常",

@@ -22,9 +22,12 @@ table Say                                        | text: Literal? {
   order_count(n: Int)                            | `{n, plural, one {# order} other {# orders}}`
   ahead(n: Int)                                  | `{n, plural, =0 {Yours is next} one {# order is ahead of yours} other {# orders are ahead of yours}}`
   once_restocked                                 | `It will be released once the reserve can spare it.`
-  ran_short                                      | `Some of the food that was on sale has passed its date or been lost. You can wait for more to go on sale, order fewer, or cancel.`
+  ran_short                                      | `Some of the food that was on sale has passed its date or been lost. You can wait for more to go on sale, or cancel.`
   collect_by(date: Text)                         | `Collect it by {date}, or it lapses.`
-  reduce_by(date: Text)                          | `Reduce it by {date}. It lapses if there still isn't enough.`
+  reduce_to(room: Text) | `Reduce it to {room} or fewer.`
+  reduce_by(room: Text, date: Text) | `Reduce it to {room} or fewer by {date}. It lapses if there still isn't enough.`
+  no_room | `Reducing it won't help at present.`
+  no_room_by(date: Text) | `Reducing it won't help at present. It lapses after {date} if there still isn't enough.`
   earlier                                        | `Earlier orders`
   by_storekeeper                                 | `Canceled by the storekeeper`
   reduced(date: Text, before: Text, after: Text) | `Reduced by the storekeeper on {date}, from {before} to {after}`
@@ -66,6 +69,19 @@ view MyOrdersScreen() at "/orders" in Shell {
   }
 }
 
+fn what_to_do(order: ListedOrder) -> Text? {
+  last_day = order.last_day.map(it => locale.date(it))
+  if order.slip.status is not :needs_aging_food { return say(:collect_by(try last_day)) }
+
+  room = amount(order.room, order.slip.product.unit)
+  match (order.room >= 1, last_day) {
+    (true, some(date)) => say(:reduce_by(room, date))
+    (true, none) => say(:reduce_to(room))
+    (false, some(date)) => say(:no_room_by(date))
+    (false, none) => say(:no_room)
+  }
+}
+
 view OpenOrderCard(order: ListedOrder) {
   live slip = order.slip
 
@@ -78,14 +94,8 @@ view OpenOrderCard(order: ListedOrder) {
       </div>
     </div>
     <p><StatusBadge status={@slip.status}/></p>
-    if order.last_day is some(last_day) {
-      date = locale.date(last_day)
-      <div>
-        <b class="last-day">
-          {if @slip.status is :released { say(:collect_by(date)) } else { say(:reduce_by(date)) }}
-        </b>
-        <EarlyFoodWarning order={order}/>
-      </div>
+    if what_to_do(order) is some(advice) {
+      <div><b class="last-day">{advice}</b><EarlyFoodWarning order={order}/></div>
     }
     match @slip.status {
       :released => <Picks slip={@slip}/>
