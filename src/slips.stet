@@ -95,7 +95,11 @@ pub fn for_household(db: State, viewer: Viewer, number: Int, today: Date) -> Lis
     ..shown,
     last_day: last_day_of(db, shown.slip),
     reductions: reductions_of(db, number),
-    room: if shown.slip.status is :needs_aging_food { room_for(db, viewer, number, today) } else { 0 },
+    room: if shown.slip.status is :needs_aging_food {
+      room_for(db, viewer, number, today)
+    } else {
+      0
+    },
   }
 }
 

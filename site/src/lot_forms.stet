@@ -91,6 +91,7 @@ pub view WriteOffDialog(kind_id: Str, lot: Lot, on.close) {
   <FormDialog title={say(:write_off_from(locale.date(lot.best_before)))} on.close={on.close()}>
     <form
       on.submit={
+        // allow(unchecked-edit): the quantity is only suggested, and the call has the lot as it was seen
         await write_off(form)
         await on.close()
       }

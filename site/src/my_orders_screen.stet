@@ -24,10 +24,10 @@ table Say                                        | text: Literal? {
   once_restocked                                 | `It will be released once the reserve can spare it.`
   ran_short                                      | `Some of the food that was on sale has passed its date or been lost. You can wait for more to go on sale, or cancel.`
   collect_by(date: Text)                         | `Collect it by {date}, or it lapses.`
-  reduce_to(room: Text) | `Reduce it to {room} or fewer.`
-  reduce_by(room: Text, date: Text) | `Reduce it to {room} or fewer by {date}. It lapses if there still isn't enough.`
-  no_room | `Reducing it won't help at present.`
-  no_room_by(date: Text) | `Reducing it won't help at present. It lapses after {date} if there still isn't enough.`
+  reduce_to(room: Text)                          | `Reduce it to {room} or fewer.`
+  reduce_by(room: Text, date: Text)              | `Reduce it to {room} or fewer by {date}. It lapses if there still isn't enough.`
+  no_room                                        | `Reducing it won't help at present.`
+  no_room_by(date: Text)                         | `Reducing it won't help at present. It lapses after {date} if there still isn't enough.`
   earlier                                        | `Earlier orders`
   by_storekeeper                                 | `Canceled by the storekeeper`
   reduced(date: Text, before: Text, after: Text) | `Reduced by the storekeeper on {date}, from {before} to {after}`

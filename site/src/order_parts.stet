@@ -136,6 +136,7 @@ pub view OrderChanges(slip: Slip) {
       <hgroup><h2>{say(:reduce_order(slip.number))}</h2><p>{say(:keeps_place)}</p></hgroup>
       <form
         on.submit={
+          // allow(unchecked-edit): the quantity is only suggested, and the call has the slip as it was seen
           await reduce(form)
           @is_reducing = false
         }
