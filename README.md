@@ -104,7 +104,7 @@ A new release also tests the queues and the book's totals on all the saved rows.
 The Japanese hasn't been read by a native speaker, or looked at in a Japanese font.
 
 ## Reading the code
-Start with src/shelf.stet and its parts, queue.stet and picking.stet. Being released isn't saved: it's worked out from the shelf and the date, so it can't go stale. Last days are saved, and src/last_days.stet brings them up to date at the end of every change. src/rounds.stet is what the app does by itself every ten minutes. src/state.stet has the saved data and its rules, and src/access.stet says who may see what. src/promises.stet, src/stock_promises.stet and src/privacy.stet hold only proofs, about the calls. The screens are in site/src/, and site/catalogs/ja.json translates them. After you change any wording, `stet build` lists what needs translating again.
+Start with src/shelf.stet and its parts, queue.stet and picking.stet. Being released isn't saved: it's worked out from the shelf and the date, so it can't go stale. Last days are saved, and src/last_days.stet brings them up to date at the end of every change. src/rounds.stet is what the app does by itself every ten minutes. src/state.stet has the saved data and its rules, and src/access.stet says who may see what. src/promises.stet, src/stock_promises.stet and src/privacy.stet hold only proofs, about the calls. The screens are in site/src/, and site/catalogs/ja.json translates them. After you change any wording, test/catalog.py lists the screens' words that need translating, and `stet build` most of the refusals.
 
 The page uses Stet's look, data tables, dialogs, tabs, toasts and icons. It leaves out menus, since a row has at most four buttons and they're easier to find in plain sight, the combobox, since every list of choices is short, and relative times, since what matters here is the date on the box.
 

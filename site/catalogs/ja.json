@@ -114,6 +114,7 @@
   "site/src/counter_tables.Say.new_last_day: New last day": "新しい期限",
   "site/src/counter_tables.Say.extend_hint: Its last day is {date}. The new one can be up to 60 days from today.": "現在の期限は{date}です。今日から60日以内で延長できます。",
   "site/src/counter_tables.Say.save: Save": "保存",
+  "site/src/counter_tables.Say.food: Food": "品目",
   "site/src/gauge.Say.missing: Missing from the reserve": "備蓄の不足",
   "site/src/gauge.Say.set_aside: Set aside for orders": "注文の取り置き",
   "site/src/lots_table.Say.set_aside: Set aside": "取り置き",
@@ -150,6 +151,8 @@
   "site/src/storeroom_screen.Say.on_sale: {amount} on sale": "販売対象 {amount}",
   "site/src/kind_screen.Say.to_buy: To buy": "必要な購入数",
   "site/src/kind_screen.Say.lots: Lots": "ロット",
+  "site/src/kind_screen.Say.minimum: Minimum reserve": "最低備蓄数",
+  "site/src/kind_screen.Say.settings: Prices and reserve": "価格と最低備蓄数",
   "site/src/layout.Say.app_name: Pantry Rotation Sale": "備蓄品ローテーション販売",
   "site/src/layout.Say.sign_in_again: Sign in again": "再ログイン",
   "site/src/layout.Say.sign_out: Sign out": "ログアウト",
@@ -157,6 +160,7 @@
   "site/src/layout.Say.people: People": "会員",
   "site/src/layout.Say.my_orders: My orders": "注文状況",
   "site/src/layout.Say.cancel: Cancel": "キャンセル",
+  "site/src/layout.Say.handovers: Handovers": "受け渡し",
   "site/src/lot_forms.Say.add_lot: Add this lot": "このロットを登録",
   "site/src/lot_forms.Say.best_before: Best-before date": "賞味期限",
   "site/src/lots_table.Say.best_before: Best before": "賞味期限",
@@ -171,12 +175,17 @@
   "site/src/lot_forms.Say.reason: What happened": "理由",
   "site/src/lot_forms.Say.never_there: It was entered by mistake": "誤って登録した",
   "site/src/lot_forms.Say.write_off: Write it off": "在庫から減らす",
+  "site/src/lot_forms.Say.quantity: Quantity": "数量",
+  "site/src/lot_forms.Say.save: Save": "保存",
   "site/src/lots_table.Say.write_off: Write off": "廃棄・使用",
   "site/src/lots_table.Say.no_lots: There are no lots yet. Enter each one with its best-before date.": "まだロットがありません。賞味期限ごとに入庫してください。",
   "site/src/lots_table.Say.state: State": "状態",
   "site/src/lots_table.Say.fresh: On sale from {date}": "{date}から販売",
   "site/src/lots_table.Say.aging: On sale · {days_left}": "販売中・{days_left}",
   "site/src/lots_table.Say.correct: Correct": "訂正",
+  "site/src/lots_table.Say.lots: Lots": "ロット",
+  "site/src/lots_table.Say.quantity: Quantity": "数量",
+  "site/src/lots_table.Say.actions: Actions": "操作",
   "site/src/my_orders_screen.Say.no_orders: You have no open orders.": "受付中の注文はありません。",
   "site/src/my_orders_screen.Say.see_the_sale: See what's on sale": "販売中の品を見る",
   "site/src/my_orders_screen.Say.to_collect: Ready to collect": "受け取れる注文",
@@ -192,6 +201,8 @@
   "site/src/my_orders_screen.Say.reduce_by: Reduce it to {room} or fewer by {date}. It lapses if there still isn't enough.": "{date}までに数量を{room}以下に減らしてください。不足したままだと失効します。",
   "site/src/my_orders_screen.Say.no_room: Reducing it won't help at present.": "いまは数量を減らしても解消しません。",
   "site/src/my_orders_screen.Say.no_room_by: Reducing it won't help at present. It lapses after {date} if there still isn't enough.": "いまは数量を減らしても解消しません。{date}を過ぎても不足したままだと失効します。",
+  "site/src/my_orders_screen.Say.my_orders: My orders": "注文状況",
+  "site/src/my_orders_screen.Say.order_count: {n, plural, one {# order} other {# orders}}": "{n, number}件",
   "site/src/offer_card.Say.price_for: for {amount}": "／{amount}",
   "site/src/offer_card.Say.percent_off: {percent}% off": "{percent}%引き",
   "site/src/offer_card.Say.usually: Usually": "通常",
@@ -225,6 +236,9 @@
   "site/src/order_parts.Say.dated_early: Has food dated {date}, before the last day.": "受け取り期限より前の{date}に賞味期限を迎える品があります。",
   "site/src/order_parts.Say.lapsed: Lapsed": "失効",
   "site/src/order_parts.Say.not_collected: Not collected": "受け取りなし",
+  "site/src/order_parts.Say.handed_over: Handed over": "お渡し済み",
+  "site/src/order_parts.Say.save: Save": "保存",
+  "site/src/order_parts.Say.cancel: Cancel": "キャンセル",
   "site/src/people_screen.Say.at_the_door: Waiting to be let in": "承認待ち",
   "site/src/people_screen.Say.at_the_door_hint: Only let in someone whom you know to be in the association.": "町内会の会員だと確認できた方だけを承認してください。",
   "site/src/people_screen.Say.let_in: Let in": "承認する",
@@ -250,11 +264,15 @@
   "site/src/people_screen.Say.newcomer: newcomer": "未承認",
   "site/src/people_screen.Say.storekeeper: storekeeper": "備蓄係",
   "site/src/people_screen.Say.admin: admin": "管理者",
+  "site/src/people_screen.Say.people: People": "会員",
+  "site/src/people_screen.Say.actions: Actions": "操作",
   "site/src/pickup_notice.Say.pickup: Pickup": "受け取り",
   "site/src/pickup_notice.Say.not_set: Tell households where and when to collect their orders.": "受け取りの場所と日時を会員に知らせましょう。",
   "site/src/pickup_notice.Say.change_notice: Change the pickup notice": "受け取りの案内を変更",
   "site/src/pickup_notice.Say.where_and_when: Where and when": "場所と日時",
   "site/src/pickup_notice.Say.example: Saturdays from 10 to 12, at the storehouse in the park": "毎週土曜10時〜12時、公園の防災倉庫にて",
+  "site/src/pickup_notice.Say.alter: Change": "変更",
+  "site/src/pickup_notice.Say.save: Save": "保存",
   "site/src/request_parts.Say.tell_me: Tell me when there's more": "注文できるようになったら知らせる",
   "site/src/request_parts.Say.asked: You've asked to be emailed when there's more. That holds no food and no place for you.": "注文できるようになったらメールでお知らせします。お取り置きや順番の確保はしていません。",
   "site/src/request_parts.Say.withdraw: Withdraw the request": "お知らせを取り消す",
@@ -270,6 +288,7 @@
   "site/src/reset_screens.Say.password: Password": "パスワード",
   "site/src/reset_screens.Say.set_password: Set password": "パスワードを設定",
   "site/src/reset_screens.Say.new_link: Get a new link": "新しいリンクを受け取る",
+  "site/src/reset_screens.Say.email: Email": "メールアドレス",
   "site/src/sale_screen.Say.how_it_works: Our emergency food is sold at a discount as it nears its date. Whatever the reserve can't spare yet waits until the storekeeper has bought replacements.": "賞味期限が近づいた備蓄品を割引価格でお分けします。備蓄に余裕がない分は、備蓄係が補充するまで順番待ちになります。",
   "site/src/sale_screen.Say.nothing_on_sale: Nothing is nearing its date at the moment. Please look again later.": "いまは賞味期限の近い品がありません。また後日ご覧ください。",
   "site/src/sign_in.Say.pitch: Take home the association's emergency food at a discount before it reaches its date.": "町内会の備蓄品を、賞味期限が来る前に割引価格でご家庭へ。",
@@ -281,6 +300,13 @@
   "site/src/sign_in.Say.join: Join": "登録する",
   "site/src/sign_in.Say.session_ended: Your session has ended.": "ログインの有効期限が切れました。",
   "site/src/sign_in.Say.as_visitor: Continue as a visitor": "ログインせずに続ける",
+  "site/src/sign_in.Say.app_name: Pantry Rotation Sale": "備蓄品ローテーション販売",
+  "site/src/sign_in.Say.email: Email": "メールアドレス",
+  "site/src/sign_in.Say.password: Password": "パスワード",
+  "site/src/sign_in.Say.forgot: Forgot your password?": "パスワードをお忘れですか？",
+  "site/src/sign_in.Say.back: Back": "戻る",
+  "site/src/sign_in.Say.your_name: Name": "お名前",
+  "site/src/sign_in.Say.sign_in_again: Sign in again": "再ログイン",
   "site/src/spot_sale.Say.nothing_on_sale: Nothing is on sale at the moment.": "いま販売中の品はありません。",
   "site/src/spot_sale.Say.buyer: Neighbor's name": "購入する方のお名前",
   "site/src/spot_sale.Say.available: {price} each. {ready} can be sold now.": "単価{price}。いま{ready}まで販売できます。",
@@ -288,6 +314,11 @@
   "site/src/spot_sale.Say.confirm: Confirm the sale": "販売を確定",
   "site/src/spot_sale.Say.has_changed: The food's price or details have changed. Check the total, and confirm again.": "品目の価格または内容が変わりました。合計を確認して、もう一度確定してください。",
   "site/src/spot_sale.Say.sold: Sold as order {number}": "注文{number}として販売しました",
+  "site/src/spot_sale.Say.sell: Sell on the spot": "その場で販売",
+  "site/src/spot_sale.Say.close: Close": "閉じる",
+  "site/src/spot_sale.Say.food: Food": "品目",
+  "site/src/spot_sale.Say.quantity: Quantity": "数量",
+  "site/src/spot_sale.Say.take_from: Take from": "取り出すロット",
   "site/src/stock_notes.Say.expired: Past its date, and not counted: {amount}": "期限切れ（備蓄に数えません）：{amount}",
   "site/src/stock_notes.Say.unfillable: Ordered, but waiting for more to go on sale: {amount}. Buying won't release these.": "販売分が足りない注文：{amount}。購入しても解消されません。",
   "site/src/stock_notes.Say.lasts_until: If nothing is bought, the reserve holds through {date}.": "買い足さない場合、最低備蓄数を保てるのは{date}までです。",
@@ -297,6 +328,8 @@
   "site/src/storeroom_screen.Say.shopping_list: Shopping list": "買い物リスト",
   "site/src/storeroom_screen.Say.shopping_hint: Waiting orders are released as soon as you enter what you've bought.": "購入した分を入庫すると、順番待ちの注文をすぐに渡せるようになります。",
   "site/src/storeroom_screen.Say.nothing_to_buy: There's nothing to buy. Every reserve is met, and no order is waiting for replacements.": "購入が必要なものはありません。備蓄は足りていて、補充待ちの注文もありません。",
+  "site/src/storeroom_screen.Say.storeroom: Storeroom": "備蓄倉庫",
+  "site/src/storeroom_screen.Say.stock_book: Stock book": "在庫台帳",
   "site/src/words.Say.bags: {n, plural, one {# bag} other {# bags}}": "{n, number}袋",
   "site/src/words.Say.bottles: {n, plural, one {# bottle} other {# bottles}}": "{n, number}本",
   "site/src/words.Say.cans: {n, plural, one {# can} other {# cans}}": "{n, number}缶",
@@ -316,6 +349,8 @@
   "site/src/write_down_dialog.Say.neighbor_hint: They get no email, so tell them when it's ready.": "メールは届きません。用意ができたら直接お知らせください。",
   "site/src/write_down_dialog.Say.available: {price} each. {all} can be ordered, with {ready} ready now.": "単価{price}。{all}まで注文でき、{ready}はすぐに渡せます。",
   "site/src/write_down_dialog.Say.place: Place the order": "注文を登録",
+  "site/src/write_down_dialog.Say.food: Food": "品目",
+  "site/src/write_down_dialog.Say.quantity: Quantity": "数量",
   "document: Pantry Rotation Sale": "備蓄品ローテーション販売",
   "text: Keep mine": "自分の入力を残す",
   "text: Use theirs": "相手の変更を使う",

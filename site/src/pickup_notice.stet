@@ -11,7 +11,7 @@ import ./outages { holding }
 table Say        | text: Literal? {
   pickup         | `Pickup`
   not_set        | `Tell households where and when to collect their orders.`
-  change         | `Change`
+  alter          | `Change`
   change_notice  | `Change the pickup notice`
   where_and_when | `Where and when`
   example        | `Saturdays from 10 to 12, at the storehouse in the park`
@@ -31,7 +31,7 @@ pub view PickupNotice(notice: Note, may_change: Bool = false) {
       </p>
       if may_change {
         <button class="ghost small" aria-label={say(:change_notice)} on.click={@is_changing = true}>
-          {say(:change)}
+          {say(:alter)}
         </button>
       }
     </div>
