@@ -43,6 +43,7 @@ There are none.
 - No invitation to be a storekeeper or an admin outlasts the removal of an admin.
 
 ## Other rules that a user would notice
+- Every refusal is in the page's language.
 - Dates are Japan's. Food is good through its best-before date, and is past it from midnight.
 - A lot is nearing its date, and so on sale, for the number of days that the storekeeper sets for its kind.
 - Released food stays in the storeroom until it's handed over. If the stock falls, the reserve is raised or the sale window is shortened meanwhile, the newest released orders go back to waiting.

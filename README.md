@@ -99,6 +99,7 @@ A new release also tests the queues and the book's totals on all the saved rows.
 - That removing an admin withdraws the invitations to be staff, and no others. src/people.tests generates invitations and removals, and races one with the other.
 - That a household can't tell who else has ordered or asked in any other way, such as from the account screens or from what it sees after its own change, and that it can't tell which storekeeper reduced its order.
 - That a form shows what it saved in an outage. src/outages.tests loses the replies of thirteen forms, with and without other changes meanwhile.
+- That refusals are in Japanese. src/japanese.tests provokes those of Stet's own that `stet build` doesn't list.
 - Races, lost replies, crashes and restarts, and so that a sale on the spot that's sent twice is saved once. test/rush.py races eight storekeepers on the built server.
 
 The Japanese hasn't been read by a native speaker, or looked at in a Japanese font.

@@ -2,8 +2,8 @@
 import calls { ExportCall, Seen }
 import messages
 import test_tabs
-import server/scenarios { TestClient, anonymous }
-import ./account { joined, signed_in }
+import server/scenarios { TestClient, anonymous, becomes_true, checkpoint }
+import ./account { joined, mailed_code, signed_in }
 import ./helpers { household, ordering, rice, shown, stock_rice }
 import ./kinds
 import ./main { play }
@@ -29,6 +29,21 @@ test "a household is refused the storekeeper's screens in the page's language" {
     ann = household("ann")
     expect shown(ann, "{address}?lang=ja", "h1") == ["その操作をする権限がありません。"]
     expect shown(ann, "{address}?lang=en", "h1") == ["You don't have permission to do that."]
+  })
+}
+
+test "a button's refusal is in Japanese too" {
+  play(() => {
+    (admin, since) = (signed_in("admin"), checkpoint())
+    admin.send(Server.people.invite("cy", "cy@example.com", :household))
+    (code, tab) = (mailed_code("cy", since), admin.open_tab("/people?lang=ja"))
+    tab.set_network(:late_request(1s))
+    tab.click("招待を取り消す: cy@example.com")
+    anonymous().send(Server.reset.set_password(code, "a-password"))
+    expect becomes_true(
+      10s,
+      () => tab.screen().contains("すでに使われている可能性があるため、招待を取り消せません。"),
+    )
   })
 }
 

@@ -437,6 +437,7 @@
   "text: Some of that can be ordered now.": "その品目はいま注文できます。",
   "text: Sign in again first.": "もう一度ログインしてください。",
   "text: That account has been disabled.": "そのアカウントは停止されています。",
+  "text: That account may be in use, so it can't be withdrawn.": "そのアカウントはすでに使われている可能性があるため、招待を取り消せません。",
   "text: That account needs a code to sign in, and this page can't take one.": "そのアカウントのログインにはコードが必要ですが、このページでは入力できません。",
   "text: That code is wrong or has expired.": "コードが違うか、期限が切れています。",
   "text: That date has already passed.": "その日付はすでに過ぎています。",
@@ -471,12 +472,14 @@
   "text: There have been too many attempts. Try again later.": "試行回数が多すぎます。しばらくしてからお試しください。",
   "text: There's already a kind with that name.": "同じ名前の品目がすでにあります。",
   "text: There's none of that left to order.": "注文できる分はもう残っていません。",
+  "text: There's nothing here.": "見つかりません。",
   "text: This link has been used or has expired.": "このリンクは使用済みか、期限が切れています。",
   "text: This site can't send email yet.": "このサイトはまだメールを送信できません。",
   "text: This site has no room to save that. Please try again later.": "保存する空きがありません。しばらくしてからお試しください。",
   "text: Those details don't match an account.": "メールアドレスまたはパスワードが違います。",
   "text: You aren't allowed to do that.": "その操作をする権限がありません。",
   "text: You don't have enough storage left for that.": "保存できる容量が足りません。",
+  "text: You don't have permission to do that.": "その操作をする権限がありません。",
   "text: You need an invitation to join.": "登録には招待が必要です。",
   "text: You sign in with your organization's account, so you can't add another way to sign in.": "組織のアカウントでログインしているため、別のログイン方法は追加できません。",
   "text: You've already been invited. To choose a password, open the link in your invitation. If that's lost or has expired, ask to be invited again.": "すでに招待されています。招待メールのリンクを開いてパスワードを決めてください。メールが見つからないか期限が切れた場合は、もう一度招待してもらってください。",
