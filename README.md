@@ -70,7 +70,7 @@ Of the calls that people make today:
 - None of those calls changes a price, a reserve or the days to collect, or edits or closes any other order. Other orders' standings, lots and last days can change as a result.
 - The day's takings count just the handovers that the stock book dates that day, wherever they stand in it, each at its order's price.
 - A slip has its order's price and standing, and the lots that a handover would take or took.
-- The figure in a household's list for a short order is the aging food less the older orders. A reduction ends the shortage exactly when it's to that many or fewer. The words around that figure, and the mail's own look-up of it, are only tested.
+- The figure in a household's list for a short order is what's left of the aging food after the older orders. A reduction ends the shortage exactly when it's to that many or fewer. The words around that figure, and the mail's own look-up of it, are only tested.
 - The reductions that are looked up for an order are just its "Order reduced" lines in the book, with their times and quantities.
 - A kind's prices, reserve, sale window and days to collect are saved as they were entered. A delivery, a write-off or a correction changes the food of each date by just what was entered, and leaves the kind's settings and queue alone. A write-off or a correction is accepted whenever it's up to date and the lot has that much.
 - A lot that isn't past its date is accepted and saved as entered. If it's as large as the shopping list says, the reserve is met and every order that had aging food is released. If it's smaller, that isn't so.
