@@ -1,13 +1,13 @@
 import server/access_test { Customer }
 import server/scenarios { TestClient, anonymous }
 import server/two_worlds
-import ./account { joined, signed_in }
+import ./account { household, invited, joined, signed_in }
 import ./counter
 import ./food { Product }
-import ./helpers { household, ordering, rice, selling, stock, water }
+import ./helpers { ordering, rice, selling, stock, water }
 import ./main { play }
 import ./orders
-import ./people { invited }
+import ./people
 import ./pickup
 import ./requests
 

@@ -2,16 +2,16 @@ import tasks
 import test_tabs { css }
 import extra/data_table { Query }
 import server/scenarios { TestClient, becomes_true, kill, move_clock, start, wait }
-import ./account { signed_in }
-import ./helpers { household, lots_of, order_rice, ordering, rice, slip_of, statuses, stock, water }
+import ./account { household, invited, signed_in }
+import ./dates { fresh }
+import ./helpers {
+  handing_over, lots_of, order_rice, ordering, rice, slip_of, statuses, stock, water,
+}
 import ./history
 import ./lots
 import ./main { play }
-import ./people { invited }
 
 with scenarios
-
-fn handing_over(slip: Slip) -> calls.ExportCall<()> { Server.counter.hand_over(Seen.of(slip)) }
 
 fn left_in_lots(keeper: TestClient, kind_id: Str) -> List<Int> {
   lots_of(keeper, kind_id).map(lot => Int(lot.quantity))
@@ -22,7 +22,7 @@ const has_to_wait = "That order has to wait."
 test "a handover takes the earliest food, and lasts through a restart" {
   play(() => {
     (keeper, ann) = (signed_in("admin"), household("ann"))
-    kind_id = stock(keeper, rice, 10, [(20, 400), (5, 60), (2, 10)])
+    kind_id = stock(keeper, rice, 10, [(20, fresh), (5, 60), (2, 10)])
     slip = order_rice(ann, kind_id, 3)
     expect ann.send(handing_over(slip)) fails e and e.kind is :forbidden
     keeper.send(handing_over(slip))
@@ -38,7 +38,7 @@ test "a handover takes the earliest food, and lasts through a restart" {
 test "two storekeepers record every order at once, and stop at the reserve" {
   play(() => {
     (keepers, ann) = ([signed_in("admin"), invited("keeper", :storekeeper).0], household("ann"))
-    kind_id = stock(keepers[0], rice, 10, [(9, 30), (7, 400)])
+    kind_id = stock(keepers[0], rice, 10, [(9, 30), (7, fresh)])
     placed = List.filled_by(3, _ => order_rice(ann, kind_id, 3))
     simulate(only: [], () => {
       replies = tasks.map_index(6, i => keepers[i % 2].post_call(handing_over(placed[i / 2])))
@@ -52,7 +52,7 @@ test "two storekeepers record every order at once, and stop at the reserve" {
 test "a handover races a loss, and is only recorded if it comes first" {
   play(() => {
     keeper = signed_in("admin")
-    kind_id = stock(keeper, rice, 10, [(3, 30), (10, 400)])
+    kind_id = stock(keeper, rice, 10, [(3, 30), (10, fresh)])
     loss = Server.lots.write_off(kind_id, Seen.of(lots_of(keeper, kind_id)[1]), 1, :used)
     racing = [handing_over(order_rice(keeper, kind_id, 3)), loss]
     simulate(only: [], () => {
@@ -78,7 +78,7 @@ test "a waiting order isn't handed over, even if the caller says that it's relea
 test "a loss after the release sends the newest order back to waiting" {
   play(() => {
     (keeper, ann) = (signed_in("admin"), household("ann"))
-    kind_id = stock(keeper, rice, 10, [(6, 30), (10, 400)])
+    kind_id = stock(keeper, rice, 10, [(6, 30), (10, fresh)])
     (older, newer) = (order_rice(ann, kind_id, 3), order_rice(ann, kind_id, 3))
     keeper.send(Server.lots.write_off(kind_id, Seen.of(lots_of(keeper, kind_id)[1]), 1, :used))
     expect keeper.send(handing_over(newer)) fails e and e.message.starts_with(has_to_wait)
@@ -171,7 +171,7 @@ test "a storekeeper sees who is due, what to take and collect, and who waits" wi
     (keeper, ann, bo) = (signed_in("admin"), household("ann"), household("bo"))
     tab = keeper.open_tab("/counter")
     expect tab.is_visible("Nobody has anything to collect.")
-    kind_id = stock(keeper, rice, 10, [(3, 10), (9, 60), (4, 400)])
+    kind_id = stock(keeper, rice, 10, [(3, 10), (9, 60), (4, fresh)])
     _ = (order_rice(ann, kind_id, 2), order_rice(bo, kind_id, 3), order_rice(ann, kind_id, 4))
     tab.reload()
     expect tab.texts(css(".stats dd")) == ["2 orders", "1 order", "0 orders", "¥0"]
@@ -264,7 +264,7 @@ test "however the chosen food goes, a paper order's form says if any other is le
   play(() => {
     keeper = signed_in("admin")
     kind_id = stock(keeper, rice, 0, [(9, 0)])
-    _ = stock(keeper, water, 0, [(24, if has_water { 60 } else { 400 })])
+    _ = stock(keeper, water, 0, [(24, if has_water { 60 } else { fresh })])
     wait(5h + 59m)
     tab = keeper.open_tab("/counter")
     tab.click("Take an order on paper")

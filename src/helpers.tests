@@ -1,15 +1,16 @@
-// What the scenes share. A scene starts on 2027-03-01, at six in the evening in Japan.
+// What the scenes share for calling the server, and page_helpers.tests has what they share for the
+// page. A scene starts on 2027-03-01, at six in the evening in Japan.
 import calls { Edit, ExportCall, Seen }
-import test_tabs { css }
 import time
+import extra/data_table { Query }
 import server/scenarios { Checkpoint, TestClient, checkpoint, wait }
-import ./counter
+import ./counter { Counter, Takings }
+import ./dates { day }
 import ./food { CollectDays, Count, Lot, Product, Quantity }
+import ./history
 import ./kinds { Settings }
 import ./lots { LotDetails }
 import ./orders { Listing }
-import ./people { invited }
-import ./shelf { day }
 import ./slips { Slip, Status }
 
 pub const rice = Product {
@@ -70,7 +71,9 @@ pub fn lots_of(keeper: TestClient, kind_id: Str) -> List<Lot> {
   keeper.send(Server.kinds.one(kind_id)).lots.map(it => it.lot)
 }
 
-pub fn household(name: Str) -> TestClient { invited(name).0 }
+pub fn bags_left(keeper: TestClient, kind_id: Str) -> Int {
+  lots_of(keeper, kind_id).sum(lot => Int(lot.quantity))
+}
 
 pub fn ordering(kind_id: Str, quantity: Quantity, product: Product = rice) -> ExportCall<Slip> {
   Server.orders.place(Seen.of(Listing { kind_id, product }), quantity)
@@ -83,6 +86,8 @@ pub fn order_rice(home: TestClient, kind_id: Str, quantity: Quantity) -> Slip {
 pub fn selling(kind_id: Str, quantity: Quantity) -> ExportCall<Slip> {
   Server.counter.sell(Seen.of(Listing { kind_id, product: rice }), "Mori", quantity)
 }
+
+pub fn handing_over(slip: Slip) -> ExportCall<()> { Server.counter.hand_over(Seen.of(slip)) }
 
 // The new last day is counted from March 1.
 pub fn extending(slip: Slip, days_ahead: Int) -> ExportCall<()> {
@@ -105,6 +110,17 @@ pub fn last_days_of(home: TestClient) -> List<Text> {
   home.send(Server.orders.mine()).map(it => it.last_day.map(date => Text("{date}"[5..])) else "")
 }
 
+// Whether no order is open, and the day's takings are these.
+pub fn has_only_taken(keeper: TestClient, orders: Int, yen: Int) -> Bool {
+  keeper.send(Server.counter.open_orders())
+    == Counter { released: [], waiting: [], today: Takings { orders, yen } }
+}
+
+// Newest first.
+pub fn book_of(keeper: TestClient) -> List<history.Entry> {
+  keeper.send(Server.history.page(Query {})).rows
+}
+
 // How long it is until a time in Japan in 2027, such as "03-15 23:59".
 pub fn time_until(when: Str) -> Duration {
   at = time.parse("2027-{when.replace(" ", "T")}:00+09:00") else panic("that isn't a time")
@@ -115,14 +131,6 @@ pub fn time_until(when: Str) -> Duration {
 pub fn wait_until(when: Str) {
   if time_until(when) > 1h { wait(time_until(when) - 1h, jumps: 50) }
   wait(time_until(when))
-}
-
-// What a screen shows at a selector. A tab that's left open slows a long wait, so this closes it.
-pub fn shown(client: TestClient, address: Str, selector: Str) -> List<Text> {
-  tab = client.open_tab(address)
-  texts = tab.texts(css(selector))
-  tab.close()
-  texts
 }
 
 pub fn mails_to(name: Str, since: Checkpoint) -> List<Text> {

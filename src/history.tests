@@ -3,18 +3,17 @@ import tasks
 import test_tabs { BrowserTab, css }
 import server/scenarios { TestClient, becomes_true, checkpoint, wait }
 import ./account
-import ./account { signed_in }
+import ./account { household, invited, signed_in }
 import ./counter
 import ./counter { Takings }
+import ./dates { day, fresh }
 import ./food { Product }
-import ./helpers { deliver, household, lots_of, order_rice, ordering, rice, slip_of, stock, water }
+import ./helpers { deliver, lots_of, order_rice, ordering, rice, slip_of, stock, water }
 import ./kinds { Settings }
 import ./lots { LotDetails }
 import ./main { play }
 import ./orders
 import ./orders { Listing }
-import ./people { invited }
-import ./shelf { day }
 import ./slips { Slip }
 
 with scenarios, test_tabs
@@ -86,7 +85,7 @@ test "the book is filtered and paged on the server" {
   play(() => {
     keeper = signed_in("admin")
     kind_id = stock(keeper, rice, 10, [])
-    for quantity in 1..=27 { deliver(keeper, kind_id, quantity, 400) }
+    for quantity in 1..=27 { deliver(keeper, kind_id, quantity, fresh) }
     query = Query {}.with_filter("cause", "received", true).with_page(2)
     found = keeper.send(Server.history.page(query))
     expect found.total == 27 and found.rows.map(it => it.change) == [2, 1]
@@ -117,7 +116,7 @@ fn what_happened(tab: BrowserTab) -> List<Text> { tab.texts(css("td:nth-child(3)
 test "the book shows how a storekeeper gave themselves fresh food for nothing" {
   play(() => {
     keeper = signed_in("admin")
-    kind_id = stock(keeper, rice, 10, [(30, 400)])
+    kind_id = stock(keeper, rice, 10, [(30, 400)])  // within the longest sale window
     free = Settings { ..usual, product: Product { ..rice, sale_price: 0 }, sale_days: 730 }
     save(keeper, kind_id, usual, free)
     slip = keeper.send(ordering(kind_id, 20, product: free.product))
@@ -334,7 +333,7 @@ test "the book and the counter show whose account it was, whatever people call t
           _ = clients[who].send(Server.account.rename(Edit.of(name, everyone[after])))
         }
         :deliver(who) => {
-          deliver(clients[who], kind_id, 1, 400)
+          deliver(clients[who], kind_id, 1, fresh)
           lines.insert(0, [everyone[who]])
         }
         :order(who) => open.push((order_rice(clients[who], kind_id, 1), everyone[who]))

@@ -3,12 +3,13 @@ import calls { ExportCall, Seen }
 import messages
 import test_tabs
 import server/scenarios { TestClient, anonymous, becomes_true, checkpoint }
-import ./account { joined, mailed_code, signed_in }
-import ./helpers { household, ordering, rice, shown, stock_rice }
+import ./account { household, invited, joined, mailed_code, signed_in }
+import ./helpers { ordering, rice, stock_rice }
 import ./kinds
 import ./main { play }
 import ./orders
-import ./people { invited }
+import ./page_helpers { shown }
+import ./people
 import ./reset
 import ./slips { Slip }
 

@@ -1,13 +1,14 @@
 import test_tabs { BrowserTab, css }
 import server/scenarios
-import ./account { signed_in }
+import ./account { household, signed_in }
+import ./dates { fresh }
 import ./helpers {
-  deliver, household, lots_of, order_rice, rice, shown, statuses, stock, stock_rice, wait_until,
-  water,
+  deliver, lots_of, order_rice, rice, statuses, stock, stock_rice, wait_until, water,
 }
 import ./lots
 import ./main { play }
 import ./orders
+import ./page_helpers { shown }
 
 fn fill_in_rice(tab: BrowserTab, name: Str, sale_price: Str) {
   tab.click("Add a kind")
@@ -76,8 +77,8 @@ test "a sale price has to be a discount" with scenarios, test_tabs {
 test "the storeroom shows each reserve, and just what to buy" with scenarios, test_tabs {
   play(() => {
     (keeper, ann) = (signed_in("admin"), household("ann"))
-    rice_id = stock(keeper, rice, 100, [(7, 0), (30, 20), (80, 400)])
-    water_id = stock(keeper, water, 50, [(45, 700)])
+    rice_id = stock(keeper, rice, 100, [(7, 0), (30, 20), (80, fresh)])
+    water_id = stock(keeper, water, 50, [(45, fresh)])
     for quantity in [6, 9, 20] { _ = order_rice(ann, rice_id, quantity) }
     scenarios.wait(6h)
 
@@ -101,7 +102,7 @@ test "the storeroom shows each reserve, and just what to buy" with scenarios, te
       "If nothing is bought, the reserve holds through Mar 21, 2027.",
     ]
 
-    for kind_id in [rice_id, water_id] { deliver(keeper, kind_id, 5, 900) }
+    for kind_id in [rice_id, water_id] { deliver(keeper, kind_id, 5, fresh) }
     tab.reload()
     expect tab.has_text(css("main"), "There's nothing to buy.")
   })
@@ -111,7 +112,7 @@ test "the day that the reserve holds through is a warning once it's 30 days away
     with scenarios, test_tabs {
   play(() => {
     keeper = signed_in("admin")
-    kind_id = stock_rice(keeper, lots: [(6, 31), (8, 1100)])
+    kind_id = stock_rice(keeper, lots: [(6, 31), (8, fresh)])
     note: List<Text> = ["If nothing is bought, the reserve holds through Apr 1, 2027."]
     for (when, tone) in [("03-01 23:59", "muted"), ("03-02 00:01", "warning")] {
       wait_until(when)

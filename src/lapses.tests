@@ -3,13 +3,14 @@ import tasks
 import test_tabs { css }
 import extra/data_table { Query }
 import server/scenarios { TestClient, becomes_true, kill, move_clock, start, wait }
-import ./account { signed_in }
+import ./account { household, signed_in }
 import ./counter
 import ./counter { Takings }
+import ./dates { day, fresh }
 import ./food { Quantity }
 import ./helpers {
-  change_settings, extending, household, last_days_of, lots_of, order_rice, ordering, rice, shown,
-  slip_of, statuses, stock, stock_rice, time_until, wait_until, water,
+  change_settings, extending, last_days_of, lots_of, order_rice, ordering, rice, slip_of, statuses,
+  stock, stock_rice, time_until, wait_until, water,
 }
 import ./history
 import ./kinds
@@ -17,8 +18,8 @@ import ./kinds { Settings }
 import ./main { play }
 import ./orders
 import ./orders { Listing }
+import ./page_helpers { shown }
 import ./sale
-import ./shelf
 
 with scenarios
 
@@ -132,7 +133,7 @@ test "when handovers race midnight, each order is handed over in time or lapses"
       expect lapsed_in_book(keeper) == refused
       expect lots_of(keeper, kind_id)[0].quantity == 17 + refused.size
       for order in ann.send(Server.orders.mine()) {
-        is_late = japan.today(order.closed_at else never) > shelf.day(1)
+        is_late = japan.today(order.closed_at else never) > day(1)
         expect (order.slip.status is :lapsed) == is_late
       }
     })
@@ -142,7 +143,7 @@ test "when handovers race midnight, each order is handed over in time or lapses"
 test "a ready order lapses even if its food passes its date at the same midnight" with test_tabs {
   play(() => {
     ann = household("ann")
-    lots: List<(Quantity, Int)> = [(3, 14), (each(1, 3), 60), (9, 1100)]
+    lots: List<(Quantity, Int)> = [(3, 14), (each(1, 3), 60), (9, fresh)]
     _ = order_rice(ann, stock_rice(signed_in("admin"), lots: lots), 3)
     wait_until("03-16 00:15")
     expect shown(ann, "/orders", ".reason") == ["Not collected"]
@@ -165,7 +166,7 @@ test "a short order lapses, and a newer one is spared if that leaves enough for 
   (quantity, is_spared) = each((2, true), (7, false))
   play(() => {
     (keeper, ann, bo) = (signed_in("admin"), household("ann"), household("bo"))
-    kind_id = stock_rice(keeper, lots: [(if is_spared { 10 } else { 13 }, 4), (6, 60), (10, 1100)])
+    kind_id = stock_rice(keeper, lots: [(if is_spared { 10 } else { 13 }, 4), (6, 60), (10, fresh)])
     _ = (order_rice(ann, kind_id, 12), order_rice(bo, kind_id, quantity))
     wait_until("03-20 23:59")
     expect statuses(ann) == [:needs_aging_food] and statuses(bo) == [:needs_aging_food]
@@ -203,7 +204,7 @@ test "after a stop, an overdue order lapses once, and the next one's day counts 
       wait(5s)
       keeper = signed_in("admin")
       expect lapsed_in_book(keeper) == [1]
-      expect japan.today(keeper.send(Server.history.page(Query {})).rows[0].at) == shelf.day(40)
+      expect japan.today(keeper.send(Server.history.page(Query {})).rows[0].at) == day(40)
       expect statuses(signed_in("ann")) == [:lapsed] and last_days_of(signed_in("bo")) == ["04-24"]
     }
   })

@@ -3,13 +3,14 @@ import tasks
 import test_tabs { css }
 import extra/data_table { Query }
 import server/scenarios { becomes_true }
-import ./account { signed_in }
+import ./account { household, signed_in }
 import ./counter
 import ./counter { Takings }
+import ./dates { day, fresh }
 import ./food { Lot }
 import ./helpers {
-  change_settings, deliver, extending, household, last_days_of, lots_of, order_rice, shown, slip_of,
-  statuses, stock_rice, wait_until,
+  change_settings, deliver, extending, last_days_of, lots_of, order_rice, slip_of, statuses,
+  stock_rice, wait_until,
 }
 import ./history
 import ./lots
@@ -17,6 +18,7 @@ import ./lots { LotDetails }
 import ./main { play }
 import ./orders
 import ./kinds
+import ./page_helpers { shown }
 
 with scenarios
 
@@ -52,7 +54,7 @@ test "an order that goes back to waiting loses its day, and starts afresh once i
     // The next round is on the 21st.
     wait_until("03-20 23:55")
     expect statuses(ann) == [:needs_replacements]
-    deliver(keeper, kind_id, 2, 1100)
+    deliver(keeper, kind_id, 2, fresh)
     wait_until("03-21 00:15")
     expect statuses(ann) == [:released] and last_days_of(ann) == ["04-03"]
   })
@@ -62,7 +64,7 @@ test "an order is warned of food that's dated before its last day, and is then s
     with test_tabs {
   play(() => {
     (keeper, ann, bo) = (signed_in("admin"), household("ann"), household("bo"))
-    kind_id = stock_rice(keeper, lots: [(10, 4), (6, 60), (10, 1100)])
+    kind_id = stock_rice(keeper, lots: [(10, 4), (6, 60), (10, fresh)])
     (slip, _) = (order_rice(ann, kind_id, 12), order_rice(bo, kind_id, 2))
     warning: Text = "Has food dated Mar 5, 2027, before the last day."
     expect last_days_of(ann) == ["03-15"] and last_days_of(bo) == ["03-15"]
@@ -99,7 +101,7 @@ test "a change of lots doesn't move the day, even one that takes the lot out and
     wait_until("03-03 12:00")
     Lot { id, label, best_before, quantity } = copy lots_of(keeper, kind_id)[0]
     was = LotDetails { label, best_before, quantity }
-    redated = LotDetails { ..was, best_before: shelf.day(61) }
+    redated = LotDetails { ..was, best_before: day(61) }
     _ = keeper.send(Server.lots.correct(kind_id, id, Edit.of(was, redated)))
     deliver(keeper, kind_id, 3, 20)
     wait_until("03-03 12:15")
@@ -197,7 +199,7 @@ test "a storekeeper moves a last day later, and the book says so" with test_tabs
 test "a storekeeper's own short order is extended with a line, but a waiting one has no day to move" {
   play(() => {
     keeper = signed_in("admin")
-    kind_id = stock_rice(keeper, lots: [(4, 0), (6, 80), (5, 1100)])
+    kind_id = stock_rice(keeper, lots: [(4, 0), (6, 80), (5, fresh)])
     (waiting, short) = (order_rice(keeper, kind_id, 6), order_rice(keeper, kind_id, 4))
     wait_until("03-02 00:15")
     expect keeper.send(extending(waiting, 61)) fails e
@@ -223,8 +225,7 @@ test "when several storekeepers extend one order at once, each line starts where
       lines =
         keeper.send(Server.history.page(Query {})).rows.filter_map(it => it.extension?.last_day)
       expect lines.size == replies.count(reply => reply.status() == 200)
-      expect lines.map(it => it.after) + [shelf.day(14)]
-        == [shelf.day(22)] + lines.map(it => it.before)
+      expect lines.map(it => it.after) + [day(14)] == [day(22)] + lines.map(it => it.before)
       expect last_days_of(keeper) == ["03-23"]
     })
   })

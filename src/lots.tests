@@ -1,10 +1,10 @@
 import test_tabs { css }
 import server/scenarios { kill, start, wait }
-import ./account { signed_in }
-import ./helpers { deliver, household, lots_of, order_rice, rice, statuses, stock }
+import ./account { household, signed_in }
+import ./dates { day, fresh }
+import ./helpers { deliver, lots_of, order_rice, rice, statuses, stock }
 import ./kinds
 import ./main { play }
-import ./shelf { day }
 
 with scenarios
 
@@ -33,7 +33,7 @@ test "a lot is entered once, even if it's sent again after the server is killed"
 test "a write-off may go below the reserve, but not below nothing, and isn't made twice" {
   play(() => {
     keeper = signed_in("admin")
-    kind_id = stock(keeper, rice, 10, [(10, 400)])
+    kind_id = stock(keeper, rice, 10, [(10, fresh)])
     seen = Seen.of(lots_of(keeper, kind_id)[0])
     expect keeper.send(Server.lots.write_off(kind_id, seen, 11, :used)) fails e
       and e.message == "The lot doesn't have that many."
@@ -47,9 +47,9 @@ test "a write-off may go below the reserve, but not below nothing, and isn't mad
 test "a corrected date moves the lot, and an out-of-date form can't undo it" {
   play(() => {
     keeper = signed_in("admin")
-    kind_id = stock(keeper, rice, 10, [(5, 30), (7, 400)])
+    kind_id = stock(keeper, rice, 10, [(5, 30), (7, fresh)])
     lot_id = lots_of(keeper, kind_id)[1].id
-    was = LotDetails { label: "", best_before: day(400), quantity: 7 }
+    was = LotDetails { label: "", best_before: day(fresh), quantity: 7 }
     redating = Edit.of(was, LotDetails { ..was, best_before: day(-1) })
     _ = keeper.send(Server.lots.correct(kind_id, lot_id, redating))
     expect lots_of(keeper, kind_id).map(lot => lot.quantity) == [7, 5]
@@ -83,7 +83,7 @@ test "entering what the shopping list says clears the queue" with test_tabs {
 test "a storekeeper sees each lot, writes off an expired one, and corrects another" with test_tabs {
   play(() => {
     keeper = signed_in("admin")
-    kind_id = stock(keeper, rice, 20, [(7, 0), (12, 31), (11, 400)])
+    kind_id = stock(keeper, rice, 20, [(7, 0), (12, 31), (11, fresh)])
     for quantity in [2, 4] { _ = order_rice(keeper, kind_id, quantity) }
     wait(6h)
     tab = keeper.open_tab("/storeroom")
@@ -91,13 +91,13 @@ test "a storekeeper sees each lot, writes off an expired one, and corrects anoth
     expect tab.texts(css(".stats dd"))
       == ["23 bags", "20 bags", "12 bags", "3 bags", "3 bags to clear the queue"]
     expect tab.texts(css("tbody .badge"))
-      == ["Past its date", "On sale · 30 days left", "On sale from Jan 5, 2028"]
+      == ["Past its date", "On sale · 30 days left", "On sale from Dec 5, 2029"]
     expect tab.texts(css("tbody td:nth-child(4)")) == ["7 bags", "12 bags", "11 bags"]
     expect tab.texts(css("tbody td:nth-child(5)")) == ["", "2 bags", ""]
 
     tab.click("Write off: Mar 1, 2027")
     tab.click("Write it off")
-    tab.click("Correct: Apr 4, 2028")
+    tab.click("Correct: Mar 5, 2030")
     tab.type(css("dialog input[type=number]"), "14")
     tab.click("Save")
     expect tab.texts(css("tbody td:nth-child(4)")) == ["12 bags", "14 bags"]

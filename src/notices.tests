@@ -2,16 +2,18 @@ import calls { Edit, Seen }
 import test_tabs { css }
 import time
 import server/scenarios { Checkpoint, PeerResponse, checkpoint, kill, set_peer, start, wait }
-import ./account { signed_in }
+import ./account { household, invited, signed_in }
 import ./counter
+import ./dates
+import ./dates { fresh }
 import ./helpers {
-  change_settings, deliver, extending, household, lots_of, mails_to, order_rice, ordering, rice,
-  slip_of, stock, stock_rice, wait_until, water,
+  change_settings, deliver, extending, lots_of, mails_to, order_rice, ordering, rice, slip_of,
+  stock, stock_rice, wait_until, water,
 }
 import ./lots
 import ./main { play }
 import ./orders { Listing }
-import ./people { invited }
+import ./people
 import ./pickup
 import ./roles { Role }
 import ./slips { Slip }
@@ -28,7 +30,7 @@ test "a household is mailed once when its order is released, even across a resta
     wait(30m)
     expect mails_to("ann", since).is_empty()
 
-    deliver(keeper, kind_id, 3, 900)
+    deliver(keeper, kind_id, 3, fresh)
     kill()
     start([])
     wait(30m)
@@ -146,7 +148,7 @@ test "a mail that was held up still goes if it was only untrue for a few minutes
     // All of this comes between two rounds of announcing.
     keeper.send(Server.lots.write_off(kind_id, Seen.of(lots_of(keeper, kind_id)[0]), 1, :used))
     wait(8m)
-    deliver(keeper, kind_id, 1, 900)
+    deliver(keeper, kind_id, 1, fresh)
 
     since = checkpoint()
     set_peer("smtp", :ok)
@@ -167,7 +169,7 @@ test "a mail that was held up gives way to the newer news" {
     since = checkpoint()
     set_peer("smtp", :ok)
     wait(30m)
-    deliver(keeper, kind_id, 1, 900)
+    deliver(keeper, kind_id, 1, fresh)
     wait(30m)
     expect mails_to("ann", since).map(it => it.contains("ready to collect")) == [false, true]
   })
@@ -216,7 +218,7 @@ test "a household that has left gets no more mail" {
     _ = order_rice(ann, kind_id, 1)
     _ = keeper.send(Server.people.set_disabled(ann_id, true))
     since = checkpoint()
-    deliver(keeper, kind_id, 1, 900)
+    deliver(keeper, kind_id, 1, fresh)
     wait(30m)
     released = keeper.send(Server.counter.open_orders()).released[0].slip
     keeper.send(Server.orders.cancel(Seen.of(released)))
@@ -233,7 +235,7 @@ test "someone who is made a newcomer again isn't mailed the pickup notice" {
     _ = keeper.send(Server.people.set_role(ann_id, :newcomer))
     since = checkpoint()
     _ = keeper.send(Server.pickup.set_notice(Edit.of("", "The key is under the mat")))
-    deliver(keeper, kind_id, 1, 900)
+    deliver(keeper, kind_id, 1, fresh)
     wait(30m)
     expect mails_to("ann", since).is_empty()
   })
@@ -250,7 +252,7 @@ test "each kind of news is mailed to just those who could read it on the site" {
 
     since = checkpoint()
     keeper.send(Server.orders.reduce(Seen.of(slip), 1))
-    deliver(keeper, kind_id, 1, 900)
+    deliver(keeper, kind_id, 1, fresh)
     wait(11m)
     keeper.send(Server.lots.write_off(kind_id, Seen.of(lots_of(keeper, kind_id)[1]), 1, :used))
     wait(11m)
@@ -336,7 +338,7 @@ test "an order that goes back to waiting is mailed no day and no reminder until 
     since = checkpoint()
     change_settings(keeper, kind_id, it => { it.minimum = 12 })
     wait_until("03-20 12:00")
-    deliver(keeper, kind_id, 2, 1100)
+    deliver(keeper, kind_id, 2, fresh)
     wait(11m)
     [waiting, ready] = mails_to("ann", since) else panic("not just two mails")
     expect waiting.contains("gone back to waiting") and not waiting.contains("2027")
@@ -347,7 +349,7 @@ test "an order that goes back to waiting is mailed no day and no reminder until 
 test "a short order is mailed its day, with the news that it's waiting if it was ready" {
   play(() => {
     (keeper, ann, bo) = (signed_in("admin"), household("ann"), household("bo"))
-    kind_id = stock_rice(keeper, lots: [(10, 4), (6, 60), (6, 1100)])
+    kind_id = stock_rice(keeper, lots: [(10, 4), (6, 60), (6, fresh)])
     _ = (order_rice(ann, kind_id, 12), order_rice(bo, kind_id, 2))
     wait(30m)
     since = checkpoint()
@@ -502,7 +504,7 @@ test "in the end, the last that a household heard of each open order is true" (s
             Server.lots.write_off(kind_id, Seen.of(lots_of(keeper, kind_id)[0]), 1, :used)
           )
         }
-        :deliver_one => deliver(keeper, kind_id, 1, 900)
+        :deliver_one => deliver(keeper, kind_id, 1, fresh)
         :pause(minutes) => wait(1m * minutes)
         :leave_for(days) => wait(24h * days, jumps: 10)
         :relay(relay) => set_peer("smtp", response_of(relay), optional: true)
@@ -538,12 +540,12 @@ test "in the end, a household's last mail about each order has its last day, or 
         :other(:lose_one) => keeper.send(
           Server.lots.write_off(kind_id, Seen.of(lots_of(keeper, kind_id)[0]), 1, :used)
         )
-        :other(:deliver_one) => deliver(keeper, kind_id, 1, 900)
+        :other(:deliver_one) => deliver(keeper, kind_id, 1, fresh)
         :other(:pause(minutes)) => wait(1m * minutes)
         :other(:leave_for(days)) => wait(24h * days, jumps: 10)
         :other(:relay(relay)) => set_peer("smtp", response_of(relay), optional: true)
         :extend_oldest => if oldest is some(order) and order.last_day is some(date) {
-          keeper.send(extending(order.slip, time.days_between(shelf.today, date) + 1))
+          keeper.send(extending(order.slip, time.days_between(dates.today, date) + 1))
         }
         :set_collect_days(days) =>
           change_settings(keeper, kind_id, it => { it.collect_days = days })

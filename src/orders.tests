@@ -1,10 +1,11 @@
 import tasks
 import test_tabs { css }
 import server/scenarios { anonymous, becomes_true, wait }
-import ./account { joined, signed_in }
+import ./account { household, joined, signed_in }
 import ./counter
+import ./dates { fresh }
 import ./helpers {
-  deliver, household, order_rice, ordering, rice, slip_of, statuses, stock, stock_rice, wait_until,
+  deliver, order_rice, ordering, rice, slip_of, statuses, stock, stock_rice, wait_until,
 }
 import ./main { play }
 
@@ -13,15 +14,15 @@ with scenarios
 test "what the reserve can't spare waits, and is released oldest first as replacements come" {
   play(() => {
     (keeper, ann, bo) = (signed_in("admin"), household("ann"), household("bo"))
-    kind_id = stock(keeper, rice, 100, [(30, 20), (80, 400)])
+    kind_id = stock(keeper, rice, 100, [(30, 20), (80, fresh)])
     expect order_rice(ann, kind_id, 6).status is :released
     expect order_rice(bo, kind_id, 5).status is :needs_replacements
     expect order_rice(ann, kind_id, 2).status is :needs_replacements
     expect ann.send(Server.orders.mine()).map(it => it.turn) == [2, 0]
 
-    deliver(keeper, kind_id, 2, 900)
+    deliver(keeper, kind_id, 2, fresh)
     expect statuses(bo) == [:released] and statuses(ann) == [:needs_replacements, :released]
-    deliver(keeper, kind_id, 1, 900)
+    deliver(keeper, kind_id, 1, fresh)
     expect statuses(ann) == [:released, :released]
   })
 }
@@ -40,7 +41,7 @@ test "no more can be ordered than is nearing its date" {
 
 test "five households order at once, and get just what there is" {
   play(() => {
-    kind_id = stock(signed_in("admin"), rice, 10, [(8, 30), (7, 400)])
+    kind_id = stock(signed_in("admin"), rice, 10, [(8, 30), (7, fresh)])
     homes = ["ann", "bo", "cy", "di", "ed"].map(name => household(name))
     simulate(only: [], () => {
       replies = tasks.map_index(homes.size, i => homes[i].post_call(ordering(kind_id, 2)))
@@ -98,7 +99,7 @@ test "an order is placed once, even if the server crashes or its disk fails" {
 test "a household sees what to collect and pay, and where its other orders stand" with test_tabs {
   play(() => {
     (keeper, ann) = (signed_in("admin"), household("ann"))
-    kind_id = stock(keeper, rice, 20, [(4, 10), (20, 60), (4, 400)])
+    kind_id = stock(keeper, rice, 20, [(4, 10), (20, 60), (4, fresh)])
     keeper.send(Server.counter.hand_over(Seen.of(order_rice(ann, kind_id, 1))))
     for quantity in [2, 4] { _ = order_rice(ann, kind_id, quantity) }
     _ = order_rice(household("bo"), kind_id, 3)
@@ -112,7 +113,7 @@ test "a household sees what to collect and pay, and where its other orders stand
     expect tab.is_visible("1 order is ahead of yours")
     expect tab.texts(css(".list .badge")) == ["Handed over"]
 
-    deliver(keeper, kind_id, 2, 900)
+    deliver(keeper, kind_id, 2, fresh)
     expect becomes_true(15s, () => tab.is_visible("Yours is next"))
   })
 }
@@ -120,7 +121,7 @@ test "a household sees what to collect and pay, and where its other orders stand
 test "a household whose food has passed its date is told, and reduces or cancels" with test_tabs {
   play(() => {
     ann = household("ann")
-    _ = order_rice(ann, stock(signed_in("admin"), rice, 0, [(4, 0), (2, 60), (50, 400)]), 5)
+    _ = order_rice(ann, stock(signed_in("admin"), rice, 0, [(4, 0), (2, 60), (50, fresh)]), 5)
     wait(6h)
     tab = ann.open_tab("/orders")
     expect tab.is_visible("Not enough on sale") and tab.count(css(".stats")) == 0

@@ -2,34 +2,22 @@
 import calls { Edit }
 import test_tabs { BrowserTab, css }
 import server/scenarios { TestClient, wait }
-import ./account { signed_in }
-import ./helpers { change_settings, deliver, household, order_rice, rice, selling, stock_rice }
+import ./account { household, invited, signed_in }
+import ./helpers {
+  bags_left, book_of, change_settings, deliver, has_only_taken, order_rice, selling, stock_rice,
+}
 import ./history
 import ./main { play }
-import ./people { invited }
-import ./spot_sales {
-  bags_left, begin_sale, book_of, dialog_of, fill_in, has_only_taken, is_filled_in,
+import ./page_helpers {
+  begin_sale, dialog_of, fill_in, is_filled_in, press_in_outage, press_once_back,
 }
+import ./people
 import ./orders
 import ./counter
 import ./sale
 import ./pickup
 
 with scenarios, test_tabs
-
-// The server saves the form, but every reply is lost for two minutes.
-pub fn press_in_outage(tab: BrowserTab, button: Str) {
-  tab.set_network(:lost_reply(1000))
-  tab.click(button)
-  wait(2m)
-}
-
-// The page has time to hear of what has changed.
-pub fn press_once_back(tab: BrowserTab, button: Str) {
-  tab.set_network(:ok)
-  wait(10s)
-  tab.click(button)
-}
 
 fn errors_on(tab: BrowserTab) -> List<Text> { tab.texts(css(".form-error, .field-error")) }
 

@@ -1,7 +1,6 @@
 import test_tabs { css }
 import server/scenarios
-import ./account { signed_in }
-import ./helpers { household }
+import ./account { household, signed_in }
 import ./main { play }
 
 test "households read the pickup notice, and only a storekeeper changes it"

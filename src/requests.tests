@@ -2,16 +2,15 @@ import calls { Seen }
 import tasks
 import test_tabs { css }
 import server/scenarios { TestClient, checkpoint, kill, set_peer, start, wait }
-import ./account { signed_in }
+import ./account { household, invited, signed_in }
 import ./counter
-import ./helpers {
-  change_settings, deliver, household, lots_of, mails_to, order_rice, stock_rice, wait_until,
-}
+import ./dates { fresh }
+import ./helpers { change_settings, deliver, lots_of, mails_to, order_rice, stock_rice, wait_until }
 import ./kinds
 import ./lots
 import ./main { play }
 import ./orders
-import ./people { invited }
+import ./people
 import ./slips { Slip }
 
 with scenarios
@@ -20,7 +19,7 @@ const more = "Alpha riceをまた注文できます / Alpha rice can be ordered 
 
 // Ann orders all six bags that are on sale.
 fn sold_out(keeper: TestClient) -> (Text, Slip) {
-  kind_id = stock_rice(keeper, lots: [(6, 60), (10, 1100)])
+  kind_id = stock_rice(keeper, lots: [(6, 60), (10, fresh)])
   (kind_id, order_rice(household("ann"), kind_id, 6))
 }
 
@@ -97,8 +96,10 @@ test "a food's name that has a line break in it is still mailed" {
 }
 
 test "a household can only ask where all that's on sale has been ordered" {
-  (days_left, refusal) =
-    each((60, "Some of that can be ordered now."), (400, "None of that is on sale at the moment."))
+  (days_left, refusal) = each(
+    (60, "Some of that can be ordered now."),
+    (fresh, "None of that is on sale at the moment."),
+  )
   play(() => {
     kind_id = stock_rice(signed_in("admin"), lots: [(6, days_left)])
     expect household("bo").send(Server.requests.ask(kind_id)) fails e and e.message == refusal

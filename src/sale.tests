@@ -1,7 +1,8 @@
 import test_tabs { css }
 import server/scenarios { becomes_true, wait }
-import ./account { signed_in }
-import ./helpers { household, order_rice, rice, statuses, stock, water }
+import ./account { household, signed_in }
+import ./dates { fresh }
+import ./helpers { order_rice, rice, statuses, stock, water }
 import ./main { play }
 
 with scenarios, test_tabs
@@ -10,8 +11,8 @@ test "a household is offered the aging food that nobody has ordered, and nothing
   play(() => {
     (keeper, ann) = (signed_in("admin"), household("ann"))
     expect ann.open_tab("/").has_text(css("main"), "Nothing is nearing its date")
-    kind_id = stock(keeper, rice, 100, [(40, 0), (12, 1), (20, 31), (80, 400)])
-    _ = stock(keeper, water, 10, [(500, 400)])
+    kind_id = stock(keeper, rice, 100, [(40, 0), (12, 1), (20, 31), (80, fresh)])
+    _ = stock(keeper, water, 10, [(500, fresh)])
     wait(6h)
     _ = order_rice(household("bo"), kind_id, 5)
 

@@ -5,6 +5,7 @@ import extra/data_table { Query }
 import server/scenarios { TestClient, move_clock, wait }
 import ./account { signed_in }
 import ./counter
+import ./dates
 import ./helpers { change_settings, deliver, extending, lots_of, ordering, rice, selling }
 import ./history
 import ./kinds { Settings }
@@ -16,7 +17,6 @@ import ./slips { Slip, Status }
 import ./food
 import ./food { Quantity }
 import ./sale
-import ./shelf
 
 type Few = Int where 1 <= it <= 5
 type Choice = Int where 0 <= it <= 7
@@ -154,7 +154,7 @@ fn ByHand.retag(edit self) {
 fn ByHand.take_out(edit self, date: Int) { _ = @units.remove(@units.find(date) else never) }
 
 fn units_of(lots: [food.Lot]) -> List<Int> {
-  lots.flat_map(lot => List.filled(lot.quantity, time.days_between(shelf.today, lot.best_before)))
+  lots.flat_map(lot => List.filled(lot.quantity, time.days_between(dates.today, lot.best_before)))
 }
 
 fn open_slips(keeper: TestClient) -> List<Slip> {
@@ -194,7 +194,7 @@ fn take_step(keeper: TestClient, kind_id: Str, edit hand: ByHand, step: Step) {
       was = LotDetails { label: lot.label, best_before: lot.best_before, quantity: lot.quantity }
       _ = keeper.send(Server.lots.correct(kind_id, lot.id, Edit.of(was, LotDetails {
         ..was,
-        best_before: shelf.day(date),
+        best_before: dates.day(date),
       })))
 
       for unit in units_of([lot]) { hand.take_out(unit) }
@@ -281,7 +281,7 @@ fn check_the_storeroom(keeper: TestClient, kind_id: Str, hand: ByHand) {
   expect levels.shortfall == ByHand { ..hand, orders: [] }.to_buy()
   expect levels.unfillable == hand.orders[hand.with_plenty().baskets().size..].sum()
   expect levels.to_buy == hand.to_buy()
-  expect levels.reserve_lasts_through == hand.reserve_lasts_through().map(it => shelf.day(it))
+  expect levels.reserve_lasts_through == hand.reserve_lasts_through().map(it => dates.day(it))
   expect detail.lots.flat_map(it => List.filled(it.set_aside, hand.day + it.days_left))
     == baskets.flat_map(basket => basket)
 }
@@ -294,7 +294,7 @@ fn check_the_counter(keeper: TestClient, hand: ByHand) {
     == List.filled_by(hand.orders.size - baskets.size, i => i + 1)
 
   expect (at_counter.released + at_counter.waiting).map(it => (it.slip.status, it.last_day))
-    == hand.tags.map(tag => (tag.status, tag.last_day.map(it => shelf.day(it))))
+    == hand.tags.map(tag => (tag.status, tag.last_day.map(it => dates.day(it))))
 
   sold_today = hand.sales.filter(it => it.0 == hand.day)
   expect at_counter.today.orders == sold_today.size

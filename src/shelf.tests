@@ -1,7 +1,4 @@
-// The tests count days from this one.
-pub const today = Date { year: 2027, month: 3, day: 1 }
-
-pub fn day(days_ahead: Int) -> Date { today.plus_days(days_ahead) else never }
+import ./dates { day, fresh, today }
 
 // Each lot is given as its quantity and the days that it has left, and has that number as its id.
 pub fn shelf_with(minimum: Count, lots: [(Quantity, Int)]) -> Shelf {
@@ -20,14 +17,14 @@ test "a lot is on sale from the start of its window through its best-before date
 }
 
 test "food past its date is neither on sale nor counted toward the reserve" {
-  shelf = shelf_with(10, [(50, -1), (8, 0), (5, 400)])
+  shelf = shelf_with(10, [(50, -1), (8, 0), (5, fresh)])
   expect shelf.total() == 63 and shelf.unexpired(today) == 13
   expect shelf.aging(today) == 8 and shelf.spare(today) == 3
   expect shelf.unexpired(day(1)) == 5 and shelf.spare(day(1)) == 0
 }
 
 test "fresh food isn't spared, however much there is" {
-  expect shelf_with(10, [(4, 30), (500, 400)]).spare(today) == 4
+  expect shelf_with(10, [(4, 30), (500, fresh)]).spare(today) == 4
 }
 
 test "lots are kept in date order, however they're entered" {
@@ -36,9 +33,9 @@ test "lots are kept in date order, however they're entered" {
 }
 
 test "the reserve lasts through the date of the last lot that it can't do without" {
-  lots: [(Quantity, Int)] = [(5, -1), (5, 30), (6, 200), (4, 400)]
+  lots: [(Quantity, Int)] = [(5, -1), (5, 30), (6, 200), (4, fresh)]
   last_days = [0, 4, 10, 11, 16].map(it => shelf_with(it, lots).reserve_lasts_through(today))
-  expect last_days == [none, day(400), day(200), day(30), none]
+  expect last_days == [none, day(fresh), day(200), day(30), none]
 }
 
 test "lots with one date last together, and an empty or expired shelf doesn't last at all" {
@@ -60,30 +57,30 @@ fn standings(shelf: Shelf, date: Date) -> List<Standing> {
 }
 
 test "an order that doesn't fit holds up a smaller one behind it" {
-  shelf = with_orders(shelf_with(100, [(30, 20), (80, 400)]), [6, 5, 1])
+  shelf = with_orders(shelf_with(100, [(30, 20), (80, fresh)]), [6, 5, 1])
   expect standings(shelf, today) == [:released, :needs_replacements, :needs_replacements]
   expect shelf.released(today) == 6 and shelf.ready_now(today) == 0
   expect shelf.orderable(today) == 18 and shelf.to_buy(today) == 2
 }
 
 test "replacements release the waiting orders one by one, oldest first" {
-  var shelf = with_orders(shelf_with(100, [(30, 20), (70, 400)]), [6, 5])
+  var shelf = with_orders(shelf_with(100, [(30, 20), (70, fresh)]), [6, 5])
   expect shelf.to_buy(today) == 11
-  shelf.add_lot(Lot { id: "a", label: "", best_before: day(900), quantity: 10 })
+  shelf.add_lot(Lot { id: "a", label: "", best_before: day(fresh), quantity: 10 })
   expect standings(shelf, today) == [:released, :needs_replacements] and shelf.to_buy(today) == 1
-  shelf.add_lot(Lot { id: "b", label: "", best_before: day(900), quantity: 1 })
+  shelf.add_lot(Lot { id: "b", label: "", best_before: day(fresh), quantity: 1 })
   expect standings(shelf, today) == [:released, :released] and shelf.to_buy(today) == 0
 }
 
 test "nothing is bought for an order whose food has passed its date" {
-  shelf = with_orders(shelf_with(100, [(20, 5), (8, 60), (90, 400)]), [6, 5])
+  shelf = with_orders(shelf_with(100, [(20, 5), (8, 60), (90, fresh)]), [6, 5])
   expect standings(shelf, today) == [:released, :released]
   expect standings(shelf, day(6)) == [:needs_replacements, :needs_aging_food]
   expect shelf.to_buy(day(6)) == 2 + 6
 }
 
 test "replacements that are themselves aging release the same orders, and give others their food" {
-  var shelf = with_orders(shelf_with(13, [(6, 20), (10, 400)]), [6, 3])
+  var shelf = with_orders(shelf_with(13, [(6, 20), (10, fresh)]), [6, 3])
   expect standings(shelf, today) == [:needs_replacements, :needs_aging_food]
   shelf.add_lot(Lot { id: "a", label: "", best_before: day(30), quantity: shelf.to_buy(today) })
   expect standings(shelf, today) == [:released, :needs_replacements] and shelf.to_buy(today) == 3
@@ -109,7 +106,7 @@ test "the oldest order gets the earliest lot that isn't past its date" {
 }
 
 test "a lot is set aside for released orders, and only what nobody has ordered is offered" {
-  shelf = with_orders(shelf_with(14, [(7, -1), (4, 10), (9, 60), (7, 400)]), [3, 2, 4])
+  shelf = with_orders(shelf_with(14, [(7, -1), (4, 10), (9, 60), (7, fresh)]), [3, 2, 4])
   expect List.filled_by(4, index => shelf.set_aside(index, today)) == [0, 4, 1, 0]
   expect shelf.unclaimed(today).map(lot => "{lot.quantity} of lot {lot.id}") == ["4 of lot 60"]
 }

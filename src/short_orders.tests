@@ -2,17 +2,16 @@
 import calls { Seen }
 import test_tabs
 import server/scenarios { Checkpoint, TestClient, checkpoint, set_peer }
-import ./account { signed_in }
+import ./account { household, signed_in }
+import ./dates { fresh }
 import ./helpers {
-  deliver, household, last_days_of, mails_to, order_rice, shown, slip_of, statuses, stock_rice,
-  wait_until,
+  deliver, last_days_of, mails_to, order_rice, slip_of, statuses, stock_rice, wait_until,
 }
 import ./main { play }
 import ./orders
+import ./page_helpers { shown }
 
 with scenarios, test_tabs
-
-const fresh = 1100  // days, which is in 2030
 
 fn advice_on_screen(home: TestClient) -> List<Text> { shown(home, "/orders", ".last-day") }
 

@@ -3,44 +3,26 @@ import calls { Seen }
 import tasks
 import test_tabs { BrowserTab, css }
 import time
-import extra/data_table { Query }
 import server/scenarios { TestClient, becomes_true, checkpoint, kill, start, wait }
-import ./account { signed_in }
+import ./account { household, invited, signed_in }
 import ./counter
 import ./counter { Counter, Takings }
+import ./dates { fresh, today }
 import ./helpers {
-  change_settings, stock, water, deliver, household, last_days_of, lots_of, mails_to, order_rice,
-  selling, slip_of, statuses, stock_rice, wait_until,
+  bags_left, book_of, change_settings, deliver, has_only_taken, last_days_of, mails_to, order_rice,
+  selling, slip_of, statuses, stock, stock_rice, wait_until, water,
 }
 import ./history
 import ./main { play }
-import ./people { invited }
+import ./page_helpers { begin_sale, dialog_of, fill_in, is_filled_in }
 import ./sale
-import ./shelf
 import ./slips { Slip }
 
 with scenarios
 
-const fresh = 1100  // days, which is in 2030
-
-pub fn bags_left(keeper: TestClient, kind_id: Str) -> Int {
-  lots_of(keeper, kind_id).sum(lot => Int(lot.quantity))
-}
-
 // Each as its quantity and the days that its lot had left on March 1.
 fn picks_of(slip: Slip) -> List<(Int, Int)> {
-  slip.picks.map(it => (Int(it.quantity), time.days_between(shelf.today, it.best_before)))
-}
-
-// Newest first.
-pub fn book_of(keeper: TestClient) -> List<history.Entry> {
-  keeper.send(Server.history.page(Query {})).rows
-}
-
-// Whether no order is open, and the day's takings are these.
-pub fn has_only_taken(keeper: TestClient, orders: Int, yen: Int) -> Bool {
-  keeper.send(Server.counter.open_orders())
-    == Counter { released: [], waiting: [], today: Takings { orders, yen } }
+  slip.picks.map(it => (Int(it.quantity), time.days_between(today, it.best_before)))
 }
 
 test "a sale has one line, counts in the takings, and is never mailed or lapsed" {
@@ -194,26 +176,6 @@ test "storekeepers who sell and hand over at once stop at the reserve" {
 }
 
 // ## Through the page
-
-pub fn fill_in(tab: BrowserTab, neighbor: Str, quantity: Str) {
-  tab.type("Neighbor's name", neighbor)
-  tab.type(css("dialog [name=quantity]"), quantity)
-}
-
-// Opens the form, and fills it in for Mori.
-pub fn begin_sale(keeper: TestClient, quantity: Str) -> BrowserTab {
-  tab = keeper.open_tab("/counter")
-  tab.click("Sell on the spot")
-  fill_in(tab, "Mori", quantity)
-  tab
-}
-
-pub fn is_filled_in(tab: BrowserTab, quantity: Str) -> Bool {
-  tab.value("Neighbor's name") == "Mori" and tab.value(css("dialog [name=quantity]")) == quantity
-}
-
-// The dialog's title, its total and any lots.
-pub fn dialog_of(tab: BrowserTab) -> List<Text> { tab.texts(css("dialog :is(h2, output, li)")) }
 
 test "a storekeeper sees the total, and then the number and lots until they close them"
     with test_tabs {

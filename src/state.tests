@@ -1,9 +1,10 @@
 // These tests break each rule on purpose. The mutations never do, so nothing else would notice if
 // one were weakened.
 import ./book { Cut, Extension, Lapse, Terms, TermsChange }
+import ./dates { day, today }
 import ./food { Count, Quantity }
 import ./helpers { rice }
-import ./shelf { Standing, Ticket, day, shelf_with, today }
+import ./shelf { Standing, Ticket, shelf_with }
 
 // There are 12 bags of rice that are nearing their date, and the reserve is 10. Ann's order for two
 // is released, and Bo's for one waits.
