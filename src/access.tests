@@ -2,11 +2,9 @@ import server/access_test { Customer }
 import server/scenarios { TestClient, anonymous }
 import server/two_worlds
 import ./account { household, invited, joined, signed_in }
-import ./counter
 import ./food { Product }
-import ./helpers { ordering, rice, selling, stock, water }
+import ./helpers { ordering, ordering_on_paper, reducing, rice, selling, stock, water }
 import ./main { play }
-import ./orders
 import ./people
 import ./pickup
 import ./requests
@@ -84,12 +82,11 @@ test "a household can't tell whose order was taken on paper" with scenarios {
   two_worlds.run(play, worlds => {
     (admin, bo) = (signed_in("admin"), household("bo"))
     kind_id = stock(admin, rice, 10, [(12, 30)])
-    listing = calls.Seen.of(orders.Listing { kind_id, product: rice })
     _ = worlds.secretly_either(
       owner: admin,
       outsiders: [bo, anonymous()],
-      () => admin.post_call(Server.counter.write_down(listing, "Mori", 3)),
-      () => admin.post_call(Server.counter.write_down(listing, "Sato", 3)),
+      () => admin.post_call(ordering_on_paper(kind_id, 3)),
+      () => admin.post_call(ordering_on_paper(kind_id, 3, neighbor: "Sato")),
     )
     _ = bo.send(ordering(kind_id, 2))
     try_changing_the_notice(bo)
@@ -103,12 +100,12 @@ test "a household can't tell which storekeeper reduced its order" with scenarios
   two_worlds.run(play, worlds => {
     (admin, (clerk, _), bo) = (signed_in("admin"), invited("clerk", :storekeeper), household("bo"))
     kind_id = stock(admin, rice, 10, [(12, 30)])
-    seen = calls.Seen.of(bo.send(ordering(kind_id, 3)))
+    slip = bo.send(ordering(kind_id, 3))
     _ = worlds.secretly_either(
       owner: admin,
       outsiders: [bo, anonymous()],
-      () => admin.post_call(Server.orders.reduce(seen, 2)),
-      () => clerk.post_call(Server.orders.reduce(seen, 2)),
+      () => admin.post_call(reducing(slip, 2)),
+      () => clerk.post_call(reducing(slip, 2)),
     )
     _ = bo.send(ordering(kind_id, 10))  // so that there's none left, and he can ask
     try_changing_the_notice(bo)
@@ -154,7 +151,7 @@ fn set_up_users(name: Str) -> Customer {
   product = Product { ..rice, name: "Rice for {name}" }
   kind_id = stock(admin, product, 2, [(6, 30)])
   slip = user.send(ordering(kind_id, 4, product: product))
-  user.send(Server.orders.reduce(calls.Seen.of(slip), 3))
+  user.send(reducing(slip, 3))
   sold_out = Product { ..water, name: "Water for {name}" }
   sold_out_id = stock(admin, sold_out, 0, [(1, 30)])
   _ = admin.send(ordering(sold_out_id, 1, product: sold_out))

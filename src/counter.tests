@@ -1,14 +1,12 @@
 import tasks
 import test_tabs { css }
-import extra/data_table { Query }
 import server/scenarios { TestClient, becomes_true, kill, move_clock, start, wait }
 import ./account { household, invited, signed_in }
 import ./dates { fresh }
 import ./helpers {
-  handing_over, lots_of, order_rice, ordering, rice, slip_of, statuses, stock, water,
+  book_of, canceling, handing_over, lots_of, order_rice, ordering, ordering_on_paper, reducing,
+  rice, slip_of, statuses, stock, water, write_off, writing_off,
 }
-import ./history
-import ./lots
 import ./main { play }
 
 with scenarios
@@ -30,7 +28,7 @@ test "a handover takes the earliest food, and lasts through a restart" {
     start([])
     expect left_in_lots(keeper, kind_id) == [4, 20]
     expect slip_of(ann, slip) == Slip { ..slip, status: :handed_over }
-    expect ann.send(Server.orders.cancel(Seen.of(slip))) fails e
+    expect ann.send(canceling(slip)) fails e
       and e.message == "That order has already been handed over."
   })
 }
@@ -53,12 +51,12 @@ test "a handover races a loss, and is only recorded if it comes first" {
   play(() => {
     keeper = signed_in("admin")
     kind_id = stock(keeper, rice, 10, [(3, 30), (10, fresh)])
-    loss = Server.lots.write_off(kind_id, Seen.of(lots_of(keeper, kind_id)[1]), 1, :used)
+    loss = writing_off(kind_id, lots_of(keeper, kind_id)[1], 1)
     racing = [handing_over(order_rice(keeper, kind_id, 3)), loss]
     simulate(only: [], () => {
       replies = tasks.map_index(2, i => keeper.post_call(racing[i]))
       expect replies[1].status() == 200
-      last_line = copy keeper.send(Server.history.page(Query {})).rows[0]
+      last_line = copy book_of(keeper)[0]
       expect last_line.cause is :used
       expect last_line.unexpired == if replies[0].status() == 200 { 9 } else { 12 }
     })
@@ -80,7 +78,7 @@ test "a loss after the release sends the newest order back to waiting" {
     (keeper, ann) = (signed_in("admin"), household("ann"))
     kind_id = stock(keeper, rice, 10, [(6, 30), (10, fresh)])
     (older, newer) = (order_rice(ann, kind_id, 3), order_rice(ann, kind_id, 3))
-    keeper.send(Server.lots.write_off(kind_id, Seen.of(lots_of(keeper, kind_id)[1]), 1, :used))
+    write_off(keeper, kind_id, 1, lot: 1)
     expect keeper.send(handing_over(newer)) fails e and e.message.starts_with(has_to_wait)
     keeper.send(handing_over(older))
   })
@@ -155,7 +153,7 @@ test "an order that's written down for a neighbor takes its turn, and isn't the 
     (keeper, ann) = (signed_in("admin"), household("ann"))
     kind_id = stock(keeper, rice, 10, [(10, 30)])
     _ = order_rice(ann, kind_id, 1)
-    writing = Server.counter.write_down(Seen.of(Listing { kind_id, product: rice }), "Mrs. Mori", 2)
+    writing = ordering_on_paper(kind_id, 2, neighbor: "Mrs. Mori")
     expect ann.send(writing) fails e and e.kind is :forbidden
     _ = keeper.send(writing)
     waiting = keeper.send(Server.counter.open_orders()).waiting
@@ -233,7 +231,7 @@ test "the question is withdrawn if the order is canceled while it's open" with t
     (slip, _) = (order_rice(ann, kind_id, 2), order_rice(ann, kind_id, 3))
     tab = keeper.open_tab("/counter")
     tab.click("Hand over order 1")
-    ann.send(Server.orders.cancel(Seen.of(slip)))
+    ann.send(canceling(slip))
     wait(10s)
     expect not tab.is_visible("Record the handover") and tab.is_visible("Hand over order 2")
     expect left_in_lots(keeper, kind_id) == [9]
@@ -270,9 +268,7 @@ test "however the chosen food goes, a paper order's form says if any other is le
     tab.click("Take an order on paper")
     match exit {
       :expired => wait(1m)
-      :written_off => {
-        keeper.send(Server.lots.write_off(kind_id, Seen.of(lots_of(keeper, kind_id)[0]), 9, :used))
-      }
+      :written_off => write_off(keeper, kind_id, 9)
       :handed_over => keeper.send(handing_over(order_rice(keeper, kind_id, 9)))
     }
 
@@ -299,7 +295,7 @@ test "nothing is recorded if the order is reduced while the question is open" wi
     slip = order_rice(ann, stock(keeper, rice, 0, [(9, 60)]), 5)
     tab = keeper.open_tab("/counter")
     tab.click("Hand over order 1")
-    ann.send(Server.orders.reduce(Seen.of(slip), 2))
+    ann.send(reducing(slip, 2))
     wait(10s)
     tab.click("Record the handover")
     expect tab.has_text(css("body"), "has changed since") and statuses(ann) == [:released]

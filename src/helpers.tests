@@ -9,7 +9,7 @@ import ./dates { day }
 import ./food { CollectDays, Count, Lot, Product, Quantity }
 import ./history
 import ./kinds { Settings }
-import ./lots { LotDetails }
+import ./lots { Loss, LotDetails }
 import ./orders { Listing }
 import ./slips { Slip, Status }
 
@@ -28,6 +28,8 @@ pub const water = Product {
   usual_price: 180,
   sale_price: 60,
 }
+
+// ## The storeroom
 
 // Adds a kind whose lots go on sale with 90 days left, and returns its id. Each lot is given as its
 // quantity and the days that it has left.
@@ -71,9 +73,33 @@ pub fn lots_of(keeper: TestClient, kind_id: Str) -> List<Lot> {
   keeper.send(Server.kinds.one(kind_id)).lots.map(it => it.lot)
 }
 
+pub fn writing_off(
+  kind_id: Str,
+  lot: Lot,
+  quantity: Quantity,
+  loss: Loss = :used,
+) -> ExportCall<()> {
+  Server.lots.write_off(kind_id, Seen.of(lot), quantity, loss)
+}
+
+// `lot` counts from the earliest-dated one.
+pub fn write_off(
+  keeper: TestClient,
+  kind_id: Str,
+  quantity: Quantity,
+  lot: Size = 0,
+  loss: Loss = :used,
+) {
+  keeper.send(writing_off(kind_id, lots_of(keeper, kind_id)[lot], quantity, loss: loss))
+}
+
 pub fn bags_left(keeper: TestClient, kind_id: Str) -> Int {
   lots_of(keeper, kind_id).sum(lot => Int(lot.quantity))
 }
+
+// ## Orders
+//
+// A name that ends in "ing" gives a call, for any client to send.
 
 pub fn ordering(kind_id: Str, quantity: Quantity, product: Product = rice) -> ExportCall<Slip> {
   Server.orders.place(Seen.of(Listing { kind_id, product }), quantity)
@@ -83,16 +109,32 @@ pub fn order_rice(home: TestClient, kind_id: Str, quantity: Quantity) -> Slip {
   home.send(ordering(kind_id, quantity))
 }
 
+pub fn ordering_on_paper(
+  kind_id: Str,
+  quantity: Quantity,
+  neighbor: Str = "Mori",
+) -> ExportCall<Slip> {
+  Server.counter.write_down(Seen.of(Listing { kind_id, product: rice }), neighbor, quantity)
+}
+
 pub fn selling(kind_id: Str, quantity: Quantity) -> ExportCall<Slip> {
   Server.counter.sell(Seen.of(Listing { kind_id, product: rice }), "Mori", quantity)
 }
 
 pub fn handing_over(slip: Slip) -> ExportCall<()> { Server.counter.hand_over(Seen.of(slip)) }
 
+pub fn reducing(slip: Slip, quantity: Quantity) -> ExportCall<()> {
+  Server.orders.reduce(Seen.of(slip), quantity)
+}
+
+pub fn canceling(slip: Slip) -> ExportCall<()> { Server.orders.cancel(Seen.of(slip)) }
+
 // The new last day is counted from March 1.
 pub fn extending(slip: Slip, days_ahead: Int) -> ExportCall<()> {
   Server.counter.extend(Seen.of(slip), day(days_ahead))
 }
+
+// ## Reading back
 
 // Returns an earlier slip as it is now.
 pub fn slip_of(home: TestClient, earlier: Slip) -> Slip {
@@ -121,6 +163,12 @@ pub fn book_of(keeper: TestClient) -> List<history.Entry> {
   keeper.send(Server.history.page(Query {})).rows
 }
 
+pub fn mails_to(name: Str, since: Checkpoint) -> List<Text> {
+  since.outgoing_calls("MAIL {name}@example.com").map(it => it.body)
+}
+
+// ## Time
+
 // How long it is until a time in Japan in 2027, such as "03-15 23:59".
 pub fn time_until(when: Str) -> Duration {
   at = time.parse("2027-{when.replace(" ", "T")}:00+09:00") else panic("that isn't a time")
@@ -131,8 +179,4 @@ pub fn time_until(when: Str) -> Duration {
 pub fn wait_until(when: Str) {
   if time_until(when) > 1h { wait(time_until(when) - 1h, jumps: 50) }
   wait(time_until(when))
-}
-
-pub fn mails_to(name: Str, since: Checkpoint) -> List<Text> {
-  since.outgoing_calls("MAIL {name}@example.com").map(it => it.body)
 }

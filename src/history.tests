@@ -1,4 +1,4 @@
-import calls { Edit, Seen }
+import calls { Edit }
 import tasks
 import test_tabs { BrowserTab, css }
 import server/scenarios { TestClient, becomes_true, checkpoint, wait }
@@ -8,12 +8,15 @@ import ./counter
 import ./counter { Takings }
 import ./dates { day, fresh }
 import ./food { Product }
-import ./helpers { deliver, lots_of, order_rice, ordering, rice, slip_of, stock, water }
+import ./helpers {
+  book_of, canceling, deliver, handing_over, lots_of, order_rice, ordering, ordering_on_paper,
+  reducing, rice, slip_of, stock, water, write_off, writing_off,
+}
 import ./kinds { Settings }
 import ./lots { LotDetails }
 import ./main { play }
 import ./orders
-import ./orders { Listing }
+import ./page_helpers { cells_under, column }
 import ./slips { Slip }
 
 with scenarios, test_tabs
@@ -22,9 +25,9 @@ test "the stock book shows each change, newest first, and what it left" {
   play(() => {
     (keeper, ann) = (signed_in("admin"), household("ann"))
     kind_id = stock(keeper, rice, 10, [(15, 30)])
-    keeper.send(Server.counter.hand_over(Seen.of(order_rice(ann, kind_id, 3))))
+    keeper.send(handing_over(order_rice(ann, kind_id, 3)))
     lot = lots_of(keeper, kind_id)[0]
-    keeper.send(Server.lots.write_off(kind_id, Seen.of(lot), 4, :used))
+    keeper.send(writing_off(kind_id, lot, 4))
     was = LotDetails { label: "", best_before: day(30), quantity: 8 }
     _ = keeper.send(Server.lots.correct(kind_id, lot.id, Edit.of(was, LotDetails {
       ..was,
@@ -40,16 +43,15 @@ test "the stock book shows each change, newest first, and what it left" {
 
     tab = keeper.open_tab("/storeroom")
     tab.click("Stock book")
-    expect tab.texts(css("td:nth-child(4)"))
-      == ["", "+9 bags", "−8 bags", "−4 bags", "−3 bags", "+15 bags", ""]
-    expect tab.texts(css("td:nth-child(5)")) == ["9", "9", "0", "8", "12", "15", "0"]
-    expect tab.texts(css("td:nth-child(6)")) == ["7", "10", "10", "10", "10", "10", "10"]
+    expect column(tab, "Change") == ["", "+9 bags", "−8 bags", "−4 bags", "−3 bags", "+15 bags", ""]
+    expect column(tab, "In date after") == ["9", "9", "0", "8", "12", "15", "0"]
+    expect column(tab, "Reserve") == ["7", "10", "10", "10", "10", "10", "10"]
     expect tab.is_visible("Order 1, ann, ¥450") and tab.is_visible("Lot dated Apr 1, 2027")
-    expect tab.texts(css("td:nth-child(2)"))[0].contains("6:00")
-    expect tab.texts(css("td:nth-child(3)"))[4].ends_with("ann@example.com")
+    expect column(tab, "When")[0].contains("6:00")
+    expect column(tab, "What happened")[4].ends_with("ann@example.com")
 
     tab.visit(each("/book?search=ann", "/book?search=ann@example"))
-    expect becomes_true(5s, () => tab.texts(css("td:nth-child(4)")) == ["−3 bags"])
+    expect becomes_true(5s, () => column(tab, "Change") == ["−3 bags"])
   })
 }
 
@@ -57,12 +59,10 @@ test "each line says why the stock changed" {
   play(() => {
     keeper = signed_in("admin")
     kind_id = stock(keeper, rice, 0, [(15, 30)])
-    keeper.send(Server.counter.hand_over(Seen.of(order_rice(keeper, kind_id, 3))))
-    for loss in lots.Loss.all {
-      keeper.send(Server.lots.write_off(kind_id, Seen.of(lots_of(keeper, kind_id)[0]), 1, loss))
-    }
+    keeper.send(handing_over(order_rice(keeper, kind_id, 3)))
+    for loss in lots.Loss.all { write_off(keeper, kind_id, 1, loss: loss) }
 
-    causes = keeper.open_tab("/book").texts(css("td:nth-child(3)"))
+    causes = column(keeper.open_tab("/book"), "What happened")
     expected = ["Corrected", "Thrown away", "Used", "Handed over", "Received", "Reserve set"]
     expect causes.size == expected.size
     for i, cause in expected { expect causes[i].starts_with(cause) }
@@ -76,7 +76,7 @@ test "the book shows it when bags become boxes" {
     was = Settings { product: rice, minimum: 10 }
     boxed = Settings { ..was, product: Product { ..rice, unit: :box } }
     _ = keeper.send(Server.kinds.change(kind_id, Edit.of(was, boxed)))
-    expect keeper.open_tab("/book").texts(css("td:nth-child(3)"))
+    expect column(keeper.open_tab("/book"), "What happened")
       == ["Reserve set 10 boxes", "Received Lot dated Mar 31, 2027", "Reserve set 10 bags"]
   })
 }
@@ -96,7 +96,7 @@ test "a storekeeper can't pin a write-off on another by taking their name" {
   play(() => {
     (admin, (ann, _)) = (signed_in("admin"), invited("ann", :storekeeper))
     kind_id = stock(admin, rice, 0, [(15, 30)])
-    ann.send(Server.lots.write_off(kind_id, Seen.of(lots_of(ann, kind_id)[0]), 15, :thrown_away))
+    write_off(ann, kind_id, 15, loss: :thrown_away)
     _ = ann.send(Server.account.rename(Edit.of("ann", "Admin")))
     expect admin.open_tab("/book").texts(css("tbody tr"))[0].contains("ann@example.com")
   })
@@ -111,7 +111,12 @@ fn save(keeper: TestClient, kind_id: Str, was: Settings, settings: Settings) {
 }
 
 // Oldest first.
-fn what_happened(tab: BrowserTab) -> List<Text> { tab.texts(css("td:nth-child(3)")).reversed() }
+fn what_happened(tab: BrowserTab) -> List<Text> { column(tab, "What happened").reversed() }
+
+// The notes under the newest line's cause.
+fn newest_notes(tab: BrowserTab, heading: Str) -> List<Text> {
+  tab.texts(css("tr:first-child {cells_under(tab, heading)} small"))
+}
 
 test "the book shows how a storekeeper gave themselves fresh food for nothing" {
   play(() => {
@@ -120,7 +125,7 @@ test "the book shows how a storekeeper gave themselves fresh food for nothing" {
     free = Settings { ..usual, product: Product { ..rice, sale_price: 0 }, sale_days: 730 }
     save(keeper, kind_id, usual, free)
     slip = keeper.send(ordering(kind_id, 20, product: free.product))
-    keeper.send(Server.counter.hand_over(Seen.of(slip)))
+    keeper.send(handing_over(slip))
     save(keeper, kind_id, free, usual)
 
     lowered = "Settings changed Sale price from ¥150 to ¥0 Days on sale from 90 to 730"
@@ -133,9 +138,9 @@ test "the book shows how a storekeeper gave themselves fresh food for nothing" {
       "Handed over Order 1, Admin, ¥0 admin@example.com",
       put_back,
     ]
-    expect tab.texts(css("td:nth-child(4)")) == ["", "−20 bags", "", "+30 bags", ""]
-    expect tab.texts(css("td:nth-child(5)")) == ["10", "10", "30", "30", "0"]
-    expect tab.texts(css("td:nth-child(2)"))[0] == "Mar 1, 2027, 6:00 PM Admin admin@example.com"
+    expect column(tab, "Change") == ["", "−20 bags", "", "+30 bags", ""]
+    expect column(tab, "In date after") == ["10", "10", "30", "30", "0"]
+    expect column(tab, "When")[0] == "Mar 1, 2027, 6:00 PM Admin admin@example.com"
 
     tab.click("Filter by What happened")
     tab.click("Settings changed")
@@ -197,7 +202,7 @@ test "a line shows every setting that changed, in either language, and is found 
     kind_id = stock(keeper, rice, 10, [])
     save(keeper, kind_id, usual, Settings { product: water, minimum: 10, sale_days: 30 })
     tab = keeper.open_tab("/book?search={each("alpha", "water")}")
-    expect tab.texts(css("tr:first-child td:nth-child(3) small")) == [
+    expect newest_notes(tab, "What happened") == [
       "Name from “Alpha rice” to “Water, 2 L”",
       "Category from Rice to Water",
       "Usual price from ¥400 to ¥180",
@@ -206,7 +211,7 @@ test "a line shows every setting that changed, in either language, and is found 
     ]
 
     tab.visit("/book?lang=ja")
-    expect tab.texts(css("tr:first-child td:nth-child(3) small")) == [
+    expect newest_notes(tab, "内容") == [
       "品名を「Alpha rice」から「Water, 2 L」に変更",
       "種類をお米から水に変更",
       "通常価格を￥400から￥180に変更",
@@ -223,7 +228,7 @@ test "the book shows who cut whose order, and the stock and the takings stay as 
     (keeper, ann, bo) = (signed_in("admin"), household("ann"), household("bo"))
     kind_id = stock(keeper, rice, 10, [(20, 30)])
     (slip, _) = (order_rice(ann, kind_id, 10), order_rice(bo, kind_id, 4))
-    keeper.send(Server.orders.reduce(Seen.of(slip), 1))
+    keeper.send(reducing(slip, 1))
     tab = keeper.open_tab(each("/book?search=ann", "/book?search=ann@example"))
     expect tab.texts(css("td")) == [
       "Alpha rice",
@@ -235,7 +240,7 @@ test "the book shows who cut whose order, and the stock and the takings stay as 
     ]
 
     expect keeper.send(Server.counter.open_orders()).today == Takings {}
-    keeper.send(Server.counter.hand_over(Seen.of(slip_of(ann, slip))))
+    keeper.send(handing_over(slip_of(ann, slip)))
     expect keeper.send(Server.counter.open_orders()).today == Takings { orders: 1, yen: 150 }
   })
 }
@@ -243,13 +248,11 @@ test "the book shows who cut whose order, and the stock and the takings stay as 
 test "an order that was taken on paper is someone else's, even to the storekeeper who took it" {
   play(() => {
     keeper = signed_in("admin")
-    listing = Seen.of(Listing { kind_id: stock(keeper, rice, 10, [(20, 30)]), product: rice })
+    kind_id = stock(keeper, rice, 10, [(20, 30)])
     since = checkpoint()
-    slip = keeper.send(Server.counter.write_down(listing, "Mori", 4))
-    keeper.send(Server.orders.reduce(Seen.of(slip), 2))
-    keeper.send(
-      Server.orders.cancel(Seen.of(keeper.send(Server.counter.open_orders()).released[0].slip))
-    )
+    slip = keeper.send(ordering_on_paper(kind_id, 4))
+    keeper.send(reducing(slip, 2))
+    keeper.send(canceling(keeper.send(Server.counter.open_orders()).released[0].slip))
     wait(30m)
     expect since.outgoing_calls("MAIL").is_empty()
 
@@ -262,7 +265,7 @@ test "an order that was taken on paper is someone else's, even to the storekeepe
     tab.click(cause)
     expect becomes_true(5s, () => what_happened(tab) == [line])
 
-    expect what_happened(keeper.open_tab("/book?search=mori&lang=ja"))
+    expect column(keeper.open_tab("/book?search=mori&lang=ja"), "内容").reversed()
       == ["注文の減量 注文1、Mori、4袋から2袋に変更", "注文の取り消し 注文1、Mori、2袋"]
   })
 }
@@ -273,15 +276,14 @@ test "reducing or canceling your own order causes no line, mail or note" {
     (kind_id, since) = (stock(keeper, rice, 10, [(20, 30)]), checkpoint())
     for home in [ann, copy keeper] {
       slip = order_rice(home, kind_id, 5)
-      home.send(Server.orders.reduce(Seen.of(slip), 3))
-      home.send(Server.orders.cancel(Seen.of(slip_of(home, slip))))
+      home.send(reducing(slip, 3))
+      home.send(canceling(slip_of(home, slip)))
       [listed] = home.send(Server.orders.mine()) else panic("not just one order")
       expect listed.reductions.is_empty() and not listed.is_canceled_by_storekeeper
     }
 
     wait(30m)
-    expect keeper.send(Server.history.page(Query {})).rows.map(it => it.cause)
-      == [:received, :reserve_set]
+    expect book_of(keeper).map(it => it.cause) == [:received, :reserve_set]
     expect since.outgoing_calls("MAIL").all(it => it.body.contains("is ready to collect"))
   })
 }
@@ -293,13 +295,13 @@ test "when several people cut one order at once, the book has just the cut that 
     slip = order_rice(ann, stock(admin, rice, 10, [(20, 30)]), 9)
     simulate(only: [], () => {
       replies = tasks.map_index(3, i => match i {
-        0 => admin.post_call(Server.orders.cancel(Seen.of(slip)))
-        1 => keeper.post_call(Server.orders.reduce(Seen.of(slip), 1))
-        else => ann.post_call(Server.orders.reduce(Seen.of(slip), 2))
+        0 => admin.post_call(canceling(slip))
+        1 => keeper.post_call(reducing(slip, 1))
+        else => ann.post_call(reducing(slip, 2))
       })
 
       made = [0, 1, 2].filter(i => replies[i].status() == 200)
-      cuts = admin.send(Server.history.page(Query {})).rows.filter_map(it => it.cut?.quantity)
+      cuts = book_of(admin).filter_map(it => it.cut?.quantity)
       expect made.size == 1
       expect cuts == made.filter(i => i < 2).map(left => Cut { before: 9, after: left })
     })
@@ -338,13 +340,13 @@ test "the book and the counter show whose account it was, whatever people call t
         }
         :order(who) => open.push((order_rice(clients[who], kind_id, 1), everyone[who]))
         :hand_over(who) => if open.pop() is some((slip, buyer)) {
-          clients[who].send(Server.counter.hand_over(Seen.of(slip)))
+          clients[who].send(handing_over(slip))
           lines.insert(0, everyone.filter(name => name == everyone[who] or name == buyer))
         }
       }
     }
 
-    entries = clients[0].send(Server.history.page(Query {})).rows
+    entries = book_of(clients[0])
     expect entries.map(it => accounts([it.keeper_email, it.sold?.email])) == lines
     due = clients[0].send(Server.counter.open_orders()).released
     expect due.map(it => accounts([it.email])) == open.map(it => List.filled(1, it.1))

@@ -1,13 +1,12 @@
 // What a Japanese page says.
-import calls { ExportCall, Seen }
+import calls { ExportCall }
 import messages
 import test_tabs
 import server/scenarios { TestClient, anonymous, becomes_true, checkpoint }
 import ./account { household, invited, joined, mailed_code, signed_in }
-import ./helpers { ordering, rice, stock_rice }
+import ./helpers { canceling, ordering, rice, stock_rice }
 import ./kinds
 import ./main { play }
-import ./orders
 import ./page_helpers { shown }
 import ./people
 import ./reset
@@ -88,13 +87,13 @@ fn refusals_for(client: TestClient, id: Str, email: Str) -> List<Text> {
     + refusal_of(client, Server.reset.set_password(id, "a-password"))
     + refusal_of(client, Server.kinds.one(id))
     + refusal_of(client, ordering(id, 1))
-    + refusal_of(client, Server.orders.cancel(Seen.of(Slip {
+    + refusal_of(client, canceling(Slip {
       number: 9,
       product: rice,
       quantity: 1,
       total: 150,
       status: :released,
-    })))
+    }))
 }
 
 test "whoever calls, and about whomever, any refusal has a Japanese translation" {

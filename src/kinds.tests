@@ -3,12 +3,11 @@ import server/scenarios
 import ./account { household, signed_in }
 import ./dates { fresh }
 import ./helpers {
-  deliver, lots_of, order_rice, rice, statuses, stock, stock_rice, wait_until, water,
+  canceling, deliver, order_rice, rice, statuses, stock, stock_rice, wait_until, water, write_off,
 }
-import ./lots
 import ./main { play }
 import ./orders
-import ./page_helpers { shown }
+import ./page_helpers { column, shown }
 
 fn fill_in_rice(tab: BrowserTab, name: Str, sale_price: Str) {
   tab.click("Add a kind")
@@ -56,7 +55,7 @@ test "a new kind's form starts at 14 days to collect, which can be 1 to 60 or bl
 
     tab.click("Prices and reserve")
     expect tab.value("Days to collect") == ""
-    expect keeper.open_tab("/book").texts(css("td:nth-child(3)")).reversed() == [
+    expect column(keeper.open_tab("/book"), "What happened").reversed() == [
       "Reserve set 100 bags",
       "Settings changed Days to collect from 14 to 1",
       "Settings changed Days to collect from 1 to 60",
@@ -166,9 +165,9 @@ test "a kind is only removed once it has no lots and no open orders" with scenar
     removing = Server.kinds.remove(kind_id, Seen.of(Settings { product: rice, minimum: 10 }))
     expect keeper.send(removing) fails e and e.kind is :invalid
     _ = order_rice(ann, kind_id, 5)
-    keeper.send(Server.lots.write_off(kind_id, Seen.of(lots_of(keeper, kind_id)[0]), 15, :used))
+    write_off(keeper, kind_id, 15)
     expect keeper.send(removing) fails e and e.kind is :invalid
-    ann.send(Server.orders.cancel(Seen.of(ann.send(Server.orders.mine())[0].slip)))
+    ann.send(canceling(ann.send(Server.orders.mine())[0].slip))
 
     tab = keeper.open_tab("/storeroom/{kind_id}")
     tab.click("Remove this kind")

@@ -1,7 +1,6 @@
-import calls { Edit, Seen }
+import calls { Edit }
 import tasks
 import test_tabs { css }
-import extra/data_table { Query }
 import server/scenarios { TestClient, becomes_true, kill, move_clock, start, wait }
 import ./account { household, signed_in }
 import ./counter
@@ -9,15 +8,14 @@ import ./counter { Takings }
 import ./dates { day, fresh }
 import ./food { Quantity }
 import ./helpers {
-  change_settings, extending, last_days_of, lots_of, order_rice, ordering, rice, slip_of, statuses,
-  stock, stock_rice, time_until, wait_until, water,
+  book_of, canceling, change_settings, extending, handing_over, last_days_of, lots_of, order_rice,
+  ordering, ordering_on_paper, reducing, rice, slip_of, statuses, stock, stock_rice, time_until,
+  wait_until, water,
 }
-import ./history
 import ./kinds
 import ./kinds { Settings }
 import ./main { play }
 import ./orders
-import ./orders { Listing }
 import ./page_helpers { shown }
 import ./sale
 
@@ -25,7 +23,7 @@ with scenarios
 
 // The numbers on the book's "Order lapsed" lines, as they were written.
 fn lapsed_in_book(keeper: TestClient) -> List<Int> {
-  keeper.send(Server.history.page(Query {})).rows.filter_map(it => it.lapse?.number).reversed()
+  book_of(keeper).filter_map(it => it.lapse?.number).reversed()
 }
 
 fn orderable(home: TestClient) -> Int { home.send(Server.sale.current()).offers[0].orderable }
@@ -35,7 +33,7 @@ test "an order that isn't collected lapses, and its food passes down the queue" 
     (keeper, ann, bo) = (signed_in("admin"), household("ann"), household("bo"))
     kind_id = stock_rice(keeper)
     (slip, _) = (order_rice(ann, kind_id, 10), order_rice(bo, kind_id, 4))
-    ann.send(Server.orders.reduce(Seen.of(slip), 8))
+    ann.send(reducing(slip, 8))
     wait_until("03-15 23:59")
     expect statuses(ann) == [:released]
 
@@ -46,8 +44,7 @@ test "an order that isn't collected lapses, and its food passes down the queue" 
     expect statuses(bo) == [:released] and last_days_of(bo) == ["03-30"]
     expect keeper.send(Server.kinds.list())[0].levels.to_buy == 0 and orderable(bo) == 16
     expect keeper.send(Server.counter.open_orders()).today == Takings {}
-    expect ann.send(Server.orders.cancel(Seen.of(slip_of(ann, slip)))) fails e
-      and e.message == "That order has lapsed."
+    expect ann.send(canceling(slip_of(ann, slip))) fails e and e.message == "That order has lapsed."
 
     line: List<Text> = [
       "Alpha rice",
@@ -74,15 +71,13 @@ test "an order is handed over until midnight, and paper orders and storekeepers'
     (keeper, ann, bo) = (signed_in("admin"), household("ann"), household("bo"))
     kind_id = stock_rice(keeper)
     (anns, bos) = (order_rice(ann, kind_id, 3), order_rice(bo, kind_id, 3))
-    _ = keeper.send(
-      Server.counter.write_down(Seen.of(Listing { kind_id, product: rice }), "Mori", 2)
-    )
+    _ = keeper.send(ordering_on_paper(kind_id, 2))
     _ = order_rice(keeper, kind_id, 1)
     wait_until("03-15 23:59")
-    keeper.send(Server.counter.hand_over(Seen.of(anns)))
+    keeper.send(handing_over(anns))
 
     wait_until("03-16 00:01")
-    expect keeper.send(Server.counter.hand_over(Seen.of(bos))) fails e and e.kind is :invalid
+    expect keeper.send(handing_over(bos)) fails e and e.kind is :invalid
     expect keeper.send(extending(bos, 21)) fails e and e.kind is :invalid
     expect statuses(ann) == [:handed_over] and lapsed_in_book(keeper) == [2, 3, 4]
     expect lots_of(keeper, kind_id).map(lot => Int(lot.quantity)) == [17]
@@ -94,7 +89,7 @@ test "from midnight a ready order isn't handed over or extended, even before it 
   play(() => {
     keeper = signed_in("admin")
     slip = order_rice(keeper, stock_rice(keeper), 3)
-    call = each(Server.counter.hand_over(Seen.of(slip)), extending(slip, 21))
+    call = each(handing_over(slip), extending(slip, 21))
     move_clock(time_until("03-16 00:01"))
     expect keeper.send(call) fails e and e.message == "That order's last day has passed."
   })
@@ -111,7 +106,7 @@ test "from midnight no change of settings saves a ready order, even before it ha
     _ = keeper.send(Server.kinds.change(kind_id, Edit.of(was, settings)))
     wait(10m)
     expect statuses(keeper) == [:lapsed]
-    expect keeper.send(Server.history.page(Query {})).rows[0].cause is :order_lapsed
+    expect book_of(keeper)[0].cause is :order_lapsed
   })
 }
 
@@ -119,13 +114,13 @@ test "when handovers race midnight, each order is handed over in time or lapses"
   play(() => {
     (keeper, ann) = (signed_in("admin"), household("ann"))
     kind_id = stock_rice(keeper, collect_days: 1)
-    placed = List.filled_by(3, _ => Seen.of(order_rice(ann, kind_id, 1)))
+    placed = List.filled_by(3, _ => order_rice(ann, kind_id, 1))
     wait_until("03-02 23:59")
     wait(time_until("03-03 00:00") - each(3ms, 1ms, 0ms))
     simulate(only: [], () => {
       replies = tasks.map_index(3, i => {
         _ = tasks.sleep(1ms * i)
-        keeper.post_call(Server.counter.hand_over(placed[i]))
+        keeper.post_call(handing_over(placed[i]))
       })
 
       wait(1m)
@@ -204,7 +199,7 @@ test "after a stop, an overdue order lapses once, and the next one's day counts 
       wait(5s)
       keeper = signed_in("admin")
       expect lapsed_in_book(keeper) == [1]
-      expect japan.today(keeper.send(Server.history.page(Query {})).rows[0].at) == day(40)
+      expect japan.today(book_of(keeper)[0].at) == day(40)
       expect statuses(signed_in("ann")) == [:lapsed] and last_days_of(signed_in("bo")) == ["04-24"]
     }
   })

@@ -1,7 +1,6 @@
-import calls { Edit, Seen }
+import calls { Edit }
 import tasks
 import test_tabs { css }
-import extra/data_table { Query }
 import server/scenarios { becomes_true }
 import ./account { household, signed_in }
 import ./counter
@@ -9,14 +8,12 @@ import ./counter { Takings }
 import ./dates { day, fresh }
 import ./food { Lot }
 import ./helpers {
-  change_settings, deliver, extending, last_days_of, lots_of, order_rice, slip_of, statuses,
-  stock_rice, wait_until,
+  book_of, change_settings, deliver, extending, last_days_of, lots_of, order_rice, reducing,
+  slip_of, statuses, stock_rice, wait_until,
 }
-import ./history
 import ./lots
 import ./lots { LotDetails }
 import ./main { play }
-import ./orders
 import ./kinds
 import ./page_helpers { shown }
 
@@ -31,7 +28,7 @@ test "a ready order has a last day, which a reduction doesn't move, and a waitin
     expect last_days_of(ann) == ["03-15"] and last_days_of(bo) == [""]
 
     wait_until("03-05 12:00")
-    ann.send(Server.orders.reduce(Seen.of(slip), 8))
+    ann.send(reducing(slip, 8))
     expect keeper.send(Server.kinds.list())[0].levels.to_buy == 2
     expect shown(bo, "/orders", ".last-day").is_empty()
     tab = ann.open_tab("/orders")
@@ -78,7 +75,7 @@ test "an order is warned of food that's dated before its last day, and is then s
     expect shown(keeper, "/counter?show=waiting", "td.last-day") == ["Mar 20, 2027", "Mar 20, 2027"]
 
     wait_until("03-10 12:00")
-    ann.send(Server.orders.reduce(Seen.of(slip_of(ann, slip)), 4))
+    ann.send(reducing(slip_of(ann, slip), 4))
     for home in [ann, bo] {
       expect statuses(home) == [:released] and last_days_of(home) == ["03-24"]
     }
@@ -207,8 +204,7 @@ test "a storekeeper's own short order is extended with a line, but a waiting one
     expect keeper.send(extending(short, 61)) fails e and e.code == "changed_elsewhere"
     keeper.send(extending(slip_of(keeper, short), 61))
     expect last_days_of(keeper) == ["05-01", ""]
-    expect keeper.send(Server.history.page(Query {})).rows.filter_map(it => it.extension?.number)
-      == [2]
+    expect book_of(keeper).filter_map(it => it.extension?.number) == [2]
 
     // A change of standing starts afresh, even though that's sooner.
     deliver(keeper, kind_id, 9, 80)
@@ -222,8 +218,7 @@ test "when several storekeepers extend one order at once, each line starts where
     slip = order_rice(keeper, stock_rice(keeper), 5)
     simulate(only: [], () => {
       replies = tasks.map_index(3, i => keeper.post_call(extending(slip, 20 + i)))
-      lines =
-        keeper.send(Server.history.page(Query {})).rows.filter_map(it => it.extension?.last_day)
+      lines = book_of(keeper).filter_map(it => it.extension?.last_day)
       expect lines.size == replies.count(reply => reply.status() == 200)
       expect lines.map(it => it.after) + [day(14)] == [day(22)] + lines.map(it => it.before)
       expect last_days_of(keeper) == ["03-23"]

@@ -2,9 +2,10 @@ import test_tabs { css }
 import server/scenarios { kill, start, wait }
 import ./account { household, signed_in }
 import ./dates { day, fresh }
-import ./helpers { deliver, lots_of, order_rice, rice, statuses, stock }
+import ./helpers { deliver, lots_of, order_rice, rice, statuses, stock, writing_off }
 import ./kinds
 import ./main { play }
+import ./page_helpers { column }
 
 with scenarios
 
@@ -34,12 +35,11 @@ test "a write-off may go below the reserve, but not below nothing, and isn't mad
   play(() => {
     keeper = signed_in("admin")
     kind_id = stock(keeper, rice, 10, [(10, fresh)])
-    seen = Seen.of(lots_of(keeper, kind_id)[0])
-    expect keeper.send(Server.lots.write_off(kind_id, seen, 11, :used)) fails e
+    seen = copy lots_of(keeper, kind_id)[0]
+    expect keeper.send(writing_off(kind_id, seen, 11)) fails e
       and e.message == "The lot doesn't have that many."
-    keeper.send(Server.lots.write_off(kind_id, seen, 4, :used))
-    expect keeper.send(Server.lots.write_off(kind_id, seen, 4, :used)) fails e
-      and e.code == "changed_elsewhere"
+    keeper.send(writing_off(kind_id, seen, 4))
+    expect keeper.send(writing_off(kind_id, seen, 4)) fails e and e.code == "changed_elsewhere"
     expect keeper.send(Server.kinds.one(kind_id)).stock.levels.to_buy == 4
   })
 }
@@ -92,15 +92,15 @@ test "a storekeeper sees each lot, writes off an expired one, and corrects anoth
       == ["23 bags", "20 bags", "12 bags", "3 bags", "3 bags to clear the queue"]
     expect tab.texts(css("tbody .badge"))
       == ["Past its date", "On sale · 30 days left", "On sale from Dec 5, 2029"]
-    expect tab.texts(css("tbody td:nth-child(4)")) == ["7 bags", "12 bags", "11 bags"]
-    expect tab.texts(css("tbody td:nth-child(5)")) == ["", "2 bags", ""]
+    expect column(tab, "Quantity") == ["7 bags", "12 bags", "11 bags"]
+    expect column(tab, "Set aside") == ["", "2 bags", ""]
 
     tab.click("Write off: Mar 1, 2027")
     tab.click("Write it off")
     tab.click("Correct: Mar 5, 2030")
     tab.type(css("dialog input[type=number]"), "14")
     tab.click("Save")
-    expect tab.texts(css("tbody td:nth-child(4)")) == ["12 bags", "14 bags"]
+    expect column(tab, "Quantity") == ["12 bags", "14 bags"]
     expect tab.texts(css(".stats dd")) == ["26 bags", "20 bags", "12 bags", "0 bags"]
   })
 }

@@ -1,4 +1,4 @@
-import calls { Edit, Seen }
+import calls { Edit }
 import test_tabs { css }
 import time
 import server/scenarios { Checkpoint, PeerResponse, checkpoint, kill, set_peer, start, wait }
@@ -7,12 +7,11 @@ import ./counter
 import ./dates
 import ./dates { fresh }
 import ./helpers {
-  change_settings, deliver, extending, lots_of, mails_to, order_rice, ordering, rice, slip_of,
-  stock, stock_rice, wait_until, water,
+  canceling, change_settings, deliver, extending, handing_over, mails_to, order_rice, ordering,
+  ordering_on_paper, reducing, rice, slip_of, stock, stock_rice, wait_until, water, write_off,
 }
-import ./lots
 import ./main { play }
-import ./orders { Listing }
+import ./orders
 import ./people
 import ./pickup
 import ./roles { Role }
@@ -69,15 +68,13 @@ test "a household hears of the storekeeper's canceling, but not of its own or of
   play(() => {
     (keeper, ann) = (signed_in("admin"), household("ann"))
     kind_id = stock(keeper, rice, 0, [(10, 30)])
-    placed = List.filled_by(3, _ => Seen.of(order_rice(ann, kind_id, 1)))
+    placed = List.filled_by(3, _ => order_rice(ann, kind_id, 1))
     wait(30m)
     since = checkpoint()
-    ann.send(Server.orders.cancel(placed[0]))
-    keeper.send(Server.orders.cancel(placed[1]))
-    keeper.send(Server.counter.hand_over(placed[2]))
-    _ = keeper.send(
-      Server.counter.write_down(Seen.of(Listing { kind_id, product: rice }), "Mori", 1)
-    )
+    ann.send(canceling(placed[0]))
+    keeper.send(canceling(placed[1]))
+    keeper.send(handing_over(placed[2]))
+    _ = keeper.send(ordering_on_paper(kind_id, 1))
     wait(30m)
     expect since.outgoing_calls("MAIL").map(it => it.body.contains("Order 2 was canceled"))
       == [true]
@@ -91,7 +88,7 @@ test "a household is mailed both quantities when a storekeeper reduces its order
     (slip, _) = (order_rice(ann, kind_id, 10), order_rice(bo, kind_id, 4))
     wait(30m)
     since = checkpoint()
-    keeper.send(Server.orders.reduce(Seen.of(slip), 1))
+    keeper.send(reducing(slip, 1))
     wait(11m)
     [mail] = mails_to("ann", since) else panic("not just one mail")
     expect mail.contains("Order 1 was reduced by the storekeeper from 10 bags to 1 bag")
@@ -106,11 +103,9 @@ test "each reduction is mailed, in its own unit, even if the order is closed bef
     kind_id = stock(keeper, water, 0, [(2000, 30)])
     set_peer("smtp", :down)
     slip = ann.send(ordering(kind_id, 1200, product: water))
-    for left in [6, 2] {
-      keeper.send(Server.orders.reduce(Seen.of(slip_of(ann, slip)), left))
-    }
+    for left in [6, 2] { keeper.send(reducing(slip_of(ann, slip), left)) }
 
-    keeper.send(Server.counter.hand_over(Seen.of(slip_of(ann, slip))))
+    keeper.send(handing_over(slip_of(ann, slip)))
     wait(30m)
 
     since = checkpoint()
@@ -129,7 +124,7 @@ test "a mail that was held up isn't sent once it's untrue" {
     set_peer("smtp", :down)
     slip = order_rice(ann, stock(signed_in("admin"), rice, 0, [(10, 30)]), 1)
     wait(30m)
-    ann.send(Server.orders.cancel(Seen.of(slip)))
+    ann.send(canceling(slip))
     since = checkpoint()
     set_peer("smtp", :ok)
     wait(30m)
@@ -146,7 +141,7 @@ test "a mail that was held up still goes if it was only untrue for a few minutes
     wait(11m)
 
     // All of this comes between two rounds of announcing.
-    keeper.send(Server.lots.write_off(kind_id, Seen.of(lots_of(keeper, kind_id)[0]), 1, :used))
+    write_off(keeper, kind_id, 1)
     wait(8m)
     deliver(keeper, kind_id, 1, fresh)
 
@@ -164,7 +159,7 @@ test "a mail that was held up gives way to the newer news" {
     set_peer("smtp", :down)
     _ = order_rice(ann, kind_id, 1)
     wait(11m)
-    keeper.send(Server.lots.write_off(kind_id, Seen.of(lots_of(keeper, kind_id)[0]), 1, :used))
+    write_off(keeper, kind_id, 1)
 
     since = checkpoint()
     set_peer("smtp", :ok)
@@ -198,7 +193,7 @@ test "a cancellation's mail is given up after 14 days, and a ready order's isn't
     kind_id = stock(keeper, rice, 10, [(20, 30)])
     set_peer("smtp", :status(550))
     (first, _) = (order_rice(ann, kind_id, 1), order_rice(ann, kind_id, 1))
-    keeper.send(Server.orders.cancel(Seen.of(first)))
+    keeper.send(canceling(first))
     wait(length)
 
     since = checkpoint()
@@ -221,7 +216,7 @@ test "a household that has left gets no more mail" {
     deliver(keeper, kind_id, 1, fresh)
     wait(30m)
     released = keeper.send(Server.counter.open_orders()).released[0].slip
-    keeper.send(Server.orders.cancel(Seen.of(released)))
+    keeper.send(canceling(released))
     wait(30m)
     expect mails_to("ann", since).is_empty()
   })
@@ -251,12 +246,12 @@ test "each kind of news is mailed to just those who could read it on the site" {
     _ = keeper.send(Server.people.set_disabled(ann_id, is_disabled))
 
     since = checkpoint()
-    keeper.send(Server.orders.reduce(Seen.of(slip), 1))
+    keeper.send(reducing(slip, 1))
     deliver(keeper, kind_id, 1, fresh)
     wait(11m)
-    keeper.send(Server.lots.write_off(kind_id, Seen.of(lots_of(keeper, kind_id)[1]), 1, :used))
+    write_off(keeper, kind_id, 1, lot: 1)
     wait(11m)
-    keeper.send(Server.orders.cancel(Seen.of(Slip { ..slip, quantity: 1, total: 150 })))
+    keeper.send(canceling(Slip { ..slip, quantity: 1, total: 150 }))
     wait(11m)
     can_read = ann.post_call(Server.orders.mine()).status() == 200
     expect mails_to("ann", since).size == if can_read { 4 } else { 0 }
@@ -278,7 +273,7 @@ test "a household is mailed its day once, is reminded two days before, and hears
     (kind_id, since) = (stock_rice(keeper), checkpoint())
     (slip, _) = (order_rice(ann, kind_id, 10), order_rice(bo, kind_id, 4))
     wait_until("03-05 12:00")
-    ann.send(Server.orders.reduce(Seen.of(slip), 8))
+    ann.send(reducing(slip, 8))
     wait_until("03-13 08:59")
     [mail] = mails_to("ann", since) else panic("not just one mail")
     expect mail.contains("Please collect it by March 15, 2027, or it lapses.")
@@ -301,12 +296,10 @@ test "of the orders that reach their last day, only a household's uncollected on
     (keeper, ann, bo) = (signed_in("admin"), household("ann"), household("bo"))
     kind_id = stock_rice(keeper)
     (_, anns) = (order_rice(bo, kind_id, 3), order_rice(ann, kind_id, 3))
-    _ = keeper.send(
-      Server.counter.write_down(Seen.of(Listing { kind_id, product: rice }), "Mori", 2)
-    )
+    _ = keeper.send(ordering_on_paper(kind_id, 2))
     wait_until("03-15 23:59")
     since = checkpoint()
-    keeper.send(Server.counter.hand_over(Seen.of(anns)))
+    keeper.send(handing_over(anns))
     wait(30m)
     expect news_for("bo", since) == [uncollected] and since.outgoing_calls("MAIL").size == 1
   })
@@ -497,13 +490,9 @@ test "in the end, the last that a household heard of each open order is true" (s
       match step {
         :order => open.push(order_rice(ann, kind_id, 1))
         :cancel_oldest => if not open.is_empty() {
-          ann.send(Server.orders.cancel(Seen.of(slip_of(ann, open.remove(0)))))
+          ann.send(canceling(slip_of(ann, open.remove(0))))
         }
-        :lose_one => {
-          keeper.send(
-            Server.lots.write_off(kind_id, Seen.of(lots_of(keeper, kind_id)[0]), 1, :used)
-          )
-        }
+        :lose_one => write_off(keeper, kind_id, 1)
         :deliver_one => deliver(keeper, kind_id, 1, fresh)
         :pause(minutes) => wait(1m * minutes)
         :leave_for(days) => wait(24h * days, jumps: 10)
@@ -534,12 +523,8 @@ test "in the end, a household's last mail about each order has its last day, or 
       oldest = mine.last_where(it => it.closed_at is none)
       match step {
         :other(:order) => _ = order_rice(ann, kind_id, 1)
-        :other(:cancel_oldest) => if oldest is some(order) {
-          ann.send(Server.orders.cancel(Seen.of(order.slip)))
-        }
-        :other(:lose_one) => keeper.send(
-          Server.lots.write_off(kind_id, Seen.of(lots_of(keeper, kind_id)[0]), 1, :used)
-        )
+        :other(:cancel_oldest) => if oldest is some(order) { ann.send(canceling(order.slip)) }
+        :other(:lose_one) => write_off(keeper, kind_id, 1)
         :other(:deliver_one) => deliver(keeper, kind_id, 1, fresh)
         :other(:pause(minutes)) => wait(1m * minutes)
         :other(:leave_for(days)) => wait(24h * days, jumps: 10)
@@ -587,10 +572,10 @@ test "a cut is mailed once if the relay lets it within 14 days, and isn't tried 
       since = checkpoint()
       set_peer("smtp", response_of(spell.relay), optional: true)
       if spell.is_canceled {
-        signed_in("admin").send(Server.orders.cancel(Seen.of(placed[i])))
+        signed_in("admin").send(canceling(placed[i]))
         unsent.push((today, "Order {placed[i].number} was canceled"))
       } else {
-        signed_in("admin").send(Server.orders.reduce(Seen.of(placed[i]), 1))
+        signed_in("admin").send(reducing(placed[i], 1))
         unsent.push((today, "Order {placed[i].number} was reduced"))
       }
 

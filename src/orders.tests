@@ -2,10 +2,10 @@ import tasks
 import test_tabs { css }
 import server/scenarios { anonymous, becomes_true, wait }
 import ./account { household, joined, signed_in }
-import ./counter
 import ./dates { fresh }
 import ./helpers {
-  deliver, order_rice, ordering, rice, slip_of, statuses, stock, stock_rice, wait_until,
+  canceling, deliver, handing_over, order_rice, ordering, reducing, rice, slip_of, statuses, stock,
+  stock_rice, wait_until,
 }
 import ./main { play }
 
@@ -56,14 +56,14 @@ test "canceling or reducing an order releases the next, and an order can't grow"
     (ann, bo) = (household("ann"), household("bo"))
     kind_id = stock(signed_in("admin"), rice, 10, [(15, 30)])
     (first, second) = (order_rice(ann, kind_id, 7), order_rice(bo, kind_id, 2))
-    expect ann.send(Server.orders.reduce(Seen.of(first), each(7, 8))) fails e and e.kind is :invalid
-    ann.send(Server.orders.reduce(Seen.of(first), 4))
+    expect ann.send(reducing(first, each(7, 8))) fails e and e.kind is :invalid
+    ann.send(reducing(first, 4))
     expect statuses(ann) == [:released] and statuses(bo) == [:needs_replacements]
 
-    expect ann.send(Server.orders.cancel(Seen.of(first))) fails e and e.code == "changed_elsewhere"
-    ann.send(Server.orders.cancel(Seen.of(slip_of(ann, first))))
+    expect ann.send(canceling(first)) fails e and e.code == "changed_elsewhere"
+    ann.send(canceling(slip_of(ann, first)))
     expect statuses(ann) == [:canceled] and slip_of(bo, second).status is :released
-    expect ann.send(Server.orders.cancel(Seen.of(slip_of(ann, first)))) fails e
+    expect ann.send(canceling(slip_of(ann, first))) fails e
       and e.message == "That order has been canceled."
   })
 }
@@ -72,13 +72,13 @@ test "only its household or a storekeeper can touch an order, and a stranger can
   play(() => {
     (keeper, ann, bo) = (signed_in("admin"), household("ann"), household("bo"))
     kind_id = stock(keeper, rice, 0, [(15, 30)])
-    seen = Seen.of(order_rice(ann, kind_id, 3))
-    expect bo.send(Server.orders.cancel(seen)) fails e and e.kind is :not_found
-    expect bo.send(Server.orders.reduce(seen, 1)) fails e and e.kind is :not_found
+    slip = order_rice(ann, kind_id, 3)
+    expect bo.send(canceling(slip)) fails e and e.kind is :not_found
+    expect bo.send(reducing(slip, 1)) fails e and e.kind is :not_found
     expect order_rice(joined("mal"), kind_id, 1) fails e and e.kind is :forbidden
     expect order_rice(anonymous(), kind_id, 1) fails e and e.kind is :signed_out
 
-    keeper.send(Server.orders.cancel(seen))
+    keeper.send(canceling(slip))
     expect ann.send(Server.orders.mine())[0].is_canceled_by_storekeeper
   })
 }
@@ -100,7 +100,7 @@ test "a household sees what to collect and pay, and where its other orders stand
   play(() => {
     (keeper, ann) = (signed_in("admin"), household("ann"))
     kind_id = stock(keeper, rice, 20, [(4, 10), (20, 60), (4, fresh)])
-    keeper.send(Server.counter.hand_over(Seen.of(order_rice(ann, kind_id, 1))))
+    keeper.send(handing_over(order_rice(ann, kind_id, 1)))
     for quantity in [2, 4] { _ = order_rice(ann, kind_id, quantity) }
     _ = order_rice(household("bo"), kind_id, 3)
     _ = order_rice(ann, kind_id, 1)
@@ -145,10 +145,10 @@ test "an order shows each time that a storekeeper reduced it, also once it's clo
     (keeper, ann, bo) = (signed_in("admin"), household("ann"), household("bo"))
     kind_id = stock(keeper, rice, 10, [(20, 30)])
     (slip, _) = (order_rice(ann, kind_id, 10), order_rice(bo, kind_id, 4))
-    keeper.send(Server.orders.reduce(Seen.of(slip), 6))
-    ann.send(Server.orders.reduce(Seen.of(slip_of(ann, slip)), 5))
+    keeper.send(reducing(slip, 6))
+    ann.send(reducing(slip_of(ann, slip), 5))
     wait(6h)
-    keeper.send(Server.orders.reduce(Seen.of(slip_of(ann, slip)), 1))
+    keeper.send(reducing(slip_of(ann, slip), 1))
     notes: List<Text> = [
       "Reduced by the storekeeper on Mar 1, 2027, from 10 bags to 6 bags",
       "Reduced by the storekeeper on Mar 2, 2027, from 5 bags to 1 bag",
@@ -158,8 +158,8 @@ test "an order shows each time that a storekeeper reduced it, also once it's clo
     expect tab.texts(css(".order .reduction")) == notes
     expect bo.open_tab("/orders").count(css(".reduction")) == 0
 
-    seen = Seen.of(slip_of(ann, slip))
-    keeper.send(each(Server.counter.hand_over(seen), Server.orders.cancel(seen)))
+    reduced = slip_of(ann, slip)
+    keeper.send(each(handing_over(reduced), canceling(reduced)))
     tab.reload()
     expect tab.texts(css(".list .reduction")) == notes
     tab.visit("/orders?lang=ja")
@@ -173,8 +173,8 @@ test "on a phone, a closed order's reduction wraps and isn't cut off" with test_
   play(() => {
     (keeper, ann) = (signed_in("admin"), household("ann"))
     slip = order_rice(ann, stock(keeper, rice, 10, [(20, 30)]), 10)
-    keeper.send(Server.orders.reduce(Seen.of(slip), 1))
-    keeper.send(Server.orders.cancel(Seen.of(slip_of(ann, slip))))
+    keeper.send(reducing(slip, 1))
+    keeper.send(canceling(slip_of(ann, slip)))
     tab = ann.open_tab("/orders")
     tab.resize(390, 800)
     [title, note] = tab.bounding_boxes(css(".list small")) else panic("not just two")
@@ -188,10 +188,8 @@ test "on a phone, a closed order's badge neither cuts off its date nor squeezes 
   play(() => {
     (keeper, ann) = (signed_in("admin"), household("ann"))
     slip = order_rice(ann, stock_rice(keeper, collect_days: 1), 10)
-    keeper.send(Server.orders.reduce(Seen.of(slip), 1))
-    if each(true, false) {
-      keeper.send(Server.orders.cancel(Seen.of(slip_of(ann, slip))))
-    }
+    keeper.send(reducing(slip, 1))
+    if each(true, false) { keeper.send(canceling(slip_of(ann, slip))) }
 
     wait_until("03-03 00:15")
     tab = ann.open_tab("/orders")

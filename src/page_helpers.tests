@@ -10,6 +10,16 @@ pub fn shown(client: TestClient, address: Str, selector: Str) -> List<Text> {
   texts
 }
 
+// Selects the cells of the table's column that has this heading.
+pub fn cells_under(tab: BrowserTab, heading: Str) -> Text {
+  position = tab.texts(css("thead th")).find(heading) else panic("no column is headed {heading}")
+  "td:nth-child({position + 1})"
+}
+
+pub fn column(tab: BrowserTab, heading: Str) -> List<Text> {
+  tab.texts(css(cells_under(tab, heading)))
+}
+
 // ## The counter's dialogs
 
 pub fn fill_in(tab: BrowserTab, neighbor: Str, quantity: Str) {

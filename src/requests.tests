@@ -3,13 +3,13 @@ import tasks
 import test_tabs { css }
 import server/scenarios { TestClient, checkpoint, kill, set_peer, start, wait }
 import ./account { household, invited, signed_in }
-import ./counter
 import ./dates { fresh }
-import ./helpers { change_settings, deliver, lots_of, mails_to, order_rice, stock_rice, wait_until }
+import ./helpers {
+  canceling, change_settings, deliver, handing_over, lots_of, mails_to, order_rice, reducing,
+  stock_rice, wait_until, writing_off,
+}
 import ./kinds
-import ./lots
 import ./main { play }
-import ./orders
 import ./people
 import ./slips { Slip }
 
@@ -49,7 +49,7 @@ test "whoever asked, and didn't withdraw, is mailed once when a lapse frees the 
     wait_until("03-17 12:00")
     slip = order_rice(cy, kind_id, 6)
     wait_until("03-18 12:00")
-    cy.send(Server.orders.cancel(Seen.of(slip)))
+    cy.send(canceling(slip))
     wait(30m)
     expect mails_to("bo", since).size == 1
   })
@@ -65,8 +65,8 @@ test "everyone who asked is mailed once, whatever makes more, and however often 
     replies = tasks.map_index(4, i => homes[i % 2].post_call(Server.requests.ask(kind_id)))
     expect replies.all(reply => reply.status() == 200)
     match reason {
-      0 => keeper.send(Server.orders.cancel(Seen.of(slip)))
-      1 => keeper.send(Server.orders.reduce(Seen.of(slip), 5))
+      0 => keeper.send(canceling(slip))
+      1 => keeper.send(reducing(slip, 5))
       2 => deliver(keeper, kind_id, 1, 30)
       3 => change_settings(keeper, kind_id, it => { it.sale_days = 91 })
       else => wait(6h)
@@ -112,7 +112,7 @@ test "a request is still shown, and can be withdrawn, once its kind has left the
     (keeper, bo) = (signed_in("admin"), household("bo"))
     (kind_id, slip) = sold_out(keeper)
     bo.send(Server.requests.ask(kind_id))
-    keeper.send(Server.counter.hand_over(Seen.of(slip)))
+    keeper.send(handing_over(slip))
     wait(30m)
     tab = bo.open_tab("/")
     expect tab.texts(css(".card :is(h2, .empty)"))
@@ -129,7 +129,7 @@ test "a mail that's held up goes once, and only while it's true and wanted" {
     (kind_id, slip) = sold_out(keeper)
     bo.send(Server.requests.ask(kind_id))
     set_peer("smtp", :down)
-    keeper.send(Server.orders.cancel(Seen.of(slip)))
+    keeper.send(canceling(slip))
     wait(1h)
     if is_ordered_again { _ = order_rice(keeper, kind_id, 6) }
     if is_withdrawn { bo.send(Server.requests.withdraw(kind_id)) }
@@ -151,13 +151,11 @@ test "a request ends without a mail if its household is disabled, or its kind is
     (kind_id, slip) = sold_out(keeper)
     bo.send(Server.requests.ask(kind_id))
     since = checkpoint()
-    keeper.send(Server.orders.cancel(Seen.of(slip)))
+    keeper.send(canceling(slip))
     if each(true, false) {
       _ = keeper.send(Server.people.set_disabled(bo_id, true))
     } else {
-      for lot in lots_of(keeper, kind_id) {
-        keeper.send(Server.lots.write_off(kind_id, Seen.of(lot), lot.quantity, :used))
-      }
+      for lot in lots_of(keeper, kind_id) { keeper.send(writing_off(kind_id, lot, lot.quantity)) }
 
       settings = keeper.send(Server.kinds.one(kind_id)).stock.settings
       keeper.send(Server.kinds.remove(kind_id, Seen.of(settings)))

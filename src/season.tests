@@ -1,12 +1,15 @@
 // Plays generated sale seasons against the real server, beside a storeroom that's kept by hand.
-import calls { Edit, Seen }
+import calls { Edit }
 import time
 import extra/data_table { Query }
 import server/scenarios { TestClient, move_clock, wait }
 import ./account { signed_in }
 import ./counter
 import ./dates
-import ./helpers { change_settings, deliver, extending, lots_of, ordering, rice, selling }
+import ./helpers {
+  canceling, change_settings, deliver, extending, handing_over, lots_of, ordering, reducing, rice,
+  selling, writing_off,
+}
 import ./history
 import ./kinds { Settings }
 import ./lots
@@ -182,11 +185,11 @@ fn take_step(keeper: TestClient, kind_id: Str, edit hand: ByHand, step: Step) {
       hand_over(keeper, edit hand, choice % hand.orders.size)
     }
     :cancel(choice) => if not hand.orders.is_empty() {
-      keeper.send(Server.orders.cancel(Seen.of(open_slips(keeper)[choice % hand.orders.size])))
+      keeper.send(canceling(open_slips(keeper)[choice % hand.orders.size]))
       _ = hand.close(choice % hand.orders.size)
     }
     :reduce_by_one(choice) => if hand.orders.get(choice) is some(quantity) and quantity > 1 {
-      keeper.send(Server.orders.reduce(Seen.of(open_slips(keeper)[choice]), quantity - 1))
+      keeper.send(reducing(open_slips(keeper)[choice], quantity - 1))
       hand.orders[choice] -= 1
     }
     :redate(choice, days_left) => if lots_of(keeper, kind_id).get(choice) is some(lot) {
@@ -205,7 +208,7 @@ fn take_step(keeper: TestClient, kind_id: Str, edit hand: ByHand, step: Step) {
       hand.units.grow_by(quantity, hand.day + fresh_days)
     }
     :lose_one(choice) => if lots_of(keeper, kind_id).get(choice) is some(lot) {
-      keeper.send(Server.lots.write_off(kind_id, Seen.of(lot), 1, :thrown_away))
+      keeper.send(writing_off(kind_id, lot, 1, loss: :thrown_away))
       hand.take_out(units_of([lot])[0])
     }
     :set_minimum(minimum) => {
@@ -246,7 +249,7 @@ fn take_step(keeper: TestClient, kind_id: Str, edit hand: ByHand, step: Step) {
 }
 
 fn hand_over(keeper: TestClient, edit hand: ByHand, place: Int) {
-  reply = keeper.post_call(Server.counter.hand_over(Seen.of(open_slips(keeper)[place])))
+  reply = keeper.post_call(handing_over(open_slips(keeper)[place]))
   baskets = hand.baskets()
   expect reply.status() == if place < baskets.size { 200 } else { 400 }
   if place >= baskets.size { return }

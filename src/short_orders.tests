@@ -1,14 +1,13 @@
 // What a household is told to do about an order that's short of aging food.
-import calls { Seen }
 import test_tabs
 import server/scenarios { Checkpoint, TestClient, checkpoint, set_peer }
 import ./account { household, signed_in }
 import ./dates { fresh }
 import ./helpers {
-  deliver, last_days_of, mails_to, order_rice, slip_of, statuses, stock_rice, wait_until,
+  canceling, deliver, last_days_of, mails_to, order_rice, reducing, slip_of, statuses, stock_rice,
+  wait_until,
 }
 import ./main { play }
-import ./orders
 import ./page_helpers { shown }
 
 with scenarios, test_tabs
@@ -74,13 +73,13 @@ test "a short order is told how much would fit, and a new figure alone sends no 
       and advice_by_mail("cy", since) == [no_help_by_mail]
 
     later = checkpoint()
-    ann.send(Server.orders.cancel(Seen.of(slip_of(ann, anns))))
+    ann.send(canceling(slip_of(ann, anns)))
     wait_until("03-03 12:00")
     expect advice_on_screen(bo)
       == ["Reduce it to 5 bags or fewer by Mar 17, 2027. It lapses if there still isn't enough."]
     expect mails_to("bo", later).is_empty()
 
-    bo.send(Server.orders.reduce(Seen.of(slip_of(bo, bos)), 5))
+    bo.send(reducing(slip_of(bo, bos), 5))
     expect statuses(bo) == [:released] and last_days_of(bo) == ["03-17"]
     expect statuses(cy) == [:needs_aging_food]
   })
@@ -96,7 +95,7 @@ test "a mail that was held up has the figure as it is when it's sent, in both la
     wait_until("03-02 23:00")
     set_peer("smtp", :down)
     wait_until("03-03 00:15")
-    ann.send(Server.orders.reduce(Seen.of(slip_of(ann, anns)), 1))
+    ann.send(reducing(slip_of(ann, anns), 1))
 
     since = checkpoint()
     set_peer("smtp", :ok)
@@ -160,7 +159,7 @@ test "following the advice ends a shortage, and nothing less or else would" (
 
       expect figure is none or 1 <= (figure else 0) < earlier.quantity
       for quantity in reverse 1..Int(earlier.quantity) {
-        ann.send(Server.orders.reduce(Seen.of(slip_of(ann, earlier)), quantity))
+        ann.send(reducing(slip_of(ann, earlier), quantity))
         expect (slip_of(ann, earlier).status is not :needs_aging_food)
           == (quantity <= (figure else 0))
       }

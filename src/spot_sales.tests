@@ -1,16 +1,14 @@
 // "Sell on the spot", at the counter.
-import calls { Seen }
+import calls
 import tasks
-import test_tabs { BrowserTab, css }
+import test_tabs { css }
 import time
-import server/scenarios { TestClient, becomes_true, checkpoint, kill, start, wait }
+import server/scenarios { becomes_true, checkpoint, kill, start, wait }
 import ./account { household, invited, signed_in }
-import ./counter
-import ./counter { Counter, Takings }
 import ./dates { fresh, today }
 import ./helpers {
-  bags_left, book_of, change_settings, deliver, has_only_taken, last_days_of, mails_to, order_rice,
-  selling, slip_of, statuses, stock, stock_rice, wait_until, water,
+  bags_left, book_of, change_settings, deliver, handing_over, has_only_taken, last_days_of,
+  mails_to, order_rice, selling, slip_of, statuses, stock, stock_rice, wait_until, water,
 }
 import ./history
 import ./main { play }
@@ -67,7 +65,7 @@ test "a sale leaves a ready order its last day, and sends its household no mail"
     wait_until("03-05 13:00")
     expect slip_of(ann, anns) == anns and last_days_of(ann) == ["03-15"]
     expect mails_to("ann", since).is_empty()
-    keeper.send(Server.counter.hand_over(Seen.of(anns)))
+    keeper.send(handing_over(anns))
     expect bags_left(keeper, kind_id) == 11 and has_only_taken(keeper, 2, 1350)
   })
 }
@@ -162,9 +160,7 @@ test "storekeepers who sell and hand over at once stop at the reserve" {
     anns = order_rice(ann, kind_id, 3)
     simulate(only: [], () => {
       replies = tasks.map_index(5, i => {
-        if i == 2 {
-          return keepers[0].post_call(Server.counter.hand_over(Seen.of(anns)))
-        }
+        if i == 2 { return keepers[0].post_call(handing_over(anns)) }
 
         keepers[i % 2].post_call(selling(kind_id, 3))
       })
