@@ -1,7 +1,9 @@
 import calls { Edit }
 import test_tabs { css }
 import time
-import server/scenarios { Checkpoint, PeerResponse, checkpoint, kill, set_peer, start, wait }
+import server/scenarios {
+  Checkpoint, PeerResponse, TestClient, checkpoint, kill, set_peer, start, wait,
+}
 import ./account { household, invited, signed_in }
 import ./counter
 import ./dates
@@ -15,7 +17,7 @@ import ./orders
 import ./people
 import ./pickup
 import ./roles { Role }
-import ./slips { Slip }
+import ./slips { ListedOrder, Slip }
 
 with scenarios
 
@@ -474,6 +476,25 @@ type Step =
   | leave_for(Days)
   | relay(Relay)
 
+fn oldest_open(home: TestClient) -> ListedOrder? {
+  home.send(Server.orders.mine()).last_where(it => it.closed_at is none)
+}
+
+// Returns the reply, if the step places an order.
+fn take_step(keeper: TestClient, ann: TestClient, kind_id: Str, step: Step) -> Slip? {
+  match step {
+    :order => return order_rice(ann, kind_id, 1)
+    :cancel_oldest => if oldest_open(ann) is some(order) { ann.send(canceling(order.slip)) }
+    :lose_one => write_off(keeper, kind_id, 1)
+    :deliver_one => deliver(keeper, kind_id, 1, fresh)
+    :pause(minutes) => wait(1m * minutes)
+    :leave_for(days) => wait(24h * days, jumps: 10)
+    :relay(relay) => set_peer("smtp", response_of(relay), optional: true)
+  }
+
+  none
+}
+
 // Whether the last that Ann heard of an order was that it's ready. `placed` is the reply she got.
 fn was_told_ready(placed: Slip, since: Checkpoint) -> Bool {
   latest = mails_to("ann", since).last_where(it => it.contains("Order {placed.number} "))
@@ -485,25 +506,16 @@ test "in the end, the last that a household heard of each open order is true" (s
   play(() => {
     (keeper, ann) = (signed_in("admin"), household("ann"))
     (kind_id, since) = (stock(keeper, rice, 19, [(20, 30)]), checkpoint())
-    var open = List.filled(1, order_rice(ann, kind_id, 1))
+    var placed = List.filled(1, order_rice(ann, kind_id, 1))
     for step in steps {
-      match step {
-        :order => open.push(order_rice(ann, kind_id, 1))
-        :cancel_oldest => if not open.is_empty() {
-          ann.send(canceling(slip_of(ann, open.remove(0))))
-        }
-        :lose_one => write_off(keeper, kind_id, 1)
-        :deliver_one => deliver(keeper, kind_id, 1, fresh)
-        :pause(minutes) => wait(1m * minutes)
-        :leave_for(days) => wait(24h * days, jumps: 10)
-        :relay(relay) => set_peer("smtp", response_of(relay), optional: true)
-      }
+      if take_step(keeper, ann, kind_id, step) is some(slip) { placed.push(slip) }
     }
 
     set_peer("smtp", :ok, optional: true)
     wait(30m)
-    for placed in open {
-      expect was_told_ready(placed, since) == (slip_of(ann, placed).status is :released)
+    for slip in placed {
+      status = slip_of(ann, slip).status
+      if status is not :canceled { expect was_told_ready(slip, since) == (status is :released) }
     }
   })
 }
@@ -519,17 +531,9 @@ test "in the end, a household's last mail about each order has its last day, or 
     (kind_id, since) = (stock(keeper, rice, 18, [(20, 30)], collect_days: 3), checkpoint())
     _ = order_rice(ann, kind_id, 1)
     for step in steps {
-      mine = ann.send(Server.orders.mine())
-      oldest = mine.last_where(it => it.closed_at is none)
       match step {
-        :other(:order) => _ = order_rice(ann, kind_id, 1)
-        :other(:cancel_oldest) => if oldest is some(order) { ann.send(canceling(order.slip)) }
-        :other(:lose_one) => write_off(keeper, kind_id, 1)
-        :other(:deliver_one) => deliver(keeper, kind_id, 1, fresh)
-        :other(:pause(minutes)) => wait(1m * minutes)
-        :other(:leave_for(days)) => wait(24h * days, jumps: 10)
-        :other(:relay(relay)) => set_peer("smtp", response_of(relay), optional: true)
-        :extend_oldest => if oldest is some(order) and order.last_day is some(date) {
+        :other(usual) => _ = take_step(keeper, ann, kind_id, usual)
+        :extend_oldest => if oldest_open(ann) is some(order) and order.last_day is some(date) {
           keeper.send(extending(order.slip, time.days_between(dates.today, date) + 1))
         }
         :set_collect_days(days) =>
