@@ -61,12 +61,14 @@ pub fn change_settings(keeper: TestClient, kind_id: Str, change: fn(edit Setting
   _ = keeper.send(Server.kinds.change(kind_id, Edit.of(was, settings)))
 }
 
-pub fn deliver(keeper: TestClient, kind_id: Str, quantity: Quantity, days_left: Int) {
-  keeper.send(Server.lots.add(kind_id, LotDetails {
-    label: "",
-    best_before: day(days_left),
-    quantity,
-  }))
+pub fn deliver(
+  keeper: TestClient,
+  kind_id: Str,
+  quantity: Quantity,
+  days_left: Int,
+  label: Str = "",
+) {
+  keeper.send(Server.lots.add(kind_id, LotDetails { label, best_before: day(days_left), quantity }))
 }
 
 pub fn lots_of(keeper: TestClient, kind_id: Str) -> List<Lot> {

@@ -9,14 +9,15 @@ import ./counter { Takings }
 import ./dates { day, fresh }
 import ./food { Product }
 import ./helpers {
-  book_of, canceling, deliver, handing_over, lots_of, order_rice, ordering, ordering_on_paper,
-  reducing, rice, slip_of, stock, water, write_off, writing_off,
+  book_of, canceling, change_settings, deliver, extending, handing_over, has_only_taken, lots_of,
+  order_rice, ordering, ordering_on_paper, reducing, rice, slip_of, stock, stock_rice, wait_until,
+  water, write_off, writing_off,
 }
 import ./kinds { Settings }
 import ./lots { LotDetails }
 import ./main { play }
 import ./orders
-import ./page_helpers { cells_under, column }
+import ./page_helpers { cells_under, column, shown }
 import ./slips { Slip }
 
 with scenarios, test_tabs
@@ -305,6 +306,55 @@ test "when several people cut one order at once, the book has just the cut that 
       expect made.size == 1
       expect cuts == made.filter(i => i < 2).map(left => Cut { before: 9, after: left })
     })
+  })
+}
+
+// ## Every line about an order
+
+test "each line about an order shows its household's name of today, and is found by it" {
+  set_time_limit(2m)
+  play(() => {
+    (keeper, ann, bo) = (signed_in("admin"), household("ann"), household("bo"))
+    kind_id = stock_rice(keeper)
+    (first, second) = (order_rice(ann, kind_id, 4), order_rice(ann, kind_id, 2))
+    _ = order_rice(bo, kind_id, 1)
+    keeper.send(reducing(first, 3))
+    keeper.send(handing_over(slip_of(ann, first)))
+    keeper.send(extending(slip_of(ann, second), 19))
+    _ = ann.send(Server.account.rename(Edit.of("ann", "Sato")))
+    wait_until("03-21 12:00")
+
+    lines: List<Text> = [
+      "Order lapsed Order 2, Sato, 2 bags Not collected ann@example.com",
+      "Order extended Order 2, Sato, last day from Mar 15, 2027 to Mar 20, 2027 ann@example.com",
+      "Handed over Order 1, Sato, ¥450 ann@example.com",
+      "Order reduced Order 1, Sato, from 4 bags to 3 bags ann@example.com",
+    ]
+
+    expect column(keeper.open_tab("/book?search=Sato"), "What happened") == lines
+    expect column(keeper.open_tab("/book?search=Sato%20automatic"), "What happened") == lines[..1]
+  })
+}
+
+test "an order keeps a renamed food's old name and price, and its line has the new name" {
+  play(() => {
+    (keeper, ann) = (signed_in("admin"), household("ann"))
+    kind_id = stock_rice(keeper)
+    slip = order_rice(ann, kind_id, 2)
+    change_settings(keeper, kind_id, it => {
+      it.product = Product { ..rice, name: "Shrimp pilaf", sale_price: 120 }
+    })
+
+    expect shown(ann, "/orders", ".order .food-heading :is(h2, p)")
+      == ["Alpha rice", "2 bags · ¥300"]
+    tab = keeper.open_tab("/counter")
+    expect column(tab, "Food") == ["Alpha rice"] and column(tab, "Price") == ["¥300"]
+
+    keeper.send(handing_over(slip))
+    tab.visit("/book")
+    expect column(tab, "Food")[0] == "Shrimp pilaf"
+    expect column(tab, "What happened")[0] == "Handed over Order 1, ann, ¥300 ann@example.com"
+    expect has_only_taken(keeper, 1, 300)
   })
 }
 

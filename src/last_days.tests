@@ -8,8 +8,8 @@ import ./counter { Takings }
 import ./dates { day, fresh }
 import ./food { Lot }
 import ./helpers {
-  book_of, change_settings, deliver, extending, last_days_of, lots_of, order_rice, reducing,
-  slip_of, statuses, stock_rice, wait_until,
+  book_of, canceling, change_settings, deliver, extending, last_days_of, lots_of, order_rice,
+  reducing, slip_of, statuses, stock_rice, wait_until,
 }
 import ./lots
 import ./lots { LotDetails }
@@ -127,6 +127,19 @@ test "filling the setting in gives days, another number leaves them, and blankin
     for home in [signed_in("ann"), signed_in("bo")] {
       expect statuses(home) == [:released] and last_days_of(home) == [""]
     }
+  })
+}
+
+test "a household that cancels on its last day and orders again gets a new one" {
+  play(() => {
+    ann = household("ann")
+    kind_id = stock_rice(signed_in("admin"))
+    slip = order_rice(ann, kind_id, 3)
+    wait_until("03-15 12:00")
+    expect last_days_of(ann) == ["03-15"]
+    ann.send(canceling(slip))
+    expect order_rice(ann, kind_id, 3).number == 2
+    expect statuses(ann) == [:released, :canceled] and last_days_of(ann) == ["03-29", ""]
   })
 }
 

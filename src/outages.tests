@@ -9,7 +9,7 @@ import ./helpers {
 import ./history
 import ./main { play }
 import ./page_helpers {
-  begin_sale, dialog_of, fill_in, is_filled_in, press_in_outage, press_once_back,
+  begin_sale, column, dialog_of, fill_in, is_filled_in, press_in_outage, press_once_back,
 }
 import ./people
 import ./orders
@@ -147,6 +147,27 @@ test "an order can be canceled after its reduction was left in doubt" {
     tab.click("Cancel the order")
     expect ann.send(Server.orders.mine()).map(it => (Int(it.slip.quantity), it.slip.status))
       == [(3, :canceled)]
+  })
+}
+
+test "a write-off of a whole lot that's in doubt goes with its lot, and the page says to check" {
+  set_time_limit(2m)
+  play(() => {
+    keeper = signed_in("admin")
+    tab = keeper.open_tab("/storeroom/{stock_rice(keeper)}")
+    tab.click("Write off: Apr 30, 2027")
+    press_in_outage(tab, "Write it off")
+    tab.set_network(:ok)
+    wait(10s)
+    expect tab.count(css("dialog")) == 0
+    expect tab.screen().contains("This may or may not have been saved. Please check.")
+    earlier = book_of(keeper)
+    expect earlier.filter(it => it.cause is :thrown_away).map(it => it.change) == [-20]
+
+    tab.click("Remove this kind")
+    tab.click("Remove")
+    expect book_of(keeper)[1..] == earlier
+    expect column(keeper.open_tab("/book"), "What happened")[0] == "Reserve set 0 bags"
   })
 }
 

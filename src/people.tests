@@ -1,9 +1,9 @@
 import tasks
 import test_tabs { css, open_tab }
 import server/scenarios { TestClient, anonymous, becomes_true, checkpoint }
-import ./account { id_of, invited, join_by_form, joined, mailed_code, signed_in }
+import ./account { id_of, invited, join_by_form, joined, mailed_code, sign_in_by_form, signed_in }
 import ./main { play }
-import ./page_helpers { press_in_outage, press_once_back }
+import ./page_helpers { column, press_in_outage, press_once_back }
 import ./people
 import ./reset
 import ./roles { Role }
@@ -67,6 +67,26 @@ test "only a storekeeper lets someone in, and doing so never demotes them" with 
     _ = admin.send(Server.people.set_role(id_of(admin, "ann"), :storekeeper))
     admin.send(letting_in)
     expect ann.send(Server.account.me()).is_storekeeper
+  })
+}
+
+test "a newcomer who is turned away can be enabled again, and a withdrawn invitation is gone"
+    with scenarios, test_tabs {
+  set_time_limit(2m)
+  play(() => {
+    (admin, di) = (signed_in("admin"), joined("di"))
+    (eds_code, office) = (invitation(admin, "ed", :household), admin.open_tab("/people"))
+    office.click("Turn away: di@example.com")
+    office.click("Withdraw invitation: ed@example.com")
+    expect di.send(Server.account.me()) fails e and e.kind is :signed_out
+    expect column(office, "Name") == ["Admin", "di"] and office.count(css(".newcomer")) == 0
+    expect column(office, "Role") == ["admin", "newcomer Disabled"] and not can_accept(eds_code)
+
+    office.click("Enable: di@example.com")
+    expect office.is_visible("Waiting to be let in") and office.is_visible("Let in: di@example.com")
+    tab = open_tab("/", browser: "phone")
+    sign_in_by_form(tab, "di", "a-password")
+    expect tab.is_visible("You've joined")
   })
 }
 

@@ -111,6 +111,34 @@ test "a mail that was held up has the figure as it is when it's sent, in both la
   })
 }
 
+test "with no days to collect, only the screen gives advice, and short orders stay open" {
+  set_time_limit(2m)
+  play(() => {
+    (keeper, ann, bo) = (signed_in("admin"), household("ann"), household("bo"))
+    kind_id = stock_rice(keeper, lots: [(6, 1), (1, 60), (10, fresh)], collect_days: none)
+    _ = (order_rice(ann, kind_id, 4), order_rice(bo, kind_id, 2))
+    expect statuses(ann) + statuses(bo) == [:released, :released]
+    wait_until("03-02 23:59")
+    since = checkpoint()
+    wait_until("03-03 23:59")
+    expect advice_on_screen(ann) == ["Reduce it to 1 bag or fewer."]
+    expect advice_on_screen(bo) == ["Reducing it won't help at present."]
+    for (name, number) in [("ann", 1), ("bo", 2)] {
+      [mail] = mails_to(name, since) else panic("not just one mail")
+      expect mail.lines().filter(line => not line.is_blank()) == [
+        "注文{number}は順番待ちに戻りました / Order {number} has gone back to waiting",
+        "https://app.example/orders",
+      ]
+    }
+
+    expect shown(keeper, "/counter?show=waiting", "td button")
+      == ["Reduce", "Cancel", "Reduce", "Cancel"]
+    wait_until("04-01 12:00")
+    expect statuses(signed_in("ann")) + statuses(signed_in("bo"))
+      == [:needs_aging_food, :needs_aging_food]
+  })
+}
+
 type Few = Int where 1 <= it <= 5
 type Left = Int where 0 <= it <= 9
 

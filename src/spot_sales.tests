@@ -7,14 +7,16 @@ import server/scenarios { becomes_true, checkpoint, kill, start, wait }
 import ./account { household, invited, signed_in }
 import ./dates { fresh, today }
 import ./helpers {
-  bags_left, book_of, change_settings, deliver, handing_over, has_only_taken, last_days_of,
-  mails_to, order_rice, selling, slip_of, statuses, stock, stock_rice, wait_until, water,
+  bags_left, book_of, canceling, change_settings, deliver, handing_over, has_only_taken,
+  last_days_of, mails_to, order_rice, selling, slip_of, statuses, stock, stock_rice, wait_until,
+  water,
 }
 import ./history
 import ./main { play }
-import ./page_helpers { begin_sale, dialog_of, fill_in, is_filled_in }
+import ./page_helpers { begin_sale, dialog_of, fill_in, is_filled_in, shown }
 import ./sale
 import ./slips { Slip }
+import ./people
 
 with scenarios
 
@@ -210,6 +212,49 @@ test "each lot of a sale is shown, in Japanese too" with test_tabs {
     tab.click("販売を確定")
     expect dialog_of(tab)
       == ["注文1として販売しました", "￥900", "賞味期限 2027/03/20 4袋", "賞味期限 2027/04/30 2袋"]
+  })
+}
+
+test "a sale for nothing names lots of one date in the order that they were entered"
+    with test_tabs {
+  play(() => {
+    keeper = signed_in("admin")
+    kind_id = stock_rice(keeper, lots: [(10, fresh)])
+    for label in ["Shed", "Hall"] { deliver(keeper, kind_id, 4, 60, label: label) }
+    change_settings(keeper, kind_id, it => { it.product.sale_price = 0 })
+    tab = begin_sale(keeper, "6")
+    tab.click("Confirm the sale")
+    expect dialog_of(tab) == [
+      "Sold as order 1",
+      "¥0",
+      "Best before Apr 30, 2027 Shed 4 bags",
+      "Best before Apr 30, 2027 Hall 2 bags",
+    ]
+    expect bags_left(keeper, kind_id) == 12 and has_only_taken(keeper, 1, 0)
+  })
+}
+
+test "a disabled household's waiting order stops a sale, until a storekeeper cancels it"
+    with test_tabs {
+  play(() => {
+    (keeper, (bo, bo_id)) = (signed_in("admin"), invited("bo"))
+    (kind_id, since) = (stock_rice(keeper), checkpoint())
+    slip = order_rice(bo, kind_id, 18)
+    _ = keeper.send(Server.people.set_disabled(bo_id, true))
+    expect slip.status is :needs_replacements
+    expect shown(keeper, "/storeroom", ".shopping strong") == ["8 bags"]
+    tab = begin_sale(keeper, "1")
+    tab.click("Confirm the sale")
+    expect tab.has_text(css("dialog"), "The reserve can't spare any more of that")
+
+    keeper.send(canceling(slip))
+    wait(5s)
+    tab.click("Confirm the sale")
+    expect dialog_of(tab)[..2] == ["Sold as order 2", "¥150"] and has_only_taken(keeper, 1, 150)
+    expect shown(keeper, "/storeroom", ".alert")[0].starts_with("There's nothing to buy.")
+    tab.close()
+    wait(30m)
+    expect mails_to("bo", since).is_empty()
   })
 }
 
