@@ -165,6 +165,11 @@ pub fn book_of(keeper: TestClient) -> List<history.Entry> {
   keeper.send(Server.history.page(Query {})).rows
 }
 
+// What each line that's about an order says happened to it.
+pub fn events_in(lines: [history.Entry]) -> List<history.OrderEvent> {
+  lines.filter_map(it => it.order?.event)
+}
+
 pub fn mails_to(name: Str, since: Checkpoint) -> List<Text> {
   since.outgoing_calls("MAIL {name}@example.com").map(it => it.body)
 }

@@ -8,15 +8,13 @@ import ./access
 import ./account
 import ./book { Cause, Cut, Extension, Lapse, Line, TermsChange }
 import ./food { Unit }
-import ./japan
-import ./slips
-import ./slips { ListedOrder }
+import ./order { Order }
 import ./state { database, State }
 
-pub data Sold { number: Int, household: Text, email: Text?, yen: Int }
-pub data CutOrder { number: Int, household: Text, email: Text?, quantity: Cut }
-pub data LapsedOrder { number: Int, household: Text, email: Text?, what: Lapse }
-pub data ExtendedOrder { number: Int, household: Text, email: Text?, last_day: Extension }
+pub type OrderEvent = sold(yen: Int) | cut(Cut) | lapsed(Lapse) | extended(Extension)
+
+// The order that a line is about, and what happened to it. An order on paper has no `email`.
+pub data OrderNote { number: Int, household: Text, email: Text?, event: OrderEvent }
 
 // A lapse has no `keeper`.
 pub data Entry {
@@ -29,10 +27,7 @@ pub data Entry {
   cause: Cause,
   change: Int,
   best_before: Date?,
-  sold: Sold?,
-  cut: CutOrder?,
-  lapse: LapsedOrder?,
-  extension: ExtendedOrder?,
+  order: OrderNote?,
   terms: TermsChange?,
   unexpired: Int,
   minimum: Int,
@@ -56,16 +51,7 @@ export query page(staff: Staff, query: Query) -> ServerPage<Entry> {
 }
 
 fn searched_text(entry: Entry) -> Text {
-  household = entry.sold?.household
-    else entry.cut?.household
-    else entry.lapse?.household
-    else entry.extension?.household
-    else ""
-  email = entry.sold?.email
-    else entry.cut?.email
-    else entry.lapse?.email
-    else entry.extension?.email
-    else ""
+  (household, email) = (entry.order?.household else "", entry.order?.email else "")
   old_name = entry.terms?.before.name else ""
   keeper = entry.keeper else "Automatic 自動"  // as the page has it, in either language
   "{entry.food} {old_name} {keeper} {entry.keeper_email else ""} {household} {email}"
@@ -73,17 +59,6 @@ fn searched_text(entry: Entry) -> Text {
 
 fn entry(db: State, staff: Staff, id: Str, line: Line) -> Entry {
   Line { at, unit, cause, change, best_before, unexpired, minimum, .. } = line
-  var sold: Sold? = none, cut: CutOrder? = none
-  var lapse: LapsedOrder? = none, extension: ExtendedOrder? = none
-  if line.order_number is some(number) {
-    ListedOrder { slip, household, email, .. } =
-      slips.for_storekeeper(db, staff, number, japan.today(at))
-    if cause is :handed_over { sold = Sold { number, household, email, yen: slip.total } }
-    cut = line.cut.map(quantity => CutOrder { number, household, email, quantity })
-    lapse = line.lapse.map(what => LapsedOrder { number, household, email, what })
-    extension = line.extension.map(last_day => ExtendedOrder { number, household, email, last_day })
-  }
-
   var keeper: Text? = none, keeper_email: Text? = none
   if cause is not :order_lapsed {
     keeper = account.name_of(db, line.keeper_id)
@@ -101,12 +76,27 @@ fn entry(db: State, staff: Staff, id: Str, line: Line) -> Entry {
     cause,
     change,
     best_before,
-    sold,
-    cut,
-    lapse,
-    extension,
+    order: order_note(db, staff, line),
     terms: line.terms,
     unexpired,
     minimum,
   }
+}
+
+fn order_note(db: State, staff: Staff, line: Line) -> OrderNote? {
+  number = try line.order_number
+  (owner, order) = access.order(db, access.storekeeper(staff), number)
+  OrderNote {
+    number,
+    household: order.household(db, owner),
+    email: access.email_of(staff, owner),
+    event: event_of(line, order),
+  }
+}
+
+fn event_of(line: Line, order: Order) -> OrderEvent {
+  if line.cause is :handed_over { return :sold(order.total()) }
+  if line.cut is some(cut) { return :cut(cut) }
+  if line.lapse is some(lapse) { return :lapsed(lapse) }
+  :extended(line.extension else panic("the rules allow no other line about an order"))
 }

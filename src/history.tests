@@ -9,9 +9,9 @@ import ./counter { Takings }
 import ./dates { day, fresh }
 import ./food { Product }
 import ./helpers {
-  book_of, canceling, change_settings, deliver, extending, handing_over, has_only_taken, lots_of,
-  order_rice, ordering, ordering_on_paper, reducing, rice, slip_of, stock, stock_rice, wait_until,
-  water, write_off, writing_off,
+  book_of, canceling, change_settings, deliver, events_in, extending, handing_over, has_only_taken,
+  lots_of, order_rice, ordering, ordering_on_paper, reducing, rice, slip_of, stock, stock_rice,
+  wait_until, water, write_off, writing_off,
 }
 import ./kinds { Settings }
 import ./lots { LotDetails }
@@ -302,9 +302,10 @@ test "when several people cut one order at once, the book has just the cut that 
       })
 
       made = [0, 1, 2].filter(i => replies[i].status() == 200)
-      cuts = book_of(admin).filter_map(it => it.cut?.quantity)
+      cuts = events_in(book_of(admin))
       expect made.size == 1
-      expect cuts == made.filter(i => i < 2).map(left => Cut { before: 9, after: left })
+      expect cuts
+        == made.filter(i => i < 2).map(left => OrderEvent.cut(Cut { before: 9, after: left }))
     })
   })
 }
@@ -397,7 +398,7 @@ test "the book and the counter show whose account it was, whatever people call t
     }
 
     entries = book_of(clients[0])
-    expect entries.map(it => accounts([it.keeper_email, it.sold?.email])) == lines
+    expect entries.map(it => accounts([it.keeper_email, it.order?.email])) == lines
     due = clients[0].send(Server.counter.open_orders()).released
     expect due.map(it => accounts([it.email])) == open.map(it => List.filled(1, it.1))
   })

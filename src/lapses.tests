@@ -23,7 +23,11 @@ with scenarios
 
 // The numbers on the book's "Order lapsed" lines, as they were written.
 fn lapsed_in_book(keeper: TestClient) -> List<Int> {
-  book_of(keeper).filter_map(it => it.lapse?.number).reversed()
+  book_of(keeper)
+    .filter_map(it => it.order)
+    .filter(it => it.event is :lapsed(_))
+    .map(it => it.number)
+    .reversed()
 }
 
 fn orderable(home: TestClient) -> Int { home.send(Server.sale.current()).offers[0].orderable }

@@ -8,8 +8,8 @@ import ./counter { Takings }
 import ./dates { day, fresh }
 import ./food { Lot }
 import ./helpers {
-  book_of, canceling, change_settings, deliver, extending, last_days_of, lots_of, order_rice,
-  reducing, slip_of, statuses, stock_rice, wait_until,
+  book_of, canceling, change_settings, deliver, events_in, extending, last_days_of, lots_of,
+  order_rice, reducing, slip_of, statuses, stock_rice, wait_until,
 }
 import ./lots
 import ./lots { LotDetails }
@@ -217,7 +217,10 @@ test "a storekeeper's own short order is extended with a line, but a waiting one
     expect keeper.send(extending(short, 61)) fails e and e.code == "changed_elsewhere"
     keeper.send(extending(slip_of(keeper, short), 61))
     expect last_days_of(keeper) == ["05-01", ""]
-    expect book_of(keeper).filter_map(it => it.extension?.number) == [2]
+    expect book_of(keeper)
+        .filter_map(it => it.order)
+        .map(it => (it.number, it.event is :extended(_)))
+      == [(2, true)]
 
     // A change of standing starts afresh, even though that's sooner.
     deliver(keeper, kind_id, 9, 80)
@@ -231,7 +234,8 @@ test "when several storekeepers extend one order at once, each line starts where
     slip = order_rice(keeper, stock_rice(keeper), 5)
     simulate(only: [], () => {
       replies = tasks.map_index(3, i => keeper.post_call(extending(slip, 20 + i)))
-      lines = book_of(keeper).filter_map(it => it.extension?.last_day)
+      lines = events_in(book_of(keeper))
+        .filter_map(it => if it is :extended(moved) { some(moved) } else { none })
       expect lines.size == replies.count(reply => reply.status() == 200)
       expect lines.map(it => it.after) + [day(14)] == [day(22)] + lines.map(it => it.before)
       expect last_days_of(keeper) == ["03-23"]

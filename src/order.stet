@@ -1,6 +1,7 @@
 // An order as it's saved. While it's open, it also has a ticket in its shelf's queue.
+import ./account
 import ./food { Lot, Product, Quantity }
-import ./state { UserName }
+import ./state { State, UserName }
 
 pub type LapseReason = not_collected | not_enough_on_sale
 
@@ -19,4 +20,11 @@ pub data Order {
   placed_at: Moment,
   neighbor: UserName? = none,
   outcome: Outcome = :open,
+}
+
+pub fn Order.total(self) -> Int { @quantity * @product.sale_price }
+
+// Whom it's for: the neighbor, or else its owner by today's name.
+pub fn Order.household(self, db: State, owner: Str) -> Text {
+  @neighbor else account.name_of(db, owner)
 }

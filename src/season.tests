@@ -7,8 +7,8 @@ import ./account { signed_in }
 import ./counter
 import ./dates
 import ./helpers {
-  canceling, change_settings, deliver, extending, handing_over, lots_of, ordering, reducing, rice,
-  selling, writing_off,
+  canceling, change_settings, deliver, events_in, extending, handing_over, lots_of, ordering,
+  reducing, rice, selling, writing_off,
 }
 import ./history
 import ./kinds { Settings }
@@ -319,7 +319,9 @@ fn check_the_sale(keeper: TestClient, hand: ByHand) {
 
 fn check_the_lapses(keeper: TestClient, hand: ByHand) {
   lines = keeper.send(Server.history.page(Query {}.with_filter("cause", "order_lapsed", true))).rows
-  lapses = lines.filter_map(line => line.lapse?.what).reversed()
+  lapses = events_in(lines)
+    .filter_map(it => if it is :lapsed(lapse) { some(lapse) } else { none })
+    .reversed()
   expect lapses.map(it => (Int(it.quantity), it.reason is :not_collected)) == hand.lapses
 }
 

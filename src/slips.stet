@@ -51,14 +51,8 @@ pub fn listed(db: State, viewer: Viewer, number: Int, today: Date) -> ListedOrde
   (owner, order) = access.order(db, viewer, number)
   Order { product, quantity, placed_at, .. } = order
   var shown = ListedOrder {
-    slip: Slip {
-      number,
-      product,
-      quantity,
-      total: quantity * product.sale_price,
-      status: :canceled,
-    },
-    household: order.neighbor else account.name_of(db, owner),
+    slip: Slip { number, product, quantity, total: order.total(), status: :canceled },
+    household: order.household(db, owner),
     placed_at,
   }
 

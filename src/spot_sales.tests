@@ -38,7 +38,8 @@ test "a sale has one line, counts in the takings, and is never mailed or lapsed"
     lines = book_of(keeper)
     expect lines[1..] == earlier
     expect lines[0].cause is :handed_over and (lines[0].change, lines[0].unexpired) == (-3, 17)
-    expect lines[0].sold == history.Sold { number: 1, household: "Mori", email: none, yen: 450 }
+    expect lines[0].order
+      == history.OrderNote { number: 1, household: "Mori", email: none, event: :sold(450) }
     expect since.outgoing_calls("MAIL").is_empty() and statuses(keeper).is_empty()
   })
 }

@@ -3,8 +3,8 @@ import locale
 import messages
 import extra/data_table { Column, DataTable, FilterOption, Query }
 import ../../src/book { Cause, TermsChange }
-import ../../src/food { CollectDays }
-import ../../src/history { Entry }
+import ../../src/food { CollectDays, Unit }
+import ../../src/history { Entry, OrderNote }
 import ./layout { Shell }
 import ./order_parts { reason_name }
 import ./words
@@ -77,6 +77,10 @@ fn book_columns() -> List<Column> {
   ]
 }
 
+fn query_of(search: Str, filter: Str, sort: Str, page: Int, page_size: Int) -> Query {
+  Query { search, filter, sort, page, page_size }
+}
+
 view BookScreen(
   edit search: Text = "",
   edit filter: Text = "",
@@ -84,22 +88,9 @@ view BookScreen(
   edit page: Int = 1,
   edit page_size: Int = 25,
 ) at "/book" in Shell {
-  live found = await Server.history.page(Query {
-    search: @search,
-    filter: @filter,
-    sort: @sort,
-    page: @page,
-    page_size: @page_size,
-  })
-
-  live query = Query {
-    search: @search,
-    filter: @filter,
-    sort: @sort,
-    page: @page,
-    page_size: @page_size,
-  }
-
+  // An awaited query can only use the view's parameters, and not `@query`.
+  live found = await Server.history.page(query_of(@search, @filter, @sort, @page, @page_size))
+  live query = query_of(@search, @filter, @sort, @page, @page_size)
   live columns = book_columns()
   live table = data_table.table(
     @found.rows,
@@ -126,15 +117,7 @@ view EntryCell(entry: Entry, field: Text) {
     </div>
     "cause" => <div>
       {cause_name(entry.cause)}
-      if entry.terms is some(terms) {
-        for change in changes_in(terms) { <small class="hint">{change}</small> }
-      } else {
-        <small class="hint">{details(entry)}</small>
-      }
-      if entry.lapse is some(lapse) {
-        <small class="hint">{reason_name(lapse.what.reason)}</small>
-      }
-      if household_email(entry) is some(email) { <small class="hint">{email}</small> }
+      for i, note in notes(entry) key i { <small class="hint">{note}</small> }
     </div>
     "change" => if entry.change > 0 {
       <span class="success">"+{amount(entry.change, entry.unit)}"</span>
@@ -148,33 +131,33 @@ view EntryCell(entry: Entry, field: Text) {
   }
 }
 
-fn household_email(entry: Entry) -> Text? {
-  entry.sold?.email else entry.cut?.email else entry.lapse?.email else entry.extension?.email
+// What's shown under a line's cause.
+fn notes(entry: Entry) -> List<Text> {
+  if entry.terms is some(terms) { return changes_in(terms) }
+  if entry.order is some(order) { return order_notes(order, entry.unit) }
+  if entry.cause is :reserve_set { return [amount(entry.minimum, entry.unit)] }
+  if entry.best_before is some(date) { [say(:lot(locale.date(date)))] } else { [] }
 }
 
-fn details(entry: Entry) -> Text {
-  if entry.sold is some(sold) {
-    return say(:sold(sold.number, sold.household, yen(sold.yen)))
+fn order_notes(order: OrderNote, unit: Unit) -> List<Text> {
+  OrderNote { number, household, email, event } = order
+  var lines: List<Text> = match event {
+    :sold(price) => [say(:sold(number, household, yen(price)))]
+    :cut(cut) if cut.after == 0 => [say(:closed(number, household, amount(cut.before, unit)))]
+    :cut(cut) => [
+      say(:reduced(number, household, amount(cut.before, unit), amount(cut.after, unit))),
+    ]
+    :lapsed(lapse) => [
+      say(:closed(number, household, amount(lapse.quantity, unit))),
+      reason_name(lapse.reason),
+    ]
+    :extended(day) => [
+      say(:extended(number, household, locale.date(day.before), locale.date(day.after))),
+    ]
   }
 
-  if entry.cut is some(cut) {
-    (before, after) =
-      (amount(cut.quantity.before, entry.unit), amount(cut.quantity.after, entry.unit))
-    if entry.cause is :order_canceled { return say(:closed(cut.number, cut.household, before)) }
-    return say(:reduced(cut.number, cut.household, before, after))
-  }
-
-  if entry.lapse is some(lapse) {
-    return say(:closed(lapse.number, lapse.household, amount(lapse.what.quantity, entry.unit)))
-  }
-
-  if entry.extension is some(moved) {
-    (before, after) = (locale.date(moved.last_day.before), locale.date(moved.last_day.after))
-    return say(:extended(moved.number, moved.household, before, after))
-  }
-
-  if entry.cause is :reserve_set { return amount(entry.minimum, entry.unit) }
-  if entry.best_before is some(date) { say(:lot(locale.date(date))) } else { "" }
+  if email is some(address) { lines.push(address) }
+  lines
 }
 
 fn changes_in(terms: TermsChange) -> List<Text> {
