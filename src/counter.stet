@@ -14,20 +14,25 @@ import ./order { Order }
 import ./orders
 import ./orders { Listing, OpenOrder }
 import ./shelf { Shelf, Ticket }
-import ./slips { ListedOrder, Slip }
+import ./slips { CounterOrder, Slip }
 import ./state { database, State, UserName }
 
 pub data Takings { orders: Int = 0, yen: Int = 0 }
 
 // Both lists are oldest first.
-pub data Counter { released: List<ListedOrder>, waiting: List<ListedOrder>, today: Takings }
+pub data Counter { released: List<CounterOrder>, waiting: List<CounterOrder>, today: Takings }
 
 export query open_orders(staff: Staff, now: Now) -> Counter {
   db = database.state()  // A query that takes `db` can't read the accounts.
   (viewer, today) = (access.storekeeper(staff), japan.today(now))
-  tickets = db.kinds.all().values().flat_map(kind => kind.shelf.queue)
-  open =
-    tickets.map(it => it.number).sorted().map(it => slips.for_storekeeper(db, staff, it, today))
+  var open = List<CounterOrder>()
+  for kind in db.kinds.all().values() {
+    for place in 0..kind.shelf.queue.size {
+      open.push(slips.for_storekeeper(db, staff, kind.shelf, place, today))
+    }
+  }
+
+  open.sort_by(order => order.slip.number)
   Counter {
     released: open.filter(order => order.slip.status is :released),
     waiting: open.filter(order => order.slip.status is not :released),
@@ -55,7 +60,7 @@ fn takings(db: State, viewer: Viewer, today: Date) -> Takings {
 
     number = line.order_number else panic("a handover's line has its order")
     sum.orders += 1
-    sum.yen += slips.listed(db, viewer, number, today).slip.total
+    sum.yen += access.order(db, viewer, number).1.total()
   }
 
   sum
@@ -109,11 +114,13 @@ export mutation extend(
   last_day: Date,
 ) {
   (number, today) = (seen.value.number, japan.today(tx.now))
-  OpenOrder { order, kind, slip, .. } = OpenOrder(db, tx, access.storekeeper(staff), number)
+  OpenOrder { order, kind, place, slip, .. } = OpenOrder(db, tx, access.storekeeper(staff), number)
   seen.check_unchanged(slip)
   was = db.last_days.get(number) else fail calls.invalid("That order has no last day.")
   if was.date < today { fail calls.invalid("That order's last day has passed.") }
-  if slips.last_day_of(db, slip) is none { fail calls.invalid("That order has no last day.") }
+  if was.standing != kind.shelf.standing(place, today) {
+    fail calls.invalid("That order has no last day.")
+  }
 
   if last_day <= was.date {
     fail calls.invalid("Choose a day after the order's last day.", field: "last_day")
@@ -189,7 +196,7 @@ export mutation sell(
   }))
 
   book.save(edit db, edit tx, kind_id, kind, :handed_over, change: -quantity, order_number: number)
-  slips.listed(db, viewer, number, today).slip
+  slips.for_household(db, viewer, number, today).slip
 }
 
 // What an order on paper would have to wait for can't be sold on the spot. That would take the

@@ -157,7 +157,7 @@ test "an order that's written down for a neighbor takes its turn, and isn't the 
     expect ann.send(writing) fails e and e.kind is :forbidden
     _ = keeper.send(writing)
     waiting = keeper.send(Server.counter.open_orders()).waiting
-    expect waiting.map(it => "{it.turn} {it.household}") == ["1 ann", "2 Mrs. Mori"]
+    expect waiting.map(it => "{it.outlook.turn} {it.household}") == ["1 ann", "2 Mrs. Mori"]
     expect statuses(keeper).is_empty()
   })
 }

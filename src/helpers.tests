@@ -11,7 +11,8 @@ import ./history
 import ./kinds { Settings }
 import ./lots { Loss, LotDetails }
 import ./orders { Listing }
-import ./slips { Slip, Status }
+import ./outlook { Outlook }
+import ./slips { Closing, OwnOrder, Slip, Status }
 
 pub const rice = Product {
   name: "Alpha rice",
@@ -149,9 +150,18 @@ pub fn statuses(home: TestClient) -> List<Status> {
   home.send(Server.orders.mine()).map(it => it.slip.status)
 }
 
+pub fn outlook_of(order: OwnOrder) -> Outlook? {
+  if order.stage is :open(outlook) { outlook } else { none }
+}
+
+pub fn closing_of(order: OwnOrder) -> Closing? {
+  if order.stage is :closed(closing) { closing } else { none }
+}
+
 // Newest first, each as "03-15", or as "" if the order has none.
 pub fn last_days_of(home: TestClient) -> List<Text> {
-  home.send(Server.orders.mine()).map(it => it.last_day.map(date => Text("{date}"[5..])) else "")
+  home.send(Server.orders.mine())
+    .map(it => outlook_of(it)?.last_day.map(date => Text("{date}"[5..])) else "")
 }
 
 // Whether no order is open, and the day's takings are these.

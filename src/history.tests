@@ -9,9 +9,9 @@ import ./counter { Takings }
 import ./dates { day, fresh }
 import ./food { Product }
 import ./helpers {
-  book_of, canceling, change_settings, deliver, events_in, extending, handing_over, has_only_taken,
-  lots_of, order_rice, ordering, ordering_on_paper, reducing, rice, slip_of, stock, stock_rice,
-  wait_until, water, write_off, writing_off,
+  book_of, canceling, change_settings, closing_of, deliver, events_in, extending, handing_over,
+  has_only_taken, lots_of, order_rice, ordering, ordering_on_paper, reducing, rice, slip_of, stock,
+  stock_rice, wait_until, water, write_off, writing_off,
 }
 import ./kinds { Settings }
 import ./lots { LotDetails }
@@ -280,7 +280,8 @@ test "reducing or canceling your own order causes no line, mail or note" {
       home.send(reducing(slip, 3))
       home.send(canceling(slip_of(home, slip)))
       [listed] = home.send(Server.orders.mine()) else panic("not just one order")
-      expect listed.reductions.is_empty() and not listed.is_canceled_by_storekeeper
+      expect listed.reductions.is_empty()
+        and closing_of(listed)?.is_canceled_by_storekeeper == false
     }
 
     wait(30m)

@@ -44,7 +44,7 @@ fn lapse_if_due(edit db: State, edit tx: Tx, viewer: Viewer, number: Int) {
 
   if day.date >= today { return }
   var kind = db.kind_of(order)
-  place = kind.shelf.place_of(number) else panic("an open order is in its queue")
+  place = kind.shelf.place_of_open(number)
   if not day.is_due(kind.shelf.standing(place, today), today) { return }
 
   lapse = Lapse { quantity: order.quantity, reason: day.reason() }

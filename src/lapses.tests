@@ -8,9 +8,9 @@ import ./counter { Takings }
 import ./dates { day, fresh }
 import ./food { Quantity }
 import ./helpers {
-  book_of, canceling, change_settings, extending, handing_over, last_days_of, lots_of, order_rice,
-  ordering, ordering_on_paper, reducing, rice, slip_of, statuses, stock, stock_rice, time_until,
-  wait_until, water,
+  book_of, canceling, change_settings, closing_of, extending, handing_over, last_days_of, lots_of,
+  order_rice, ordering, ordering_on_paper, reducing, rice, slip_of, statuses, stock, stock_rice,
+  time_until, wait_until, water,
 }
 import ./kinds
 import ./kinds { Settings }
@@ -132,7 +132,7 @@ test "when handovers race midnight, each order is handed over in time or lapses"
       expect lapsed_in_book(keeper) == refused
       expect lots_of(keeper, kind_id)[0].quantity == 17 + refused.size
       for order in ann.send(Server.orders.mine()) {
-        is_late = japan.today(order.closed_at else never) > day(1)
+        is_late = japan.today(closing_of(order)?.at else never) > day(1)
         expect (order.slip.status is :lapsed) == is_late
       }
     })
@@ -216,7 +216,8 @@ test "an overdue order lapses on starting, even if its food passed its date duri
     wait_until("03-16 12:01")
     start([])
     wait(5s)
-    expect signed_in("ann").send(Server.orders.mine())[0].lapse_reason is some(:not_collected)
+    expect closing_of(signed_in("ann").send(Server.orders.mine())[0])?.lapse_reason
+      is some(:not_collected)
   })
 }
 

@@ -9,7 +9,8 @@ import server/mail
 import ./access
 import ./food { Unit }
 import ./mail_settings { Mailer }
-import ./notices { News, Notice, Notices, Outlook }
+import ./notices { News, Notice, Notices }
+import ./outlook { Outlook }
 import ./requests
 import ./requests { Answer, Answers }
 import ./state { database }
@@ -42,16 +43,17 @@ fn wording(news: News) -> (Text, Text) {
 }
 
 // What the household should do about its open order, and by when.
-fn what_to_do(order: Outlook, pickup_notice: Str) -> Text {
-  pickup = if order.is_released { "{pickup_notice}\n\n" } else { "" }
+fn what_to_do(order: Outlook, unit: Unit, pickup_notice: Str) -> Text {
+  is_released = order.standing is :released
+  pickup = if is_released { "{pickup_notice}\n\n" } else { "" }
   day = date_words(order.last_day else return pickup)
-  (japanese, english): (Text, Text) = if order.is_released {
+  (japanese, english): (Text, Text) = if is_released {
     (
       "{day.0}までにお受け取りください。過ぎると失効します。",
       "Please collect it by {day.1}, or it lapses.",
     )
   } else if order.room >= 1 {
-    room = amount(order.room, order.unit)
+    room = amount(order.room, unit)
     (
       "販売分が不足しています。{day.0}までに数量を{room.0}以下に減らしてください。不足したままだと失効します。",
       "There isn't enough on sale. Please reduce it to {room.1} or fewer by {day.1}. It lapses if there still isn't enough.",
@@ -100,20 +102,20 @@ fn send(mailer: Mailer, site_url: Href, job: Job<Notice>) {
   }
 
   // News of what has happened says nothing of how the order now stands.
-  outlook = if notice.news.has_happened() {
+  found = if notice.news.has_happened() {
     none
   } else {
-    notices.outlook(db, notice.number, Clock.now())
+    notices.outlook_to_mail(db, notice.number, Clock.now())
   }
 
-  if not notices.is_still_true(notice.news, outlook) {
+  if not notices.is_still_true(notice.news, found?.0) {
     if notices.is_latest(db, notice) { fail jobs.again_in(1m) }
     return
   }
 
   (japanese, english) = wording(notice.news)
   subject: Text = "注文{notice.number}{japanese} / Order {notice.number} {english}"
-  advice = outlook.map(it => what_to_do(it, db.pickup_notice)) else ""
+  advice = found.map(((outlook, unit)) => what_to_do(outlook, unit, db.pickup_notice)) else ""
   owner = db.orders.get(notice.number)?.owner else ""
   send_to(mailer, owner, subject, advice, "{site_url}/orders")
 }

@@ -8,6 +8,7 @@ import ./food { Unit }
 import ./japan
 import ./last_days
 import ./order { LapseReason }
+import ./outlook { Outlook }
 import ./shelf { Standing }
 import ./state { State }
 
@@ -48,7 +49,7 @@ pub fn announce_changes(edit db: State, edit tx: Tx) {
     announced_days: db.announced_days,
   })
 
-  standings = open_orders(db, tx.now)
+  standings = standings_by_number(db, tx.now)
   for number in db.announced.all().keys() {
     if not standings.has(number) { db.announced.remove(number) }
   }
@@ -96,8 +97,8 @@ fn remind(edit db: State, edit tx: Tx, number: Int) {
   }
 }
 
-// Each open order's standing, by its number.
-fn open_orders(db: State, now: Moment) -> Map<Int, Standing> {
+// These are just the open orders.
+fn standings_by_number(db: State, now: Moment) -> Map<Int, Standing> {
   var standings = Map<Int, Standing>()
   for kind in db.kinds.all().values() {
     for place, standing in kind.shelf.standings(japan.today(now)) {
@@ -108,22 +109,14 @@ fn open_orders(db: State, now: Moment) -> Map<Int, Standing> {
   standings
 }
 
-// `room` is the most that the order could have and not be short.
-pub data Outlook { is_released: Bool, last_day: Date?, room: Int, unit: Unit }
-
-// It's none for an order that's closed, or is about to lapse.
-pub fn outlook(db: State, number: Int, now: Moment) -> Outlook? {
+// It's none for an order that's closed, or is about to lapse. The mail can't look inside an order,
+// so this finds its ticket, and gives its kind's unit too.
+pub fn outlook_to_mail(db: State, number: Int, now: Moment) -> (Outlook, Unit)? {
   today = japan.today(now)
   for kind in db.kinds.all().values() {
-    place = kind.shelf.place_of(number) else continue
-    standing = kind.shelf.standing(place, today)
-    if db.last_days.get(number) is some(day) and day.is_due(standing, today) { return none }
-    return Outlook {
-      is_released: standing is :released,
-      last_day: last_days.date_for(db, number, standing),
-      room: kind.shelf.room_for(place, today),
-      unit: kind.product.unit,
-    }
+    outlook = Outlook(db, kind.shelf, kind.shelf.place_of(number) else continue, today)
+    if db.last_days.get(number) is some(day) and day.is_due(outlook.standing, today) { return none }
+    return (outlook, kind.product.unit)
   }
 
   none
@@ -132,8 +125,8 @@ pub fn outlook(db: State, number: Int, now: Moment) -> Outlook? {
 // A mail may be held up, and shouldn't go if things have changed meanwhile.
 pub fn is_still_true(news: News, order: Outlook?) -> Bool {
   match news {
-    :ready => order?.is_released == true
-    :waiting_again => order?.is_released == false
+    :ready => order?.standing is some(:released)
+    :waiting_again => order?.standing is some(:needs_replacements | :needs_aging_food)
     :new_last_day(date) | :reminder(date) => order?.last_day == date
     :canceled | :reduced(_, _, _) | :lapsed(_) => true
   }

@@ -9,15 +9,16 @@ import ./counter
 import ./dates
 import ./dates { fresh }
 import ./helpers {
-  canceling, change_settings, deliver, extending, handing_over, mails_to, order_rice, ordering,
-  ordering_on_paper, reducing, rice, slip_of, stock, stock_rice, wait_until, water, write_off,
+  canceling, change_settings, closing_of, deliver, extending, handing_over, mails_to, order_rice,
+  ordering, ordering_on_paper, outlook_of, reducing, rice, slip_of, stock, stock_rice, wait_until,
+  water, write_off,
 }
 import ./main { play }
 import ./orders
 import ./people
 import ./pickup
 import ./roles { Role }
-import ./slips { ListedOrder, Slip }
+import ./slips { OwnOrder, Slip }
 
 with scenarios
 
@@ -476,8 +477,8 @@ type Step =
   | leave_for(Days)
   | relay(Relay)
 
-fn oldest_open(home: TestClient) -> ListedOrder? {
-  home.send(Server.orders.mine()).last_where(it => it.closed_at is none)
+fn oldest_open(home: TestClient) -> OwnOrder? {
+  home.send(Server.orders.mine()).last_where(it => it.stage is :open(_))
 }
 
 // Returns the reply, if the step places an order.
@@ -533,7 +534,8 @@ test "in the end, a household's last mail about each order has its last day, or 
     for step in steps {
       match step {
         :other(usual) => _ = take_step(keeper, ann, kind_id, usual)
-        :extend_oldest => if oldest_open(ann) is some(order) and order.last_day is some(date) {
+        :extend_oldest => if oldest_open(ann) is some(order)
+            and outlook_of(order)?.last_day is some(date) {
           keeper.send(extending(order.slip, time.days_between(dates.today, date) + 1))
         }
         :set_collect_days(days) =>
@@ -546,8 +548,11 @@ test "in the end, a household's last mail about each order has its last day, or 
     for order in ann.send(Server.orders.mine()) {
       latest =
         mails_to("ann", since).last_where(it => it.contains("Order {order.slip.number} ")) else ""
-      if order.last_day is some(date) { expect latest.contains("{date.month}月{date.day}日まで") }
-      is_recent = (order.closed_at?.ms() else 0) > checkpoint().at - (24h * 13).ms()
+      if outlook_of(order)?.last_day is some(date) {
+        expect latest.contains("{date.month}月{date.day}日まで")
+      }
+
+      is_recent = (closing_of(order)?.at.ms() else 0) > checkpoint().at - (24h * 13).ms()
       if order.slip.status is :lapsed and is_recent { expect latest.contains("has lapsed") }
     }
   })

@@ -12,14 +12,14 @@ import ./notices
 import ./notices { News }
 import ./order { Order }
 import ./shelf { Ticket }
-import ./slips { ListedOrder, Slip }
+import ./slips { OwnOrder, Slip }
 import ./state { Kind, State, UserName }
 
 // What a household saw when it ordered. If the price has changed since, it's asked again.
 pub data Listing { key kind_id: Text, product: Product }
 
 // Newest first.
-export query mine(user: User, now: Now, db: State) -> List<ListedOrder> {
+export query mine(user: User, now: Now, db: State) -> List<OwnOrder> {
   viewer = access.viewer(user)
   access.own_orders(db, viewer)
     .reversed()
@@ -55,7 +55,7 @@ pub fn place_for(
   kind.shelf.join_queue(Ticket { number, quantity })
   db.kinds.put(kind_id, kind)
   db.orders.insert(number, Private(owner, order))
-  slip = slips.listed(db, viewer, number, today).slip
+  slip = slips.open_slip(order, kind.shelf, kind.shelf.queue.size - 1, today)
 
   // The reply says whether it's ready, so the next round has to know that in order to take it back.
   // Its last day goes in that same mail.
@@ -142,11 +142,11 @@ pub fn OpenOrder.new(db: State, tx: Tx, viewer: Viewer, number: Int) -> OpenOrde
   }
 
   kind = db.kind_of(order)
-  place = kind.shelf.place_of(number) else panic("an open order is in its queue")
+  place = kind.shelf.place_of_open(number)
   if kind.shelf.queue[place].quantity != order.quantity {
     panic("a ticket has its order's quantity")
   }
 
-  slip = slips.listed(db, viewer, number, japan.today(tx.now)).slip
+  slip = slips.open_slip(order, kind.shelf, place, japan.today(tx.now))
   OpenOrder { owner, order, kind, place, slip }
 }

@@ -4,8 +4,8 @@ import server/scenarios { anonymous, becomes_true, wait }
 import ./account { household, joined, signed_in }
 import ./dates { fresh }
 import ./helpers {
-  canceling, deliver, handing_over, order_rice, ordering, reducing, rice, slip_of, statuses, stock,
-  stock_rice, wait_until,
+  canceling, closing_of, deliver, handing_over, order_rice, ordering, outlook_of, reducing, rice,
+  slip_of, statuses, stock, stock_rice, wait_until,
 }
 import ./main { play }
 
@@ -18,7 +18,7 @@ test "what the reserve can't spare waits, and is released oldest first as replac
     expect order_rice(ann, kind_id, 6).status is :released
     expect order_rice(bo, kind_id, 5).status is :needs_replacements
     expect order_rice(ann, kind_id, 2).status is :needs_replacements
-    expect ann.send(Server.orders.mine()).map(it => it.turn) == [2, 0]
+    expect ann.send(Server.orders.mine()).map(it => outlook_of(it)?.turn) == [2, 0]
 
     deliver(keeper, kind_id, 2, fresh)
     expect statuses(bo) == [:released] and statuses(ann) == [:needs_replacements, :released]
@@ -79,7 +79,7 @@ test "only its household or a storekeeper can touch an order, and a stranger can
     expect order_rice(anonymous(), kind_id, 1) fails e and e.kind is :signed_out
 
     keeper.send(canceling(slip))
-    expect ann.send(Server.orders.mine())[0].is_canceled_by_storekeeper
+    expect closing_of(ann.send(Server.orders.mine())[0])?.is_canceled_by_storekeeper == true
   })
 }
 

@@ -12,6 +12,7 @@ import ./japan
 import ./order { Order }
 import ./orders
 import ./orders { Listing }
+import ./outlook { Outlook }
 import ./shelf { Shelf, Ticket, losing_what_is_ready_makes_nobody_wait }
 import ./slips
 import ./slips { Slip }
@@ -153,18 +154,35 @@ pub fn a_slip_is_true(db: State, viewer: Viewer, number: Int, today: Date) -> Bo
   }
 }
 
-// A household's list has those same slips.
-pub fn a_household_gets_its_slip(db: State, viewer: Viewer, number: Int, today: Date) -> Bool
-    fails nothing {
+// Handovers has the same slip and outlook for an open order as its household's list.
+pub fn the_counter_shows_the_same(
+  db: State,
+  staff: Staff,
+  viewer: Viewer,
+  number: Int,
+  today: Date,
+) -> Bool fails nothing {
   claim result
 
-  slip = slip_of(db, viewer, number, today)
-  shown = slips.for_household(db, viewer, number, today) catch _ { return slip is none }
-  shown.slip == slip
+  (_, order) = order_of(db, viewer, number) else return true
+  own = slips.for_household(db, viewer, number, today) catch _ { return false }
+  :open(outlook) = own.stage else return order.outcome is not :open
+  shelf = db.kind_of(order).shelf
+  row = slips.for_storekeeper(db, staff, shelf, shelf.place_of_open(number), today) catch _ {
+    return false
+  }
+
+  row.slip == own.slip and row.outlook == outlook
 }
 
+// These two are as My orders has them.
 fn slip_of(db: State, viewer: Viewer, number: Int, today: Date) -> Slip? {
-  (slips.listed(db, viewer, number, today) catch _ { return none }).slip
+  (slips.for_household(db, viewer, number, today) catch _ { return none }).slip
+}
+
+fn outlook_of(db: State, viewer: Viewer, number: Int, today: Date) -> Outlook? {
+  shown = slips.for_household(db, viewer, number, today) catch _ { return none }
+  if shown.stage is :open(outlook) { outlook } else { none }
 }
 
 // ## Changing an order
@@ -243,7 +261,8 @@ pub fn reducing_to_the_figure_ends_a_shortage(
 
   (number, viewer, today) =
     (seen.value.number, access.viewer(user) catch _ { return true }, japan.today(tx.now))
-  room = room_shown(db, viewer, number, today) else return true
+  if slip_of(db, viewer, number, today)?.status is not some(:needs_aging_food) { return true }
+  room = room_shown(db, viewer, number, today) else return false
   (_, order) = order_of(db, viewer, number) else return false
   was = db.kind_of(order).shelf
   place = was.place_of(number) else return false
@@ -263,8 +282,8 @@ fn room_shown(db: State, viewer: Viewer, number: Int, today: Date) -> Int? {
       and room == kind.shelf.room_for(place, today)
   }
 
-  shown = slips.for_household(db, viewer, number, today) catch _ { return none }
-  if shown.slip.status is :needs_aging_food { shown.room } else { none }
+  outlook = try outlook_of(db, viewer, number, today)
+  if outlook.standing is :needs_aging_food { outlook.room } else { none }
 }
 
 // It has to have a last day that hasn't ended. The new one is later, and at most 60 days away.
@@ -279,13 +298,15 @@ pub fn a_last_day_can_be_extended(
 
   (slip, viewer, today) = (seen.value, access.storekeeper(staff), japan.today(tx.now))
   is_fair = slip_of(db, viewer, slip.number, today) == slip
-    and slips.last_day_of(db, slip) is some(last_day)
+    and outlook_of(db, viewer, slip.number, today)?.last_day is some(last_day)
     and today <= last_day < asked
     and time.days_between(today, asked) <= 60
   order = db.orders.get(slip.number)
   counter.extend(staff, edit db, edit tx, seen, asked) catch _ { return not is_fair }
   prove is_fair
-  is_fair and slips.last_day_of(db, slip) == asked and db.orders.get(slip.number) == order
+  is_fair
+    and outlook_of(db, viewer, slip.number, today)?.last_day == asked
+    and db.orders.get(slip.number) == order
 }
 
 // ## What's left alone

@@ -13,6 +13,11 @@ pub fn Shelf.place_of(self, number: Int) -> Size? {
   @queue.find_where(ticket => ticket.number == number)
 }
 
+// For an order that's known to be open.
+pub fn Shelf.place_of_open(self, number: Int) -> Size {
+  @place_of(number) else panic("an open order is in its queue")
+}
+
 // The claims add up orders with this, which can't overflow.
 spec fn total_of(tickets: [Ticket]) -> Int { tickets.sum(ticket => Int(ticket.quantity)) }
 

@@ -8,7 +8,7 @@ import ./counter
 import ./dates
 import ./helpers {
   canceling, change_settings, deliver, events_in, extending, handing_over, lots_of, ordering,
-  reducing, rice, selling, writing_off,
+  outlook_of, reducing, rice, selling, writing_off,
 }
 import ./history
 import ./kinds { Settings }
@@ -293,10 +293,10 @@ fn check_the_counter(keeper: TestClient, hand: ByHand) {
   (at_counter, baskets) = (keeper.send(Server.counter.open_orders()), hand.baskets())
   expect (at_counter.released + at_counter.waiting).map(it => Int(it.slip.quantity)) == hand.orders
   expect at_counter.released.map(it => units_of(it.slip.picks)) == baskets
-  expect at_counter.waiting.map(it => it.turn)
+  expect at_counter.waiting.map(it => it.outlook.turn)
     == List.filled_by(hand.orders.size - baskets.size, i => i + 1)
 
-  expect (at_counter.released + at_counter.waiting).map(it => (it.slip.status, it.last_day))
+  expect (at_counter.released + at_counter.waiting).map(it => (it.slip.status, it.outlook.last_day))
     == hand.tags.map(tag => (tag.status, tag.last_day.map(it => dates.day(it))))
 
   sold_today = hand.sales.filter(it => it.0 == hand.day)
@@ -305,7 +305,7 @@ fn check_the_counter(keeper: TestClient, hand: ByHand) {
 }
 
 fn check_the_advice(keeper: TestClient, hand: ByHand) {
-  open = keeper.send(Server.orders.mine()).filter(it => it.closed_at is none).reversed()
+  open = keeper.send(Server.orders.mine()).filter_map(it => outlook_of(it)).reversed()
   expect open.map(it => it.room) == List.filled_by(hand.orders.size, place => hand.room(place))
 }
 

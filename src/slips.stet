@@ -6,8 +6,8 @@ import ./access { Viewer }
 import ./account
 import ./book { Line }
 import ./food { Lot, Product, Quantity }
-import ./last_days
 import ./order { LapseReason, Order }
+import ./outlook { Outlook }
 import ./shelf { Shelf }
 import ./state { State }
 
@@ -24,90 +24,94 @@ pub data Slip {
   picks: List<Lot> = [],
 }
 
-// All that a household is shown of a line of the stock book. It leaves out the storekeeper.
-pub data Reduction { at: Moment, before: Int, after: Int }
+fn Slip.new(number: Int, order: Order, status: Status, picks: List<Lot> = []) -> Slip {
+  Slip {
+    number,
+    product: order.product,
+    quantity: order.quantity,
+    total: order.total(),
+    status,
+    picks,
+  }
+}
 
-// A slip, with what can change harmlessly. `turn` is 1 for the next order of its kind to be
-// released, and 0 if it isn't waiting. Only `for_storekeeper` gives the household's `email`, and
-// only `for_household` the `reductions` and the `room`, which is how much of a short order would
-// fit. Both give the `last_day`.
-pub data ListedOrder {
+// The slip of the order whose ticket is at that place.
+pub fn open_slip(order: Order, shelf: Shelf, place: Size, today: Date) -> Slip {
+  require place < shelf.queue.size
+
+  number = shelf.queue[place].number
+  match shelf.standing(place, today) {
+    :released => Slip(number, order, :released, picks: shelf.picks(place, today))
+    :needs_replacements => Slip(number, order, :needs_replacements)
+    :needs_aging_food => Slip(number, order, :needs_aging_food)
+  }
+}
+
+// ## For the storekeeper
+
+// A row of Handovers. An order on paper has no `email`.
+pub data CounterOrder {
   slip: Slip,
-  household: Text,
-  email: Text? = none,
+  outlook: Outlook,
   placed_at: Moment,
-  turn: Int = 0,
-  last_day: Date? = none,
-  closed_at: Moment? = none,
-  is_canceled_by_storekeeper: Bool = false,
-  lapse_reason: LapseReason? = none,
-  reductions: List<Reduction> = [],
-  room: Int = 0,
+  household: Text,
+  email: Text?,
 }
 
-pub ListedOrder is fields.Fields
+pub CounterOrder is fields.Fields
 
-pub fn listed(db: State, viewer: Viewer, number: Int, today: Date) -> ListedOrder {
-  (owner, order) = access.order(db, viewer, number)
-  Order { product, quantity, placed_at, .. } = order
-  var shown = ListedOrder {
-    slip: Slip { number, product, quantity, total: order.total(), status: :canceled },
+pub fn for_storekeeper(
+  db: State,
+  staff: Staff,
+  shelf: Shelf,
+  place: Size,
+  today: Date,
+) -> CounterOrder {
+  require place < shelf.queue.size
+
+  (owner, order) = access.order(db, access.storekeeper(staff), shelf.queue[place].number)
+  CounterOrder {
+    slip: open_slip(order, shelf, place, today),
+    outlook: Outlook(db, shelf, place, today),
+    placed_at: order.placed_at,
     household: order.household(db, owner),
-    placed_at,
-  }
-
-  match order.outcome {
-    :open => add_standing(edit shown, db.kind_of(order).shelf, today)
-    :handed_over(at, picks) => {
-      (shown.slip.status, shown.slip.picks, shown.closed_at) = (:handed_over, picks, at)
-    }
-    :canceled(at, is_by_storekeeper) => {
-      (shown.closed_at, shown.is_canceled_by_storekeeper) = (at, is_by_storekeeper)
-    }
-    :lapsed(at, reason) => {
-      (shown.slip.status, shown.lapse_reason, shown.closed_at) = (:lapsed, reason, at)
-    }
-  }
-
-  shown
-}
-
-pub fn for_storekeeper(db: State, staff: Staff, number: Int, today: Date) -> ListedOrder {
-  viewer = access.storekeeper(staff)
-  (owner, _) = access.order(db, viewer, number)
-  shown = listed(db, viewer, number, today)
-  ListedOrder {
-    ..shown,
-    last_day: last_day_of(db, shown.slip),
     email: access.email_of(staff, owner),
   }
 }
 
-pub fn for_household(db: State, viewer: Viewer, number: Int, today: Date) -> ListedOrder {
-  shown = listed(db, viewer, number, today)
-  ListedOrder {
-    ..shown,
-    last_day: last_day_of(db, shown.slip),
-    reductions: reductions_of(db, number),
-    room: if shown.slip.status is :needs_aging_food {
-      room_for(db, viewer, number, today)
-    } else {
-      0
-    },
-  }
+// ## For its household
+
+pub data Closing {
+  at: Moment,
+  is_canceled_by_storekeeper: Bool = false,
+  lapse_reason: LapseReason? = none,
 }
 
-fn room_for(db: State, viewer: Viewer, number: Int, today: Date) -> Int {
-  shelf = db.kind_of(access.order(db, viewer, number).1).shelf
-  shelf.room_for(shelf.place_of(number) else panic("an open order is in its queue"), today)
-}
+pub type Stage = open(Outlook) | closed(Closing)
 
-pub fn last_day_of(db: State, slip: Slip) -> Date? {
-  match slip.status {
-    :released => last_days.date_for(db, slip.number, :released)
-    :needs_aging_food => last_days.date_for(db, slip.number, :needs_aging_food)
-    else => none
+// All that a household is shown of a line of the stock book. It leaves out the storekeeper.
+pub data Reduction { at: Moment, before: Int, after: Int }
+
+// An entry in My orders.
+pub data OwnOrder { slip: Slip, stage: Stage, placed_at: Moment, reductions: List<Reduction> }
+
+pub fn for_household(db: State, viewer: Viewer, number: Int, today: Date) -> OwnOrder {
+  (_, order) = access.order(db, viewer, number)
+  (slip, stage): (Slip, Stage) = match order.outcome {
+    :open => {
+      shelf = db.kind_of(order).shelf
+      place = shelf.place_of_open(number)
+      (open_slip(order, shelf, place, today), :open(Outlook(db, shelf, place, today)))
+    }
+    :handed_over(at, picks) =>
+      (Slip(number, order, :handed_over, picks: picks), :closed(Closing { at }))
+    :canceled(at, is_canceled_by_storekeeper) =>
+      (Slip(number, order, :canceled), :closed(Closing { at, is_canceled_by_storekeeper }))
+    :lapsed(at, lapse_reason) =>
+      (Slip(number, order, :lapsed), :closed(Closing { at, lapse_reason }))
   }
+
+  OwnOrder { slip, stage, placed_at: order.placed_at, reductions: reductions_of(db, number) }
 }
 
 // Oldest first.
@@ -130,19 +134,4 @@ fn reductions_of(db: State, number: Int) -> List<Reduction> {
 fn Reduction.new(line: Line) -> Reduction {
   cut = line.cut else panic("a reduction's line has its quantities")
   Reduction { at: line.at, before: cut.before, after: cut.after }
-}
-
-fn add_standing(edit shown: ListedOrder, shelf: Shelf, today: Date) {
-  place = shelf.place_of(shown.slip.number) else panic("an open order is in its queue")
-  shown.slip.status = match shelf.standing(place, today) {
-    :released => :released
-    :needs_replacements => :needs_replacements
-    :needs_aging_food => :needs_aging_food
-  }
-
-  if shelf.is_released(place, today) {
-    shown.slip.picks = shelf.picks(place, today)
-  } else {
-    shown.turn = place + 1 - shelf.released_count(today)
-  }
 }

@@ -70,8 +70,8 @@ def rush():
     counter = call("counter/open_orders")
     print(f"{ORDERS} open orders were listed in {time.time() - started:.2f} s")
     assert len(counter["released"]) == SPARE
-    assert all("last_day" in order for order in counter["released"])
-    assert not any("last_day" in order for order in counter["waiting"])
+    assert all("last_day" in order["outlook"] for order in counter["released"])
+    assert not any("last_day" in order["outlook"] for order in counter["waiting"])
 
     # Each order is recorded twice, and the waiting ones are tried too.
     slips = [order["slip"] for order in counter["released"] + counter["waiting"] for _ in range(2)]

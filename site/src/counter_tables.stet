@@ -7,7 +7,7 @@ import extra/data_table { Column, DataTable }
 import widgets/dialog
 import widgets/toasts
 import ../../src/counter
-import ../../src/slips { ListedOrder, Slip }
+import ../../src/slips { CounterOrder, Slip }
 import ./layout { Field, FormDialog, FormFooter }
 import ./order_parts { EarlyFoodWarning, OrderChanges, Picks, StatusBadge, order_title }
 import ./outages { holding }
@@ -56,12 +56,12 @@ fn first_columns() -> List<Column> {
 }
 
 fn last_day_column() -> Column {
-  data_table.column("last_day", say(:last_day), cell_class: "last-day", searchable: false)
+  data_table.column("outlook.last_day", say(:last_day), cell_class: "last-day", searchable: false)
 }
 
-fn id_of(order: ListedOrder) -> Text { "{order.slip.number}" }
+fn id_of(order: CounterOrder) -> Text { "{order.slip.number}" }
 
-pub view ReleasedTable(orders: List<ListedOrder>) {
+pub view ReleasedTable(orders: List<CounterOrder>) {
   live columns = first_columns() + [
     data_table.column("picks", say(:take_from), has_data: false),
     data_table.column("slip.total", say(:price), searchable: false),
@@ -78,7 +78,7 @@ pub view ReleasedTable(orders: List<ListedOrder>) {
   />
 }
 
-pub view WaitingTable(orders: List<ListedOrder>) {
+pub view WaitingTable(orders: List<CounterOrder>) {
   live columns = first_columns() + [
     data_table.column("placed_at", say(:ordered_on), searchable: false),
     data_table.column("slip.status", say(:status), sortable: false, searchable: false),
@@ -95,7 +95,7 @@ pub view WaitingTable(orders: List<ListedOrder>) {
   />
 }
 
-view OrderCell(order: ListedOrder, field: Text) {
+view OrderCell(order: CounterOrder, field: Text) {
   live slip = order.slip
 
   match field {
@@ -109,14 +109,14 @@ view OrderCell(order: ListedOrder, field: Text) {
     "slip.status" => <StatusBadge status={@slip.status}/>
     "picks" => <Picks slip={@slip}/>
     "placed_at" => "{words.day_of(order.placed_at)}"
-    "last_day" => if order.last_day is some(date) {
-      <div>{locale.date(date)}<EarlyFoodWarning order={order}/></div>
+    "outlook.last_day" => if order.outlook.last_day is some(date) {
+      <div>{locale.date(date)}<EarlyFoodWarning slip={@slip} last_day={date}/></div>
     }
     else => <div class="order-buttons">
       if @slip.status is :released {
         <HandOverButton slip={@slip} household={order.household}/>
       }
-      if order.last_day is some(date) { <ExtendButton slip={@slip} last_day={date}/> }
+      if order.outlook.last_day is some(date) { <ExtendButton slip={@slip} last_day={date}/> }
       <OrderChanges slip={@slip}/>
     </div>
   }

@@ -1,8 +1,10 @@
 // A household's own orders.
 import locale
 import messages
+import ../../src/food { Unit }
 import ../../src/orders
-import ../../src/slips { ListedOrder }
+import ../../src/outlook { Outlook }
+import ../../src/slips { Closing, OwnOrder }
 import ./food_icon { FoodIcon }
 import ./layout { Shell }
 import ./order_parts {
@@ -38,8 +40,8 @@ Say is translated
 view MyOrdersScreen() at "/orders" in Shell {
   live notice = await Server.pickup.notice()
   live mine = await Server.orders.mine()
-  live open = @mine.filter(order => order.closed_at is none)
-  live closed = @mine.filter(order => order.closed_at is not none)
+  live open = @mine.filter(order => order.stage is :open(_))
+  live closed = @mine.filter(order => order.stage is :closed(_))
   live released = @open.filter(order => order.slip.status is :released)
 
   <title>{say(:my_orders)}</title>
@@ -56,25 +58,27 @@ view MyOrdersScreen() at "/orders" in Shell {
   }
   <ul class="cards">
     for order in @open.sorted_by(it => it.slip.status is not :released) key order.slip.number {
-      <OpenOrderCard order={order}/>
+      if order.stage is :open(outlook) { <OpenOrderCard order={order} outlook={outlook}/> }
     }
   </ul>
   if not @closed.is_empty() {
     <section>
       <h2>{say(:earlier)}</h2>
       <ul class="list earlier">
-        for order in @closed key order.slip.number { <ClosedOrderRow order={order}/> }
+        for order in @closed key order.slip.number {
+          if order.stage is :closed(closing) { <ClosedOrderRow order={order} closing={closing}/> }
+        }
       </ul>
     </section>
   }
 }
 
-fn what_to_do(order: ListedOrder) -> Text? {
-  last_day = order.last_day.map(it => locale.date(it))
-  if order.slip.status is not :needs_aging_food { return say(:collect_by(try last_day)) }
+fn what_to_do(outlook: Outlook, unit: Unit) -> Text? {
+  last_day = outlook.last_day.map(it => locale.date(it))
+  if outlook.standing is not :needs_aging_food { return say(:collect_by(try last_day)) }
 
-  room = amount(order.room, order.slip.product.unit)
-  match (order.room >= 1, last_day) {
+  room = amount(outlook.room, unit)
+  match (outlook.room >= 1, last_day) {
     (true, some(date)) => say(:reduce_by(room, date))
     (true, none) => say(:reduce_to(room))
     (false, some(date)) => say(:no_room_by(date))
@@ -82,7 +86,7 @@ fn what_to_do(order: ListedOrder) -> Text? {
   }
 }
 
-view OpenOrderCard(order: ListedOrder) {
+view OpenOrderCard(order: OwnOrder, outlook: Outlook) {
   live slip = order.slip
 
   <li class="card stack order" class.is-ready={@slip.status is :released}>
@@ -94,14 +98,16 @@ view OpenOrderCard(order: ListedOrder) {
       </div>
     </div>
     <p><StatusBadge status={@slip.status}/></p>
-    if what_to_do(order) is some(advice) {
-      <div><b class="last-day">{advice}</b><EarlyFoodWarning order={order}/></div>
+    if what_to_do(outlook, @slip.product.unit) is some(advice) {
+      <div>
+        <b class="last-day">{advice}</b><EarlyFoodWarning slip={@slip} last_day={outlook.last_day}/>
+      </div>
     }
-    match @slip.status {
+    match outlook.standing {
       :released => <Picks slip={@slip}/>
       :needs_aging_food => <p>{say(:ran_short)}</p>
-      else => <p>
-        <b>{say(:ahead(order.turn - 1))}</b><small class="hint">{say(:once_restocked)}</small>
+      :needs_replacements => <p>
+        <b>{say(:ahead(outlook.turn - 1))}</b><small class="hint">{say(:once_restocked)}</small>
       </p>
     }
     <Reductions order={order}/>
@@ -112,28 +118,28 @@ view OpenOrderCard(order: ListedOrder) {
   </li>
 }
 
-view ClosedOrderRow(order: ListedOrder) {
+view ClosedOrderRow(order: OwnOrder, closing: Closing) {
   live slip = order.slip
 
   <li>
     <div>
       "{@slip.product.name} · {amount(@slip.quantity, @slip.product.unit)}"
-      <small>"{order_title(@slip)} · {words.day_of(order.closed_at else order.placed_at)}"</small>
+      <small>"{order_title(@slip)} · {words.day_of(closing.at)}"</small>
     </div>
     if @slip.status is :handed_over { <b>{yen(@slip.total)}</b> }
-    if order.is_canceled_by_storekeeper {
+    if closing.is_canceled_by_storekeeper {
       <span class="badge">{say(:by_storekeeper)}</span>
     } else {
       <StatusBadge status={@slip.status}/>
     }
-    if order.lapse_reason is some(reason) {
+    if closing.lapse_reason is some(reason) {
       <small class="hint reason">{reason_name(reason)}</small>
     }
     <Reductions order={order}/>
   </li>
 }
 
-view Reductions(order: ListedOrder) {
+view Reductions(order: OwnOrder) {
   live unit = order.slip.product.unit
 
   for i, reduction in order.reductions key i {

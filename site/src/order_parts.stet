@@ -2,12 +2,13 @@
 import calls
 import locale
 import messages
+import time { Date }
 import widgets/dialog
 import widgets/toasts
 import ../../src/food { Quantity }
 import ../../src/order { LapseReason }
 import ../../src/orders
-import ../../src/slips { ListedOrder, Slip, Status }
+import ../../src/slips { Slip, Status }
 import ./layout { Field }
 import ./outages { holding }
 import ./words { amount }
@@ -96,10 +97,10 @@ pub view Picks(slip: Slip) {
 }
 
 // Once that food has passed its date, the order may no longer be ready.
-pub view EarlyFoodWarning(order: ListedOrder) {
-  live earliest = order.slip.picks.map(it => it.best_before).min()
+pub view EarlyFoodWarning(slip: Slip, last_day: Date?) {
+  live earliest = slip.picks.map(it => it.best_before).min()
 
-  if @earliest is some(date) and order.last_day is some(last_day) and date < last_day {
+  if @earliest is some(date) and last_day is some(day) and date < day {
     <small class="warning dated-early">{say(:dated_early(locale.date(date)))}</small>
   }
 }
