@@ -1,5 +1,5 @@
-// The storekeeper's side of the orders: who is due, handing over, extending, selling on the spot,
-// and the day's takings.
+// The storekeeper's side of the orders: who is due, handing over, extending, taking an order on
+// paper, selling on the spot, and the day's takings.
 import calls { Seen }
 import time { Date }
 import server/backend { Now, Staff, Tx }
@@ -9,11 +9,12 @@ import ./book
 import ./book { Extension, Line }
 import ./food { Quantity }
 import ./japan
+import ./last_days
 import ./last_days { LastDay }
 import ./order { Order }
 import ./orders
 import ./orders { Listing, OpenOrder }
-import ./shelf { Shelf, Ticket }
+import ./shelf { Shelf }
 import ./slips { CounterOrder, Slip }
 import ./state { database, State, UserName }
 
@@ -75,34 +76,37 @@ spec fn price_paid(db: State, viewer: Viewer, handover: Line) -> Int {
 // Changes are saved one at a time, so of two handovers, the second sees what the first has left.
 export mutation hand_over(staff: Staff, edit db: State, edit tx: Tx, seen: Seen<Slip>) {
   (number, today) = (seen.value.number, japan.today(tx.now))
-  OpenOrder { owner, order, kind, place, slip } =
-    OpenOrder(db, tx, access.storekeeper(staff), number)
+  open = OpenOrder(db, tx, access.storekeeper(staff), number)
   if db.last_days.get(number) is some(day) and day.is_missed(today) {
     fail calls.invalid("That order's last day has passed.")
   }
 
-  if not kind.shelf.is_released(place, today) {
+  if not open.kind.shelf.is_released(open.place, today) {
     fail calls.invalid(
       "That order has to wait. There isn't enough aging food above the reserve for it."
     )
   }
 
-  seen.check_unchanged(slip)
-  var after = kind
-  after.shelf.hand_over(place, today)
-  db.orders.put(number, Private(owner, Order {
-    ..order,
-    outcome: :handed_over(tx.now, slip.picks),
-  }))
+  seen.check_unchanged(open.slip)
+  save_handover(edit db, edit tx, open)
+}
 
+// Takes a released order's food off the shelf, closes the order, and writes its line in the book.
+fn save_handover(edit db: State, edit tx: Tx, take open: OpenOrder) {
+  proved require open.place < open.kind.shelf.queue.size
+    and open.kind.shelf.is_released(open.place, japan.today(tx.now))
+
+  open.kind.shelf.hand_over(open.place, japan.today(tx.now))
+  open.order.outcome = :handed_over(tx.now, open.slip.picks)
+  db.orders.put(open.slip.number, Private(open.owner, open.order))
   book.save(
     edit db,
     edit tx,
-    order.kind_id,
-    after,
+    open.order.kind_id,
+    open.kind,
     :handed_over,
-    change: -order.quantity,
-    order_number: number,
+    change: -open.order.quantity,
+    order_number: open.slip.number,
   )
 }
 
@@ -116,13 +120,14 @@ export mutation extend(
   (number, today) = (seen.value.number, japan.today(tx.now))
   OpenOrder { order, kind, place, slip, .. } = OpenOrder(db, tx, access.storekeeper(staff), number)
   seen.check_unchanged(slip)
-  was = db.last_days.get(number) else fail calls.invalid("That order has no last day.")
-  if was.date < today { fail calls.invalid("That order's last day has passed.") }
-  if was.standing != kind.shelf.standing(place, today) {
-    fail calls.invalid("That order has no last day.")
+  if db.last_days.get(number) is some(day) and day.date < today {
+    fail calls.invalid("That order's last day has passed.")
   }
 
-  if last_day <= was.date {
+  standing = kind.shelf.standing(place, today)
+  was = last_days.date_for(db, number, standing)
+    else fail calls.invalid("That order has no last day.")
+  if last_day <= was {
     fail calls.invalid("Choose a day after the order's last day.", field: "last_day")
   }
 
@@ -130,8 +135,8 @@ export mutation extend(
     fail calls.invalid("Choose a day that's at most 60 days from today.", field: "last_day")
   }
 
-  db.last_days.put(number, LastDay { ..was, date: last_day, given_at: tx.now })
-  extension = Extension { before: was.date, after: last_day }
+  db.last_days.put(number, LastDay { date: last_day, standing, given_at: tx.now })
+  extension = Extension { before: was, after: last_day }
   book.save(
     edit db,
     edit tx,
@@ -176,27 +181,25 @@ export mutation sell(
   neighbor: UserName,
   quantity: Quantity,
 ) -> Slip {
-  (viewer, kind_id, today) = (access.storekeeper(staff), seen.value.kind_id, japan.today(tx.now))
-  var kind = access.kind_to_order(db, viewer, kind_id)
-  check_it_is_ready(kind.shelf, quantity, today)
+  kind_id = seen.value.kind_id
+  kind = access.kind_to_order(db, access.storekeeper(staff), kind_id)
+
+  // Unlike an order's form, this one keeps a food that has left the sale, at a price that may be
+  // old. So the quantity is checked first, and it's told that there's none left.
+  check_it_is_ready(kind.shelf, quantity, japan.today(tx.now))
   seen.check_unchanged(Listing { kind_id, product: kind.product })
 
-  (number, place) = (db.orders.size() + 1, kind.shelf.queue.size)
-  if db.last_days.has(number) { panic("a new order has no last day") }
-  kind.shelf.join_queue(Ticket { number, quantity })
-  picks = kind.shelf.picks(place, today)
-  kind.shelf.hand_over(place, today)
-  db.orders.insert(number, Private(no_account, Order {
-    kind_id,
-    product: kind.product,
-    quantity,
-    placed_at: tx.now,
-    neighbor,
-    outcome: :handed_over(tx.now, picks),
-  }))
+  open = OpenOrder.at_the_back(db, tx, no_account, neighbor, kind_id, kind, quantity)
+  sold = Slip { ..open.slip, status: :handed_over }
 
-  book.save(edit db, edit tx, kind_id, kind, :handed_over, change: -quantity, order_number: number)
-  slips.for_household(db, viewer, number, today).slip
+  // A proof starts from any rows at all. Without this it couldn't tell that the sale replaces no
+  // order, and isn't handed over after some last day that was left under its number.
+  if db.orders.has(sold.number) or db.last_days.has(sold.number) {
+    panic("nothing is saved under the next number")
+  }
+
+  save_handover(edit db, edit tx, open)
+  sold
 }
 
 // What an order on paper would have to wait for can't be sold on the spot. That would take the

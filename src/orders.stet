@@ -45,23 +45,21 @@ pub fn place_for(
   seen: Seen<Listing>,
   quantity: Quantity,
 ) -> Slip {
-  (kind_id, today) = (seen.value.kind_id, japan.today(tx.now))
-  var kind = access.kind_to_order(db, viewer, kind_id)
+  kind_id = seen.value.kind_id
+  kind = access.kind_to_order(db, viewer, kind_id)
   seen.check_unchanged(Listing { kind_id, product: kind.product })
-  check_there_is_enough(kind.shelf.orderable(today), quantity)
+  check_there_is_enough(kind.shelf.orderable(japan.today(tx.now)), quantity)
 
-  number = db.orders.size() + 1
-  order = Order { kind_id, product: kind.product, quantity, placed_at: tx.now, neighbor }
-  kind.shelf.join_queue(Ticket { number, quantity })
-  db.kinds.put(kind_id, kind)
-  db.orders.insert(number, Private(owner, order))
-  slip = slips.open_slip(order, kind.shelf, kind.shelf.queue.size - 1, today)
+  open = OpenOrder.at_the_back(db, tx, owner, neighbor, kind_id, kind, quantity)
+  (number, is_released) = (open.slip.number, open.slip.status is :released)
+  db.kinds.put(kind_id, open.kind)
+  db.orders.insert(number, Private(owner, open.order))
 
   // The reply says whether it's ready, so the next round has to know that in order to take it back.
   // Its last day goes in that same mail.
-  if slip.status is :released { last_days.start(edit db, number, kind, tx.now) }
-  notices.announce(edit db, edit tx, number, slip.status is :released)
-  slip
+  if is_released { last_days.start(edit db, number, open.kind, tx.now) }
+  notices.announce(edit db, edit tx, number, is_released)
+  open.slip
 }
 
 pub fn check_there_is_enough(orderable: Int, quantity: Quantity) {
@@ -147,6 +145,23 @@ pub fn OpenOrder.new(db: State, tx: Tx, viewer: Viewer, number: Int) -> OpenOrde
     panic("a ticket has its order's quantity")
   }
 
+  slip = slips.open_slip(order, kind.shelf, place, japan.today(tx.now))
+  OpenOrder { owner, order, kind, place, slip }
+}
+
+// A new order, which has the next number and the last place in its kind's queue.
+pub fn OpenOrder.at_the_back(
+  db: State,
+  tx: Tx,
+  owner: Str,
+  neighbor: UserName?,
+  kind_id: Str,
+  take kind: Kind,
+  quantity: Quantity,
+) -> OpenOrder {
+  order = Order { kind_id, product: kind.product, quantity, placed_at: tx.now, neighbor }
+  place = kind.shelf.queue.size
+  kind.shelf.join_queue(Ticket { number: db.orders.size() + 1, quantity })
   slip = slips.open_slip(order, kind.shelf, place, japan.today(tx.now))
   OpenOrder { owner, order, kind, place, slip }
 }
