@@ -55,7 +55,7 @@ test "a household can't tell who else has ordered" with scenarios {
     _ = bo.send(ordering(kind_id, 2))
     try_changing_the_notice(bo)
     try_asking(bo, kind_id)
-    try_selling(bo, kind_id)
+    try_the_counter(bo, kind_id)
   })
 }
 
@@ -73,7 +73,7 @@ test "a household can't tell who else has asked for more, or whether anyone has"
     )
     try_changing_the_notice(bo)
     try_asking(bo, kind_id)
-    try_selling(bo, kind_id)
+    try_the_counter(bo, kind_id)
   })
 }
 
@@ -91,7 +91,7 @@ test "a household can't tell whose order was taken on paper" with scenarios {
     _ = bo.send(ordering(kind_id, 2))
     try_changing_the_notice(bo)
     try_asking(bo, kind_id)
-    try_selling(bo, kind_id)
+    try_the_counter(bo, kind_id)
   })
 }
 
@@ -110,7 +110,7 @@ test "a household can't tell which storekeeper reduced its order" with scenarios
     _ = bo.send(ordering(kind_id, 10))  // so that there's none left, and he can ask
     try_changing_the_notice(bo)
     try_asking(bo, kind_id)
-    try_selling(bo, kind_id)
+    try_the_counter(bo, kind_id)
   })
 }
 
@@ -126,9 +126,12 @@ fn try_asking(outsider: TestClient, kind_id: Str) {
   for client in [copy outsider, anonymous()] { _ = client.post_call(Server.requests.ask(kind_id)) }
 }
 
-// Nor this one's.
-fn try_selling(outsider: TestClient, kind_id: Str) {
-  for client in [copy outsider, anonymous()] { expect client.send(selling(kind_id, 1)) fails _ }
+// Nor these two's.
+fn try_the_counter(outsider: TestClient, kind_id: Str) {
+  for client in [copy outsider, anonymous()] {
+    expect client.send(selling(kind_id, 1)) fails _
+    expect client.send(ordering_on_paper(kind_id, 1)) fails _
+  }
 }
 
 // List what a lower role may use after `except`, so that a route that's added later is refused too.

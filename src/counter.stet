@@ -152,7 +152,7 @@ export mutation extend(
 pub const no_account = "no account"
 
 // For a neighbor who orders on paper or at the door. They join the same queue as everyone else.
-export mutation write_down(
+export mutation order_on_paper(
   staff: Staff,
   edit db: State,
   edit tx: Tx,

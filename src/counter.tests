@@ -148,14 +148,14 @@ test "a handover that was made while the clock ran fast counts on the date that 
   })
 }
 
-test "an order that's written down for a neighbor takes its turn, and isn't the storekeeper's own" {
+test "an order that's taken on paper for a neighbor takes its turn, and isn't the storekeeper's own" {
   play(() => {
     (keeper, ann) = (signed_in("admin"), household("ann"))
     kind_id = stock(keeper, rice, 10, [(10, 30)])
     _ = order_rice(ann, kind_id, 1)
-    writing = ordering_on_paper(kind_id, 2, neighbor: "Mrs. Mori")
-    expect ann.send(writing) fails e and e.kind is :forbidden
-    _ = keeper.send(writing)
+    on_paper = ordering_on_paper(kind_id, 2, neighbor: "Mrs. Mori")
+    expect ann.send(on_paper) fails e and e.kind is :forbidden
+    _ = keeper.send(on_paper)
     waiting = keeper.send(Server.counter.open_orders()).waiting
     expect waiting.map(it => "{it.outlook.turn} {it.household}") == ["1 ann", "2 Mrs. Mori"]
     expect statuses(keeper).is_empty()

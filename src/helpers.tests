@@ -117,7 +117,7 @@ pub fn ordering_on_paper(
   quantity: Quantity,
   neighbor: Str = "Mori",
 ) -> ExportCall<Slip> {
-  Server.counter.write_down(Seen.of(Listing { kind_id, product: rice }), neighbor, quantity)
+  Server.counter.order_on_paper(Seen.of(Listing { kind_id, product: rice }), neighbor, quantity)
 }
 
 pub fn selling(kind_id: Str, quantity: Quantity) -> ExportCall<Slip> {

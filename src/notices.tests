@@ -143,7 +143,7 @@ test "a mail that was held up still goes if it was only untrue for a few minutes
     _ = order_rice(ann, kind_id, 1)
     wait(11m)
 
-    // All of this comes between two rounds of announcing.
+    // All of this comes between two rounds.
     write_off(keeper, kind_id, 1)
     wait(8m)
     deliver(keeper, kind_id, 1, fresh)

@@ -12,7 +12,7 @@ pub type Outcome =
   | lapsed(at: Moment, reason: LapseReason)
 
 // `product` is a copy, so the price stays what the household saw. `neighbor` names someone who has
-// no account, and whose order a storekeeper wrote down.
+// no account, and who ordered on paper or bought on the spot.
 pub data Order {
   kind_id: Text,
   product: Product,

@@ -37,7 +37,7 @@ pub fn a_household_can_order_what_is_on_offer(
     and db.orders.get(slip.number) == Private(user.id, as_asked(seen.value, quantity, tx.now, none))
 }
 
-pub fn a_storekeeper_can_write_down_what_is_on_offer(
+pub fn a_storekeeper_can_order_on_paper_what_is_on_offer(
   edit db: State,
   edit tx: Tx,
   staff: Staff,
@@ -48,7 +48,7 @@ pub fn a_storekeeper_can_write_down_what_is_on_offer(
   claim result
 
   is_fair = is_on_offer(db, seen.value, quantity, tx.now)
-  slip = counter.write_down(staff, edit db, edit tx, seen, neighbor, quantity) catch _ {
+  slip = counter.order_on_paper(staff, edit db, edit tx, seen, neighbor, quantity) catch _ {
     return not is_fair
   }
 
@@ -315,7 +315,7 @@ pub fn a_last_day_can_be_extended(
 
 pub type OrderCall =
   | place(Seen<Listing>, Quantity)
-  | write_down(Seen<Listing>, UserName, Quantity)
+  | order_on_paper(Seen<Listing>, UserName, Quantity)
   | sell(Seen<Listing>, UserName, Quantity)
   | reduce(Seen<Slip>, Quantity)
   | cancel(Seen<Slip>)
@@ -342,8 +342,8 @@ pub fn a_call_changes_no_other_order_and_no_terms(
 fn make(edit db: State, edit tx: Tx, user: User, staff: Staff, call: OrderCall) -> Int? {
   match call {
     :place(seen, quantity) => _ = orders.place(user, edit db, edit tx, seen, quantity)
-    :write_down(seen, neighbor, quantity) =>
-      _ = counter.write_down(staff, edit db, edit tx, seen, neighbor, quantity)
+    :order_on_paper(seen, neighbor, quantity) =>
+      _ = counter.order_on_paper(staff, edit db, edit tx, seen, neighbor, quantity)
     :sell(seen, neighbor, quantity) =>
       _ = counter.sell(staff, edit db, edit tx, seen, neighbor, quantity)
     :reduce(seen, quantity) => orders.reduce(user, edit db, edit tx, seen, quantity)

@@ -1,7 +1,6 @@
 // The server's routes.
 import server/backend
 import server/http
-import server/jobs
 import ./account
 import ./account_mail
 import ./counter
@@ -41,7 +40,7 @@ pub fn add(edit router: backend.Router) {
   backend.add_sign_out(edit router, database)
   router.background(() => account_mail.send_codes(database))
   router.background(() => account_mail.send_links(database))
-  router.background(() => jobs.every(database, "announce", rounds.period, rounds.make_round))
+  router.background(() => rounds.keep_making_rounds())
   router.background(() => notice_mail.send_notices())
   router.background(() => notice_mail.send_answers())
 }

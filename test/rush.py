@@ -64,7 +64,7 @@ def rush():
     deliver(kind_id, RESERVE + SPARE - ORDERS, 900)
     listing = {"kind_id": kind_id, "product": RICE}
     for number in range(ORDERS):
-        call("counter/write_down", seen=listing, neighbor=f"Neighbor {number}", quantity=1)
+        call("counter/order_on_paper", seen=listing, neighbor=f"Neighbor {number}", quantity=1)
 
     started = time.time()
     counter = call("counter/open_orders")

@@ -87,7 +87,7 @@
   "site/src/counter_screen.Say.handed_over_today: Handed over today": "本日のお渡し",
   "site/src/counter_screen.Say.taken_today: Taken today": "本日の売上",
   "site/src/counter_screen.Say.order_count: {n, plural, one {# order} other {# orders}}": "{n, number}件",
-  "site/src/counter_screen.Say.write_down: Take an order on paper": "紙の注文を入力",
+  "site/src/counter_screen.Say.order_on_paper: Take an order on paper": "紙の注文を入力",
   "site/src/counter_screen.Say.sell: Sell on the spot": "その場で販売",
   "site/src/counter_tables.Say.household: Household": "世帯",
   "site/src/people_screen.Say.household: household": "会員",
@@ -341,16 +341,16 @@
   "site/src/words.Say.other: Something else": "その他",
   "site/src/words.Say.days_left: {n, plural, =0 {Last day} one {# day left} other {# days left}}": "{n, plural, =0 {本日まで} other {あと#日}}",
   "site/src/words.Say.past_its_date: Past its date": "期限切れ",
-  "site/src/write_down_dialog.Say.title: An order on paper": "紙の注文",
-  "site/src/write_down_dialog.Say.nothing_left: There's nothing left to order at the moment.": "いま注文できる品はありません。",
-  "site/src/write_down_dialog.Say.choose_again: Choose one of the foods that are on sale now.": "いま販売中の品目から選んでください。",
-  "site/src/write_down_dialog.Say.close: Close": "閉じる",
-  "site/src/write_down_dialog.Say.neighbor: Neighbor's name": "注文した方のお名前",
-  "site/src/write_down_dialog.Say.neighbor_hint: They get no email, so tell them when it's ready.": "メールは届きません。用意ができたら直接お知らせください。",
-  "site/src/write_down_dialog.Say.available: {price} each. {all} can be ordered, with {ready} ready now.": "単価{price}。{all}まで注文でき、{ready}はすぐに渡せます。",
-  "site/src/write_down_dialog.Say.place: Place the order": "注文を登録",
-  "site/src/write_down_dialog.Say.food: Food": "品目",
-  "site/src/write_down_dialog.Say.quantity: Quantity": "数量",
+  "site/src/paper_order.Say.title: An order on paper": "紙の注文",
+  "site/src/paper_order.Say.nothing_left: There's nothing left to order at the moment.": "いま注文できる品はありません。",
+  "site/src/paper_order.Say.choose_again: Choose one of the foods that are on sale now.": "いま販売中の品目から選んでください。",
+  "site/src/paper_order.Say.close: Close": "閉じる",
+  "site/src/paper_order.Say.neighbor: Neighbor's name": "注文した方のお名前",
+  "site/src/paper_order.Say.neighbor_hint: They get no email, so tell them when it's ready.": "メールは届きません。用意ができたら直接お知らせください。",
+  "site/src/paper_order.Say.available: {price} each. {all} can be ordered, with {ready} ready now.": "単価{price}。{all}まで注文でき、{ready}はすぐに渡せます。",
+  "site/src/paper_order.Say.place: Place the order": "注文を登録",
+  "site/src/paper_order.Say.food: Food": "品目",
+  "site/src/paper_order.Say.quantity: Quantity": "数量",
   "document: Pantry Rotation Sale": "備蓄品ローテーション販売",
   "text: Keep mine": "自分の入力を残す",
   "text: Use theirs": "相手の変更を使う",

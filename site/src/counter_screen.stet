@@ -10,7 +10,7 @@ import ./layout { Shell }
 import ./pickup_notice { PickupNotice }
 import ./spot_sale { SoldDialog, SpotSaleDialog }
 import ./words { yen }
-import ./write_down_dialog { WriteDownDialog }
+import ./paper_order { PaperOrderDialog }
 import ../../src/pickup
 
 table Say             | text: Literal? {
@@ -20,7 +20,7 @@ table Say             | text: Literal? {
   handed_over_today   | `Handed over today`
   taken_today         | `Taken today`
   order_count(n: Int) | `{n, plural, one {# order} other {# orders}}`
-  write_down          | `Take an order on paper`
+  order_on_paper      | `Take an order on paper`
   sell                | `Sell on the spot`
 }
 
@@ -39,20 +39,20 @@ view CounterScreen(edit show: CounterTab = :released) at "/counter" in Shell {
   live notice = await Server.pickup.notice()
   live counter = await Server.counter.open_orders()
   live sale = await Server.sale.current()
-  var is_writing = false
+  var is_ordering = false
   var is_selling = false
   var sold: Slip? = none
 
   <title>{say(:handovers)}</title>
   <header>
     <h1>{say(:handovers)}</h1>
-    <button on.click={@is_writing = true}>
-      <Icon name={icons.pencil_line}/>{say(:write_down)}
+    <button on.click={@is_ordering = true}>
+      <Icon name={icons.pencil_line}/>{say(:order_on_paper)}
     </button>
     <button on.click={@is_selling = true}><Icon name={icons.hand_coins}/>{say(:sell)}</button>
   </header>
-  if @is_writing {
-    <WriteDownDialog offers={@sale.offers} on.close={@is_writing = false}/>
+  if @is_ordering {
+    <PaperOrderDialog offers={@sale.offers} on.close={@is_ordering = false}/>
   }
   if @is_selling {
     <SpotSaleDialog

@@ -26,7 +26,7 @@ table Say       | text: Literal? {
 
 Say is translated
 
-pub view WriteDownDialog(offers: List<Offer>, on.close) {
+pub view PaperOrderDialog(offers: List<Offer>, on.close) {
   var kind_id = offers.first()?.listing.kind_id else ""
   live held = holding(offers)
 
@@ -42,7 +42,7 @@ pub view WriteDownDialog(offers: List<Offer>, on.close) {
       </label>
     }
     if @held.shown.first_where(it => it.listing.kind_id == @kind_id) is some(offer) {
-      <WriteDownForm key={offer.listing.kind_id} offer={offer} held={@held} on.close={on.close()}/>
+      <PaperOrderForm key={offer.listing.kind_id} offer={offer} held={@held} on.close={on.close()}/>
     } else {
       <p>
         {if @held.shown.is_empty() { say(:nothing_left) } else { say(:choose_again) }}
@@ -52,7 +52,7 @@ pub view WriteDownDialog(offers: List<Offer>, on.close) {
   </FormDialog>
 }
 
-view WriteDownForm(offer: Offer, held: holding<List<Offer>>, on.close) {
+view PaperOrderForm(offer: Offer, held: holding<List<Offer>>, on.close) {
   live decision = calls.deciding_on(offer.listing)
   live product = offer.listing.product
   live available = say(
@@ -63,13 +63,13 @@ view WriteDownForm(offer: Offer, held: holding<List<Offer>>, on.close) {
     )
   )
 
-  fn write_down(neighbor: UserName, quantity: Quantity) -> Slip {
-    await held.send(() => await Server.counter.write_down(@decision.seen, neighbor, quantity))
+  fn order_on_paper(neighbor: UserName, quantity: Quantity) -> Slip {
+    await held.send(() => await Server.counter.order_on_paper(@decision.seen, neighbor, quantity))
   }
 
   <form
     on.submit={
-      announce(await write_down(form))
+      announce(await order_on_paper(form))
       form.reset()
       await on.close()
     }
