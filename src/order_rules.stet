@@ -173,18 +173,9 @@ pub fn cuts_match_the_book(before: State, after: State, user_id: Str) -> Bool {
     line = new_line else return true
     cut = line.cut else return line.cause is not :order_reduced | :order_canceled
     number = line.order_number else return false
-    (row, kind) =
-      (before.orders.get(number) else return false, after.kinds.get(line.kind_id) else return false)
-    cut_by(user_id, row, after.orders.get(number)) == cut
-      and (if cut.after == 0 {
-        line.cause is :order_canceled
-      } else {
-        line.cause is :order_reduced
-      })
-      and line.kind_id == inside(row).kind_id
-      and line.name == kind.product.name
-      and line.unit == kind.product.unit
-      and line.change == 0
+    cut_by(user_id, before.orders.get(number), after.orders.get(number)) == cut
+      and line.cause == (if cut.after == 0 { :order_canceled } else { :order_reduced })
+      and is_about_open_order(before, after, line, number)
   })
 }
 
@@ -195,6 +186,17 @@ fn cut_by(user_id: Str, old_row: Private<Order>?, new_row: Private<Order>?) -> C
   left: Count = if order.outcome is :canceled(_, _) { 0 } else { order.quantity }
   if earlier.owner == user_id or was.outcome is not :open or left >= was.quantity { return none }
   Cut { before: was.quantity, after: left }
+}
+
+// Whether the order was open, and the line has its food and counts as no gain or loss.
+fn is_about_open_order(before: State, after: State, line: Line, number: Int) -> Bool {
+  (row, kind) =
+    (before.orders.get(number) else return false, after.kinds.get(line.kind_id) else return false)
+  inside(row).outcome is :open
+    and line.kind_id == inside(row).kind_id
+    and line.name == kind.product.name
+    and line.unit == kind.product.unit
+    and line.change == 0
 }
 
 // ## Last days
@@ -287,17 +289,6 @@ pub fn count_lapse_lines(before: State, after: State, number: Int) -> i128 {
   stock_rules.count_new_lines(before, after, line => {
     line.order_number == number and line.cause is :order_lapsed
   })
-}
-
-// Whether the order was open, and the line has its food and counts as no gain or loss.
-fn is_about_open_order(before: State, after: State, line: Line, number: Int) -> Bool {
-  (row, kind) =
-    (before.orders.get(number) else return false, after.kinds.get(line.kind_id) else return false)
-  inside(row).outcome is :open
-    and line.kind_id == inside(row).kind_id
-    and line.name == kind.product.name
-    and line.unit == kind.product.unit
-    and line.change == 0
 }
 
 // ## Queues

@@ -5,6 +5,7 @@ import server/members
 import server/private_rows { Private }
 import server/saved_state
 import server/store
+import ./access_rules
 import ./book { Line }
 import ./food { CollectDays, Note, Product }
 import ./japan
@@ -95,59 +96,145 @@ pub State is saved_state.Stored {
 
   // This runs after every change, whichever mutation, job or sign-up made it. If a rule is broken,
   // nothing is saved. state.tests breaks each one on purpose.
+  //
+  // Each rule is named and required here, and not in a helper, since this is where `stet review`
+  // looks for one that has been edited or lost.
   fn rules(before: State, after: State, edit tx: saved_state.Tx) {
+    // A new table won't compile until it's listed here.
     State {
-      names,
+      names: _,
       kinds: _,
-      book,
-      orders,
+      book: _,
+      orders: _,
       last_days: _,
       announced: _,
       announced_days: _,
-      requests,
-      pickup_notice,
+      requests: _,
+      pickup_notice: _,
     } = after
 
-    is_storekeeper = tx.role >= Role.storekeeper.rank()
+    today = japan.today(tx.now)
 
-    only_own_name = names.all_changes(before.names, (member_id, _, _) => member_id == tx.user_id)
+    // ## The brief's own rules
+
+    kept_reserve = tx.keeps_rule(
+      "no handover takes unexpired stock below the reserve",
+      order_rules.handovers_keep_the_reserve(before, after, today),
+    )
+    proved require kept_reserve
+
+    kept_releases = tx.keeps_rule(
+      "only a released order is handed over, and it takes just its aging food",
+      order_rules.handovers_were_released(before, after, today),
+    )
+    proved require kept_releases
+
+    kept_picks = tx.keeps_rule(
+      "a handover takes the lots that are due to its order, and records them",
+      order_rules.handovers_take_their_own_lots(before, after, today),
+    )
+    proved require kept_picks
+
+    kept_turns = tx.keeps_rule(
+      "a new order joins the back of its queue",
+      order_rules.new_orders_wait_their_turn(before, after),
+    )
+    proved require kept_turns
+
+    kept_supply = tx.keeps_rule(
+      "no more is ordered than is nearing its date",
+      order_rules.new_orders_have_aging_food(before, after, today),
+    )
+    proved require kept_supply
+
+    // ## Who may act
+
     kept_names = tx.keeps_rule(
       "only a storekeeper can set someone else's name",
-      only_own_name or is_storekeeper,
+      access_rules.may_set_the_names(before, after, tx),
     )
     proved require kept_names
 
     kept_notice = tx.keeps_rule(
       "only a storekeeper can change the pickup notice",
-      pickup_notice == before.pickup_notice or is_storekeeper,
+      access_rules.may_change_the_notice(before, after, tx),
     )
     proved require kept_notice
 
     kept_keepers = tx.keeps_rule(
       "only a storekeeper can change the stock, a price or a reserve",
-      stock_rules.only_queues_change(before, after) or is_storekeeper,
+      access_rules.may_change_the_kinds(before, after, tx),
     )
     proved require kept_keepers
 
-    book_is_fixed = book.all_old_rows(before.book, _ => false)
-    kept_book = tx.keeps_rule("the stock book is never rewritten", book_is_fixed)
-    proved require kept_book
+    kept_owners = tx.keeps_rule(
+      "only its household or a storekeeper can place or change an order, unless it lapses",
+      access_rules.may_change_the_orders(before, after, tx),
+    )
+    proved require kept_owners
 
-    is_signed = book.all_changes(before.book, (_, _, new_line) => {
-      line = new_line else return true
-      if line.cause is :order_lapsed { return line.keeper_id == "" }
-      line.keeper_id == tx.user_id and is_storekeeper
-    })
+    kept_requests = tx.keeps_rule(
+      "only its household makes a request, and only they or the app end it",
+      access_rules.may_change_the_requests(before, after, tx),
+    )
+    proved require kept_requests
 
     kept_signatures = tx.keeps_rule(
       "a line of the stock book names the storekeeper who wrote it, unless it's a lapse",
-      is_signed,
+      access_rules.lines_are_signed(before, after, tx),
     )
     proved require kept_signatures
 
-    is_dated = book.all_new_values(before.book, line => line.at, at => at == tx.now)
-    kept_times =
-      tx.keeps_rule("a line of the stock book has the time that it was written", is_dated)
+    // ## An order's terms
+
+    kept_terms = tx.keeps_rule(
+      "an order keeps its price, never grows, and is closed only once",
+      order_rules.orders_keep_their_terms(before, after),
+    )
+    proved require kept_terms
+
+    kept_prices = tx.keeps_rule(
+      "a new order has the listed price",
+      order_rules.new_orders_have_the_listed_price(before, after),
+    )
+    proved require kept_prices
+
+    kept_kinds = tx.keeps_rule(
+      "a kind isn't removed while it's in use, and its open orders keep their unit",
+      stock_rules.kinds_in_use_stay(before, after),
+    )
+    proved require kept_kinds
+
+    // ## Last days
+
+    kept_in_time = tx.keeps_rule(
+      "a ready order is never handed over after its last day",
+      order_rules.handovers_are_in_time(before, after, today),
+    )
+    proved require kept_in_time
+
+    kept_days = tx.keeps_rule(
+      "a new last day is 1 to 60 days away, and one that's been missed stays",
+      order_rules.last_days_are_fair(before, after, today),
+    )
+    proved require kept_days
+
+    kept_lapses = tx.keeps_rule(
+      "an order lapses whole, and only after its last day has ended",
+      order_rules.lapses_are_overdue(before, after, tx.now),
+    )
+    proved require kept_lapses
+
+    // ## The stock book
+
+    kept_book =
+      tx.keeps_rule("the stock book is never rewritten", stock_rules.lines_stay(before, after))
+    proved require kept_book
+
+    kept_times = tx.keeps_rule(
+      "a line of the stock book has the time that it was written",
+      stock_rules.lines_have_the_time(before, after, tx.now),
+    )
     proved require kept_times
 
     // A proof doesn't know that a new id sorts last.
@@ -168,12 +255,6 @@ pub State is saved_state.Stored {
     )
     proved require kept_lot_lines
 
-    kept_kinds = tx.keeps_rule(
-      "a kind isn't removed while it's in use, and its open orders keep their unit",
-      stock_rules.kinds_in_use_stay(before, after),
-    )
-    proved require kept_kinds
-
     kept_unit_lines = tx.keeps_rule(
       "a new unit is written in the stock book",
       stock_rules.units_are_booked(before, after),
@@ -186,70 +267,6 @@ pub State is saved_state.Stored {
     )
     proved require kept_settings_lines
 
-    is_let_in = tx.role >= Role.household.rank()
-    only_own_orders = orders.all_changes(before.orders, (_, _, row) => {
-      (is_let_in and row?.owner == tx.user_id) or order_rules.has_lapsed(row)
-    })
-
-    kept_owners = tx.keeps_rule(
-      "only its household or a storekeeper can place or change an order, unless it lapses",
-      only_own_orders or is_storekeeper,
-    )
-    proved require kept_owners
-
-    only_own_requests = requests.all_changes(before.requests, (key, _, asked_at) => {
-      (is_let_in and key.0 == tx.user_id) or (tx.user_id == "" and asked_at is none)
-    })
-
-    kept_requests = tx.keeps_rule(
-      "only its household makes a request, and only they or the app end it",
-      only_own_requests,
-    )
-    proved require kept_requests
-
-    kept_terms = tx.keeps_rule(
-      "an order keeps its price, never grows, and is closed only once",
-      order_rules.orders_keep_their_terms(before, after),
-    )
-    proved require kept_terms
-
-    kept_turns = tx.keeps_rule(
-      "a new order joins the back of its queue",
-      order_rules.new_orders_wait_their_turn(before, after),
-    )
-    proved require kept_turns
-
-    kept_prices = tx.keeps_rule(
-      "a new order has the listed price",
-      order_rules.new_orders_have_the_listed_price(before, after),
-    )
-    proved require kept_prices
-
-    today = japan.today(tx.now)
-    kept_supply = tx.keeps_rule(
-      "no more is ordered than is nearing its date",
-      order_rules.new_orders_have_aging_food(before, after, today),
-    )
-    proved require kept_supply
-
-    kept_reserve = tx.keeps_rule(
-      "no handover takes unexpired stock below the reserve",
-      order_rules.handovers_keep_the_reserve(before, after, today),
-    )
-    proved require kept_reserve
-
-    kept_releases = tx.keeps_rule(
-      "only a released order is handed over, and it takes just its aging food",
-      order_rules.handovers_were_released(before, after, today),
-    )
-    proved require kept_releases
-
-    kept_picks = tx.keeps_rule(
-      "a handover takes the lots that are due to its order, and records them",
-      order_rules.handovers_take_their_own_lots(before, after, today),
-    )
-    proved require kept_picks
-
     kept_sales = tx.keeps_rule(
       "the stock book has each handover once, and no other",
       order_rules.handovers_match_the_book(before, after),
@@ -261,24 +278,6 @@ pub State is saved_state.Stored {
       order_rules.cuts_match_the_book(before, after, tx.user_id),
     )
     proved require kept_cuts
-
-    kept_in_time = tx.keeps_rule(
-      "a ready order is never handed over after its last day",
-      order_rules.handovers_are_in_time(before, after, today),
-    )
-    proved require kept_in_time
-
-    kept_days = tx.keeps_rule(
-      "a new last day is 1 to 60 days away, and one that's been missed stays",
-      order_rules.last_days_are_fair(before, after, today),
-    )
-    proved require kept_days
-
-    kept_lapses = tx.keeps_rule(
-      "an order lapses whole, and only after its last day has ended",
-      order_rules.lapses_are_overdue(before, after, tx.now),
-    )
-    proved require kept_lapses
 
     kept_lapse_lines = tx.keeps_rule(
       "the stock book has each lapse once, and no other",

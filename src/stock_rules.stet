@@ -5,19 +5,6 @@ import ./food { Lot }
 import ./shelf { dated }
 import ./state { Kind, State }
 
-// That's all that a household's order does to a kind.
-pub fn only_queues_change(before: State, after: State) -> Bool {
-  after.kinds.all_changes(before.kinds, (_, old_kind, new_kind) => {
-    old_kind is some(was)
-      and new_kind is some(kind)
-      and kind.product == was.product
-      and kind.shelf.lots == was.shelf.lots
-      and kind.shelf.minimum == was.shelf.minimum
-      and kind.shelf.sale_days == was.shelf.sale_days
-      and kind.collect_days == was.collect_days
-  })
-}
-
 // With another unit, an order for two bags would take two boxes off the shelf.
 pub fn kinds_in_use_stay(before: State, after: State) -> Bool {
   after.kinds.all_changes(before.kinds, (_, old_kind, new_kind) => {
@@ -28,6 +15,14 @@ pub fn kinds_in_use_stay(before: State, after: State) -> Bool {
 }
 
 // ## The stock book
+
+pub fn lines_stay(before: State, after: State) -> Bool {
+  after.book.all_old_rows(before.book, _ => false)
+}
+
+pub fn lines_have_the_time(before: State, after: State, now: Moment) -> Bool {
+  after.book.all_new_values(before.book, line => line.at, at => at == now)
+}
 
 pub fn lines_go_last(before: State, after: State) -> Bool {
   after.book.all_changes(
