@@ -222,23 +222,23 @@
   "site/src/order_parts.Say.needs_aging_food: Not enough on sale": "販売分が不足",
   "site/src/order_parts.Say.canceled: Canceled": "キャンセル済み",
   "site/src/order_parts.Say.order_number: Order {number}": "注文{number}",
-  "site/src/order_parts.Say.reduce: Reduce": "減らす",
-  "site/src/order_parts.Say.reduce_order: Reduce order {number}": "注文{number}の数量を減らす",
-  "site/src/order_parts.Say.keeps_place: The order keeps its place in the queue.": "順番は変わりません。",
-  "site/src/order_parts.Say.new_quantity: New quantity": "変更後の数量",
-  "site/src/order_parts.Say.cancel_order: Cancel order {number}": "注文{number}をキャンセル",
-  "site/src/order_parts.Say.ask_to_cancel: Cancel order {number}?": "注文{number}をキャンセルしますか？",
-  "site/src/order_parts.Say.loses_place: It loses its place, and its food goes to the next in the queue.": "順番はなくなり、品物は次の方に回ります。",
-  "site/src/order_parts.Say.cancel_it: Cancel the order": "注文をキャンセル",
-  "site/src/order_parts.Say.keep_it: Keep it as it is": "そのままにする",
   "site/src/order_parts.Say.is_ready: Order {number} is ready to collect.": "注文{number}はすぐにお渡しできます。",
   "site/src/order_parts.Say.is_queued: Order {number} is in the queue.": "注文{number}を順番待ちで受け付けました。",
   "site/src/order_parts.Say.dated_early: Has food dated {date}, before the last day.": "受け取り期限より前の{date}に賞味期限を迎える品があります。",
   "site/src/order_parts.Say.lapsed: Lapsed": "失効",
   "site/src/order_parts.Say.not_collected: Not collected": "受け取りなし",
   "site/src/order_parts.Say.handed_over: Handed over": "お渡し済み",
-  "site/src/order_parts.Say.save: Save": "保存",
-  "site/src/order_parts.Say.cancel: Cancel": "キャンセル",
+  "site/src/order_changes.Say.reduce: Reduce": "減らす",
+  "site/src/order_changes.Say.reduce_order: Reduce order {number}": "注文{number}の数量を減らす",
+  "site/src/order_changes.Say.keeps_place: The order keeps its place in the queue.": "順番は変わりません。",
+  "site/src/order_changes.Say.new_quantity: New quantity": "変更後の数量",
+  "site/src/order_changes.Say.cancel_order: Cancel order {number}": "注文{number}をキャンセル",
+  "site/src/order_changes.Say.ask_to_cancel: Cancel order {number}?": "注文{number}をキャンセルしますか？",
+  "site/src/order_changes.Say.loses_place: It loses its place, and its food goes to the next in the queue.": "順番はなくなり、品物は次の方に回ります。",
+  "site/src/order_changes.Say.cancel_it: Cancel the order": "注文をキャンセル",
+  "site/src/order_changes.Say.keep_it: Keep it as it is": "そのままにする",
+  "site/src/order_changes.Say.save: Save": "保存",
+  "site/src/order_changes.Say.cancel: Cancel": "キャンセル",
   "site/src/people_screen.Say.at_the_door: Waiting to be let in": "承認待ち",
   "site/src/people_screen.Say.at_the_door_hint: Only let in someone whom you know to be in the association.": "町内会の会員だと確認できた方だけを承認してください。",
   "site/src/people_screen.Say.let_in: Let in": "承認する",

@@ -9,7 +9,8 @@ import widgets/toasts
 import ../../src/counter
 import ../../src/slips { CounterOrder, Slip }
 import ./layout { Field, FormDialog, FormFooter }
-import ./order_parts { EarlyFoodWarning, OrderChanges, Picks, StatusBadge, order_title }
+import ./order_changes { CancelButton, ReduceButton }
+import ./order_parts { EarlyFoodWarning, Picks, StatusBadge, order_title }
 import ./outages { holding }
 import ./words
 import ./words { amount, yen }
@@ -117,7 +118,8 @@ view OrderCell(order: CounterOrder, field: Text) {
         <HandOverButton slip={@slip} household={order.household}/>
       }
       if order.outlook.last_day is some(date) { <ExtendButton slip={@slip} last_day={date}/> }
-      <OrderChanges slip={@slip}/>
+      <ReduceButton slip={@slip}/>
+      <CancelButton slip={@slip}/>
     </div>
   }
 }

@@ -101,16 +101,20 @@ pub view Field(label: Str, hint: Str = "", ...input) {
   </div>
 }
 
-pub view FormDialog(title: Str, on.close, children: view()) {
+pub view FormDialog(title: Str, about: Str? = none, on.close, children: view()) {
   <dialog.Dialog aria-label={title} on.close={on.close()}>
-    <h2>{title}</h2>
+    if about is some(text) {
+      <hgroup><h2>{title}</h2><p>{text}</p></hgroup>
+    } else {
+      <h2>{title}</h2>
+    }
     children()
   </dialog.Dialog>
 }
 
-pub view FormFooter(submit: Str, on.cancel) {
+pub view FormFooter(submit: Str, cancel: Str? = none, on.cancel) {
   <footer>
-    <button type="button" on.click={on.cancel()}>{say(:cancel)}</button>
+    <button type="button" on.click={on.cancel()}>{cancel else say(:cancel)}</button>
     <button class="primary">{submit}</button>
   </footer>
 }

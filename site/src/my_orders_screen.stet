@@ -7,9 +7,8 @@ import ../../src/outlook { Outlook }
 import ../../src/slips { Closing, OwnOrder }
 import ./food_icon { FoodIcon }
 import ./layout { Shell }
-import ./order_parts {
-  EarlyFoodWarning, OrderChanges, Picks, StatusBadge, order_title, reason_name,
-}
+import ./order_changes { CancelButton, ReduceButton }
+import ./order_parts { EarlyFoodWarning, Picks, StatusBadge, order_title, reason_name }
 import ./pickup_notice { PickupNotice }
 import ./words
 import ./words { amount, yen }
@@ -113,7 +112,7 @@ view OpenOrderCard(order: OwnOrder, outlook: Outlook) {
     <Reductions order={order}/>
     <footer class="row">
       <small class="muted">"{order_title(@slip)} · {words.day_of(order.placed_at)}"</small>
-      <div class="row end"><OrderChanges slip={@slip}/></div>
+      <div class="row end"><ReduceButton slip={@slip}/><CancelButton slip={@slip}/></div>
     </footer>
   </li>
 }
