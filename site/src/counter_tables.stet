@@ -11,7 +11,7 @@ import ../../src/slips { CounterOrder, Slip }
 import ./layout { Field, FormDialog, FormFooter }
 import ./order_changes { CancelButton, ReduceButton }
 import ./order_parts { EarlyFoodWarning, Picks, StatusBadge, order_title }
-import ./outages { holding }
+import ./outages { held_decision }
 import ./words
 import ./words { amount, yen }
 
@@ -152,13 +152,12 @@ fn confirm_handover(slip: Slip, household: Str) -> Bool {
 }
 
 view ExtendButton(slip: Slip, last_day: Date) {
-  live held = holding(slip)
-  live decision = calls.deciding_on(@held.shown)
+  live decision = held_decision(slip)
   live title = say(:extend_order(slip.number))
   var is_extending = false
 
   fn extend(last_day: Date) {
-    await @held.send(() => await Server.counter.extend(@decision.seen, last_day))
+    await @decision.send(seen => await Server.counter.extend(seen, last_day))
   }
 
   <button class="ghost small" aria-label={@title} on.click={@is_extending = true}>

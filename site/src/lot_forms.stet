@@ -7,7 +7,7 @@ import ../../src/food { Lot, Quantity }
 import ../../src/kinds { KindStock }
 import ../../src/lots { LotDetails, Loss }
 import ./layout { Field, FormDialog, FormFooter }
-import ./outages { holding }
+import ./outages { held_decision, holding }
 
 table Say                    | text: Literal? {
   enter_lot(food: Text)      | `A new lot of {food}`
@@ -81,11 +81,10 @@ view LotFields(edit draft: Draft<LotDetails>) {
 }
 
 pub view WriteOffDialog(kind_id: Str, lot: Lot, on.close) {
-  live held = holding(lot)
-  live decision = calls.deciding_on(@held.shown)
+  live decision = held_decision(lot)
 
   fn write_off(quantity: Quantity, loss: Loss) {
-    await @held.send(() => await Server.lots.write_off(kind_id, @decision.seen, quantity, loss))
+    await @decision.send(seen => await Server.lots.write_off(kind_id, seen, quantity, loss))
   }
 
   <FormDialog title={say(:write_off_from(locale.date(lot.best_before)))} on.close={on.close()}>
@@ -101,7 +100,7 @@ pub view WriteOffDialog(kind_id: Str, lot: Lot, on.close) {
         label={say(:quantity)}
         name="quantity"
         type="number"
-        value="{@held.shown.quantity}"
+        value="{@decision.shown.quantity}"
         required
       />
       <label>

@@ -10,7 +10,7 @@ import ../../src/slips { Slip }
 import ./food_icon { FoodIcon }
 import ./layout { Field }
 import ./order_parts { announce }
-import ./outages { holding }
+import ./outages { decision_within, holding }
 import ./request_parts { AskButton, Asked }
 import ./words
 import ./words { amount, yen }
@@ -114,13 +114,13 @@ view OrderForm(held: holding<Offer>) {
   var typed = "1"
   live offer = held.shown
   live product = @offer.listing.product
-  live decision = calls.deciding_on(@offer.listing)
+  live decision = decision_within(held, @offer.listing)
   live quantity = Quantity.of(@typed.trim().to_int() else 0)
   live will_wait = (@quantity else 1) > @offer.ready_now
   live verb = if @will_wait { say(:join_queue) } else { say(:order) }
 
   fn place(quantity: Quantity) -> Slip {
-    await held.send(() => await Server.orders.place(@decision.seen, quantity))
+    await @decision.send(seen => await Server.orders.place(seen, quantity))
   }
 
   <form

@@ -6,7 +6,7 @@ import ../../src/food { Quantity }
 import ../../src/orders
 import ../../src/slips { Slip }
 import ./layout { Field, FormDialog, FormFooter }
-import ./outages { holding }
+import ./outages { held_decision }
 
 table Say                    | text: Literal? {
   reduce                     | `Reduce`
@@ -26,13 +26,12 @@ Say is translated
 
 // An order of 1 has no button, but its dialog stays while a reduction to 1 is in doubt.
 pub view ReduceButton(slip: Slip) {
-  live held = holding(slip)
-  live decision = calls.deciding_on(@held.shown)
+  live decision = held_decision(slip)
   live title = say(:reduce_order(slip.number))
   var is_reducing = false
 
   fn reduce(quantity: Quantity) {
-    await @held.send(() => await Server.orders.reduce(@decision.seen, quantity))
+    await @decision.send(seen => await Server.orders.reduce(seen, quantity))
   }
 
   if slip.quantity > 1 {
@@ -53,7 +52,7 @@ pub view ReduceButton(slip: Slip) {
           label={say(:new_quantity)}
           name="quantity"
           type="number"
-          value="{@held.shown.quantity - 1}"
+          value="{@decision.shown.quantity - 1}"
           required
         />
         <FormFooter submit={say(:save)} cancel={say(:keep_it)} on.cancel={@is_reducing = false}/>

@@ -8,7 +8,7 @@ import ../../src/sale { Offer }
 import ../../src/slips { Slip }
 import ./layout { Field, FormDialog, FormFooter }
 import ./order_parts { announce }
-import ./outages { holding }
+import ./outages { decision_within, holding }
 import ./words { amount, yen }
 
 table Say       | text: Literal? {
@@ -53,7 +53,7 @@ pub view PaperOrderDialog(offers: List<Offer>, on.close) {
 }
 
 view PaperOrderForm(offer: Offer, held: holding<List<Offer>>, on.close) {
-  live decision = calls.deciding_on(offer.listing)
+  live decision = decision_within(held, offer.listing)
   live product = offer.listing.product
   live available = say(
     :available(
@@ -64,7 +64,7 @@ view PaperOrderForm(offer: Offer, held: holding<List<Offer>>, on.close) {
   )
 
   fn order_on_paper(neighbor: UserName, quantity: Quantity) -> Slip {
-    await held.send(() => await Server.counter.order_on_paper(@decision.seen, neighbor, quantity))
+    await @decision.send(seen => await Server.counter.order_on_paper(seen, neighbor, quantity))
   }
 
   <form

@@ -10,7 +10,7 @@ import ../../src/sale { Offer }
 import ../../src/slips { Slip }
 import ./layout { Field, FormDialog, FormFooter }
 import ./order_parts { Picks }
-import ./outages { holding }
+import ./outages { decision_within, holding }
 import ./words { amount, yen }
 
 table Say                             | text: Literal? {
@@ -57,13 +57,13 @@ view SpotSaleForm(offers: List<Offer>, first: Listing, on.sold: Slip, on.close) 
   live offer = @held.shown.first_where(it => it.listing.kind_id == @chosen.kind_id)
   live listing = @offer?.listing else @chosen
   live product = @listing.product
-  live decision = calls.deciding_on(@listing)
+  live decision = decision_within(@held, @listing)
 
   // The chosen food stays among the choices after it has left the sale.
   live choices = @held.shown.map(it => it.listing) + if @offer is none { [@chosen] } else { [] }
 
   fn sell(neighbor: UserName, quantity: Quantity) -> Slip {
-    await @held.send(() => await Server.counter.sell(@decision.seen, neighbor, quantity))
+    await @decision.send(seen => await Server.counter.sell(seen, neighbor, quantity))
   }
 
   <form
