@@ -316,8 +316,6 @@
   "site/src/spot_sale.Say.sold: Sold as order {number}": "注文{number}として販売しました",
   "site/src/spot_sale.Say.sell: Sell on the spot": "その場で販売",
   "site/src/spot_sale.Say.close: Close": "閉じる",
-  "site/src/spot_sale.Say.food: Food": "品目",
-  "site/src/spot_sale.Say.quantity: Quantity": "数量",
   "site/src/spot_sale.Say.take_from: Take from": "取り出すロット",
   "site/src/stock_notes.Say.expired: Past its date, and not counted: {amount}": "期限切れ（備蓄に数えません）：{amount}",
   "site/src/stock_notes.Say.unfillable: Ordered, but waiting for more to go on sale: {amount}. Buying won't release these.": "販売分が足りない注文：{amount}。購入しても解消されません。",
@@ -344,13 +342,13 @@
   "site/src/paper_order.Say.title: An order on paper": "紙の注文",
   "site/src/paper_order.Say.nothing_left: There's nothing left to order at the moment.": "いま注文できる品はありません。",
   "site/src/paper_order.Say.choose_again: Choose one of the foods that are on sale now.": "いま販売中の品目から選んでください。",
-  "site/src/paper_order.Say.close: Close": "閉じる",
   "site/src/paper_order.Say.neighbor: Neighbor's name": "注文した方のお名前",
   "site/src/paper_order.Say.neighbor_hint: They get no email, so tell them when it's ready.": "メールは届きません。用意ができたら直接お知らせください。",
   "site/src/paper_order.Say.available: {price} each. {all} can be ordered, with {ready} ready now.": "単価{price}。{all}まで注文でき、{ready}はすぐに渡せます。",
   "site/src/paper_order.Say.place: Place the order": "注文を登録",
-  "site/src/paper_order.Say.food: Food": "品目",
-  "site/src/paper_order.Say.quantity: Quantity": "数量",
+  "site/src/neighbor_fields.Say.close: Close": "閉じる",
+  "site/src/neighbor_fields.Say.food: Food": "品目",
+  "site/src/neighbor_fields.Say.quantity: Quantity": "数量",
   "document: Pantry Rotation Sale": "備蓄品ローテーション販売",
   "text: Keep mine": "自分の入力を残す",
   "text: Use theirs": "相手の変更を使う",

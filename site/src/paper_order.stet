@@ -6,7 +6,8 @@ import ../../src/counter
 import ../../src/food { Quantity }
 import ../../src/sale { Offer }
 import ../../src/slips { Slip }
-import ./layout { Field, FormDialog, FormFooter }
+import ./layout { FormDialog, FormFooter }
+import ./neighbor_fields { FoodChooser, NeighborField, NoFood, QuantityField }
 import ./order_parts { announce }
 import ./outages { decision_within, holding }
 import ./words { amount, yen }
@@ -15,11 +16,8 @@ table Say       | text: Literal? {
   title         | `An order on paper`
   nothing_left  | `There's nothing left to order at the moment.`
   choose_again  | `Choose one of the foods that are on sale now.`
-  close         | `Close`
-  food          | `Food`
   neighbor      | `Neighbor's name`
   neighbor_hint | `They get no email, so tell them when it's ready.`
-  quantity      | `Quantity`
   available(price: Text, ready: Text, all: Text) | `{price} each. {all} can be ordered, with {ready} ready now.`
   place         | `Place the order`
 }
@@ -32,22 +30,15 @@ pub view PaperOrderDialog(offers: List<Offer>, on.close) {
 
   <FormDialog title={say(:title)} on.close={on.close()}>
     if not @held.shown.is_empty() {
-      <label>
-        {say(:food)}
-        <select value={edit @kind_id}>
-          for offer in @held.shown key offer.listing.kind_id {
-            <option value={offer.listing.kind_id}>{offer.listing.product.name}</option>
-          }
-        </select>
-      </label>
+      <FoodChooser choices={@held.shown.map(it => it.listing)} value={edit @kind_id}/>
     }
     if @held.shown.first_where(it => it.listing.kind_id == @kind_id) is some(offer) {
       <PaperOrderForm key={offer.listing.kind_id} offer={offer} held={@held} on.close={on.close()}/>
     } else {
-      <p>
-        {if @held.shown.is_empty() { say(:nothing_left) } else { say(:choose_again) }}
-      </p>
-      <button on.click={on.close()}>{say(:close)}</button>
+      <NoFood
+        message={if @held.shown.is_empty() { say(:nothing_left) } else { say(:choose_again) }}
+        on.close={on.close()}
+      />
     }
   </FormDialog>
 }
@@ -74,14 +65,8 @@ view PaperOrderForm(offer: Offer, held: holding<List<Offer>>, on.close) {
       await on.close()
     }
   >
-    <Field label={say(:quantity)} hint={@available} name="quantity" type="number" required/>
-    <Field
-      label={say(:neighbor)}
-      hint={say(:neighbor_hint)}
-      name="neighbor"
-      required
-      autocomplete="off"
-    />
+    <QuantityField name="quantity" hint={@available}/>
+    <NeighborField name="neighbor" label={say(:neighbor)} hint={say(:neighbor_hint)}/>
     <FormFooter submit={say(:place)} on.cancel={on.close()}/>
   </form>
 }

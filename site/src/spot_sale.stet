@@ -8,7 +8,8 @@ import ../../src/food { Quantity }
 import ../../src/orders { Listing }
 import ../../src/sale { Offer }
 import ../../src/slips { Slip }
-import ./layout { Field, FormDialog, FormFooter }
+import ./layout { FormDialog, FormFooter }
+import ./neighbor_fields { FoodChooser, NeighborField, NoFood, QuantityField }
 import ./order_parts { Picks }
 import ./outages { decision_within, holding }
 import ./words { amount, yen }
@@ -17,9 +18,7 @@ table Say                             | text: Literal? {
   sell                                | `Sell on the spot`
   nothing_on_sale                     | `Nothing is on sale at the moment.`
   close                               | `Close`
-  food                                | `Food`
   buyer                               | `Neighbor's name`
-  quantity                            | `Quantity`
   available(price: Text, ready: Text) | `{price} each. {ready} can be sold now.`
   total                               | `Total`
   confirm                             | `Confirm the sale`
@@ -44,8 +43,7 @@ pub view SpotSaleDialog(offers: List<Offer>, on.sold: Slip, on.close) {
         on.close={on.close()}
       />
     } else {
-      <p>{say(:nothing_on_sale)}</p>
-      <button on.click={on.close()}>{say(:close)}</button>
+      <NoFood message={say(:nothing_on_sale)} on.close={on.close()}/>
     }
   </FormDialog>
 }
@@ -57,6 +55,8 @@ view SpotSaleForm(offers: List<Offer>, first: Listing, on.sold: Slip, on.close) 
   live offer = @held.shown.first_where(it => it.listing.kind_id == @chosen.kind_id)
   live listing = @offer?.listing else @chosen
   live product = @listing.product
+  live available =
+    say(:available(yen(@product.sale_price), amount(@offer?.ready_now else 0, @product.unit)))
   live decision = decision_within(@held, @listing)
 
   // The chosen food stays among the choices after it has left the sale.
@@ -76,29 +76,13 @@ view SpotSaleForm(offers: List<Offer>, first: Listing, on.sold: Slip, on.close) 
       await on.sold(slip)
     }
   >
-    <label>
-      {say(:food)}
-      <select
-        value={@chosen.kind_id}
-        on.change={@chosen = @choices.first_where(it => it.kind_id == value) else @chosen}
-      >
-        for choice in @choices {
-          <option value={choice.kind_id}>{choice.product.name}</option>
-        }
-      </select>
-    </label>
-    <Field label={say(:buyer)} name="neighbor" required autocomplete="off"/>
-    <Field
-      label={say(:quantity)}
-      hint={say(
-        :available(yen(@product.sale_price), amount(@offer?.ready_now else 0, @product.unit))
-      )}
-      name="quantity"
-      type="number"
-      min="1"
-      value={edit @quantity}
-      required
+    <FoodChooser
+      choices={@choices}
+      value={@chosen.kind_id}
+      on.change={@chosen = @choices.first_where(it => it.kind_id == value) else @chosen}
     />
+    <NeighborField name="neighbor" label={say(:buyer)}/>
+    <QuantityField name="quantity" hint={@available} min="1" value={edit @quantity}/>
     <p class="total">
       {say(:total)}
       <output>{@quantity.map(count => yen(count * @product.sale_price)) else "–"}</output>
