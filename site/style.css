@@ -47,6 +47,10 @@ button:not(.primary, .danger, .ghost, .link, .icon, [role]):not(th *, nav *) {
 td.buttons .row { flex-wrap: nowrap; --gap: .125rem }
 td .hint { margin-top: 0; font-weight: 400; white-space: normal; overflow-wrap: anywhere }
 
+/* A role stays whole, and a badge that doesn't fit beside it goes under it. */
+.role { white-space: nowrap }
+td .row:has(> .role) { flex-wrap: wrap; row-gap: .25rem }
+
 /* An order's row has too much for one line of buttons. Cancel stays in the last column. */
 .order-buttons {
   display: grid;

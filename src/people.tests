@@ -90,6 +90,31 @@ test "a newcomer who is turned away can be enabled again, and a withdrawn invita
   })
 }
 
+// This one needs a layout, so it runs in Chromium.
+test "on a phone, a role stays whole beside its badges, and they stay in view"
+    with scenarios, test_tabs {
+  set_time_limit(2m)
+  language = each("en", "ja")
+  play(() => {
+    (admin, _) = (signed_in("admin"), joined("di"))
+    _ = (invitation(admin, "ed", :household), invitation(admin, "cy", :storekeeper))
+    for name in ["di", "cy"] {
+      _ = admin.send(Server.people.set_disabled(id_of(admin, name), true))
+    }
+
+    tab = admin.open_tab("/people?lang={language}")
+    for width in [320, 390] {
+      tab.resize(width, 900)
+      (roles, page) = (tab.bounding_boxes(css(".role")), tab.bounding_boxes(css("main"))[0])
+
+      // The first is the admin's, which has no badge.
+      expect roles.size == 4 and roles.all(it => it.height < 1.5 * roles[0].height)
+      expect tab.bounding_boxes(css(".role, td .badge"))
+        .all(it => it.x + it.width <= page.x + page.width)
+    }
+  })
+}
+
 // ## Removing an admin
 
 // Returns the code in their link.

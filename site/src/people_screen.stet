@@ -124,7 +124,7 @@ view PeopleTable(everyone: List<Person>, is_admin: Bool, on.withdrawn: List<With
 
 view RoleBadges(person: Person) {
   <span class="row">
-    {role_name(person.role)}
+    <span class="role">{role_name(person.role)}</span>
     if person.is_invited { <span class="badge">{say(:invited)}</span> }
     if person.is_disabled { <span class="badge danger">{say(:disabled)}</span> }
   </span>
