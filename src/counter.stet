@@ -77,6 +77,11 @@ spec fn price_paid(db: State, viewer: Viewer, handover: Line) -> Int {
 export mutation hand_over(staff: Staff, edit db: State, edit tx: Tx, seen: Seen<Slip>) {
   (number, today) = (seen.value.number, japan.today(tx.now))
   open = OpenOrder(db, tx, access.storekeeper(staff), number)
+
+  // The proofs of `State.rules` lose sight of these inside `save_handover`.
+  prove db.orders.row(open.number) is some(row) and identical(row, Private(open.owner, open.order))
+  prove open.order.outcome is :open
+
   if db.last_days.get(number) is some(day) and day.is_missed(today) {
     fail calls.invalid("That order's last day has passed.")
   }
@@ -92,21 +97,26 @@ export mutation hand_over(staff: Staff, edit db: State, edit tx: Tx, seen: Seen<
 }
 
 // Takes a released order's food off the shelf, closes the order, and writes its line in the book.
-fn save_handover(edit db: State, edit tx: Tx, take open: OpenOrder) {
+fn save_handover(edit db: State, edit tx: Tx, open: OpenOrder) {
   proved require open.place < open.kind.shelf.queue.size
     and open.kind.shelf.is_released(open.place, japan.today(tx.now))
 
-  open.kind.shelf.hand_over(open.place, japan.today(tx.now))
-  open.order.outcome = :handed_over(tx.now, open.slip.picks)
-  db.orders.put(open.slip.number, Private(open.owner, open.order))
+  OpenOrder { number, owner, order, kind, place, slip } = open
+  var after = kind
+  after.shelf.hand_over(place, japan.today(tx.now))
+  db.orders.put(number, Private(owner, Order {
+    ..order,
+    outcome: :handed_over(tx.now, slip.picks),
+  }))
+
   book.save(
     edit db,
     edit tx,
-    open.order.kind_id,
-    open.kind,
+    order.kind_id,
+    after,
     :handed_over,
-    change: -open.order.quantity,
-    order_number: open.slip.number,
+    change: -order.quantity,
+    order_number: number,
   )
 }
 
@@ -190,16 +200,15 @@ export mutation sell(
   seen.check_unchanged(Listing { kind_id, product: kind.product })
 
   open = OpenOrder.at_the_back(db, tx, no_account, neighbor, kind_id, kind, quantity)
-  sold = Slip { ..open.slip, status: :handed_over }
 
   // A proof starts from any rows at all. Without this it couldn't tell that the sale replaces no
   // order, and isn't handed over after some last day that was left under its number.
-  if db.orders.has(sold.number) or db.last_days.has(sold.number) {
+  if db.orders.has(open.number) or db.last_days.has(open.number) {
     panic("nothing is saved under the next number")
   }
 
   save_handover(edit db, edit tx, open)
-  sold
+  Slip { ..open.slip, status: :handed_over }
 }
 
 // What an order on paper would have to wait for can't be sold on the spot. That would take the

@@ -51,7 +51,7 @@ pub fn place_for(
   check_there_is_enough(kind.shelf.orderable(japan.today(tx.now)), quantity)
 
   open = OpenOrder.at_the_back(db, tx, owner, neighbor, kind_id, kind, quantity)
-  (number, is_released) = (open.slip.number, open.slip.status is :released)
+  (number, is_released) = (open.number, open.slip.status is :released)
   db.kinds.put(kind_id, open.kind)
   db.orders.insert(number, Private(owner, open.order))
 
@@ -90,8 +90,8 @@ export mutation reduce(
   }
 
   open.kind.shelf.queue[open.place].quantity = quantity
-  db.orders.put(seen.value.number, Private(open.owner, Order { ..open.order, quantity }))
-  save_cut(edit db, edit tx, open, seen.value.number, left: quantity)
+  db.orders.put(open.number, Private(open.owner, Order { ..open.order, quantity }))
+  save_cut(edit db, edit tx, open, left: quantity)
 }
 
 export mutation cancel(user: User, edit db: State, edit tx: Tx, seen: Seen<Slip>) {
@@ -99,12 +99,12 @@ export mutation cancel(user: User, edit db: State, edit tx: Tx, seen: Seen<Slip>
   seen.check_unchanged(open.slip)
   open.kind.shelf.leave_queue(open.place)
   open.order.outcome = :canceled(at: tx.now, is_by_storekeeper: open.owner != tx.user_id)
-  db.orders.put(seen.value.number, Private(open.owner, open.order))
-  save_cut(edit db, edit tx, open, seen.value.number, left: 0)
+  db.orders.put(open.number, Private(open.owner, open.order))
+  save_cut(edit db, edit tx, open, left: 0)
 }
 
 // Saves the kind's shorter queue. Someone else's order also gets a line in the book, and a mail.
-fn save_cut(edit db: State, edit tx: Tx, open: OpenOrder, number: Int, left: Count) {
+fn save_cut(edit db: State, edit tx: Tx, open: OpenOrder, left: Count) {
   Order { kind_id, product, quantity, .. } = open.order
   if open.owner == tx.user_id {
     db.kinds.put(kind_id, open.kind)
@@ -118,17 +118,19 @@ fn save_cut(edit db: State, edit tx: Tx, open: OpenOrder, number: Int, left: Cou
   }
 
   cut = Cut { before: quantity, after: left }
-  book.save(edit db, edit tx, kind_id, open.kind, cause, order_number: number, cut: cut)
-  notices.add(db, edit tx, number, news)
+  book.save(edit db, edit tx, kind_id, open.kind, cause, order_number: open.number, cut: cut)
+  notices.add(db, edit tx, open.number, news)
 }
 
 // Copies of an open order and its kind, for a mutation to change and save.
-pub data OpenOrder { owner: Text, order: Order, kind: Kind, place: Size, slip: Slip }
+pub data OpenOrder { number: Int, owner: Text, order: Order, kind: Kind, place: Size, slip: Slip }
 
 pub fn OpenOrder.new(db: State, tx: Tx, viewer: Viewer, number: Int) -> OpenOrder {
   // The proofs of `State.rules` need this to compare what's saved with the row that it replaces.
   claim if succeeds {
-    db.orders.row(number) is some(row) and identical(row, Private(result.owner, result.order))
+    result.number == number
+      and db.orders.row(number) is some(row)
+      and identical(row, Private(result.owner, result.order))
   }
 
   (owner, order) = access.order(db, viewer, number)
@@ -146,7 +148,7 @@ pub fn OpenOrder.new(db: State, tx: Tx, viewer: Viewer, number: Int) -> OpenOrde
   }
 
   slip = slips.open_slip(order, kind.shelf, place, japan.today(tx.now))
-  OpenOrder { owner, order, kind, place, slip }
+  OpenOrder { number, owner, order, kind, place, slip }
 }
 
 // A new order, which has the next number and the last place in its kind's queue.
@@ -160,8 +162,8 @@ pub fn OpenOrder.at_the_back(
   quantity: Quantity,
 ) -> OpenOrder {
   order = Order { kind_id, product: kind.product, quantity, placed_at: tx.now, neighbor }
-  place = kind.shelf.queue.size
-  kind.shelf.join_queue(Ticket { number: db.orders.size() + 1, quantity })
+  (number, place) = (db.orders.size() + 1, kind.shelf.queue.size)
+  kind.shelf.join_queue(Ticket { number, quantity })
   slip = slips.open_slip(order, kind.shelf, place, japan.today(tx.now))
-  OpenOrder { owner, order, kind, place, slip }
+  OpenOrder { number, owner, order, kind, place, slip }
 }

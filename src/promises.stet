@@ -98,6 +98,9 @@ pub fn a_storekeeper_can_sell_what_is_ready(
 
   is_fair
     and slip.number == number
+    and slip.status is :handed_over
+    and slip.product == listing.product
+    and slip.quantity == quantity
     and slip.total == quantity * listing.product.sale_price
     and db.orders.get(number) == Private(counter.no_account, sold)
 }
@@ -177,7 +180,21 @@ pub fn the_counter_shows_the_same(
 
 // These two are as My orders has them.
 fn slip_of(db: State, viewer: Viewer, number: Int, today: Date) -> Slip? {
+  // This spares the proofs below from going through the rest of the entry.
+  claim if result is some(slip) and is_open(slip) {
+    result == open_slip_of(db, viewer, number, today)
+  } else {
+    open_slip_of(db, viewer, number, today) is none
+  }
+
   (slips.for_household(db, viewer, number, today) catch _ { return none }).slip
+}
+
+fn open_slip_of(db: State, viewer: Viewer, number: Int, today: Date) -> Slip? {
+  (_, order) = try order_of(db, viewer, number)
+  if order.outcome is not :open { return none }
+  shelf = db.kind_of(order).shelf
+  slips.open_slip(order, shelf, shelf.place_of_open(number), today)
 }
 
 fn outlook_of(db: State, viewer: Viewer, number: Int, today: Date) -> Outlook? {

@@ -52,6 +52,9 @@ pub Answers is jobs.Queue {
 // A request stands until its mail has gone, so it isn't lost if the food goes while that's held up.
 pub fn queue_answers(edit db: State, edit tx: Tx) {
   claim identical(db, State { ..old db, requests: db.requests })
+  claim every key: (Text, Text) {
+    db.requests.row(key) is none or db.requests.row(key) == old db.requests.row(key)
+  }
 
   for (user_id, kind_id) in db.requests.all().keys() {
     (answer, owner) = (Answer { user_id, kind_id }, Text("{user_id} {kind_id}"))
