@@ -178,7 +178,7 @@ pub fn the_counter_shows_the_same(
   row.slip == own.slip and row.outlook == outlook
 }
 
-// These two are as My orders has them.
+// This and `outlook_of` are as My orders has them.
 fn slip_of(db: State, viewer: Viewer, number: Int, today: Date) -> Slip? {
   // This spares the proofs below from going through the rest of the entry.
   claim if result is some(slip) and is_open(slip) {
